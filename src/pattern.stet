@@ -1,0 +1,117 @@
+// Exclusion patterns, such as `*.tmp`, `cache/` and `/maps/**/drafts`.
+//
+// A path here is a list of names, relative to a job's source. Patterns can only exclude, and one
+// that matches a folder excludes all that's in it. The search for loops depends on both.
+import glob
+
+// What one name in a path has to look like.
+pub type Wildcard { text: Text, is_literal: Bool }
+
+// `any_depth` is `**`, which stands for any number of names, and `any_name` is `*`.
+pub type Part = any_depth | any_name | name(Wildcard)
+
+// The parts match a whole path, so a pattern that isn't anchored begins with `any_depth`.
+pub type Pattern { pub readonly parts: List<Part>, pub readonly is_for_folders: Bool }
+
+pub table Mistake | message: Str {
+  empty           | "it names nothing"
+  rule_prefix     | "rules that begin with !, + or - aren't supported"
+  odd_name        | "it has an empty name, . or .. in it"
+  misplaced_stars | "** has to stand alone between slashes"
+  bad_wildcard    | "it isn't a valid wildcard"
+}
+
+pub fn Wildcard.matches(self, name: Str) -> Bool {
+  if @is_literal { return @text == name }
+  glob.fnmatch(@text, name, glob.Options {}) catch _ { panic("parse_part checked this wildcard") }
+}
+
+fn parse_part(text: Str) -> Part {
+  if text == "**" { return :any_depth }
+  if text == "*" { return :any_name }
+  if text == "" or text == "." or text == ".." { fail Mistake.odd_name }
+  if text.contains("**") { fail Mistake.misplaced_stars }
+
+  is_literal = not text.bytes.any(byte => byte is '*' | '?' | '[' | '\\')
+  if not is_literal {
+    _ = glob.fnmatch(text, "", glob.Options {}) catch _ { fail Mistake.bad_wildcard }
+  }
+
+  :name(Wildcard { text, is_literal })
+}
+
+pub fn Pattern.parse(text: Str) -> Pattern {
+  if text.starts_with("!") or text.starts_with("+ ") or text.starts_with("- ") {
+    fail Mistake.rule_prefix
+  }
+
+  body = text.trim_prefix("/").trim_suffix("/")
+  if body.is_empty() { fail Mistake.empty }
+
+  var parts: List<Part> = if text.starts_with("/") { [] } else { [:any_depth] }
+  for piece in body.split('/') { parts.push(parse_part(piece)) }
+
+  // `logs/**` is what's inside logs, and not logs itself.
+  if parts.last() is some(:any_depth) { parts[parts.size - 1] = :any_name }
+  Pattern { parts, is_for_folders: text.ends_with("/") }
+}
+
+// What it means for parts to match a whole path.
+spec fn fits(parts: [Part], path: [Text]) -> Bool {
+  if parts.size == 0 { return path.size == 0 }
+  earlier = parts[..parts.size - 1]
+  match parts[parts.size - 1] {
+    :any_depth => any cut in 0..path.size + 1 { fits(earlier, path[..cut]) }
+    :any_name => path.size > 0 and fits(earlier, path[..path.size - 1])
+    :name(wildcard) => path.size > 0
+      and wildcard.matches(path[path.size - 1])
+      and fits(earlier, path[..path.size - 1])
+  }
+}
+
+// This works from the end, where most paths fail at once.
+fn parts_match(parts: [Part], path: [Text]) -> Bool {
+  claim result == fits(parts, path)
+
+  last = parts.last() else return path.is_empty()
+  earlier = parts[..parts.size - 1]
+  if last is :any_depth {
+    for cut in 0..path.size + 1 {
+      if parts_match(earlier, path[..cut]) { return true }
+    }
+
+    return false
+  }
+
+  name = path.last() else return false
+  if last is :name(wildcard) and not wildcard.matches(name) { return false }
+  parts_match(earlier, path[..path.size - 1])
+}
+
+// Whether a pattern matches this folder itself, whatever the folders above it match.
+pub fn excludes_folder(patterns: [Pattern], folder: [Text]) -> Bool {
+  patterns.any(pattern => parts_match(pattern.parts, folder))
+}
+
+// A file is excluded if a pattern matches a folder on the way to it, or if one that isn't only for
+// folders matches the file.
+pub spec fn is_excluded(patterns: [Pattern], file: [Text]) -> Bool {
+  any pattern in patterns {
+    (any depth in 1..file.size { fits(pattern.parts, file[..depth]) })
+      or (not pattern.is_for_folders and fits(pattern.parts, file))
+  }
+}
+
+pub fn excludes_file(patterns: [Pattern], file: [Text]) -> Bool {
+  claim result == is_excluded(patterns, file)
+
+  for pattern in patterns {
+    for depth in 1..file.size {
+      if parts_match(pattern.parts, file[..depth]) { return true }
+    }
+
+    if not pattern.is_for_folders and parts_match(pattern.parts, file) { return true }
+  }
+
+  false
+}
