@@ -1,0 +1,14 @@
+import ./leg { Leg, Place }
+import ./pattern { Pattern }
+
+pub fn place(path: Str) -> Place {
+  path.split('/').filter(name => name != "").map(name => Text(name))
+}
+
+pub fn path_of(names: [Text]) -> Text { names.join("/") }
+
+// `exclude` has patterns with spaces between them.
+pub fn leg_of(job: Size, from: Str, to: Str, exclude: Str = "") -> Leg {
+  exclusions = exclude.words().map(text => Pattern.parse(text))
+  Leg { job, from: place(from), to: place(to), exclusions }
+}

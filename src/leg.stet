@@ -1,0 +1,64 @@
+// How a job moves files from one real folder to another.
+import ./pattern { Pattern, excludes_file, is_excluded }
+
+// The names that lead from / to a file or a folder. There's no link among them, and a folder that's
+// mounted twice goes by only one of its paths, so two places are the same if they're equal.
+pub type Place = List<Text>
+
+// Most jobs are one leg. A job has another for each link that it follows, and for each folder
+// inside its source or destination that's really somewhere else.
+pub data Leg {
+  job: Size,
+  from: Place,
+  to: Place,
+  under: List<Text> = [],        // the path of `from` inside the source, as the exclusions see it
+  holes: List<List<Text>> = [],  // the folders below `from` that are left to other legs
+  exclusions: List<Pattern> = [],
+}
+
+pub spec fn is_inside(file: [Text], folder: [Text]) -> Bool {
+  file.size > folder.size and file[..folder.size] == folder
+}
+
+// Whether the leg copies a file that's at `rest` below its source.
+pub spec fn Leg.lets_through(self, rest: [Text]) -> Bool {
+  not is_excluded(@exclusions, @under + rest) and every hole in @holes { not is_inside(rest, hole) }
+}
+
+pub spec fn Leg.copies(self, file: [Text], landing: [Text]) -> Bool {
+  is_inside(file, @from)
+    and landing == @to + file[@from.size..]
+    and @lets_through(file[@from.size..])
+}
+
+fn path_below(file: [Text], folder: [Text]) -> [Text]? {
+  claim (result is not none) == is_inside(file, folder)
+  claim if result is some(rest) { rest == file[folder.size..] }
+
+  if file.size > folder.size and file.starts_with(folder) { file[folder.size..] } else { none }
+}
+
+fn Leg.passes(self, rest: [Text]) -> Bool {
+  claim result == @lets_through(rest)
+
+  if @holes.any(hole => path_below(rest, hole) is not none) { return false }
+  not excludes_file(@exclusions, @under + rest)
+}
+
+// Returns where the leg copies a file, or none if it doesn't.
+pub fn Leg.carry(self, file: [Text]) -> Place? {
+  claim (result is not none) == (is_inside(file, @from) and @lets_through(file[@from.size..]))
+  claim if result is some(landing) { @copies(file, landing) }
+
+  rest = try path_below(file, @from)
+  if @passes(rest) { @to + rest } else { none }
+}
+
+// Returns the file that the leg would copy to `landing`, or none if it never writes there.
+pub fn Leg.origin_of(self, landing: [Text]) -> Place? {
+  claim (result is not none) == (is_inside(landing, @to) and @lets_through(landing[@to.size..]))
+  claim if result is some(file) { @copies(file, landing) }
+
+  rest = try path_below(landing, @to)
+  if @passes(rest) { @from + rest } else { none }
+}
