@@ -115,3 +115,33 @@ pub fn excludes_file(patterns: [Pattern], file: [Text]) -> Bool {
 
   false
 }
+
+// The wildcards that can tell one name from another, each listed once.
+pub fn wildcards_in(patterns: [Pattern]) -> List<Wildcard> {
+  var wildcards = List<Wildcard>()
+  for pattern in patterns {
+    for part in pattern.parts {
+      if part is :name(wildcard) { wildcards.push_unique(wildcard) }
+    }
+  }
+
+  wildcards
+}
+
+// An ordinary name matches no wildcard. A file with such a name gets wherever any file in or below
+// its folder could, so one sample can stand for them all.
+pub fn is_ordinary(wildcards: [Wildcard], name: Str) -> Bool {
+  not wildcards.any(wildcard => wildcard.matches(name))
+}
+
+pub const usual_sample_name = "sample.txt"
+
+// Returns none if the wildcards leave nothing over, as `[a-m]*` and `[!a-m]*` do between them.
+pub fn ordinary_name(wildcards: [Wildcard]) -> Text? {
+  var candidates: List<Text> = [usual_sample_name, "sample", "example", "SAMPLE"]
+  for length in 1..=16 {
+    for char in "x0_@é".chars { candidates.push("{char}".repeat(length)) }
+  }
+
+  candidates.first_where(name => is_ordinary(wildcards, name))
+}

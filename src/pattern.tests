@@ -54,3 +54,14 @@ test "agrees with the library's gitignore rules" {
     files = files.flat_map(file => names.map(name => "{file}/{name}"))
   }
 }
+
+fn name_despite(patterns: Str) -> Text? {
+  ordinary_name(wildcards_in(patterns.words().map(text => Pattern.parse(text))))
+}
+
+test "the sample's name steers clear of every wildcard" {
+  expect name_despite("*.tmp cache/* **/old") == "sample.txt"
+  expect name_despite("*.txt") == "sample"
+  expect name_despite("*.* [a-zA-Z]* ? ??") == "000"
+  expect name_despite("[a-m]* [!a-m]*") is none
+}
