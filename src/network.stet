@@ -3,13 +3,21 @@ import ./leg { Leg, Place }
 
 pub type Network {
   pub readonly legs: List<Frozen<Leg>>,
+  pub readonly sample_name: Text,
   by_source: Map<Place, List<Size>>,
   by_destination: Map<Place, List<Size>>,
   deepest_end: Size,
 }
 
-pub fn Network.new(legs: [Leg]) -> Network {
-  var network = Network { legs: [], by_source: Map(), by_destination: Map(), deepest_end: 0 }
+pub fn Network.new(legs: [Leg], sample_name: Str) -> Network {
+  var network = Network {
+    legs: [],
+    sample_name,
+    by_source: Map(),
+    by_destination: Map(),
+    deepest_end: 0,
+  }
+
   for id, leg in legs {
     network.legs.push(Frozen.of(leg))
     network.by_source.get_or_insert(leg.from, []).push(id)
@@ -19,6 +27,9 @@ pub fn Network.new(legs: [Leg]) -> Network {
 
   network
 }
+
+// The file that stands for any file placed in the folder.
+pub fn Network.sample_in(self, folder: [Text]) -> Place { folder + [@sample_name] }
 
 fn Network.legs_above(self, index: Map<Place, List<Size>>, file: [Text]) -> List<Size> {
   var found = List<Size>()

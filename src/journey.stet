@@ -1,0 +1,140 @@
+// Follows one file through every job that would copy it, and through those that copy its copies.
+import ./leg { Leg, Place }
+import ./loops { Loop }
+import ./network { Network }
+
+pub type Outcome =
+  | fresh    // The file hadn't been there, so it's followed on from there.
+  | again    // Another route has already put it there.
+  | back     // This route has passed there before, as in a two-way sync.
+  | looping  // The leg has been seen to nest this file, so it's followed no further.
+
+// `after` is the hop that made the copy that this one reads, or none if it reads the original.
+pub data Hop { after: Size?, leg: Size, landing: Place, outcome: Outcome }
+
+// `route` has the ids of the loop's legs.
+pub data FoundLoop { route: List<Size>, evidence: Loop }
+
+// Hops are in the order of their distance from the start. A journey is cut short at a limit on
+// them, since a few dozen jobs can make more copies of one file than any memory holds.
+pub data Journey {
+  start: Place,
+  hops: List<Hop> = [],
+  loops: List<FoundLoop> = [],
+  is_cut_short: Bool = false,
+}
+
+// Where the file is after a hop, or at the start.
+pub fn Journey.place_after(self, hop: Size?) -> [Text] {
+  if hop is some(at) { @hops[at].landing } else { @start }
+}
+
+// The hops that led to this one, from the first, and then this one.
+fn Journey.way_to(self, hop: Size?) -> List<Size> {
+  var way = List<Size>(), next = hop
+  while next is some(at) {
+    way.push(at)
+    next = @hops[at].after
+  }
+
+  way.reversed()
+}
+
+// How many copies the jobs would write. A file that comes back to where it was isn't written again.
+pub fn Journey.copy_count(self) -> Int { @hops.count(hop => hop.outcome is not :back) }
+
+type Search {
+  journey: Journey,
+  visited: Set<Place>,
+  nesting_legs: Set<Size> = Set(),  // those that the file has come back to by a loop
+  legs_on_loops: Set<Size> = Set(),
+}
+
+// The file has come along `way` to `here`, where `leg` is about to copy it. If that leg is on the
+// way already, what lies between may be a loop.
+fn Search.look_for_loop(edit self, network: Network, way: [Size], here: [Text], leg: Size) {
+  for at, hop in reverse way {
+    if @journey.hops[hop].leg != leg { continue }
+    earlier = @journey.place_after(@journey.hops[hop].after)
+    if earlier.size >= here.size { continue }
+
+    route = way[at..].map(step => @journey.hops[step].leg)
+    is_news = route.any(id => not @legs_on_loops.has(id))
+    if not is_news and @nesting_legs.has(leg) { continue }
+
+    found = Loop.find(route.map(id => network.legs[id]), network.sample_name) else continue
+    if not found.traps(earlier) { continue }
+
+    @nesting_legs.add(leg)
+    @legs_on_loops.extend(route)
+    if is_news { @journey.loops.push(FoundLoop { route, evidence: found }) }
+    return
+  }
+}
+
+// Adds a hop for each leg that copies the file from where `after` left it.
+fn Search.spread(edit self, network: Network, after: Size?, max_hops: Int) {
+  here = copy @journey.place_after(after)
+  way = @journey.way_to(after)
+  for leg in network.legs_from(here) {
+    landing = network.legs[leg].carry(here) else continue
+    if @journey.hops.size >= max_hops {
+      @journey.is_cut_short = true
+      return
+    }
+
+    @look_for_loop(network, way, here, leg)
+    has_passed = landing == @journey.start or way.any(hop => @journey.hops[hop].landing == landing)
+    outcome: Outcome = if has_passed {
+      :back
+    } else if @visited.has(landing) {
+      :again
+    } else if @nesting_legs.has(leg) {
+      :looping
+    } else {
+      @visited.add(landing)
+      :fresh
+    }
+
+    @journey.hops.push(Hop { after, leg, landing, outcome })
+  }
+}
+
+// This ends even without the limit. A file that could reach endlessly many places has a route that
+// repeats a loop, and each loop that's found takes a leg out of the search.
+pub fn follow(network: Network, file: [Text], max_hops: Int) -> Journey {
+  var search = Search { journey: Journey { start: file }, visited: Set() }
+  search.spread(network, none, max_hops)
+
+  var next: Size = 0
+  while next < search.journey.hops.size and not search.journey.is_cut_short {
+    if search.journey.hops[next].outcome is :fresh { search.spread(network, next, max_hops) }
+    next += 1
+  }
+
+  search.journey
+}
+
+// `unfinished` has the folders whose sample made too many copies to follow.
+pub data LoopSearch { loops: List<Loop>, unfinished: List<Place> }
+
+// If any file can nest without end, so can a sample that's directly in some leg's source. Tangled
+// jobs have countless loops, so a longer one is only kept if it shows a leg that no other does.
+pub fn find_loops(network: Network, max_hops: Int) -> LoopSearch {
+  var found = List<FoundLoop>(), unfinished = List<Place>()
+  for source in Set.of(network.legs.map(leg => leg.from)) {
+    journey = follow(network, network.sample_in(source), max_hops)
+    found.extend(journey.loops)
+    if journey.is_cut_short { unfinished.push(source) }
+  }
+
+  found.sort_by(candidate => (candidate.route.size, candidate.route[..]))
+  var loops = List<Loop>(), shown = Set<Size>()
+  for candidate in found {
+    if candidate.route.all(id => shown.has(id)) { continue }
+    shown.extend(candidate.route)
+    loops.push(candidate.evidence)
+  }
+
+  LoopSearch { loops, unfinished }
+}
