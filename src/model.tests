@@ -1,0 +1,133 @@
+// Compares the searches with a model that knows none of their shortcuts. It tries every short path,
+// copies until nothing changes, and leaves the exclusions to the library's gitignore rules.
+import glob
+import random
+import ./helpers { leg_of, path_of, place }
+import ./journey { find_loops, follow }
+import ./network { Network }
+import ./writers { find_clashes }
+
+// Each folder ends with a slash.
+data ModelJob { source: Text, destination: Text, exclude: List<Text>, rules: glob.Gitignore }
+
+// No world this small can get a file this deep and then stop.
+const endless_depth = 30
+
+fn random_names(edit rng: random.Rng, count: Int, names: [Text]) -> List<Text> {
+  List.filled_by(count, _ => names[rng.below(names.size)])
+}
+
+fn random_folder(edit rng: random.Rng) -> Text {
+  depth = 1 + rng.below(3)
+  random_names(edit rng, depth, ["a", "b"]).join("/") + "/"
+}
+
+fn random_pattern(edit rng: random.Rng) -> Text {
+  length = 1 + rng.below(3)
+  var parts = random_names(edit rng, length, ["a", "a", "b", "b", "*"])
+  if length > 1 and rng.below(4) == 0 { parts.insert(1, "**") }
+  "{["", "/"][rng.below(2)]}{parts.join("/")}{["", "/"][rng.below(2)]}"
+}
+
+fn random_job(edit rng: random.Rng) -> ModelJob {
+  source = random_folder(edit rng)
+  destination = random_folder(edit rng)
+  exclude = List.filled_by(rng.below(3), _ => random_pattern(edit rng))
+  lines = exclude.map(rule => if rule.starts_with("/") { rule } else { "**/{rule}" })
+  ModelJob { source, destination, exclude, rules: glob.parse_gitignore(lines.join("\n")) }
+}
+
+fn ModelJob.copy_of(self, file: Str) -> Text? {
+  rest = try file.strip_prefix(@source)
+  if @rules.ignores(rest, false) { none } else { @destination + rest }
+}
+
+// Every place that the file gets to, or none if there's no end to them.
+fn model_reach(jobs: [ModelJob], file: Str) -> Set<Text>? {
+  var reached = Set<Text>(), waiting: List<Text> = [file]
+  reached.add(file)
+  while waiting.pop() is some(next) {
+    if next.count("/") > endless_depth { return none }
+    for job in jobs {
+      landing = job.copy_of(next) else continue
+      if reached.has(landing) { continue }
+      reached.add(landing)
+      waiting.push(landing)
+    }
+  }
+
+  reached
+}
+
+fn short_files(source: Str) -> List<Text> {
+  var files = List<Text>(), folders: List<Text> = [source]
+  for _ in 0..3 {
+    for folder in folders { files.extend([folder + "a", folder + "b", folder + "f"]) }
+    folders = folders.flat_map(folder => [folder + "a/", folder + "b/"])
+  }
+
+  files
+}
+
+fn check_loops(jobs: [ModelJob], network: Network) -> Bool {
+  search = find_loops(network, 100_000)
+  expect search.unfinished.is_empty()
+  is_endless = jobs.any(job => short_files(job.source).any(file => model_reach(jobs, file) is none))
+  expect is_endless == not search.loops.is_empty()
+
+  for found in search.loops {
+    var file = path_of(found.stops[0])
+    for _ in 0..endless_depth {
+      for leg in found.legs {
+        file = jobs[leg.job].copy_of(file) else panic("the sample is dropped")
+      }
+    }
+
+    expect file.count("/") > endless_depth
+  }
+
+  is_endless
+}
+
+fn check_journeys(jobs: [ModelJob], network: Network) {
+  for file in short_files(jobs[0].source) {
+    journey = follow(network, place(file), 100_000)
+    reached = model_reach(jobs, file)
+    expect (reached is none) == not journey.loops.is_empty()
+    if reached is some(places) {
+      expect places == Set.of([file] + journey.hops.map(hop => path_of(hop.landing)))
+    }
+  }
+}
+
+fn check_writers(jobs: [ModelJob], network: Network) {
+  written = jobs.map(job => Set.of(short_files(job.source).filter_map(file => job.copy_of(file))))
+  clashes = find_clashes(network)
+  for second in 0..jobs.size {
+    for first in 0..second {
+      reported = clashes.count(clash => {
+        [clash.outer.job, clash.inner.job].sorted() == [first, second]
+      })
+
+      expect reported == if written[first].has_any(written[second]) { 1 } else { 0 }
+    }
+  }
+}
+
+test "loops, journeys and writers agree with the model in small worlds" {
+  set_time_limit(120s)
+  var rng = random.new(each(1..5)), endless_worlds = 0
+  for _ in 0..500 {
+    jobs = List.filled_by(1 + rng.below(5), _ => random_job(edit rng))
+    legs = List.filled_by(jobs.size, id => {
+      leg_of(id, jobs[id].source, jobs[id].destination, jobs[id].exclude.join(" "))
+    })
+
+    network = Network.new(legs, "f")
+    if check_loops(jobs, network) { endless_worlds += 1 }
+    check_journeys(jobs, network)
+    check_writers(jobs, network)
+  }
+
+  expect 50 < endless_worlds < 450
+}
