@@ -1,0 +1,137 @@
+// The real folders that the survey has met, and which of them are the same folder.
+import ./ground { Ground, Identity }
+import ./leg { Place }
+import ./printable { printable }
+
+pub type FolderId = Size
+
+pub const root: FolderId = 0
+
+// Linux gives up on a path after this many links.
+const max_links = 40
+
+// There's a Folder for each path that has no link in it, so a folder that's mounted twice has two.
+// The `real` of both is the one that was met first. A parent's id is below its children's.
+pub type Folder {
+  pub readonly parent: FolderId,
+  pub readonly name: Text,
+  pub readonly real: FolderId,
+  pub readonly exists: Bool,
+  children: Map<Text, FolderId> = Map(),
+}
+
+pub type Atlas {
+  pub readonly folders: List<Folder>,
+  by_identity: Map<Identity, FolderId> = Map(),
+  spellings: Map<FolderId, Set<Text>> = Map(),
+}
+
+pub data Link { at: Place, target: Text }
+
+// Where a path leads, and the links that it passes on the way.
+pub data Location { folder: FolderId, links: List<Link> = [] }
+
+// Why a path leads to no folder, not even one that a job could make.
+pub type Lost = not_folder | link_circle | above_missing | unreadable(why: Text)
+
+pub fn Lost.message(self) -> Text {
+  match self {
+    :not_folder => "it isn't a folder"
+    :link_circle => "its links go around in a circle"
+    :above_missing => "it has .. after a folder that doesn't exist"
+    :unreadable(why) => why
+  }
+}
+
+fn path_of(place: [Text]) -> Text { "/" + place.join("/") }
+
+pub fn shown(place: [Text]) -> Text { printable(path_of(place)) }
+
+pub fn Atlas.new() -> Atlas {
+  var atlas = Atlas { folders: [Folder { parent: root, name: "", real: root, exists: true }] }
+  if Ground.look("/") is :folder(identity) { atlas.by_identity[identity] = root }
+  atlas
+}
+
+// The names that lead to this Folder itself.
+pub fn Atlas.names_to(self, id: FolderId) -> List<Text> {
+  var names = List<Text>(), at = id
+  while at != root {
+    names.push(@folders[at].name)
+    at = @folders[at].parent
+  }
+
+  names.reverse()
+  names
+}
+
+// The one place that a folder goes by, on whichever mount it was reached.
+pub fn Atlas.place(self, id: FolderId) -> Place { @names_to(@folders[id].real) }
+
+// A folder with no identity doesn't exist yet.
+fn Atlas.add(edit self, parent: FolderId, name: Str, identity: Identity?) -> FolderId {
+  if @folders[parent].children.get(name) is some(known) { return known }
+  id = @folders.size
+  real = if identity is some(found) { @by_identity.get_or_insert(found, id) } else { id }
+  @folders.push(Folder { parent, name, real, exists: identity is not none })
+  @folders[parent].children[name] = id
+  id
+}
+
+// A disk that ignores case finds a folder under names that it doesn't list. This returns the listed
+// one, or else `name`, as when the parent may be entered but not read.
+fn Atlas.listed_name(edit self, parent: FolderId, name: Str, identity: Identity) -> Text {
+  place = @names_to(parent)
+  listed = @spellings.get_or_insert_by(parent, () => {
+    if Ground.names(path_of(place)) is :listed(names) { Set.of(names) } else { Set() }
+  })
+
+  if listed.has(name) { return name }
+  for other in listed {
+    if Ground.look(path_of(place + [other])) == :folder(identity) { return other }
+  }
+
+  name
+}
+
+// Follows a path as the system would. Unlike the system, it goes on where folders are missing,
+// since a job makes its destination.
+pub fn Atlas.locate(edit self, start: FolderId, path: Str) -> Location {
+  var location = Location { folder: start }
+  @descend(edit location, path)
+  location
+}
+
+fn Atlas.descend(edit self, edit location: Location, path: Str) fails Lost {
+  if path.starts_with("/") { location.folder = root }
+  for name in path.split('/') {
+    if name == "" or name == "." { continue }
+    here = location.folder
+    if name == ".." {
+      if not @folders[here].exists { fail Lost.above_missing }
+      location.folder = @folders[here].parent
+      continue
+    }
+
+    if @folders[here].children.get(name) is some(known) {
+      location.folder = known
+      continue
+    }
+
+    at = @names_to(here) + [Text(name)]
+    match Ground.look(path_of(at)) {
+      :folder(identity) => {
+        listed = @listed_name(here, name, identity)
+        location.folder = @add(here, listed, identity)
+      }
+      :missing => location.folder = @add(@folders[here].real, name, none)
+      :link(target) => {
+        if location.links.size >= max_links { fail Lost.link_circle }
+        location.links.push(Link { at, target })
+        @descend(edit location, target)
+      }
+      :file => fail Lost.not_folder
+      :failed(why) => fail Lost.unreadable(why)
+    }
+  }
+}
