@@ -1,6 +1,7 @@
 // The real folders that the survey has met, and which of them are the same folder.
 import ./ground { Ground, Identity }
 import ./leg { Place }
+import ./pattern { Wildcard, is_ordinary }
 import ./printable { printable }
 
 pub type FolderId = Size
@@ -17,11 +18,24 @@ pub type Folder {
   pub readonly name: Text,
   pub readonly real: FolderId,
   pub readonly exists: Bool,
+  pub readonly files: Files? = none,  // kept on the real Folder, once any mount of it is listed
   children: Map<Text, FolderId> = Map(),
+  entries: Entries? = none,
+}
+
+// `odd_names` has the files that an exclusion might treat differently from the rest.
+pub data Files { count: Size = 0, odd_names: List<Text> = [] }
+
+pub data Entries {
+  folders: List<FolderId> = [],
+  links: List<(Text, Text)> = [],    // each with its target
+  unknown: List<(Text, Text)> = [],  // the names that couldn't be looked at, and why
+  failure: Text? = none,             // why the folder couldn't be listed
 }
 
 pub type Atlas {
   pub readonly folders: List<Folder>,
+  wildcards: List<Wildcard>,
   by_identity: Map<Identity, FolderId> = Map(),
   spellings: Map<FolderId, Set<Text>> = Map(),
 }
@@ -47,8 +61,9 @@ fn path_of(place: [Text]) -> Text { "/" + place.join("/") }
 
 pub fn shown(place: [Text]) -> Text { printable(path_of(place)) }
 
-pub fn Atlas.new() -> Atlas {
-  var atlas = Atlas { folders: [Folder { parent: root, name: "", real: root, exists: true }] }
+pub fn Atlas.new(wildcards: [Wildcard]) -> Atlas {
+  top = Folder { parent: root, name: "", real: root, exists: true }
+  var atlas = Atlas { folders: [top], wildcards }
   if Ground.look("/") is :folder(identity) { atlas.by_identity[identity] = root }
   atlas
 }
@@ -134,4 +149,38 @@ fn Atlas.descend(edit self, edit location: Location, path: Str) fails Lost {
       :failed(why) => fail Lost.unreadable(why)
     }
   }
+}
+
+// The subfolders and links in a folder. The disk is only asked once, however many jobs pass by.
+pub fn Atlas.entries(edit self, id: FolderId) -> Entries {
+  if @folders[id].entries is some(known) { return known }
+  entries = if @folders[id].exists { @read_entries(id) } else { Entries {} }
+  @folders[id].entries = entries
+  entries
+}
+
+fn Atlas.read_entries(edit self, id: FolderId) -> Entries {
+  path = path_of(@names_to(id))
+  names = match Ground.names(path) {
+    :listed(listed) => listed
+    :failed(why) => return Entries { failure: why }
+    :timed_out | :canceled | :malformed => return Entries { failure: "the disk didn't answer" }
+  }
+
+  var entries = Entries {}, files = Files {}
+  for name in names {
+    match Ground.look("{path.trim_suffix("/")}/{name}") {
+      :folder(identity) => entries.folders.push(@add(id, name, identity))
+      :link(target) => entries.links.push((name, target))
+      :file => {
+        files.count += 1
+        if not is_ordinary(@wildcards, name) { files.odd_names.push(name) }
+      }
+      :missing => {}  // It was removed just now.
+      :failed(why) => entries.unknown.push((name, why))
+    }
+  }
+
+  @folders[@folders[id].real].files = files
+  entries
 }

@@ -4,7 +4,8 @@ import ./ground { Ground, Identity, Sighting }
 pub shared type FakeGround { entries: Map<Text, Sighting> = Map(), locked: Set<Text> = Set() }
 
 // Each line is a folder (`/a/b/`), a file (`/a/f`), a link (`/a/l -> ../b`), a second mount of the
-// folders and files so far (`/mnt/a = /a`), or a folder that can't be listed (`/a/b locked`).
+// folders and files so far (`/mnt/a = /a`), a folder that can't be listed (`/a/b locked`), or a
+// name that can't be looked at (`/a/b broken`).
 pub fn FakeGround.new(lines: [Str]) -> FakeGround {
   var entries = Map<Text, Sighting>(), locked = Set<Text>()
   for line in lines {
@@ -18,6 +19,7 @@ pub fn FakeGround.new(lines: [Str]) -> FakeGround {
           entries[path + other[original.size..]] = sighting
         }
       }
+      [_, "broken"] => entries[path] = :failed("no answer")
       [_, "locked"] => {
         add_folder(edit entries, path)
         locked.add(path)

@@ -1,0 +1,135 @@
+// What a job sees below its source or its destination, and the legs that this makes of it.
+import ./atlas { Atlas, FolderId, shown }
+import ./leg { Leg, Place }
+import ./pattern { Pattern, excludes_folder }
+
+pub data View {
+  // For each path below the top that's really somewhere else, where it is. The top itself is the
+  // empty path. It's none for a link that the job follows and the survey couldn't.
+  windows: Map<List<Text>, Place?> = Map(),
+  seen: Set<FolderId> = Set(),  // the real folders that were met, even those that are excluded
+  gaps: List<Text> = [],        // the links that were left out, and why
+  unreadable: List<Text> = [],
+}
+
+// Links that cross can give countless paths to one folder, so `max_windows` limits them.
+pub data Outlook { exclusions: List<Pattern> = [], follows_links: Bool = false, max_windows: Int }
+
+type Walk {
+  outlook: Outlook,
+  view: View = View {},
+  path: List<Text> = [],
+  open_folders: Set<FolderId> = Set(),
+}
+
+// Walks everything below `top` that the exclusions leave in.
+pub fn View.of(edit atlas: Atlas, top: FolderId, outlook: Outlook) -> View {
+  var walk = Walk { outlook }
+  walk.enter(edit atlas, top, is_elsewhere: true)
+  walk.view
+}
+
+fn Walk.enter(edit self, edit atlas: Atlas, id: FolderId, is_elsewhere: Bool) {
+  if @open_folders.has(id) {
+    return @leave_out("a link leads back into {shown(atlas.place(id))}, to be copied inside itself")
+  }
+
+  if is_elsewhere { @view.windows[@path] = atlas.place(id) }
+  @view.seen.add(atlas.folders[id].real)
+  @open_folders.add(id)
+
+  entries = atlas.entries(id)
+  if entries.failure is some(why) { @cannot_read(atlas.names_to(id), why) }
+  for (name, why) in entries.unknown {
+    if excludes_folder(@outlook.exclusions, @path + [name]) { continue }
+    @cannot_read(atlas.names_to(id) + [name], why)
+  }
+
+  for child in entries.folders {
+    @view.seen.add(atlas.folders[child].real)
+    @path.push(atlas.folders[child].name)
+    if not @is_excluded() {
+      @enter(edit atlas, child, is_mounted_from_elsewhere(atlas, child))
+    }
+
+    _ = @path.pop()
+  }
+
+  if @outlook.follows_links {
+    for (name, target) in entries.links {
+      @path.push(name)
+      if not @is_excluded() { @follow(edit atlas, id, target) }
+      _ = @path.pop()
+    }
+  }
+
+  _ = @open_folders.swap_remove(id)
+}
+
+fn Walk.is_excluded(self) -> Bool { excludes_folder(@outlook.exclusions, @path) }
+
+// Whether the folder's place is anything but its own name below its parent's place.
+fn is_mounted_from_elsewhere(atlas: Atlas, id: FolderId) -> Bool {
+  folder = atlas.folders[id]
+  real = atlas.folders[folder.real]
+  real.parent != atlas.folders[folder.parent].real or real.name != folder.name
+}
+
+fn Walk.follow(edit self, edit atlas: Atlas, folder: FolderId, target: Str) {
+  location = atlas.locate(folder, target) catch lost {
+    // In the other cases the job finds no folder there either.
+    if lost is :unreadable(why) { @leave_out("the link can't be followed: {why}") }
+    return
+  }
+
+  if @view.windows.size >= @outlook.max_windows {
+    return @leave_out("there are too many links to follow (see --limit)")
+  }
+
+  @enter(edit atlas, location.folder, is_elsewhere: true)
+}
+
+fn Walk.cannot_read(edit self, place: [Text], why: Str) {
+  @view.unreadable.push("{shown(place)} can't be read: {why}")
+}
+
+fn Walk.leave_out(edit self, why: Str) {
+  @view.windows[@path] = none
+  @view.gaps.push("at {shown(@path)[1..]}, {why}")
+}
+
+// Where a path below the top really is.
+fn View.place_of(self, path: [Text]) -> Place? {
+  for depth in reverse 0..path.size + 1 {
+    if @windows.get(path[..depth]) is some(window) { return (try window) + path[depth..] }
+  }
+
+  panic("the top is a window")
+}
+
+// A job has a leg for each window on either side, which leaves the windows below it to their own.
+pub fn legs_between(
+  job: Size,
+  source: View,
+  destination: View,
+  exclusions: [Pattern],
+) -> List<Leg> {
+  starts = Set.of(source.windows.keys() + destination.windows.keys())
+  var holes = Map<List<Text>, List<List<Text>>>()
+  for start in starts {
+    for depth in reverse 0..start.size {
+      if not starts.has(start[..depth]) { continue }
+      holes.get_or_insert(start[..depth].list(), []).push(start[depth..])
+      break
+    }
+  }
+
+  var legs = List<Leg>()
+  for under in starts {
+    from = source.place_of(under) else continue
+    to = destination.place_of(under) else continue
+    legs.push(Leg { job, from, to, under, holes: holes.get(under) else [], exclusions })
+  }
+
+  legs
+}
