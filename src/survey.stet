@@ -1,0 +1,109 @@
+// Looks at the real folders behind a list of jobs, and gathers what the searches find.
+import ./atlas { Atlas, FolderId, Location, root, shown }
+import ./jobs { Job, JobList }
+import ./journey { find_loops }
+import ./leg { Leg }
+import ./loops { Loop }
+import ./network { Network }
+import ./pattern { ordinary_name, usual_sample_name, wildcards_in }
+import ./printable { printable }
+import ./view { Outlook, View, legs_between }
+import ./writers { Clash, find_clashes }
+
+// An end is none if its path leads to no folder. The job is then left out, and there's a gap.
+pub data Ends { source: Location?, destination: Location? }
+
+pub data Survey {
+  atlas: Atlas,
+  ends: List<Ends>,  // for each job
+  loops: List<Loop>,
+  clashes: List<Clash>,
+  idle: List<Text>,  // the jobs, or parts of them, that copy nothing
+  gaps: List<Text>,  // whatever the survey couldn't see or follow
+}
+
+// What's been learned from the disk so far.
+type Fieldwork {
+  base: Text,
+  limit: Int,
+  atlas: Atlas,
+  legs: List<Leg> = [],
+  idle: List<Text> = [],
+  gaps: Set<Text> = Set(),
+}
+
+fn Fieldwork.locate(edit self, owner: Str, path: Str) -> Location? {
+  whole_path = if path.starts_with("/") { Text(path) } else { "{@base}/{path}" }
+  @atlas.locate(root, whole_path) catch lost {
+    @gaps.add("{owner} {printable(path)} was left out: {lost.message()}")
+    none
+  }
+}
+
+fn Fieldwork.look_below(edit self, owner: Str, top: FolderId, outlook: Outlook) -> View {
+  view = View.of(edit @atlas, top, outlook)
+  @gaps.extend(view.unreadable)
+  for gap in view.gaps { @gaps.add("{owner}: {gap}") }
+  view
+}
+
+fn Fieldwork.add_job(edit self, id: Size, job: Job) -> Ends {
+  owner = "job {printable(job.name)}"
+  ends = Ends {
+    source: @locate("{owner}: source", job.source),
+    destination: @locate("{owner}: destination", job.destination),
+  }
+
+  from = ends.source?.folder else return ends
+  to = ends.destination?.folder else return ends
+  if not @atlas.folders[from].exists {
+    @idle.push("{owner}: its source {shown(@atlas.place(from))} doesn't exist")
+  }
+
+  reading = Outlook {
+    exclusions: job.exclusions,
+    follows_links: job.follows_source_links,
+    max_windows: @limit,
+  }
+
+  writing = Outlook { ..reading, follows_links: job.follows_destination_links }
+  source = @look_below("{owner}: source", from, reading)
+  destination = @look_below("{owner}: destination", to, writing)
+  for leg in legs_between(id, source, destination, job.exclusions) {
+    if leg.from == leg.to {
+      @idle.push("{owner}: it copies {shown(leg.from)} onto itself")
+    } else {
+      @legs.push(leg)
+    }
+  }
+
+  ends
+}
+
+// Relative paths start at `base`. `limit` bounds the copies that are followed for one file, and the
+// links that are followed for one job.
+pub fn Survey.of(list: JobList, base: Str, limit: Int) -> Survey {
+  wildcards = wildcards_in(list.jobs.flat_map(job => job.exclusions))
+  var work = Fieldwork { base, limit, atlas: Atlas.new(wildcards) }
+  ends = List.filled_by(list.jobs.size, id => work.add_job(id, list.jobs[id]))
+
+  sample_name = ordinary_name(wildcards)
+  if sample_name is none {
+    work.gaps.add("every name matches some exclusion, so the sample can't stand for all files")
+  }
+
+  network = Network.new(work.legs, sample_name else usual_sample_name)
+  search = find_loops(network, limit)
+  for folder in search.unfinished {
+    work.gaps.add("a file in {shown(folder)} has too many copies to follow (see --limit)")
+  }
+
+  Survey {
+    atlas: work.atlas,
+    ends,
+    loops: search.loops,
+    clashes: find_clashes(network),
+    idle: work.idle,
+    gaps: work.gaps.keys(),
+  }
+}

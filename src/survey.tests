@@ -1,0 +1,53 @@
+import ./fake_ground { FakeGround }
+import ./ground { Ground }
+import ./helpers { job_of }
+
+fn survey_of(jobs: [Job], limit: Int = 100) -> Survey { Survey.of(JobList { jobs }, "/srv", limit) }
+
+fn Survey.samples(self) -> List<Text> {
+  @loops.map(found => found.stops.map(stop => shown(stop)).join(" > "))
+}
+
+test "a link or a mount can hide a destination inside its source" {
+  with Ground =
+      FakeGround.new(["/srv/maps/old/", each("/nas -> srv/maps/old", "/nas = /srv/maps/old")]) {
+    found = survey_of([job_of("a", "maps", "/nas/new")])
+    expect found.loops.size == 1 and found.gaps == []
+    expect survey_of([job_of("a", "maps", "/nas/new", exclude: "/old")]).loops.size == 0
+  }
+}
+
+test "a path that only looks as if it's inside the source makes no loop" {
+  with Ground = FakeGround.new(["/srv/maps/bak -> /nas", "/nas/"]) {
+    job = job_of("a", "maps", "maps/bak")
+    expect survey_of([job]).samples() == []
+    expect survey_of([Job { ..job, follows_source_links: true }]).samples()
+      == ["/nas/sample.txt > /nas/bak/sample.txt"]
+  }
+}
+
+test "two names for one destination are two writers" {
+  with Ground = FakeGround.new(["/srv/a/", "/srv/b/", "/nas/x/", "/usb = /nas"]) {
+    found = survey_of([job_of("a", "a", "/nas/x/new"), job_of("b", "b", "/usb/x/new")])
+    expect found.clashes.map(clash => shown(clash.sample)) == ["/nas/x/new/sample.txt"]
+  }
+}
+
+test "a source that's gone, or is its own destination, copies nothing" {
+  with Ground = FakeGround.new(["/srv/maps/", "/srv/charts -> maps"]) {
+    expect survey_of([job_of("a", "gone", "x"), job_of("b", "charts", "maps")]).idle
+      == ["job a: its source /srv/gone doesn't exist", "job b: it copies /srv/maps onto itself"]
+  }
+}
+
+test "whatever the survey can't see or follow is a gap" {
+  with Ground = FakeGround.new(["/srv/a/", "/srv/b/x locked", "/srv/file"]) {
+    expect survey_of([job_of("a", "a", "file")]).gaps
+      == ["job a: destination file was left out: it isn't a folder"]
+    expect survey_of([job_of("a", "b", "y"), job_of("b", "b", "z")]).gaps
+      == ["/srv/b/x can't be read: permission denied"]
+    expect survey_of([job_of("a", "a", "y"), job_of("b", "a", "z")], limit: 1).gaps
+      == ["a file in /srv/a has too many copies to follow (see --limit)"]
+    expect survey_of([job_of("a", "a", "y", exclude: "[a-m]* [!a-m]*")]).gaps.size == 1
+  }
+}
