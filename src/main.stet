@@ -2,12 +2,21 @@
 import cli
 import io
 import system
+import ./ground { Ground, RealGround }
 import ./jobs { JobList }
+import ./prose { as_prose }
+import ./report { Report }
+import ./survey { Survey }
+
+type Limit = Int where 1 <= it
 
 // Surveys the real folders behind a list of copying jobs. No job is run.
-data Options { jobs: cli.File }
+data Options {
+  jobs: cli.File,
+  limit: Limit = 10_000,  // follow at most N copies of one file, and N links for one job
+}
 
-Options is cli.Cli { jobs as "JOBS" }
+Options is cli.Cli { jobs as "JOBS", limit as "--limit N" }
 
 const exit_failed: u8 = 2
 
@@ -15,10 +24,25 @@ fn report_failure(message: Str) -> u8 {
   io.report(exit_failed, "folder-survey: {system.unquoted_line(message)}")
 }
 
+// Relative paths start at the folder that really holds the list. A pipe has no such folder.
+fn base_folder(list: Path) -> Text {
+  if io.stat(list)?.kind != :file { return io.real_path(".") }
+  io.real_path(list).cut_last('/').0
+}
+
 fn main() -> u8 {
   options = cli.read<Options>("folder-survey") catch e { return cli.report(e) }
   contents = io.read(options.jobs.path()) catch e { return report_failure("{e}") }
   list = JobList.parse(contents) catch e { return report_failure(e.message) }
-  Console.print(list.jobs.size.with_noun("job", "jobs"))
-  0
+  base = base_folder(options.jobs.path()) catch e { return report_failure("{e}") }
+
+  report = with Ground = RealGround {} {
+    Report.of(list.jobs, Survey.of(list, base, options.limit))
+  }
+
+  io.with_stdout(add => add(as_prose(report))) catch e {
+    return report_failure("the report is incomplete: {e}")
+  }
+
+  report.verdict().exit_code
 }
