@@ -184,3 +184,10 @@ fn Atlas.read_entries(edit self, id: FolderId) -> Entries {
   @folders[@folders[id].real].files = files
   entries
 }
+
+// Whether a folder has been seen at this place.
+pub fn Atlas.has_folder(self, place: [Text]) -> Bool {
+  var at = root
+  for name in place { at = @folders[at].children.get(name) else return false }
+  @folders[at].exists
+}
