@@ -59,6 +59,8 @@ pub fn Lost.message(self) -> Text {
 
 fn path_of(place: [Text]) -> Text { "/" + place.join("/") }
 
+fn path_in(folder: Str, name: Str) -> Text { "{folder.trim_suffix("/")}/{name}" }
+
 pub fn shown(place: [Text]) -> Text { printable(path_of(place)) }
 
 pub fn Atlas.new(wildcards: [Wildcard]) -> Atlas {
@@ -96,14 +98,14 @@ fn Atlas.add(edit self, parent: FolderId, name: Str, identity: Identity?) -> Fol
 // A disk that ignores case finds a folder under names that it doesn't list. This returns the listed
 // one, or else `name`, as when the parent may be entered but not read.
 fn Atlas.listed_name(edit self, parent: FolderId, name: Str, identity: Identity) -> Text {
-  place = @names_to(parent)
+  path = path_of(@names_to(parent))
   listed = @spellings.get_or_insert_by(parent, () => {
-    if Ground.names(path_of(place)) is :listed(names) { Set.of(names) } else { Set() }
+    if Ground.names(path) is :listed(names) { Set.of(names) } else { Set() }
   })
 
   if listed.has(name) { return name }
   for other in listed {
-    if Ground.look(path_of(place + [other])) == :folder(identity) { return other }
+    if Ground.look(path_in(path, other)) == :folder(identity) { return other }
   }
 
   name
@@ -169,7 +171,7 @@ fn Atlas.read_entries(edit self, id: FolderId) -> Entries {
 
   var entries = Entries {}, files = Files {}
   for name in names {
-    match Ground.look("{path.trim_suffix("/")}/{name}") {
+    match Ground.look(path_in(path, name)) {
       :folder(identity) => entries.folders.push(@add(id, name, identity))
       :link(target) => entries.links.push((name, target))
       :file => {

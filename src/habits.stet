@@ -5,15 +5,17 @@ import ./network { Network }
 import ./pattern { Wildcard, is_ordinary }
 
 // A journey without its paths, and the legs that write to the folder.
-pub data Habit { hops: List<(Size?, Size, Outcome)>, writers: List<Size> }
+pub data Habit { hops: List<(Size?, Size, Outcome)>, is_cut_short: Bool, writers: List<Size> }
 
 // Two folders have the same habit if they have the same id.
 pub data Habits { all: List<Habit> = [], of_folder: Map<FolderId, Size> = Map() }
 
 fn habit_at(network: Network, folder: [Text], max_hops: Int) -> Habit {
   sample = network.sample_in(folder)
+  journey = follow(network, sample, max_hops)
   Habit {
-    hops: follow(network, sample, max_hops).hops.map(hop => (hop.after, hop.leg, hop.outcome)),
+    hops: journey.hops.map(hop => (hop.after, hop.leg, hop.outcome)),
+    is_cut_short: journey.is_cut_short,
     writers: network.legs_to(sample).filter(id => network.legs[id].origin_of(sample) is not none),
   }
 }

@@ -62,3 +62,8 @@ pub fn Leg.origin_of(self, landing: [Text]) -> Place? {
   rest = try path_below(landing, @to)
   if @passes(rest) { @from + rest } else { none }
 }
+
+// Whether the file is in the leg's source, and an exclusion keeps it from being copied.
+pub fn Leg.excludes(self, file: [Text]) -> Bool {
+  path_below(file, @from) is some(rest) and excludes_file(@exclusions, @under + rest)
+}

@@ -1,5 +1,6 @@
 // Looks at the real folders behind a list of jobs, and gathers what the searches find.
 import ./atlas { Atlas, FolderId, Location, root, shown }
+import ./habits { Habits }
 import ./jobs { Job, JobList }
 import ./journey { find_loops }
 import ./leg { Leg }
@@ -7,6 +8,7 @@ import ./loops { Loop }
 import ./network { Network }
 import ./pattern { ordinary_name, usual_sample_name, wildcards_in }
 import ./printable { printable }
+import ./regions { Region, find_regions }
 import ./view { Outlook, View, legs_between }
 import ./writers { Clash, find_clashes }
 
@@ -18,6 +20,8 @@ pub data Survey {
   ends: List<Ends>,  // for each job
   loops: List<Loop>,
   clashes: List<Clash>,
+  network: Network,
+  regions: List<Region>,
   idle: List<Text>,  // the jobs, or parts of them, that copy nothing
   gaps: List<Text>,  // whatever the survey couldn't see or follow
 }
@@ -28,6 +32,8 @@ type Fieldwork {
   limit: Int,
   atlas: Atlas,
   legs: List<Leg> = [],
+  seen: Set<FolderId> = Set(),
+  expected: Set<FolderId> = Set(),  // the folders that ought to be covered
   idle: List<Text> = [],
   gaps: Set<Text> = Set(),
 }
@@ -42,6 +48,7 @@ fn Fieldwork.locate(edit self, owner: Str, path: Str) -> Location? {
 
 fn Fieldwork.look_below(edit self, owner: Str, top: FolderId, outlook: Outlook) -> View {
   view = View.of(edit @atlas, top, outlook)
+  @seen.add_all(view.seen)
   @gaps.extend(view.unreadable)
   for gap in view.gaps { @gaps.add("{owner}: {gap}") }
   view
@@ -69,6 +76,7 @@ fn Fieldwork.add_job(edit self, id: Size, job: Job) -> Ends {
   writing = Outlook { ..reading, follows_links: job.follows_destination_links }
   source = @look_below("{owner}: source", from, reading)
   destination = @look_below("{owner}: destination", to, writing)
+  @expected.add_all(source.seen)
   for leg in legs_between(id, source, destination, job.exclusions) {
     if leg.from == leg.to {
       @idle.push("{owner}: it copies {shown(leg.from)} onto itself")
@@ -80,12 +88,24 @@ fn Fieldwork.add_job(edit self, id: Size, job: Job) -> Ends {
   ends
 }
 
+fn Fieldwork.expect_covered(edit self, path: Str) {
+  top = @locate("survey folder", path)?.folder else return
+  if not @atlas.folders[top].exists {
+    @gaps.add("survey folder {printable(path)} was left out: it doesn't exist")
+    return
+  }
+
+  view = @look_below("survey folder", top, Outlook { max_windows: @limit })
+  @expected.add_all(view.seen)
+}
+
 // Relative paths start at `base`. `limit` bounds the copies that are followed for one file, and the
 // links that are followed for one job.
 pub fn Survey.of(list: JobList, base: Str, limit: Int) -> Survey {
   wildcards = wildcards_in(list.jobs.flat_map(job => job.exclusions))
   var work = Fieldwork { base, limit, atlas: Atlas.new(wildcards) }
   ends = List.filled_by(list.jobs.size, id => work.add_job(id, list.jobs[id]))
+  for path in list.expected { work.expect_covered(path) }
 
   sample_name = ordinary_name(wildcards)
   if sample_name is none {
@@ -94,7 +114,11 @@ pub fn Survey.of(list: JobList, base: Str, limit: Int) -> Survey {
 
   network = Network.new(work.legs, sample_name else usual_sample_name)
   search = find_loops(network, limit)
-  for folder in search.unfinished {
+  habits = Habits.of(work.atlas, network, wildcards, work.seen, limit)
+  regions = find_regions(work.atlas, network, habits, work.expected, limit)
+  unfinished =
+    regions.filter(region => region.journey.is_cut_short).map(region => copy region.folder)
+  for folder in search.unfinished + unfinished {
     work.gaps.add("a file in {shown(folder)} has too many copies to follow (see --limit)")
   }
 
@@ -103,6 +127,8 @@ pub fn Survey.of(list: JobList, base: Str, limit: Int) -> Survey {
     ends,
     loops: search.loops,
     clashes: find_clashes(network),
+    network,
+    regions,
     idle: work.idle,
     gaps: work.gaps.keys(),
   }

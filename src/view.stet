@@ -41,8 +41,9 @@ fn Walk.enter(edit self, edit atlas: Atlas, id: FolderId, is_elsewhere: Bool) {
   entries = atlas.entries(id)
   if entries.failure is some(why) { @cannot_read(atlas.names_to(id), why) }
   for (name, why) in entries.unknown {
-    if excludes_folder(@outlook.exclusions, @path + [name]) { continue }
-    @cannot_read(atlas.names_to(id) + [name], why)
+    @path.push(name)
+    if not @is_excluded() { @cannot_read(atlas.names_to(id) + [name], why) }
+    _ = @path.pop()
   }
 
   for child in entries.folders {
