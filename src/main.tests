@@ -15,7 +15,14 @@ test "a sound list ends with 0" with scenarios {
             from /here/maps
             to   /nas (doesn't exist yet)
 
-        1 job: 0 loops, 0 shared destinations.
+        WHERE A FILE IN EACH REGION WOULD TRAVEL (2)
+          /here/maps (1 file in 1 folder)
+            -> /nas/sample.txt  [a]
+          /nas (doesn't exist yet)
+            written by a
+            stays here
+
+        1 job: 0 loops, 0 shared destinations, 0 regions copied repeatedly, 0 not covered.
 
         """,
     }
@@ -49,6 +56,44 @@ test "findings end with 1, and a gap with 3" with scenarios {
 
     cut_short = run_command("jobs.json --limit 1")
     expect cut_short.exit_code == 3 and cut_short.stdout.contains("The survey is incomplete")
+  })
+}
+
+test "shows each region's copies, and which regions have too many or none" with scenarios {
+  list = `
+    {"survey": ["srv"],
+     "jobs": [{"name": "all", "source": "srv/a", "destination": "/b", "exclude": ["raw/", "*.laz"]},
+              {"name": "onward", "source": "/b", "destination": "/c"},
+              {"name": "side", "source": "srv/a", "destination": "/d", "exclude": ["raw", "*.laz"]}]}
+    `
+  with_list(list, () => {
+    for file in ["a/raw/f", "a/1.laz", "a/2.laz", "a/3.laz", "a/4.laz", "a/f", "new/f"] {
+      write_file("srv/{file}", "")
+    }
+
+    found = run_command("jobs.json")
+    expect found.exit_code == 1
+    expect found.stdout.contains("""
+        /here/srv/a (5 files in 1 folder)
+          -> /b/sample.txt  [all]
+             -> /c/sample.txt  [onward]
+          -> /d/sample.txt  [side]
+      """)
+    expect found.stdout.contains("""
+      REGIONS THAT NO JOB COVERS (3)
+        /here/srv/a, only 4 files excluded by name
+          /here/srv/a/1.laz
+          /here/srv/a/2.laz
+          /here/srv/a/3.laz
+          and 1 more
+        /here/srv/a/raw (1 file in 1 folder)
+          excluded by all, side
+        /here/srv/new (1 file in 1 folder)
+
+      DATA COPIED REPEATEDLY (1)
+        /here/srv/a (5 files in 1 folder)
+          copied 3 times, by all, onward, side
+      """)
   })
 }
 

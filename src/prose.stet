@@ -1,5 +1,9 @@
 // The report as people read it.
-import ./report { EndReport, JobReport, LoopReport, Report, SharedDestination }
+import ./journey { Outcome }
+import ./report { EndReport, JobReport, LoopReport, RegionReport, Report, SharedDestination }
+
+const max_copies_shown = 30
+const max_files_shown = 3
 
 fn section(title: Str, entries: [Text]) -> Text {
   if entries.is_empty() { return "" }
@@ -36,10 +40,73 @@ fn shared_entry(shared: SharedDestination) -> Text {
   lines
 }
 
+table remark(outcome: Outcome) -> Str {
+  :fresh   => ""
+  :again   => ", where another route puts it too"
+  :back    => ", back where it was"
+  :looping => ", and on without end"
+}
+
+fn and_more(count: Int) -> Text {
+  if count > 0 { "    and {count.with_commas()} more\n" } else { "" }
+}
+
+fn contents(region: RegionReport) -> Text {
+  if not region.exists { return "doesn't exist yet" }
+  files = region.file_count.with_noun("file", "files")
+  if region.is_one_folder { return "{files} directly in it" }
+  if region.file_count == 0 and not region.is_fully_counted { return "files not counted" }
+  at_least = if region.is_fully_counted { "" } else { "at least " }
+  "{at_least}{files} in {region.folder_count.with_noun("folder", "folders")}"
+}
+
+fn heading(region: RegionReport) -> Text { "  {region.folder} ({contents(region)})\n" }
+
+fn travel_entry(region: RegionReport) -> Text {
+  var lines = heading(region)
+  if not region.written_by.is_empty() {
+    lines.add("    written by {region.written_by.join(", ")}\n")
+  }
+
+  if region.copies.is_empty() { lines.add("    stays here\n") }
+  for made in region.copies.first_items(max_copies_shown) {
+    indent = "   ".repeat(made.generation - 1)
+    lines.add("    {indent}-> {made.to}  [{made.job}]{remark(made.outcome)}\n")
+  }
+
+  lines + and_more(region.copies.size - max_copies_shown)
+}
+
+fn repeated_entry(region: RegionReport) -> Text {
+  jobs = Set.of(region.copies.filter(made => made.outcome is not :back).map(made => made.job))
+  at_least = if region.is_cut_short { "at least " } else { "" }
+  times = if region.is_endless {
+    Text("without end")
+  } else {
+    "{at_least}{region.copy_count.with_commas()} times"
+  }
+
+  "{heading(region)}    copied {times}, by {jobs.keys().join(", ")}\n"
+}
+
+fn uncovered_entry(region: RegionReport) -> Text {
+  if region.is_uncovered {
+    if region.excluded_by.is_empty() { return heading(region) }
+    return "{heading(region)}    excluded by {region.excluded_by.join(", ")}\n"
+  }
+
+  var lines =
+    "  {region.folder}, only {region.left_out.size.with_noun("file", "files")} excluded by name\n"
+  for file in region.left_out.first_items(max_files_shown) { lines.add("    {file}\n") }
+  lines + and_more(region.left_out.size - max_files_shown)
+}
+
 fn summary(report: Report) -> Text {
   counts = [
     report.loops.size.with_noun("loop", "loops"),
     report.shared_destinations.size.with_noun("shared destination", "shared destinations"),
+    "{report.regions.count(region => region.is_repeated()).with_noun("region", "regions")} copied repeatedly",
+    "{report.regions.count(region => region.lacks_cover())} not covered",
   ]
   var line = "{report.jobs.size.with_noun("job", "jobs")}: {counts.join(", ")}.\n"
   if report.verdict() is :incomplete {
@@ -50,8 +117,16 @@ fn summary(report: Report) -> Text {
 }
 
 pub fn as_prose(report: Report) -> Text {
+  repeated = report.regions.filter(region => region.is_repeated())
+  uncovered = report.regions.filter(region => region.lacks_cover())
   [
     section("JOBS", report.jobs.map(job => job_entry(job))),
+    section(
+      "WHERE A FILE IN EACH REGION WOULD TRAVEL",
+      report.regions.map(region => travel_entry(region)),
+    ),
+    section("REGIONS THAT NO JOB COVERS", uncovered.map(region => uncovered_entry(region))),
+    section("DATA COPIED REPEATEDLY", repeated.map(region => repeated_entry(region))),
     section("JOBS THAT COPY NOTHING", report.idle.map(line => "  {line}\n")),
     section(
       "DESTINATIONS WITH TWO WRITERS",

@@ -2,8 +2,11 @@
 // to print.
 import ./atlas { Atlas, Location, shown }
 import ./jobs { Job }
+import ./journey { Journey, Outcome }
 import ./loops { Loop }
 import ./printable { printable }
+import ./network { Network }
+import ./regions { Region }
 import ./survey { Survey }
 import ./writers { Clash }
 
@@ -21,10 +24,35 @@ pub data LoopReport { sample: Text, steps: List<Step> }
 
 pub data SharedDestination { folder: Text, writers: List<Step> }
 
+// A copy of the original is of generation 1, a copy of that is of generation 2, and so on.
+pub data CopyReport { job: Text, from: Text, to: Text, generation: Size, outcome: Outcome }
+
+pub data RegionReport {
+  folder: Text,
+  exists: Bool,
+  is_one_folder: Bool,
+  folder_count: Size,
+  file_count: Size,
+  is_fully_counted: Bool,
+  written_by: List<Text>,
+  excluded_by: List<Text>,
+  is_uncovered: Bool,
+  left_out: List<Text>,
+  copy_count: Int,
+  is_endless: Bool,
+  is_cut_short: Bool,
+  copies: List<CopyReport>,  // each is followed by the copies that are made of it
+}
+
+pub fn RegionReport.is_repeated(self) -> Bool { @copy_count > 1 }
+
+pub fn RegionReport.lacks_cover(self) -> Bool { @is_uncovered or not @left_out.is_empty() }
+
 pub data Report {
   jobs: List<JobReport>,
   loops: List<LoopReport>,
   shared_destinations: List<SharedDestination>,
+  regions: List<RegionReport>,
   idle: List<Text>,
   gaps: List<Text>,
 }
@@ -70,6 +98,48 @@ fn shared_destination(jobs: [Job], clash: Clash) -> SharedDestination {
   }
 }
 
+fn copy_reports(jobs: [Job], network: Network, journey: Journey) -> List<CopyReport> {
+  var onward = List.filled(journey.hops.size, List<Size>()), waiting = List<(Size, Size)>()
+  for at, hop in reverse journey.hops {
+    if hop.after is some(earlier) { onward[earlier].push(at) } else { waiting.push((at, 1)) }
+  }
+
+  var copies = List<CopyReport>()
+  while waiting.pop() is some((at, generation)) {
+    hop = journey.hops[at]
+    copies.push(CopyReport {
+      job: printable(jobs[network.legs[hop.leg].job].name),
+      from: shown(journey.place_after(hop.after)),
+      to: shown(hop.landing),
+      generation,
+      outcome: hop.outcome,
+    })
+
+    for next in onward[at] { waiting.push((next, generation + 1)) }
+  }
+
+  copies
+}
+
+fn region_report(jobs: [Job], network: Network, region: Region) -> RegionReport {
+  RegionReport {
+    folder: shown(region.folder),
+    exists: region.exists,
+    is_one_folder: region.is_one_folder,
+    folder_count: region.folder_count,
+    file_count: region.file_count,
+    is_fully_counted: region.is_fully_counted,
+    written_by: region.writers.map(id => printable(jobs[id].name)),
+    excluded_by: region.excluded_by.map(id => printable(jobs[id].name)),
+    is_uncovered: region.is_at_risk(),
+    left_out: region.left_out.map(file => shown(file)),
+    copy_count: region.journey.copy_count(),
+    is_endless: not region.journey.loops.is_empty(),
+    is_cut_short: region.journey.is_cut_short,
+    copies: copy_reports(jobs, network, region.journey),
+  }
+}
+
 pub fn Report.of(jobs: [Job], survey: Survey) -> Report {
   Report {
     jobs: List.filled_by(jobs.size, id => JobReport {
@@ -79,6 +149,7 @@ pub fn Report.of(jobs: [Job], survey: Survey) -> Report {
     }),
     loops: survey.loops.map(found => loop_report(jobs, found)),
     shared_destinations: survey.clashes.map(clash => shared_destination(jobs, clash)),
+    regions: survey.regions.map(region => region_report(jobs, survey.network, region)),
     idle: survey.idle,
     gaps: survey.gaps,
   }
@@ -87,8 +158,19 @@ pub fn Report.of(jobs: [Job], survey: Survey) -> Report {
 pub fn Report.verdict(self) -> Verdict {
   // A survey that couldn't see everything never passes for a clean or a complete one.
   claim (result is :incomplete) == (@gaps.size > 0)
+  claim if result is :clean {
+    @loops.size == 0
+      and @shared_destinations.size == 0
+      and @idle.size == 0
+      and every region in @regions {
+        region.copy_count <= 1 and not region.is_uncovered and region.left_out.size == 0
+      }
+  }
 
   if not @gaps.is_empty() { return :incomplete }
-  is_clean = @loops.is_empty() and @shared_destinations.is_empty() and @idle.is_empty()
+  is_clean = @loops.is_empty()
+    and @shared_destinations.is_empty()
+    and @idle.is_empty()
+    and not @regions.any(region => region.is_repeated() or region.lacks_cover())
   if is_clean { :clean } else { :has_findings }
 }
