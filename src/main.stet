@@ -1,6 +1,7 @@
-// folder-survey JOBS
+// folder-survey [--json] [--limit N] JOBS
 import cli
 import io
+import json
 import system
 import ./ground { Ground, RealGround }
 import ./jobs { JobList }
@@ -13,6 +14,7 @@ type Limit = Int where 1 <= it
 // Surveys the real folders behind a list of copying jobs. No job is run.
 data Options {
   jobs: cli.File,
+  json: Bool,             // print the whole report as JSON
   limit: Limit = 10_000,  // follow at most N copies of one file, and N links for one job
 }
 
@@ -40,7 +42,8 @@ fn main() -> u8 {
     Report.of(list.jobs, Survey.of(list, base, options.limit))
   }
 
-  io.with_stdout(add => add(as_prose(report))) catch e {
+  output = if options.json { json.pretty(json.encode(report)) + "\n" } else { as_prose(report) }
+  io.with_stdout(add => add(output)) catch e {
     return report_failure("the report is incomplete: {e}")
   }
 

@@ -1,4 +1,5 @@
 // These tests run the real main on a simulated machine.
+import json
 import server/scenarios { CommandResult, run_command, write_file }
 
 fn with_list(list: Str, scene: fn()) {
@@ -94,6 +95,22 @@ test "shows each region's copies, and which regions have too many or none" with 
         /here/srv/a (5 files in 1 folder)
           copied 3 times, by all, onward, side
       """)
+  })
+}
+
+test "--json has every copy, where the prose stops at 30" with scenarios {
+  jobs = List.filled_by(
+    32,
+    n => `{"name": "N", "source": "a", "destination": "/bN"}`.replace("N", "{n}"),
+  )
+  with_list(`{"jobs": [` + jobs.join(",") + "]}", () => {
+    write_file("a/f", "")
+    expect run_command("jobs.json").stdout.contains("/b29/sample.txt  [29]\n    and 2 more\n")
+
+    printed = run_command("--json jobs.json")
+    region = json.decode<Report>(printed.stdout).regions.last() else panic("no regions")
+    expect printed.exit_code == 1 and region.folder == "/here/a"
+    expect region.copies.map(made => made.to) == List.filled_by(32, n => "/b{n}/sample.txt")
   })
 }
 

@@ -1,5 +1,6 @@
 // What a survey found, with jobs by their names and places by their paths. Every text in it is safe
 // to print.
+import json { Json }
 import ./atlas { Atlas, Location, shown }
 import ./jobs { Job }
 import ./journey { Journey, Outcome }
@@ -56,6 +57,8 @@ pub data Report {
   idle: List<Text>,
   gaps: List<Text>,
 }
+
+pub Report is Json
 
 pub table Verdict | exit_code: u8 {
   clean           | 0
