@@ -109,6 +109,7 @@ fn summary(report: Report) -> Text {
     "{report.regions.count(region => region.lacks_cover())} not covered",
   ]
   var line = "{report.jobs.size.with_noun("job", "jobs")}: {counts.join(", ")}.\n"
+  if not report.idle.is_empty() { line.add("Some jobs copy nothing.\n") }
   if report.verdict() is :incomplete {
     line.add("The survey is incomplete, so there may be more.\n")
   }

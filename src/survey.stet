@@ -8,7 +8,7 @@ import ./loops { Loop }
 import ./network { Network }
 import ./pattern { ordinary_name, usual_sample_name, wildcards_in }
 import ./printable { printable }
-import ./regions { Region, find_regions }
+import ./regions { Region, find_regions, is_a_copy }
 import ./view { Outlook, View, legs_between }
 import ./writers { Clash, find_clashes }
 
@@ -63,10 +63,6 @@ fn Fieldwork.add_job(edit self, id: Size, job: Job) -> Ends {
 
   from = ends.source?.folder else return ends
   to = ends.destination?.folder else return ends
-  if not @atlas.folders[from].exists {
-    @idle.push("{owner}: its source {shown(@atlas.place(from))} doesn't exist")
-  }
-
   reading = Outlook {
     exclusions: job.exclusions,
     follows_links: job.follows_source_links,
@@ -99,6 +95,14 @@ fn Fieldwork.expect_covered(edit self, path: Str) {
   @expected.add_all(view.seen)
 }
 
+// A source that another job is going to make is only early. Any other has been renamed or removed.
+fn is_gone(atlas: Atlas, network: Network, job: Size, source: FolderId) -> Bool {
+  if atlas.folders[source].exists { return false }
+  place = atlas.place(source)
+  not network.legs.any(leg => leg.job != job and leg.to.starts_with(place))
+    and not is_a_copy(atlas, network, network.sample_in(place))
+}
+
 // Relative paths start at `base`. `limit` bounds the copies that are followed for one file, and the
 // links that are followed for one job.
 pub fn Survey.of(list: JobList, base: Str, limit: Int) -> Survey {
@@ -113,6 +117,13 @@ pub fn Survey.of(list: JobList, base: Str, limit: Int) -> Survey {
   }
 
   network = Network.new(work.legs, sample_name else usual_sample_name)
+  for id, job in list.jobs {
+    source = ends[id].source?.folder else continue
+    if not is_gone(work.atlas, network, id, source) { continue }
+    path = shown(work.atlas.place(source))
+    work.idle.push("job {printable(job.name)}: its source {path} doesn't exist")
+  }
+
   search = find_loops(network, limit)
   habits = Habits.of(work.atlas, network, wildcards, work.seen, limit)
   regions = find_regions(work.atlas, network, habits, work.expected, limit)

@@ -36,7 +36,15 @@ test "two names for one destination are two writers" {
 test "a source that's gone, or is its own destination, copies nothing" {
   with Ground = FakeGround.new(["/srv/maps/", "/srv/charts -> maps"]) {
     expect survey_of([job_of("a", "gone", "x"), job_of("b", "charts", "maps")]).idle
-      == ["job a: its source /srv/gone doesn't exist", "job b: it copies /srv/maps onto itself"]
+      == ["job b: it copies /srv/maps onto itself", "job a: its source /srv/gone doesn't exist"]
+  }
+}
+
+test "a source that another job will make isn't gone" {
+  with Ground = FakeGround.new(["/srv/maps/x/"]) {
+    first = job_of("a", "maps", "/nas/m")
+    expect survey_of([first, job_of("b", each("/nas", "/nas/m", "/nas/m/x"), "/usb")]).idle == []
+    expect survey_of([first, job_of("b", "/nas/m/y", "/usb")]).idle.size == 1
   }
 }
 
