@@ -76,7 +76,9 @@ fn read_job(written: WrittenJob) -> Job {
 // An unknown field is refused, since a misspelled "exclude" would change every finding.
 pub fn JobList.parse(contents: [u8]) -> JobList {
   written = json.decode_strict<WrittenList>(contents) catch e {
-    fail InvalidList { message: "{e}" }
+    offset = e.offset else fail InvalidList { message: "{e}" }
+    line_number = contents.first_items(offset).count(byte => byte == '\n') + 1
+    fail InvalidList { message: "line {line_number}: {e}" }
   }
 
   var jobs = List<Job>(), names = Set<Text>()

@@ -24,6 +24,10 @@ test "a misspelled or missing field is refused" {
   expect job_refusal(`"source": "a"`).contains("destination")
 }
 
+test "a mistake in the JSON is given with its line" {
+  expect refusal("\{\"jobs\": [\n\n,]}").starts_with("line 3: ")
+}
+
 test "a path that isn't plainly local is refused" {
   expect job_refusal(`"source": "", "destination": "b"`) == `job maps: "": a path can't be empty`
   expect job_refusal(`"source": "a", "destination": "nas:/b"`).contains("only local folders")
