@@ -8,6 +8,7 @@ pub type Outcome =
   | again    // Another route has already put it there.
   | back     // This route has passed there before, as in a two-way sync.
   | looping  // The leg has been seen to nest this file, so it's followed no further.
+  | skipped  // The file is known to nest, and another of its copies was followed along this leg.
 
 // `after` is the hop that made the copy that this one reads, or none if it reads the original.
 pub data Hop { after: Size?, leg: Size, landing: Place, outcome: Outcome }
@@ -48,6 +49,7 @@ type Search {
   visited: Set<Place>,
   nesting_legs: Set<Size> = Set(),  // those that the file has come back to by a loop
   legs_on_loops: Set<Size> = Set(),
+  followed_legs: Set<Size> = Set(),
 }
 
 // The file has come along `way` to `here`, where `leg` is about to copy it. If that leg is on the
@@ -91,8 +93,11 @@ fn Search.spread(edit self, network: Network, after: Size?, max_hops: Int) {
       :again
     } else if @nesting_legs.has(leg) {
       :looping
+    } else if not @journey.loops.is_empty() and @followed_legs.has(leg) {
+      :skipped
     } else {
       @visited.add(landing)
+      @followed_legs.add(leg)
       :fresh
     }
 
@@ -101,7 +106,7 @@ fn Search.spread(edit self, network: Network, after: Size?, max_hops: Int) {
 }
 
 // This ends even without the limit. A file that could reach endlessly many places has a route that
-// repeats a loop, and each loop that's found takes a leg out of the search.
+// repeats a loop, and once a loop is found, no leg is followed that has been followed before.
 pub fn follow(network: Network, file: [Text], max_hops: Int) -> Journey {
   var search = Search { journey: Journey { start: file }, visited: Set() }
   search.spread(network, none, max_hops)

@@ -52,6 +52,17 @@ test "a loop may need one job twice" {
   expect loops_of(legs) == ["a/f > a/x/f > a/x/x/f > a/y/f"]
 }
 
+test "eight machines that all back each other up show every job on a loop, within the limit" {
+  var legs = List<Leg>()
+  for from in 0..8 {
+    for to in 0..8 {
+      if from != to { legs.push(leg_of(legs.size, "{from}", "{to}/from-{from}")) }
+    }
+  }
+
+  expect loops_of(legs).size == 28
+}
+
 test "a journey is cut short only if it has more hops than the limit" {
   network = Network.new([leg_of(0, "a", "b"), leg_of(1, "b", "c")], "f")
   expect not follow(network, place("a/f"), 2).is_cut_short

@@ -45,6 +45,7 @@ table remark(outcome: Outcome) -> Str {
   :again   => ", where another route puts it too"
   :back    => ", back where it was"
   :looping => ", and on without end"
+  :skipped => ", not followed further"
 }
 
 fn and_more(count: Int) -> Text {
