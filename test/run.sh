@@ -18,8 +18,51 @@ expect_text() {
   grep -qF -- "$2" "$1" || { echo "expected '$2' in $1, but got: $(cat "$1")"; exit 1; }
 }
 
+here=$(pwd -P)
 echo '{"jobs": []}' > empty.json
 expect_exit 0 "$PROGRAM" empty.json
+
+# Links hide a loop and a second writer. Nothing is made, changed or copied.
+mkdir -p site/maps/in site/plots site/nas
+touch site/maps/stand.gpkg site/plots/plot.csv
+ln -s maps/in site/tablets
+ln -s "$here/site/nas" site/backup
+cat > site/jobs.json <<'JOBS'
+{"jobs": [{"name": "maps", "source": "maps", "destination": "nas/new"},
+          {"name": "plots", "source": "plots/../plots/", "destination": "backup/new"},
+          {"name": "back", "source": "backup/new", "destination": "tablets"}]}
+JOBS
+ls -lR --full-time site > before
+expect_exit 1 "$PROGRAM" site/jobs.json
+ls -lR --full-time site | diff before -
+expect_text out "$here/site/tablets is a link to maps/in"
+expect_text out "$here/site/plots/sample.txt -> $here/site/nas/new/sample.txt  [plots]"
+expect_text out "-> $here/site/maps/in/sample.txt  [back]"
+expect_text out '3 jobs: 1 loop, 1 shared destination'
+
+# A list from a pipe starts at the current folder.
+cat site/jobs.json | (cd site && "$PROGRAM" /dev/stdin) > piped || true
+diff out piped
+
+# A name can't add a line to the report, and needn't be UTF-8.
+mkdir -p odd/kept "odd/$(printf 'a\nb')" "odd/$(printf 'For\352t')/x"
+touch "odd/$(printf 'For\352t')/x/file"
+ln -s "odd/$(printf 'For\352t')/x" latin
+echo '{"survey": ["odd"], "jobs": [{"name": "a", "source": "latin", "destination": "copy"}]}' > odd.json
+expect_exit 1 "$PROGRAM" odd.json
+expect_text out "$here"'/odd/a\x0ab (0 files in 1 folder)'
+expect_text out "from $here"'/odd/For\xeat/x'
+
+# A loop that has run until its paths are too long is found, and the rest is a gap.
+name=$(printf '%0200d' 0)
+nest=$name/$name/$name/$name/$name/$name/$name/$name/$name/$name/$name
+mkdir -p "deep/$nest" "deeper/$nest"
+mv "deeper/$name" "deep/$nest/"
+echo "{\"jobs\": [{\"name\": \"a\", \"source\": \"deep\", \"destination\": \"deep/$name\"}]}" > deep.json
+expect_exit 3 "$PROGRAM" deep.json
+expect_text out '1 job: 1 loop'
+expect_text out "can't be read"
+rm -r deep
 
 expect_exit 2 "$PROGRAM" missing
 expect_text err 'no such file or folder'

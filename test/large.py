@@ -1,0 +1,65 @@
+#!/usr/bin/env python3
+# Surveys a large office, and the tangles that are hardest to follow.
+import json
+import os
+import subprocess
+import sys
+import time
+
+# The number of projects in each department, which an argument can raise.
+PROJECTS = int(sys.argv[1]) if len(sys.argv) > 1 else 50
+
+
+def survey(title, jobs, exit_code, folders=()):
+    with open("jobs.json", "w") as file:
+        json.dump({"survey": list(folders), "jobs": [{"name": str(n), **job} for n, job in enumerate(jobs)]}, file)
+    began = time.time()
+    run = subprocess.run([os.environ["PROGRAM"], "--json", "jobs.json"], capture_output=True)
+    print(f"{title}: {time.time() - began:.1f} s, {len(run.stdout)} bytes")
+    assert run.returncode == exit_code, (title, run.returncode, run.stderr)
+    return json.loads(run.stdout)
+
+
+def job(source, destination, **options):
+    return {"source": source, "destination": destination, **options}
+
+
+for department in range(40):
+    for project in range(PROJECTS):
+        for part in ["maps", "photos/2026", "notes"]:
+            folder = f"office/d{department}/p{project}/{part}"
+            os.makedirs(folder)
+            for name in ["1.csv", "2.csv", "3.jpg", "4.pdf", "5.tmp"]:
+                open(f"{folder}/{name}", "w").close()
+
+exclude = ["*.tmp", "*.bak", "~*", "[Tt]humbs.db", "cache/", "/old/**/drafts"]
+jobs = [job(f"office/d{n}", f"nas/d{n}", exclude=exclude) for n in range(39)]
+jobs += [job(f"nas/d{n}", f"vault/d{n}", exclude=exclude) for n in range(39)]
+report = survey("office", jobs, 1, ["office"])
+uncovered = [region for region in report["regions"] if region["is_uncovered"]]
+assert [(os.path.relpath(r["folder"]), r["file_count"]) for r in uncovered] == [("office/d39", 15 * PROJECTS)]
+assert sum(len(region["left_out"]) for region in report["regions"]) == 39 * 3 * PROJECTS
+
+# One loop through 60 jobs, and then the same with an exclusion halfway around.
+ring = [job(f"ring/{n}", f"ring/{n + 1}") for n in range(59)] + [job("ring/59", "ring/0/in")]
+assert [len(loop["steps"]) for loop in survey("ring", ring, 1)["loops"]] == [60]
+ring[30]["exclude"] = ["/in/in/in"]
+assert survey("broken ring", ring, 1)["loops"] == []
+
+# Eight machines that all back each other up. Every job is on some loop.
+mesh = [job(f"mesh/{a}", f"mesh/{b}/from-{a}") for a in range(8) for b in range(8) if a != b]
+report = survey("mesh", mesh, 1)
+assert len({step["job"] for loop in report["loops"] for step in loop["steps"]}) == len(mesh)
+
+# Each stage doubles the copies, to 2^30 in all. That isn't a loop, and it can't be followed.
+stages = [job(f"stage/{n}", f"stage/{n + 1}/{side}") for n in range(30) for side in "ab"]
+report = survey("doubling", stages, 3)
+assert report["loops"] == [] and all("too many copies" in gap for gap in report["gaps"])
+
+# Folders that all link to each other have more paths than could be walked.
+for a in range(14):
+    os.makedirs(f"web/{a}")
+    for b in range(14):
+        os.symlink(f"../{b}", f"web/{a}/{b}")
+report = survey("links", [job("web/0", "web-copy", follow_source_links=True)], 3)
+assert any("too many links" in gap for gap in report["gaps"])
