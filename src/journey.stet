@@ -44,6 +44,17 @@ fn Journey.way_to(self, hop: Size?) -> List<Size> {
 // How many copies the jobs would write. A file that comes back to where it was isn't written again.
 pub fn Journey.copy_count(self) -> Int { @hops.count(hop => hop.outcome is not :back) }
 
+// Each hop copies the original or an earlier copy, by a leg that doesn't exclude it.
+spec fn Journey.is_possible(self, network: Network) -> Bool {
+  every at, hop in @hops {
+    hop.leg < network.legs.size and match hop.after {
+      some(earlier) =>
+        earlier < at and network.legs[hop.leg].copies(@hops[earlier].landing, hop.landing)
+      none => network.legs[hop.leg].copies(@start, hop.landing)
+    }
+  }
+}
+
 type Search {
   journey: Journey,
   visited: Set<Place>,
@@ -55,6 +66,8 @@ type Search {
 // The file has come along `way` to `here`, where `leg` is about to copy it. If that leg is on the
 // way already, what lies between may be a loop.
 fn Search.look_for_loop(edit self, network: Network, way: [Size], here: [Text], leg: Size) {
+  claim @journey.hops == old @journey.hops and @journey.start == old @journey.start
+
   for at, hop in reverse way {
     if @journey.hops[hop].leg != leg { continue }
     earlier = @journey.place_after(@journey.hops[hop].after)
@@ -76,6 +89,9 @@ fn Search.look_for_loop(edit self, network: Network, way: [Size], here: [Text], 
 
 // Adds a hop for each leg that copies the file from where `after` left it.
 fn Search.spread(edit self, network: Network, after: Size?, max_hops: Int) {
+  proved require @journey.is_possible(network)
+  claim @journey.is_possible(network) and @journey.start == old @journey.start
+
   here = copy @journey.place_after(after)
   way = @journey.way_to(after)
   for leg in network.legs_from(here) {
@@ -108,6 +124,8 @@ fn Search.spread(edit self, network: Network, after: Size?, max_hops: Int) {
 // This ends even without the limit. A file that could reach endlessly many places has a route that
 // repeats a loop, and once a loop is found, no leg is followed that has been followed before.
 pub fn follow(network: Network, file: [Text], max_hops: Int) -> Journey {
+  claim result.start == file and result.is_possible(network)
+
   var search = Search { journey: Journey { start: file }, visited: Set() }
   search.spread(network, none, max_hops)
 

@@ -115,6 +115,8 @@ pub fn legs_between(
   destination: View,
   exclusions: [Pattern],
 ) -> List<Leg> {
+  claim every leg in result { leg.job == job and leg.exclusions == exclusions }
+
   starts = Set.of(source.windows.keys() + destination.windows.keys())
   var holes = Map<List<Text>, List<List<Text>>>()
   for start in starts {
