@@ -8,7 +8,8 @@ SPEC.md is a short brief, so these were decided without the owner.
   `rsync -a source/ destination/` does. Deleting, schedules and remote machines aren't modeled.
 - **Which folders ought to be covered?** The list can name them. Otherwise only the sources are.
 - **Is a second backup a fault?** The survey can't know what was meant, so it reports every region
-  whose files are copied more than once.
+  whose files are copied more than once. A folder that's excluded on purpose is reported too.
+- **Does a job need rules that include files?** They're refused, and so is a remote path.
 
 ## Rules that must always hold
 1. No job is ever run, and the survey changes nothing on the disk.
@@ -21,3 +22,27 @@ SPEC.md is a short brief, so these were decided without the owner.
 6. A file is never shown going through a job that excludes it, so a region that nothing copies is
    never called covered.
 7. A survey that couldn't see everything says so, and never passes for a clean one.
+
+## Other rules
+- A region is a folder and those below it whose files travel alike. It's judged by a sample whose
+  name matches no exclusion, usually sample.txt. If the survey finds no such name, that's a gap.
+- A folder is covered if a job copies it, or if a job writes it from a folder that still exists.
+  Single files in such a copy aren't compared with the original.
+- Existing files that every job excludes by name are listed as not covered.
+- An uncovered folder that holds only other regions, and no files, isn't a finding. Links don't
+  count as files.
+- A folder that every job excludes isn't looked into, unless it's in a `survey` folder.
+- A two-way sync isn't a loop, and the trip back isn't a second copy. Nor is nesting that an
+  exclusion stops at some depth a loop, though it's reported as repeated copying.
+- Two writers are reported even if the files that would collide don't exist yet.
+- Not every loop is listed. A longer one is left out if shorter ones show all its jobs, and one can
+  hide behind another, so survey again after a mend.
+- A followed link that leads back into a folder above it is a gap, and so is a path of more than
+  4,095 bytes.
+- A missing source isn't a finding if another job is going to make it.
+- A folder that's mounted twice goes by the path at which the survey first met it. Two mounts that
+  the system gives different devices, as an overlay or a share mounted twice can, count as two.
+- Names are compared exactly, apart from finding a job's existing folders on a disk that ignores case.
+- The survey sees the links that exist now, and not those that a job would copy.
+- In the report, even as JSON, a backslash is doubled, and a control character or a byte that isn't
+  UTF-8 is written as `\xNN`.
