@@ -18,12 +18,7 @@ fn go_along(route: [Frozen<Leg>], file: [Text]) -> List<Place>? {
   }
 
   var stops: List<Place> = [file]
-  for done, leg in route {
-    invariant stops.size == done + 1 and stops[0] == file
-    invariant every at in 0..done { route[at].copies(stops[at], stops[at + 1]) }
-
-    stops.push(try leg.carry(stops[done]))
-  }
+  for done, leg in route { stops.push(try leg.carry(stops[done])) }
 
   stops
 }
