@@ -48,6 +48,15 @@ test "a source that another job will make isn't gone" {
   }
 }
 
+test "a source can be made through a chain of folders that don't exist yet" {
+  with Ground = FakeGround.new(["/srv/office/permits/f"]) {
+    (first, last) = (job_of("a", "office", "B"), job_of("c", "C/permits", "D"))
+    expect survey_of([first, job_of("b", "B", "C"), last]).idle == []
+    expect survey_of([first, job_of("b", "B", "C", exclude: "permits/"), last]).idle
+      == ["job c: its source /srv/C/permits doesn't exist"]
+  }
+}
+
 test "whatever the survey can't see or follow is a gap" {
   with Ground = FakeGround.new(["/srv/a/", "/srv/b/x locked", "/srv/file"]) {
     expect survey_of([job_of("a", "a", "file")]).gaps
