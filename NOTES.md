@@ -22,6 +22,8 @@ SPEC.md is a short brief, so these were decided without the owner.
 6. A file is never shown going through a job that excludes it, so a region that nothing copies is
    never called covered.
 7. A survey that couldn't see everything says so, and never passes for a clean one.
+8. Whatever the order of the list, a job that can't work is always reported, and no other job is
+   said to lack its source.
 
 ## Other rules
 - A region is a folder and those below it whose files travel alike. It's judged by a sample whose
@@ -39,7 +41,14 @@ SPEC.md is a short brief, so these were decided without the owner.
   hide behind another, so survey again after a mend.
 - A followed link that leads back into a folder above it is a gap, and so is a path of more than
   4,095 bytes.
-- A missing source isn't a finding if another job is going to make it.
+- A job can work if its source exists or is going to be made. One that can't is a finding, but still
+  shows in journeys, loops and pairs of writers.
+- Only a job that can work makes folders: its destination, its copies of the folders that it doesn't
+  exclude and that exist or are going to be made, and the folders above those. Such a chain may have
+  any length, but starts from folders that exist.
+- If `--limit` leaves it unsettled whether a folder will be made, the job that needs it is listed as
+  a gap, and not as copying nothing. Jobs that both nest a folder and empty it into its parent can
+  do that at any limit.
 - A folder that's mounted twice goes by the path at which the survey first met it. Two mounts that
   the system gives different devices, as an overlay or a share mounted twice can, count as two.
 - Names are compared exactly, apart from finding a job's existing folders on a disk that ignores case.

@@ -34,7 +34,7 @@ To install it, build with `stet release -o out/folder-survey`, and ship the fold
 | Option | |
 |-|-|
 | `--json` | Prints the whole report as JSON. The prose shortens long lists of copies and files. |
-| `--limit N` | Follows at most N copies of one file, and about N links for one job. It's 10,000 by default. |
+| `--limit N` | Follows at most N copies of one file, about N links for one job, and N missing names in the search for what would make one folder. It's 10,000 by default. |
 
 It exits with 0 if it found nothing, 1 if it found something, and 2 if it couldn't use the list or
 print the report. It exits with 3 if it couldn't read a folder, follow a link or stay within the

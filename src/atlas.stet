@@ -187,9 +187,16 @@ fn Atlas.read_entries(edit self, id: FolderId) -> Entries {
   entries
 }
 
-// Whether a folder has been seen at this place.
-pub fn Atlas.has_folder(self, place: [Text]) -> Bool {
+// How many of the place's names, from the first, lead through folders that have been seen.
+pub fn Atlas.depth_seen(self, place: [Text]) -> Size {
   var at = root
-  for name in place { at = @folders[at].children.get(name) else return false }
-  @folders[at].exists
+  for depth, name in place {
+    at = @folders[at].children.get(name) else return depth
+    if not @folders[at].exists { return depth }
+  }
+
+  place.size
 }
+
+// Whether a folder has been seen at this place.
+pub fn Atlas.has_folder(self, place: [Text]) -> Bool { @depth_seen(place) == place.size }

@@ -71,22 +71,29 @@ fn World.survey(self) -> Survey {
   }
 }
 
+fn ModelJob.is_unsettled_in(self, found: Survey) -> Bool {
+  found.gaps.any(gap => gap.starts_with("job {@name}: it isn't settled"))
+}
+
 test "exactly the jobs that can't work are listed, in small worlds" {
   set_time_limit(120s)
-  var rng = random.new(each(1..5)), early_jobs = 0, dead_jobs = 0
+  var rng = random.new(each(1..5)), early_jobs = 0, dead_jobs = 0, tangles = 0
   for _ in 0..250 {
     world = random_world(edit rng)
     made = world.run_jobs()
     dead = world.jobs.filter(job => not made.has(job.source))
-    lines =
-      dead.map(job => "job {job.name}: its source {job.source.trim_suffix("/")} doesn't exist")
-
     found = world.survey()
-    expect found.gaps == []
-    expect found.idle.filter(line => not line.ends_with("onto itself")) == lines
+
+    // Only a loop can take the search to its limit, and the dead job is then a gap.
+    settled = dead.filter(job => found.loops.is_empty() or not job.is_unsettled_in(found))
+    expect found.gaps.size == dead.size - settled.size
+    expect found.idle.filter(line => not line.ends_with("onto itself")) == settled.map(
+      job => "job {job.name}: its source {job.source.trim_suffix("/")} doesn't exist"
+    )
+    if not found.gaps.is_empty() { tangles += 1 }
     dead_jobs += dead.size
     early_jobs += world.jobs.count(job => not world.folders.has(job.source)) - dead.size
   }
 
-  expect early_jobs > 50 and dead_jobs > 50
+  expect early_jobs > 50 and dead_jobs > 50 and tangles <= 2
 }

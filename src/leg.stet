@@ -1,5 +1,5 @@
 // How a job moves files from one real folder to another.
-import ./pattern { Pattern, excludes_file, is_excluded }
+import ./pattern { Pattern, excludes_file, excludes_folder, is_excluded }
 
 // The names that lead from / to a file or a folder. There's no link among them, and a folder that's
 // mounted twice goes by only one of its paths, so two places are the same if they're equal.
@@ -61,6 +61,20 @@ pub fn Leg.origin_of(self, landing: [Text]) -> Place? {
 
   rest = try path_below(landing, @to)
   if @passes(rest) { @from + rest } else { none }
+}
+
+// Returns the folder that the leg would copy to this one, or none if there can't be any. A folder
+// is copied even if all that's in it is excluded.
+pub fn Leg.original_of(self, folder: [Text]) -> Place? {
+  if not folder.starts_with(@to) { return none }
+  rest = folder[@to.size..]
+  if @holes.any(hole => rest.starts_with(hole)) { return none }
+  path = @under + rest
+  for depth in 1..=path.size {
+    if excludes_folder(@exclusions, path[..depth]) { return none }
+  }
+
+  @from + rest
 }
 
 // Whether the file is in the leg's source, and an exclusion keeps it from being copied.

@@ -15,7 +15,7 @@ type Limit = Int where 1 <= it
 data Options {
   jobs: cli.File,
   json: Bool,             // print the whole report as JSON
-  limit: Limit = 10_000,  // follow at most N copies of one file, and N links for one job
+  limit: Limit = 10_000,  // follow N copies of a file, N links for a job, N steps to a source
 }
 
 Options is cli.Cli { jobs as "JOBS", limit as "--limit N" }

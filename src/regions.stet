@@ -30,7 +30,7 @@ data Kind { habit: Size, is_uncovered: Bool }
 
 // Whether a file in this place is some job's copy of a folder that's still there. A folder that's
 // left in a destination after its original was renamed isn't, and nor is one that was made there.
-pub fn is_a_copy(atlas: Atlas, network: Network, file: [Text]) -> Bool {
+fn is_a_copy(atlas: Atlas, network: Network, file: [Text]) -> Bool {
   network.legs_to(file).any(id => {
     network.legs[id].origin_of(file) is some(origin) and atlas.has_folder(origin[..origin.size - 1])
   })

@@ -1,14 +1,15 @@
 // Looks at the real folders behind a list of jobs, and gathers what the searches find.
 import ./atlas { Atlas, FolderId, Location, root, shown }
+import ./forecast { Forecast }
 import ./habits { Habits }
 import ./jobs { Job, JobList }
 import ./journey { find_loops }
-import ./leg { Leg }
+import ./leg { Leg, Place }
 import ./loops { Loop }
 import ./network { Network }
 import ./pattern { ordinary_name, usual_sample_name, wildcards_in }
 import ./printable { printable }
-import ./regions { Region, find_regions, is_a_copy }
+import ./regions { Region, find_regions }
 import ./view { Outlook, View, legs_between }
 import ./writers { Clash, find_clashes }
 
@@ -38,6 +39,8 @@ type Fieldwork {
   gaps: Set<Text> = Set(),
 }
 
+fn title(job: Job) -> Text { "job {printable(job.name)}" }
+
 fn Fieldwork.locate(edit self, owner: Str, path: Str) -> Location? {
   whole_path = if path.starts_with("/") { Text(path) } else { "{@base}/{path}" }
   @atlas.locate(root, whole_path) catch lost {
@@ -55,7 +58,7 @@ fn Fieldwork.look_below(edit self, owner: Str, top: FolderId, outlook: Outlook) 
 }
 
 fn Fieldwork.add_job(edit self, id: Size, job: Job) -> Ends {
-  owner = "job {printable(job.name)}"
+  owner = title(job)
   ends = Ends {
     source: @locate("{owner}: source", job.source),
     destination: @locate("{owner}: destination", job.destination),
@@ -95,16 +98,25 @@ fn Fieldwork.expect_covered(edit self, path: Str) {
   @expected.add_all(view.seen)
 }
 
-// A source that another job is going to make is only early. Any other has been renamed or removed.
-fn is_gone(atlas: Atlas, network: Network, job: Size, source: FolderId) -> Bool {
-  if atlas.folders[source].exists { return false }
-  place = atlas.place(source)
-  not network.legs.any(leg => leg.job != job and leg.to.starts_with(place))
-    and not is_a_copy(atlas, network, network.sample_in(place))
+// The folders that a job can't work without.
+fn Ends.needs(self, atlas: Atlas) -> List<Place> {
+  if @source is some(source) { [atlas.place(source.folder)] } else { [] }
 }
 
-// Relative paths start at `base`. `limit` bounds the copies that are followed for one file, and the
-// links that are followed for one job.
+// A source that's going to be made is only early. Any other has been renamed or removed.
+fn Fieldwork.check_source(edit self, forecast: Forecast, owner: Str, source: Location) {
+  place = @atlas.place(source.folder)
+  match forecast.prospect_of(@atlas, place) {
+    :assured => {}
+    :hopeless => @idle.push("{owner}: its source {shown(place)} doesn't exist")
+    :unsettled => @gaps.add(
+      "{owner}: it isn't settled whether its source {shown(place)} will be made (see --limit)"
+    )
+  }
+}
+
+// Relative paths start at `base`. `limit` bounds the copies that are followed for one file, the
+// links that are followed for one job, and the search for what would make one missing folder.
 pub fn Survey.of(list: JobList, base: Str, limit: Int) -> Survey {
   wildcards = wildcards_in(list.jobs.flat_map(job => job.exclusions))
   var work = Fieldwork { base, limit, atlas: Atlas.new(wildcards) }
@@ -117,11 +129,9 @@ pub fn Survey.of(list: JobList, base: Str, limit: Int) -> Survey {
   }
 
   network = Network.new(work.legs, sample_name else usual_sample_name)
+  forecast = Forecast.new(network, ends.map(pair => pair.needs(work.atlas)), limit)
   for id, job in list.jobs {
-    source = ends[id].source?.folder else continue
-    if not is_gone(work.atlas, network, id, source) { continue }
-    path = shown(work.atlas.place(source))
-    work.idle.push("job {printable(job.name)}: its source {path} doesn't exist")
+    if ends[id].source is some(source) { work.check_source(forecast, title(job), source) }
   }
 
   search = find_loops(network, limit)

@@ -57,6 +57,41 @@ test "a source can be made through a chain of folders that don't exist yet" {
   }
 }
 
+test "a folder is made even if all that's in it is excluded" {
+  with Ground = FakeGround.new(["/srv/office/permits/f"]) {
+    first = job_of("a", "office", "B", exclude: "/permits/*")
+    expect survey_of([first, job_of("b", "B/permits", "C")]).idle == []
+  }
+}
+
+test "a followed link's copy is made only if the link leads to a folder" {
+  with Ground = FakeGround.new(["/srv/a/in -> /far", "/srv/a/lost -> /gone", "/far/x/"]) {
+    first = Job { ..job_of("a", "a", "B"), follows_source_links: true }
+    expect survey_of([first, job_of("b", "B/in/x", "C")]).idle == []
+    expect survey_of([first, job_of("b", "B/lost", "C")]).idle.size == 1
+    expect survey_of([first, job_of("b", "B/lost", "C"), job_of("c", "/far", "/gone")]).idle == []
+  }
+}
+
+test "a job that empties a folder into its parent doesn't keep the search going" {
+  with Ground = FakeGround.new(["/srv/a/in/in/x/", "/srv/a/p/y/"]) {
+    first = job_of("a", "a/in", "a")
+    expect survey_of([first, job_of("b", "a/x", "B")]).idle == []
+    found = survey_of([first, job_of("b", "a/y", "B")])
+    expect found.idle == ["job b: its source /srv/a/y doesn't exist"] and found.gaps == []
+  }
+}
+
+test "a source that the limit leaves unsettled is a gap, and isn't called gone" {
+  with Ground = FakeGround.new(["/srv/a/p/y/"]) {
+    tangle = [job_of("down", "a", "a/in"), job_of("up", "a/in", "a")]
+    found = survey_of(tangle + [job_of("b", "a/y", "B"), job_of("c", "a/gone", "C")])
+    expect found.idle == ["job c: its source /srv/a/gone doesn't exist"]
+    expect found.gaps
+      == ["job b: it isn't settled whether its source /srv/a/y will be made (see --limit)"]
+  }
+}
+
 test "whatever the survey can't see or follow is a gap" {
   with Ground = FakeGround.new(["/srv/a/", "/srv/b/x locked", "/srv/file"]) {
     expect survey_of([job_of("a", "a", "file")]).gaps
