@@ -92,6 +92,62 @@ test "a source that the limit leaves unsettled is a gap, and isn't called gone" 
   }
 }
 
+fn renamed_nas() -> FakeGround {
+  FakeGround.new([
+    "/srv/office/permits/f",
+    "/srv/maps/f",
+    "/srv/nas/daily/",
+    "/srv/backup -> nas/nightly",
+  ])
+}
+
+fn Survey.uncovered(self) -> List<Text> {
+  @regions.filter(region => region.is_at_risk()).map(region => shown(region.folder))
+}
+
+test "a job behind a broken link copies nothing and covers nothing" with Ground = renamed_nas() {
+  found = survey_of([job_of("permits", "office/permits", each("backup/permits", "backup"))])
+  expect found.idle == ["job permits: its destination is behind the broken link /srv/backup"]
+  expect found.uncovered() == ["/srv/office/permits"]
+  expect found.regions.map(region => region.journey.hops.size) == [0]
+}
+
+test "a link isn't broken if another job will make its folder" with Ground = renamed_nas() {
+  permits = job_of("permits", "office/permits", "backup/permits")
+  maps = job_of("maps", "maps", "nas/nightly/maps")
+  found = survey_of(each([permits, maps], [maps, permits]))
+  expect found.idle == [] and found.uncovered() == [] and found.gaps == []
+}
+
+test "two jobs behind one broken link don't help each other" with Ground = renamed_nas() {
+  found = survey_of([
+    job_of("permits", "office/permits", "backup/permits"),
+    job_of("maps", "maps", each("backup/maps", "backup/permits")),
+  ])
+  expect found.idle == [
+    "job permits: its destination is behind the broken link /srv/backup",
+    "job maps: its destination is behind the broken link /srv/backup",
+  ]
+  expect found.uncovered() == ["/srv/maps", "/srv/office/permits"] and found.clashes.size == 0
+}
+
+test "a job with both faults gets both lines" with Ground = renamed_nas() {
+  found = survey_of([job_of("a", "nas/nightly", "backup/in"), job_of("b", "maps", "maps")])
+  expect found.idle == [
+    "job b: it copies /srv/maps onto itself",
+    "job a: its source /srv/nas/nightly doesn't exist",
+    "job a: its destination is behind the broken link /srv/backup",
+  ]
+  expect found.loops.size == 0
+}
+
+test "the first link that leads to no folder is the one that's named" {
+  with Ground = FakeGround.new(["/srv/a/", "/srv/nas -> /nas", "/nas/b -> c/x", "/nas/c -> gone"]) {
+    expect survey_of([job_of("a", "a", "nas/b/new"), job_of("b", "a", "nas/new/er")]).idle
+      == ["job a: its destination is behind the broken link /nas/b"]
+  }
+}
+
 test "whatever the survey can't see or follow is a gap" {
   with Ground = FakeGround.new(["/srv/a/", "/srv/b/x locked", "/srv/file"]) {
     expect survey_of([job_of("a", "a", "file")]).gaps

@@ -44,6 +44,21 @@ expect_text out '3 jobs: 1 loop, 1 shared destination'
 cat site/jobs.json | (cd site && "$PROGRAM" /dev/stdin) > piped || true
 diff out piped
 
+# Nothing can be made through a broken link, until another job makes the folder that it leads to.
+mkdir -p renamed/office/permits renamed/maps renamed/nas/daily
+touch renamed/office/permits/felling.pdf
+ln -s nas/nightly renamed/backup
+permits='{"name": "permits", "source": "office/permits", "destination": "backup/permits"}'
+maps='{"name": "maps", "source": "maps", "destination": "nas/nightly/maps"}'
+expect_exit 1 mkdir -p renamed/backup/permits
+echo "{\"jobs\": [$permits]}" > renamed/jobs.json
+expect_exit 1 "$PROGRAM" renamed/jobs.json
+expect_text out "job permits: its destination is behind the broken link $here/renamed/backup"
+expect_text out "to   $here/renamed/nas/nightly/permits (doesn't exist yet)"
+expect_text out '1 not covered'
+echo "{\"jobs\": [$permits, $maps]}" > renamed/jobs.json
+expect_exit 0 "$PROGRAM" renamed/jobs.json
+
 # A name can't add a line to the report, and needn't be UTF-8.
 mkdir -p odd/kept "odd/$(printf 'a\nb')" "odd/$(printf 'For\352t')/x"
 touch "odd/$(printf 'For\352t')/x/file"
