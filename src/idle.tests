@@ -4,16 +4,17 @@ import glob
 import random
 import ./fake_ground { FakeGround }
 import ./ground { Ground }
-import ./helpers { job_of }
+import ./helpers { job_of, place }
 import ./jobs { JobList }
 import ./survey { Survey }
 
 // Each path begins and ends with a slash.
 data ModelJob { name: Text, source: Text, destination: Text, exclude: List<Text> }
 
-data World { folders: Set<Text>, jobs: List<ModelJob> }
+// A link's target may pass through a later link, but not an earlier one.
+data World { folders: Set<Text>, links: List<(Text, Text)>, jobs: List<ModelJob> }
 
-// Loops nest folders without end, so the model stops at twice the depth of any path in the list.
+// Loops nest folders without end, so the model stops at a depth that no path in the list reaches.
 const deepest = 6
 
 const exclusions: List<Text> = ["a", "b/", "/a", "/b", "/c/", "/*/a", "/a/*", "/b/**/a"]
@@ -23,6 +24,12 @@ fn random_folder(edit rng: random.Rng) -> Text {
   "/" + List.filled_by(depth, _ => Text(["a/", "b/", "c/"][rng.below(3)])).join("")
 }
 
+fn random_path(edit rng: random.Rng, links: [Str]) -> Text {
+  if rng.below(4) > 0 { return random_folder(edit rng) }
+  link = links[rng.below(links.size)]
+  "{link}{["", "a/", "b/"][rng.below(3)]}"
+}
+
 fn make_folders(edit folders: Set<Text>, path: Str) {
   for at, byte in path.bytes {
     if byte == '/' { folders.add(path[..at + 1]) }
@@ -30,16 +37,37 @@ fn make_folders(edit folders: Set<Text>, path: Str) {
 }
 
 fn random_world(edit rng: random.Rng) -> World {
-  var world = World { folders: Set(), jobs: [] }
+  var world = World { folders: Set(), links: [], jobs: [] }
   for _ in 0..4 { make_folders(edit world.folders, random_folder(edit rng)) }
+  world.links.push(("/l/", random_path(edit rng, ["/m/"])))
+  world.links.push(("/m/", random_folder(edit rng)))
   for number in 0..1 + rng.below(7) {
-    source = random_folder(edit rng)
-    destination = random_folder(edit rng)
+    source = random_path(edit rng, ["/l/", "/m/"])
+    destination = random_path(edit rng, ["/l/", "/m/"])
     exclude = List.filled_by(rng.below(2), _ => exclusions[rng.below(exclusions.size)])
     world.jobs.push(ModelJob { name: "{number}", source, destination, exclude })
   }
 
   world
+}
+
+// Where a path leads, and the links that it passes.
+fn World.resolve(self, path: Str) -> (Text, List<Text>) {
+  var real = Text(path), passed = List<Text>()
+  for (link, target) in @links {
+    if not real.starts_with(link) { continue }
+    real = target + real[link.size..]
+    passed.push(link)
+  }
+
+  (real, passed)
+}
+
+fn World.real(self, path: Str) -> Text { @resolve(path).0 }
+
+// The link at which `mkdir -p` would fail, given these folders.
+fn World.broken_link(self, folders: Set<Text>, job: ModelJob) -> Text? {
+  @resolve(job.destination).1.first_where(link => not folders.has(@real(link)))
 }
 
 // The folders that there are once the jobs have made all that they can.
@@ -48,12 +76,13 @@ fn World.run_jobs(self) -> Set<Text> {
   loop {
     count = folders.size
     for job in @jobs {
-      if not folders.has(job.source) { continue }
-      make_folders(edit folders, job.destination)
+      (source, destination) = (@real(job.source), @real(job.destination))
+      if not folders.has(source) or @broken_link(folders, job) is not none { continue }
+      make_folders(edit folders, destination)
       rules = glob.parse_gitignore(job.exclude.join("\n"))
       for folder in folders.keys() {
-        rest = folder.strip_prefix(job.source) else continue
-        landing = job.destination + rest
+        rest = folder.strip_prefix(source) else continue
+        landing = destination + rest
         if landing.count("/") <= deepest + 1 and not rules.ignores(rest, true) {
           folders.add(landing)
         }
@@ -66,34 +95,82 @@ fn World.run_jobs(self) -> Set<Text> {
 
 fn World.survey(self) -> Survey {
   jobs = @jobs.map(job => job_of(job.name, job.source, job.destination, job.exclude.join(" ")))
-  with Ground = FakeGround.new(@folders.keys().map(folder => folder[..])) {
+  lines = @folders.keys() + @links.map(((link, target)) => "{link} -> {target}")
+  with Ground = FakeGround.new(lines.map(line => line[..])) {
     Survey.of(JobList { jobs }, "", 10_000)
   }
 }
 
-fn ModelJob.is_unsettled_in(self, found: Survey) -> Bool {
-  found.gaps.any(gap => gap.starts_with("job {@name}: it isn't settled"))
+fn World.faults(self, made: Set<Text>, job: ModelJob) -> List<Text> {
+  var lines = List<Text>()
+  source = @real(job.source)
+  if not made.has(source) {
+    lines.push("job {job.name}: its source {source.trim_suffix("/")} doesn't exist")
+  }
+
+  if @broken_link(made, job) is some(link) {
+    lines.push("job {job.name}: its destination is behind the broken link {link.trim_suffix("/")}")
+  }
+
+  lines
+}
+
+fn check_idle(world: World, made: Set<Text>, found: Survey) {
+  listed = found.idle.filter(line => not line.ends_with("onto itself"))
+  faults = world.jobs.flat_map(job => world.faults(made, job))
+  if found.gaps.is_empty() {
+    expect listed == faults
+    return
+  }
+
+  // Only a loop can take the search to its limit, and each fault that it hides is then a gap.
+  expect found.loops.size > 0 and listed == faults.filter(line => listed.has(line))
+  expect found.gaps.all(gap => gap.contains("isn't settled"))
+  expect Set.of(found.gaps.map(gap => gap.cut(':').0))
+    == Set.of(faults.filter(line => not listed.has(line)).map(line => line.cut(':').0))
+}
+
+// Only the jobs with a way to their destination move files, or cover anything.
+fn check_cover(world: World, made: Set<Text>, found: Survey) {
+  open = world.jobs.filter(job => world.broken_link(made, job) is none)
+  moving = open.filter(job => world.real(job.source) != world.real(job.destination))
+  expect found.network.legs.map(leg => "{leg.job}") == moving.map(job => job.name)
+
+  ends = moving.flat_map(job => [world.real(job.source), world.real(job.destination)])
+  for source in world.jobs.map(job => world.real(job.source)) {
+    if not world.folders.has(source) or ends.any(end => source.starts_with(end)) { continue }
+    region = found.regions.last_where(it => place(source).starts_with(it.folder))
+    expect region?.is_uncovered == true
+  }
 }
 
 test "exactly the jobs that can't work are listed, in small worlds" {
   set_time_limit(120s)
-  var rng = random.new(each(1..5)), early_jobs = 0, dead_jobs = 0, tangles = 0
+  var rng = random.new(each(1..5)), tangles = 0
+  var early_jobs = 0, dead_jobs = 0, broken_links = 0, mended_links = 0
   for _ in 0..250 {
     world = random_world(edit rng)
     made = world.run_jobs()
-    dead = world.jobs.filter(job => not made.has(job.source))
     found = world.survey()
+    check_idle(world, made, found)
+    check_cover(world, made, found)
 
-    // Only a loop can take the search to its limit, and the dead job is then a gap.
-    settled = dead.filter(job => found.loops.is_empty() or not job.is_unsettled_in(found))
-    expect found.gaps.size == dead.size - settled.size
-    expect found.idle.filter(line => not line.ends_with("onto itself")) == settled.map(
-      job => "job {job.name}: its source {job.source.trim_suffix("/")} doesn't exist"
-    )
     if not found.gaps.is_empty() { tangles += 1 }
-    dead_jobs += dead.size
-    early_jobs += world.jobs.count(job => not world.folders.has(job.source)) - dead.size
+    for job in world.jobs {
+      if not made.has(world.real(job.source)) {
+        dead_jobs += 1
+      } else if not world.folders.has(world.real(job.source)) {
+        early_jobs += 1
+      }
+
+      if world.broken_link(made, job) is not none {
+        broken_links += 1
+      } else if world.broken_link(world.folders, job) is not none {
+        mended_links += 1
+      }
+    }
   }
 
-  expect early_jobs > 50 and dead_jobs > 50 and tangles <= 2
+  expect early_jobs > 50 and dead_jobs > 50 and broken_links > 50 and mended_links > 5
+  expect tangles <= 2
 }
