@@ -23,7 +23,8 @@ SPEC.md is a short brief, so these were decided without the owner.
    never called covered.
 7. A survey that couldn't see everything says so, and never passes for a clean one.
 8. Whatever the order of the list, a job that can't work is always reported, and no other job is
-   said to lack its source.
+   said to lack its source or to be behind a broken link.
+9. No folder is called covered on the strength of a job that's behind a broken link.
 
 ## Other rules
 - A region is a folder and those below it whose files travel alike. It's judged by a sample whose
@@ -41,8 +42,12 @@ SPEC.md is a short brief, so these were decided without the owner.
   hide behind another, so survey again after a mend.
 - A followed link that leads back into a folder above it is a gap, and so is a path of more than
   4,095 bytes.
-- A job can work if its source exists or is going to be made. One that can't is a finding, but still
-  shows in journeys, loops and pairs of writers.
+- A job can work if its source, and the folder that each link on the way to its destination leads
+  to, exist or are going to be made. That includes a destination that is itself a link.
+- Jobs that can't work are findings. They're listed in the list's order, after those that copy onto
+  themselves, with a line for a missing source and then one for the first broken link.
+- A job that only lacks its source still shows in journeys, loops and pairs of writers. One behind a
+  broken link doesn't, and nor does one whose link is unsettled. Its source still ought to be covered.
 - Only a job that can work makes folders: its destination, its copies of the folders that it doesn't
   exclude and that exist or are going to be made, and the folders above those. Such a chain may have
   any length, but starts from folders that exist.

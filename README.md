@@ -7,7 +7,8 @@ placed in each region would travel, and reports:
 - destinations with two writers
 - data that's copied repeatedly
 - regions that no job covers
-- jobs whose source is gone, or is their own destination
+- jobs that copy nothing, because their source is gone or is their own destination, or their
+  destination is behind a broken link
 
 Folders are told apart by device and inode, so links, `..` and bind mounts hide nothing. No job is
 run, and no file but the list is opened.

@@ -40,7 +40,8 @@ pub type Atlas {
   spellings: Map<FolderId, Set<Text>> = Map(),
 }
 
-pub data Link { at: Place, target: Text }
+// `folder` is where the link leads in the end, after any links in its target.
+pub data Link { at: Place, target: Text, folder: FolderId }
 
 // Where a path leads, and the links that it passes on the way.
 pub data Location { folder: FolderId, links: List<Link> = [] }
@@ -112,7 +113,7 @@ fn Atlas.listed_name(edit self, parent: FolderId, name: Str, identity: Identity)
 }
 
 // Follows a path as the system would. Unlike the system, it goes on where folders are missing,
-// since a job makes its destination.
+// even behind a link, since a job may be going to make them.
 pub fn Atlas.locate(edit self, start: FolderId, path: Str) -> Location {
   var location = Location { folder: start }
   @descend(edit location, path)
@@ -144,8 +145,10 @@ fn Atlas.descend(edit self, edit location: Location, path: Str) fails Lost {
       :missing => location.folder = @add(@folders[here].real, name, none)
       :link(target) => {
         if location.links.size >= max_links { fail Lost.link_circle }
-        location.links.push(Link { at, target })
+        position = location.links.size
+        location.links.push(Link { at, target, folder: here })
         @descend(edit location, target)
+        location.links[position].folder = location.folder
       }
       :file => fail Lost.not_folder
       :failed(why) => fail Lost.unreadable(why)

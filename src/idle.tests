@@ -148,7 +148,7 @@ test "exactly the jobs that can't work are listed, in small worlds" {
   set_time_limit(120s)
   var rng = random.new(each(1..5)), tangles = 0
   var early_jobs = 0, dead_jobs = 0, broken_links = 0, mended_links = 0
-  for _ in 0..250 {
+  for _ in 0..500 {
     world = random_world(edit rng)
     made = world.run_jobs()
     found = world.survey()

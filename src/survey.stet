@@ -1,5 +1,5 @@
 // Looks at the real folders behind a list of jobs, and gathers what the searches find.
-import ./atlas { Atlas, FolderId, Location, root, shown }
+import ./atlas { Atlas, FolderId, Link, Location, root, shown }
 import ./forecast { Forecast }
 import ./habits { Habits }
 import ./jobs { Job, JobList }
@@ -98,9 +98,16 @@ fn Fieldwork.expect_covered(edit self, path: Str) {
   @expected.add_all(view.seen)
 }
 
-// The folders that a job can't work without.
+// The folders that a job can't work without. It makes the rest of the way to its destination, but
+// nothing can be made through a link that leads nowhere.
 fn Ends.needs(self, atlas: Atlas) -> List<Place> {
-  if @source is some(source) { [atlas.place(source.folder)] } else { [] }
+  var needs = List<Place>()
+  if @source is some(source) { needs.push(atlas.place(source.folder)) }
+  if @destination is some(end) {
+    needs.extend(end.links.map(link => atlas.place(link.folder)))
+  }
+
+  needs
 }
 
 // A source that's going to be made is only early. Any other has been renamed or removed.
@@ -113,6 +120,40 @@ fn Fieldwork.check_source(edit self, forecast: Forecast, owner: Str, source: Loc
       "{owner}: it isn't settled whether its source {shown(place)} will be made (see --limit)"
     )
   }
+}
+
+// Returns whether each link on the way to a destination is sure to lead to a folder.
+fn Fieldwork.check_links(edit self, forecast: Forecast, owner: Str, links: [Link]) -> Bool {
+  var is_open = true
+  for link in links {
+    match forecast.prospect_of(@atlas, @atlas.place(link.folder)) {
+      :assured => {}
+      :hopeless => {
+        @idle.push("{owner}: its destination is behind the broken link {shown(link.at)}")
+        return false
+      }
+      :unsettled => {
+        @gaps.add("{owner}: it isn't settled whether {shown(link.at)} is broken (see --limit)")
+        is_open = false
+      }
+    }
+  }
+
+  is_open
+}
+
+// Reports the jobs that can't work, and drops the legs of those behind a broken link.
+fn Fieldwork.check_jobs(edit self, jobs: [Job], ends: [Ends], sample_name: Str) {
+  needs = ends.map(pair => pair.needs(@atlas))
+  forecast = Forecast.new(Network.new(@legs, sample_name), needs, @limit)
+  var blocked = Set<Size>()
+  for id, job in jobs {
+    if ends[id].source is some(source) { @check_source(forecast, title(job), source) }
+    destination = ends[id].destination else continue
+    if not @check_links(forecast, title(job), destination.links) { blocked.add(id) }
+  }
+
+  @legs.retain(leg => not blocked.has(leg.job))
 }
 
 // Relative paths start at `base`. `limit` bounds the copies that are followed for one file, the
@@ -128,12 +169,8 @@ pub fn Survey.of(list: JobList, base: Str, limit: Int) -> Survey {
     work.gaps.add("every name matches some exclusion, so the sample can't stand for all files")
   }
 
+  work.check_jobs(list.jobs, ends, sample_name else usual_sample_name)
   network = Network.new(work.legs, sample_name else usual_sample_name)
-  forecast = Forecast.new(network, ends.map(pair => pair.needs(work.atlas)), limit)
-  for id, job in list.jobs {
-    if ends[id].source is some(source) { work.check_source(forecast, title(job), source) }
-  }
-
   search = find_loops(network, limit)
   habits = Habits.of(work.atlas, network, wildcards, work.seen, limit)
   regions = find_regions(work.atlas, network, habits, work.expected, limit)
