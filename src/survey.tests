@@ -148,6 +148,37 @@ test "the first link that leads to no folder is the one that's named" {
   }
 }
 
+fn Survey.is_unsure_of(self, job: Str) -> Bool {
+  @gaps.any(gap => gap.starts_with("job {job}: it isn't settled"))
+}
+
+test "a source isn't called gone because a link was past the limit" {
+  with Ground = FakeGround.new(["/srv/a/in/x/", "/srv/b/in -> /far", "/far/y/"]) {
+    (first, source) = each(
+      (Job { ..job_of("first", "b", "new"), follows_source_links: true }, "new/in/y"),
+      (Job { ..job_of("first", "a", "b"), follows_destination_links: true }, "/far/x"),
+    )
+    jobs = [first, job_of("next", source, "/usb")]
+    expect survey_of(jobs).idle == [] and survey_of(jobs).gaps == []
+    expect survey_of(jobs, limit: 1).idle == [] and survey_of(jobs, limit: 1).is_unsure_of("next")
+  }
+}
+
+test "nor because its original couldn't be read, and the job behind a link to it covers nothing" {
+  with Ground = FakeGround.new(["/srv/a/hr locked", "/srv/maps/f", "/srv/pay -> B/hr/pay"]) {
+    first = each(job_of("first", "a", "B"), job_of("first", "a/hr/pay", "B/hr/pay/2026"))
+    found = survey_of([
+      first,
+      job_of("next", "B/hr/pay", "C"),
+      job_of("linked", "maps", "pay"),
+      job_of("dead", "B/gone", "D"),
+    ])
+    expect found.idle == ["job dead: its source /srv/B/gone doesn't exist"]
+    expect found.is_unsure_of("next") and found.is_unsure_of("linked")
+    expect found.uncovered() == ["/srv/maps"]
+  }
+}
+
 test "whatever the survey can't see or follow is a gap" {
   with Ground = FakeGround.new(["/srv/a/", "/srv/b/x locked", "/srv/file"]) {
     expect survey_of([job_of("a", "a", "file")]).gaps
