@@ -93,11 +93,13 @@ fn World.run_jobs(self) -> Set<Text> {
   }
 }
 
-fn World.survey(self) -> Survey {
+fn World.survey(self, limit: Int = 10_000, locked: [Text] = []) -> Survey {
   jobs = @jobs.map(job => job_of(job.name, job.source, job.destination, job.exclude.join(" ")))
-  lines = @folders.keys() + @links.map(((link, target)) => "{link} -> {target}")
+  lines = @folders.keys()
+    + @links.map(((link, target)) => "{link} -> {target}")
+    + locked.map(folder => "{folder} locked")
   with Ground = FakeGround.new(lines.map(line => line[..])) {
-    Survey.of(JobList { jobs }, "", 10_000)
+    Survey.of(JobList { jobs }, "", limit)
   }
 }
 
@@ -173,4 +175,25 @@ test "exactly the jobs that can't work are listed, in small worlds" {
 
   expect early_jobs > 50 and dead_jobs > 50 and broken_links > 50 and mended_links > 5
   expect tangles <= 2
+}
+
+test "a low limit or a locked folder can turn a fault into a gap, but never makes one up" {
+  set_time_limit(120s)
+  var rng = random.new(each(1..5))
+  for _ in 0..250 {
+    world = random_world(edit rng)
+    made = world.run_jobs()
+    locked = world.folders.keys()[1 + rng.below(world.folders.size - 1)]
+    for found in [world.survey(limit: 1 + rng.below(4)), world.survey(locked: [locked])] {
+      for job in world.jobs {
+        faults = world.faults(made, job)
+        owner = "job {job.name}:"
+        listed = found.idle.filter(line => line.starts_with(owner) and not line.ends_with("itself"))
+
+        // If one link is unsettled, a later one may be named, so this leaves out the paths.
+        expect listed.all(line => faults.any(fault => fault.cut('/').0 == line.cut('/').0))
+        expect listed == faults or found.gaps.any(gap => gap.starts_with(owner))
+      }
+    }
+  }
 }
