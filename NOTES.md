@@ -51,9 +51,9 @@ SPEC.md is a short brief, so these were decided without the owner.
 - Only a job that can work makes folders: its destination, its copies of the folders that it doesn't
   exclude and that exist or are going to be made, and the folders above those. Such a chain may have
   any length, but starts from folders that exist.
-- If `--limit` leaves it unsettled whether a folder will be made, the job that needs it is listed as
-  a gap, and not as copying nothing. Jobs that both nest a folder and empty it into its parent can
-  do that at any limit.
+- If `--limit` or a folder that can't be read leaves it unsettled whether a folder will be made, the
+  job that needs it is listed as a gap, and not as copying nothing. Jobs that both nest a folder and
+  empty it into its parent can do that at any limit.
 - A folder that's mounted twice goes by the path at which the survey first met it. Two mounts that
   the system gives different devices, as an overlay or a share mounted twice can, count as two.
 - Names are compared exactly, apart from finding a job's existing folders on a disk that ignores case.

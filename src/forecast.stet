@@ -5,16 +5,25 @@ import ./leg { Leg, Place }
 import ./network { Network }
 
 // `assured` means that the folder exists or is going to be made.
-pub type Prospect = assured | hopeless | unsettled
+pub type Prospect = assured | hopeless | unsettled(why: Text)
+
+// The job may make folders in this place that the survey knows nothing of.
+pub data BlindSpot { job: Size, place: Place }
 
 pub type Forecast {
   network: Network,
   needs: List<List<Place>>,            // for each job, the folders that it can't work without
   legs_below: Map<Place, List<Size>>,  // for each folder, the legs whose destination is inside it
+  blind_spots: List<BlindSpot>,
   limit: Int,
 }
 
-pub fn Forecast.new(network: Network, needs: [List<Place>], limit: Int) -> Forecast {
+pub fn Forecast.new(
+  network: Network,
+  needs: [List<Place>],
+  blind_spots: [BlindSpot],
+  limit: Int,
+) -> Forecast {
   var legs_below = Map<Place, List<Size>>()
   for id, leg in network.legs {
     for depth in 0..leg.to.size {
@@ -22,11 +31,12 @@ pub fn Forecast.new(network: Network, needs: [List<Place>], limit: Int) -> Forec
     }
   }
 
-  Forecast { network, needs, legs_below, limit }
+  Forecast { network, needs, legs_below, blind_spots, limit }
 }
 
-// A job makes a folder if it can work, and has `original` to copy there or below.
-data Maker { job: Size, original: Place }
+// A job makes a folder if it can work, and has `original` to copy there or below. That's none in a
+// blind spot.
+data Maker { job: Size, original: Place? }
 
 fn Forecast.makers_of(self, folder: [Text]) -> List<Maker> {
   var makers = List<Maker>()
@@ -39,6 +49,12 @@ fn Forecast.makers_of(self, folder: [Text]) -> List<Maker> {
     makers.push(Maker { job: @network.legs[id].job, original: @network.legs[id].from })
   }
 
+  for spot in @blind_spots {
+    if folder.starts_with(spot.place) or spot.place.starts_with(folder) {
+      makers.push(Maker { job: spot.job, original: none })
+    }
+  }
+
   makers
 }
 
@@ -47,18 +63,15 @@ type Search {
   wanted: Map<Place, Set<Place>> = Map(),  // each with the folders that wait for it
   queue: Deque<Place> = Deque(),           // the wanted folders to look at, or to look at again
   allowance: Int,
-  is_cut_short: Bool = false,
+  doubt: Text? = none,  // why the search may have missed a way to make the goal
 }
 
 fn Search.has(self, atlas: Atlas, folder: [Text]) -> Bool {
   atlas.has_folder(folder) or @made.has(folder)
 }
 
-// Returns a folder that the maker has to wait for, or none if it can make `folder` now.
-fn Search.obstacle(self, atlas: Atlas, needs: [Place], original: [Text], folder: [Text]) -> Place? {
-  if needs.first_where(need => not @has(atlas, need)) is some(need) { return need }
-  if @has(atlas, original) { return none }
-
+// Returns what to wait for, if a missing `original` is to be copied to `folder`.
+fn Search.step_toward(self, atlas: Atlas, original: [Text], folder: [Text]) -> Place {
   // A job that copies a/b to a would send the search from a/x to a/b/x, a/b/b/x and on without end.
   // So it only goes deeper by way of folders that are known to be there.
   if original.size > folder.size {
@@ -76,7 +89,7 @@ fn Search.wait_for(edit self, atlas: Atlas, obstacle: [Text], folder: [Text]) {
   if not @wanted.has(obstacle) {
     @allowance -= obstacle.size - atlas.depth_seen(obstacle)
     if @allowance < 0 {
-      @is_cut_short = true
+      @doubt = "the search is too long (see --limit)"
       return
     }
 
@@ -86,34 +99,46 @@ fn Search.wait_for(edit self, atlas: Atlas, obstacle: [Text], folder: [Text]) {
   @wanted.get_or_insert(obstacle.list(), Set()).add(folder.list())
 }
 
+// Returns whether some job can make the folder from what's known so far. If none can, the folder
+// waits for one thing that each of them lacks.
+fn Search.can_make(edit self, forecast: Forecast, atlas: Atlas, folder: [Text]) -> Bool {
+  var obstacles = List<Place>()
+  for maker in forecast.makers_of(folder) {
+    if forecast.needs[maker.job].first_where(need => not @has(atlas, need)) is some(need) {
+      obstacles.push(need)
+    } else if maker.original is some(original) {
+      if @has(atlas, original) { return true }
+      obstacles.push(@step_toward(atlas, original, folder))
+    } else {
+      @doubt = "some job copies what the survey couldn't see"
+    }
+  }
+
+  for obstacle in obstacles { @wait_for(atlas, obstacle, folder) }
+  false
+}
+
 // Jobs that both nest folders and take them out again give the search no end. But a copy keeps its
 // name, so a folder that was renamed can still be ruled out, if no other is called that.
-fn Forecast.is_name_in_use(self, atlas: Atlas, name: Text) -> Bool {
-  @network.legs.any(leg => leg.to.has(name))
-    or atlas.folders.any(folder => folder.exists and folder.name == name)
+fn Forecast.is_name_unused(self, atlas: Atlas, name: Text) -> Bool {
+  @blind_spots.is_empty()
+    and not @network.legs.any(leg => leg.to.has(name))
+    and not atlas.folders.any(folder => folder.exists and folder.name == name)
 }
 
 pub fn Forecast.prospect_of(self, atlas: Atlas, goal: [Text]) -> Prospect {
   if atlas.has_folder(goal) { return :assured }
-  if not @is_name_in_use(atlas, goal[goal.size - 1]) { return :hopeless }
+  if @is_name_unused(atlas, goal[goal.size - 1]) { return :hopeless }
 
   var search = Search { allowance: @limit }
   search.wanted[goal.list()] = Set()
   search.queue.push_back(goal)
   while search.queue.pop_front() is some(folder) {
-    if search.made.has(folder) { continue }
-    makers = @makers_of(folder)
-    obstacles =
-      makers.filter_map(maker => search.obstacle(atlas, @needs[maker.job], maker.original, folder))
-    if obstacles.size == makers.size {
-      for obstacle in obstacles { search.wait_for(atlas, obstacle, folder) }
-      continue
-    }
-
+    if search.made.has(folder) or not search.can_make(self, atlas, folder) { continue }
     if folder == goal { return :assured }
     for waiting in search.wanted[folder] { search.queue.push_back(waiting) }
     search.made.add(folder)
   }
 
-  if search.is_cut_short { :unsettled } else { :hopeless }
+  if search.doubt is some(why) { :unsettled(why) } else { :hopeless }
 }

@@ -1,6 +1,6 @@
 // Looks at the real folders behind a list of jobs, and gathers what the searches find.
 import ./atlas { Atlas, FolderId, Link, Location, root, shown }
-import ./forecast { Forecast }
+import ./forecast { BlindSpot, Forecast }
 import ./habits { Habits }
 import ./jobs { Job, JobList }
 import ./journey { find_loops }
@@ -37,6 +37,8 @@ type Fieldwork {
   expected: Set<FolderId> = Set(),  // the folders that ought to be covered
   idle: List<Text> = [],
   gaps: Set<Text> = Set(),
+  unreadable_paths: Set<Text> = Set(),  // as the list spells them
+  blind_spots: List<BlindSpot> = [],
 }
 
 fn title(job: Job) -> Text { "job {printable(job.name)}" }
@@ -45,6 +47,7 @@ fn Fieldwork.locate(edit self, owner: Str, path: Str) -> Location? {
   whole_path = if path.starts_with("/") { Text(path) } else { "{@base}/{path}" }
   @atlas.locate(root, whole_path) catch lost {
     @gaps.add("{owner} {printable(path)} was left out: {lost.message()}")
+    if lost is :unreadable(_) { @unreadable_paths.add(path) }
     none
   }
 }
@@ -57,6 +60,10 @@ fn Fieldwork.look_below(edit self, owner: Str, top: FolderId, outlook: Outlook) 
   view
 }
 
+fn Fieldwork.add_blind_spot(edit self, job: Size, place: [Text]) {
+  @blind_spots.push(BlindSpot { job, place })
+}
+
 fn Fieldwork.add_job(edit self, id: Size, job: Job) -> Ends {
   owner = title(job)
   ends = Ends {
@@ -64,8 +71,9 @@ fn Fieldwork.add_job(edit self, id: Size, job: Job) -> Ends {
     destination: @locate("{owner}: destination", job.destination),
   }
 
-  from = ends.source?.folder else return ends
   to = ends.destination?.folder else return ends
+  if @unreadable_paths.has(job.source) { @add_blind_spot(id, @atlas.place(to)) }
+  from = ends.source?.folder else return ends
   reading = Outlook {
     exclusions: job.exclusions,
     follows_links: job.follows_source_links,
@@ -76,6 +84,12 @@ fn Fieldwork.add_job(edit self, id: Size, job: Job) -> Ends {
   source = @look_below("{owner}: source", from, reading)
   destination = @look_below("{owner}: destination", to, writing)
   @expected.add_all(source.seen)
+  for path in source.unseen {
+    @add_blind_spot(id, destination.place_of(path) else continue)
+  }
+
+  if destination.is_cut_short { @add_blind_spot(id, []) }  // The other links could lead anywhere.
+
   for leg in legs_between(id, source, destination, job.exclusions) {
     if leg.from == leg.to {
       @idle.push("{owner}: it copies {shown(leg.from)} onto itself")
@@ -116,9 +130,8 @@ fn Fieldwork.check_source(edit self, forecast: Forecast, owner: Str, source: Loc
   match forecast.prospect_of(@atlas, place) {
     :assured => {}
     :hopeless => @idle.push("{owner}: its source {shown(place)} doesn't exist")
-    :unsettled => @gaps.add(
-      "{owner}: it isn't settled whether its source {shown(place)} will be made (see --limit)"
-    )
+    :unsettled(why) =>
+      @gaps.add("{owner}: it isn't settled whether its source {shown(place)} will be made: {why}")
   }
 }
 
@@ -132,8 +145,8 @@ fn Fieldwork.check_links(edit self, forecast: Forecast, owner: Str, links: [Link
         @idle.push("{owner}: its destination is behind the broken link {shown(link.at)}")
         return false
       }
-      :unsettled => {
-        @gaps.add("{owner}: it isn't settled whether {shown(link.at)} is broken (see --limit)")
+      :unsettled(why) => {
+        @gaps.add("{owner}: it isn't settled whether {shown(link.at)} is broken: {why}")
         is_open = false
       }
     }
@@ -145,7 +158,7 @@ fn Fieldwork.check_links(edit self, forecast: Forecast, owner: Str, links: [Link
 // Reports the jobs that can't work, and drops the legs of those behind a broken link.
 fn Fieldwork.check_jobs(edit self, jobs: [Job], ends: [Ends], sample_name: Str) {
   needs = ends.map(pair => pair.needs(@atlas))
-  forecast = Forecast.new(Network.new(@legs, sample_name), needs, @limit)
+  forecast = Forecast.new(Network.new(@legs, sample_name), needs, @blind_spots, @limit)
   var blocked = Set<Size>()
   for id, job in jobs {
     if ends[id].source is some(source) { @check_source(forecast, title(job), source) }

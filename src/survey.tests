@@ -87,8 +87,9 @@ test "a source that the limit leaves unsettled is a gap, and isn't called gone" 
     tangle = [job_of("down", "a", "a/in"), job_of("up", "a/in", "a")]
     found = survey_of(tangle + [job_of("b", "a/y", "B"), job_of("c", "a/gone", "C")])
     expect found.idle == ["job c: its source /srv/a/gone doesn't exist"]
-    expect found.gaps
-      == ["job b: it isn't settled whether its source /srv/a/y will be made (see --limit)"]
+    expect found.gaps == [
+      "job b: it isn't settled whether its source /srv/a/y will be made: the search is too long (see --limit)",
+    ]
   }
 }
 

@@ -10,6 +10,8 @@ pub data View {
   seen: Set<FolderId> = Set(),  // the real folders that were met, even those that are excluded
   gaps: List<Text> = [],        // the links that were left out, and why
   unreadable: List<Text> = [],
+  unseen: List<List<Text>> = [],  // the paths below the top whose contents aren't known
+  is_cut_short: Bool = false,
 }
 
 // Links that cross can give countless paths to one folder, so `max_windows` limits them.
@@ -79,11 +81,17 @@ fn is_mounted_from_elsewhere(atlas: Atlas, id: FolderId) -> Bool {
 fn Walk.follow(edit self, edit atlas: Atlas, folder: FolderId, target: Str) {
   location = atlas.locate(folder, target) catch lost {
     // In the other cases the job finds no folder there either.
-    if lost is :unreadable(why) { @leave_out("the link can't be followed: {why}") }
+    if lost is :unreadable(why) {
+      @view.unseen.push(@path)
+      @leave_out("the link can't be followed: {why}")
+    }
+
     return
   }
 
   if @view.windows.size >= @outlook.max_windows {
+    @view.unseen.push(@path)
+    @view.is_cut_short = true
     return @leave_out("there are too many links to follow (see --limit)")
   }
 
@@ -91,6 +99,7 @@ fn Walk.follow(edit self, edit atlas: Atlas, folder: FolderId, target: Str) {
 }
 
 fn Walk.cannot_read(edit self, place: [Text], why: Str) {
+  @view.unseen.push(@path)
   @view.unreadable.push("{shown(place)} can't be read: {why}")
 }
 
@@ -100,7 +109,7 @@ fn Walk.leave_out(edit self, why: Str) {
 }
 
 // Where a path below the top really is.
-fn View.place_of(self, path: [Text]) -> Place? {
+pub fn View.place_of(self, path: [Text]) -> Place? {
   for depth in reverse 0..path.size + 1 {
     if @windows.get(path[..depth]) is some(window) { return (try window) + path[depth..] }
   }
