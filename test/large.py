@@ -56,6 +56,20 @@ stages = [job(f"stage/{n}", f"stage/{n + 1}/{side}") for n in range(30) for side
 report = survey("doubling", stages, 3)
 assert report["loops"] == [] and all("too many copies" in gap for gap in report["gaps"])
 
+# A source that 200 jobs will make in turn, listed last first, and then the same with no start.
+chain = [job(f"chain/{n}", f"chain/{n + 1}") for n in range(200)] + [job("chain/200/permits", "chain/end")]
+chain.reverse()
+assert len(survey("dead chain", chain, 1)["idle"]) == 201
+os.makedirs("chain/0/permits")
+assert survey("chain", chain, 1)["idle"] == []
+
+# Jobs that nest a folder and empty it again leave no end to the places that a source could come from.
+os.makedirs("tangle/kept/permits")
+tangle = [job(*ends, exclude=exclude) for side in "ab" for ends in
+          [("tangle", f"tangle/{side}"), (f"tangle/{side}", "tangle")]]
+report = survey("tangle", tangle + [job("tangle/permits", "x"), job("tangle/gone", "y")], 3)
+assert [line[:6] for line in report["idle"] + report["gaps"]] == ["job 5:", "job 4:"]
+
 # Folders that all link to each other have more paths than could be walked.
 for a in range(14):
     os.makedirs(f"web/{a}")
