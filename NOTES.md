@@ -1,15 +1,7 @@
 # Notes
 
 ## Open questions
-SPEC.md is a short brief, so these were decided without the owner.
-
-- **What does the list of jobs look like?** It's a JSON file of our own. No crontab or script is read.
-- **What does a job do?** It copies what's inside its source into its destination, as
-  `rsync -a source/ destination/` does. Deleting, schedules and remote machines aren't modeled.
-- **Which folders ought to be covered?** The list can name them. Otherwise only the sources are.
-- **Is a second backup a fault?** The survey can't know what was meant, so it reports every region
-  whose files are copied more than once. A folder that's excluded on purpose is reported too.
-- **Does a job need rules that include files?** They're refused, and so is a remote path.
+None.
 
 ## Rules that must always hold
 1. No job is ever run, and the survey changes nothing on the disk.
@@ -27,6 +19,13 @@ SPEC.md is a short brief, so these were decided without the owner.
 9. No folder is called covered on the strength of a job that's behind a broken link.
 
 ## Other rules
+- The list of jobs is a JSON file of our own. No crontab or script is read.
+- A job copies what's inside its source into its destination, as `rsync -a source/ destination/`
+  does. Deleting, schedules and remote machines aren't modeled.
+- The sources ought to be covered, and so ought the folders that the list names under `survey`.
+- Every region whose files are copied more than once is reported, even if a second backup was meant.
+  So is a folder that's excluded on purpose.
+- Rules that include files are refused, and so is a remote path.
 - A region is a folder and those below it whose files travel alike. It's judged by a sample whose
   name matches no exclusion, usually sample.txt. If the survey finds no such name, that's a gap.
 - A folder is covered if a job copies it, or if a job writes it from a folder that still exists.
@@ -51,6 +50,8 @@ SPEC.md is a short brief, so these were decided without the owner.
 - Only a job that can work makes folders: its destination, its copies of the folders that it doesn't
   exclude and that exist or are going to be made, and the folders above those. Such a chain may have
   any length, but starts from folders that exist.
+- A job whose path leads to a file, around a circle of links, or by `..` out of a missing folder is
+  left out as a gap, and makes no folders.
 - If `--limit` or a folder that can't be read leaves it unsettled whether a folder will be made, the
   job that needs it is listed as a gap, and not as copying nothing. Jobs that both nest a folder and
   empty it into its parent can do that at any limit.

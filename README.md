@@ -55,6 +55,9 @@ limit, and lists those gaps under NOT SURVEYED, after what it did find.
 
 - A job copies what's inside `source` into `destination`, which needn't exist yet. A relative path
   starts at the folder that really holds the list, or at the current folder if the list is a pipe.
+- A missing source is fine if jobs that can work are going to make it. The same goes for the folder
+  that a link on the way to a destination leads to. Otherwise that link is broken, and the job
+  covers nothing.
 - Links on the way to a source or a destination are always followed. Those below them are followed
   only with `follow_source_links` (as by `rsync -L`) or `follow_destination_links` (`rsync -K`).
 - `survey` is optional, and names folders that ought to be covered. The sources always ought to be.
@@ -89,6 +92,8 @@ Only tested:
   second writer is missed. These are compared with a brute-force model in 2,000 small worlds.
 - Finding the real folders. Reports are compared with copies that are really made, in about 500
   random trees with links. Bind mounts and disks that ignore case are tested only on fakes.
+- That exactly the jobs that can't work are listed, and that one behind a broken link covers
+  nothing. These are compared with a model that runs the jobs, in 2,000 small worlds with links.
 - Regions, coverage, noticing each gap, reading the list and printing the report.
 
 78 jobs over a million files in 340,000 folders took 6 s and 250 MB, on a local disk.
