@@ -84,6 +84,7 @@ fn Fieldwork.add_job(edit self, id: Size, job: Job) -> Ends {
   source = @look_below("{owner}: source", from, reading)
   destination = @look_below("{owner}: destination", to, writing)
   @expected.add_all(source.seen)
+  @gaps.extend(source.unreadable_excluded)  // The job won't copy these, but they may lack cover.
   for path in source.unseen {
     @add_blind_spot(id, destination.place_of(path) else continue)
   }

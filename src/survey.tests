@@ -191,3 +191,13 @@ test "whatever the survey can't see or follow is a gap" {
     expect survey_of([job_of("a", "a", "y", exclude: "[a-m]* [!a-m]*")]).gaps.size == 1
   }
 }
+
+test "an excluded name that can't be looked at is a gap, since it may be a folder with no cover" {
+  with Ground = FakeGround.new(["/srv/a/stale broken", "/srv/b/"]) {
+    expect survey_of([job_of("a", "a", "b", exclude: each("stale", "stale/"))]).gaps
+      == ["/srv/a/stale can't be read: no answer"]
+
+    // A destination needs no cover.
+    expect survey_of([job_of("a", "b", "a", exclude: "stale")]).gaps == []
+  }
+}

@@ -10,7 +10,8 @@ pub data View {
   seen: Set<FolderId> = Set(),  // the real folders that were met, even those that are excluded
   gaps: List<Text> = [],        // the links that were left out, and why
   unreadable: List<Text> = [],
-  unseen: List<List<Text>> = [],  // the paths below the top whose contents aren't known
+  unreadable_excluded: List<Text> = [],  // the excluded names that couldn't be looked at, and why
+  unseen: List<List<Text>> = [],         // the paths below the top whose contents aren't known
   is_cut_short: Bool = false,
 }
 
@@ -44,7 +45,12 @@ fn Walk.enter(edit self, edit atlas: Atlas, id: FolderId, is_elsewhere: Bool) {
   if entries.failure is some(why) { @cannot_read(atlas.names_to(id), why) }
   for (name, why) in entries.unknown {
     @path.push(name)
-    if not @is_excluded() { @cannot_read(atlas.names_to(id) + [name], why) }
+    if @is_excluded() {
+      @view.unreadable_excluded.push(unreadable_line(atlas.names_to(id) + [name], why))
+    } else {
+      @cannot_read(atlas.names_to(id) + [name], why)
+    }
+
     _ = @path.pop()
   }
 
@@ -98,9 +104,11 @@ fn Walk.follow(edit self, edit atlas: Atlas, folder: FolderId, target: Str) {
   @enter(edit atlas, location.folder, is_elsewhere: true)
 }
 
+fn unreadable_line(place: [Text], why: Str) -> Text { "{shown(place)} can't be read: {why}" }
+
 fn Walk.cannot_read(edit self, place: [Text], why: Str) {
   @view.unseen.push(@path)
-  @view.unreadable.push("{shown(place)} can't be read: {why}")
+  @view.unreadable.push(unreadable_line(place, why))
 }
 
 fn Walk.leave_out(edit self, why: Str) {

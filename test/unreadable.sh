@@ -77,6 +77,8 @@ expect_code 1
 chmod 444 office/hr
 survey "$office"
 expect_gap "$here/office/hr/pay can't be read: access is denied"
+survey "$office, \"exclude\": [\"pay\"]"
+expect_gap "$here/office/hr/pay can't be read: access is denied"
 
 # One that can be entered but not listed hides nothing from a job that starts below it.
 chmod 111 office/hr
