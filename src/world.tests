@@ -1,0 +1,251 @@
+// Small worlds with links at any depth, a second mount, every kind of wildcard, and jobs that may
+// follow links. The model here knows nothing of legs. It goes a name at a time, as a copier would,
+// and leaves the exclusions to the library's gitignore rules.
+import glob
+import random
+import ./fake_ground { FakeGround }
+import ./ground { Ground }
+import ./helpers { job_of }
+import ./jobs { Job, JobList }
+import ./survey { Survey }
+
+// A folder's path ends with a slash. A whole path also begins with one.
+pub data WorldJob {
+  name: Text,
+  source: Text,
+  destination: Text,
+  exclude: List<Text>,
+  rules: glob.Gitignore,
+  follows_source_links: Bool,
+  follows_destination_links: Bool,
+}
+
+pub data WorldLink { target: Text, real: Text }
+
+pub data World {
+  folders: Set<Text> = Set(),
+  mounts: Map<Text, Text> = Map(),
+  links: Map<Text, WorldLink> = Map(),
+  files: Set<Text> = Set(),
+  jobs: List<WorldJob> = [],
+}
+
+pub const names: List<Text> = ["a", "b", "ab"]
+
+// No folder has one of these names, so no job's path leads to a file.
+pub const file_names: List<Text> = ["file", "c", "bb"]
+
+const wildcards: List<Text> = ["*", "?", "??", "a*", "*b", "?b", "[ab]", "[!a]", "[b-c]*", `\a`]
+
+fn pick(edit rng: random.Rng, choices: [Text]) -> Text { choices[rng.below(choices.size)] }
+
+fn random_folder(edit rng: random.Rng) -> Text {
+  depth = 1 + rng.below(3)
+  "/" + List.filled_by(depth, _ => pick(edit rng, names) + "/").join("")
+}
+
+fn random_pattern(edit rng: random.Rng) -> Text {
+  if rng.below(12) == 0 { return "*.txt" }  // This makes the survey choose another sample.
+  length = 1 + rng.below(3)
+  var parts = List.filled_by(length, _ => pick(edit rng, names + wildcards))
+  if length > 1 and rng.below(4) == 0 { parts.insert(1, "**") }
+  "{["", "/"][rng.below(2)]}{parts.join("/")}{["", "/"][rng.below(2)]}"
+}
+
+// Half of these paths exist.
+fn World.random_path(self, edit rng: random.Rng) -> Text {
+  if rng.below(2) == 0 { random_folder(edit rng) } else { pick(edit rng, @folders.keys()[1..]) }
+}
+
+// Half of these paths are to a folder that the jobs so far would make, or to a name in one.
+fn World.random_source(self, edit rng: random.Rng) -> Text {
+  if rng.below(2) == 0 { return @random_path(edit rng) }
+  made = @run_jobs(@copiers()).keys()[@folders.size..].filter(folder => folder.count("/") <= 5)
+  if made.is_empty() { return @random_path(edit rng) }
+  pick(edit rng, made) + if rng.below(4) == 0 { pick(edit rng, names) + "/" } else { Text("") }
+}
+
+fn World.random_job(self, edit rng: random.Rng) -> WorldJob {
+  exclude = List.filled_by(rng.below(3), _ => random_pattern(edit rng))
+  lines = exclude.map(rule => if rule.starts_with("/") { rule } else { "**/{rule}" })
+  WorldJob {
+    name: "{@jobs.size}",
+    source: @random_source(edit rng),
+    destination: @random_path(edit rng),
+    exclude,
+    rules: glob.parse_gitignore(lines.join("\n")),
+    follows_source_links: rng.below(3) > 0,
+    follows_destination_links: rng.below(3) > 0,
+  }
+}
+
+// Returns a name in some folder that nothing has yet, and that no link's target passes through.
+fn World.random_free_name(self, edit rng: random.Rng) -> Text? {
+  at = pick(edit rng, @folders.keys()) + pick(edit rng, names) + "/"
+  is_taken = @folders.has(at) or @mounts.has(at) or @links.has(at)
+  if is_taken or @links.any((_, link) => link.real.starts_with(at)) { none } else { at }
+}
+
+fn make_folders(edit folders: Set<Text>, path: Str) {
+  for at, byte in path.bytes {
+    if byte == '/' { folders.add(path[..at + 1]) }
+  }
+}
+
+pub fn random_world(edit rng: random.Rng) -> World {
+  var world = World {}
+  for _ in 0..4 { make_folders(edit world.folders, random_folder(edit rng)) }
+  if rng.below(2) == 0 and world.random_free_name(edit rng) is some(at) {
+    original = pick(edit rng, world.folders.keys())
+    if not at.starts_with(original) { world.mounts[at] = original }
+  }
+
+  for _ in 0..5 {
+    at = world.random_free_name(edit rng) else continue
+    target = world.random_path(edit rng)
+    real = world.real(target)
+    if at.starts_with(real) and rng.below(4) > 0 { continue }  // Most of these end the comparison.
+    if not real.starts_with(at) { world.links[at] = WorldLink { target, real } }
+  }
+
+  for _ in 0..6 {
+    world.files.add(pick(edit rng, world.folders.keys()) + pick(edit rng, file_names))
+  }
+
+  for _ in 0..1 + rng.below(5) { world.jobs.push(world.random_job(edit rng)) }
+  world
+}
+
+pub fn World.list(self) -> JobList {
+  JobList {
+    jobs: @jobs.map(job => Job {
+      ..job_of(job.name, job.source, job.destination, job.exclude.join(" ")),
+      follows_source_links: job.follows_source_links,
+      follows_destination_links: job.follows_destination_links,
+    }),
+  }
+}
+
+pub fn World.survey(self, limit: Int = 10_000) -> Survey {
+  lines = @folders.keys()
+    + @files.keys()
+    + @links.map((at, link) => "{at} -> {link.target}")
+    + @mounts.map((at, original) => "{at} = {original.trim_suffix("/")}")
+  with Ground = FakeGround.new(lines.map(line => line[..])) { Survey.of(@list(), "", limit) }
+}
+
+// The real folder that `path` leads to from the real folder `start`.
+pub fn World.walk(self, start: Str, path: Str, follows_links: Bool) -> Text {
+  var here = Text(start)
+  for name in path.split('/') {
+    if name == "" { continue }
+    here = "{here}{name}/"
+    if @mounts.get(here) is some(original) {
+      here = original
+    } else if follows_links and @links.get(here) is some(link) {
+      here = link.real
+    }
+  }
+
+  here
+}
+
+pub fn World.real(self, path: Str) -> Text { @walk("/", path, follows_links: true) }
+
+// The survey may call a folder by its other mount.
+pub fn World.as_folder(self, shown: Str) -> Text { @walk("/", shown, follows_links: false) }
+
+// One end of a job. `entrances` has the real folder for each path below it that's a link or a
+// mount.
+pub data End {
+  top: Text,
+  follows_links: Bool,
+  entrances: Map<Text, Text>,
+  has_circle: Bool = false,
+}
+
+fn World.explore(self, edit end: End, rules: glob.Gitignore, path: Str, above: [Text]) {
+  here = @walk(end.top, path, end.follows_links)
+  if above.has(here) {
+    end.has_circle = true
+    return
+  }
+
+  for name in names {
+    (below, plain) = ("{path}{name}/", "{here}{name}/")
+    real = @walk(here, name, end.follows_links)
+    if (real == plain and not @folders.has(real)) or rules.ignores(below, true) { continue }
+    if real != plain { end.entrances[below] = real }
+    @explore(edit end, rules, below, above + [here])
+  }
+}
+
+fn World.end(self, path: Str, follows_links: Bool, rules: glob.Gitignore) -> End {
+  var end = End { top: @real(path), follows_links, entrances: Map() }
+  end.entrances[""] = end.top
+  @explore(edit end, rules, "", [])
+  end
+}
+
+// Every path below the end that leads to this real folder.
+pub fn World.paths_to(self, end: End, folder: Str) -> List<Text> {
+  end.entrances
+    .filter_map((path, real) => path + try folder.strip_prefix(real))
+    .filter(path => @walk(end.top, path, end.follows_links) == folder)
+}
+
+pub data Copier { job: WorldJob, source: End, destination: End }
+
+pub fn World.copiers(self) -> List<Copier> {
+  @jobs.map(job => Copier {
+    job,
+    source: @end(job.source, job.follows_source_links, job.rules),
+    destination: @end(job.destination, job.follows_destination_links, job.rules),
+  })
+}
+
+// Whether a link leads back into a folder above it.
+pub fn Copier.has_circle(self) -> Bool { @source.has_circle or @destination.has_circle }
+
+// The folders that a job copies a file in `folder` to. With no name, it's where the folder goes.
+pub fn World.landings(self, copier: Copier, folder: Str, name: Str = "") -> List<Text> {
+  @paths_to(copier.source, folder)
+    .filter(path => not copier.job.rules.ignores(path + name, name == ""))
+    .map(path => @walk(copier.destination.top, path, copier.destination.follows_links))
+    .filter(landing => landing != folder)
+}
+
+// The link at which `mkdir -p` of the destination would fail, given these folders.
+pub fn World.broken_link(self, folders: Set<Text>, job: WorldJob) -> Text? {
+  var here = Text("/")
+  for name in job.destination.split('/') {
+    at = "{here}{name}/"
+    if @links.get(at) is some(link) and not folders.has(link.real) { return at }
+    here = @walk(here, name, follows_links: true)
+  }
+
+  none
+}
+
+// Loops nest folders without end, so the model makes none that's deeper than this. With other
+// seeds, about one world in 30,000 has a source that's only made by way of a deeper one.
+const deepest = 8
+
+// The folders that there are once the jobs have made all that they can.
+pub fn World.run_jobs(self, copiers: [Copier]) -> Set<Text> {
+  var folders = copy @folders, copied = List.filled(copiers.size, 0)
+  loop {
+    count = folders.size
+    for id, copier in copiers {
+      if not folders.has(copier.source.top) { continue }
+      if @broken_link(folders, copier.job) is not none { continue }
+      waiting = copy folders.keys()[copied[id]..]
+      copied[id] = folders.size
+      for landing in waiting.flat_map(folder => @landings(copier, folder)) {
+        if landing.count("/") <= deepest + 1 { make_folders(edit folders, landing) }
+      }
+    }
+
+    if folders.size == count { return folders }
+  }
+}
