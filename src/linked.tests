@@ -1,10 +1,11 @@
 // Compares whole surveys with the model in world.tests.
 import random
+import ./report { Report }
 import ./survey { Survey }
-import ./world { Copier, World, WorldJob, random_world }
+import ./world { Copier, World, WorldJob, file_names, names, random_world }
 
 // A world with its survey, and the folders that the model's jobs make in it.
-data Trial { world: World, copiers: List<Copier>, made: Set<Text>, found: Survey }
+data Trial { world: World, copiers: List<Copier>, made: Set<Text>, found: Survey, report: Report }
 
 // Returns none if a link leads back into a folder above it.
 fn random_trial(edit rng: random.Rng) -> Trial? {
@@ -18,7 +19,7 @@ fn random_trial(edit rng: random.Rng) -> Trial? {
   }
 
   made = world.run_jobs(copiers)
-  Trial { world, copiers, made, found }
+  Trial { world, copiers, made, found, report: Report.of(world.list().jobs, found) }
 }
 
 fn Trial.faults(self, job: WorldJob) -> List<Text> {
@@ -79,4 +80,117 @@ test "exactly the jobs that can't work are listed, when jobs follow links" {
   }
 
   expect decided_by_links > 20 and broken_links > 10 and tangles <= 8
+}
+
+// No wildcard matches this name.
+const plain_file = "file"
+
+// No world this small can get a file this deep and then stop.
+const endless_depth = 30
+
+// The jobs that aren't behind a broken link.
+fn Trial.open_copiers(self) -> List<Copier> {
+  @copiers.filter(copier => @world.broken_link(@made, copier.job) is none)
+}
+
+// Every folder that a file gets to, or none if there's no end to them.
+fn World.reach(self, copiers: [Copier], folder: Str, name: Str) -> Set<Text>? {
+  var reached = Set<Text>(), waiting: List<Text> = [folder]
+  reached.add(folder)
+  while waiting.pop() is some(next) {
+    if next.count("/") > endless_depth { return none }
+    for landing in copiers.flat_map(copier => @landings(copier, next, name)) {
+      if not reached.has(landing) { waiting.push(landing) }
+      reached.add(landing)
+    }
+  }
+
+  reached
+}
+
+// The real folder that holds a file of the report, and the file's name.
+fn World.as_file(self, shown: Str) -> (Text, Text) {
+  (folder, name) = shown.cut_last('/')
+  (@as_folder(folder), name else panic("a path begins with a slash"))
+}
+
+fn Trial.copies(self, job: Str, from: Str, to: Str) -> Bool {
+  ((folder, name), (landing, landing_name)) = (@world.as_file(from), @world.as_file(to))
+  name == landing_name and @open_copiers().any(copier => {
+    copier.job.name == job and @world.landings(copier, folder, name).has(landing)
+  })
+}
+
+// The folders at each way into a job's source, and those up to two names below.
+fn Trial.starting_folders(self) -> Set<Text> {
+  var folders = Set<Text>()
+  for copier in @copiers {
+    for path in copier.source.entrances.keys() + copier.destination.entrances.keys() {
+      folders.add(@world.walk(copier.source.top, path, copier.source.follows_links))
+    }
+  }
+
+  for _ in 0..2 {
+    folders.extend(
+      folders.keys().flat_map(folder => names.map(name => @world.as_folder(folder + name)))
+    )
+  }
+
+  folders
+}
+
+fn Trial.check_loops(self) {
+  copiers = @open_copiers()
+  is_endless = @starting_folders().any(folder => @world.reach(copiers, folder, plain_file) is none)
+  expect is_endless == not @report.loops.is_empty()
+
+  for found in @report.loops {
+    var file = copy found.sample
+    for step in found.steps {
+      expect step.from == file and @copies(step.job, step.from, step.to)
+      file = step.to
+    }
+
+    (folder, name) = @world.as_file(found.sample)
+    on_loop = copiers.filter(copier => found.steps.any(step => step.job == copier.job.name))
+    expect @world.reach(on_loop, folder, name) is none
+  }
+}
+
+fn Trial.check_writers(self) {
+  copiers = @open_copiers()
+  folders = @starting_folders().keys()
+  var pairs = Set<List<Text>>()
+  for name in file_names {
+    landings = copiers.flat_map(copier => folders.flat_map(it => @world.landings(copier, it, name)))
+    for landing in Set.of(landings) {
+      writers = copiers.filter(copier => not @world.origins(copier, landing, name).is_empty())
+      for at, second in writers {
+        for first in writers[..at] { pairs.add([first.job.name, second.job.name]) }
+      }
+    }
+  }
+
+  shared = @report.shared_destinations
+  expect Set.of(shared.map(it => it.writers.map(step => step.job))) == pairs
+  for destination in shared {
+    expect destination.writers.all(step => @copies(step.job, step.from, step.to))
+    expect destination.writers[0].to == destination.writers[1].to
+  }
+}
+
+test "loops and writers agree with the model, when jobs follow links" {
+  set_time_limit(120s)
+  var rng = random.new(each(1..5)), with_loops = 0, with_writers = 0
+  for _ in 0..500 {
+    trial = random_trial(edit rng) else continue
+    if not trial.found.gaps.is_empty() { continue }
+    trial.check_loops()
+    trial.check_writers()
+
+    if not trial.report.loops.is_empty() { with_loops += 1 }
+    if not trial.report.shared_destinations.is_empty() { with_writers += 1 }
+  }
+
+  expect 50 < with_loops < 350 and 50 < with_writers < 350
 }

@@ -188,7 +188,7 @@ fn World.end(self, path: Str, follows_links: Bool, rules: glob.Gitignore) -> End
 }
 
 // Every path below the end that leads to this real folder.
-pub fn World.paths_to(self, end: End, folder: Str) -> List<Text> {
+fn World.paths_to(self, end: End, folder: Str) -> List<Text> {
   end.entrances
     .filter_map((path, real) => path + try folder.strip_prefix(real))
     .filter(path => @walk(end.top, path, end.follows_links) == folder)
@@ -213,6 +213,14 @@ pub fn World.landings(self, copier: Copier, folder: Str, name: Str = "") -> List
     .filter(path => not copier.job.rules.ignores(path + name, name == ""))
     .map(path => @walk(copier.destination.top, path, copier.destination.follows_links))
     .filter(landing => landing != folder)
+}
+
+// The folders that a job copies a file in `folder` from.
+pub fn World.origins(self, copier: Copier, folder: Str, name: Str) -> List<Text> {
+  @paths_to(copier.destination, folder)
+    .filter(path => not copier.job.rules.ignores(path + name, false))
+    .map(path => @walk(copier.source.top, path, copier.source.follows_links))
+    .filter(origin => origin != folder)
 }
 
 // The link at which `mkdir -p` of the destination would fail, given these folders.
