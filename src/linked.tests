@@ -1,6 +1,7 @@
 // Compares whole surveys with the model in world.tests.
 import random
-import ./report { Report }
+import ./atlas { shown }
+import ./report { RegionReport, Report }
 import ./survey { Survey }
 import ./world { Copier, World, WorldJob, file_names, names, random_world }
 
@@ -109,8 +110,8 @@ fn World.reach(self, copiers: [Copier], folder: Str, name: Str) -> Set<Text>? {
 }
 
 // The real folder that holds a file of the report, and the file's name.
-fn World.as_file(self, shown: Str) -> (Text, Text) {
-  (folder, name) = shown.cut_last('/')
+fn World.as_file(self, path: Str) -> (Text, Text) {
+  (folder, name) = path.cut_last('/')
   (@as_folder(folder), name else panic("a path begins with a slash"))
 }
 
@@ -193,4 +194,91 @@ test "loops and writers agree with the model, when jobs follow links" {
   }
 
   expect 50 < with_loops < 350 and 50 < with_writers < 350
+}
+
+// A folder ought to be covered if it's in a survey folder, or if a job meets it in its source.
+fn Trial.expects(self, folder: Str) -> Bool {
+  @world.expected.any(top => folder.starts_with(top)) or @copiers.any(copier => {
+    @world.paths_to(copier.source, folder).any(path => meets(copier, path))
+      or @world.mounts.any((at, original) => {
+        (parent, name) = @world.as_file(at.trim_suffix("/"))
+        original == folder
+          and @world.paths_to(copier.source, parent).any(path => meets(copier, path + name))
+      })
+  })
+}
+
+// A job meets a folder that it excludes, but nothing below that.
+fn meets(copier: Copier, path: Str) -> Bool {
+  (parent, name) = path.trim_suffix("/").cut_last('/')
+  name is none or not copier.job.rules.ignores(parent, true)
+}
+
+fn Trial.covers(self, folder: Str, name: Str) -> Bool {
+  @open_copiers().any(copier => {
+    not @world.landings(copier, folder, name).is_empty()
+      or @world.origins(copier, folder, name).any(origin => @world.folders.has(origin))
+  })
+}
+
+// The deepest region that's at or above a folder, and the rest of the way to that folder.
+fn Trial.region_of(self, folder: Str) -> (RegionReport, Text) {
+  atlas = @found.atlas
+  paths = List.filled_by(atlas.folders.size, id => shown(atlas.place(id)).trim_suffix("/") + "/")
+  path = paths.first_where(it => @world.as_folder(it) == folder) else panic("{folder} wasn't seen")
+  for region in reverse @report.regions {
+    rest = path.strip_prefix(region.folder.trim_suffix("/") + "/") else continue
+    return (region, rest)
+  }
+
+  panic("{folder} is in no region")
+}
+
+fn Trial.check_journey(self, folder: Str) {
+  (region, rest) = @region_of(folder)
+  reached = @world.reach(@open_copiers(), folder, plain_file)
+  expect region.is_endless == (reached is none)
+  expect region.copies.all(made => @copies(made.job, made.from, made.to))
+  if reached is some(folders) {
+    landings = region.copies.map(made => @world.as_folder("{made.to.cut_last('/').0}/{rest}"))
+    expect folders == Set.of(landings + [Text(folder)])
+  }
+}
+
+fn Trial.check_cover(self, expected: [Text]) {
+  var left_out = Set<(Text, Text)>()
+  for folder in expected {
+    (region, rest) = @region_of(folder)
+    held = file_names.filter(name => @world.files.has(folder + name))
+    if @covers(folder, plain_file) {
+      expect not region.is_uncovered
+      for name in held {
+        if not @covers(folder, name) { left_out.add((folder, name)) }
+      }
+    } else {
+      // A folder that holds only other regions has nothing to lose.
+      expect region.is_uncovered or (held.is_empty() and rest == "" and region.is_one_folder)
+    }
+  }
+
+  listed = @report.regions.flat_map(region => region.left_out)
+  expect Set.of(listed.map(file => @world.as_file(file))) == left_out
+}
+
+test "each folder's journey and cover agree with the model, when jobs follow links" {
+  set_time_limit(120s)
+  var rng = random.new(each(1..5)), covered = 0, uncovered = 0, left_out = 0
+  for _ in 0..500 {
+    trial = random_trial(edit rng) else continue
+    if not trial.found.gaps.is_empty() { continue }
+    expected = trial.world.folders.keys().filter(folder => trial.expects(folder))
+    for folder in expected { trial.check_journey(folder) }
+    trial.check_cover(expected)
+
+    covered += expected.count(folder => trial.covers(folder, plain_file))
+    uncovered += trial.report.regions.count(region => region.is_uncovered)
+    left_out += trial.report.regions.sum(region => region.left_out.size)
+  }
+
+  expect covered > 500 and uncovered > 200 and left_out > 5
 }

@@ -28,6 +28,7 @@ pub data World {
   links: Map<Text, WorldLink> = Map(),
   files: Set<Text> = Set(),
   jobs: List<WorldJob> = [],
+  expected: List<Text> = [],
 }
 
 pub const names: List<Text> = ["a", "b", "ab"]
@@ -113,6 +114,7 @@ pub fn random_world(edit rng: random.Rng) -> World {
   }
 
   for _ in 0..1 + rng.below(5) { world.jobs.push(world.random_job(edit rng)) }
+  if world.jobs.size % 2 == 0 { world.expected.push("/") }
   world
 }
 
@@ -123,6 +125,7 @@ pub fn World.list(self) -> JobList {
       follows_source_links: job.follows_source_links,
       follows_destination_links: job.follows_destination_links,
     }),
+    expected: @expected,
   }
 }
 
@@ -188,7 +191,7 @@ fn World.end(self, path: Str, follows_links: Bool, rules: glob.Gitignore) -> End
 }
 
 // Every path below the end that leads to this real folder.
-fn World.paths_to(self, end: End, folder: Str) -> List<Text> {
+pub fn World.paths_to(self, end: End, folder: Str) -> List<Text> {
   end.entrances
     .filter_map((path, real) => path + try folder.strip_prefix(real))
     .filter(path => @walk(end.top, path, end.follows_links) == folder)
