@@ -6,6 +6,8 @@ import glob
 
 // What one name in a path has to look like.
 pub type Wildcard { text: Text, is_literal: Bool }
+  claim @is_literal == is_plain(@text)
+  claim @is_literal or glob.fnmatch(@text, "", glob.Options {}) succeeds
 
 // `any_depth` is `**`, which stands for any number of names, and `any_name` is `*`.
 pub type Part = any_depth | any_name | name(Wildcard)
@@ -21,8 +23,34 @@ pub table Mistake | message: Str {
   bad_wildcard    | "it isn't a valid wildcard"
 }
 
+spec fn is_plain(text: [u8]) -> Bool {
+  every byte in text { byte is not '*' | '?' | '[' | '\\' }
+}
+
+proof fn plain_text_matches_itself(text: [u8], name: [u8]) {
+  require is_plain(text)
+  claim glob.matches_bytewise(text, name) == (name == text)
+
+  if text.size > 0 and name.size > 0 { plain_text_matches_itself(text[1..], name[1..]) }
+}
+
 pub fn Wildcard.matches(self, name: Str) -> Bool {
-  if @is_literal { return @text == name }
+  claim never panics
+  claim terminates
+  claim if @is_literal { result == (name == @text) }
+
+  // This leaves out sets in brackets, and `?` against a name that isn't ASCII.
+  claim if not @text.has('[')
+      and not @text.ends_with(`\`)
+      and (not @text.has('?') or name.bytes.is_ascii()) {
+    result == glob.matches_bytewise(@text, name)
+  }
+
+  if @is_literal {
+    proof plain_text_matches_itself(@text, name)
+    return @text == name
+  }
+
   glob.fnmatch(@text, name, glob.Options {}) catch _ { panic("parse_part checked this wildcard") }
 }
 

@@ -1,4 +1,5 @@
 import glob
+import system
 
 fn drops(pattern: Str, file: Str) -> Bool {
   excludes_file([Pattern.parse(pattern)], file.split('/').map(name => Text(name)))
@@ -52,6 +53,51 @@ test "agrees with the library's gitignore rules" {
   for _ in 0..4 {
     for file in files { expect drops(rule, file) == rules.ignores(file, false) }
     files = files.flat_map(file => names.map(name => "{file}/{name}"))
+  }
+}
+
+// A piece of a wildcard, and the characters below that it matches. It's none for a star.
+data Piece { text: Text, accepts: List<Text>? }
+
+fn model_matches(pieces: [Piece], name: [Text]) -> Bool {
+  first = pieces.first() else return name.is_empty()
+  accepts = first.accepts
+    else return model_matches(pieces[1..], name)
+      or (name.size > 0 and model_matches(pieces, name[1..]))
+
+  name.size > 0 and accepts.has(name[0]) and model_matches(pieces[1..], name[1..])
+}
+
+fn sequences_up_to<T: Copy>(length: Int, items: [T]) -> List<List<T>> {
+  if length == 0 { return [[]] }
+  longer = sequences_up_to(length - 1, items).flat_map(start => items.map(item => start + [item]))
+  longer + [List<T>()]
+}
+
+test "sets and ? take one character, even one that isn't ASCII or isn't UTF-8" {
+  set_time_limit(120s)
+  latin = system.decode_file_name([0xea])
+  characters: List<Text> = ["a", "B", ".", "]", "é", "森", latin]
+  pieces = [
+    Piece { text: "*", accepts: none },
+    Piece { text: "?", accepts: characters },
+    Piece { text: "a", accepts: ["a"] },
+    Piece { text: "é", accepts: ["é"] },
+    Piece { text: `\]`, accepts: ["]"] },
+    Piece { text: "[a-z]", accepts: ["a"] },
+    Piece { text: "[].é]", accepts: ["]", ".", "é"] },
+    Piece { text: "[!aé]", accepts: ["B", ".", "]", "森", latin] },
+    Piece { text: "[^[:upper:]]", accepts: ["a", ".", "]", "é", "森", latin] },
+  ]
+
+  names = sequences_up_to(3, characters).filter(name => not name.is_empty())
+  for wildcard in sequences_up_to(3, pieces) {
+    text = wildcard.map(piece => piece.text).join("")
+    if text == "" or text.contains("**") { continue }
+    pattern = Pattern.parse(text)
+    for name in names {
+      expect excludes_file([pattern], [name.join("")]) == model_matches(wildcard, name)
+    }
   }
 }
 
