@@ -30,8 +30,20 @@ pub fn Journey.place_after(self, hop: Size?) -> [Text] {
   if hop is some(at) { @hops[at].landing } else { @start }
 }
 
+spec fn Journey.is_fresh_or_start(self, hop: Size?) -> Bool {
+  if hop is some(at) { at < @hops.size and @hops[at].outcome is :fresh }
+}
+
+// Whether the file is followed on from this place.
+spec fn Journey.goes_on_from(self, place: [Text]) -> Bool {
+  place == @start or any hop in @hops { hop.outcome is :fresh and hop.landing == place }
+}
+
 // The hops that led to this one, from the first, and then this one.
 fn Journey.way_to(self, hop: Size?) -> List<Size> {
+  proved require @is_fresh_or_start(hop) and every made in @hops { @is_fresh_or_start(made.after) }
+  claim every at in result { @is_fresh_or_start(at) }
+
   var way = List<Size>(), next = hop
   while next is some(at) {
     way.push(at)
@@ -45,7 +57,7 @@ fn Journey.way_to(self, hop: Size?) -> List<Size> {
 pub fn Journey.copy_count(self) -> Int { @hops.count(hop => hop.outcome is not :back) }
 
 // Each hop copies the original or an earlier copy, by a leg that doesn't exclude it.
-spec fn Journey.is_possible(self, network: Network) -> Bool {
+pub spec fn Journey.is_possible(self, network: Network) -> Bool {
   every at, hop in @hops {
     hop.leg < network.legs.size and match hop.after {
       some(earlier) =>
@@ -53,6 +65,19 @@ spec fn Journey.is_possible(self, network: Network) -> Bool {
       none => network.legs[hop.leg].copies(@start, hop.landing)
     }
   }
+}
+
+// Every leg that would copy the file from where `after` left it has a hop.
+pub spec fn Journey.has_spread(self, network: Network, after: Size?) -> Bool {
+  every id, leg in network.legs {
+    if leg.takes(@file_after(after)) {
+      any hop in @hops { hop.after == after and hop.leg == id }
+    }
+  }
+}
+
+spec fn Journey.file_after(self, hop: Size?) -> [Text] {
+  if hop is some(at) and at < @hops.size { @hops[at].landing } else { @start }
 }
 
 type Search {
@@ -63,10 +88,25 @@ type Search {
   followed_legs: Set<Size> = Set(),
 }
 
+spec fn Search.is_sound(self) -> Bool {
+  (every hop in @journey.hops { @journey.is_fresh_or_start(hop.after) })
+    and (every place in @visited { @journey.goes_on_from(place) })
+    and if @journey.loops.size == 0 {
+      @nesting_legs.size == 0
+        and @legs_on_loops.size == 0
+        and every hop in @journey.hops { @journey.goes_on_from(hop.landing) }
+    }
+}
+
 // The file has come along `way` to `here`, where `leg` is about to copy it. If that leg is on the
 // way already, what lies between may be a loop.
 fn Search.look_for_loop(edit self, network: Network, way: [Size], here: [Text], leg: Size) {
   claim @journey.hops == old @journey.hops and @journey.start == old @journey.start
+  claim @journey.is_cut_short == old @journey.is_cut_short and identical(@visited, old @visited)
+  claim @journey.loops.size >= old @journey.loops.size
+  claim if @journey.loops.size == 0 and old @legs_on_loops.size == 0 {
+    @legs_on_loops.size == 0 and @nesting_legs.size == old @nesting_legs.size
+  }
 
   for at, hop in reverse way {
     if @journey.hops[hop].leg != leg { continue }
@@ -90,7 +130,15 @@ fn Search.look_for_loop(edit self, network: Network, way: [Size], here: [Text], 
 // Adds a hop for each leg that copies the file from where `after` left it.
 fn Search.spread(edit self, network: Network, after: Size?, max_hops: Int) {
   proved require @journey.is_possible(network)
+  proved require @is_sound() and @journey.is_fresh_or_start(after)
+  claim @is_sound()
   claim @journey.is_possible(network) and @journey.start == old @journey.start
+  claim (old @journey.hops).is_prefix_of(@journey.hops)
+  claim if @journey.is_cut_short {
+    old @journey.is_cut_short or @journey.hops.size >= max_hops
+  } else {
+    not old @journey.is_cut_short and @journey.has_spread(network, after)
+  }
 
   here = copy @journey.place_after(after)
   way = @journey.way_to(after)
@@ -126,11 +174,32 @@ fn Search.spread(edit self, network: Network, after: Size?, max_hops: Int) {
 pub fn follow(network: Network, file: [Text], max_hops: Int) -> Journey {
   claim result.start == file and result.is_possible(network)
 
+  // Short of the limit, no copy of the original or of a fresh copy is missed.
+  claim if result.is_cut_short {
+    result.hops.size >= max_hops
+  } else {
+    result.has_spread(network, none) and every at, hop in result.hops {
+      if hop.outcome is :fresh { result.has_spread(network, at) }
+    }
+  }
+
+  // Unless the file is seen to nest, it's followed on from every place that it gets to.
+  claim if result.loops.size == 0 {
+    every hop in result.hops { result.goes_on_from(hop.landing) }
+  }
+
   var search = Search { journey: Journey { start: file }, visited: Set() }
   search.spread(network, none, max_hops)
 
   var next: Size = 0
   while next < search.journey.hops.size and not search.journey.is_cut_short {
+    invariant next <= search.journey.hops.size
+    invariant if not search.journey.is_cut_short {
+      search.journey.has_spread(network, none) and every at in 0..next {
+        if search.journey.hops[at].outcome is :fresh { search.journey.has_spread(network, at) }
+      }
+    }
+
     if search.journey.hops[next].outcome is :fresh { search.spread(network, next, max_hops) }
     next += 1
   }

@@ -25,6 +25,14 @@ pub spec fn Leg.lets_through(self, rest: [Text]) -> Bool {
   not is_excluded(@exclusions, @under + rest) and every hole in @holes { not is_inside(rest, hole) }
 }
 
+pub spec fn Leg.takes(self, file: [Text]) -> Bool {
+  is_inside(file, @from) and @lets_through(file[@from.size..])
+}
+
+pub spec fn Leg.writes(self, landing: [Text]) -> Bool {
+  is_inside(landing, @to) and @lets_through(landing[@to.size..])
+}
+
 pub spec fn Leg.copies(self, file: [Text], landing: [Text]) -> Bool {
   is_inside(file, @from)
     and landing == @to + file[@from.size..]
@@ -47,7 +55,7 @@ fn Leg.passes(self, rest: [Text]) -> Bool {
 
 // Returns where the leg copies a file, or none if it doesn't.
 pub fn Leg.carry(self, file: [Text]) -> Place? {
-  claim (result is not none) == (is_inside(file, @from) and @lets_through(file[@from.size..]))
+  claim (result is not none) == @takes(file)
   claim if result is some(landing) { @copies(file, landing) }
 
   rest = try path_below(file, @from)
@@ -56,7 +64,7 @@ pub fn Leg.carry(self, file: [Text]) -> Place? {
 
 // Returns the file that the leg would copy to `landing`, or none if it never writes there.
 pub fn Leg.origin_of(self, landing: [Text]) -> Place? {
-  claim (result is not none) == (is_inside(landing, @to) and @lets_through(landing[@to.size..]))
+  claim (result is not none) == @writes(landing)
   claim if result is some(file) { @copies(file, landing) }
 
   rest = try path_below(landing, @to)

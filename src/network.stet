@@ -1,5 +1,5 @@
 // All the legs of all the jobs, found by the places that they read and write.
-import ./leg { Leg, Place }
+import ./leg { Leg, Place, is_inside }
 
 pub type Network {
   pub readonly legs: List<Frozen<Leg>>,
@@ -8,8 +8,27 @@ pub type Network {
   by_destination: Map<Place, List<Size>>,
   deepest_end: Size,
 }
+  // Each index lists every leg under its own end, and under no other place.
+  claim every id, leg in @legs {
+    lists(@by_source, leg.from, id)
+      and lists(@by_destination, leg.to, id)
+      and max(leg.from.size, leg.to.size) <= @deepest_end
+  }
+  claim every place, ids in @by_source {
+    every id in ids { id < @legs.size and @legs[id].from == place }
+  }
+  claim every place, ids in @by_destination {
+    every id in ids { id < @legs.size and @legs[id].to == place }
+  }
+
+spec fn lists(index: Map<Place, List<Size>>, place: [Text], id: Size) -> Bool {
+  index.get(place) is some(ids) and ids.has(id)
+}
 
 pub fn Network.new(legs: [Leg], sample_name: Str) -> Network {
+  claim result.sample_name == sample_name and result.legs.size == legs.size
+  claim every id, leg in legs { result.legs[id] == leg }
+
   var network = Network {
     legs: [],
     sample_name,
@@ -32,6 +51,11 @@ pub fn Network.new(legs: [Leg], sample_name: Str) -> Network {
 pub fn Network.sample_in(self, folder: [Text]) -> Place { folder + [@sample_name] }
 
 fn Network.legs_above(self, index: Map<Place, List<Size>>, file: [Text]) -> List<Size> {
+  claim every id: Size {
+    result.has(id)
+      == any depth in 0..min(file.size, @deepest_end + 1) { lists(index, file[..depth], id) }
+  }
+
   var found = List<Size>()
   for depth in 0..min(file.size, @deepest_end + 1) {
     if index.get(file[..depth]) is some(ids) { found.extend(ids) }
@@ -42,7 +66,21 @@ fn Network.legs_above(self, index: Map<Place, List<Size>>, file: [Text]) -> List
 }
 
 // The legs whose source holds the file, whether or not they exclude it.
-pub fn Network.legs_from(self, file: [Text]) -> List<Size> { @legs_above(@by_source, file) }
+pub fn Network.legs_from(self, file: [Text]) -> List<Size> {
+  claim every id in result { id < @legs.size and is_inside(file, @legs[id].from) }
+  claim every id, leg in @legs {
+    if is_inside(file, leg.from) { result.has(id) }
+  }
+
+  @legs_above(@by_source, file)
+}
 
 // The legs whose destination holds the file, whether or not they exclude it.
-pub fn Network.legs_to(self, file: [Text]) -> List<Size> { @legs_above(@by_destination, file) }
+pub fn Network.legs_to(self, file: [Text]) -> List<Size> {
+  claim every id in result { id < @legs.size and is_inside(file, @legs[id].to) }
+  claim every id, leg in @legs {
+    if is_inside(file, leg.to) { result.has(id) }
+  }
+
+  @legs_above(@by_destination, file)
+}
