@@ -20,6 +20,11 @@ pub spec fn is_inside(file: [Text], folder: [Text]) -> Bool {
   file.size > folder.size and file[..folder.size] == folder
 }
 
+// Whether the folder at `rest` below the leg's source is its own, and not left to another leg.
+pub spec fn Leg.keeps(self, rest: [Text]) -> Bool {
+  every hole in @holes { not hole.is_prefix_of(rest) }
+}
+
 // Whether the leg copies a file that's at `rest` below its source.
 pub spec fn Leg.lets_through(self, rest: [Text]) -> Bool {
   not is_excluded(@exclusions, @under + rest) and every hole in @holes { not is_inside(rest, hole) }

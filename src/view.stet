@@ -1,4 +1,6 @@
 // What a job sees below its source or its destination, and the legs that this makes of it.
+part proofs/view
+
 import ./atlas { Atlas, FolderId, shown }
 import ./leg { Leg, Place }
 import ./pattern { Pattern, excludes_folder }
@@ -116,13 +118,69 @@ fn Walk.leave_out(edit self, why: Str) {
   @view.gaps.push("at {shown(@path)[1..]}, {why}")
 }
 
+// How far along a path its deepest window is.
+spec fn View.last_window(self, path: [Text]) -> Int {
+  claim 0 <= result <= path.size and (result == 0 or @windows.has(path[..result]))
+  claim every deeper in result + 1..path.size + 1 { not @windows.has(path[..deeper]) }
+
+  if path.size == 0 or @windows.has(path) { path.size } else { @last_window(path[..path.size - 1]) }
+}
+
+// Whether a path below the top is really at this place.
+pub spec fn View.leads_to(self, path: [Text], place: [Text]) -> Bool {
+  depth = @last_window(path)
+  @windows.get(path[..depth]) is some(some(window)) and place == window + path[depth..]
+}
+
+// Whether the path isn't behind a link that was left out.
+pub spec fn View.knows(self, path: [Text]) -> Bool {
+  @windows.get(path[..@last_window(path)]) is some(some(_))
+}
+
 // Where a path below the top really is.
 pub fn View.place_of(self, path: [Text]) -> Place? {
+  claim if result is some(place) { @leads_to(path, place) }
+  claim (result is not none) == @knows(path)
+
   for depth in reverse 0..path.size + 1 {
+    invariant @last_window(path) < depth or depth == 0
+
     if @windows.get(path[..depth]) is some(window) { return (try window) + path[depth..] }
   }
 
   panic("the top is a window")
+}
+
+type Holes = Map<List<Text>, List<List<Text>>>
+
+// For each start, `holes` has the way to each of the next ones below it.
+spec fn divides(holes: Holes, starts: Set<List<Text>>) -> Bool {
+  (every under, below in holes {
+    every hole in below { hole.size > 0 and starts.has(under + hole) }
+  })
+    and every start in starts {
+      every depth in 0..start.size {
+        if starts.has(start[..depth])
+            and every between in depth + 1..start.size { not starts.has(start[..between]) } {
+          holes.get(start[..depth]) is some(below) and below.has(start[depth..])
+        }
+      }
+    }
+}
+
+fn holes_among(starts: Set<List<Text>>) -> Holes {
+  claim divides(result, starts)
+
+  var holes: Holes = Map()
+  for start in starts {
+    for depth in reverse 0..start.size {
+      if not starts.has(start[..depth]) { continue }
+      holes.get_or_insert(start[..depth].list(), []).push(start[depth..])
+      break
+    }
+  }
+
+  holes
 }
 
 // A job has a leg for each window on either side, which leaves the windows below it to their own.
@@ -134,22 +192,60 @@ pub fn legs_between(
 ) -> List<Leg> {
   claim every leg in result { leg.job == job and leg.exclusions == exclusions }
 
-  starts = Set.of(source.windows.keys() + destination.windows.keys())
-  var holes = Map<List<Text>, List<List<Text>>>()
-  for start in starts {
-    for depth in reverse 0..start.size {
-      if not starts.has(start[..depth]) { continue }
-      holes.get_or_insert(start[..depth].list(), []).push(start[depth..])
-      break
+  // A leg's ends are where the job really reads and writes, for every folder that's left to it.
+  claim every leg in result {
+    every rest: List<Text> {
+      if leg.keeps(rest) {
+        source.leads_to(leg.under + rest, leg.from + rest)
+          and destination.leads_to(leg.under + rest, leg.to + rest)
+      }
     }
   }
 
+  // Every folder of the job is left to some leg, unless it's behind a link that was left out.
+  claim every path: List<Text> {
+    if source.knows(path) and destination.knows(path) {
+      any leg in result {
+        path.starts_with(leg.under) and leg.keeps(path[leg.under.size..])
+      }
+    }
+  }
+
+  starts = Set.of(source.windows.keys() + destination.windows.keys())
+  holes = holes_among(starts)
   var legs = List<Leg>()
   for under in starts {
     from = source.place_of(under) else continue
     to = destination.place_of(under) else continue
     legs.push(Leg { job, from, to, under, holes: holes.get(under) else [], exclusions })
   }
+
+  prove opens_only_at(source, starts) and opens_only_at(destination, starts)
+  prove every leg in legs {
+    is_cut_by(leg, holes, starts)
+      and source.leads_to(leg.under, leg.from)
+      and destination.leads_to(leg.under, leg.to)
+  }
+
+  prove every under in starts {
+    if source.knows(under) and destination.knows(under) {
+      any leg in legs { leg.under == under }
+    }
+  }
+
+  prove every leg in legs {
+    every rest: List<Text> {
+      if leg.keeps(rest) {
+        source.leads_to(leg.under + rest, leg.from + rest)
+          and destination.leads_to(leg.under + rest, leg.to + rest)
+      }
+    }
+  } by {
+    leg_leads_on(source, leg, leg.from, holes, starts)
+    leg_leads_on(destination, leg, leg.to, holes, starts)
+  }
+
+  proof some_leg_keeps(source, destination, legs, holes, starts)
 
   legs
 }
