@@ -1,5 +1,9 @@
 // How a job moves files from one real folder to another.
-import ./pattern { Pattern, excludes_file, excludes_folder, is_excluded }
+part proofs/leg
+
+import ./pattern {
+  Pattern, excludes_file, excludes_folder, is_excluded, is_unnamed, sample_excluded,
+}
 
 // The names that lead from / to a file or a folder. There's no link among them, and a folder that's
 // mounted twice goes by only one of its paths, so two places are the same if they're equal.

@@ -1,5 +1,6 @@
 // All the legs of all the jobs, found by the places that they read and write.
 import ./leg { Leg, Place, is_inside }
+import ./pattern { is_unnamed }
 
 pub type Network {
   pub readonly legs: List<Frozen<Leg>>,
@@ -45,6 +46,11 @@ pub fn Network.new(legs: [Leg], sample_name: Str) -> Network {
   }
 
   network
+}
+
+// Whether no leg's exclusions single out the sample.
+pub spec fn Network.has_ordinary_sample(self) -> Bool {
+  every leg in @legs { is_unnamed(leg.exclusions, @sample_name) }
 }
 
 // The file that stands for any file placed in the folder.

@@ -2,6 +2,8 @@
 //
 // A path here is a list of names, relative to a job's source. Patterns can only exclude, and one
 // that matches a folder excludes all that's in it. The search for loops depends on both.
+part proofs/pattern
+
 import glob
 
 // What one name in a path has to look like.
@@ -144,8 +146,33 @@ pub fn excludes_file(patterns: [Pattern], file: [Text]) -> Bool {
   false
 }
 
+// Whether the patterns can match this name only by `*` or `**`, as they can any name.
+pub spec fn is_unnamed(patterns: [Pattern], name: Text) -> Bool {
+  every pattern in patterns { is_unnamed_in(pattern.parts, name) }
+}
+
+spec fn is_unnamed_in(parts: [Part], name: Text) -> Bool {
+  every part in parts {
+    if part is :name(wildcard) { not wildcard.matches(name) }
+  }
+}
+
+pub spec fn has_wildcards_of(wildcards: [Wildcard], patterns: [Pattern]) -> Bool {
+  every pattern in patterns {
+    every part in pattern.parts {
+      if part is :name(wildcard) { wildcards.has(wildcard) }
+    }
+  }
+}
+
+pub spec fn matches_none(wildcards: [Wildcard], name: Str) -> Bool {
+  every wildcard in wildcards { not wildcard.matches(name) }
+}
+
 // The wildcards that can tell one name from another, each listed once.
 pub fn wildcards_in(patterns: [Pattern]) -> List<Wildcard> {
+  claim has_wildcards_of(result, patterns)
+
   var wildcards = List<Wildcard>()
   for pattern in patterns {
     for part in pattern.parts {
@@ -159,6 +186,8 @@ pub fn wildcards_in(patterns: [Pattern]) -> List<Wildcard> {
 // An ordinary name matches no wildcard. A file with such a name gets wherever any file in or below
 // its folder could, so one sample can stand for them all.
 pub fn is_ordinary(wildcards: [Wildcard], name: Str) -> Bool {
+  claim result == matches_none(wildcards, name)
+
   not wildcards.any(wildcard => wildcard.matches(name))
 }
 
@@ -166,6 +195,8 @@ pub const usual_sample_name = "sample.txt"
 
 // Returns none if the wildcards leave nothing over, as `[a-m]*` and `[!a-m]*` do between them.
 pub fn ordinary_name(wildcards: [Wildcard]) -> Text? {
+  claim if result is some(name) { matches_none(wildcards, name) }
+
   var candidates: List<Text> = [usual_sample_name, "sample", "example", "SAMPLE"]
   for length in 1..=16 {
     for char in "x0_@é".chars { candidates.push("{char}".repeat(length)) }
