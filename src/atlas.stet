@@ -18,6 +18,7 @@ pub type Folder {
   pub readonly name: Text,
   pub readonly real: FolderId,
   pub readonly exists: Bool,
+  pub readonly identity: ProofOnly<Identity?>,
   pub readonly files: Files? = none,  // kept on the real Folder, once any mount of it is listed
   children: Map<Text, FolderId> = Map(),
   entries: Entries? = none,
@@ -38,6 +39,38 @@ pub type Atlas {
   wildcards: List<Wildcard>,
   by_identity: Map<Identity, FolderId> = Map(),
   spellings: Map<FolderId, Set<Text>> = Map(),
+}
+  claim @folders.size > 0 and every id, folder in @folders {
+    (id == root or folder.parent < id)
+      and folder.real <= id
+      and @folders[folder.real].real == folder.real
+  }
+  claim every id, folder in @folders {
+    folder.exists == (id == root or folder.identity is not none)
+      and every name, child in folder.children {
+        id < child < @folders.size and @folders[child].parent == id and @folders[child].name == name
+      }
+  }
+  // Two paths are one folder exactly when the system gave them the same identity.
+  claim every id, folder in @folders {
+    every other in @folders[..id] {
+      (folder.real == other.real)
+        == (folder.identity is not none and folder.identity == other.identity)
+    }
+  }
+  claim every folder in @folders {
+    if folder.identity is some(identity) { @by_identity.get(identity) == folder.real }
+  }
+  claim every identity, id in @by_identity {
+    id < @folders.size and @folders[id].real == id and @folders[id].identity == identity
+  }
+
+// The names that lead to a Folder itself.
+pub spec fn way_to(folders: [Folder], id: Int) -> [Text] {
+  decreases id
+
+  if id <= root or id >= folders.size or folders[id].parent >= id { return [] }
+  way_to(folders, folders[id].parent) + [folders[id].name]
 }
 
 // `folder` is where the link leads in the end, after any links in its target.
@@ -65,16 +98,21 @@ fn path_in(folder: Str, name: Str) -> Text { "{folder.trim_suffix("/")}/{name}" 
 pub fn shown(place: [Text]) -> Text { printable(path_of(place)) }
 
 pub fn Atlas.new(wildcards: [Wildcard]) -> Atlas {
-  top = Folder { parent: root, name: "", real: root, exists: true }
-  var atlas = Atlas { folders: [top], wildcards }
-  if Ground.look("/") is :folder(identity) { atlas.by_identity[identity] = root }
-  atlas
+  identity: Identity? = if Ground.look("/") is :folder(found) { found } else { none }
+  top = Folder { parent: root, name: "", real: root, exists: true, identity: proof_only(identity) }
+  var by_identity = Map<Identity, FolderId>()
+  if identity is some(found) { by_identity[found] = root }
+  Atlas { folders: [top], wildcards, by_identity }
 }
 
 // The names that lead to this Folder itself.
 pub fn Atlas.names_to(self, id: FolderId) -> List<Text> {
+  claim result == way_to(@folders, id)
+
   var names = List<Text>(), at = id
   while at != root {
+    invariant way_to(@folders, id) == way_to(@folders, at) + names.reversed()
+
     names.push(@folders[at].name)
     at = @folders[at].parent
   }
@@ -91,7 +129,14 @@ fn Atlas.add(edit self, parent: FolderId, name: Str, identity: Identity?) -> Fol
   if @folders[parent].children.get(name) is some(known) { return known }
   id = @folders.size
   real = if identity is some(found) { @by_identity.get_or_insert(found, id) } else { id }
-  @folders.push(Folder { parent, name, real, exists: identity is not none })
+  @folders.push(Folder {
+    parent,
+    name,
+    real,
+    exists: identity is not none,
+    identity: proof_only(identity),
+  })
+
   @folders[parent].children[name] = id
   id
 }
@@ -190,10 +235,19 @@ fn Atlas.read_entries(edit self, id: FolderId) -> Entries {
   entries
 }
 
+// Whether the system has shown a folder at this place.
+pub spec fn Atlas.has_seen(self, place: [Text]) -> Bool {
+  any id, folder in @folders { folder.exists and way_to(@folders, id) == place }
+}
+
 // How many of the place's names, from the first, lead through folders that have been seen.
 pub fn Atlas.depth_seen(self, place: [Text]) -> Size {
+  claim result <= place.size and @has_seen(place[..result])
+
   var at = root
   for depth, name in place {
+    invariant at < @folders.size and @folders[at].exists and way_to(@folders, at) == place[..depth]
+
     at = @folders[at].children.get(name) else return depth
     if not @folders[at].exists { return depth }
   }
@@ -202,4 +256,8 @@ pub fn Atlas.depth_seen(self, place: [Text]) -> Size {
 }
 
 // Whether a folder has been seen at this place.
-pub fn Atlas.has_folder(self, place: [Text]) -> Bool { @depth_seen(place) == place.size }
+pub fn Atlas.has_folder(self, place: [Text]) -> Bool {
+  claim if result { @has_seen(place) }
+
+  @depth_seen(place) == place.size
+}
