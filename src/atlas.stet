@@ -51,6 +51,7 @@ pub type Atlas {
         id < child < @folders.size and @folders[child].parent == id and @folders[child].name == name
       }
   }
+  claim every method { @extends(old self) }
   // Two paths are one folder exactly when the system gave them the same identity.
   claim every id, folder in @folders {
     every other in @folders[..id] {
@@ -64,6 +65,17 @@ pub type Atlas {
   claim every identity, id in @by_identity {
     id < @folders.size and @folders[id].real == id and @folders[id].identity == identity
   }
+
+// Whether a folder is the one that its mounts go by.
+pub spec fn Atlas.is_real(self, id: FolderId) -> Bool {
+  id < @folders.size and @folders[id].real == id
+}
+
+// Whether the atlas still has all that an earlier one had.
+pub spec fn Atlas.extends(self, earlier: Atlas) -> Bool {
+  earlier.folders.size <= @folders.size
+    and every id, folder in earlier.folders { @folders[id].real == folder.real }
+}
 
 // The names that lead to a Folder itself.
 pub spec fn way_to(folders: [Folder], id: Int) -> [Text] {

@@ -68,11 +68,19 @@ pub spec fn Journey.is_possible(self, network: Network) -> Bool {
 }
 
 // Every leg that would copy the file from where `after` left it has a hop.
-pub spec fn Journey.has_spread(self, network: Network, after: Size?) -> Bool {
+spec fn Journey.has_spread(self, network: Network, after: Size?) -> Bool {
   every id, leg in network.legs {
     if leg.takes(@file_after(after)) {
       any hop in @hops { hop.after == after and hop.leg == id }
     }
+  }
+}
+
+// Short of the limit, no copy of the original or of a fresh copy is missed.
+pub spec fn Journey.is_whole(self, network: Network, max_hops: Int) -> Bool {
+  if @is_cut_short { return @hops.size >= max_hops }
+  @has_spread(network, none) and every at, hop in @hops {
+    if hop.outcome is :fresh { @has_spread(network, at) }
   }
 }
 
@@ -173,15 +181,7 @@ fn Search.spread(edit self, network: Network, after: Size?, max_hops: Int) {
 // repeats a loop, and once a loop is found, no leg is followed that has been followed before.
 pub fn follow(network: Network, file: [Text], max_hops: Int) -> Journey {
   claim result.start == file and result.is_possible(network)
-
-  // Short of the limit, no copy of the original or of a fresh copy is missed.
-  claim if result.is_cut_short {
-    result.hops.size >= max_hops
-  } else {
-    result.has_spread(network, none) and every at, hop in result.hops {
-      if hop.outcome is :fresh { result.has_spread(network, at) }
-    }
-  }
+  claim result.is_whole(network, max_hops)
 
   // Unless the file is seen to nest, it's followed on from every place that it gets to.
   claim if result.loops.size == 0 {

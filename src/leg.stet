@@ -2,7 +2,7 @@
 part proofs/leg
 
 import ./pattern {
-  Pattern, excludes_file, excludes_folder, is_excluded, is_unnamed, sample_excluded,
+  Pattern, excludes_file, excludes_folder, is_excluded, is_unnamed, sample_excluded, still_excluded,
 }
 
 // The names that lead from / to a file or a folder. There's no link among them, and a folder that's

@@ -86,6 +86,9 @@ pub fn Pattern.parse(text: Str) -> Pattern {
   Pattern { parts, is_for_folders: text.ends_with("/") }
 }
 
+// Only a proof can have a name that's longer than this.
+spec fn Wildcard.fits(self, name: Text) -> Bool { name.size <= Size.max_items() and @matches(name) }
+
 // What it means for parts to match a whole path.
 spec fn fits(parts: [Part], path: [Text]) -> Bool {
   if parts.size == 0 { return path.size == 0 }
@@ -93,9 +96,8 @@ spec fn fits(parts: [Part], path: [Text]) -> Bool {
   match parts[parts.size - 1] {
     :any_depth => any cut in 0..path.size + 1 { fits(earlier, path[..cut]) }
     :any_name => path.size > 0 and fits(earlier, path[..path.size - 1])
-    :name(wildcard) => path.size > 0
-      and wildcard.matches(path[path.size - 1])
-      and fits(earlier, path[..path.size - 1])
+    :name(wildcard) =>
+      path.size > 0 and wildcard.fits(path[path.size - 1]) and fits(earlier, path[..path.size - 1])
   }
 }
 
@@ -153,7 +155,7 @@ pub spec fn is_unnamed(patterns: [Pattern], name: Text) -> Bool {
 
 spec fn is_unnamed_in(parts: [Part], name: Text) -> Bool {
   every part in parts {
-    if part is :name(wildcard) { not wildcard.matches(name) }
+    if part is :name(wildcard) { not wildcard.fits(name) }
   }
 }
 

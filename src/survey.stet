@@ -7,7 +7,7 @@ import ./journey { find_loops }
 import ./leg { Leg, Place }
 import ./loops { Loop }
 import ./network { Network }
-import ./pattern { ordinary_name, usual_sample_name, wildcards_in }
+import ./pattern { has_wildcards_of, ordinary_name, usual_sample_name, wildcards_in }
 import ./printable { printable }
 import ./regions { Region, find_regions }
 import ./view { Outlook, View, legs_between }
@@ -40,6 +40,8 @@ type Fieldwork {
   unreadable_paths: Set<Text> = Set(),  // as the list spells them
   blind_spots: List<BlindSpot> = [],
 }
+  claim every id in @seen { @atlas.is_real(id) }
+  claim every id in @expected { @seen.has(id) }
 
 fn title(job: Job) -> Text { "job {printable(job.name)}" }
 
@@ -53,6 +55,8 @@ fn Fieldwork.locate(edit self, owner: Str, path: Str) -> Location? {
 }
 
 fn Fieldwork.look_below(edit self, owner: Str, top: FolderId, outlook: Outlook) -> View {
+  claim @seen.has_all(result.seen) and @seen.has_all(old @seen)
+
   view = View.of(edit @atlas, top, outlook)
   @seen.add_all(view.seen)
   @gaps.extend(view.unreadable)
@@ -65,6 +69,10 @@ fn Fieldwork.add_blind_spot(edit self, job: Size, place: [Text]) {
 }
 
 fn Fieldwork.add_job(edit self, id: Size, job: Job) -> Ends {
+  claim every leg in @legs {
+    (old @legs).has(leg) or (leg.job == id and leg.exclusions == job.exclusions)
+  }
+
   owner = title(job)
   ends = Ends {
     source: @locate("{owner}: source", job.source),
@@ -158,6 +166,8 @@ fn Fieldwork.check_links(edit self, forecast: Forecast, owner: Str, links: [Link
 
 // Reports the jobs that can't work, and drops the legs of those behind a broken link.
 fn Fieldwork.check_jobs(edit self, jobs: [Job], ends: [Ends], sample_name: Str) {
+  claim every leg in @legs { (old @legs).has(leg) }
+
   needs = ends.map(pair => pair.needs(@atlas))
   forecast = Forecast.new(Network.new(@legs, sample_name), needs, @blind_spots, @limit)
   var blocked = Set<Size>()
@@ -175,7 +185,15 @@ fn Fieldwork.check_jobs(edit self, jobs: [Job], ends: [Ends], sample_name: Str) 
 pub fn Survey.of(list: JobList, base: Str, limit: Int) -> Survey {
   wildcards = wildcards_in(list.jobs.flat_map(job => job.exclusions))
   var work = Fieldwork { base, limit, atlas: Atlas.new(wildcards) }
-  ends = List.filled_by(list.jobs.size, id => work.add_job(id, list.jobs[id]))
+  var ends = List<Ends>()
+  for id, job in list.jobs {
+    invariant every leg in work.legs {
+      leg.job < id and leg.exclusions == list.jobs[leg.job].exclusions
+    }
+
+    ends.push(work.add_job(id, job))
+  }
+
   for path in list.expected { work.expect_covered(path) }
 
   sample_name = ordinary_name(wildcards)
@@ -185,6 +203,11 @@ pub fn Survey.of(list: JobList, base: Str, limit: Int) -> Survey {
 
   work.check_jobs(list.jobs, ends, sample_name else usual_sample_name)
   network = Network.new(work.legs, sample_name else usual_sample_name)
+  prove every job in list.jobs { has_wildcards_of(wildcards, job.exclusions) }
+  prove every leg in network.legs {
+    leg.job < list.jobs.size and leg.exclusions == list.jobs[leg.job].exclusions
+  }
+
   search = find_loops(network, limit)
   habits = Habits.of(work.atlas, network, wildcards, work.seen, limit)
   regions = find_regions(work.atlas, network, habits, work.expected, limit)

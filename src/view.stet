@@ -17,6 +17,10 @@ pub data View {
   is_cut_short: Bool = false,
 }
 
+pub spec fn View.sees_real_folders(self, atlas: Atlas) -> Bool {
+  every id in @seen { atlas.is_real(id) }
+}
+
 // Links that cross can give countless paths to one folder, so `max_windows` limits them.
 pub data Outlook { exclusions: List<Pattern> = [], follows_links: Bool = false, max_windows: Int }
 
@@ -29,12 +33,17 @@ type Walk {
 
 // Walks everything below `top` that the exclusions leave in.
 pub fn View.of(edit atlas: Atlas, top: FolderId, outlook: Outlook) -> View {
+  claim atlas.extends(old atlas) and result.sees_real_folders(atlas)
+
   var walk = Walk { outlook }
   walk.enter(edit atlas, top, is_elsewhere: true)
   walk.view
 }
 
 fn Walk.enter(edit self, edit atlas: Atlas, id: FolderId, is_elsewhere: Bool) {
+  claim atlas.extends(old atlas)
+  claim if (old @view).sees_real_folders(old atlas) { @view.sees_real_folders(atlas) }
+
   if @open_folders.has(id) {
     return @leave_out("a link leads back into {shown(atlas.place(id))}, to be copied inside itself")
   }
@@ -87,6 +96,9 @@ fn is_mounted_from_elsewhere(atlas: Atlas, id: FolderId) -> Bool {
 }
 
 fn Walk.follow(edit self, edit atlas: Atlas, folder: FolderId, target: Str) {
+  claim atlas.extends(old atlas)
+  claim if (old @view).sees_real_folders(old atlas) { @view.sees_real_folders(atlas) }
+
   location = atlas.locate(folder, target) catch lost {
     // In the other cases the job finds no folder there either.
     if lost is :unreadable(why) {

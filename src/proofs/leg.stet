@@ -26,3 +26,30 @@ pub proof fn Leg.writes_sample(self, folder: [Text], name: Text, rest: [Text]) {
 
   @lets_sample_through(folder[@to.size..], name, rest)
 }
+
+// Whether nothing in the leg can tell this name from another such.
+pub spec fn Leg.ignores(self, name: Text) -> Bool {
+  not @from.has(name)
+    and not @to.has(name)
+    and (every hole in @holes { not hole.has(name) })
+    and is_unnamed(@exclusions, name)
+}
+
+pub proof fn Leg.takes_alike(self, file: [Text], other: [Text]) {
+  require file.size == other.size, @takes(file)
+  require every at, name in file {
+    name == other[at] or (@ignores(name) and @ignores(other[at]))
+  }
+
+  claim @takes(other)
+
+  prove every at in 0..@from.size { other[at] == @from[at] }
+
+  (rest, other_rest) = (file[@from.size..], other[@from.size..])
+  still_excluded(@exclusions, @under + other_rest, @under + rest)
+  prove every hole in @holes {
+    if is_inside(other_rest, hole) { is_inside(rest, hole) }
+  } by {
+    prove every at in 0..hole.size { rest[at] == hole[at] }
+  }
+}
