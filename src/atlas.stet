@@ -1,4 +1,6 @@
 // The real folders that the survey has met, and which of them are the same folder.
+part proofs/atlas
+
 import ./ground { Ground, Identity }
 import ./leg { Place }
 import ./pattern { Wildcard, is_ordinary }
@@ -50,6 +52,9 @@ pub type Atlas {
       and every name, child in folder.children {
         id < child < @folders.size and @folders[child].parent == id and @folders[child].name == name
       }
+  }
+  claim every id, folder in @folders {
+    id == root or @folders[folder.parent].children.get(folder.name) == id
   }
   claim every method { @extends(old self) }
   // Two paths are one folder exactly when the system gave them the same identity.

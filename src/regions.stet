@@ -1,7 +1,9 @@
 // Divides the folders into regions. A region is a folder, and those below it whose files travel in
 // the same way.
-import ./atlas { Atlas, FolderId, root }
-import ./habits { Habits }
+part proofs/regions
+
+import ./atlas { Atlas, FolderId, root, way_to }
+import ./habits { Habit, Habits }
 import ./journey { Journey, follow }
 import ./leg { Place }
 import ./network { Network }
@@ -25,18 +27,72 @@ pub fn Region.is_at_risk(self) -> Bool {
   @is_uncovered and not (@is_one_folder and @file_count == 0)
 }
 
+pub spec fn is_copied(network: Network, file: [Text]) -> Bool {
+  any leg in network.legs { leg.takes(file) }
+}
+
+// Whether some job writes the file from a folder that's there.
+pub spec fn has_original(atlas: Atlas, network: Network, file: [Text]) -> Bool {
+  any leg in network.legs {
+    leg.writes(file) and atlas.has_seen(leg.from + file[leg.to.size..file.size - 1])
+  }
+}
+
+pub spec fn has_cover(atlas: Atlas, network: Network, file: [Text]) -> Bool {
+  is_copied(network, file) or has_original(atlas, network, file)
+}
+
+// Whether this is the deepest of the regions at or above a folder, which a reader would go by.
+pub spec fn Region.is_nearest(self, regions: [Region], folder: [Text]) -> Bool {
+  @folder.is_prefix_of(folder) and every other in regions {
+    if other.folder.is_prefix_of(folder) { other.folder.size <= @folder.size }
+  }
+}
+
+// Whether the region tells the truth about the cover of one of its folders, and of the files there.
+pub spec fn Region.speaks_for(self, atlas: Atlas, network: Network, id: FolderId) -> Bool {
+  place = way_to(atlas.folders, id)
+  sample = place + [network.sample_name]
+  files = atlas.folders.get(id)?.files
+  (if @is_uncovered { not is_copied(network, sample) } else { has_cover(atlas, network, sample) })
+    and (if @is_one_folder { @folder == place and files is not none })
+    and if files is some(listed) {
+      listed.count <= @file_count and every name in listed.odd_names {
+        @is_uncovered or @left_out.has(place + [name]) or has_cover(atlas, network, place + [name])
+      }
+    }
+}
+
+pub spec fn shows_cover_of(
+  regions: [Region],
+  atlas: Atlas,
+  network: Network,
+  id: FolderId,
+) -> Bool {
+  if id < atlas.folders.size and atlas.folders[id].exists {
+    any region in regions {
+      region.is_nearest(regions, way_to(atlas.folders, id))
+        and region.speaks_for(atlas, network, id)
+    }
+  }
+}
+
 // What folders of one region have in common.
 data Kind { habit: Size, is_uncovered: Bool }
 
 // Whether a file in this place is some job's copy of a folder that's still there. A folder that's
 // left in a destination after its original was renamed isn't, and nor is one that was made there.
 fn is_a_copy(atlas: Atlas, network: Network, file: [Text]) -> Bool {
+  claim if result { has_original(atlas, network, file) }
+
   network.legs_to(file).any(id => {
     network.legs[id].origin_of(file) is some(origin) and atlas.has_folder(origin[..origin.size - 1])
   })
 }
 
 fn is_covered(atlas: Atlas, network: Network, file: [Text]) -> Bool {
+  claim if result { has_cover(atlas, network, file) } else { not is_copied(network, file) }
+
   network.legs_from(file).any(id => network.legs[id].carry(file) is not none)
     or is_a_copy(atlas, network, file)
 }
@@ -47,14 +103,47 @@ fn kinds_of(
   network: Network,
   habits: Habits,
   expected: Set<FolderId>,
+  max_hops: ProofOnly<Int>,
 ) -> List<Kind?> {
+  proved require habits.are_true(atlas, network, max_hops) and max_hops > 0
+  proved require every id in expected { habits.of_folder.has(id) }
+  claim result.size == atlas.folders.size
+  claim every id, kind in result {
+    if kind is not none { atlas.is_real(id) }
+  }
+
+  claim every id in expected {
+    id < result.size
+      and result[id] is some(kind)
+      and if atlas.folders[id].exists { kind.is_true_of(atlas, network, id) }
+  }
+
   var kinds = List<Kind?>.filled(atlas.folders.size, none)
   for id, habit in habits.of_folder {
+    invariant kinds.size == atlas.folders.size
+    invariant every done in expected {
+      if not _rest.has(done) {
+        done < kinds.size
+          and kinds[done] is some(kind)
+          and if atlas.folders[done].exists { kind.is_true_of(atlas, network, done) }
+      }
+    }
+
     if not expected.has(id) and habits.all[habit].writers.is_empty() { continue }
     is_uncovered = expected.has(id)
       and atlas.folders[id].exists
       and habits.all[habit].hops.is_empty()
       and not is_a_copy(atlas, network, network.sample_in(atlas.place(id)))
+    proof first_hop_decides(
+      habits.all[habit],
+      network,
+      way_to(atlas.folders, id) + [network.sample_name],
+      max_hops,
+    )
+    prove if expected.has(id) and atlas.folders[id].exists {
+      Kind { habit, is_uncovered }.is_true_of(atlas, network, id)
+    }
+
     kinds[id] = Kind { habit, is_uncovered }
   }
 
@@ -78,6 +167,17 @@ fn jobs_of(network: Network, legs: [Size]) -> List<Size> {
 }
 
 fn Region.add_folder(edit self, atlas: Atlas, network: Network, id: FolderId, is_expected: Bool) {
+  claim @grows_from(old self)
+  claim if is_expected
+      and atlas.is_real(id)
+      and atlas.folders[id].exists
+      and atlas.folders[id].files is some(files) {
+    files.count <= @file_count and every name in files.odd_names {
+      file = way_to(atlas.folders, id) + [name]
+      @is_uncovered or @left_out.has(file) or has_cover(atlas, network, file)
+    }
+  }
+
   if not atlas.folders[id].exists { return }
   @folder_count += 1
   files = atlas.folders[id].files else {
@@ -102,10 +202,48 @@ pub fn find_regions(
   expected: Set<FolderId>,
   max_hops: Int,
 ) -> List<Region> {
-  kinds = kinds_of(atlas, network, habits, expected)
+  proved require habits.are_true(atlas, network, max_hops) and max_hops > 0
+  proved require every id in expected { habits.of_folder.has(id) }
+  claim every id in expected { shows_cover_of(result, atlas, network, id) }
+
+  kinds = kinds_of(atlas, network, habits, expected, proof_only(max_hops))
   is_mixed = mixed_folders(atlas, kinds)
   var regions = List<Region>(), region_of = Map<FolderId, Size>()
+  spec var tops = List<FolderId>()
   for id, folder in atlas.folders {
+    invariant tops.size == regions.size and every at, top in tops {
+      top < id and regions[at].folder == way_to(atlas.folders, top)
+    }
+
+    invariant every done in 0..id {
+      if kinds[done] is some(kind) {
+        region_of.get(done) is some(at)
+          and at < regions.size
+          and regions[at].is_uncovered == kind.is_uncovered
+          and regions[at].is_nearest(regions, way_to(atlas.folders, done))
+      }
+    }
+
+    invariant every done in 0..id {
+      if expected.has(done) and atlas.folders[done].exists {
+        regions[region_of[done]].speaks_for(atlas, network, done)
+      }
+    }
+
+    prove every top in tops {
+      if way_to(atlas.folders, top).is_prefix_of(way_to(atlas.folders, id)) {
+        way_to(atlas.folders, top).is_prefix_of(way_to(atlas.folders, folder.parent))
+      }
+    } by {
+      atlas.above_comes_first(top, id)
+    }
+
+    prove every done in 0..id {
+      not way_to(atlas.folders, id).is_prefix_of(way_to(atlas.folders, done))
+    } by {
+      atlas.above_comes_first(id, done)
+    }
+
     kind = kinds[id] else continue
     if id != root
         and kinds[folder.parent] == kind
@@ -115,6 +253,7 @@ pub fn find_regions(
       sample = network.sample_in(atlas.place(id))
       excluding = network.legs_from(sample).filter(leg => network.legs[leg].excludes(sample))
       region_of[id] = regions.size
+      spec tops = tops + [id]
       regions.push(Region {
         folder: atlas.place(id),
         exists: folder.exists,
@@ -129,6 +268,16 @@ pub fn find_regions(
     regions[region_of[id]].add_folder(atlas, network, id, expected.has(id))
   }
 
+  prove every id in expected { shows_cover_of(regions, atlas, network, id) } by {
+    prove kinds[id] is not none
+    if atlas.folders[id].exists { prove regions[region_of[id]].speaks_for(atlas, network, id) }
+  }
+
+  spec unsorted = regions
   regions.sort_by(region => region.folder[..])
+  prove every id in expected { shows_cover_of(regions, atlas, network, id) } by {
+    order_is_ignored(unsorted, regions, atlas, network, id)
+  }
+
   regions
 }

@@ -183,6 +183,8 @@ fn Fieldwork.check_jobs(edit self, jobs: [Job], ends: [Ends], sample_name: Str) 
 // Relative paths start at `base`. `limit` bounds the copies that are followed for one file, the
 // links that are followed for one job, and the search for what would make one missing folder.
 pub fn Survey.of(list: JobList, base: Str, limit: Int) -> Survey {
+  require limit > 0
+
   wildcards = wildcards_in(list.jobs.flat_map(job => job.exclusions))
   var work = Fieldwork { base, limit, atlas: Atlas.new(wildcards) }
   var ends = List<Ends>()

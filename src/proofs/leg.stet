@@ -53,3 +53,17 @@ pub proof fn Leg.takes_alike(self, file: [Text], other: [Text]) {
     prove every at in 0..hole.size { rest[at] == hole[at] }
   }
 }
+
+// What's proved of the sample holds for every file beside it that no exclusion singles out.
+pub proof fn Leg.lets_ordinary_files_through(self, folder: [Text], sample: Text, name: Text) {
+  require is_unnamed(@exclusions, name)
+  claim if @takes(folder + [sample]) { @takes(folder + [name]) }
+  claim if @writes(folder + [sample]) { @writes(folder + [name]) }
+
+  if @writes(folder + [sample]) { @writes_sample(folder, name, [sample]) }
+  if @takes(folder + [sample]) {
+    prove (folder + [sample])[@from.size..] == folder[@from.size..] + [sample]
+    prove (folder + [name])[@from.size..] == folder[@from.size..] + [name]
+    @lets_sample_through(folder[@from.size..], name, [sample])
+  }
+}

@@ -1,0 +1,43 @@
+// Why a folder's region tells the truth about its cover.
+part of regions
+
+spec fn Kind.is_true_of(self, atlas: Atlas, network: Network, id: FolderId) -> Bool {
+  sample = way_to(atlas.folders, id) + [network.sample_name]
+  if @is_uncovered { not is_copied(network, sample) } else { has_cover(atlas, network, sample) }
+}
+
+spec fn Region.grows_from(self, earlier: Region) -> Bool {
+  @folder == earlier.folder
+    and @is_uncovered == earlier.is_uncovered
+    and @is_one_folder == earlier.is_one_folder
+    and @file_count >= earlier.file_count
+    and earlier.left_out.is_prefix_of(@left_out)
+}
+
+proof fn first_hop_decides(habit: Habit, network: Network, file: [Text], max_hops: Int) {
+  require habit.is_journey_of(network, file, max_hops), max_hops > 0
+  claim (habit.hops.size > 0) == is_copied(network, file)
+
+  if habit.hops.size > 0 {
+    prove habit.hops[0].0 is none and network.legs[habit.hops[0].1].takes(file)
+  }
+}
+
+proof fn order_is_ignored(
+  regions: [Region],
+  sorted: [Region],
+  atlas: Atlas,
+  network: Network,
+  id: FolderId,
+) {
+  require every region in regions {
+    any other in sorted { identical(region, other) }
+  }
+
+  require every region in sorted {
+    any other in regions { identical(region, other) }
+  }
+
+  require shows_cover_of(regions, atlas, network, id)
+  claim shows_cover_of(sorted, atlas, network, id)
+}
