@@ -1,5 +1,7 @@
 // Works out whether a missing folder is going to be made. Only a job that can work makes any, so
 // the search goes back from the folder, through all that its makers need, to folders that exist.
+part proofs/forecast
+
 import ./atlas { Atlas }
 import ./leg { Leg, Place }
 import ./network { Network }
@@ -11,11 +13,41 @@ pub type Prospect = assured | hopeless | unsettled(why: Text)
 pub data BlindSpot { job: Size, place: Place }
 
 pub type Forecast {
-  network: Network,
-  needs: List<List<Place>>,            // for each job, the folders that it can't work without
+  pub readonly network: Network,
+  pub readonly needs: List<List<Place>>,  // for each job, the folders that it can't work without
   legs_below: Map<Place, List<Size>>,  // for each folder, the legs whose destination is inside it
   blind_spots: List<BlindSpot>,
   limit: Int,
+}
+  claim every folder, ids in @legs_below {
+    every id in ids {
+      id < @network.legs.size and folder.is_prefix_of(@network.legs[id].to)
+    }
+  }
+
+// Whether a leg makes `folder` by copying `original`, which lands there or below.
+spec fn makes(leg: Leg, original: [Text], folder: [Text]) -> Bool {
+  if leg.writes_folder(folder) and original == leg.from + folder[leg.to.size..] { return true }
+  folder.is_prefix_of(leg.to) and original == leg.from
+}
+
+// Whether a folder exists, or is made in so many rounds by jobs that have all they need by then.
+spec fn Forecast.has_after(self, atlas: Atlas, folder: [Text], rounds: Int) -> Bool {
+  decreases rounds
+
+  if atlas.has_seen(folder) { return true }
+  rounds > 0 and any leg in @network.legs {
+    leg.job < @needs.size
+      and (every need in @needs[leg.job] { @has_after(atlas, need, rounds - 1) })
+      and any original: Place {
+        makes(leg, original, folder) and @has_after(atlas, original, rounds - 1)
+      }
+  }
+}
+
+// Whether a folder exists, or a chain of working jobs makes it from folders that exist.
+pub spec fn Forecast.will_have(self, atlas: Atlas, folder: [Text]) -> Bool {
+  any rounds: Int { @has_after(atlas, folder, rounds) }
 }
 
 pub fn Forecast.new(
@@ -24,6 +56,8 @@ pub fn Forecast.new(
   blind_spots: [BlindSpot],
   limit: Int,
 ) -> Forecast {
+  claim identical(result.network, network) and result.needs == needs
+
   var legs_below = Map<Place, List<Size>>()
   for id, leg in network.legs {
     for depth in 0..leg.to.size {
@@ -39,6 +73,12 @@ pub fn Forecast.new(
 data Maker { job: Size, original: Place? }
 
 fn Forecast.makers_of(self, folder: [Text]) -> List<Maker> {
+  claim every maker in result {
+    if maker.original is some(original) {
+      any leg in @network.legs { leg.job == maker.job and makes(leg, original, folder) }
+    }
+  }
+
   var makers = List<Maker>()
   for id in @network.legs_to(@network.sample_in(folder)) {
     leg = @network.legs[id]
@@ -86,6 +126,8 @@ fn Search.step_toward(self, atlas: Atlas, original: [Text], folder: [Text]) -> P
 // A folder counts toward the limit once for each missing name, or a loop's ever longer paths would
 // fill the memory first.
 fn Search.wait_for(edit self, atlas: Atlas, obstacle: [Text], folder: [Text]) {
+  claim identical(@made, old @made)
+
   if not @wanted.has(obstacle) {
     @allowance -= obstacle.size - atlas.depth_seen(obstacle)
     if @allowance < 0 {
@@ -102,6 +144,10 @@ fn Search.wait_for(edit self, atlas: Atlas, obstacle: [Text], folder: [Text]) {
 // Returns whether some job can make the folder from what's known so far. If none can, the folder
 // waits for one thing that each of them lacks.
 fn Search.can_make(edit self, forecast: Forecast, atlas: Atlas, folder: [Text]) -> Bool {
+  proved require every known in @made { forecast.has_after(atlas, known, @made.size) }
+  claim identical(@made, old @made)
+  claim if result { forecast.has_after(atlas, folder, @made.size + 1) }
+
   var obstacles = List<Place>()
   for maker in forecast.makers_of(folder) {
     if forecast.needs[maker.job].first_where(need => not @has(atlas, need)) is some(need) {
@@ -127,16 +173,28 @@ fn Forecast.is_name_unused(self, atlas: Atlas, name: Text) -> Bool {
 }
 
 pub fn Forecast.prospect_of(self, atlas: Atlas, goal: [Text]) -> Prospect {
-  if atlas.has_folder(goal) { return :assured }
+  claim if result is :assured { @will_have(atlas, goal) }
+
+  if atlas.has_folder(goal) {
+    prove @has_after(atlas, goal, 0)
+    return :assured
+  }
+
   if @is_name_unused(atlas, goal[goal.size - 1]) { return :hopeless }
 
   var search = Search { allowance: @limit }
   search.wanted[goal.list()] = Set()
   search.queue.push_back(goal)
   while search.queue.pop_front() is some(folder) {
+    invariant every known in search.made { @has_after(atlas, known, search.made.size) }
+
     if search.made.has(folder) or not search.can_make(self, atlas, folder) { continue }
     if folder == goal { return :assured }
     for waiting in search.wanted[folder] { search.queue.push_back(waiting) }
+    prove every known in search.made { @has_after(atlas, known, search.made.size + 1) } by {
+      @stays_made(atlas, known, search.made.size)
+    }
+
     search.made.add(folder)
   }
 

@@ -2,7 +2,8 @@
 part proofs/leg
 
 import ./pattern {
-  Pattern, excludes_file, excludes_folder, is_excluded, is_unnamed, sample_excluded, still_excluded,
+  Pattern, excludes_file, excludes_folder, is_excluded, is_folder_excluded, is_unnamed,
+  sample_excluded, still_excluded,
 }
 
 // The names that lead from / to a file or a folder. There's no link among them, and a folder that's
@@ -80,9 +81,18 @@ pub fn Leg.origin_of(self, landing: [Text]) -> Place? {
   if @passes(rest) { @from + rest } else { none }
 }
 
-// Returns the folder that the leg would copy to this one, or none if there can't be any. A folder
-// is copied even if all that's in it is excluded.
+// A folder is copied even if all that's in it is excluded.
+pub spec fn Leg.writes_folder(self, folder: [Text]) -> Bool {
+  @to.is_prefix_of(folder)
+    and @keeps(folder[@to.size..])
+    and not is_folder_excluded(@exclusions, @under + folder[@to.size..])
+}
+
+// Returns the folder that the leg would copy to this one, or none if there can't be any.
 pub fn Leg.original_of(self, folder: [Text]) -> Place? {
+  claim (result is not none) == @writes_folder(folder)
+  claim if result is some(original) { original == @from + folder[@to.size..] }
+
   if not folder.starts_with(@to) { return none }
   rest = folder[@to.size..]
   if @holes.any(hole => rest.starts_with(hole)) { return none }

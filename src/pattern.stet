@@ -122,7 +122,16 @@ fn parts_match(parts: [Part], path: [Text]) -> Bool {
 
 // Whether a pattern matches this folder itself, whatever the folders above it match.
 pub fn excludes_folder(patterns: [Pattern], folder: [Text]) -> Bool {
+  claim result == any pattern in patterns { fits(pattern.parts, folder) }
+
   patterns.any(pattern => parts_match(pattern.parts, folder))
+}
+
+// Whether a pattern matches this folder, or one on the way to it.
+pub spec fn is_folder_excluded(patterns: [Pattern], folder: [Text]) -> Bool {
+  any pattern in patterns {
+    any depth in 1..folder.size + 1 { fits(pattern.parts, folder[..depth]) }
+  }
 }
 
 // A file is excluded if a pattern matches a folder on the way to it, or if one that isn't only for
