@@ -1,5 +1,5 @@
 // Looks at the real folders behind a list of jobs, and gathers what the searches find.
-import ./atlas { Atlas, FolderId, Link, Location, root, shown }
+import ./atlas { Atlas, FolderId, Link, Location, root, shown, way_to }
 import ./forecast { BlindSpot, Forecast }
 import ./habits { Habits }
 import ./jobs { Job, JobList }
@@ -25,6 +25,40 @@ pub data Survey {
   regions: List<Region>,
   idle: List<Text>,  // the jobs, or parts of them, that copy nothing
   gaps: List<Text>,  // whatever the survey couldn't see or follow
+  forecast: ProofOnly<Forecast>,
+}
+
+spec fn real_place(atlas: Atlas, id: FolderId) -> [Text] {
+  way_to(atlas.folders, atlas.folders.get(id)?.real else root)
+}
+
+// Whether the forecast knows that the job can't work without its source, or with a broken link.
+spec fn Ends.are_needed(self, atlas: Atlas, needs: [Place]) -> Bool {
+  (if @source is some(source) { needs.has(real_place(atlas, source.folder)) })
+    and if @destination is some(end) {
+      every link in end.links { needs.has(real_place(atlas, link.folder)) }
+    }
+}
+
+spec fn Ends.has_source(self, forecast: Forecast, atlas: Atlas) -> Bool {
+  if @source is some(source) { forecast.will_have(atlas, real_place(atlas, source.folder)) }
+}
+
+spec fn Ends.has_no_broken_link(self, forecast: Forecast, atlas: Atlas) -> Bool {
+  if @destination is some(end) { are_sound(end.links, forecast, atlas) }
+}
+
+spec fn are_sound(links: [Link], forecast: Forecast, atlas: Atlas) -> Bool {
+  every link in links { forecast.will_have(atlas, real_place(atlas, link.folder)) }
+}
+
+spec fn is_about(line: Str, owner: Str) -> Bool {
+  opaque
+  line.starts_with("{owner}: ")
+}
+
+spec fn mentions(lines: [Text], owner: Str) -> Bool {
+  any line in lines { is_about(line, owner) }
 }
 
 // What's been learned from the disk so far.
@@ -124,6 +158,8 @@ fn Fieldwork.expect_covered(edit self, path: Str) {
 // The folders that a job can't work without. It makes the rest of the way to its destination, but
 // nothing can be made through a link that leads nowhere.
 fn Ends.needs(self, atlas: Atlas) -> List<Place> {
+  claim @are_needed(atlas, result)
+
   var needs = List<Place>()
   if @source is some(source) { needs.push(atlas.place(source.folder)) }
   if @destination is some(end) {
@@ -133,8 +169,22 @@ fn Ends.needs(self, atlas: Atlas) -> List<Place> {
   needs
 }
 
+spec fn Fieldwork.reports(self, owner: Str) -> Bool {
+  mentions(@idle, owner) or any gap in @gaps { is_about(gap, owner) }
+}
+
+// Whether all that has changed is that there may be more to report.
+spec fn Fieldwork.adds_lines_to(self, earlier: Fieldwork) -> Bool {
+  identical(self, Fieldwork { ..earlier, idle: @idle, gaps: @gaps })
+    and (every line in earlier.idle { @idle.has(line) })
+    and every gap in earlier.gaps { @gaps.has(gap) }
+}
+
 // A source that's going to be made is only early. Any other has been renamed or removed.
 fn Fieldwork.check_source(edit self, forecast: Forecast, owner: Str, source: Location) {
+  claim @adds_lines_to(old self)
+  claim forecast.will_have(@atlas, real_place(@atlas, source.folder)) or @reports(owner)
+
   place = @atlas.place(source.folder)
   match forecast.prospect_of(@atlas, place) {
     :assured => {}
@@ -146,6 +196,9 @@ fn Fieldwork.check_source(edit self, forecast: Forecast, owner: Str, source: Loc
 
 // Returns whether each link on the way to a destination is sure to lead to a folder.
 fn Fieldwork.check_links(edit self, forecast: Forecast, owner: Str, links: [Link]) -> Bool {
+  claim @adds_lines_to(old self)
+  claim if result { are_sound(links, forecast, @atlas) } else { @reports(owner) }
+
   var is_open = true
   for link in links {
     match forecast.prospect_of(@atlas, @atlas.place(link.folder)) {
@@ -165,13 +218,32 @@ fn Fieldwork.check_links(edit self, forecast: Forecast, owner: Str, links: [Link
 }
 
 // Reports the jobs that can't work, and drops the legs of those behind a broken link.
-fn Fieldwork.check_jobs(edit self, jobs: [Job], ends: [Ends], sample_name: Str) {
-  claim every leg in @legs { (old @legs).has(leg) }
+fn Fieldwork.check_jobs(edit self, forecast: Forecast, jobs: [Job], ends: [Ends]) {
+  proved require ends.size == jobs.size
+  claim identical(@atlas, old @atlas) and identical(@expected, old @expected)
+  claim every gap in old @gaps { @gaps.has(gap) }
+  claim every leg in @legs {
+    (old @legs).has(leg)
+      and if leg.job < ends.size { ends[leg.job].has_no_broken_link(forecast, @atlas) }
+  }
 
-  needs = ends.map(pair => pair.needs(@atlas))
-  forecast = Forecast.new(Network.new(@legs, sample_name), needs, @blind_spots, @limit)
+  claim every id, job in jobs {
+    (ends[id].has_source(forecast, @atlas) and ends[id].has_no_broken_link(forecast, @atlas))
+      or @reports(title(job))
+  }
+
   var blocked = Set<Size>()
   for id, job in jobs {
+    invariant @adds_lines_to(old self)
+    invariant every done in 0..id {
+      (blocked.has(done) or ends[done].has_no_broken_link(forecast, @atlas))
+    }
+
+    invariant every done in 0..id {
+      (ends[done].has_source(forecast, @atlas) and ends[done].has_no_broken_link(forecast, @atlas))
+        or @reports(title(jobs[done]))
+    }
+
     if ends[id].source is some(source) { @check_source(forecast, title(job), source) }
     destination = ends[id].destination else continue
     if not @check_links(forecast, title(job), destination.links) { blocked.add(id) }
@@ -180,10 +252,35 @@ fn Fieldwork.check_jobs(edit self, jobs: [Job], ends: [Ends], sample_name: Str) 
   @legs.retain(leg => not blocked.has(leg.job))
 }
 
+fn Fieldwork.report_unfinished(edit self, folders: [Place]) {
+  claim @adds_lines_to(old self)
+
+  for folder in folders {
+    @gaps.add("a file in {shown(folder)} has too many copies to follow (see --limit)")
+  }
+}
+
 // Relative paths start at `base`. `limit` bounds the copies that are followed for one file, the
 // links that are followed for one job, and the search for what would make one missing folder.
 pub fn Survey.of(list: JobList, base: Str, limit: Int) -> Survey {
   require limit > 0
+  claim result.ends.size == list.jobs.size and result.forecast.needs.size == list.jobs.size
+  claim every id, pair in result.ends { pair.are_needed(result.atlas, result.forecast.needs[id]) }
+
+  // A job that can't work is always reported.
+  claim every id, pair in result.ends {
+    (pair.has_source(result.forecast, result.atlas)
+        and pair.has_no_broken_link(result.forecast, result.atlas))
+      or mentions(result.idle, title(list.jobs[id]))
+      or mentions(result.gaps, title(list.jobs[id]))
+  }
+
+  // Cover is judged only by jobs that aren't behind a broken link, with their own exclusions.
+  claim every leg in result.network.legs {
+    leg.job < list.jobs.size
+      and leg.exclusions == list.jobs[leg.job].exclusions
+      and result.ends[leg.job].has_no_broken_link(result.forecast, result.atlas)
+  }
 
   wildcards = wildcards_in(list.jobs.flat_map(job => job.exclusions))
   var work = Fieldwork { base, limit, atlas: Atlas.new(wildcards) }
@@ -203,7 +300,14 @@ pub fn Survey.of(list: JobList, base: Str, limit: Int) -> Survey {
     work.gaps.add("every name matches some exclusion, so the sample can't stand for all files")
   }
 
-  work.check_jobs(list.jobs, ends, sample_name else usual_sample_name)
+  forecast = Forecast.new(
+    Network.new(work.legs, sample_name else usual_sample_name),
+    ends.map(pair => pair.needs(work.atlas)),
+    work.blind_spots,
+    limit,
+  )
+
+  work.check_jobs(forecast, list.jobs, ends)
   network = Network.new(work.legs, sample_name else usual_sample_name)
   prove every job in list.jobs { has_wildcards_of(wildcards, job.exclusions) }
   prove every leg in network.legs {
@@ -215,9 +319,8 @@ pub fn Survey.of(list: JobList, base: Str, limit: Int) -> Survey {
   regions = find_regions(work.atlas, network, habits, work.expected, limit)
   unfinished =
     regions.filter(region => region.journey.is_cut_short).map(region => copy region.folder)
-  for folder in search.unfinished + unfinished {
-    work.gaps.add("a file in {shown(folder)} has too many copies to follow (see --limit)")
-  }
+  work.report_unfinished(search.unfinished + unfinished)
+  prove every gap in work.gaps { work.gaps.keys().has(gap) }
 
   Survey {
     atlas: work.atlas,
@@ -228,5 +331,6 @@ pub fn Survey.of(list: JobList, base: Str, limit: Int) -> Survey {
     regions,
     idle: work.idle,
     gaps: work.gaps.keys(),
+    forecast: proof_only(forecast),
   }
 }
