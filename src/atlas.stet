@@ -57,6 +57,9 @@ pub type Atlas {
     id == root or @folders[folder.parent].children.get(folder.name) == id
   }
   claim every method { @extends(old self) }
+  claim every method except [entries] {
+    if @has_unlisted_folder() { (old self).has_unlisted_folder() }
+  }
   // Two paths are one folder exactly when the system gave them the same identity.
   claim every id, folder in @folders {
     every other in @folders[..id] {
@@ -80,6 +83,13 @@ pub spec fn Atlas.is_real(self, id: FolderId) -> Bool {
 pub spec fn Atlas.extends(self, earlier: Atlas) -> Bool {
   earlier.folders.size <= @folders.size
     and every id, folder in earlier.folders { @folders[id].real == folder.real }
+}
+
+// Whether the survey has asked what's in some folder, and wasn't told.
+pub spec fn Atlas.has_unlisted_folder(self) -> Bool {
+  any folder in @folders {
+    folder.entries is some(entries) and entries.failure is not none
+  }
 }
 
 // The names that lead to a Folder itself.
@@ -115,6 +125,8 @@ fn path_in(folder: Str, name: Str) -> Text { "{folder.trim_suffix("/")}/{name}" 
 pub fn shown(place: [Text]) -> Text { printable(path_of(place)) }
 
 pub fn Atlas.new(wildcards: [Wildcard]) -> Atlas {
+  claim not result.has_unlisted_folder()
+
   identity: Identity? = if Ground.look("/") is :folder(found) { found } else { none }
   top = Folder { parent: root, name: "", real: root, exists: true, identity: proof_only(identity) }
   var by_identity = Map<Identity, FolderId>()
@@ -220,6 +232,14 @@ fn Atlas.descend(edit self, edit location: Location, path: Str) fails Lost {
 
 // The subfolders and links in a folder. The disk is only asked once, however many jobs pass by.
 pub fn Atlas.entries(edit self, id: FolderId) -> Entries {
+  claim if @has_unlisted_folder() {
+    (old self).has_unlisted_folder() or result.failure is not none
+  }
+
+  claim if any Ground.names(_) returned answer { answer is not :listed(_) } {
+    @has_unlisted_folder()
+  }
+
   if @folders[id].entries is some(known) { return known }
   entries = if @folders[id].exists { @read_entries(id) } else { Entries {} }
   @folders[id].entries = entries

@@ -9,9 +9,9 @@ import ./loops { Loop }
 import ./network { Network }
 import ./pattern { has_wildcards_of, ordinary_name, usual_sample_name, wildcards_in }
 import ./printable { printable }
-import ./regions { Region, find_regions }
+import ./regions { Region, find_regions, shows_cover_of }
 import ./view { Outlook, View, legs_between }
-import ./writers { Clash, find_clashes }
+import ./writers { Clash, find_clashes, shows_writers_of }
 
 // An end is none if its path leads to no folder. The job is then left out, and there's a gap.
 pub data Ends { source: Location?, destination: Location? }
@@ -26,6 +26,7 @@ pub data Survey {
   idle: List<Text>,  // the jobs, or parts of them, that copy nothing
   gaps: List<Text>,  // whatever the survey couldn't see or follow
   forecast: ProofOnly<Forecast>,
+  expected: ProofOnly<Set<FolderId>>,  // the folders that ought to be covered
 }
 
 spec fn real_place(atlas: Atlas, id: FolderId) -> [Text] {
@@ -38,6 +39,14 @@ spec fn Ends.are_needed(self, atlas: Atlas, needs: [Place]) -> Bool {
     and if @destination is some(end) {
       every link in end.links { needs.has(real_place(atlas, link.folder)) }
     }
+}
+
+// Whether both ends were found, and the source ought to be covered.
+spec fn Ends.are_surveyed(self, atlas: Atlas, expected: Set<FolderId>) -> Bool {
+  @destination is not none
+    and @source is some(source)
+    and source.folder < atlas.folders.size
+    and expected.has(atlas.folders[source.folder].real)
 }
 
 spec fn Ends.has_source(self, forecast: Forecast, atlas: Atlas) -> Bool {
@@ -76,10 +85,18 @@ type Fieldwork {
 }
   claim every id in @seen { @atlas.is_real(id) }
   claim every id in @expected { @seen.has(id) }
+  claim if @atlas.has_unlisted_folder() { @gaps.size > 0 }
+  claim every method {
+    @atlas.extends(old @atlas)
+      and @gaps.size >= old @gaps.size
+      and every id in old @expected { @expected.has(id) }
+  }
 
 fn title(job: Job) -> Text { "job {printable(job.name)}" }
 
 fn Fieldwork.locate(edit self, owner: Str, path: Str) -> Location? {
+  claim if result is none { @gaps.size > 0 }
+
   whole_path = if path.starts_with("/") { Text(path) } else { "{@base}/{path}" }
   @atlas.locate(root, whole_path) catch lost {
     @gaps.add("{owner} {printable(path)} was left out: {lost.message()}")
@@ -90,6 +107,8 @@ fn Fieldwork.locate(edit self, owner: Str, path: Str) -> Location? {
 
 fn Fieldwork.look_below(edit self, owner: Str, top: FolderId, outlook: Outlook) -> View {
   claim @seen.has_all(result.seen) and @seen.has_all(old @seen)
+  claim top < @atlas.folders.size and result.seen.has(@atlas.folders[top].real)
+  claim if result.gaps.size > 0 or result.unreadable.size > 0 { @gaps.size > 0 }
 
   view = View.of(edit @atlas, top, outlook)
   @seen.add_all(view.seen)
@@ -103,6 +122,8 @@ fn Fieldwork.add_blind_spot(edit self, job: Size, place: [Text]) {
 }
 
 fn Fieldwork.add_job(edit self, id: Size, job: Job) -> Ends {
+  claim result.are_surveyed(@atlas, @expected)
+    or @gaps.size > 0 and (result.source is none or result.destination is none)
   claim every leg in @legs {
     (old @legs).has(leg) or (leg.job == id and leg.exclusions == job.exclusions)
   }
@@ -253,7 +274,7 @@ fn Fieldwork.check_jobs(edit self, forecast: Forecast, jobs: [Job], ends: [Ends]
 }
 
 fn Fieldwork.report_unfinished(edit self, folders: [Place]) {
-  claim @adds_lines_to(old self)
+  claim @adds_lines_to(old self) and if folders.size > 0 { @gaps.size > 0 }
 
   for folder in folders {
     @gaps.add("a file in {shown(folder)} has too many copies to follow (see --limit)")
@@ -282,6 +303,21 @@ pub fn Survey.of(list: JobList, base: Str, limit: Int) -> Survey {
       and result.ends[leg.job].has_no_broken_link(result.forecast, result.atlas)
   }
 
+  // No folder that ought to be covered is wrongly called so.
+  claim every id in result.expected {
+    shows_cover_of(result.regions, result.atlas, result.network, id)
+  }
+
+  // With no gap, each job was surveyed, each folder that was opened was listed, each region's
+  // journey was followed to its end, and no two writers of a file are missed.
+  claim if result.gaps.size == 0 {
+    (every pair in result.ends { pair.are_surveyed(result.atlas, result.expected) })
+      and not result.atlas.has_unlisted_folder()
+      and (every region in result.regions { not region.journey.is_cut_short })
+      and result.network.has_ordinary_sample()
+      and every file: Place { shows_writers_of(result.clashes, result.network, file) }
+  }
+
   wildcards = wildcards_in(list.jobs.flat_map(job => job.exclusions))
   var work = Fieldwork { base, limit, atlas: Atlas.new(wildcards) }
   var ends = List<Ends>()
@@ -290,10 +326,18 @@ pub fn Survey.of(list: JobList, base: Str, limit: Int) -> Survey {
       leg.job < id and leg.exclusions == list.jobs[leg.job].exclusions
     }
 
+    invariant work.gaps.size > 0
+      or every pair in ends { pair.are_surveyed(work.atlas, work.expected) }
+
     ends.push(work.add_job(id, job))
   }
 
-  for path in list.expected { work.expect_covered(path) }
+  for path in list.expected {
+    invariant work.gaps.size > 0
+      or every pair in ends { pair.are_surveyed(work.atlas, work.expected) }
+
+    work.expect_covered(path)
+  }
 
   sample_name = ordinary_name(wildcards)
   if sample_name is none {
@@ -332,5 +376,6 @@ pub fn Survey.of(list: JobList, base: Str, limit: Int) -> Survey {
     idle: work.idle,
     gaps: work.gaps.keys(),
     forecast: proof_only(forecast),
+    expected: proof_only(work.expected),
   }
 }

@@ -34,6 +34,10 @@ type Walk {
 // Walks everything below `top` that the exclusions leave in.
 pub fn View.of(edit atlas: Atlas, top: FolderId, outlook: Outlook) -> View {
   claim atlas.extends(old atlas) and result.sees_real_folders(atlas)
+  claim top < atlas.folders.size and result.seen.has(atlas.folders[top].real)
+  claim if atlas.has_unlisted_folder() {
+    (old atlas).has_unlisted_folder() or result.unreadable.size > 0
+  }
 
   var walk = Walk { outlook }
   walk.enter(edit atlas, top, is_elsewhere: true)
@@ -41,8 +45,9 @@ pub fn View.of(edit atlas: Atlas, top: FolderId, outlook: Outlook) -> View {
 }
 
 fn Walk.enter(edit self, edit atlas: Atlas, id: FolderId, is_elsewhere: Bool) {
-  claim atlas.extends(old atlas)
-  claim if (old @view).sees_real_folders(old atlas) { @view.sees_real_folders(atlas) }
+  claim goes_on(@view, atlas, old @view, old atlas)
+  claim (old @open_folders).has(id)
+    or (id < atlas.folders.size and @view.seen.has(atlas.folders[id].real))
 
   if @open_folders.has(id) {
     return @leave_out("a link leads back into {shown(atlas.place(id))}, to be copied inside itself")
@@ -96,8 +101,7 @@ fn is_mounted_from_elsewhere(atlas: Atlas, id: FolderId) -> Bool {
 }
 
 fn Walk.follow(edit self, edit atlas: Atlas, folder: FolderId, target: Str) {
-  claim atlas.extends(old atlas)
-  claim if (old @view).sees_real_folders(old atlas) { @view.sees_real_folders(atlas) }
+  claim goes_on(@view, atlas, old @view, old atlas)
 
   location = atlas.locate(folder, target) catch lost {
     // In the other cases the job finds no folder there either.

@@ -100,3 +100,14 @@ proof fn some_leg_keeps(
     }
   }
 }
+
+// What each part of a walk keeps: nothing is forgotten, and a folder that can't be listed is noted.
+spec fn goes_on(view: View, atlas: Atlas, old_view: View, old_atlas: Atlas) -> Bool {
+  atlas.extends(old_atlas)
+    and (if old_view.sees_real_folders(old_atlas) { view.sees_real_folders(atlas) })
+    and (every id in old_view.seen { view.seen.has(id) })
+    and view.unreadable.size >= old_view.unreadable.size
+    and if atlas.has_unlisted_folder() {
+      old_atlas.has_unlisted_folder() or view.unreadable.size > 0
+    }
+}
