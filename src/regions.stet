@@ -205,12 +205,23 @@ pub fn find_regions(
   proved require habits.are_true(atlas, network, max_hops) and max_hops > 0
   proved require every id in expected { habits.of_folder.has(id) }
   claim every id in expected { shows_cover_of(result, atlas, network, id) }
+  claim every region in result {
+    region.journey.start == region.folder + [network.sample_name]
+      and region.journey.is_possible(network)
+      and region.journey.is_whole(network, max_hops)
+  }
 
   kinds = kinds_of(atlas, network, habits, expected, proof_only(max_hops))
   is_mixed = mixed_folders(atlas, kinds)
   var regions = List<Region>(), region_of = Map<FolderId, Size>()
   spec var tops = List<FolderId>()
   for id, folder in atlas.folders {
+    invariant every region in regions {
+      region.journey.start == region.folder + [network.sample_name]
+        and region.journey.is_possible(network)
+        and region.journey.is_whole(network, max_hops)
+    }
+
     invariant tops.size == regions.size and every at, top in tops {
       top < id and regions[at].folder == way_to(atlas.folders, top)
     }

@@ -102,6 +102,17 @@ fn shared_destination(jobs: [Job], clash: Clash) -> SharedDestination {
 }
 
 fn copy_reports(jobs: [Job], network: Network, journey: Journey) -> List<CopyReport> {
+  claim every made in result {
+    any hop in journey.hops {
+      hop.leg < network.legs.size
+        and network.legs[hop.leg].job < jobs.size
+        and (hop.after else -1) < journey.hops.size
+        and made.job == printable(jobs[network.legs[hop.leg].job].name)
+        and made.from == shown(journey.place_after(hop.after))
+        and made.to == shown(hop.landing)
+    }
+  }
+
   var onward = List.filled(journey.hops.size, List<Size>()), waiting = List<(Size, Size)>()
   for at, hop in reverse journey.hops {
     if hop.after is some(earlier) { onward[earlier].push(at) } else { waiting.push((at, 1)) }
@@ -144,6 +155,46 @@ fn region_report(jobs: [Job], network: Network, region: Region) -> RegionReport 
 }
 
 pub fn Report.of(jobs: [Job], survey: Survey) -> Report {
+  claim result.gaps == survey.gaps and result.idle == survey.idle
+
+  // Each loop is shown with its own sample, jobs and copies.
+  claim result.loops.size == survey.loops.size and every at, found in survey.loops {
+    told = result.loops[at]
+    told.sample == shown(found.stops[0])
+      and told.steps.size == found.legs.size
+      and every i, leg in found.legs {
+        told.steps[i].job == printable(jobs[leg.job].name)
+          and told.steps[i].from == shown(found.stops[i])
+          and told.steps[i].to == shown(found.stops[i + 1])
+      }
+  }
+
+  // So is each pair of writers.
+  claim result.shared_destinations.size == survey.clashes.size
+    and every at, clash in survey.clashes {
+      writers = result.shared_destinations[at].writers
+      writers.size == 2
+        and (every writer in writers { writer.to == shown(clash.sample) })
+        and (any writer in writers {
+          writer.job == printable(jobs[clash.outer.job].name)
+            and writer.from == shown(clash.outer_origin)
+        })
+        and any writer in writers {
+          writer.job == printable(jobs[clash.inner.job].name)
+            and writer.from == shown(clash.inner_origin)
+        }
+    }
+
+  // An uncovered region is called so unless it's one folder with no files, and no other region is.
+  claim result.regions.size == survey.regions.size and every at, region in survey.regions {
+    told = result.regions[at]
+    told.folder == shown(region.folder)
+      and told.is_uncovered
+        == (region.is_uncovered and (region.file_count > 0 or not region.is_one_folder))
+      and told.left_out.size == region.left_out.size
+      and every i, file in region.left_out { told.left_out[i] == shown(file) }
+  }
+
   Report {
     jobs: List.filled_by(jobs.size, id => JobReport {
       name: printable(jobs[id].name),

@@ -8,6 +8,7 @@ spec fn Kind.is_true_of(self, atlas: Atlas, network: Network, id: FolderId) -> B
 
 spec fn Region.grows_from(self, earlier: Region) -> Bool {
   @folder == earlier.folder
+    and identical(@journey, earlier.journey)
     and @is_uncovered == earlier.is_uncovered
     and @is_one_folder == earlier.is_one_folder
     and @file_count >= earlier.file_count
