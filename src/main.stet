@@ -48,6 +48,11 @@ fn main() -> u8 {
     }
   }
 
+  // What's printed is the whole report, as prose unless JSON was asked for.
+  claim result == exit_failed
+    or (any cli.read<Options>(_, _, _, _, _) returned asked { asked.json })
+    or every Report.of(_, _) returned told { io.printed() == as_prose(told) }
+
   options = cli.read<Options>("folder-survey") catch e { return cli.report(e) }
   contents = io.read(options.jobs.path()) catch e { return report_failure("{e}") }
   list = JobList.parse(contents) catch e { return report_failure(e.message) }

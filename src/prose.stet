@@ -1,13 +1,38 @@
 // The report as people read it.
+part proofs/prose
+
 import ./journey { Outcome }
 import ./report { EndReport, JobReport, LoopReport, RegionReport, Report, SharedDestination }
 
 const max_copies_shown = 30
 const max_files_shown = 3
 
+const uncovered_title = "REGIONS THAT NO JOB COVERS"
+const idle_title = "JOBS THAT COPY NOTHING"
+const shared_title = "DESTINATIONS WITH TWO WRITERS"
+const loops_title = "LOOPS THAT NEST COPIES EVER DEEPER"
+const gaps_title = "NOT SURVEYED"
+
+// Whether the prose has a section with this title, and the entry comes after that.
+spec fn has_under(prose: [u8], title: [u8], entry: [u8]) -> Bool {
+  any at in 0..prose.size + 1 { appears_at(prose, title, at) and has_from(prose, at, entry) }
+}
+
+spec fn has_from(prose: [u8], start: Int, part: [u8]) -> Bool {
+  any at in start..prose.size + 1 { appears_at(prose, part, at) }
+}
+
 fn section(title: Str, entries: [Text]) -> Text {
+  claim every entry in entries { has_under(result, title, entry) }
+
   if entries.is_empty() { return "" }
-  "{title} ({entries.size})\n{entries.join("")}\n"
+  (top, body) = ("{title} ({entries.size})\n", entries.join(""))
+  prove every at, entry in entries { has_under(top + body + "\n", title, entry) } by {
+    joined_has(entries, at)
+    heading_comes_first(top, body, title, entry)
+  }
+
+  top + body + "\n"
 }
 
 fn end_lines(label: Str, end: EndReport) -> Text {
@@ -29,12 +54,29 @@ fn job_entry(job: JobReport) -> Text {
 }
 
 fn loop_entry(found: LoopReport) -> Text {
+  claim result.ends_with(
+    "\n    {found.sample}\n".bytes
+      + found.steps.flat_map(step => "    -> {step.to}  [{step.job}]\n".bytes)
+      + "    and around again, deeper each time\n".bytes
+  )
+
   var lines = "  {found.steps.map(step => step.job).join(", then ")}\n    {found.sample}\n"
-  for step in found.steps { lines.add("    -> {step.to}  [{step.job}]\n") }
+  spec start = lines
+  for at, step in found.steps {
+    invariant lines
+      == start.bytes + found.steps[..at].flat_map(done => "    -> {done.to}  [{done.job}]\n".bytes)
+
+    lines.add("    -> {step.to}  [{step.job}]\n")
+  }
+
   lines + "    and around again, deeper each time\n"
 }
 
 fn shared_entry(shared: SharedDestination) -> Text {
+  claim result
+    == "  {shared.folder}\n".bytes
+      + shared.writers.flat_map(step => "    {step.from} -> {step.to}  [{step.job}]\n".bytes)
+
   var lines = "  {shared.folder}\n"
   for step in shared.writers { lines.add("    {step.from} -> {step.to}  [{step.job}]\n") }
   lines
@@ -91,6 +133,8 @@ fn repeated_entry(region: RegionReport) -> Text {
 }
 
 fn uncovered_entry(region: RegionReport) -> Text {
+  claim result.starts_with("  {region.folder}")
+
   if region.is_uncovered {
     if region.excluded_by.is_empty() { return heading(region) }
     return "{heading(region)}    excluded by {region.excluded_by.join(", ")}\n"
@@ -119,23 +163,36 @@ fn summary(report: Report) -> Text {
 }
 
 pub fn as_prose(report: Report) -> Text {
+  claim every gap in report.gaps { has_under(result, gaps_title, "  {gap}\n") }
+  claim every line in report.idle { has_under(result, idle_title, "  {line}\n") }
+  claim every found in report.loops { has_under(result, loops_title, loop_entry(found)) }
+  claim every shared in report.shared_destinations {
+    has_under(result, shared_title, shared_entry(shared))
+  }
+
+  claim every region in report.regions {
+    if region.is_uncovered or region.left_out.size > 0 {
+      has_under(result, uncovered_title, uncovered_entry(region))
+    }
+  }
+
   repeated = report.regions.filter(region => region.is_repeated())
   uncovered = report.regions.filter(region => region.lacks_cover())
-  [
+  sections = [
     section("JOBS", report.jobs.map(job => job_entry(job))),
     section(
       "WHERE A FILE IN EACH REGION WOULD TRAVEL",
       report.regions.map(region => travel_entry(region)),
     ),
-    section("REGIONS THAT NO JOB COVERS", uncovered.map(region => uncovered_entry(region))),
+    section(uncovered_title, uncovered.map(region => uncovered_entry(region))),
     section("DATA COPIED REPEATEDLY", repeated.map(region => repeated_entry(region))),
-    section("JOBS THAT COPY NOTHING", report.idle.map(line => "  {line}\n")),
-    section(
-      "DESTINATIONS WITH TWO WRITERS",
-      report.shared_destinations.map(it => shared_entry(it)),
-    ),
-    section("LOOPS THAT NEST COPIES EVER DEEPER", report.loops.map(found => loop_entry(found))),
-    section("NOT SURVEYED", report.gaps.map(line => "  {line}\n")),
+    section(idle_title, report.idle.map(line => "  {line}\n")),
+    section(shared_title, report.shared_destinations.map(it => shared_entry(it))),
+    section(loops_title, report.loops.map(found => loop_entry(found))),
+    section(gaps_title, report.gaps.map(line => "  {line}\n")),
     summary(report),
-  ].join("")
+  ]
+
+  proof joining_keeps_sections(sections)
+  sections.join("")
 }
