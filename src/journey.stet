@@ -88,6 +88,10 @@ spec fn Journey.file_after(self, hop: Size?) -> [Text] {
   if hop is some(at) and at < @hops.size { @hops[at].landing } else { @start }
 }
 
+spec fn Journey.has_loops_in(self, network: Network) -> Bool {
+  every found in @loops { network.has_all(found.evidence.legs) }
+}
+
 type Search {
   journey: Journey,
   visited: Set<Place>,
@@ -112,6 +116,7 @@ fn Search.look_for_loop(edit self, network: Network, way: [Size], here: [Text], 
   claim @journey.hops == old @journey.hops and @journey.start == old @journey.start
   claim @journey.is_cut_short == old @journey.is_cut_short and identical(@visited, old @visited)
   claim @journey.loops.size >= old @journey.loops.size
+  claim if (old @journey).has_loops_in(network) { @journey.has_loops_in(network) }
   claim if @journey.loops.size == 0 and old @legs_on_loops.size == 0 {
     @legs_on_loops.size == 0 and @nesting_legs.size == old @nesting_legs.size
   }
@@ -140,6 +145,7 @@ fn Search.spread(edit self, network: Network, after: Size?, max_hops: Int) {
   proved require @journey.is_possible(network)
   proved require @is_sound() and @journey.is_fresh_or_start(after)
   claim @is_sound()
+  claim if (old @journey).has_loops_in(network) { @journey.has_loops_in(network) }
   claim @journey.is_possible(network) and @journey.start == old @journey.start
   claim (old @journey.hops).is_prefix_of(@journey.hops)
   claim if @journey.is_cut_short {
@@ -181,7 +187,7 @@ fn Search.spread(edit self, network: Network, after: Size?, max_hops: Int) {
 // repeats a loop, and once a loop is found, no leg is followed that has been followed before.
 pub fn follow(network: Network, file: [Text], max_hops: Int) -> Journey {
   claim result.start == file and result.is_possible(network)
-  claim result.is_whole(network, max_hops)
+  claim result.is_whole(network, max_hops) and result.has_loops_in(network)
 
   // Unless the file is seen to nest, it's followed on from every place that it gets to.
   claim if result.loops.size == 0 {
@@ -213,8 +219,12 @@ pub data LoopSearch { loops: List<Loop>, unfinished: List<Place> }
 // If any file can nest without end, so can a sample that's directly in some leg's source. Tangled
 // jobs have countless loops, so a longer one is only kept if it shows a leg that no other does.
 pub fn find_loops(network: Network, max_hops: Int) -> LoopSearch {
+  claim every shown_loop in result.loops { network.has_all(shown_loop.legs) }
+
   var found = List<FoundLoop>(), unfinished = List<Place>()
   for source in Set.of(network.legs.map(leg => leg.from)) {
+    invariant every candidate in found { network.has_all(candidate.evidence.legs) }
+
     journey = follow(network, network.sample_in(source), max_hops)
     found.extend(journey.loops)
     if journey.is_cut_short { unfinished.push(source) }
@@ -223,6 +233,8 @@ pub fn find_loops(network: Network, max_hops: Int) -> LoopSearch {
   found.sort_by(candidate => (candidate.route.size, candidate.route[..]))
   var loops = List<Loop>(), shown = Set<Size>()
   for candidate in found {
+    invariant every kept in loops { network.has_all(kept.legs) }
+
     if candidate.route.all(id => shown.has(id)) { continue }
     shown.extend(candidate.route)
     loops.push(candidate.evidence)

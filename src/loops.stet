@@ -51,6 +51,8 @@ fn survives_every_lap(route: [Frozen<Leg>], file: [Text]) -> Bool {
 // The sample starts directly in the first leg's source. No leg can use up a file's own name, so if
 // it comes back, the route works the same whatever lies below that source.
 pub fn Loop.find(route: [Frozen<Leg>], sample_name: Str) -> Loop? {
+  claim if result is some(found) { found.legs == route }
+
   first = try route.first()
   sample = first.from + [Text(sample_name)]
   stops = try go_along(route, sample)

@@ -48,6 +48,10 @@ pub fn Network.new(legs: [Leg], sample_name: Str) -> Network {
   network
 }
 
+pub spec fn Network.has_all(self, legs: [Frozen<Leg>]) -> Bool {
+  every leg in legs { @legs.has(leg) }
+}
+
 // Whether no leg's exclusions single out the sample.
 pub spec fn Network.has_ordinary_sample(self) -> Bool {
   every leg in @legs { is_unnamed(leg.exclusions, @sample_name) }

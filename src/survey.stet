@@ -303,6 +303,12 @@ pub fn Survey.of(list: JobList, base: Str, limit: Int) -> Survey {
       and result.ends[leg.job].has_no_broken_link(result.forecast, result.atlas)
   }
 
+  // Loops and pairs of writers are made of those same legs.
+  claim every found in result.loops { result.network.has_all(found.legs) }
+  claim every clash in result.clashes {
+    result.network.legs.has(clash.outer) and result.network.legs.has(clash.inner)
+  }
+
   // No folder that ought to be covered is wrongly called so.
   claim every id in result.expected {
     shows_cover_of(result.regions, result.atlas, result.network, id)

@@ -35,7 +35,7 @@ pub spec fn shows_writers_of(clashes: [Clash], network: Network, file: [Text]) -
 fn clash_at(sample: [Text], outer: Frozen<Leg>, inner: Frozen<Leg>) -> Clash? {
   claim (result is not none)
     == (outer.job != inner.job and outer.writes(sample) and inner.writes(sample))
-  claim if result is some(clash) { clash.is_between(outer.job, inner.job) }
+  claim if result is some(clash) { clash.outer == outer and clash.inner == inner }
 
   if outer.job == inner.job { return none }
   outer_origin = try outer.origin_of(sample)
@@ -46,6 +46,10 @@ fn clash_at(sample: [Text], outer: Frozen<Leg>, inner: Frozen<Leg>) -> Clash? {
 // If two legs can write any one file, they can both write a sample that's directly in the deeper
 // destination. A pair of jobs isn't reported again for a folder inside one that they share.
 pub fn find_clashes(network: Network) -> List<Clash> {
+  claim every clash in result {
+    network.legs.has(clash.outer) and network.legs.has(clash.inner)
+  }
+
   claim if network.has_ordinary_sample() {
     every file: Place { shows_writers_of(result, network, file) }
   }
