@@ -22,8 +22,8 @@ pub type Folder {
   pub readonly exists: Bool,
   pub readonly identity: ProofOnly<Identity?>,
   pub readonly files: Files? = none,  // kept on the real Folder, once any mount of it is listed
+  pub readonly entries: Entries? = none,
   children: Map<Text, FolderId> = Map(),
-  entries: Entries? = none,
 }
 
 // `odd_names` has the files that an exclusion might treat differently from the rest.

@@ -282,3 +282,45 @@ test "each folder's journey and cover agree with the model, when jobs follow lin
 
   expect covered > 500 and uncovered > 200 and left_out > 5
 }
+
+// All that a report has found, without its counts of files.
+fn findings(report: Report) -> List<Text> {
+  uncovered = report.regions.filter(region => region.is_uncovered).map(region => copy region.folder)
+  repeated = report.regions.filter(region => region.is_repeated()).map(region => copy region.folder)
+  left_out = report.regions.flat_map(region => region.left_out)
+  [
+    "{report.loops}",
+    "{report.shared_destinations}",
+    "{report.idle}",
+    "{uncovered}",
+    "{repeated}",
+    "{left_out}",
+  ]
+}
+
+test "whatever can't be read or followed, a survey with no gap has all its findings" {
+  set_time_limit(120s)
+  var rng = random.new(each(1..5)), noticed = 0, harmless = 0
+  for _ in 0..100 {
+    world = random_world(edit rng)
+    whole = Report.of(world.list().jobs, world.survey())
+    if not whole.gaps.is_empty() { continue }
+
+    folders = world.folders.keys()[1..]
+    faults = folders.map(folder => "{folder} locked")
+      + (folders + world.files.keys() + world.links.keys()).map(path => "{path} broken")
+    surveys = faults.map(fault => world.survey(faults: [fault]))
+      + [1, 2, 4].map(limit => world.survey(limit))
+    for found in surveys {
+      report = Report.of(world.list().jobs, found)
+      if report.verdict() is :incomplete {
+        noticed += 1
+      } else {
+        expect findings(report) == findings(whole)
+        harmless += 1
+      }
+    }
+  }
+
+  expect noticed > 500 and harmless > 100
+}

@@ -10,7 +10,7 @@ import ./network { Network }
 import ./pattern { has_wildcards_of, ordinary_name, usual_sample_name, wildcards_in }
 import ./printable { printable }
 import ./regions { Region, find_regions, shows_cover_of }
-import ./view { Outlook, View, legs_between }
+import ./view { Outlook, View, legs_between, unreadable_line }
 import ./writers { Clash, find_clashes, shows_writers_of }
 
 // An end is none if its path leads to no folder. The job is then left out, and there's a gap.
@@ -147,7 +147,6 @@ fn Fieldwork.add_job(edit self, id: Size, job: Job) -> Ends {
   source = @look_below("{owner}: source", from, reading)
   destination = @look_below("{owner}: destination", to, writing)
   @expected.add_all(source.seen)
-  @gaps.extend(source.unreadable_excluded)  // The job won't copy these, but they may lack cover.
   for path in source.unseen {
     @add_blind_spot(id, destination.place_of(path) else continue)
   }
@@ -174,6 +173,36 @@ fn Fieldwork.expect_covered(edit self, path: Str) {
 
   view = @look_below("survey folder", top, Outlook { max_windows: @limit })
   @expected.add_all(view.seen)
+}
+
+// Whether the survey could look at each name that it met in a folder that ought to be covered.
+spec fn knows_every_name(atlas: Atlas, expected: Set<FolderId>) -> Bool {
+  every folder in atlas.folders {
+    if expected.has(folder.real) and folder.entries is some(entries) { entries.unknown.size == 0 }
+  }
+}
+
+// A walk passes over a name that its job excludes. But if nothing could be learned of that name, it
+// may be a file or a folder that lacks cover.
+fn Fieldwork.report_unknown_names(edit self) {
+  claim @adds_lines_to(old self)
+  claim knows_every_name(@atlas, @expected) or @gaps.size > 0
+
+  var lines = List<Text>()
+  for id, folder in @atlas.folders {
+    invariant lines.size > 0 or every done in @atlas.folders[..id] {
+      if @expected.has(done.real) and done.entries is some(known) { known.unknown.size == 0 }
+    }
+
+    entries = folder.entries else continue
+    if not @expected.has(folder.real) { continue }
+    lines.extend(
+      entries.unknown.map(((name, why)) => unreadable_line(@atlas.names_to(id) + [name], why))
+    )
+  }
+
+  @gaps.extend(lines)
+  prove if lines.size > 0 { @gaps.has(lines[0]) }
 }
 
 // The folders that a job can't work without. It makes the rest of the way to its destination, but
@@ -319,6 +348,7 @@ pub fn Survey.of(list: JobList, base: Str, limit: Int) -> Survey {
   claim if result.gaps.size == 0 {
     (every pair in result.ends { pair.are_surveyed(result.atlas, result.expected) })
       and not result.atlas.has_unlisted_folder()
+      and knows_every_name(result.atlas, result.expected)
       and (every region in result.regions { not region.journey.is_cut_short })
       and result.network.has_ordinary_sample()
       and every file: Place { shows_writers_of(result.clashes, result.network, file) }
@@ -345,6 +375,7 @@ pub fn Survey.of(list: JobList, base: Str, limit: Int) -> Survey {
     work.expect_covered(path)
   }
 
+  work.report_unknown_names()
   sample_name = ordinary_name(wildcards)
   if sample_name is none {
     work.gaps.add("every name matches some exclusion, so the sample can't stand for all files")

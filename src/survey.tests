@@ -197,7 +197,29 @@ test "an excluded name that can't be looked at is a gap, since it may be a folde
     expect survey_of([job_of("a", "a", "b", exclude: each("stale", "stale/"))]).gaps
       == ["/srv/a/stale can't be read: no answer"]
 
-    // A destination needs no cover.
+    // A destination needs no cover, unless it's in a source too.
     expect survey_of([job_of("a", "b", "a", exclude: "stale")]).gaps == []
+    expect survey_of([job_of("a", ".", "a", exclude: "/a stale")]).gaps
+      == ["/srv/a/stale can't be read: no answer"]
   }
+}
+
+test "a path that leads to no folder is a gap, whatever it's for" {
+  with Ground = FakeGround.new(["/srv/a/", "/srv/ring -> ring"]) {
+    (path, why) = each(
+      ("ring", "its links go around in a circle"),
+      ("gone/../a", "it has .. after a folder that doesn't exist"),
+    )
+    expect survey_of([job_of("a", path, "b")]).gaps == ["job a: source {path} was left out: {why}"]
+    expect survey_of([job_of("a", "a", path)]).gaps
+      == ["job a: destination {path} was left out: {why}"]
+    expect Survey.of(JobList { jobs: [], expected: [path] }, "/srv", 100).gaps
+      == ["survey folder {path} was left out: {why}"]
+  }
+}
+
+test "a disk that doesn't answer is a gap" with Ground = FakeGround.new(["/a/"]) {
+  Ground.names.answer_next(:listed(["a"]))
+  Ground.names.answer_next(each(:timed_out, :canceled, :malformed))
+  expect survey_of([job_of("a", "/a", "/b")]).gaps == ["/a can't be read: the disk didn't answer"]
 }

@@ -12,8 +12,7 @@ pub data View {
   seen: Set<FolderId> = Set(),  // the real folders that were met, even those that are excluded
   gaps: List<Text> = [],        // the links that were left out, and why
   unreadable: List<Text> = [],
-  unreadable_excluded: List<Text> = [],  // the excluded names that couldn't be looked at, and why
-  unseen: List<List<Text>> = [],         // the paths below the top whose contents aren't known
+  unseen: List<List<Text>> = [],  // the paths below the top whose contents aren't known
   is_cut_short: Bool = false,
 }
 
@@ -61,12 +60,7 @@ fn Walk.enter(edit self, edit atlas: Atlas, id: FolderId, is_elsewhere: Bool) {
   if entries.failure is some(why) { @cannot_read(atlas.names_to(id), why) }
   for (name, why) in entries.unknown {
     @path.push(name)
-    if @is_excluded() {
-      @view.unreadable_excluded.push(unreadable_line(atlas.names_to(id) + [name], why))
-    } else {
-      @cannot_read(atlas.names_to(id) + [name], why)
-    }
-
+    if not @is_excluded() { @cannot_read(atlas.names_to(id) + [name], why) }
     _ = @path.pop()
   }
 
@@ -122,7 +116,7 @@ fn Walk.follow(edit self, edit atlas: Atlas, folder: FolderId, target: Str) {
   @enter(edit atlas, location.folder, is_elsewhere: true)
 }
 
-fn unreadable_line(place: [Text], why: Str) -> Text { "{shown(place)} can't be read: {why}" }
+pub fn unreadable_line(place: [Text], why: Str) -> Text { "{shown(place)} can't be read: {why}" }
 
 fn Walk.cannot_read(edit self, place: [Text], why: Str) {
   @view.unseen.push(@path)

@@ -129,10 +129,12 @@ pub fn World.list(self) -> JobList {
   }
 }
 
-pub fn World.survey(self, limit: Int = 10_000) -> Survey {
+// `faults` has further lines for FakeGround.
+pub fn World.survey(self, limit: Int = 10_000, faults: [Text] = []) -> Survey {
   lines = @folders.keys()
     + @files.keys()
     + @links.map((at, link) => "{at} -> {link.target}")
+    + faults
     + @mounts.map((at, original) => "{at} = {original.trim_suffix("/")}")
   with Ground = FakeGround.new(lines.map(line => line[..])) { Survey.of(@list(), "", limit) }
 }
