@@ -175,10 +175,7 @@ fn Forecast.is_name_unused(self, atlas: Atlas, name: Text) -> Bool {
 pub fn Forecast.prospect_of(self, atlas: Atlas, goal: [Text]) -> Prospect {
   claim if result is :assured { @will_have(atlas, goal) }
 
-  if atlas.has_folder(goal) {
-    prove @has_after(atlas, goal, 0)
-    return :assured
-  }
+  if atlas.has_folder(goal) { return :assured }
 
   if @is_name_unused(atlas, goal[goal.size - 1]) { return :hopeless }
 

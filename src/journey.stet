@@ -199,7 +199,6 @@ pub fn follow(network: Network, file: [Text], max_hops: Int) -> Journey {
 
   var next: Size = 0
   while next < search.journey.hops.size and not search.journey.is_cut_short {
-    invariant next <= search.journey.hops.size
     invariant if not search.journey.is_cut_short {
       search.journey.has_spread(network, none) and every at in 0..next {
         if search.journey.hops[at].outcome is :fresh { search.journey.has_spread(network, at) }
@@ -233,8 +232,6 @@ pub fn find_loops(network: Network, max_hops: Int) -> LoopSearch {
   found.sort_by(candidate => (candidate.route.size, candidate.route[..]))
   var loops = List<Loop>(), shown = Set<Size>()
   for candidate in found {
-    invariant every kept in loops { network.has_all(kept.legs) }
-
     if candidate.route.all(id => shown.has(id)) { continue }
     shown.extend(candidate.route)
     loops.push(candidate.evidence)

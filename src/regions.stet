@@ -120,7 +120,6 @@ fn kinds_of(
 
   var kinds = List<Kind?>.filled(atlas.folders.size, none)
   for id, habit in habits.of_folder {
-    invariant kinds.size == atlas.folders.size
     invariant every done in expected {
       if not _rest.has(done) {
         done < kinds.size

@@ -202,7 +202,6 @@ fn Fieldwork.report_unknown_names(edit self) {
   }
 
   @gaps.extend(lines)
-  prove if lines.size > 0 { @gaps.has(lines[0]) }
 }
 
 // The folders that a job can't work without. It makes the rest of the way to its destination, but

@@ -237,12 +237,6 @@ pub fn legs_between(
       and destination.leads_to(leg.under, leg.to)
   }
 
-  prove every under in starts {
-    if source.knows(under) and destination.knows(under) {
-      any leg in legs { leg.under == under }
-    }
-  }
-
   prove every leg in legs {
     every rest: List<Text> {
       if leg.keeps(rest) {

@@ -86,14 +86,9 @@ pub fn find_clashes(network: Network) -> List<Clash> {
       clashes.push(clash_at(sample, outer, inner) else continue)
       shared.add((low, high, inner.to))
     }
-
-    prove is_done(network, clashes, inner)
-    prove every earlier in shallow_first[..at] { is_done(network, clashes, earlier) }
   }
 
-  prove every inner in network.legs { is_done(network, clashes, inner) }
   in_order = clashes.sorted_by(clash => clash.sample[..])
-  prove every inner in network.legs { is_done(network, in_order, inner) }
   proof samples_show_all(network, in_order)
   in_order
 }

@@ -26,15 +26,6 @@ spec fn are_outlines(numbers: [Size], atlas: Atlas, network: Network) -> Bool {
   }
 }
 
-proof fn lands_as_journey(habit: Habit, journey: Journey, network: Network, at: Size) {
-  require journey.is_possible(network), habit.hops.size == journey.hops.size, at < journey.hops.size
-  require every i, hop in journey.hops { habit.hops[i] == (hop.after, hop.leg, hop.outcome) }
-  claim habit.file_after(network, journey.start, at) == journey.hops[at].landing
-  decreases at
-
-  if journey.hops[at].after is some(earlier) { lands_as_journey(habit, journey, network, earlier) }
-}
-
 proof fn follows_journey(habit: Habit, journey: Journey, network: Network, max_hops: Int) {
   require journey.is_possible(network), journey.is_whole(network, max_hops)
   require habit.hops.size == journey.hops.size, habit.is_cut_short == journey.is_cut_short
@@ -43,8 +34,6 @@ proof fn follows_journey(habit: Habit, journey: Journey, network: Network, max_h
 
   prove every at, hop in journey.hops {
     habit.file_after(network, journey.start, at) == hop.landing
-  } by {
-    lands_as_journey(habit, journey, network, at)
   }
 }
 

@@ -6,13 +6,6 @@ proof fn Leg.lets_sample_through(self, folder: [Text], name: Text, rest: [Text])
   claim @lets_through(folder + [name])
 
   sample_excluded(@exclusions, @under + folder, name, rest)
-  prove (@under + folder) + rest == @under + (folder + rest)
-  prove (@under + folder) + [name] == @under + (folder + [name])
-  prove every hole in @holes {
-    if hole.size <= folder.size {
-      (folder + [name])[..hole.size] == (folder + rest)[..hole.size]
-    }
-  }
 }
 
 // A leg that writes any file in or below a folder of its destination writes the sample there.
@@ -20,9 +13,6 @@ pub proof fn Leg.writes_sample(self, folder: [Text], name: Text, rest: [Text]) {
   require is_unnamed(@exclusions, name), rest.size > 0, @to.size <= folder.size
   require @writes(folder + rest)
   claim @writes(folder + [name])
-
-  prove (folder + rest)[@to.size..] == folder[@to.size..] + rest
-  prove (folder + [name])[@to.size..] == folder[@to.size..] + [name]
 
   @lets_sample_through(folder[@to.size..], name, rest)
 }
@@ -43,15 +33,8 @@ pub proof fn Leg.takes_alike(self, file: [Text], other: [Text]) {
 
   claim @takes(other)
 
-  prove every at in 0..@from.size { other[at] == @from[at] }
-
   (rest, other_rest) = (file[@from.size..], other[@from.size..])
   still_excluded(@exclusions, @under + other_rest, @under + rest)
-  prove every hole in @holes {
-    if is_inside(other_rest, hole) { is_inside(rest, hole) }
-  } by {
-    prove every at in 0..hole.size { rest[at] == hole[at] }
-  }
 }
 
 // What's proved of the sample holds for every file beside it that no exclusion singles out.
@@ -60,10 +43,5 @@ pub proof fn Leg.lets_ordinary_files_through(self, folder: [Text], sample: Text,
   claim if @takes(folder + [sample]) { @takes(folder + [name]) }
   claim if @writes(folder + [sample]) { @writes(folder + [name]) }
 
-  if @writes(folder + [sample]) { @writes_sample(folder, name, [sample]) }
-  if @takes(folder + [sample]) {
-    prove (folder + [sample])[@from.size..] == folder[@from.size..] + [sample]
-    prove (folder + [name])[@from.size..] == folder[@from.size..] + [name]
-    @lets_sample_through(folder[@from.size..], name, [sample])
-  }
+  if @takes(folder + [sample]) { @lets_sample_through(folder[@from.size..], name, [sample]) }
 }

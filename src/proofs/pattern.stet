@@ -8,7 +8,6 @@ proof fn still_fits(parts: [Part], path: [Text], other: [Text]) {
 
   if parts.size > 0 {
     earlier = parts[..parts.size - 1]
-    prove every at, name in path { name == other[at] or is_unnamed_in(earlier, name) }
     if parts[parts.size - 1] is :any_depth {
       prove every cut in 0..path.size + 1 {
         if fits(earlier, path[..cut]) { fits(earlier, other[..cut]) }
@@ -34,8 +33,6 @@ pub proof fn still_excluded(patterns: [Pattern], file: [Text], other: [Text]) {
   } by {
     still_fits(pattern.parts, file[..depth], other[..depth])
   }
-
-  prove file[..file.size] == file and other[..file.size] == other
 }
 
 // If a sample with an ordinary name is excluded, so is every file in or below its folder.
@@ -45,6 +42,4 @@ pub proof fn sample_excluded(patterns: [Pattern], folder: [Text], name: Text, re
 
   first = folder + [rest[0]]
   still_excluded(patterns, folder + [name], first)
-  prove every depth in 0..first.size + 1 { (folder + rest)[..depth] == first[..depth] }
-  prove first == (folder + rest)[..first.size]
 }

@@ -12,37 +12,16 @@ proof fn joined_has(parts: [Text], at: Size) {
   decreases parts.size
 
   earlier = parts[..parts.size - 1]
-  prove parts.join("") == earlier.join("") + parts[parts.size - 1]
   if at < earlier.size {
     joined_has(earlier, at)
-    prove every start in 0..earlier.join("").size + 1 {
-      if appears_at(earlier.join(""), parts[at], start) {
-        appears_at(parts.join(""), parts[at], start)
-      }
-    }
   } else {
     prove appears_at(parts.join(""), parts[at], earlier.join("").size)
-  }
-}
-
-proof fn has_from_within(whole: [u8], middle: [u8], start: Int, from: Int, part: [u8]) {
-  require appears_at(whole, middle, start), has_from(middle, from, part)
-  claim has_from(whole, start + from, part)
-
-  prove every at in from..middle.size + 1 {
-    if appears_at(middle, part, at) { appears_at(whole, part, start + at) }
-  } by {
-    appears_within(whole, middle, start, part, at)
   }
 }
 
 proof fn heading_comes_first(top: [u8], body: [u8], title: [u8], entry: [u8]) {
   require top.starts_with(title), has_from(body, 0, entry)
   claim has_under(top + body + "\n", title, entry)
-
-  prove appears_at(top + body + "\n", title, 0)
-
-  has_from_within(top + body + "\n", body, top.size, 0, entry)
 }
 
 proof fn has_under_within(whole: [u8], middle: [u8], title: [u8], entry: [u8]) {
@@ -59,7 +38,6 @@ proof fn has_under_within(whole: [u8], middle: [u8], title: [u8], entry: [u8]) {
     }
   } by {
     appears_within(whole, middle, start, title, at)
-    has_from_within(whole, middle, start, at, entry)
   }
 }
 

@@ -18,10 +18,6 @@ spec fn Region.grows_from(self, earlier: Region) -> Bool {
 proof fn first_hop_decides(habit: Habit, network: Network, file: [Text], max_hops: Int) {
   require habit.is_journey_of(network, file, max_hops), max_hops > 0
   claim (habit.hops.size > 0) == is_copied(network, file)
-
-  if habit.hops.size > 0 {
-    prove habit.hops[0].0 is none and network.legs[habit.hops[0].1].takes(file)
-  }
 }
 
 proof fn order_is_ignored(

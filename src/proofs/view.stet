@@ -20,13 +20,8 @@ proof fn no_start_on_the_way(leg: Leg, rest: [Text], holes: Holes, starts: Set<L
     shorter = rest[..rest.size - 1]
     path = leg.under + rest
     no_start_on_the_way(leg, shorter, holes, starts)
-    prove every depth in leg.under.size + 1..path.size {
-      path[..depth] == (leg.under + shorter)[..depth]
-    }
 
-    prove every depth in leg.under.size + 1..path.size { not starts.has(path[..depth]) }
     prove path[..leg.under.size] == leg.under and path[leg.under.size..] == rest
-    prove not leg.holes.has(rest)
     prove not starts.has(path)
   }
 }
@@ -49,7 +44,6 @@ proof fn leg_leads_on(view: View, leg: Leg, end: [Text], holes: Holes, starts: S
   } by {
     no_start_on_the_way(leg, rest, holes, starts)
     same_window(view, leg.under + rest, leg.under.size)
-    prove (leg.under + rest)[..leg.under.size] == leg.under
   }
 }
 
@@ -57,13 +51,6 @@ proof fn last_start_keeps(leg: Leg, path: [Text], holes: Holes, starts: Set<List
   require divides(holes, starts), is_cut_by(leg, holes, starts), leg.under.is_prefix_of(path)
   require every deeper in leg.under.size + 1..path.size + 1 { not starts.has(path[..deeper]) }
   claim leg.keeps(path[leg.under.size..])
-
-  prove every hole in leg.holes { not hole.is_prefix_of(path[leg.under.size..]) } by {
-    prove hole.size > 0 and starts.has(leg.under + hole)
-    if hole.is_prefix_of(path[leg.under.size..]) {
-      prove leg.under + hole == path[..leg.under.size + hole.size]
-    }
-  }
 }
 
 proof fn some_leg_keeps(

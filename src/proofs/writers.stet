@@ -18,8 +18,6 @@ proof fn both_write_sample(network: Network, outer: Leg, inner: Leg, file: [Text
   claim outer.writes(inner.to + [network.sample_name])
     and inner.writes(inner.to + [network.sample_name])
 
-  prove file == inner.to + file[inner.to.size..]
-
   outer.writes_sample(inner.to, network.sample_name, file[inner.to.size..])
   inner.writes_sample(inner.to, network.sample_name, file[inner.to.size..])
 }
