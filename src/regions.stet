@@ -213,7 +213,7 @@ pub fn find_regions(
   kinds = kinds_of(atlas, network, habits, expected, proof_only(max_hops))
   is_mixed = mixed_folders(atlas, kinds)
   var regions = List<Region>(), region_of = Map<FolderId, Size>()
-  spec var tops = List<FolderId>()
+  spec var tops = List<FolderId>()  // for each region, the folder that it begins at
   for id, folder in atlas.folders {
     invariant every region in regions {
       region.journey.start == region.folder + [network.sample_name]
@@ -240,6 +240,7 @@ pub fn find_regions(
       }
     }
 
+    // A parent comes before its children, so no earlier folder is below this one's region.
     prove every top in tops {
       if way_to(atlas.folders, top).is_prefix_of(way_to(atlas.folders, id)) {
         way_to(atlas.folders, top).is_prefix_of(way_to(atlas.folders, folder.parent))

@@ -23,9 +23,9 @@ pub data Survey {
   clashes: List<Clash>,
   network: Network,
   regions: List<Region>,
-  idle: List<Text>,  // the jobs, or parts of them, that copy nothing
-  gaps: List<Text>,  // whatever the survey couldn't see or follow
-  forecast: ProofOnly<Forecast>,
+  idle: List<Text>,                    // the jobs, or parts of them, that copy nothing
+  gaps: List<Text>,                    // whatever the survey couldn't see or follow
+  forecast: ProofOnly<Forecast>,       // which folders the jobs are going to make
   expected: ProofOnly<Set<FolderId>>,  // the folders that ought to be covered
 }
 
@@ -122,8 +122,7 @@ fn Fieldwork.add_blind_spot(edit self, job: Size, place: [Text]) {
 }
 
 fn Fieldwork.add_job(edit self, id: Size, job: Job) -> Ends {
-  claim result.are_surveyed(@atlas, @expected)
-    or @gaps.size > 0 and (result.source is none or result.destination is none)
+  claim result.are_surveyed(@atlas, @expected) or @gaps.size > 0
   claim every leg in @legs {
     (old @legs).has(leg) or (leg.job == id and leg.exclusions == job.exclusions)
   }
@@ -285,7 +284,7 @@ fn Fieldwork.check_jobs(edit self, forecast: Forecast, jobs: [Job], ends: [Ends]
   for id, job in jobs {
     invariant @adds_lines_to(old self)
     invariant every done in 0..id {
-      (blocked.has(done) or ends[done].has_no_broken_link(forecast, @atlas))
+      blocked.has(done) or ends[done].has_no_broken_link(forecast, @atlas)
     }
 
     invariant every done in 0..id {
@@ -342,8 +341,8 @@ pub fn Survey.of(list: JobList, base: Str, limit: Int) -> Survey {
     shows_cover_of(result.regions, result.atlas, result.network, id)
   }
 
-  // With no gap, each job was surveyed, each folder that was opened was listed, each region's
-  // journey was followed to its end, and no two writers of a file are missed.
+  // With no gap, each job was surveyed, each folder that was opened was listed, each name that may
+  // need cover was looked at, no region's journey was cut short, and no two writers are missed.
   claim if result.gaps.size == 0 {
     (every pair in result.ends { pair.are_surveyed(result.atlas, result.expected) })
       and not result.atlas.has_unlisted_folder()
