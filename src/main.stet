@@ -34,7 +34,7 @@ fn base_folder(list: Path) -> Text {
 
 fn main() -> u8 {
   // Unless the report couldn't be printed, the code is 3 exactly for a survey with a gap. It's 0
-  // only if there's no loop, no pair of writers, no idle job and no file without cover.
+  // only if there's no loop, no pair of writers, no idle job and nothing at risk for lack of cover.
   claim every Survey.of(_, _, _) returned survey {
     result == exit_failed or (result == 3) == (survey.gaps.size > 0)
   }
@@ -42,9 +42,7 @@ fn main() -> u8 {
   claim every Survey.of(_, _, _) returned survey {
     if result == 0 {
       survey.loops.size + survey.clashes.size + survey.idle.size == 0
-        and every region in survey.regions {
-          region.left_out.size == 0 and not (region.is_uncovered and region.file_count > 0)
-        }
+        and every region in survey.regions { region.left_out.size == 0 and not region.is_at_risk() }
     }
   }
 
