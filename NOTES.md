@@ -34,7 +34,7 @@ None.
 - An uncovered folder that holds only other regions, and no files, isn't a finding. Links don't
   count as files.
 - A folder that every job excludes isn't looked into, unless it's in a `survey` folder.
-- A name that can't be looked at is a gap even if it's excluded, where its folder ought to be covered.
+- A name that can't be looked at is a gap even if it's excluded, if its folder needs cover.
 - A two-way sync isn't a loop, and the trip back isn't a second copy. Nor is nesting that an
   exclusion stops at some depth a loop, though it's reported as repeated copying.
 - Two writers are reported even if the files that would collide don't exist yet.

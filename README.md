@@ -72,28 +72,66 @@ limit, and lists those gaps under NOT SURVEYED, after what it did find.
 
 ## What's proved, and what's only tested
 
-Proved, given the real folders and the parsed exclusions:
+The proofs start from the parsed list, and from the folders and links that the survey met on the
+disk. They treat a job as *legs*: one for its source, and one for each link or mount that it passes.
 
-- A reported loop's sample is copied by each of its jobs in turn, none of which excludes it. It comes
-  back deeper than it left, inside the source that it left from. This is checked as each loop is
-  made, and no loop can be made without the check.
-- Two reported writers are different jobs, and each would copy its sample to the same file.
-- Every copy in a file's journey is of the original or of an earlier copy, by a job that doesn't
-  exclude it.
-- The verdict is "incomplete" exactly when a gap was recorded, and is "clean" only with no findings.
+Proved:
 
-These rest on matching one name against one wildcard, which is only tested. The limits in
-package.stet, which the build and the runtime enforce, allow no writing, no other program and no
-network.
+- **Identity.** Two folders that the survey has met are one exactly when the system gave them the
+  same device and inode.
+- **Legs.** Given the links and mounts that were found, each leg reads and writes where its job
+  really would. Every folder of the job belongs to some leg, unless it's behind a link that was left
+  out.
+- **Exclusions.** A leg copies a file in its folders exactly when no exclusion matches it or a
+  folder above it. A plain name matches only itself, and `*`, `?` and `\` work as in the shell. That
+  leaves out sets in brackets, `?` against a name that isn't ASCII, and a wildcard that ends in a
+  backslash.
+- **Cover.** Take a folder that ought to be covered, and the nearest region at or above it. That
+  region counts as covered only if a job copies the folder's sample, or writes it from a folder that
+  exists. It counts as uncovered only if no job copies the sample. Any file there whose name matches
+  no wildcard gets as much cover as the sample. One that was noted as matching has cover, is listed,
+  or is in an uncovered region.
+- **Journeys.** Each copy in a journey is of the original or an earlier copy, by a job that doesn't
+  exclude it. No copy is missed, unless the file is seen to nest or reaches the limit. Folders that
+  share one journey, to save time, would each really make its copies. Its remarks, such as "back
+  where it was", are only tested for them.
+- **Loops.** A reported loop's sample is copied by each of its jobs in turn, none of which excludes
+  it. It comes back deeper than it left, inside the source that it left from. This is checked as
+  each loop is made, and no loop can be made without the check.
+- **Writers.** Two reported writers are different jobs, and each would copy its sample to the same
+  file. In a survey with no gap, any two jobs whose legs could write one file are reported.
+- **Jobs that can't work.** A missing folder counts as coming only if a chain of working jobs makes
+  it from folders that exist. A job is named in a finding or a gap if its source, or a link on the
+  way to its destination, is neither there nor coming. With such a link, it gives no cover and is in
+  no loop or pair of writers.
+- **Gaps.** There's a gap if a job's path leads to no folder, a folder that a walk entered can't be
+  listed, a name can't be looked at in a folder that ought to be covered, a region's journey reaches
+  the limit, or a job's exclusion singles out the sample's name.
+- **The report.** It has each gap, each job that copies nothing, each loop with its sample and
+  steps, each pair of writers, and each uncovered region but for one folder with no files. The prose
+  that's printed has each of those after its heading. Unless printing fails, the exit code is 3
+  exactly when there's a gap, and is 0 only with none of those.
+
+The limits in package.stet, which the build and the runtime enforce, allow no writing, no other
+program and no network.
 
 Only tested:
 
-- That a loop goes on without end, that endless nesting always gives a loop, and that no copy or
-  second writer is missed. These are compared with a brute-force model in 2,000 small worlds.
-- Finding the real folders. Reports are compared with copies that are really made, in about 500
-  random trees with links. Bind mounts and disks that ignore case are tested only on fakes.
-- That exactly the jobs that can't work are listed, and that one behind a broken link covers
-  nothing. These are compared with a model that runs the jobs, in 2,000 small worlds with links.
-- Regions, coverage, noticing each gap, reading the list and printing the report.
+- Following paths, finding every folder, file and link below a job's ends, and keeping all the legs
+  of a job that can work. Reports are compared with copies that are really made, in about 500 random
+  trees with links. Bind mounts and disks that ignore case are tested only on fakes.
+- That a loop goes on without end, and that endless nesting always gives a loop. These are compared
+  with a brute-force model in 2,000 small worlds.
+- That a job that can work is never listed as one that can't, that a copy is never called uncovered,
+  and that a region's journey stands for all its folders. These, the loops, the writers and the
+  cover are compared with a model in about 1,600 worlds with links at any depth, a second mount and
+  every kind of wildcard.
+- Noticing the other gaps, such as a link that can't be followed. In about 300 of those worlds, each
+  name is made unreadable in turn, and a survey with no gap has to keep all its findings. A script
+  gives the built program real folders that it may not read.
+- The wildcards that the proof leaves out, which are compared with a model on all short names over a
+  small alphabet.
+- Reading the list and its exclusions, the counts of folders and files, listing a whole journey,
+  escaping names, and writing JSON.
 
 78 jobs over a million files in 340,000 folders took 6 s and 250 MB, on a local disk.
