@@ -46,6 +46,14 @@ test "an excluded folder is uncovered, unless another job takes it" {
   }
 }
 
+test "what's below an excluded folder needs cover, even if another job writes there" {
+  with Ground = FakeGround.new(["/a/raw/2026/f", "/b/"]) {
+    outward = job_of("out", "a", "b", exclude: "raw")
+    expect at_risk(regions_of([outward, job_of("in", "b", "a")])) == [("/a/raw", 1)]
+    expect at_risk(regions_of([outward, job_of("in", "b", "a/raw")])) == [("/a/raw/2026", 1)]
+  }
+}
+
 test "a folder is covered if a job reaches it by another name" {
   with Ground = FakeGround.new(["/srv/maps/f", each("/m = /srv/maps", "/m -> srv/maps")]) {
     expect at_risk(regions_of([job_of("maps", "m", "nas")], ["srv"])) == []
