@@ -221,11 +221,16 @@ fn Trial.covers(self, folder: Str, name: Str) -> Bool {
   })
 }
 
-// The deepest region that's at or above a folder, and the rest of the way to that folder.
-fn Trial.region_of(self, folder: Str) -> (RegionReport, Text) {
+// What the survey calls a folder, or none if it never met it.
+fn Trial.path_to(self, folder: Str) -> Text? {
   atlas = @found.atlas
   paths = List.filled_by(atlas.folders.size, id => shown(atlas.place(id)).trim_suffix("/") + "/")
-  path = paths.first_where(it => @world.as_folder(it) == folder) else panic("{folder} wasn't seen")
+  paths.first_where(it => @world.as_folder(it) == folder)
+}
+
+// The deepest region that's at or above a folder, and the rest of the way to that folder.
+fn Trial.region_of(self, folder: Str) -> (RegionReport, Text) {
+  path = @path_to(folder) else panic("{folder} wasn't seen")
   for region in reverse @report.regions {
     rest = path.strip_prefix(region.folder.trim_suffix("/") + "/") else continue
     return (region, rest)
@@ -265,6 +270,17 @@ fn Trial.check_cover(self, expected: [Text]) {
   expect Set.of(listed.map(file => @world.as_file(file))) == left_out
 }
 
+// Whether the file is listed, or the nearest region at or above its folder is called uncovered.
+fn Trial.warns_of(self, folder: Str, name: Str) -> Bool {
+  if @report.regions.any(it => it.left_out.any(file => @world.as_file(file) == (folder, name))) {
+    return true
+  }
+
+  var met = Text(folder)
+  while @path_to(met) is none { met = met.trim_suffix("/").cut_last('/').0 + "/" }
+  @region_of(met).0.is_uncovered
+}
+
 test "each folder's journey and cover agree with the model, when jobs follow links" {
   set_time_limit(120s)
   var rng = random.new(each(1..5)), covered = 0, uncovered = 0, left_out = 0
@@ -281,6 +297,24 @@ test "each folder's journey and cover agree with the model, when jobs follow lin
   }
 
   expect covered > 500 and uncovered > 200 and left_out > 5
+}
+
+test "a file in a source that has no copy and isn't one is reported, however it's excluded" {
+  set_time_limit(120s)
+  var rng = random.new(each(1..5)), reported = 0
+  for _ in 0..1000 {
+    trial = random_trial(edit rng) else continue
+    if not trial.found.gaps.is_empty() { continue }
+    for file in trial.world.files {
+      (folder, name) = trial.world.as_file(file)
+      if not trial.copiers.any(copier => folder.starts_with(copier.source.top)) { continue }
+      if trial.covers(folder, name) { continue }
+      expect trial.warns_of(folder, name)
+      reported += 1
+    }
+  }
+
+  expect reported > 100
 }
 
 // All that a report has found, without its counts of files.

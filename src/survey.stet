@@ -336,6 +336,13 @@ pub fn Survey.of(list: JobList, base: Str, limit: Int) -> Survey {
     result.network.legs.has(clash.outer) and result.network.legs.has(clash.inner)
   }
 
+  // Whatever was met inside a folder that ought to be covered ought to be too, excluded or not.
+  claim every folder in result.atlas.folders {
+    if folder.exists and result.expected.has(result.atlas.folders[folder.parent].real) {
+      result.expected.has(folder.real)
+    }
+  }
+
   // No folder that ought to be covered is wrongly called so.
   claim every id in result.expected {
     shows_cover_of(result.regions, result.atlas, result.network, id)
