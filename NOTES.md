@@ -33,7 +33,8 @@ None.
 - Existing files that every job excludes by name are listed as not covered.
 - An uncovered folder that holds only other regions, and no files, isn't a finding. Links don't
   count as files.
-- A folder that every job excludes isn't looked into, unless it's in a `survey` folder.
+- A folder that every job excludes isn't looked into, unless it's in a `survey` folder or a job
+  writes there. Whatever the survey meets inside it, on any of its mounts, ought to be covered too.
 - A name that can't be looked at is a gap even if it's excluded, if its folder needs cover.
 - A two-way sync isn't a loop, and the trip back isn't a second copy. Nor is nesting that an
   exclusion stops at some depth a loop, though it's reported as repeated copying.

@@ -196,8 +196,12 @@ test "loops and writers agree with the model, when jobs follow links" {
   expect 50 < with_loops < 350 and 50 < with_writers < 350
 }
 
-// A folder ought to be covered if it's in a survey folder, or if a job meets it in its source.
+fn parent_of(folder: Str) -> Text { folder.trim_suffix("/").cut_last('/').0 + "/" }
+
+// A folder ought to be covered if it's in a survey folder, if a job meets it in its source, or if
+// the survey met it in some other way, inside one that ought to be.
 fn Trial.expects(self, folder: Str) -> Bool {
+  if folder != "/" and @path_to(folder) is not none and @expects(parent_of(folder)) { return true }
   @world.expected.any(top => folder.starts_with(top)) or @copiers.any(copier => {
     @world.paths_to(copier.source, folder).any(path => meets(copier, path))
       or @world.mounts.any((at, original) => {
@@ -277,7 +281,7 @@ fn Trial.warns_of(self, folder: Str, name: Str) -> Bool {
   }
 
   var met = Text(folder)
-  while @path_to(met) is none { met = met.trim_suffix("/").cut_last('/').0 + "/" }
+  while @path_to(met) is none { met = parent_of(met) }
   @region_of(met).0.is_uncovered
 }
 

@@ -1,5 +1,5 @@
 // Looks at the real folders behind a list of jobs, and gathers what the searches find.
-import ./atlas { Atlas, FolderId, Link, Location, root, shown, way_to }
+import ./atlas { Atlas, Folder, FolderId, Link, Location, root, shown, way_to }
 import ./forecast { BlindSpot, Forecast }
 import ./habits { Habits }
 import ./jobs { Job, JobList }
@@ -174,6 +174,37 @@ fn Fieldwork.expect_covered(edit self, path: Str) {
   @expected.add_all(view.seen)
 }
 
+// Whether `ids` has each folder that's been met in one of its own.
+spec fn has_subfolders(atlas: Atlas, ids: Set<FolderId>) -> Bool {
+  every folder in atlas.folders {
+    if folder.exists and atlas.folders.get(folder.parent) is some(parent) and ids.has(parent.real) {
+      ids.has(folder.real)
+    }
+  }
+}
+
+// Whether a folder is in one that ought to be covered, and isn't yet counted as such itself.
+fn Fieldwork.overlooks(self, folder: Folder) -> Bool {
+  folder.exists
+    and @expected.has(@atlas.folders[folder.parent].real)
+    and not @expected.has(folder.real)
+}
+
+// A job's walk stops at a folder that it excludes, but other walks and paths may have gone further.
+fn Fieldwork.expect_subfolders(edit self) {
+  claim has_subfolders(@atlas, @expected)
+  claim identical(self, Fieldwork { ..old self, seen: @seen, expected: @expected })
+
+  // Parents come first, so only a second mount can call for another pass.
+  while @atlas.folders.any(folder => @overlooks(folder)) {
+    for folder in @atlas.folders {
+      if not @overlooks(folder) { continue }
+      @seen.add(folder.real)
+      @expected.add(folder.real)
+    }
+  }
+}
+
 // Whether the survey could look at each name that it met in a folder that ought to be covered.
 spec fn knows_every_name(atlas: Atlas, expected: Set<FolderId>) -> Bool {
   every folder in atlas.folders {
@@ -337,11 +368,7 @@ pub fn Survey.of(list: JobList, base: Str, limit: Int) -> Survey {
   }
 
   // Whatever was met inside a folder that ought to be covered ought to be too, excluded or not.
-  claim every folder in result.atlas.folders {
-    if folder.exists and result.expected.has(result.atlas.folders[folder.parent].real) {
-      result.expected.has(folder.real)
-    }
-  }
+  claim has_subfolders(result.atlas, result.expected)
 
   // No folder that ought to be covered is wrongly called so.
   claim every id in result.expected {
@@ -380,6 +407,7 @@ pub fn Survey.of(list: JobList, base: Str, limit: Int) -> Survey {
     work.expect_covered(path)
   }
 
+  work.expect_subfolders()
   work.report_unknown_names()
   sample_name = ordinary_name(wildcards)
   if sample_name is none {
