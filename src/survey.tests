@@ -149,6 +149,21 @@ test "the first link that leads to no folder is the one that's named" {
   }
 }
 
+test "a link that one job follows and another would replace is a gap" {
+  with Ground = FakeGround.new(["/srv/a/", "/srv/b/x -> /far", "/far/", "/srv/c/x/"]) {
+    gap = "job next: it follows the link /srv/b/x, which a job would replace with a folder"
+
+    // Once b/x is a folder, both jobs write there.
+    expect survey_of([job_of("first", "c", "b"), job_of("next", "a", "b/x")]).gaps == [gap]
+    expect survey_of([job_of("first", "c", "b", exclude: "x"), job_of("next", "a", "b/x")]).gaps
+      == []
+
+    // These nest without end, from the time that the second has made a/x.
+    back = Job { ..job_of("next", "b", "a/x"), follows_source_links: true }
+    expect survey_of([job_of("first", "a", "b"), back]).gaps == [gap]
+  }
+}
+
 fn Survey.is_unsure_of(self, job: Str) -> Bool {
   @gaps.any(gap => gap.starts_with("job {job}: it isn't settled"))
 }
