@@ -23,6 +23,12 @@ fn random_trial(edit rng: random.Rng) -> Trial? {
   Trial { world, copiers, made, found, report: Report.of(world.list().jobs, found) }
 }
 
+// Whether a gap says that a link would be replaced. The rest of such a survey is still right about
+// the links as they are now.
+fn is_about_replacing(gap: Str) -> Bool { gap.contains("would replace") }
+
+fn Survey.other_gaps(self) -> List<Text> { @gaps.filter(gap => not is_about_replacing(gap)) }
+
 fn Trial.faults(self, job: WorldJob) -> List<Text> {
   var lines = List<Text>()
   source = @world.real(job.source)
@@ -51,8 +57,8 @@ fn Trial.check_idle(self) {
   expect listed == faults.filter(line => listed.has(line))
 
   // Only a loop can take the search to its limit, and each fault that it hides is then a gap.
-  expect @found.gaps.all(gap => gap.contains("isn't settled") and @found.loops.size > 0)
-  expect Set.of(@found.gaps.map(gap => gap.cut(':').0))
+  expect @found.other_gaps().all(gap => gap.contains("isn't settled") and @found.loops.size > 0)
+  expect Set.of(@found.other_gaps().map(gap => gap.cut(':').0))
     == Set.of(faults.filter(line => not listed.has(line)).map(line => line.cut(':').0))
 }
 
@@ -77,10 +83,49 @@ test "exactly the jobs that can't work are listed, when jobs follow links" {
     broken_links += trial.world.jobs.count(
       job => trial.world.broken_link(trial.made, job) is not none
     )
-    if not trial.found.gaps.is_empty() { tangles += 1 }
+    if not trial.found.other_gaps().is_empty() { tangles += 1 }
   }
 
   expect decided_by_links > 20 and broken_links > 10 and tangles <= 8
+}
+
+// Each link on the way to a job's ends, and each that it follows below them.
+fn World.links_of(self, copier: Copier) -> List<Text> {
+  below = [copier.source, copier.destination].flat_map(end => {
+    if end.follows_links { end.entrances.keys().flat_map(it => @links_on(end.top, it)) } else { [] }
+  })
+
+  @links_on("/", copier.job.source) + @links_on("/", copier.job.destination) + below
+}
+
+test "there's a gap exactly where a job follows a link that the jobs would make a folder of" {
+  set_time_limit(120s)
+  var rng = random.new(each(1..5)), replaced = 0, harmless = 0
+  for _ in 0..500 {
+    trial = random_trial(edit rng) else continue
+    var lines = Set<Text>()
+    for copier in trial.copiers {
+      for link in trial.world.links_of(copier).filter(at => trial.made.has(at)) {
+        lines.add(
+          "job {copier.job.name}: it follows the link {link} which a job would replace with a folder"
+        )
+      }
+    }
+
+    // Only a loop can take the search to its limit.
+    gaps = trial.found.gaps.filter(gap => is_about_replacing(gap))
+    sure = gaps.filter(gap => not gap.contains("isn't settled"))
+    expect Set.of(sure.map(gap => trial.world.respell(gap.replace(",", "")))) == lines
+    expect sure == gaps or trial.found.loops.size > 0
+
+    if not lines.is_empty() {
+      replaced += 1
+    } else if trial.world.links.any((at, _) => trial.made.has(at)) {
+      harmless += 1
+    }
+  }
+
+  expect replaced > 10 and harmless > 2
 }
 
 // No wildcard matches this name.
@@ -185,7 +230,7 @@ test "loops and writers agree with the model, when jobs follow links" {
   var rng = random.new(each(1..5)), with_loops = 0, with_writers = 0
   for _ in 0..500 {
     trial = random_trial(edit rng) else continue
-    if not trial.found.gaps.is_empty() { continue }
+    if not trial.found.other_gaps().is_empty() { continue }
     trial.check_loops()
     trial.check_writers()
 
@@ -290,7 +335,7 @@ test "each folder's journey and cover agree with the model, when jobs follow lin
   var rng = random.new(each(1..5)), covered = 0, uncovered = 0, left_out = 0
   for _ in 0..500 {
     trial = random_trial(edit rng) else continue
-    if not trial.found.gaps.is_empty() { continue }
+    if not trial.found.other_gaps().is_empty() { continue }
     expected = trial.world.folders.keys().filter(folder => trial.expects(folder))
     for folder in expected { trial.check_journey(folder) }
     trial.check_cover(expected)
@@ -308,7 +353,7 @@ test "a file in a source that has no copy and isn't one is reported, however it'
   var rng = random.new(each(1..5)), reported = 0
   for _ in 0..1000 {
     trial = random_trial(edit rng) else continue
-    if not trial.found.gaps.is_empty() { continue }
+    if not trial.found.other_gaps().is_empty() { continue }
     for file in trial.world.files {
       (folder, name) = trial.world.as_file(file)
       if not trial.copiers.any(copier => folder.starts_with(copier.source.top)) { continue }
@@ -342,7 +387,7 @@ test "whatever can't be read or followed, a survey with no gap has all its findi
   for _ in 0..100 {
     world = random_world(edit rng)
     whole = Report.of(world.list().jobs, world.survey())
-    if not whole.gaps.is_empty() { continue }
+    if not whole.gaps.all(gap => is_about_replacing(gap)) { continue }
 
     folders = world.folders.keys()[1..]
     faults = folders.map(folder => "{folder} locked")
@@ -354,7 +399,7 @@ test "whatever can't be read or followed, a survey with no gap has all its findi
       if report.verdict() is :incomplete {
         noticed += 1
       } else {
-        expect findings(report) == findings(whole)
+        expect findings(report) == findings(whole) and whole.gaps.is_empty()
         harmless += 1
       }
     }

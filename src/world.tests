@@ -157,6 +157,18 @@ pub fn World.walk(self, start: Str, path: Str, follows_links: Bool) -> Text {
 
 pub fn World.real(self, path: Str) -> Text { @walk("/", path, follows_links: true) }
 
+// The links that `path` passes from the real folder `start`, with those in their targets.
+pub fn World.links_on(self, start: Str, path: Str) -> List<Text> {
+  var here = Text(start), passed = List<Text>()
+  for name in path.split('/') {
+    at = "{here}{name}/"
+    if @links.get(at) is some(link) { passed.extend([at] + @links_on("/", link.target)) }
+    here = @walk(here, name, follows_links: true)
+  }
+
+  passed
+}
+
 // The survey may call a folder by its other mount.
 pub fn World.as_folder(self, shown: Str) -> Text { @walk("/", shown, follows_links: false) }
 
