@@ -61,5 +61,7 @@ None.
   the system gives different devices, as an overlay or a share mounted twice can, count as two.
 - Names are compared exactly, apart from finding a job's existing folders on a disk that ignores case.
 - The survey sees the links that exist now, and not those that a job would copy.
+- A job that doesn't follow a link in its destination replaces it, if it has a folder to copy there.
+  That's a gap for each job that follows the link, and the rest of the report shows it as it is now.
 - In the report, even as JSON, a backslash is doubled, and a control character or a byte that isn't
   UTF-8 is written as `\xNN`.

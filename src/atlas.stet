@@ -31,7 +31,7 @@ pub data Files { count: Size = 0, odd_names: List<Text> = [] }
 
 pub data Entries {
   folders: List<FolderId> = [],
-  links: List<(Text, Text)> = [],    // each with its target
+  links: List<Text> = [],
   unknown: List<(Text, Text)> = [],  // the names that couldn't be looked at, and why
   failure: Text? = none,             // why the folder couldn't be listed
 }
@@ -100,8 +100,9 @@ pub spec fn way_to(folders: [Folder], id: Int) -> [Text] {
   way_to(folders, folders[id].parent) + [folders[id].name]
 }
 
-// `folder` is where the link leads in the end, after any links in its target.
-pub data Link { at: Place, target: Text, folder: FolderId }
+// `at` is the link's path on the mount where it was met, and `place` is the one that it goes by.
+// `folder` is where it leads in the end, after any links in its target.
+pub data Link { at: Place, place: Place, target: Text, folder: FolderId }
 
 // Where a path leads, and the links that it passes on the way.
 pub data Location { folder: FolderId, links: List<Link> = [] }
@@ -220,7 +221,7 @@ fn Atlas.descend(edit self, edit location: Location, path: Str) fails Lost {
       :link(target) => {
         if location.links.size >= max_links { fail Lost.link_circle }
         position = location.links.size
-        location.links.push(Link { at, target, folder: here })
+        location.links.push(Link { at, place: @place(here) + [Text(name)], target, folder: here })
         @descend(edit location, target)
         location.links[position].folder = location.folder
       }
@@ -258,7 +259,7 @@ fn Atlas.read_entries(edit self, id: FolderId) -> Entries {
   for name in names {
     match Ground.look(path_in(path, name)) {
       :folder(identity) => entries.folders.push(@add(id, name, identity))
-      :link(target) => entries.links.push((name, target))
+      :link(_) => entries.links.push(name)
       :file => {
         files.count += 1
         if not is_ordinary(@wildcards, name) { files.odd_names.push(name) }

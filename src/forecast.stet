@@ -177,8 +177,6 @@ pub fn Forecast.prospect_of(self, atlas: Atlas, goal: [Text]) -> Prospect {
 
   if atlas.has_folder(goal) { return :assured }
 
-  if @is_name_unused(atlas, goal[goal.size - 1]) { return :hopeless }
-
   var search = Search { allowance: @limit }
   search.wanted[goal.list()] = Set()
   search.queue.push_back(goal)
@@ -195,5 +193,6 @@ pub fn Forecast.prospect_of(self, atlas: Atlas, goal: [Text]) -> Prospect {
     search.made.add(folder)
   }
 
-  if search.doubt is some(why) { :unsettled(why) } else { :hopeless }
+  why = search.doubt else return :hopeless
+  if @is_name_unused(atlas, goal[goal.size - 1]) { :hopeless } else { :unsettled(why) }
 }

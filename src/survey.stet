@@ -82,6 +82,7 @@ type Fieldwork {
   gaps: Set<Text> = Set(),
   unreadable_paths: Set<Text> = Set(),  // as the list spells them
   blind_spots: List<BlindSpot> = [],
+  followed_links: Set<(Text, Place)> = Set(),  // each with the title of a job that follows it
 }
   claim every id in @seen { @atlas.is_real(id) }
   claim every id in @expected { @seen.has(id) }
@@ -121,6 +122,10 @@ fn Fieldwork.add_blind_spot(edit self, job: Size, place: [Text]) {
   @blind_spots.push(BlindSpot { job, place })
 }
 
+fn Ends.links(self) -> List<Place> {
+  ((@source?.links else []) + (@destination?.links else [])).map(link => copy link.place)
+}
+
 fn Fieldwork.add_job(edit self, id: Size, job: Job) -> Ends {
   claim result.are_surveyed(@atlas, @expected) or @gaps.size > 0
   claim every leg in @legs {
@@ -146,6 +151,10 @@ fn Fieldwork.add_job(edit self, id: Size, job: Job) -> Ends {
   source = @look_below("{owner}: source", from, reading)
   destination = @look_below("{owner}: destination", to, writing)
   @expected.add_all(source.seen)
+  for link in ends.links() + source.links.keys() + destination.links.keys() {
+    @followed_links.add((owner, link))
+  }
+
   for path in source.unseen {
     @add_blind_spot(id, destination.place_of(path) else continue)
   }
@@ -331,6 +340,28 @@ fn Fieldwork.check_jobs(edit self, forecast: Forecast, jobs: [Job], ends: [Ends]
   @legs.retain(leg => not blocked.has(leg.job))
 }
 
+// A job that doesn't follow a link in its destination puts a folder in its place, if it has one to
+// copy there. From then on, the jobs that did follow it go somewhere that wasn't surveyed.
+fn Fieldwork.report_replaced_links(edit self, forecast: Forecast) {
+  claim @adds_lines_to(old self)
+
+  var lines = List<Text>()
+  for (owner, link) in @followed_links {
+    match forecast.prospect_of(@atlas, link) {
+      :hopeless => {}
+      :assured => lines.push(
+        "{owner}: it follows the link {shown(link)}, which a job would replace with a folder"
+      )
+      // A blind spot is a gap already, and can leave every link unsettled.
+      :unsettled(why) => if @blind_spots.is_empty() {
+        lines.push("{owner}: it isn't settled whether a job would replace {shown(link)}: {why}")
+      }
+    }
+  }
+
+  @gaps.extend(lines)
+}
+
 fn Fieldwork.report_unfinished(edit self, folders: [Place]) {
   claim @adds_lines_to(old self) and if folders.size > 0 { @gaps.size > 0 }
 
@@ -422,6 +453,7 @@ pub fn Survey.of(list: JobList, base: Str, limit: Int) -> Survey {
   )
 
   work.check_jobs(forecast, list.jobs, ends)
+  work.report_replaced_links(forecast)
   network = Network.new(work.legs, sample_name else usual_sample_name)
   prove every job in list.jobs { has_wildcards_of(wildcards, job.exclusions) }
   prove every leg in network.legs {

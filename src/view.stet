@@ -10,6 +10,7 @@ pub data View {
   // empty path. It's none for a link that the job follows and the survey couldn't.
   windows: Map<List<Text>, Place?> = Map(),
   seen: Set<FolderId> = Set(),  // the real folders that were met, even those that are excluded
+  links: Set<Place> = Set(),    // those that were followed, with any in their targets
   gaps: List<Text> = [],        // the links that were left out, and why
   unreadable: List<Text> = [],
   unseen: List<List<Text>> = [],  // the paths below the top whose contents aren't known
@@ -75,9 +76,9 @@ fn Walk.enter(edit self, edit atlas: Atlas, id: FolderId, is_elsewhere: Bool) {
   }
 
   if @outlook.follows_links {
-    for (name, target) in entries.links {
+    for name in entries.links {
       @path.push(name)
-      if not @is_excluded() { @follow(edit atlas, id, target) }
+      if not @is_excluded() { @follow(edit atlas, id, name) }
       _ = @path.pop()
     }
   }
@@ -94,10 +95,10 @@ fn is_mounted_from_elsewhere(atlas: Atlas, id: FolderId) -> Bool {
   real.parent != atlas.folders[folder.parent].real or real.name != folder.name
 }
 
-fn Walk.follow(edit self, edit atlas: Atlas, folder: FolderId, target: Str) {
+fn Walk.follow(edit self, edit atlas: Atlas, folder: FolderId, name: Str) {
   claim goes_on(@view, atlas, old @view, old atlas)
 
-  location = atlas.locate(folder, target) catch lost {
+  location = atlas.locate(folder, name) catch lost {
     // In the other cases the job finds no folder there either.
     if lost is :unreadable(why) {
       @view.unseen.push(@path)
@@ -113,6 +114,7 @@ fn Walk.follow(edit self, edit atlas: Atlas, folder: FolderId, target: Str) {
     return @leave_out("there are too many links to follow (see --limit)")
   }
 
+  for link in location.links { @view.links.add(link.place) }
   @enter(edit atlas, location.folder, is_elsewhere: true)
 }
 

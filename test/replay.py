@@ -12,10 +12,6 @@ MARKER = "sample.txt"
 ENDLESS_DEPTH = 20
 
 
-class ReplacesLink(Exception):
-    """A job would put a folder in place of a link, which changes the tree that was surveyed."""
-
-
 def random_path(rng, top):
     return os.path.join(top, *rng.choices(NAMES, k=rng.randint(1, 3)))
 
@@ -59,7 +55,7 @@ def write_marker(job, names):
     for name in names:
         folder = os.path.join(folder, name)
         if os.path.islink(folder) and not job["follow_destination_links"]:
-            raise ReplacesLink()
+            os.unlink(folder)  # A folder takes its place, as with rsync.
     folder = os.path.realpath(folder)
     os.makedirs(folder, exist_ok=True)
     open(os.path.join(folder, MARKER), "w").close()
@@ -102,18 +98,15 @@ for seed in range(600):
     run = subprocess.run([os.environ["PROGRAM"], "--json", "jobs.json"], capture_output=True)
     report = json.loads(run.stdout)
     if report["gaps"]:
-        # No copier could finish such a tree.
-        assert run.returncode == 3 and all("leads back into" in gap for gap in report["gaps"]), seed
+        # No copier could finish such a tree, or else the jobs would change where their links lead.
+        assert run.returncode == 3, seed
+        assert all("leads back into" in gap or "would replace" in gap for gap in report["gaps"]), seed
         continue
 
     sources = [os.path.realpath(job["source"]) + "/" for job in job_list["jobs"]]
     inside = [folder for folder in folders if (folder + "/").startswith(tuple(sources))]
     start = rng.choice(inside if inside and rng.random() < 0.7 else folders)
-    try:
-        reached = really_copy(job_list["jobs"], start)
-    except ReplacesLink:
-        continue
-
+    reached = really_copy(job_list["jobs"], start)
     assert reached == predicted(report, start), (seed, start, reached, predicted(report, start))
     compared += 1
     endless += reached is None
