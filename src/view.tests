@@ -74,3 +74,13 @@ test "links past the limit are a gap" {
       == ["at b, there are too many links to follow (see --limit)"]
   }
 }
+
+test "a folder that's behind more than 40 links is a gap, and isn't copied" {
+  lines = List.filled_by(50, n => "/{n}/next -> /{n + 1}") + [Text("/src/next -> /0")]
+  with Ground = FakeGround.new(lines.map(line => line[..])) {
+    job = copier(true)
+    expect job.copies_of("/39/f") == ["/dst/{"next/".repeat(40)}f"]
+    expect job.copies_of("/40/f") == []
+    expect job.gaps == ["at {"next/".repeat(40)}next, the way has more than 40 links"]
+  }
+}
