@@ -42,7 +42,7 @@ None.
 - Not every loop is listed. A longer one is left out if shorter ones show all its jobs, and one can
   hide behind another, so survey again after a mend.
 - A followed link that leads back into a folder above it is a gap, and so is a path of more than
-  4,095 bytes.
+  4,095 bytes, or with more than 40 links below a job's end.
 - A job can work if its source, and the folder that each link on the way to its destination leads
   to, exist or are going to be made. That includes a destination that is itself a link.
 - Jobs that can't work are findings. They're listed in the list's order, after those that copy onto

@@ -11,7 +11,7 @@ pub type FolderId = Size
 pub const root: FolderId = 0
 
 // Linux gives up on a path after this many links.
-const max_links = 40
+pub const max_links = 40
 
 // There's a Folder for each path that has no link in it, so a folder that's mounted twice has two.
 // The `real` of both is the one that was met first. A parent's id is below its children's.

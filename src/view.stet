@@ -1,7 +1,7 @@
 // What a job sees below its source or its destination, and the legs that this makes of it.
 part proofs/view
 
-import ./atlas { Atlas, FolderId, shown }
+import ./atlas { Atlas, FolderId, max_links, shown }
 import ./leg { Leg, Place }
 import ./pattern { Pattern, excludes_folder }
 
@@ -28,6 +28,7 @@ type Walk {
   outlook: Outlook,
   view: View = View {},
   path: List<Text> = [],
+  links_on_path: Int = 0,
   open_folders: Set<FolderId> = Set(),
 }
 
@@ -108,6 +109,11 @@ fn Walk.follow(edit self, edit atlas: Atlas, folder: FolderId, name: Str) {
     return
   }
 
+  if @links_on_path + location.links.size > max_links {
+    @view.unseen.push(@path)
+    return @leave_out("the way has more than {max_links} links")
+  }
+
   if @view.windows.size >= @outlook.max_windows {
     @view.unseen.push(@path)
     @view.is_cut_short = true
@@ -115,7 +121,9 @@ fn Walk.follow(edit self, edit atlas: Atlas, folder: FolderId, name: Str) {
   }
 
   for link in location.links { @view.links.add(link.place) }
+  @links_on_path += location.links.size
   @enter(edit atlas, location.folder, is_elsewhere: true)
+  @links_on_path -= location.links.size
 }
 
 pub fn unreadable_line(place: [Text], why: Str) -> Text { "{shown(place)} can't be read: {why}" }
