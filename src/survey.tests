@@ -195,6 +195,27 @@ test "nor because its original couldn't be read, and the job behind a link to it
   }
 }
 
+test "nor because a link on the way to it was hidden or left out" {
+  (fault, source, destination, wanted) = each(
+    ("/b/hr locked", "/a", "/b", "/far/x"),
+    ("/b/hr locked", "/a/hr/in", "/b/hr/in", "/far/x"),
+    ("/a/hr locked", "/a", "/b", "/far/x"),
+    ("/a locked", "/a/hr", "/b/hr", "/far/x"),
+    ("/a/hr/up -> ..", "/a", "/new", "/new/hr/up/hr"),
+  )
+
+  with Ground = FakeGround.new(["/a/hr/in/x/", "/b/hr/in -> /far", "/far/", fault]) {
+    first = Job {
+      ..job_of("first", source, destination),
+      follows_source_links: true,
+      follows_destination_links: true,
+    }
+
+    found = survey_of([first, job_of("next", wanted, "/usb")])
+    expect found.idle == [] and found.is_unsure_of("next")
+  }
+}
+
 test "whatever the survey can't see or follow is a gap" {
   with Ground = FakeGround.new(["/srv/a/", "/srv/b/x locked", "/srv/file"]) {
     expect survey_of([job_of("a", "a", "file")]).gaps
