@@ -381,6 +381,37 @@ fn findings(report: Report) -> List<Text> {
   ]
 }
 
+// One survey for each name that might be unreadable, and some with low limits.
+fn World.hindered_surveys(self) -> List<Survey> {
+  folders = @folders.keys()[1..]
+  faults = folders.map(folder => "{folder} locked")
+    + (folders + @files.keys() + @links.keys()).map(path => "{path} broken")
+  faults.map(fault => @survey(faults: [fault])) + [1, 2, 4].map(limit => @survey(limit))
+}
+
+test "whatever can't be read or followed, no job that can work is listed as one that can't" {
+  set_time_limit(120s)
+  var rng = random.new(each(1..5)), listed = 0
+  for _ in 0..150 {
+    world = random_world(edit rng)
+    made = world.run_jobs(world.copiers())
+    for found in world.hindered_surveys() {
+      for job in world.jobs {
+        if found.idle.any(line => line.starts_with("job {job.name}: its source")) {
+          expect not made.has(world.real(job.source))
+          listed += 1
+        }
+
+        if found.idle.any(line => line.starts_with("job {job.name}: its destination")) {
+          expect world.broken_link(made, job) is not none
+        }
+      }
+    }
+  }
+
+  expect listed > 500
+}
+
 test "whatever can't be read or followed, a survey with no gap has all its findings" {
   set_time_limit(120s)
   var rng = random.new(each(1..5)), noticed = 0, harmless = 0
@@ -389,12 +420,7 @@ test "whatever can't be read or followed, a survey with no gap has all its findi
     whole = Report.of(world.list().jobs, world.survey())
     if not whole.gaps.all(gap => is_about_replacing(gap)) { continue }
 
-    folders = world.folders.keys()[1..]
-    faults = folders.map(folder => "{folder} locked")
-      + (folders + world.files.keys() + world.links.keys()).map(path => "{path} broken")
-    surveys = faults.map(fault => world.survey(faults: [fault]))
-      + [1, 2, 4].map(limit => world.survey(limit))
-    for found in surveys {
+    for found in world.hindered_surveys() {
       report = Report.of(world.list().jobs, found)
       if report.verdict() is :incomplete {
         noticed += 1
