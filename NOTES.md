@@ -54,9 +54,10 @@ None.
   any length, but starts from folders that exist.
 - A job whose path leads to a file, around a circle of links, or by `..` out of a missing folder is
   left out as a gap, and makes no folders.
-- If `--limit` or a folder that can't be read leaves it unsettled whether a folder will be made, the
-  job that needs it is listed as a gap, and not as copying nothing. Jobs that both nest a folder and
-  empty it into its parent can do that at any limit.
+- If `--limit`, a folder that can't be read or a link that was left out leaves it unsettled whether a
+  folder will be made, the job that needs it is listed as a gap, and not as copying nothing. What's
+  unseen in a destination could lead anywhere. Jobs that both nest a folder and empty it into its
+  parent can leave it unsettled at any limit.
 - A folder that's mounted twice goes by the path at which the survey first met it. Two mounts that
   the system gives different devices, as an overlay or a share mounted twice can, count as two.
 - Names are compared exactly, apart from finding a job's existing folders on a disk that ignores case.

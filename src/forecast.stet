@@ -9,8 +9,9 @@ import ./network { Network }
 // `assured` means that the folder exists or is going to be made.
 pub type Prospect = assured | hopeless | unsettled(why: Text)
 
-// The job may make folders in this place that the survey knows nothing of.
-pub data BlindSpot { job: Size, place: Place }
+// The job may make folders in this place that the survey knows nothing of. `only_if` is a folder
+// without which it can't.
+pub data BlindSpot { job: Size, place: Place, only_if: Place? = none }
 
 pub type Forecast {
   pub readonly network: Network,
@@ -70,7 +71,7 @@ pub fn Forecast.new(
 
 // A job makes a folder if it can work, and has `original` to copy there or below. That's none in a
 // blind spot.
-data Maker { job: Size, original: Place? }
+data Maker { job: Size, original: Place?, only_if: Place? = none }
 
 fn Forecast.makers_of(self, folder: [Text]) -> List<Maker> {
   claim every maker in result {
@@ -91,7 +92,7 @@ fn Forecast.makers_of(self, folder: [Text]) -> List<Maker> {
 
   for spot in @blind_spots {
     if folder.starts_with(spot.place) or spot.place.starts_with(folder) {
-      makers.push(Maker { job: spot.job, original: none })
+      makers.push(Maker { job: spot.job, original: none, only_if: spot.only_if })
     }
   }
 
@@ -155,6 +156,8 @@ fn Search.can_make(edit self, forecast: Forecast, atlas: Atlas, folder: [Text]) 
     } else if maker.original is some(original) {
       if @has(atlas, original) { return true }
       obstacles.push(@step_toward(atlas, original, folder))
+    } else if maker.only_if is some(needed) and not @has(atlas, needed) {
+      obstacles.push(needed)
     } else {
       @doubt = "some job copies what the survey couldn't see"
     }

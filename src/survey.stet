@@ -118,8 +118,25 @@ fn Fieldwork.look_below(edit self, owner: Str, top: FolderId, outlook: Outlook) 
   view
 }
 
-fn Fieldwork.add_blind_spot(edit self, job: Size, place: [Text]) {
-  @blind_spots.push(BlindSpot { job, place })
+// What the survey couldn't see of a destination may be a link or a mount that leads to any folder.
+const anywhere: Place = []
+
+fn blind_spots_of(id: Size, job: Job, source: View, destination: View) -> List<BlindSpot> {
+  if job.follows_destination_links and not destination.unseen.is_empty() {
+    return [BlindSpot { job: id, place: anywhere }]
+  }
+
+  landings = source.unseen.flat_map(path => destination.places_from(path))
+  var spots = landings.map(place => BlindSpot { job: id, place })
+
+  // A locked folder such as lost+found only matters if the job may have a folder to copy there.
+  for path in destination.unseen {
+    is_known = not source.unseen.any(top => path.starts_with(top))
+    original = if is_known { source.place_of(path) } else { none }
+    spots.push(BlindSpot { job: id, place: anywhere, only_if: original })
+  }
+
+  spots
 }
 
 fn Ends.links(self) -> List<Place> {
@@ -138,9 +155,12 @@ fn Fieldwork.add_job(edit self, id: Size, job: Job) -> Ends {
     destination: @locate("{owner}: destination", job.destination),
   }
 
+  if ends.source is none and not @unreadable_paths.has(job.source) { return ends }
+  if @unreadable_paths.has(job.destination) {
+    @blind_spots.push(BlindSpot { job: id, place: anywhere })
+  }
+
   to = ends.destination?.folder else return ends
-  if @unreadable_paths.has(job.source) { @add_blind_spot(id, @atlas.place(to)) }
-  from = ends.source?.folder else return ends
   reading = Outlook {
     exclusions: job.exclusions,
     follows_links: job.follows_source_links,
@@ -148,19 +168,18 @@ fn Fieldwork.add_job(edit self, id: Size, job: Job) -> Ends {
   }
 
   writing = Outlook { ..reading, follows_links: job.follows_destination_links }
-  source = @look_below("{owner}: source", from, reading)
+  source = match ends.source {
+    some(from) => @look_below("{owner}: source", from.folder, reading)
+    none => View.hidden()
+  }
+
   destination = @look_below("{owner}: destination", to, writing)
   @expected.add_all(source.seen)
   for link in ends.links() + source.links.keys() + destination.links.keys() {
     @followed_links.add((owner, link))
   }
 
-  for path in source.unseen {
-    @add_blind_spot(id, destination.place_of(path) else continue)
-  }
-
-  if destination.is_cut_short { @add_blind_spot(id, []) }  // The other links could lead anywhere.
-
+  @blind_spots.extend(blind_spots_of(id, job, source, destination))
   for leg in legs_between(id, source, destination, job.exclusions) {
     if leg.from == leg.to {
       @idle.push("{owner}: it copies {shown(leg.from)} onto itself")

@@ -216,6 +216,15 @@ test "nor because a link on the way to it was hidden or left out" {
   }
 }
 
+test "a locked folder in a destination may hide a mount, if the job has anything to put there" {
+  with Ground = FakeGround.new(["/a/hr/in/x/", "/far/", "/b/hr/in = /far", "/b/hr locked"]) {
+    next = job_of("next", "/far/x", "/usb")
+    expect survey_of([job_of("first", "/a", "/b"), next]).is_unsure_of("next")
+    expect survey_of([job_of("first", "/a/hr", "/b"), next]).idle
+      == ["job next: its source /far/x doesn't exist"]
+  }
+}
+
 test "whatever the survey can't see or follow is a gap" {
   with Ground = FakeGround.new(["/srv/a/", "/srv/b/x locked", "/srv/file"]) {
     expect survey_of([job_of("a", "a", "file")]).gaps

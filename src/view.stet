@@ -14,7 +14,6 @@ pub data View {
   gaps: List<Text> = [],        // the links that were left out, and why
   unreadable: List<Text> = [],
   unseen: List<List<Text>> = [],  // the paths below the top whose contents aren't known
-  is_cut_short: Bool = false,
 }
 
 pub spec fn View.sees_real_folders(self, atlas: Atlas) -> Bool {
@@ -30,6 +29,13 @@ type Walk {
   path: List<Text> = [],
   links_on_path: Int = 0,
   open_folders: Set<FolderId> = Set(),
+}
+
+// The view of a path that couldn't be followed to its end.
+pub fn View.hidden() -> View {
+  var view = View { unseen: [[]] }
+  view.windows[[]] = none
+  view
 }
 
 // Walks everything below `top` that the exclusions leave in.
@@ -101,22 +107,15 @@ fn Walk.follow(edit self, edit atlas: Atlas, folder: FolderId, name: Str) {
 
   location = atlas.locate(folder, name) catch lost {
     // In the other cases the job finds no folder there either.
-    if lost is :unreadable(why) {
-      @view.unseen.push(@path)
-      @leave_out("the link can't be followed: {why}")
-    }
-
+    if lost is :unreadable(why) { @leave_out("the link can't be followed: {why}") }
     return
   }
 
   if @links_on_path + location.links.size > max_links {
-    @view.unseen.push(@path)
     return @leave_out("the way has more than {max_links} links")
   }
 
   if @view.windows.size >= @outlook.max_windows {
-    @view.unseen.push(@path)
-    @view.is_cut_short = true
     return @leave_out("there are too many links to follow (see --limit)")
   }
 
@@ -134,6 +133,7 @@ fn Walk.cannot_read(edit self, place: [Text], why: Str) {
 }
 
 fn Walk.leave_out(edit self, why: Str) {
+  @view.unseen.push(@path)
   @view.windows[@path] = none
   @view.gaps.push("at {shown(@path)[1..]}, {why}")
 }
@@ -169,6 +169,13 @@ pub fn View.place_of(self, path: [Text]) -> Place? {
   }
 
   panic("the top is a window")
+}
+
+// Each real folder that holds some of what's at or below a path.
+pub fn View.places_from(self, path: [Text]) -> List<Place> {
+  var places = @windows.filter_map((at, place) => if at.starts_with(path) { place } else { none })
+  if @place_of(path) is some(place) { places.push_unique(place) }
+  places
 }
 
 type Holes = Map<List<Text>, List<List<Text>>>

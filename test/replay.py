@@ -100,7 +100,10 @@ for seed in range(600):
     if report["gaps"]:
         # No copier could finish such a tree, or else the jobs would change where their links lead.
         assert run.returncode == 3, seed
-        assert all("leads back into" in gap or "would replace" in gap for gap in report["gaps"]), seed
+        causes = ["would replace"]
+        if any("leads back into" in gap for gap in report["gaps"]):
+            causes += ["leads back into", "some job copies what the survey couldn't see"]
+        assert all(any(cause in gap for cause in causes) for gap in report["gaps"]), seed
         continue
 
     sources = [os.path.realpath(job["source"]) + "/" for job in job_list["jobs"]]
