@@ -30,6 +30,10 @@ test "two stars match any number of folders" {
   expect drops("logs/**", each("logs/a", "x/logs/a/b")) and not drops("logs/**", "logs")
 }
 
+test "a pattern with many stars gives up quickly on a folder that a loop has nested" {
+  expect not drops("old/**/in/**/in/**/in/**/in", "in/".repeat(300) + "f")
+}
+
 test "a pattern that could be misread is refused" {
   expect Pattern.parse(each("", "/", "//")) fails Mistake.empty
   expect Pattern.parse(each("!keep", "+ keep", "- drop")) fails Mistake.rule_prefix
