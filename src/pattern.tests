@@ -1,4 +1,5 @@
 import glob
+import random
 import system
 
 fn drops(pattern: Str, file: Str) -> Bool {
@@ -58,6 +59,22 @@ test "agrees with the library's gitignore rules" {
     for file in files { expect drops(rule, file) == rules.ignores(file, false) }
     files = files.flat_map(file => names.map(name => "{file}/{name}"))
   }
+}
+
+// Trying every way to share out such a path among the stars would never finish.
+test "long patterns agree with the library's gitignore rules on deep paths, and in good time" {
+  pieces: List<Text> = ["a", "a", "b", "c", "*", "**", "**", "**"]
+  var rng = random.new(1), dropped = 0
+  for _ in 0..200 {
+    rule =
+      "/" + List.filled_by(rng.below(20), _ => pieces[rng.below(pieces.size)] + "/").join("") + "a"
+    file = List.filled_by(100, _ => Text(if rng.below(10) == 0 { "b" } else { "a" })).join("/")
+    is_dropped = drops(rule, file)
+    expect is_dropped == glob.parse_gitignore(rule).ignores(file, false)
+    if is_dropped { dropped += 1 }
+  }
+
+  expect 20 < dropped < 180
 }
 
 // A piece of a wildcard, and the characters below that it matches. It's none for a star.
