@@ -101,30 +101,45 @@ spec fn fits(parts: [Part], path: [Text]) -> Bool {
   }
 }
 
+// `hopeless` means that no beginning of the path fits either. Stopping there keeps each `**` from
+// multiplying the time by the path's depth.
+type Fit = yes | no | hopeless
+
 // This works from the end, where most paths fail at once.
-fn parts_match(parts: [Part], path: [Text]) -> Bool {
-  claim result == fits(parts, path)
-
-  last = parts.last() else return path.is_empty()
-  earlier = parts[..parts.size - 1]
-  if last is :any_depth {
-    for cut in 0..path.size + 1 {
-      if parts_match(earlier, path[..cut]) { return true }
-    }
-
-    return false
+fn fit_of(parts: [Part], path: [Text]) -> Fit {
+  claim (result is :yes) == fits(parts, path)
+  claim if result is :hopeless {
+    every cut in 0..path.size + 1 { not fits(parts, path[..cut]) }
   }
 
-  name = path.last() else return false
-  if last is :name(wildcard) and not wildcard.matches(name) { return false }
-  parts_match(earlier, path[..path.size - 1])
+  last = parts.last() else return if path.is_empty() { :yes } else { :no }
+  earlier = parts[..parts.size - 1]
+  if last is :any_depth {
+    return if fits_beginning(earlier, path, 0) { :yes } else { :hopeless }
+  }
+
+  name = path.last() else return :no
+  if last is :name(wildcard) and not wildcard.matches(name) { return :no }
+  fit_of(earlier, path[..path.size - 1])
+}
+
+// Whether the parts match some beginning of the path, of at least `shortest` names.
+fn fits_beginning(parts: [Part], path: [Text], shortest: Size) -> Bool {
+  claim result == any cut in shortest..path.size + 1 { fits(parts, path[..cut]) }
+
+  for cut in reverse shortest..path.size + 1 {
+    fit = fit_of(parts, path[..cut])
+    if fit is not :no { return fit is :yes }
+  }
+
+  false
 }
 
 // Whether a pattern matches this folder itself, whatever the folders above it match.
 pub fn excludes_folder(patterns: [Pattern], folder: [Text]) -> Bool {
   claim result == any pattern in patterns { fits(pattern.parts, folder) }
 
-  patterns.any(pattern => parts_match(pattern.parts, folder))
+  patterns.any(pattern => fit_of(pattern.parts, folder) is :yes)
 }
 
 // Whether a pattern matches this folder, or one on the way to it.
@@ -147,11 +162,8 @@ pub fn excludes_file(patterns: [Pattern], file: [Text]) -> Bool {
   claim result == is_excluded(patterns, file)
 
   for pattern in patterns {
-    for depth in 1..file.size {
-      if parts_match(pattern.parts, file[..depth]) { return true }
-    }
-
-    if not pattern.is_for_folders and parts_match(pattern.parts, file) { return true }
+    if file.size > 0 and fits_beginning(pattern.parts, file[..file.size - 1], 1) { return true }
+    if not pattern.is_for_folders and fit_of(pattern.parts, file) is :yes { return true }
   }
 
   false
