@@ -44,6 +44,11 @@ expect_text out '3 jobs: 1 loop, 1 shared destination'
 cat site/jobs.json | (cd site && "$PROGRAM" /dev/stdin) > piped || true
 diff out piped
 
+# So does one whose file is already removed, which is how a shell may pass a here-document.
+cp site/jobs.json removed.json
+(exec < removed.json && rm removed.json && cd site && "$PROGRAM" /dev/stdin) > piped || true
+diff out piped
+
 # Nothing can be made through a broken link, until another job makes the folder that it leads to.
 mkdir -p renamed/office/permits renamed/maps renamed/nas/daily
 touch renamed/office/permits/felling.pdf
