@@ -40,14 +40,24 @@ expect_text out "$here/site/plots/sample.txt -> $here/site/nas/new/sample.txt  [
 expect_text out "-> $here/site/maps/in/sample.txt  [back]"
 expect_text out '3 jobs: 1 loop, 1 shared destination'
 
-# A list from a pipe starts at the current folder.
-cat site/jobs.json | (cd site && "$PROGRAM" /dev/stdin) > piped || true
-diff out piped
+# However the list is passed, its paths start at the folder that really holds it. If none does, they
+# start at the current folder. A shell may pass a here-document as a file that's already removed.
+mv out report
+expect_report() {
+  expect_exit 1 sh -c "$1"
+  diff report out
+}
 
-# So does one whose file is already removed, which is how a shell may pass a here-document.
-cp site/jobs.json removed.json
-(exec < removed.json && rm removed.json && cd site && "$PROGRAM" /dev/stdin) > piped || true
-diff out piped
+ln -s site/jobs.json linked.json
+mkfifo fifo
+expect_report '"$PROGRAM" linked.json'
+expect_report '"$PROGRAM" site/tablets/../../jobs.json'
+expect_report '"$PROGRAM" /dev/stdin < site/jobs.json'
+expect_report 'cd site && cat jobs.json | "$PROGRAM" /dev/stdin'
+expect_report 'cd site; timeout 60 cp jobs.json ../fifo & "$PROGRAM" ../fifo'
+expect_report 'cp site/jobs.json old && exec < old && rm old && cd site && "$PROGRAM" /dev/stdin'
+expect_report 'mkdir gone && cp site/jobs.json gone && exec 3< gone/jobs.json && rm -r gone &&
+  cd site && "$PROGRAM" /dev/fd/3'
 
 # Nothing can be made through a broken link, until another job makes the folder that it leads to.
 mkdir -p renamed/office/permits renamed/maps renamed/nas/daily
