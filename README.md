@@ -54,7 +54,8 @@ limit, and lists those gaps under NOT SURVEYED, after what it did find.
 ```
 
 - A job copies what's inside `source` into `destination`, which needn't exist yet. A relative path
-  starts at the folder that really holds the list, or at the current folder if the list is a pipe.
+  starts at the folder that really holds the list, or at the current folder if the list is a pipe
+  or a here-document.
 - A missing source is fine if jobs that can work are going to make it. The same goes for the folder
   that a link on the way to a destination leads to. Otherwise that link is broken, and the job
   covers nothing.

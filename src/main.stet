@@ -26,10 +26,12 @@ fn report_failure(message: Str) -> u8 {
   io.report(exit_failed, "folder-survey: {system.unquoted_line(message)}")
 }
 
-// Relative paths start at the folder that really holds the list. A pipe has no such folder.
+// Relative paths start at the folder that really holds the list. A pipe has no such folder, and nor
+// has an open file that was removed, as a shell's here-document may be.
 fn base_folder(list: Path) -> Text {
   if io.stat(list)?.kind != :file { return io.real_path(".") }
-  io.real_path(list).cut_last('/').0
+  real = io.real_path(list) catch io.Error { reason: :missing, .. } { return io.real_path(".") }
+  real.cut_last('/').0
 }
 
 fn main() -> u8 {
