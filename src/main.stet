@@ -35,8 +35,8 @@ fn base_folder(list: Path) -> Text {
 }
 
 fn main() -> u8 {
-  // Unless the report couldn't be printed, the code is 3 exactly for a survey with a gap. It's 0
-  // only if there's no loop, no pair of writers, no idle job and nothing at risk for lack of cover.
+  // Unless it's 2, the code is 3 exactly for a survey with a gap. It's 0 only if there's no loop,
+  // no pair of writers, no idle job and nothing at risk for lack of cover.
   claim every Survey.of(_, _, _) returned survey {
     result == exit_failed or (result == 3) == (survey.gaps.size > 0)
   }
@@ -45,6 +45,13 @@ fn main() -> u8 {
     if result == 0 {
       survey.loops.size + survey.clashes.size + survey.idle.size == 0
         and every region in survey.regions { region.left_out.size == 0 and not region.is_at_risk() }
+    }
+  }
+
+  // Nor is it 0 if some region's journey makes more than one copy.
+  claim every Survey.of(_, _, _) returned survey {
+    if result == 0 {
+      every region in survey.regions { region.journey.copy_count() <= 1 }
     }
   }
 

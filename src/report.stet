@@ -195,6 +195,11 @@ pub fn Report.of(jobs: [Job], survey: Survey) -> Report {
       and every i, file in region.left_out { told.left_out[i] == shown(file) }
   }
 
+  // Each region has its own journey's count of copies.
+  claim every at, region in survey.regions {
+    result.regions[at].copy_count == region.journey.copy_count()
+  }
+
   Report {
     jobs: List.filled_by(jobs.size, id => JobReport {
       name: printable(jobs[id].name),
