@@ -241,12 +241,18 @@ test "loops and writers agree with the model, when jobs follow links" {
   expect 50 < with_loops < 350 and 50 < with_writers < 350
 }
 
-fn parent_of(folder: Str) -> Text { folder.trim_suffix("/").cut_last('/').0 + "/" }
+// The folders in which the survey met this one. With a second mount, that needn't be its parent.
+fn Trial.met_in(self, folder: Str) -> List<Text> {
+  atlas = @found.atlas
+  atlas.folders[1..]
+    .filter(it => @world.as_folder(shown(atlas.place(it.real))) == folder)
+    .map(it => @world.as_folder(shown(atlas.place(it.parent))))
+}
 
 // A folder ought to be covered if it's in a survey folder, if a job meets it in its source, or if
 // the survey met it in some other way, inside one that ought to be.
 fn Trial.expects(self, folder: Str) -> Bool {
-  if folder != "/" and @path_to(folder) is not none and @expects(parent_of(folder)) { return true }
+  if @met_in(folder).any(parent => @expects(parent)) { return true }
   @world.expected.any(top => folder.starts_with(top)) or @copiers.any(copier => {
     @world.paths_to(copier.source, folder).any(path => meets(copier, path))
       or @world.mounts.any((at, original) => {
@@ -325,8 +331,12 @@ fn Trial.warns_of(self, folder: Str, name: Str) -> Bool {
     return true
   }
 
+  // Where a folder is mounted twice, that may be by either of its paths.
+  above = @report.regions.filter(region => folder.starts_with(@world.as_folder(region.folder)))
+  if above.max_by(it => @world.as_folder(it.folder).size)?.is_uncovered == true { return true }
+
   var met = Text(folder)
-  while @path_to(met) is none { met = parent_of(met) }
+  while @path_to(met) is none { met = met.trim_suffix("/").cut_last('/').0 + "/" }
   @region_of(met).0.is_uncovered
 }
 
