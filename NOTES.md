@@ -1,7 +1,17 @@
 # Notes
 
 ## Open questions
-None.
+- **Should a broken link below a destination be followed?** With `follow_destination_links`, the
+  survey shows files going through it, and its missing folder being made, so a job that reads that
+  folder isn't listed as dead. `rsync -K` would put a folder in place of the link. It's left so
+  because links below a destination were to be "treated as today". It could be a gap instead.
+- **Is a folder covered just because a job writes into it?** If a job uploads `tablets` into
+  `office`, the office's own files there count as covered, though nothing copies them. Listing the
+  files that have no original would catch that, but also each file deleted since the last backup.
+- **Should a path with `$` or `*` be refused, as one with `~` is?** The destination `$HOME/backup` is
+  taken for a folder of that very name that doesn't exist yet, and so overlaps with nothing.
+- **Do any of the disks ignore case?** On one that does, two jobs that would make `Maps` and `maps`
+  write one folder, and aren't reported until it exists. The list could name such disks.
 
 ## Rules that must always hold
 1. No job is ever run, and the survey changes nothing on the disk.
@@ -60,6 +70,8 @@ None.
   parent can leave it unsettled at any limit.
 - A folder that's mounted twice goes by the path at which the survey first met it. Two mounts that
   the system gives different devices, as an overlay or a share mounted twice can, count as two.
+- A followed link to a file gives that file no cover, and doesn't count as a copy of it.
+- A class such as `[[:alpha:]]` matches only ASCII.
 - Names are compared exactly, apart from finding a job's existing folders on a disk that ignores case.
 - The survey sees the links that exist now, and not those that a job would copy.
 - A job that doesn't follow a link in its destination replaces it, if it has a folder to copy there.

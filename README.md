@@ -39,7 +39,8 @@ To install it, build with `stet release -o out/folder-survey`, and ship the fold
 
 It exits with 0 if it found nothing, 1 if it found something, and 2 if it couldn't use the list or
 print the report. It exits with 3 if it couldn't read a folder, follow a link or stay within the
-limit, and lists those gaps under NOT SURVEYED, after what it did find.
+limit, or if one job would replace a link that another follows. It lists those gaps under NOT
+SURVEYED, after what it did find.
 
 ## The list of jobs
 
@@ -80,18 +81,19 @@ Proved:
 
 - **Identity.** Two folders that the survey has met are one exactly when the system gave them the
   same device and inode.
-- **Legs.** Given the links and mounts that were found, each leg reads and writes where its job
-  really would. Every folder of the job belongs to some leg, unless it's behind a link that was left
-  out.
+- **Legs.** Given a job's two ends, and the links and mounts found below them, each leg reads and
+  writes where its job really would. Every folder of the job belongs to some leg, unless it's behind
+  a link that was left out.
 - **Exclusions.** A leg copies a file in its folders exactly when no exclusion matches it or a
   folder above it. A plain name matches only itself, and `*`, `?` and `\` work as in the shell. That
   leaves out sets in brackets, `?` against a name that isn't ASCII, and a wildcard that ends in a
   backslash.
-- **Cover.** Take a folder that ought to be covered, and the nearest region at or above it. That
-  region counts as covered only if a job copies the folder's sample, or writes it from a folder that
-  exists. It counts as uncovered only if no job copies the sample. Any file there whose name matches
-  no wildcard gets as much cover as the sample. One that was noted as matching has cover, is listed,
-  or is in an uncovered region.
+- **Cover.** In a survey with no gap, each source is among the folders that ought to be covered. So
+  is each folder that the survey met inside one of those, even if it's excluded. Take such a folder,
+  and the nearest region at or above it. That region counts as covered only if a job copies the
+  folder's sample, or writes it from a folder that exists. It counts as uncovered only if no job
+  copies the sample. Any file there whose name matches no wildcard gets as much cover as the sample.
+  One that was noted as matching has cover, is listed, or is in an uncovered region.
 - **Journeys.** Each copy in a journey is of the original or an earlier copy, by a job that doesn't
   exclude it. No copy is missed, unless the file is seen to nest or reaches the limit. Folders that
   share one journey, to save time, would each really make its copies. Its remarks, such as "back
@@ -110,29 +112,32 @@ Proved:
   the limit, or a job's exclusion singles out the sample's name.
 - **The report.** It has each gap, each job that copies nothing, each loop with its sample and
   steps, each pair of writers, and each uncovered region but for one folder with no files. The prose
-  that's printed has each of those after its heading. Unless printing fails, the exit code is 3
-  exactly when there's a gap, and is 0 only with none of those.
+  that's printed has each of those after its heading. Unless it's 2, the exit code is 3 exactly
+  when there's a gap. It's 0 only with none of those, and no region that's copied repeatedly.
 
 The limits in package.stet, which the build and the runtime enforce, allow no writing, no other
 program and no network.
 
 Only tested:
 
-- Following paths, finding every folder, file and link below a job's ends, and keeping all the legs
-  of a job that can work. Reports are compared with copies that are really made, in about 500 random
-  trees with links. Bind mounts and disks that ignore case are tested only on fakes.
+- Following paths, giving each job its own two ends, finding every folder, file and link below them,
+  and keeping all the legs of a job that can work. Reports are compared with copies that are really
+  made, in about 500 random trees with links, and with how far the system follows a chain of links.
+  Bind mounts and disks that ignore case are tested only on fakes.
 - That a loop goes on without end, and that endless nesting always gives a loop. These are compared
   with a brute-force model in 2,000 small worlds.
 - That a job that can work is never listed as one that can't, that a copy is never called uncovered,
   and that a region's journey stands for all its folders. These, the loops, the writers and the
   cover are compared with a model in about 1,600 worlds with links at any depth, a second mount and
-  every kind of wildcard.
+  every kind of wildcard. So are the links that a job would replace, that the `survey` folders are
+  checked for cover, and that each file in a source with no cover gets a warning.
 - Noticing the other gaps, such as a link that can't be followed. In about 300 of those worlds, each
-  name is made unreadable in turn, and a survey with no gap has to keep all its findings. A script
-  gives the built program real folders that it may not read.
+  name is made unreadable in turn, and a survey with no gap has to keep all its findings. Nor may
+  any survey then list a job that can work. A script gives the built program real folders that it
+  may not read.
 - The wildcards that the proof leaves out, which are compared with a model on all short names over a
-  small alphabet.
+  small alphabet, and that matching stays quick on deep paths.
 - Reading the list and its exclusions, the counts of folders and files, listing a whole journey,
-  escaping names, and writing JSON.
+  escaping names, writing JSON, and that the exit code is 2 only for a bad list or lost output.
 
 78 jobs over a million files in 340,000 folders took 6 s and 250 MB, on a local disk.
