@@ -306,3 +306,50 @@ test "a loop of missing folders is still a loop, and copies nothing" with scenar
 
     """)
 }
+
+test "a path with a variable or a wildcard is refused, even if there's such a folder"
+    with scenarios {
+  job = `{"name": "night", "source": "SOURCE", "destination": "DESTINATION"}`
+  (survey, source, destination, culprit) = each(
+    ("site", "plots", "$HOME/backup", `job night: "$HOME/backup"`),
+    ("site", "plots", "/nas/$(date +%F)", `job night: "/nas/$(date +%F)"`),
+    ("site", "plots/*", "/nas", `job night: "plots/*"`),
+    ("site", "plots", "/nas/`hostname`", "job night: \"/nas/`hostname`\""),
+    (`site-${SITE}`, "plots", "/nas", `survey: "site-${SITE}"`),
+  )
+
+  jobs = job.replace("SOURCE", source).replace("DESTINATION", destination)
+  with_list(`{"survey": ["` + survey + `"], "jobs": [` + jobs + "]}", () => {
+    for folder in [survey, source, destination] { write_file("{folder}/f", "") }
+    why = "variables and wildcards aren't expanded, so write the whole path"
+    expect run_command("jobs.json")
+      == CommandResult { exit_code: 2, stderr: "folder-survey: {culprit}: {why}\n" }
+  })
+}
+
+test "other odd characters in a path are plain, and so is all of a job's name" with scenarios {
+  list = `
+    {"jobs": [{"name": "$night*", "source": "/no-such-office/c$/plots",
+               "destination": "/no-such-office/nas/$5 [old]?", "exclude": ["*.tmp", "$RECYCLE.BIN"]}]}
+    `
+  expect_findings(list, """
+    JOBS (1)
+      $night*
+        from /no-such-office/c$/plots (doesn't exist yet)
+        to   /no-such-office/nas/$5 [old]? (doesn't exist yet)
+
+    WHERE A FILE IN EACH REGION WOULD TRAVEL (2)
+      /no-such-office/c$/plots (doesn't exist yet)
+        -> /no-such-office/nas/$5 [old]?/sample.txt  [$night*]
+      /no-such-office/nas/$5 [old]? (doesn't exist yet)
+        written by $night*
+        stays here
+
+    JOBS THAT COPY NOTHING (1)
+      job $night*: its source /no-such-office/c$/plots doesn't exist
+
+    1 job: 0 loops, 0 shared destinations, 0 regions copied repeatedly, 0 not covered.
+    Some jobs copy nothing.
+
+    """)
+}
