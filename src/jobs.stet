@@ -30,6 +30,16 @@ data WrittenJob {
 
 data WrittenList is Json { jobs: List<WrittenJob>, survey: List<Text> = [] }
 
+// Whether the path has no wildcard, command or variable for a shell to expand.
+spec fn is_spelled_out(path: [u8]) -> Bool {
+  every at, byte in path {
+    byte is not '*' | '`'
+      and if byte == '$' and at + 1 < path.size {
+        path[at + 1] is not 'a'..='z' | 'A'..='Z' | '_' | '{' | '('
+      }
+  }
+}
+
 // A path that a shell or rsync would read in its own way is refused. Taken for a local folder that
 // doesn't exist yet, it would overlap with nothing.
 fn path_mistake(path: Str) -> Str? {
@@ -75,6 +85,13 @@ fn read_job(written: WrittenJob) -> Job {
 
 // An unknown field is refused, since a misspelled "exclude" would change every finding.
 pub fn JobList.parse(contents: [u8]) -> JobList {
+  // No path is taken for a folder's name when a shell would make something else of it.
+  claim if succeeds {
+    (every job in result.jobs {
+      is_spelled_out(job.source) and is_spelled_out(job.destination)
+    }) and every path in result.expected { is_spelled_out(path) }
+  }
+
   written = json.decode_strict<WrittenList>(contents) catch e {
     offset = e.offset else fail InvalidList { message: "{e}" }
     line_number = contents.first_items(offset).count(byte => byte == '\n') + 1

@@ -1,3 +1,5 @@
+const expansion_message = "variables and wildcards aren't expanded, so write the whole path"
+
 fn refusal(list: Str) -> Text {
   _ = JobList.parse(list) catch e { return e.message }
   "accepted"
@@ -34,6 +36,32 @@ test "a path that isn't plainly local is refused" {
   expect job_refusal(`"source": "~/a", "destination": "b"`).contains("isn't expanded")
   expect refusal(`{"jobs": [], "survey": ["a\u0000"]}`)
     == `survey: "a\x00": a path can't have a zero byte in it`
+}
+
+test "a path is refused for just the characters that a shell would expand, wherever they are" {
+  variable_starts = "abcdefghijklmnopqrstuvwxyzABCDEFGHIJKLMNOPQRSTUVWXYZ_\{("
+  (before, after) = each(("./", ""), ("/a$/$", "/b"), (`/a\`, "$"))
+  for char in List.filled_by(127, n => "{Char(u8(n + 1))}") + [Text("é")] {
+    for middle in [char, "${char}"] {
+      path = "{before}{middle}{after}"
+      expands = path.contains("*")
+        or path.contains("`")
+        or variable_starts.char_list().any(start => path.contains("${start}"))
+      quoted = json.encode(path)
+      for answer in [
+        job_refusal(`"destination": "b", "source": ` + quoted),
+        job_refusal(`"source": "a", "destination": ` + quoted),
+        refusal(`{"jobs": [], "survey": ["a", ` + quoted + "]}"),
+      ] {
+        expect answer.ends_with(if expands { expansion_message } else { "accepted" })
+      }
+    }
+  }
+}
+
+test "a variable is named as the mistake, whatever else is in the path" {
+  path = each("~/$USER", `${HOME:-x}/backup`, "$(date +%H:%M)")
+  expect job_refusal(`"source": "a", "destination": "` + path + `"`).ends_with(expansion_message)
 }
 
 test "a bad exclusion is named" {
