@@ -8,10 +8,6 @@
 - **Is a folder covered just because a job writes into it?** If a job uploads `tablets` into
   `office`, the office's own files there count as covered, though nothing copies them. Listing the
   files that have no original would catch that, but also each file deleted since the last backup.
-- **Should a path with `$` or `*` be refused, as one with `~` is?** The destination `$HOME/backup` is
-  taken for a folder of that very name that doesn't exist yet, and so overlaps with nothing.
-- **Do any of the disks ignore case?** On one that does, two jobs that would make `Maps` and `maps`
-  write one folder, and aren't reported until it exists. The list could name such disks.
 
 ## Rules that must always hold
 1. No job is ever run, and the survey changes nothing on the disk.
@@ -35,7 +31,8 @@
 - The sources ought to be covered, and so ought the folders that the list names under `survey`.
 - Every region whose files are copied more than once is reported, even if a second backup was meant.
   So is a folder that's excluded on purpose.
-- Rules that include files are refused, and so is a remote path.
+- Rules that include files are refused, and so is a remote path. A path with a variable or a
+  wildcard is refused for that, even if it also looks remote or begins with `~`.
 - A region is a folder and those below it whose files travel alike. It's judged by a sample whose
   name matches no exclusion, usually sample.txt. If the survey finds no such name, that's a gap.
 - A folder is covered if a job copies it, or if a job writes it from a folder that still exists.

@@ -57,6 +57,10 @@ SURVEYED, after what it did find.
 - A job copies what's inside `source` into `destination`, which needn't exist yet. A relative path
   starts at the folder that really holds the list, or at the current folder if the list is a pipe
   or a here-document.
+- Nothing in a path is expanded. So one is refused if it begins with `~`, or has a `*`, a backtick,
+  or a `$` before an ASCII letter, `_`, `{` or `(`, even if a folder really has that name. Any other
+  `$`, and `?` and `[`, are plain characters.
+- On a disk that ignores case, `Maps` and `maps` count as two folders until one of them exists.
 - A missing source is fine if jobs that can work are going to make it. The same goes for the folder
   that a link on the way to a destination leads to. Otherwise that link is broken, and the job
   covers nothing.
@@ -79,6 +83,8 @@ disk. They treat a job as *legs*: one for its source, and one for each link or m
 
 Proved:
 
+- **Paths.** No path in a list that's accepted has a `*`, a backtick or a variable. That other paths
+  are accepted is only tested.
 - **Identity.** Two folders that the survey has met are one exactly when the system gave them the
   same device and inode.
 - **Legs.** Given a job's two ends, and the links and mounts found below them, each leg reads and

@@ -40,12 +40,28 @@ spec fn is_spelled_out(path: [u8]) -> Bool {
   }
 }
 
+// Any other `$` is plain, as in the Windows share `c$`.
+fn needs_expanding(path: [u8]) -> Bool {
+  for at, byte in path {
+    if byte is '*' | '`' { return true }
+    if byte == '$' and path.get(at + 1) is some(next) {
+      if next.is_letter() or next is '_' | '{' | '(' { return true }
+    }
+  }
+
+  false
+}
+
 // A path that a shell or rsync would read in its own way is refused. Taken for a local folder that
 // doesn't exist yet, it would overlap with nothing.
 fn path_mistake(path: Str) -> Str? {
   (first_name, _) = path.cut('/')
   if path.is_empty() { return "a path can't be empty" }
   if path.has(0) { return "a path can't have a zero byte in it" }
+  if needs_expanding(path) {
+    return "variables and wildcards aren't expanded, so write the whole path"
+  }
+
   if first_name.has(':') {
     return "only local folders can be surveyed. If it's one, begin with ./"
   }
@@ -55,6 +71,8 @@ fn path_mistake(path: Str) -> Str? {
 }
 
 fn check_path(owner: Str, path: Str) {
+  claim if succeeds { is_spelled_out(path) }
+
   if path_mistake(path) is some(mistake) {
     fail InvalidList { message: "{owner}: \"{printable(path)}\": {mistake}" }
   }
