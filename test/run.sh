@@ -74,6 +74,18 @@ expect_text out '1 not covered'
 echo "{\"jobs\": [$permits, $maps]}" > renamed/jobs.json
 expect_exit 0 "$PROGRAM" renamed/jobs.json
 
+# Nor can anything be made through a broken link below a destination.
+mkdir -p unplugged/office/maps unplugged/nas
+ln -s ../usb/maps unplugged/nas/maps
+cat > unplugged/jobs.json <<'JOBS'
+{"jobs": [{"name": "night", "source": "office", "destination": "nas", "follow_destination_links": true},
+          {"name": "week", "source": "usb/maps", "destination": "vault"}]}
+JOBS
+expect_exit 3 "$PROGRAM" unplugged/jobs.json
+expect_text out 'NOT SURVEYED (1)'
+expect_text out "job night: it would replace the broken link $here/unplugged/nas/maps with a folder"
+expect_text out "job week: its source $here/unplugged/usb/maps doesn't exist"
+
 # A name can't add a line to the report, and needn't be UTF-8.
 mkdir -p odd/kept "odd/$(printf 'a\nb')" "odd/$(printf 'For\352t')/x"
 touch "odd/$(printf 'For\352t')/x/file"
