@@ -98,14 +98,31 @@ fn World.links_of(self, copier: Copier) -> List<Text> {
   @links_on("/", copier.job.source) + @links_on("/", copier.job.destination) + below
 }
 
+// The broken links below a job's destination that it has a folder to copy onto.
+fn Trial.links_replaced_by(self, copier: Copier, broken: Set<Text>) -> List<Text> {
+  copier.destination.entrances.keys().filter_map(path => {
+    at = try @world.links_on(copier.destination.top, path).first_where(link => broken.has(link))
+    has_folder = path != "" and @made.has(@world.below(copier.source, path))
+    if has_folder and not @world.is_onto_itself(copier, path) { at } else { none }
+  })
+}
+
 test "there's a gap exactly where a job follows a link that the jobs would make a folder of" {
   set_time_limit(120s)
-  var rng = random.new(each(1..5)), replaced = 0, harmless = 0
+  var rng = random.new(each(1..5)), replaced = 0, harmless = 0, broken_and_replaced = 0
   for _ in 0..500 {
     trial = random_trial(edit rng) else continue
     var lines = Set<Text>()
+    broken = trial.world.broken_links(trial.copiers)
     for copier in trial.copiers {
-      for link in trial.world.links_of(copier).filter(at => trial.made.has(at)) {
+      own = trial.links_replaced_by(copier, broken)
+      broken_and_replaced += own.size
+      for link in own {
+        lines.add("job {copier.job.name}: it would replace the broken link {link} with a folder")
+      }
+
+      for link in trial.world.links_of(copier)
+          .filter(at => trial.made.has(at) and not own.has(at)) {
         lines.add(
           "job {copier.job.name}: it follows the link {link} which a job would replace with a folder"
         )
@@ -125,7 +142,7 @@ test "there's a gap exactly where a job follows a link that the jobs would make 
     }
   }
 
-  expect replaced > 10 and harmless > 2
+  expect replaced > 10 and harmless > 2 and broken_and_replaced > 5
 }
 
 // No wildcard matches this name.

@@ -224,10 +224,17 @@ pub fn World.copiers(self) -> List<Copier> {
 // Whether a link leads back into a folder above it.
 pub fn Copier.has_circle(self) -> Bool { @source.has_circle or @destination.has_circle }
 
-// The folders that a job copies a file in `folder` to. With no name, it's where the folder goes.
-pub fn World.landings(self, copier: Copier, folder: Str, name: Str = "") -> List<Text> {
+// The real folder at a path below one end of a job.
+pub fn World.below(self, end: End, path: Str) -> Text { @walk(end.top, path, end.follows_links) }
+
+pub fn World.is_onto_itself(self, copier: Copier, path: Str) -> Bool {
+  @below(copier.source, path) == @below(copier.destination, path)
+}
+
+// The folders that a job copies a file in `folder` to.
+pub fn World.landings(self, copier: Copier, folder: Str, name: Str) -> List<Text> {
   @paths_to(copier.source, folder)
-    .filter(path => not copier.job.rules.ignores(path + name, name == ""))
+    .filter(path => not copier.job.rules.ignores(path + name, false))
     .map(path => @walk(copier.destination.top, path, copier.destination.follows_links))
     .filter(landing => landing != folder)
 }
@@ -256,21 +263,51 @@ pub fn World.broken_link(self, folders: Set<Text>, job: WorldJob) -> Text? {
 // seeds, about one world in 30,000 has a source that's only made by way of a deeper one.
 const deepest = 8
 
-// The folders that there are once the jobs have made all that they can.
-pub fn World.run_jobs(self, copiers: [Copier]) -> Set<Text> {
+// Where a job would make the folder at `path` below its destination, given these folders. It puts a
+// folder in place of a `broken` link, and gets no further at any other that leads nowhere.
+fn World.site(self, folders: Set<Text>, broken: Set<Text>, end: End, path: Str) -> Text? {
+  var here = copy end.top
+  for name in path.split('/') {
+    at = "{here}{name}/"
+    follows = end.follows_links and not broken.has(at)
+    if follows and @links.get(at) is some(link) and not folders.has(link.real) { return none }
+    here = @walk(here, name, follows)
+  }
+
+  here
+}
+
+fn World.make_all(self, copiers: [Copier], broken: Set<Text>) -> Set<Text> {
   var folders = copy @folders, copied = List.filled(copiers.size, 0)
   loop {
     count = folders.size
+    sound_links = @links.count((_, link) => folders.has(link.real))
     for id, copier in copiers {
       if not folders.has(copier.source.top) { continue }
       if @broken_link(folders, copier.job) is not none { continue }
       waiting = copy folders.keys()[copied[id]..]
       copied[id] = folders.size
-      for landing in waiting.flat_map(folder => @landings(copier, folder)) {
-        if landing.count("/") <= deepest + 1 { make_folders(edit folders, landing) }
+      for path in waiting.flat_map(folder => @paths_to(copier.source, folder)) {
+        if copier.job.rules.ignores(path, true) or @is_onto_itself(copier, path) { continue }
+        site = @site(folders, broken, copier.destination, path) else continue
+        if site.count("/") <= deepest + 1 { make_folders(edit folders, site) }
       }
     }
 
     if folders.size == count { return folders }
+
+    // What was stopped at a link may get through now.
+    if @links.count((_, link) => folders.has(link.real)) > sound_links { copied.fill(0) }
   }
+}
+
+// The links that lead to a folder that doesn't exist, and that no job makes without replacing one.
+pub fn World.broken_links(self, copiers: [Copier]) -> Set<Text> {
+  made = @make_all(copiers, broken: Set())
+  Set.of(@links.keys().filter(at => not made.has(@links[at].real)))
+}
+
+// The folders that there are once the jobs have made all that they can.
+pub fn World.run_jobs(self, copiers: [Copier]) -> Set<Text> {
+  @make_all(copiers, @broken_links(copiers))
 }
