@@ -1,10 +1,10 @@
 # Notes
 
 ## Open questions
-- **Should a broken link below a destination be followed?** With `follow_destination_links`, the
-  survey shows files going through it, and its missing folder being made, so a job that reads that
-  folder isn't listed as dead. `rsync -K` would put a folder in place of the link. It's left so
-  because links below a destination were to be "treated as today". It could be a gap instead.
+- **Should a journey stop at a broken link below a destination?** The ticket has journeys, loops,
+  writers and cover "show the link as it is now". That's read as for any other link that would be
+  replaced: the sample is shown going where the link points, and the gap says that it won't. It
+  could be shown landing in the link's place instead.
 - **Is a folder covered just because a job writes into it?** If a job uploads `tablets` into
   `office`, the office's own files there count as covered, though nothing copies them. Listing the
   files that have no original would catch that, but also each file deleted since the last backup.
@@ -23,6 +23,8 @@
 8. Whatever the order of the list, a job that can't work is always reported, and no other job is
    said to lack its source or to be behind a broken link.
 9. No folder is called covered on the strength of a job that's behind a broken link.
+10. No job passes as working on the strength of a folder that would only be made through a broken
+    link.
 
 ## Other rules
 - The list of jobs is a JSON file of our own. No crontab or script is read.
@@ -71,7 +73,12 @@
 - A class such as `[[:alpha:]]` matches only ASCII.
 - Names are compared exactly, apart from finding a job's existing folders on a disk that ignores case.
 - The survey sees the links that exist now, and not those that a job would copy.
-- A job that doesn't follow a link in its destination replaces it, if it has a folder to copy there.
-  That's a gap for each job that follows the link, and the rest of the report shows it as it is now.
+- A job replaces a link in its destination that's broken, or that it doesn't follow, if it has a
+  folder to copy there, now or going to be made. That's one gap for each job that follows the link.
+  Journeys, loops, writers and cover show the link as it is now.
+- The folder that takes a link's place counts as made, so a job that reads a copy of it can work. It
+  comes too late to mend a broken link below a destination.
+- A link below a destination that leads to a file, around a circle, or by `..` out of a missing
+  folder isn't followed, and is no gap. The job's folder is shown in its place.
 - In the report, even as JSON, a backslash is doubled, and a control character or a byte that isn't
   UTF-8 is written as `\xNN`.

@@ -39,8 +39,8 @@ To install it, build with `stet release -o out/folder-survey`, and ship the fold
 
 It exits with 0 if it found nothing, 1 if it found something, and 2 if it couldn't use the list or
 print the report. It exits with 3 if it couldn't read a folder, follow a link or stay within the
-limit, or if one job would replace a link that another follows. It lists those gaps under NOT
-SURVEYED, after what it did find.
+limit, or if a job would put a folder in place of a link that it or another job follows. It lists
+those gaps under NOT SURVEYED, after what it did find.
 
 ## The list of jobs
 
@@ -64,6 +64,8 @@ SURVEYED, after what it did find.
 - A missing source is fine if jobs that can work are going to make it. The same goes for the folder
   that a link on the way to a destination leads to. Otherwise that link is broken, and the job
   covers nothing.
+- A link below a destination is broken by the same rule, and nothing is made through it. A job that
+  has a folder to copy there would replace it, which is a gap. It still works for its other folders.
 - Links on the way to a source or a destination are always followed. Those below them are followed
   only with `follow_source_links` (as by `rsync -L`) or `follow_destination_links` (`rsync -K`).
 - `survey` is optional, and names folders that ought to be covered. The sources always ought to be.
@@ -110,9 +112,10 @@ Proved:
 - **Writers.** Two reported writers are different jobs, and each would copy its sample to the same
   file. In a survey with no gap, any two jobs whose legs could write one file are reported.
 - **Jobs that can't work.** A missing folder counts as coming only if a chain of working jobs makes
-  it from folders that exist. A job is named in a finding or a gap if its source, or a link on the
-  way to its destination, is neither there nor coming. With such a link, it gives no cover and is in
-  no loop or pair of writers.
+  it from folders that exist. A leg makes nothing through a link below its destination until the
+  link's own folder is there or coming. A job is named in a finding or a gap if its source, or a link
+  on the way to its destination, is neither there nor coming. With such a link, it gives no cover and
+  is in no loop or pair of writers.
 - **Gaps.** There's a gap if a job's path leads to no folder, a folder that a walk entered can't be
   listed, a name can't be looked at in a folder that ought to be covered, a region's journey reaches
   the limit, or a job's exclusion singles out the sample's name.
@@ -135,7 +138,7 @@ Only tested:
 - That a job that can work is never listed as one that can't, that a copy is never called uncovered,
   and that a region's journey stands for all its folders. These, the loops, the writers and the
   cover are compared with a model in about 1,600 worlds with links at any depth, a second mount and
-  every kind of wildcard. So are the links that a job would replace, that the `survey` folders are
+  every kind of wildcard. So are the links that a job would replace, broken or not, that the `survey` folders are
   checked for cover, and that each file in a source with no cover gets a warning.
 - Noticing the other gaps, such as a link that can't be followed. In about 300 of those worlds, each
   name is made unreadable in turn, and a survey with no gap has to keep all its findings. Nor may

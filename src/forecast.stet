@@ -11,7 +11,12 @@ pub type Prospect = assured | hopeless | unsettled(why: Text)
 
 // The job may make folders in this place that the survey knows nothing of. `only_if` is a folder
 // without which it can't.
-pub data BlindSpot { job: Size, place: Place, only_if: Place? = none }
+pub data BlindSpot {
+  job: Size,
+  place: Place,
+  only_if: Place? = none,
+  why: Text = "some job copies what the survey couldn't see",
+}
 
 pub type Forecast {
   pub readonly network: Network,
@@ -33,6 +38,7 @@ spec fn makes(leg: Leg, original: [Text], folder: [Text]) -> Bool {
 }
 
 // Whether a folder exists, or is made in so many rounds by jobs that have all they need by then.
+// Nothing is made through a link until the folder that it leads to is there.
 spec fn Forecast.has_after(self, atlas: Atlas, folder: [Text], rounds: Int) -> Bool {
   decreases rounds
 
@@ -40,6 +46,7 @@ spec fn Forecast.has_after(self, atlas: Atlas, folder: [Text], rounds: Int) -> B
   rounds > 0 and any leg in @network.legs {
     leg.job < @needs.size
       and (every need in @needs[leg.job] { @has_after(atlas, need, rounds - 1) })
+      and (if leg.entrance is some(link) { @has_after(atlas, link.folder, rounds - 1) })
       and any original: Place {
         makes(leg, original, folder) and @has_after(atlas, original, rounds - 1)
       }
@@ -69,30 +76,46 @@ pub fn Forecast.new(
   Forecast { network, needs, legs_below, blind_spots, limit }
 }
 
-// A job makes a folder if it can work, and has `original` to copy there or below. That's none in a
-// blind spot.
-data Maker { job: Size, original: Place?, only_if: Place? = none }
+// What a job would copy to a folder or below it, or in a blind spot, why that isn't known.
+type Material = original(Place) | unknown(why: Text)
+
+// A job makes a folder if it can work, and if `only_if` and the original are there.
+data Maker { job: Size, material: Material, only_if: Place? }
 
 fn Forecast.makers_of(self, folder: [Text]) -> List<Maker> {
   claim every maker in result {
-    if maker.original is some(original) {
-      any leg in @network.legs { leg.job == maker.job and makes(leg, original, folder) }
+    if maker.material is :original(original) {
+      any leg in @network.legs {
+        leg.job == maker.job
+          and makes(leg, original, folder)
+          and if leg.entrance is some(link) { maker.only_if == link.folder }
+      }
     }
   }
 
   var makers = List<Maker>()
   for id in @network.legs_to(@network.sample_in(folder)) {
     leg = @network.legs[id]
-    if leg.original_of(folder) is some(original) { makers.push(Maker { job: leg.job, original }) }
+    original = leg.original_of(folder) else continue
+    makers.push(Maker {
+      job: leg.job,
+      material: :original(original),
+      only_if: leg.entrance?.folder,
+    })
   }
 
   for id in @legs_below.get(folder) else [] {
-    makers.push(Maker { job: @network.legs[id].job, original: @network.legs[id].from })
+    leg = @network.legs[id]
+    makers.push(Maker {
+      job: leg.job,
+      material: :original(leg.from),
+      only_if: leg.entrance?.folder,
+    })
   }
 
   for spot in @blind_spots {
     if folder.starts_with(spot.place) or spot.place.starts_with(folder) {
-      makers.push(Maker { job: spot.job, original: none, only_if: spot.only_if })
+      makers.push(Maker { job: spot.job, material: :unknown(spot.why), only_if: spot.only_if })
     }
   }
 
@@ -153,13 +176,16 @@ fn Search.can_make(edit self, forecast: Forecast, atlas: Atlas, folder: [Text]) 
   for maker in forecast.makers_of(folder) {
     if forecast.needs[maker.job].first_where(need => not @has(atlas, need)) is some(need) {
       obstacles.push(need)
-    } else if maker.original is some(original) {
-      if @has(atlas, original) { return true }
-      obstacles.push(@step_toward(atlas, original, folder))
     } else if maker.only_if is some(needed) and not @has(atlas, needed) {
       obstacles.push(needed)
     } else {
-      @doubt = "some job copies what the survey couldn't see"
+      match maker.material {
+        :original(original) => {
+          if @has(atlas, original) { return true }
+          obstacles.push(@step_toward(atlas, original, folder))
+        }
+        :unknown(why) => @doubt = why
+      }
     }
   }
 
@@ -198,4 +224,43 @@ pub fn Forecast.prospect_of(self, atlas: Atlas, goal: [Text]) -> Prospect {
 
   why = search.doubt else return :hopeless
   if @is_name_unused(atlas, goal[goal.size - 1]) { :hopeless } else { :unsettled(why) }
+}
+
+// The prospect of each folder that a link or a mount below a destination leads to. A link is broken
+// if its folder is hopeless.
+pub fn Forecast.link_targets(self, atlas: Atlas) -> Map<Place, Prospect> {
+  folders = Set.of(@network.legs.filter_map(leg => leg.entrance?.folder))
+  Map.of(folders.keys(), folder => (folder, @prospect_of(atlas, folder)))
+}
+
+// A job puts its folder in place of a broken link, and other jobs can copy it on from there. That
+// comes too late to mend the link, so `targets` has to be settled first.
+pub fn Forecast.with_links_replaced(self, targets: Map<Place, Prospect>) -> Forecast {
+  claim result.needs == @needs
+
+  // A leg still waits for its link's folder, unless that's hopeless and it no longer goes there.
+  claim result.network.legs.size == @network.legs.size and every id, leg in @network.legs {
+    after = result.network.legs[id]
+    if leg.entrance is some(link) and targets.get(link.folder) is some(:hopeless) {
+      after.to.starts_with(link.at)
+    } else {
+      after == leg
+    }
+  }
+
+  var legs = List<Leg>(), blind_spots = copy @blind_spots
+  for leg in @network.legs {
+    link = leg.entrance else {
+      legs.push(leg.value)
+      continue
+    }
+
+    prospect = targets[link.folder]
+    legs.push(if prospect is :hopeless { leg.with_link_replaced() } else { leg.value })
+    if prospect is :unsettled(why) {
+      blind_spots.push(BlindSpot { job: leg.job, place: link.at, only_if: leg.from, why })
+    }
+  }
+
+  Forecast.new(Network.new(legs, @network.sample_name), @needs, blind_spots, @limit)
 }

@@ -10,6 +10,9 @@ import ./pattern {
 // mounted twice goes by only one of its paths, so two places are the same if they're equal.
 pub type Place = List<Text>
 
+// A link or a mount below the top of a destination, and the folder that it leads to.
+pub data Entrance { at: Place, folder: Place }
+
 // Most jobs are one leg. A job has another for each link that it follows, and for each folder
 // inside its source or destination that's really somewhere else.
 pub data Leg {
@@ -19,6 +22,13 @@ pub data Leg {
   under: List<Text> = [],        // the path of `from` inside the source, as the exclusions see it
   holes: List<List<Text>> = [],  // the folders below `from` that are left to other legs
   exclusions: List<Pattern> = [],
+  entrance: Entrance? = none,  // the last one on the way to `to`
+}
+
+// The leg as it would be with a folder in place of its entrance.
+pub fn Leg.with_link_replaced(self) -> Leg {
+  link = @entrance else return self
+  Leg { ..self, to: link.at + @to[link.folder.size..], entrance: none }
 }
 
 pub spec fn is_inside(file: [Text], folder: [Text]) -> Bool {

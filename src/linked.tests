@@ -107,34 +107,49 @@ fn Trial.links_replaced_by(self, copier: Copier, broken: Set<Text>) -> List<Text
   })
 }
 
+// The gap for each job and link that would be replaced, without its comma.
+fn Trial.replacements(self) -> Map<(Text, Text), Text> {
+  var lines = Map<(Text, Text), Text>()
+  broken = @world.broken_links(@copiers)
+  for copier in @copiers {
+    owner = "job {copier.job.name}:"
+    for link in @world.links_of(copier).filter(at => @made.has(at)) {
+      lines[(owner, link)] =
+        "{owner} it follows the link {link} which a job would replace with a folder"
+    }
+
+    for link in @links_replaced_by(copier, broken) {
+      lines[(owner, link)] = "{owner} it would replace the broken link {link} with a folder"
+    }
+  }
+
+  lines
+}
+
+fn Trial.leaves_unsettled(self, owner: Str, link: Str) -> Bool {
+  @found.gaps.any(gap => {
+    rest =
+      gap.strip_prefix("{owner} it isn't settled whether a job would replace ") else return false
+    @world.as_folder(rest.cut(':').0) == link
+  })
+}
+
 test "there's a gap exactly where a job follows a link that the jobs would make a folder of" {
   set_time_limit(120s)
-  var rng = random.new(each(1..5)), replaced = 0, harmless = 0, broken_and_replaced = 0
+  var rng = random.new(each(1..5)), replaced = 0, harmless = 0, broken = 0, tangles = 0
   for _ in 0..500 {
     trial = random_trial(edit rng) else continue
-    var lines = Set<Text>()
-    broken = trial.world.broken_links(trial.copiers)
-    for copier in trial.copiers {
-      own = trial.links_replaced_by(copier, broken)
-      broken_and_replaced += own.size
-      for link in own {
-        lines.add("job {copier.job.name}: it would replace the broken link {link} with a folder")
-      }
-
-      for link in trial.world.links_of(copier)
-          .filter(at => trial.made.has(at) and not own.has(at)) {
-        lines.add(
-          "job {copier.job.name}: it follows the link {link} which a job would replace with a folder"
-        )
-      }
-    }
+    lines = trial.replacements()
+    settled = lines.filter(((owner, link), _) => not trial.leaves_unsettled(owner, link)).values()
 
     // Only a loop can take the search to its limit.
     gaps = trial.found.gaps.filter(gap => is_about_replacing(gap))
     sure = gaps.filter(gap => not gap.contains("isn't settled"))
-    expect Set.of(sure.map(gap => trial.world.respell(gap.replace(",", "")))) == lines
+    expect Set.of(sure.map(gap => trial.world.respell(gap.replace(",", "")))) == Set.of(settled)
     expect sure == gaps or trial.found.loops.size > 0
 
+    broken += settled.count(line => line.contains("broken"))
+    if settled.size < lines.size { tangles += 1 }
     if not lines.is_empty() {
       replaced += 1
     } else if trial.world.links.any((at, _) => trial.made.has(at)) {
@@ -142,7 +157,7 @@ test "there's a gap exactly where a job follows a link that the jobs would make 
     }
   }
 
-  expect replaced > 10 and harmless > 2 and broken_and_replaced > 5
+  expect replaced > 10 and harmless > 2 and broken > 5 and tangles <= 3
 }
 
 // No wildcard matches this name.

@@ -1,6 +1,6 @@
 // Looks at the real folders behind a list of jobs, and gathers what the searches find.
 import ./atlas { Atlas, Folder, FolderId, Link, Location, root, shown, way_to }
-import ./forecast { BlindSpot, Forecast }
+import ./forecast { BlindSpot, Forecast, Prospect }
 import ./habits { Habits }
 import ./jobs { Job, JobList }
 import ./journey { find_loops }
@@ -121,13 +121,28 @@ fn Fieldwork.look_below(edit self, owner: Str, top: FolderId, outlook: Outlook) 
 // What the survey couldn't see of a destination may be a link or a mount that leads to any folder.
 const anywhere: Place = []
 
-fn blind_spots_of(id: Size, job: Job, source: View, destination: View) -> List<BlindSpot> {
+fn blind_spots_of(
+  atlas: Atlas,
+  id: Size,
+  job: Job,
+  source: View,
+  destination: View,
+) -> List<BlindSpot> {
   if job.follows_destination_links and not destination.unseen.is_empty() {
     return [BlindSpot { job: id, place: anywhere }]
   }
 
-  landings = source.unseen.flat_map(path => destination.places_from(path))
-  var spots = landings.map(place => BlindSpot { job: id, place })
+  var spots = List<BlindSpot>()
+  for path in source.unseen.flat_map(top => destination.paths_from(top)) {
+    place = destination.place_of(path) else continue
+    entrance = destination.entrance_to(path)
+    spots.push(BlindSpot { job: id, place, only_if: entrance?.folder })
+
+    // If the link turns out to be broken, what's unseen takes its place.
+    if entrance is some(link) and not atlas.has_folder(link.folder) {
+      spots.push(BlindSpot { job: id, place: link.at })
+    }
+  }
 
   // A locked folder such as lost+found only matters if the job may have a folder to copy there.
   for path in destination.unseen {
@@ -179,7 +194,7 @@ fn Fieldwork.add_job(edit self, id: Size, job: Job) -> Ends {
     @followed_links.add((owner, link))
   }
 
-  @blind_spots.extend(blind_spots_of(id, job, source, destination))
+  @blind_spots.extend(blind_spots_of(@atlas, id, job, source, destination))
   for leg in legs_between(id, source, destination, job.exclusions) {
     if leg.from == leg.to {
       @idle.push("{owner}: it copies {shown(leg.from)} onto itself")
@@ -359,13 +374,32 @@ fn Fieldwork.check_jobs(edit self, forecast: Forecast, jobs: [Job], ends: [Ends]
   @legs.retain(leg => not blocked.has(leg.job))
 }
 
-// A job that doesn't follow a link in its destination puts a folder in its place, if it has one to
-// copy there. From then on, the jobs that did follow it go somewhere that wasn't surveyed.
-fn Fieldwork.report_replaced_links(edit self, forecast: Forecast) {
+// If a link in a job's destination is broken, or the job doesn't follow it, the job puts a folder
+// in its place, if it has one to copy there. From then on, the jobs that follow the link go
+// somewhere that wasn't surveyed.
+fn Fieldwork.report_replaced_links(
+  edit self,
+  forecast: Forecast,
+  jobs: [Job],
+  targets: Map<Place, Prospect>,
+) {
   claim @adds_lines_to(old self)
+
+  var replacing = Set<(Text, Place)>()
+  for leg in @legs {
+    link = leg.entrance else continue
+    if targets[link.folder] is :hopeless and forecast.prospect_of(@atlas, leg.from) is :assured {
+      replacing.add((title(jobs[leg.job]), copy link.at))
+    }
+  }
 
   var lines = List<Text>()
   for (owner, link) in @followed_links {
+    if replacing.has((owner, link)) {
+      lines.push("{owner}: it would replace the broken link {shown(link)} with a folder")
+      continue
+    }
+
     match forecast.prospect_of(@atlas, link) {
       :hopeless => {}
       :assured => lines.push(
@@ -464,15 +498,17 @@ pub fn Survey.of(list: JobList, base: Str, limit: Int) -> Survey {
     work.gaps.add("every name matches some exclusion, so the sample can't stand for all files")
   }
 
-  forecast = Forecast.new(
+  as_linked = Forecast.new(
     Network.new(work.legs, sample_name else usual_sample_name),
     ends.map(pair => pair.needs(work.atlas)),
     work.blind_spots,
     limit,
   )
 
+  targets = as_linked.link_targets(work.atlas)
+  forecast = as_linked.with_links_replaced(targets)
   work.check_jobs(forecast, list.jobs, ends)
-  work.report_replaced_links(forecast)
+  work.report_replaced_links(forecast, list.jobs, targets)
   network = Network.new(work.legs, sample_name else usual_sample_name)
   prove every job in list.jobs { has_wildcards_of(wildcards, job.exclusions) }
   prove every leg in network.legs {

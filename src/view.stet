@@ -2,7 +2,7 @@
 part proofs/view
 
 import ./atlas { Atlas, FolderId, max_links, shown }
-import ./leg { Leg, Place }
+import ./leg { Entrance, Leg, Place }
 import ./pattern { Pattern, excludes_folder }
 
 pub data View {
@@ -171,11 +171,36 @@ pub fn View.place_of(self, path: [Text]) -> Place? {
   panic("the top is a window")
 }
 
-// Each real folder that holds some of what's at or below a path.
-pub fn View.places_from(self, path: [Text]) -> List<Place> {
-  var places = @windows.filter_map((at, place) => if at.starts_with(path) { place } else { none })
-  if @place_of(path) is some(place) { places.push_unique(place) }
-  places
+// Whether this has the folder that the last link or mount on a path leads to, if it has any.
+spec fn View.is_entered_by(self, path: [Text], entrance: Entrance?) -> Bool {
+  depth = @last_window(path)
+  if depth > 0 and @windows.get(path[..depth]) is some(some(window)) {
+    entrance is some(link) and link.folder == window
+  } else {
+    entrance is none
+  }
+}
+
+// The last link or mount on a path below the top, unless it was left out.
+pub fn View.entrance_to(self, path: [Text]) -> Entrance? {
+  claim @is_entered_by(path, result)
+
+  for depth in reverse 1..path.size + 1 {
+    invariant @last_window(path) < depth
+
+    window = @windows.get(path[..depth]) else continue
+    parent = @place_of(path[..depth - 1]) else panic("the walk came through its parent")
+    return Entrance { at: parent + [path[depth - 1]], folder: try window }
+  }
+
+  none
+}
+
+// A path, and each below it that's really somewhere else.
+pub fn View.paths_from(self, path: [Text]) -> List<List<Text>> {
+  var paths = @windows.filter_map((at, _) => if at.starts_with(path) { at.list() } else { none })
+  paths.push_unique(path.list())
+  paths
 }
 
 type Holes = Map<List<Text>, List<List<Text>>>
@@ -229,6 +254,9 @@ pub fn legs_between(
     }
   }
 
+  // A leg that writes through a link has that link's folder, which the forecast waits for.
+  claim every leg in result { destination.is_entered_by(leg.under, leg.entrance) }
+
   // Every folder of the job is left to some leg, unless it's behind a link that was left out.
   claim every path: List<Text> {
     if source.knows(path) and destination.knows(path) {
@@ -244,7 +272,8 @@ pub fn legs_between(
   for under in starts {
     from = source.place_of(under) else continue
     to = destination.place_of(under) else continue
-    legs.push(Leg { job, from, to, under, holes: holes.get(under) else [], exclusions })
+    entrance = destination.entrance_to(under)
+    legs.push(Leg { job, from, to, under, holes: holes.get(under) else [], exclusions, entrance })
   }
 
   prove opens_only_at(source, starts) and opens_only_at(destination, starts)
