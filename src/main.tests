@@ -353,3 +353,67 @@ test "other odd characters in a path are plain, and so is all of a job's name" w
 
     """)
 }
+
+// `tablets` is uploaded into `office`, which has the files of both.
+fn with_upload(list: Str, own_files: [Str], scene: fn()) {
+  upload = `{"name": "upload", "source": "tablets", "destination": "office", "exclude": ["*.tmp"]}`
+  with_list(list.replace("UPLOAD", upload), () => {
+    for folder in ["tablets", "office"] { write_file("{folder}/plot.csv", "") }
+    for name in own_files { write_file("office/{name}", "") }
+    scene()
+  })
+}
+
+test "a file isn't covered just because a job writes beside it" with scenarios {
+  with_upload(`{"survey": ["office"], "jobs": [UPLOAD]}`, ["permit.pdf"], () => {
+    found = run_command("jobs.json")
+    expect found.exit_code == 1
+    expect found.stdout.ends_with("""
+      REGIONS THAT NO JOB COVERS (1)
+        /here/office, only 1 file with no original
+          /here/office/permit.pdf
+
+      1 job: 0 loops, 0 shared destinations, 0 regions copied repeatedly, 1 not covered.
+
+      """)
+  })
+}
+
+test "a file needs no original if it needs no cover, or a job copies it" with scenarios {
+  backup = `{"name": "backup", "source": "office", "destination": "nas"}`
+  (list, exit_code) = each(
+    (Text(`{"jobs": [UPLOAD]}`), u8(0)),
+    (`{"survey": ["office"], "jobs": [UPLOAD, ` + backup + "]}", 1),  // It's copied twice.
+  )
+
+  with_upload(list, ["permit.pdf"], () => {
+    found = run_command("jobs.json")
+    expect found.exit_code == exit_code and found.stdout.ends_with(" 0 not covered.\n")
+  })
+}
+
+test "a region with both kinds of file shows the excluded first, and counts once" with scenarios {
+  files = ["permit.pdf", "x.tmp", "c.pdf", "b.pdf", "a.pdf"]
+  with_upload(`{"survey": ["office"], "jobs": [UPLOAD]}`, files, () => {
+    expect run_command("jobs.json").stdout.ends_with("""
+      REGIONS THAT NO JOB COVERS (1)
+        /here/office, only 1 file excluded by name
+          /here/office/x.tmp
+        /here/office, only 4 files with no original
+          /here/office/a.pdf
+          /here/office/b.pdf
+          /here/office/c.pdf
+          and 1 more
+
+      1 job: 0 loops, 0 shared destinations, 0 regions copied repeatedly, 1 not covered.
+
+      """)
+
+    printed = run_command("--json jobs.json").stdout.words().list().join("")
+    expect printed.contains(`"left_out":[],"no_original":[],"copy_count":1`)
+    expect printed.contains(
+      `"left_out":["/here/office/x.tmp"],"no_original":["/here/office/a.pdf","/here/office/b.pdf",`
+        + `"/here/office/c.pdf","/here/office/permit.pdf"],"copy_count":0`
+    )
+  })
+}

@@ -86,6 +86,24 @@ expect_text out 'NOT SURVEYED (1)'
 expect_text out "job night: it would replace the broken link $here/unplugged/nas/maps with a folder"
 expect_text out "job week: its source $here/unplugged/usb/maps doesn't exist"
 
+# A link to a file is an original only for a job that follows links. A folder never is.
+mkdir -p upload/tablets upload/office
+touch upload/tablets/plot.csv upload/office/plot.csv upload/office/permit.pdf upload/elsewhere.pdf
+expect_upload() {
+  upload='"name": "upload", "source": "tablets", "destination": "office", "follow_source_links"'
+  echo "{\"survey\": [\"office\"], \"jobs\": [{$upload: $1}]}" > upload/jobs.json
+  expect_exit "$2" "$PROGRAM" upload/jobs.json
+  if [ "$2" = 1 ]; then expect_text out "    $here/upload/office/permit.pdf"; fi
+}
+
+ln -s ../elsewhere.pdf upload/tablets/permit.pdf
+expect_upload false 1
+expect_upload true 0
+rm upload/tablets/permit.pdf
+mkdir upload/tablets/permit.pdf
+expect_upload false 1
+expect_upload true 1
+
 # A name can't add a line to the report, and needn't be UTF-8.
 mkdir -p odd/kept "odd/$(printf 'a\nb')" "odd/$(printf 'For\352t')/x"
 touch "odd/$(printf 'For\352t')/x/file"
