@@ -8,9 +8,10 @@ import ./world { Copier, World, WorldJob, file_names, names, random_world }
 // A world with its survey, and the folders that the model's jobs make in it.
 data Trial { world: World, copiers: List<Copier>, made: Set<Text>, found: Survey, report: Report }
 
+fn random_trial(edit rng: random.Rng) -> Trial? { trial_of(random_world(edit rng)) }
+
 // Returns none if a link leads back into a folder above it.
-fn random_trial(edit rng: random.Rng) -> Trial? {
-  world = random_world(edit rng)
+fn trial_of(take world: World) -> Trial? {
   copiers = world.copiers()
   found = world.survey()
   if copiers.any(copier => copier.has_circle()) {
@@ -406,6 +407,36 @@ test "a file in a source that has no copy and isn't one is reported, however it'
   }
 
   expect reported > 100
+}
+
+// Whether a job copies the file, or would copy another file that exists now onto it.
+fn Trial.is_safe(self, folder: Str, name: Str) -> Bool {
+  @open_copiers().any(copier => {
+    not @world.landings(copier, folder, name).is_empty()
+      or @world.origins(copier, folder, name).any(origin => {
+        @world.files.has(origin + name)
+          or (copier.source.follows_links
+            and @world.file_links.get(origin + name) is some(file)
+            and file != folder + name)
+      })
+  })
+}
+
+test "each file that no job copies and that has no original is reported" {
+  set_time_limit(120s)
+  var rng = random.new(each(1..5)), beside_copies = 0
+  for _ in 0..300 {
+    trial = trial_of(random_world(edit rng).crowded(edit rng)) else continue
+    if not trial.found.other_gaps().is_empty() { continue }
+    for file in trial.world.files {
+      (folder, name) = trial.world.as_file(file)
+      if trial.is_safe(folder, name) { continue }
+      expect trial.warns_of(folder, name)
+      if trial.covers(folder, name) { beside_copies += 1 }
+    }
+  }
+
+  expect beside_copies > 50
 }
 
 // All that a report has found, without its counts of files.

@@ -27,6 +27,7 @@ pub data World {
   mounts: Map<Text, Text> = Map(),
   links: Map<Text, WorldLink> = Map(),
   files: Set<Text> = Set(),
+  file_links: Map<Text, Text> = Map(),  // each with the file that it leads to
   jobs: List<WorldJob> = [],
   expected: List<Text> = [],
 }
@@ -118,6 +119,21 @@ pub fn random_world(edit rng: random.Rng) -> World {
   world
 }
 
+// Fills most of the free names with files, and links to files, and has every folder need cover.
+pub fn World.crowded(self, edit rng: random.Rng) -> World {
+  var world = World { ..self, expected: ["/"] }
+  for path in @folders.keys().flat_map(folder => file_names.map(name => folder + name)) {
+    if @files.has(path) or rng.below(4) == 0 { continue }
+    if rng.below(2) == 0 {
+      world.files.add(path)
+    } else {
+      world.file_links[path] = pick(edit rng, world.files.keys())
+    }
+  }
+
+  world
+}
+
 pub fn World.list(self) -> JobList {
   JobList {
     jobs: @jobs.map(job => Job {
@@ -134,6 +150,7 @@ pub fn World.survey(self, limit: Int = 10_000, faults: [Text] = []) -> Survey {
   lines = @folders.keys()
     + @files.keys()
     + @links.map((at, link) => "{at} -> {link.target}")
+    + @file_links.map((at, file) => "{at} -> {file}")
     + faults
     + @mounts.map((at, original) => "{at} = {original.trim_suffix("/")}")
   with Ground = FakeGround.new(lines.map(line => line[..])) { Survey.of(@list(), "", limit) }
