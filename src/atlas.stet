@@ -3,7 +3,6 @@ part proofs/atlas
 
 import ./ground { Ground, Identity }
 import ./leg { Place }
-import ./pattern { Wildcard, is_ordinary }
 import ./printable { printable }
 
 pub type FolderId = Size
@@ -26,8 +25,11 @@ pub type Folder {
   children: Map<Text, FolderId> = Map(),
 }
 
-// `odd_names` has the files that an exclusion might treat differently from the rest.
-pub data Files { count: Size = 0, odd_names: List<Text> = [] }
+// `unknown` is for a name that couldn't be looked at.
+pub type NameKind = file | link | unknown
+
+// `names` has all that's in a folder but its subfolders, and `count` is of the files among them.
+pub data Files { count: Size = 0, names: Map<Text, NameKind> = Map() }
 
 pub data Entries {
   folders: List<FolderId> = [],
@@ -38,7 +40,6 @@ pub data Entries {
 
 pub type Atlas {
   pub readonly folders: List<Folder>,
-  wildcards: List<Wildcard>,
   by_identity: Map<Identity, FolderId> = Map(),
   spellings: Map<FolderId, Set<Text>> = Map(),
 }
@@ -125,14 +126,14 @@ fn path_in(folder: Str, name: Str) -> Text { "{folder.trim_suffix("/")}/{name}" 
 
 pub fn shown(place: [Text]) -> Text { printable(path_of(place)) }
 
-pub fn Atlas.new(wildcards: [Wildcard]) -> Atlas {
+pub fn Atlas.new() -> Atlas {
   claim not result.has_unlisted_folder()
 
   identity: Identity? = if Ground.look("/") is :folder(found) { found } else { none }
   top = Folder { parent: root, name: "", real: root, exists: true, identity: proof_only(identity) }
   var by_identity = Map<Identity, FolderId>()
   if identity is some(found) { by_identity[found] = root }
-  Atlas { folders: [top], wildcards, by_identity }
+  Atlas { folders: [top], by_identity }
 }
 
 // The names that lead to this Folder itself.
@@ -259,16 +260,23 @@ fn Atlas.read_entries(edit self, id: FolderId) -> Entries {
   for name in names {
     match Ground.look(path_in(path, name)) {
       :folder(identity) => entries.folders.push(@add(id, name, identity))
-      :link(_) => entries.links.push(name)
+      :link(_) => {
+        entries.links.push(name)
+        files.names[name] = :link
+      }
       :file => {
         files.count += 1
-        if not is_ordinary(@wildcards, name) { files.odd_names.push(name) }
+        files.names[name] = :file
       }
       :missing => {}  // It was removed just now.
-      :failed(why) => entries.unknown.push((name, why))
+      :failed(why) => {
+        entries.unknown.push((name, why))
+        files.names[name] = :unknown
+      }
     }
   }
 
+  files.names.shrink_to_fit()
   @folders[@folders[id].real].files = files
   entries
 }

@@ -8,7 +8,7 @@ fn Atlas.where_is(edit self, path: Str) -> Text { shown(@place(@locate(root, pat
 test "every spelling of a folder leads to one place"
     with Ground =
       FakeGround.new(["/srv/maps/old/", "/srv/charts -> maps", "/home/m -> /srv/charts/old"]) {
-  var atlas = Atlas.new([])
+  var atlas = Atlas.new()
   expect atlas.where_is(each("/srv/maps", "//srv/./maps/", "/../srv/charts", "/home/m/.."))
     == "/srv/maps"
   expect atlas.locate(root, "/home/m").links.map(link => (shown(link.at), link.target))
@@ -20,7 +20,7 @@ test "a folder that's mounted twice is one place, with all that's in it or will 
       "/srv/maps/old/",
       "/mnt/m = /srv/maps",
     ]) {
-  var atlas = Atlas.new([])
+  var atlas = Atlas.new()
   expect atlas.where_is("/srv/maps/old") == atlas.where_is("/mnt/m/old")
   expect atlas.where_is("/mnt/m/new/er") == "/srv/maps/new/er"
   expect atlas.where_is("/mnt/m/..") == "/mnt"
@@ -28,7 +28,7 @@ test "a folder that's mounted twice is one place, with all that's in it or will 
 
 test "a link can lead to a folder that doesn't exist yet"
     with Ground = FakeGround.new(["/srv/backup -> ../nas/new"]) {
-  var atlas = Atlas.new([])
+  var atlas = Atlas.new()
   expect atlas.where_is("/srv/backup/maps") == "/nas/new/maps"
   expect not atlas.folders[atlas.locate(root, "/nas").folder].exists
 }
@@ -40,7 +40,7 @@ test "a path that can't lead to a folder says why"
       "/b -> a",
       "/private locked",
     ]) {
-  var atlas = Atlas.new([])
+  var atlas = Atlas.new()
   expect atlas.locate(root, each("/file", "/file/x")) fails Lost.not_folder
   expect atlas.locate(root, "/a") fails Lost.link_circle
   expect atlas.locate(root, "/gone/../private") fails Lost.above_missing
@@ -52,7 +52,7 @@ test "case matters only where the disk says so"
   Fs.ignores_case = each(false, true)
   io.make_folders("/srv/Maps")
   with Ground = RealGround {} {
-    var atlas = Atlas.new([])
+    var atlas = Atlas.new()
     expect atlas.where_is("/srv/MAPS") == if Fs.ignores_case { "/srv/Maps" } else { "/srv/MAPS" }
   }
 }

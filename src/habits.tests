@@ -17,7 +17,7 @@ test "each folder gets the habit that its own sample shows" {
   wildcards = wildcards_in(legs[0].exclusions)
   network = Network.new(legs, "f")
   with Ground = FakeGround.new(lines.map(line => line[..])) {
-    var atlas = Atlas.new(wildcards)
+    var atlas = Atlas.new()
     folders = View.of(edit atlas, root, Outlook { max_windows: 1 }).seen
     habits = Habits.of(atlas, network, wildcards, folders, 100)
     for folder in folders {

@@ -7,6 +7,7 @@ import ./habits { Habit, Habits }
 import ./journey { Journey, follow }
 import ./leg { Place }
 import ./network { Network }
+import ./pattern { Wildcard, has_wildcards_of, is_ordinary }
 
 pub data Region {
   folder: Place,
@@ -49,6 +50,10 @@ pub spec fn Region.is_nearest(self, regions: [Region], folder: [Text]) -> Bool {
   }
 }
 
+spec fn Region.accounts_for(self, atlas: Atlas, network: Network, file: [Text]) -> Bool {
+  @is_uncovered or @left_out.has(file) or has_cover(atlas, network, file)
+}
+
 // Whether the region tells the truth about the cover of one of its folders, and of the files there.
 pub spec fn Region.speaks_for(self, atlas: Atlas, network: Network, id: FolderId) -> Bool {
   place = way_to(atlas.folders, id)
@@ -57,8 +62,8 @@ pub spec fn Region.speaks_for(self, atlas: Atlas, network: Network, id: FolderId
   (if @is_uncovered { not is_copied(network, sample) } else { has_cover(atlas, network, sample) })
     and (if @is_one_folder { @folder == place and files is not none })
     and if files is some(listed) {
-      listed.count <= @file_count and every name in listed.odd_names {
-        @is_uncovered or @left_out.has(place + [name]) or has_cover(atlas, network, place + [name])
+      listed.count <= @file_count and every name, kind in listed.names {
+        if kind is :file { @accounts_for(atlas, network, place + [name]) }
       }
     }
 }
@@ -165,15 +170,23 @@ fn jobs_of(network: Network, legs: [Size]) -> List<Size> {
   Set.of(legs.map(id => network.legs[id].job)).keys()
 }
 
-fn Region.add_folder(edit self, atlas: Atlas, network: Network, id: FolderId, is_expected: Bool) {
+fn Region.add_folder(
+  edit self,
+  atlas: Atlas,
+  network: Network,
+  wildcards: [Wildcard],
+  id: FolderId,
+  is_expected: Bool,
+) {
   claim @grows_from(old self)
   claim if is_expected
       and atlas.is_real(id)
       and atlas.folders[id].exists
       and atlas.folders[id].files is some(files) {
-    files.count <= @file_count and every name in files.odd_names {
-      file = way_to(atlas.folders, id) + [name]
-      @is_uncovered or @left_out.has(file) or has_cover(atlas, network, file)
+    files.count <= @file_count and every name, kind in files.names {
+      if kind is :file {
+        @accounts_for(atlas, network, way_to(atlas.folders, id) + [name])
+      }
     }
   }
 
@@ -186,7 +199,8 @@ fn Region.add_folder(edit self, atlas: Atlas, network: Network, id: FolderId, is
 
   @file_count += files.count
   if not is_expected or @is_uncovered { return }
-  for name in files.odd_names {
+  for name, kind in files.names {
+    if kind is not :file or is_ordinary(wildcards, name) { continue }
     file = atlas.place(id) + [name]
     if not is_covered(atlas, network, file) { @left_out.push(file) }
   }
@@ -197,10 +211,12 @@ fn Region.add_folder(edit self, atlas: Atlas, network: Network, id: FolderId, is
 pub fn find_regions(
   atlas: Atlas,
   network: Network,
+  wildcards: [Wildcard],
   habits: Habits,
   expected: Set<FolderId>,
   max_hops: Int,
 ) -> List<Region> {
+  proved require every leg in network.legs { has_wildcards_of(wildcards, leg.exclusions) }
   proved require habits.are_true(atlas, network, max_hops) and max_hops > 0
   proved require every id in expected { habits.of_folder.has(id) }
   claim every id in expected { shows_cover_of(result, atlas, network, id) }
@@ -276,7 +292,7 @@ pub fn find_regions(
       })
     }
 
-    regions[region_of[id]].add_folder(atlas, network, id, expected.has(id))
+    regions[region_of[id]].add_folder(atlas, network, wildcards, id, expected.has(id))
   }
 
   prove every id in expected { shows_cover_of(regions, atlas, network, id) } by {

@@ -471,7 +471,7 @@ pub fn Survey.of(list: JobList, base: Str, limit: Int) -> Survey {
   }
 
   wildcards = wildcards_in(list.jobs.flat_map(job => job.exclusions))
-  var work = Fieldwork { base, limit, atlas: Atlas.new(wildcards) }
+  var work = Fieldwork { base, limit, atlas: Atlas.new() }
   var ends = List<Ends>()
   for id, job in list.jobs {
     invariant every leg in work.legs {
@@ -517,7 +517,7 @@ pub fn Survey.of(list: JobList, base: Str, limit: Int) -> Survey {
 
   search = find_loops(network, limit)
   habits = Habits.of(work.atlas, network, wildcards, work.seen, limit)
-  regions = find_regions(work.atlas, network, habits, work.expected, limit)
+  regions = find_regions(work.atlas, network, wildcards, habits, work.expected, limit)
   unfinished =
     regions.filter(region => region.journey.is_cut_short).map(region => copy region.folder)
   work.report_unfinished(search.unfinished + unfinished)

@@ -9,7 +9,7 @@ data Copier { legs: List<Leg>, gaps: List<Text> }
 fn copier(follows_links: Bool, exclude: Str = "", max_windows: Int = 100) -> Copier {
   exclusions = exclude.words().map(text => Pattern.parse(text))
   outlook = Outlook { exclusions, follows_links, max_windows }
-  var atlas = Atlas.new([])
+  var atlas = Atlas.new()
   from = atlas.locate(root, "/src").folder
   source = View.of(edit atlas, from, outlook)
   to = atlas.locate(root, "/dst").folder
