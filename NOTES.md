@@ -5,9 +5,9 @@
   writers and cover "show the link as it is now". That's read as for any other link that would be
   replaced: the sample is shown going where the link points, and the gap says that it won't. It
   could be shown landing in the link's place instead.
-- **Is a folder covered just because a job writes into it?** If a job uploads `tablets` into
-  `office`, the office's own files there count as covered, though nothing copies them. Listing the
-  files that have no original would catch that, but also each file deleted since the last backup.
+- **Is a link to the file itself an original?** If `tablets/permit.pdf` is a link to
+  `office/permit.pdf`, a job that follows it would copy the file onto itself. There's still only one
+  copy, so the file is listed as having no original. A hard link counts as a file of its own.
 
 ## Rules that must always hold
 1. No job is ever run, and the survey changes nothing on the disk.
@@ -25,6 +25,8 @@
 9. No folder is called covered on the strength of a job that's behind a broken link.
 10. No job passes as working on the strength of a folder that would only be made through a broken
     link.
+11. In a survey with no gap, a file that ought to be covered, that no job copies and that has no
+    original, is always reported, alone or within its region.
 
 ## Other rules
 - The list of jobs is a JSON file of our own. No crontab or script is read.
@@ -38,8 +40,11 @@
 - A region is a folder and those below it whose files travel alike. It's judged by a sample whose
   name matches no exclusion, usually sample.txt. If the survey finds no such name, that's a gap.
 - A folder is covered if a job copies it, or if a job writes it from a folder that still exists.
-  Single files in such a copy aren't compared with the original.
-- Existing files that every job excludes by name are listed as not covered.
+- In a covered folder, existing files that every job excludes by name are listed as not covered.
+  After them come those with no original. A region with both counts once, and no file is listed
+  twice, or at all if its whole region is uncovered.
+- A file whose original may be in something that can't be read isn't listed, and that's a gap. But a
+  source or a linked folder that's left out as a gap gives no originals.
 - An uncovered folder that holds only other regions, and no files, isn't a finding. Links don't
   count as files.
 - A folder that every job excludes isn't looked into, unless it's in a `survey` folder or a job

@@ -6,7 +6,7 @@ placed in each region would travel, and reports:
 - loops that would nest copies ever deeper, each with a sample file that goes all the way around
 - destinations with two writers
 - data that's copied repeatedly
-- regions that no job covers
+- regions that no job covers, and single files that have no copy and no original
 - jobs that copy nothing, because their source is gone or is their own destination, or their
   destination is behind a broken link
 
@@ -69,6 +69,9 @@ those gaps under NOT SURVEYED, after what it did find.
 - Links on the way to a source or a destination are always followed. Those below them are followed
   only with `follow_source_links` (as by `rsync -L`) or `follow_destination_links` (`rsync -K`).
 - `survey` is optional, and names folders that ought to be covered. The sources always ought to be.
+- A file there that no job copies is covered only if it has an *original*: a file that exists now,
+  which a job would copy onto it. So a backup whose original was deleted is listed. Names decide,
+  and a link to a file is an original only with `follow_source_links`.
 
 | Exclusion | Leaves out |
 |-|-|
@@ -100,8 +103,9 @@ Proved:
   is each folder that the survey met inside one of those, even if it's excluded. Take such a folder,
   and the nearest region at or above it. That region counts as covered only if a job copies the
   folder's sample, or writes it from a folder that exists. It counts as uncovered only if no job
-  copies the sample. Any file there whose name matches no wildcard gets as much cover as the sample.
-  One that was noted as matching has cover, is listed, or is in an uncovered region.
+  copies the sample. Each file that the survey saw there is copied by a job, is listed, is in an
+  uncovered region, or has an original: a file that a job would copy onto it, or a link if that job
+  follows links. That such a link leads to another file is only tested.
 - **Journeys.** Each copy in a journey is of the original or an earlier copy, by a job that doesn't
   exclude it. No copy is missed, unless the file is seen to nest or reaches the limit. Folders that
   share one journey, to save time, would each really make its copies. Its remarks, such as "back
@@ -113,15 +117,16 @@ Proved:
   file. In a survey with no gap, any two jobs whose legs could write one file are reported.
 - **Jobs that can't work.** A missing folder counts as coming only if a chain of working jobs makes
   it from folders that exist. A leg makes nothing through a link below its destination until the
-  link's own folder is there or coming. A job is named in a finding or a gap if its source, or a link
-  on the way to its destination, is neither there nor coming. With such a link, it gives no cover and
-  is in no loop or pair of writers.
+  link's own folder is there or coming. A job is named in a finding or a gap if its source, or a
+  link on the way to its destination, is neither there nor coming. With such a link, it gives no
+  cover and is in no loop or pair of writers.
 - **Gaps.** There's a gap if a job's path leads to no folder, a folder that a walk entered can't be
   listed, a name can't be looked at in a folder that ought to be covered, a region's journey reaches
   the limit, or a job's exclusion singles out the sample's name.
 - **The report.** It has each gap, each job that copies nothing, each loop with its sample and
-  steps, each pair of writers, and each uncovered region but for one folder with no files. The prose
-  that's printed has each of those after its heading. Unless it's 2, the exit code is 3 exactly
+  steps, each pair of writers, each uncovered region but for one folder with no files, and each file
+  that's listed. The prose that's printed has each of those after its heading, though for the files
+  only their region is proved to be named. Unless it's 2, the exit code is 3 exactly
   when there's a gap. It's 0 only with none of those, and no region that's copied repeatedly.
 
 The limits in package.stet, which the build and the runtime enforce, allow no writing, no other
@@ -138,8 +143,12 @@ Only tested:
 - That a job that can work is never listed as one that can't, that a copy is never called uncovered,
   and that a region's journey stands for all its folders. These, the loops, the writers and the
   cover are compared with a model in about 1,600 worlds with links at any depth, a second mount and
-  every kind of wildcard. So are the links that a job would replace, broken or not, that the `survey` folders are
-  checked for cover, and that each file in a source with no cover gets a warning.
+  every kind of wildcard. So are the links that a job would replace, broken or not, that the
+  `survey` folders are checked for cover, and that each file in a source with no cover gets a
+  warning.
+- That a file is said to have no original only if it has none, and that links to files are followed
+  rightly. These are compared with a model in about 900 more worlds, full of files and links to
+  them.
 - Noticing the other gaps, such as a link that can't be followed. In about 300 of those worlds, each
   name is made unreadable in turn, and a survey with no gap has to keep all its findings. Nor may
   any survey then list a job that can work. A script gives the built program real folders that it
@@ -149,4 +158,5 @@ Only tested:
 - Reading the list and its exclusions, the counts of folders and files, listing a whole journey,
   escaping names, writing JSON, and that the exit code is 2 only for a bad list or lost output.
 
-78 jobs over a million files in 340,000 folders took 6 s and 250 MB, on a local disk.
+78 jobs over a million files in 340,000 folders took 6 s and 320 MB, on a local disk. Looking for an
+original of nearly every file took 3 s more.

@@ -192,13 +192,24 @@ fn Atlas.listed_name(edit self, parent: FolderId, name: Str, identity: Identity)
 // even behind a link, since a job may be going to make them.
 pub fn Atlas.locate(edit self, start: FolderId, path: Str) -> Location {
   var location = Location { folder: start }
-  @descend(edit location, path)
+  if @descend(edit location, path) is not none { fail Lost.not_folder }
   location
 }
 
-fn Atlas.descend(edit self, edit location: Location, path: Str) fails Lost {
+// The file that's at a place, or that a link there leads to. It's none for a folder, even a missing
+// one.
+pub fn Atlas.file_at(edit self, place: [Text]) -> Place? {
+  var location = Location { folder: root }
+  name = try @descend(edit location, path_of(place))
+  @place(location.folder) + [name]
+}
+
+// If the path ends at a file, this stops in its folder and returns its name.
+fn Atlas.descend(edit self, edit location: Location, path: Str) -> Text? fails Lost {
   if path.starts_with("/") { location.folder = root }
+  var file: Text? = none
   for name in path.split('/') {
+    if file is not none { fail Lost.not_folder }
     if name == "" or name == "." { continue }
     here = location.folder
     if name == ".." {
@@ -223,13 +234,15 @@ fn Atlas.descend(edit self, edit location: Location, path: Str) fails Lost {
         if location.links.size >= max_links { fail Lost.link_circle }
         position = location.links.size
         location.links.push(Link { at, place: @place(here) + [Text(name)], target, folder: here })
-        @descend(edit location, target)
+        file = @descend(edit location, target)
         location.links[position].folder = location.folder
       }
-      :file => fail Lost.not_folder
+      :file => file = name
       :failed(why) => fail Lost.unreadable(why)
     }
   }
+
+  file
 }
 
 // The subfolders and links in a folder. The disk is only asked once, however many jobs pass by.
@@ -306,4 +319,43 @@ pub fn Atlas.has_folder(self, place: [Text]) -> Bool {
   claim if result { @has_seen(place) }
 
   @depth_seen(place) == place.size
+}
+
+// Whether the listing of a folder has shown this kind of name at this place.
+pub spec fn Atlas.has_listed(self, place: [Text], kind: NameKind) -> Bool {
+  place.size > 0 and any id, folder in @folders {
+    way_to(@folders, id) == place[..place.size - 1]
+      and folder.files is some(files)
+      and files.names.get(place[place.size - 1]) == kind
+  }
+}
+
+// `hidden` has how many of a place's names lead to something that wasn't read.
+pub type Listing = file | link | neither | hidden(depth: Size)
+
+// What the listings so far have shown at a place.
+pub fn Atlas.listing_of(self, place: [Text]) -> Listing {
+  claim if result is :file { @has_listed(place, :file) }
+  claim if result is :link { @has_listed(place, :link) }
+
+  var at = root
+  for depth, name in place {
+    invariant at < @folders.size and way_to(@folders, at) == place[..depth]
+
+    if @folders[at].children.get(name) is some(child) {
+      if not @folders[child].exists { return :neither }
+      at = child
+      continue
+    }
+
+    files = @folders[at].files else return :hidden(depth)
+    return match files.names.get(name) {
+      some(:unknown) => :hidden(depth + 1)
+      some(:file) if depth + 1 == place.size => :file
+      some(:link) if depth + 1 == place.size => :link
+      else => :neither
+    }
+  }
+
+  :neither
 }

@@ -22,7 +22,8 @@ pub data Leg {
   under: List<Text> = [],        // the path of `from` inside the source, as the exclusions see it
   holes: List<List<Text>> = [],  // the folders below `from` that are left to other legs
   exclusions: List<Pattern> = [],
-  entrance: Entrance? = none,  // the last one on the way to `to`
+  follows_links: Bool = false,  // whether it copies what a link in its source leads to
+  entrance: Entrance? = none,   // the last one on the way to `to`
 }
 
 // The leg as it would be with a folder in place of its entrance.

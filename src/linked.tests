@@ -360,9 +360,8 @@ fn Trial.check_cover(self, expected: [Text]) {
 
 // Whether the file is listed, or the nearest region at or above its folder is called uncovered.
 fn Trial.warns_of(self, folder: Str, name: Str) -> Bool {
-  if @report.regions.any(it => it.left_out.any(file => @world.as_file(file) == (folder, name))) {
-    return true
-  }
+  listed = @report.regions.flat_map(region => region.left_out + region.no_original)
+  if listed.any(file => @world.as_file(file) == (folder, name)) { return true }
 
   // Where a folder is mounted twice, that may be by either of its paths.
   above = @report.regions.filter(region => folder.starts_with(@world.as_folder(region.folder)))
@@ -422,18 +421,24 @@ fn Trial.is_safe(self, folder: Str, name: Str) -> Bool {
   })
 }
 
-test "each file that no job copies and that has no original is reported" {
+test "each file that no job copies and that has no original is reported, and only those" {
   set_time_limit(120s)
   var rng = random.new(each(1..5)), beside_copies = 0
   for _ in 0..300 {
     trial = trial_of(random_world(edit rng).crowded(edit rng)) else continue
+    expect trial.found.other_gaps().all(gap => gap.contains("isn't settled"))
     if not trial.found.other_gaps().is_empty() { continue }
+    var no_original = List<(Text, Text)>()
     for file in trial.world.files {
       (folder, name) = trial.world.as_file(file)
       if trial.is_safe(folder, name) { continue }
       expect trial.warns_of(folder, name)
-      if trial.covers(folder, name) { beside_copies += 1 }
+      if trial.covers(folder, name) { no_original.push((folder, name)) }
     }
+
+    listed = trial.report.regions.flat_map(region => region.no_original)
+    expect listed.map(file => trial.world.as_file(file)).sorted() == no_original.sorted()
+    beside_copies += listed.size
   }
 
   expect beside_copies > 50
@@ -444,6 +449,7 @@ fn findings(report: Report) -> List<Text> {
   uncovered = report.regions.filter(region => region.is_uncovered).map(region => copy region.folder)
   repeated = report.regions.filter(region => region.is_repeated()).map(region => copy region.folder)
   left_out = report.regions.flat_map(region => region.left_out)
+  no_original = report.regions.flat_map(region => region.no_original)
   [
     "{report.loops}",
     "{report.shared_destinations}",
@@ -451,6 +457,7 @@ fn findings(report: Report) -> List<Text> {
     "{uncovered}",
     "{repeated}",
     "{left_out}",
+    "{no_original}",
   ]
 }
 

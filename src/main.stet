@@ -44,7 +44,9 @@ fn main() -> u8 {
   claim every Survey.of(_, _, _) returned survey {
     if result == 0 {
       survey.loops.size + survey.clashes.size + survey.idle.size == 0
-        and every region in survey.regions { region.left_out.size == 0 and not region.is_at_risk() }
+        and every region in survey.regions {
+          region.left_out.size + region.no_original.size == 0 and not region.is_at_risk()
+        }
     }
   }
 

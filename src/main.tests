@@ -417,3 +417,29 @@ test "a region with both kinds of file shows the excluded first, and counts once
     )
   })
 }
+
+test "--json gives every field of every region, in order" with scenarios {
+  list = `
+    {"jobs": [{"name": "night", "source": "/no-such-office/plots", "destination": "/no-such-office/nas"}]}
+    `
+  report = `
+    {"jobs": [{"name": "night", "source": {"written": "/no-such-office/plots", "real":
+    "/no-such-office/plots", "exists": false, "links": []}, "destination": {"written":
+    "/no-such-office/nas", "real": "/no-such-office/nas", "exists": false, "links": []}}],
+    "loops": [], "shared_destinations": [], "regions": [{"folder": "/no-such-office/nas",
+    "exists": false, "is_one_folder": false, "folder_count": 0, "file_count": 0,
+    "is_fully_counted": true, "written_by": ["night"], "excluded_by": [], "is_uncovered":
+    false, "left_out": [], "no_original": [], "copy_count": 0, "is_endless": false,
+    "is_cut_short": false, "copies": []}, {"folder": "/no-such-office/plots", "exists": false,
+    "is_one_folder": false, "folder_count": 0, "file_count": 0, "is_fully_counted": true,
+    "written_by": [], "excluded_by": [], "is_uncovered": false, "left_out": [], "no_original":
+    [], "copy_count": 1, "is_endless": false, "is_cut_short": false, "copies": [{"job":
+    "night", "from": "/no-such-office/plots/sample.txt", "to":
+    "/no-such-office/nas/sample.txt", "generation": 1, "outcome": "fresh"}]}], "idle": ["job
+    night: its source /no-such-office/plots doesn't exist"], "gaps": []}
+    `
+  with_list(list, () => {
+    stdout = json.pretty(report.words().list().join(" ")) + "\n"
+    expect run_command("--json jobs.json") == CommandResult { exit_code: 1, stdout }
+  })
+}

@@ -132,18 +132,25 @@ fn repeated_entry(region: RegionReport) -> Text {
   "{heading(region)}    copied {times}, by {jobs.keys().join(", ")}\n"
 }
 
+fn file_lines(folder: Str, files: [Text], fault: Str) -> Text {
+  claim if files.size > 0 { result.starts_with("  {folder}") } else { result == "" }
+
+  if files.is_empty() { return "" }
+  var lines = "  {folder}, only {files.size.with_noun("file", "files")} {fault}\n"
+  for file in files.first_items(max_files_shown) { lines.add("    {file}\n") }
+  lines + and_more(files.size - max_files_shown)
+}
+
 fn uncovered_entry(region: RegionReport) -> Text {
-  claim result.starts_with("  {region.folder}")
+  claim if region.lacks_cover() { result.starts_with("  {region.folder}") }
 
   if region.is_uncovered {
     if region.excluded_by.is_empty() { return heading(region) }
     return "{heading(region)}    excluded by {region.excluded_by.join(", ")}\n"
   }
 
-  var lines =
-    "  {region.folder}, only {region.left_out.size.with_noun("file", "files")} excluded by name\n"
-  for file in region.left_out.first_items(max_files_shown) { lines.add("    {file}\n") }
-  lines + and_more(region.left_out.size - max_files_shown)
+  file_lines(region.folder, region.left_out, "excluded by name")
+    + file_lines(region.folder, region.no_original, "with no original")
 }
 
 fn summary(report: Report) -> Text {
@@ -171,7 +178,7 @@ pub fn as_prose(report: Report) -> Text {
   }
 
   claim every region in report.regions {
-    if region.is_uncovered or region.left_out.size > 0 {
+    if region.is_uncovered or region.left_out.size > 0 or region.no_original.size > 0 {
       has_under(result, uncovered_title, uncovered_entry(region))
     }
   }

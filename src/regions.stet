@@ -2,12 +2,13 @@
 // the same way.
 part proofs/regions
 
-import ./atlas { Atlas, FolderId, root, way_to }
+import ./atlas { Atlas, Folder, FolderId, root, way_to }
 import ./habits { Habit, Habits }
 import ./journey { Journey, follow }
 import ./leg { Place }
 import ./network { Network }
-import ./pattern { Wildcard, has_wildcards_of, is_ordinary }
+import ./originals { has_original, original_of }
+import ./pattern { Wildcard, has_wildcards_of, is_ordinary, matches_none }
 
 pub data Region {
   folder: Place,
@@ -20,7 +21,11 @@ pub data Region {
   folder_count: Size = 0,
   file_count: Size = 0,
   is_fully_counted: Bool = true,
-  left_out: List<Place> = [],  // the files that no job covers, in a region that's covered otherwise
+
+  // The files that no job copies, in a region that's covered otherwise.
+  left_out: List<Place> = [],     // No job writes these either, from a folder that's there.
+  no_original: List<Place> = [],  // Some job does, but that folder has no such file.
+  hidden: Set<Place> = Set(),     // where the originals of others couldn't be looked for
 }
 
 // A folder that only holds other regions has nothing to lose.
@@ -33,14 +38,14 @@ pub spec fn is_copied(network: Network, file: [Text]) -> Bool {
 }
 
 // Whether some job writes the file from a folder that's there.
-pub spec fn has_original(atlas: Atlas, network: Network, file: [Text]) -> Bool {
+pub spec fn is_written(atlas: Atlas, network: Network, file: [Text]) -> Bool {
   any leg in network.legs {
     leg.writes(file) and atlas.has_seen(leg.from + file[leg.to.size..file.size - 1])
   }
 }
 
 pub spec fn has_cover(atlas: Atlas, network: Network, file: [Text]) -> Bool {
-  is_copied(network, file) or has_original(atlas, network, file)
+  is_copied(network, file) or is_written(atlas, network, file)
 }
 
 // Whether this is the deepest of the regions at or above a folder, which a reader would go by.
@@ -50,8 +55,11 @@ pub spec fn Region.is_nearest(self, regions: [Region], folder: [Text]) -> Bool {
   }
 }
 
+// Whether an existing file is reported, is copied or has an original, unless that may be hidden.
 spec fn Region.accounts_for(self, atlas: Atlas, network: Network, file: [Text]) -> Bool {
-  @is_uncovered or @left_out.has(file) or has_cover(atlas, network, file)
+  if @is_uncovered or @left_out.has(file) or is_copied(network, file) { return true }
+  is_written(atlas, network, file)
+    and (@no_original.has(file) or has_original(atlas, network, file) or @hidden.size > 0)
 }
 
 // Whether the region tells the truth about the cover of one of its folders, and of the files there.
@@ -83,23 +91,16 @@ pub spec fn shows_cover_of(
 }
 
 // What folders of one region have in common.
-data Kind { habit: Size, is_uncovered: Bool }
+data Kind { habit: Size, is_copied: Bool, is_uncovered: Bool }
 
 // Whether a file in this place is some job's copy of a folder that's still there. A folder that's
 // left in a destination after its original was renamed isn't, and nor is one that was made there.
 fn is_a_copy(atlas: Atlas, network: Network, file: [Text]) -> Bool {
-  claim if result { has_original(atlas, network, file) }
+  claim if result { is_written(atlas, network, file) }
 
   network.legs_to(file).any(id => {
     network.legs[id].origin_of(file) is some(origin) and atlas.has_folder(origin[..origin.size - 1])
   })
-}
-
-fn is_covered(atlas: Atlas, network: Network, file: [Text]) -> Bool {
-  claim if result { has_cover(atlas, network, file) } else { not is_copied(network, file) }
-
-  network.legs_from(file).any(id => network.legs[id].carry(file) is not none)
-    or is_a_copy(atlas, network, file)
 }
 
 // A folder that needn't be covered and that no job writes is in no region.
@@ -134,21 +135,21 @@ fn kinds_of(
     }
 
     if not expected.has(id) and habits.all[habit].writers.is_empty() { continue }
+    has_hops = not habits.all[habit].hops.is_empty()
     is_uncovered = expected.has(id)
       and atlas.folders[id].exists
-      and habits.all[habit].hops.is_empty()
+      and not has_hops
       and not is_a_copy(atlas, network, network.sample_in(atlas.place(id)))
+    kind = Kind { habit, is_copied: has_hops, is_uncovered }
     proof first_hop_decides(
       habits.all[habit],
       network,
       way_to(atlas.folders, id) + [network.sample_name],
       max_hops,
     )
-    prove if expected.has(id) and atlas.folders[id].exists {
-      Kind { habit, is_uncovered }.is_true_of(atlas, network, id)
-    }
+    prove if expected.has(id) and atlas.folders[id].exists { kind.is_true_of(atlas, network, id) }
 
-    kinds[id] = Kind { habit, is_uncovered }
+    kinds[id] = kind
   }
 
   kinds
@@ -170,39 +171,63 @@ fn jobs_of(network: Network, legs: [Size]) -> List<Size> {
   Set.of(legs.map(id => network.legs[id].job)).keys()
 }
 
-fn Region.add_folder(
-  edit self,
-  atlas: Atlas,
-  network: Network,
-  wildcards: [Wildcard],
-  id: FolderId,
-  is_expected: Bool,
-) {
+fn Region.add_folder(edit self, folder: Folder) {
   claim @grows_from(old self)
-  claim if is_expected
-      and atlas.is_real(id)
-      and atlas.folders[id].exists
-      and atlas.folders[id].files is some(files) {
-    files.count <= @file_count and every name, kind in files.names {
-      if kind is :file {
-        @accounts_for(atlas, network, way_to(atlas.folders, id) + [name])
-      }
-    }
-  }
+  claim if folder.exists and folder.files is some(files) { files.count <= @file_count }
 
-  if not atlas.folders[id].exists { return }
+  if not folder.exists { return }
   @folder_count += 1
-  files = atlas.folders[id].files else {
+  files = folder.files else {
     @is_fully_counted = false
     return
   }
 
   @file_count += files.count
-  if not is_expected or @is_uncovered { return }
-  for name, kind in files.names {
-    if kind is not :file or is_ordinary(wildcards, name) { continue }
-    file = atlas.place(id) + [name]
-    if not is_covered(atlas, network, file) { @left_out.push(file) }
+}
+
+fn Region.check_file(edit self, atlas: Atlas, edit scratch: Atlas, network: Network, file: [Text]) {
+  claim @grows_from(old self) and @accounts_for(atlas, network, file)
+
+  if network.legs_from(file).any(id => network.legs[id].carry(file) is not none) { return }
+  if not is_a_copy(atlas, network, file) { return @left_out.push(file) }
+  match original_of(atlas, edit scratch, network, file) {
+    :found => {}
+    :absent => @no_original.push(file)
+    :hidden(place) => @hidden.add(place)
+  }
+}
+
+// Lists the files that lack cover, in a folder that ought to have it.
+fn Region.check_files(
+  edit self,
+  atlas: Atlas,
+  edit scratch: Atlas,
+  network: Network,
+  wildcards: [Wildcard],
+  id: FolderId,
+  kind: Kind,
+) {
+  proved require every leg in network.legs { has_wildcards_of(wildcards, leg.exclusions) }
+  proved require atlas.is_real(id) and kind.is_true_of(atlas, network, id)
+  claim @grows_from(old self)
+  claim if atlas.folders[id].files is some(files) {
+    every name, name_kind in files.names {
+      if name_kind is :file {
+        @accounts_for(atlas, network, way_to(atlas.folders, id) + [name])
+      }
+    }
+  }
+
+  if @is_uncovered { return }
+  files = atlas.folders[id].files else return
+  for name, name_kind in files.names {
+    if name_kind is not :file { continue }
+    if kind.is_copied and is_ordinary(wildcards, name) {
+      proof copied_as_sample_is(network, wildcards, way_to(atlas.folders, id), name)
+      continue
+    }
+
+    @check_file(atlas, edit scratch, network, atlas.place(id) + [name])
   }
 }
 
@@ -228,7 +253,7 @@ pub fn find_regions(
 
   kinds = kinds_of(atlas, network, habits, expected, proof_only(max_hops))
   is_mixed = mixed_folders(atlas, kinds)
-  var regions = List<Region>(), region_of = Map<FolderId, Size>()
+  var regions = List<Region>(), region_of = Map<FolderId, Size>(), scratch = Atlas.new()
   spec var tops = List<FolderId>()  // for each region, the folder that it begins at
   for id, folder in atlas.folders {
     invariant every region in regions {
@@ -292,7 +317,11 @@ pub fn find_regions(
       })
     }
 
-    regions[region_of[id]].add_folder(atlas, network, wildcards, id, expected.has(id))
+    edit region = regions[region_of[id]]
+    region.add_folder(folder)
+    if expected.has(id) and folder.exists {
+      region.check_files(atlas, edit scratch, network, wildcards, id, kind)
+    }
   }
 
   prove every id in expected { shows_cover_of(regions, atlas, network, id) } by {

@@ -39,6 +39,7 @@ pub data RegionReport {
   excluded_by: List<Text>,
   is_uncovered: Bool,
   left_out: List<Text>,
+  no_original: List<Text>,
   copy_count: Int,
   is_endless: Bool,
   is_cut_short: Bool,
@@ -47,7 +48,9 @@ pub data RegionReport {
 
 pub fn RegionReport.is_repeated(self) -> Bool { @copy_count > 1 }
 
-pub fn RegionReport.lacks_cover(self) -> Bool { @is_uncovered or not @left_out.is_empty() }
+pub fn RegionReport.lacks_cover(self) -> Bool {
+  @is_uncovered or not @left_out.is_empty() or not @no_original.is_empty()
+}
 
 pub data Report {
   jobs: List<JobReport>,
@@ -147,6 +150,7 @@ fn region_report(jobs: [Job], network: Network, region: Region) -> RegionReport 
     excluded_by: region.excluded_by.map(id => printable(jobs[id].name)),
     is_uncovered: region.is_at_risk(),
     left_out: region.left_out.map(file => shown(file)),
+    no_original: region.no_original.map(file => shown(file)),
     copy_count: region.journey.copy_count(),
     is_endless: not region.journey.loops.is_empty(),
     is_cut_short: region.journey.is_cut_short,
@@ -192,7 +196,9 @@ pub fn Report.of(jobs: [Job], survey: Survey) -> Report {
       and told.is_uncovered
         == (region.is_uncovered and (region.file_count > 0 or not region.is_one_folder))
       and told.left_out.size == region.left_out.size
-      and every i, file in region.left_out { told.left_out[i] == shown(file) }
+      and (every i, file in region.left_out { told.left_out[i] == shown(file) })
+      and told.no_original.size == region.no_original.size
+      and every i, file in region.no_original { told.no_original[i] == shown(file) }
   }
 
   // Each region has its own journey's count of copies.
@@ -222,7 +228,9 @@ pub fn Report.verdict(self) -> Verdict {
       and @shared_destinations.size == 0
       and @idle.size == 0
       and every region in @regions {
-        region.copy_count <= 1 and not region.is_uncovered and region.left_out.size == 0
+        region.copy_count <= 1
+          and not region.is_uncovered
+          and region.left_out.size + region.no_original.size == 0
       }
   }
 

@@ -93,6 +93,10 @@ type Fieldwork {
       and every id in old @expected { @expected.has(id) }
   }
 
+spec fn has_rules_of(leg: Leg, job: Job) -> Bool {
+  leg.exclusions == job.exclusions and leg.follows_links == job.follows_source_links
+}
+
 fn title(job: Job) -> Text { "job {printable(job.name)}" }
 
 fn Fieldwork.locate(edit self, owner: Str, path: Str) -> Location? {
@@ -161,7 +165,7 @@ fn Ends.links(self) -> List<Place> {
 fn Fieldwork.add_job(edit self, id: Size, job: Job) -> Ends {
   claim result.are_surveyed(@atlas, @expected) or @gaps.size > 0
   claim every leg in @legs {
-    (old @legs).has(leg) or (leg.job == id and leg.exclusions == job.exclusions)
+    (old @legs).has(leg) or (leg.job == id and has_rules_of(leg, job))
   }
 
   owner = title(job)
@@ -195,7 +199,7 @@ fn Fieldwork.add_job(edit self, id: Size, job: Job) -> Ends {
   }
 
   @blind_spots.extend(blind_spots_of(@atlas, id, job, source, destination))
-  for leg in legs_between(id, source, destination, job.exclusions) {
+  for leg in legs_between(id, source, destination, job.exclusions, job.follows_source_links) {
     if leg.from == leg.to {
       @idle.push("{owner}: it copies {shown(leg.from)} onto itself")
     } else {
@@ -415,11 +419,20 @@ fn Fieldwork.report_replaced_links(
   @gaps.extend(lines)
 }
 
-fn Fieldwork.report_unfinished(edit self, folders: [Place]) {
-  claim @adds_lines_to(old self) and if folders.size > 0 { @gaps.size > 0 }
+// `sources` are the folders at which the search for loops was cut short.
+fn Fieldwork.report_unfinished(edit self, sources: [Place], regions: [Region]) {
+  claim @adds_lines_to(old self)
+  claim @gaps.size > 0
+    or every region in regions { region.hidden.size == 0 and not region.journey.is_cut_short }
 
-  for folder in folders {
+  cut_short =
+    regions.filter(region => region.journey.is_cut_short).map(region => copy region.folder)
+  for folder in sources + cut_short {
     @gaps.add("a file in {shown(folder)} has too many copies to follow (see --limit)")
+  }
+
+  for place in regions.flat_map(region => region.hidden.keys()) {
+    @gaps.add("no original can be looked for at {shown(place)}, since it can't be read")
   }
 }
 
@@ -438,10 +451,10 @@ pub fn Survey.of(list: JobList, base: Str, limit: Int) -> Survey {
       or mentions(result.gaps, title(list.jobs[id]))
   }
 
-  // Cover is judged only by jobs that aren't behind a broken link, with their own exclusions.
+  // Cover is judged only by jobs that aren't behind a broken link, with their own rules.
   claim every leg in result.network.legs {
     leg.job < list.jobs.size
-      and leg.exclusions == list.jobs[leg.job].exclusions
+      and has_rules_of(leg, list.jobs[leg.job])
       and result.ends[leg.job].has_no_broken_link(result.forecast, result.atlas)
   }
 
@@ -460,12 +473,15 @@ pub fn Survey.of(list: JobList, base: Str, limit: Int) -> Survey {
   }
 
   // With no gap, each job was surveyed, each folder that was opened was listed, each name that may
-  // need cover was looked at, no region's journey was cut short, and no two writers are missed.
+  // need cover was looked at, each original was looked for, no region's journey was cut short, and
+  // no two writers are missed.
   claim if result.gaps.size == 0 {
     (every pair in result.ends { pair.are_surveyed(result.atlas, result.expected) })
       and not result.atlas.has_unlisted_folder()
       and knows_every_name(result.atlas, result.expected)
-      and (every region in result.regions { not region.journey.is_cut_short })
+      and (every region in result.regions {
+        region.hidden.size == 0 and not region.journey.is_cut_short
+      })
       and result.network.has_ordinary_sample()
       and every file: Place { shows_writers_of(result.clashes, result.network, file) }
   }
@@ -474,9 +490,7 @@ pub fn Survey.of(list: JobList, base: Str, limit: Int) -> Survey {
   var work = Fieldwork { base, limit, atlas: Atlas.new() }
   var ends = List<Ends>()
   for id, job in list.jobs {
-    invariant every leg in work.legs {
-      leg.job < id and leg.exclusions == list.jobs[leg.job].exclusions
-    }
+    invariant every leg in work.legs { leg.job < id and has_rules_of(leg, list.jobs[leg.job]) }
 
     invariant work.gaps.size > 0
       or every pair in ends { pair.are_surveyed(work.atlas, work.expected) }
@@ -512,15 +526,13 @@ pub fn Survey.of(list: JobList, base: Str, limit: Int) -> Survey {
   network = Network.new(work.legs, sample_name else usual_sample_name)
   prove every job in list.jobs { has_wildcards_of(wildcards, job.exclusions) }
   prove every leg in network.legs {
-    leg.job < list.jobs.size and leg.exclusions == list.jobs[leg.job].exclusions
+    leg.job < list.jobs.size and has_rules_of(leg, list.jobs[leg.job])
   }
 
   search = find_loops(network, limit)
   habits = Habits.of(work.atlas, network, wildcards, work.seen, limit)
   regions = find_regions(work.atlas, network, wildcards, habits, work.expected, limit)
-  unfinished =
-    regions.filter(region => region.journey.is_cut_short).map(region => copy region.folder)
-  work.report_unfinished(search.unfinished + unfinished)
+  work.report_unfinished(search.unfinished, regions)
   prove every gap in work.gaps { work.gaps.keys().has(gap) }
 
   Survey {

@@ -241,8 +241,11 @@ pub fn legs_between(
   source: View,
   destination: View,
   exclusions: [Pattern],
+  follows_links: Bool,
 ) -> List<Leg> {
-  claim every leg in result { leg.job == job and leg.exclusions == exclusions }
+  claim every leg in result {
+    leg.job == job and leg.exclusions == exclusions and leg.follows_links == follows_links
+  }
 
   // A leg's ends are where the job really reads and writes, for every folder that's left to it.
   claim every leg in result {
@@ -273,7 +276,16 @@ pub fn legs_between(
     from = source.place_of(under) else continue
     to = destination.place_of(under) else continue
     entrance = destination.entrance_to(under)
-    legs.push(Leg { job, from, to, under, holes: holes.get(under) else [], exclusions, entrance })
+    legs.push(Leg {
+      job,
+      from,
+      to,
+      under,
+      holes: holes.get(under) else [],
+      exclusions,
+      follows_links,
+      entrance,
+    })
   }
 
   prove opens_only_at(source, starts) and opens_only_at(destination, starts)

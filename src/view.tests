@@ -15,7 +15,7 @@ fn copier(follows_links: Bool, exclude: Str = "", max_windows: Int = 100) -> Cop
   to = atlas.locate(root, "/dst").folder
   destination = View.of(edit atlas, to, outlook)
   Copier {
-    legs: legs_between(0, source, destination, exclusions),
+    legs: legs_between(0, source, destination, exclusions, follows_links),
     gaps: source.gaps + destination.gaps + source.unreadable,
   }
 }

@@ -40,6 +40,14 @@ uncovered = [region for region in report["regions"] if region["is_uncovered"]]
 assert [(os.path.relpath(r["folder"]), r["file_count"]) for r in uncovered] == [("office/d39", 15 * PROJECTS)]
 assert sum(len(region["left_out"]) for region in report["regions"]) == 39 * 3 * PROJECTS
 
+# Each department's files now have their originals in the first, but for those that it has lost.
+for project in range(PROJECTS):
+    os.remove(f"office/d0/p{project}/maps/1.csv")
+jobs = [job("office/d0", f"office/d{n}", exclude=exclude) for n in range(1, 40)]
+report = survey("backups", jobs, 1, ["office"])
+assert sorted(os.path.relpath(file) for region in report["regions"] for file in region["no_original"]) == sorted(
+    f"office/d{n}/p{project}/maps/1.csv" for n in range(1, 40) for project in range(PROJECTS))
+
 # One loop through 60 jobs, and then the same with an exclusion halfway around.
 ring = [job(f"ring/{n}", f"ring/{n + 1}") for n in range(59)] + [job("ring/59", "ring/0/in")]
 assert [len(loop["steps"]) for loop in survey("ring", ring, 1)["loops"]] == [60]

@@ -85,6 +85,11 @@ chmod 111 office/hr
 survey '"source": "office/hr/pay", "destination": "usb"'
 expect_code 0
 
+# But it may hide the original of a file that nothing copies.
+touch nas/hr/staff.csv
+survey "$office" '"survey": ["nas"],'
+expect_gap "no original can be looked for at $here/office/hr, since it can't be read"
+
 chmod 755 office/hr
 chmod 000 nas/hr
 survey "$office"

@@ -3,7 +3,8 @@ part of regions
 
 spec fn Kind.is_true_of(self, atlas: Atlas, network: Network, id: FolderId) -> Bool {
   sample = way_to(atlas.folders, id) + [network.sample_name]
-  if @is_uncovered { not is_copied(network, sample) } else { has_cover(atlas, network, sample) }
+  @is_copied == is_copied(network, sample)
+    and if @is_uncovered { not @is_copied } else { has_cover(atlas, network, sample) }
 }
 
 spec fn Region.grows_from(self, earlier: Region) -> Bool {
@@ -13,11 +14,25 @@ spec fn Region.grows_from(self, earlier: Region) -> Bool {
     and @is_one_folder == earlier.is_one_folder
     and @file_count >= earlier.file_count
     and earlier.left_out.is_prefix_of(@left_out)
+    and earlier.no_original.is_prefix_of(@no_original)
+    and @hidden.size >= earlier.hidden.size
 }
 
 proof fn first_hop_decides(habit: Habit, network: Network, file: [Text], max_hops: Int) {
   require habit.is_journey_of(network, file, max_hops), max_hops > 0
   claim (habit.hops.size > 0) == is_copied(network, file)
+}
+
+proof fn copied_as_sample_is(network: Network, wildcards: [Wildcard], folder: [Text], name: Text) {
+  require every leg in network.legs { has_wildcards_of(wildcards, leg.exclusions) }
+  require matches_none(wildcards, name), is_copied(network, folder + [network.sample_name])
+  claim is_copied(network, folder + [name])
+
+  prove every leg in network.legs {
+    if leg.takes(folder + [network.sample_name]) { leg.takes(folder + [name]) }
+  } by {
+    leg.lets_ordinary_files_through(folder, network.sample_name, name)
+  }
 }
 
 proof fn order_is_ignored(
