@@ -277,7 +277,8 @@ pub fn World.broken_link(self, folders: Set<Text>, job: WorldJob) -> Text? {
 }
 
 // Loops nest folders without end, so the model makes none that's deeper than this. With other
-// seeds, about one world in 30,000 has a source that's only made by way of a deeper one.
+// seeds, about one world in 10,000 has a source or a link that's only reached by way of a deeper
+// one.
 const deepest = 8
 
 // Where a job would make the folder at `path` below its destination, given these folders. It puts a
