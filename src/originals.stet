@@ -18,12 +18,11 @@ pub spec fn has_original(atlas: Atlas, network: Network, file: [Text]) -> Bool {
 
 // A link back to the file itself is no original, since there's still just one copy.
 fn follow_to_original(edit scratch: Atlas, link: [Text], file: [Text]) -> Original {
-  is_other_file = (scratch.file_at(link) is some(target)
-      and target != scratch.file_at(file)) catch lost {
+  (target, own_place) = (scratch.file_at(link), scratch.file_at(file)) catch lost {
     return if lost is :unreadable(_) { :hidden(link) } else { :absent }
   }
 
-  if is_other_file { :found } else { :absent }
+  if target is none or target == own_place { :absent } else { :found }
 }
 
 // Links are followed in `scratch`, so that the folders on their way don't join the survey.
