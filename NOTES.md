@@ -81,8 +81,8 @@
 - A job replaces a link in its destination that's broken, or that it doesn't follow, if it has a
   folder to copy there, now or going to be made. That's one gap for each job that follows the link.
   Journeys, loops, writers and cover show the link as it is now.
-- The folder that takes a link's place counts as made, so a job that reads a copy of it can work. It
-  comes too late to mend a broken link below a destination.
+- The folder that takes a link's place counts as made, so a job that reads a copy of it can work.
+  But what's made only because a followed link is broken mends no link below a destination.
 - A link below a destination that leads to a file, around a circle, or by `..` out of a missing
   folder isn't followed, and is no gap. The job's folder is shown in its place.
 - In the report, even as JSON, a backslash is doubled, and a control character or a byte that isn't
