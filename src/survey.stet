@@ -421,7 +421,7 @@ fn Fieldwork.report_replaced_links(
 
 // `sources` are the folders at which the search for loops was cut short.
 fn Fieldwork.report_unfinished(edit self, sources: [Place], regions: [Region]) {
-  claim @adds_lines_to(old self)
+  claim @adds_lines_to(old self) and if sources.size > 0 { @gaps.size > 0 }
   claim @gaps.size > 0
     or every region in regions { region.hidden.size == 0 and not region.journey.is_cut_short }
 
