@@ -1,13 +1,9 @@
 # Notes
 
 ## Open questions
-- **Should a journey stop at a broken link below a destination?** The ticket has journeys, loops,
-  writers and cover "show the link as it is now". That's read as for any other link that would be
-  replaced: the sample is shown going where the link points, and the gap says that it won't. It
-  could be shown landing in the link's place instead.
-- **Is a link to the file itself an original?** If `tablets/permit.pdf` is a link to
-  `office/permit.pdf`, a job that follows it would copy the file onto itself. There's still only one
-  copy, so the file is listed as having no original. A hard link counts as a file of its own.
+- **Is a region `is_accepted` when all its listed files are?** The ticket says "its whole lack of
+  cover". That's read as a region that's uncovered as a whole. Accepted files only leave their lists,
+  or the flag couldn't say whether the same region's repeating was accepted.
 
 ## Rules that must always hold
 1. No job is ever run, and the survey changes nothing on the disk.
@@ -17,6 +13,7 @@
    around, and comes back deeper than it left.
 4. If the jobs could nest a file without end, the survey reports a loop.
 5. Two jobs are reported as writers of one destination exactly when both could write the same file.
+   If an entry accepts the pair, it's reported under that entry instead.
 6. A file is never shown going through a job that excludes it, so a region that nothing copies is
    never called covered.
 7. A survey that couldn't see everything says so, and never passes for a clean one.
@@ -26,15 +23,31 @@
 10. No job passes as working on the strength of a folder that would only be made through a broken
     link.
 11. In a survey with no gap, a file that ought to be covered, that no job copies and that has no
-    original, is always reported, alone or within its region.
+    original, is always reported, alone or within its region. If an entry accepts it, it's reported
+    under that entry instead.
+12. A finding is left out only if one entry accepts all of it. A further copy, another writer or a
+    file beyond the entry is always reported.
+13. `accept` never changes or hides a journey, a loop, a job that copies nothing or a gap.
+14. Entries go by real folders, however they're spelled.
 
 ## Other rules
 - The list of jobs is a JSON file of our own. No crontab or script is read.
 - A job copies what's inside its source into its destination, as `rsync -a source/ destination/`
   does. Deleting, schedules and remote machines aren't modeled.
 - The sources ought to be covered, and so ought the folders that the list names under `survey`.
-- Every region whose files are copied more than once is reported, even if a second backup was meant.
-  So is a folder that's excluded on purpose.
+- Every region whose files are copied more than once is a finding, and so is a folder that's excluded
+  on purpose, unless an entry in `accept` says that it's meant.
+- An entry reaches the findings that the report puts at or below its real folder, on any mount of
+  that folder. A listed file goes by its own path, and a region by the folder that it begins at.
+- An entry whose path leads to a file or can't be followed accepts nothing, and is shown as written.
+  That's no gap.
+- An entry counts all that it accepts, even if another does too. It counts only findings, so not a
+  region that's copied once, or an uncovered folder that holds only other regions.
+- An entry is refused, by its number from 1, for an unknown kind, job or field, a blank `why`, a
+  missing field or another kind's, a null, `times` below 2, an empty `jobs` or `match`, a `shared`
+  without two different jobs, or a path or a pattern that a job couldn't have.
+- In JSON, accepted pairs and files move from their lists to `accepted`. An accepted region only
+  gains `is_accepted`.
 - Rules that include files are refused, and so is a remote path. A path with a variable or a
   wildcard is refused for that, even if it also looks remote or begins with `~`.
 - A region is a folder and those below it whose files travel alike. It's judged by a sample whose
@@ -75,12 +88,14 @@
 - A folder that's mounted twice goes by the path at which the survey first met it. Two mounts that
   the system gives different devices, as an overlay or a share mounted twice can, count as two.
 - A followed link to a file gives that file no cover, and doesn't count as a copy of it.
+- A link to the file itself isn't its original. A hard link counts as a file of its own.
 - A class such as `[[:alpha:]]` matches only ASCII.
 - Names are compared exactly, apart from finding a job's existing folders on a disk that ignores case.
 - The survey sees the links that exist now, and not those that a job would copy.
 - A job replaces a link in its destination that's broken, or that it doesn't follow, if it has a
   folder to copy there, now or going to be made. That's one gap for each job that follows the link.
-  Journeys, loops, writers and cover show the link as it is now.
+  Journeys, loops, writers and cover show the link as it is now, so a sample goes where even a broken
+  link points.
 - The folder that takes a link's place counts as made, so a job that reads a copy of it can work.
   But what's made only because a followed link is broken mends no link below a destination.
 - A link below a destination that leads to a file, around a circle, or by `..` out of a missing
