@@ -14,8 +14,19 @@ pub data Job {
   follows_destination_links: Bool = false,
 }
 
+pub type Kind = repeated | shared | uncovered
+
+// What an entry accepts in its folder. Jobs go by their positions in the list.
+pub type Terms =
+  | repeated(times: Int, jobs: List<Size>?)
+  | shared(jobs: List<Size>)
+  | uncovered(patterns: List<Pattern>?)
+
+// An entry of `accept` says that some findings are meant. Its folder is as the list spells it.
+pub data Entry { folder: Text, terms: Terms, why: Text }
+
 // `expected` has the folders whose contents ought to be covered by some job.
-pub data JobList { jobs: List<Job>, expected: List<Text> = [] }
+pub data JobList { jobs: List<Job>, expected: List<Text> = [], entries: List<Entry> = [] }
 
 pub data InvalidList { message: Text }
 
@@ -28,7 +39,27 @@ data WrittenJob {
   follow_destination_links: Bool = false,
 }
 
-data WrittenList is Json { jobs: List<WrittenJob>, survey: List<Text> = [] }
+data WrittenEntry {
+  kind: Kind,
+  folder: Text,
+  why: Text,
+  times: Int? = none,
+  jobs: List<Text>? = none,
+  patterns: List<Text>? = none,
+}
+
+// A null isn't taken for a missing field, which would accept more.
+WrittenEntry is Json {
+  patterns as "match"
+  null_is_none = false
+}
+
+// Each entry is decoded by itself, so that any mistake in it can be given with its number.
+data WrittenList is Json {
+  jobs: List<WrittenJob>,
+  survey: List<Text> = [],
+  accept: List<json.RawJson> = [],
+}
 
 // Whether the path has no wildcard, command or variable for a shell to expand.
 spec fn is_spelled_out(path: [u8]) -> Bool {
@@ -78,27 +109,92 @@ fn check_path(owner: Str, path: Str) {
   }
 }
 
+fn read_patterns(owner: Str, texts: [Text]) -> List<Pattern> {
+  var patterns = List<Pattern>()
+  for text in texts {
+    patterns.push(Pattern.parse(text) catch mistake {
+      fail InvalidList { message: "{owner} \"{printable(text)}\": {mistake.message}" }
+    })
+  }
+
+  patterns
+}
+
 fn read_job(written: WrittenJob) -> Job {
   if written.name.is_blank() { fail InvalidList { message: "a job's name can't be blank" } }
   owner = "job {printable(written.name)}"
   check_path(owner, written.source)
   check_path(owner, written.destination)
 
-  var exclusions = List<Pattern>()
-  for text in written.exclude {
-    exclusions.push(Pattern.parse(text) catch mistake {
-      fail InvalidList { message: "{owner}: exclusion \"{printable(text)}\": {mistake.message}" }
-    })
-  }
-
   Job {
     name: written.name,
     source: written.source,
     destination: written.destination,
-    exclusions,
+    exclusions: read_patterns("{owner}: exclusion", written.exclude),
     follows_source_links: written.follow_source_links,
     follows_destination_links: written.follow_destination_links,
   }
+}
+
+fn find_jobs(jobs: [Job], names: [Text]) -> List<Size> {
+  if names.is_empty() { fail InvalidList { message: "jobs can't be empty" } }
+  var ids = List<Size>()
+  for name in names {
+    ids.push_unique(jobs.find_where(job => job.name == name)
+      else fail InvalidList { message: "jobs: no job is named \"{printable(name)}\"" })
+  }
+
+  ids
+}
+
+table has_field(kind: Kind, field: Str) -> Bool {
+  _                    | "kind" or "folder" or "why" => true
+  :repeated            | "times"                     => true
+  :repeated or :shared | "jobs"                      => true
+  :uncovered           | "match"                     => true
+  _                    | _                           => false
+}
+
+fn WrittenEntry.terms(self, jobs: [Job]) -> Terms {
+  match @kind {
+    :repeated => {
+      times = @times else fail InvalidList { message: "times is needed" }
+      if times < 2 { fail InvalidList { message: "times has to be at least 2" } }
+      :repeated(times, if @jobs is some(names) { find_jobs(jobs, names) } else { none })
+    }
+    :shared => {
+      ids = find_jobs(jobs, @jobs else fail InvalidList { message: "jobs is needed" })
+      if ids.size < 2 {
+        fail InvalidList { message: "jobs has to name two different jobs" }
+      }
+
+      :shared(ids)
+    }
+    :uncovered => {
+      texts = @patterns else return :uncovered(none)
+      if texts.is_empty() { fail InvalidList { message: "match can't be empty" } }
+      :uncovered(read_patterns("match", texts))
+    }
+  }
+}
+
+fn read_entry(jobs: [Job], raw: json.RawJson) -> Entry {
+  fields = json.parse(raw.text())
+  name = fields.at("kind").text()
+  kind = Kind.from_name(name) else fail InvalidList {
+    message: "kind \"{printable(name)}\" isn't repeated, shared or uncovered",
+  }
+
+  for field in fields.root().entries() {
+    if has_field(kind, field.name) { continue }
+    fail InvalidList { message: "the kind {name} has no field \"{printable(field.name)}\"" }
+  }
+
+  written = json.decode_strict<WrittenEntry>(raw.text())
+  terms = written.terms(jobs)
+  check_path("folder", written.folder)
+  if written.why.is_blank() { fail InvalidList { message: "why can't be blank" } }
+  Entry { folder: written.folder, terms, why: written.why }
 }
 
 // An unknown field is refused, since a misspelled "exclude" would change every finding.
@@ -107,7 +203,9 @@ pub fn JobList.parse(contents: [u8]) -> JobList {
   claim if succeeds {
     (every job in result.jobs {
       is_spelled_out(job.source) and is_spelled_out(job.destination)
-    }) and every path in result.expected { is_spelled_out(path) }
+    })
+      and (every path in result.expected { is_spelled_out(path) })
+      and every entry in result.entries { is_spelled_out(entry.folder) }
   }
 
   written = json.decode_strict<WrittenList>(contents) catch e {
@@ -127,5 +225,18 @@ pub fn JobList.parse(contents: [u8]) -> JobList {
   }
 
   for path in written.survey { check_path("survey", path) }
-  JobList { jobs, expected: written.survey }
+
+  var entries = List<Entry>()
+  for at, raw in written.accept {
+    entries.push(read_entry(jobs, raw) catch e {
+      mistake = match e {
+        InvalidList(invalid) => invalid.message
+        json.Error(error) => "{error}"
+      }
+
+      fail InvalidList { message: "accept entry {at + 1}: {mistake}" }
+    })
+  }
+
+  JobList { jobs, expected: written.survey, entries }
 }

@@ -74,3 +74,74 @@ test "each job needs a name of its own" {
   expect refusal(`{"jobs": [` + job + "," + job + "]}") == "two jobs are named a"
   expect refusal(`{"jobs": [` + job.replace(`"a"`, `" "`) + "]}") == "a job's name can't be blank"
 }
+
+// The entry comes second, in a list with the jobs a and b.
+fn list_with_entry(entry: Str) -> Text {
+  `
+    {"jobs": [{"name": "a", "source": "x", "destination": "z"},
+              {"name": "b", "source": "y", "destination": "z"}],
+     "accept": [{"kind": "uncovered", "folder": "x", "why": "first"}, ENTRY]}
+    `.replace("ENTRY", entry)
+}
+
+fn entry_with(fields: Str) -> Text { `{"folder": "x", "why": "meant", ` + fields + "}" }
+
+test "reads each kind of entry" {
+  (fields, terms) = each(
+    (`"kind": "repeated", "times": 2`, Terms.repeated(2, none)),
+    (`"kind": "repeated", "times": 9, "jobs": ["b"]`, Terms.repeated(9, [1])),
+    (`"kind": "shared", "jobs": ["b", "a", "b"]`, Terms.shared([1, 0])),
+    (`"kind": "uncovered"`, Terms.uncovered(none)),
+    (`"kind": "uncovered", "match": ["old/"]`, Terms.uncovered([Pattern.parse("old/")])),
+  )
+
+  expect JobList.parse(list_with_entry(entry_with(fields))).entries[1]
+    == Entry { folder: "x", terms, why: "meant" }
+}
+
+test "an entry with the wrong terms is refused, by its number" {
+  (fields, message) = each(
+    (`"kind": "loop"`, `kind "loop" isn't repeated, shared or uncovered`),
+    (`"kind": "repeated"`, "times is needed"),
+    (`"kind": "repeated", "times": 1`, "times has to be at least 2"),
+    (`"kind": "repeated", "times": -2`, "times has to be at least 2"),
+    (`"kind": "repeated", "times": 2, "jobs": []`, "jobs can't be empty"),
+    (`"kind": "repeated", "times": 2, "jobs": ["a", "A\n"]`, `jobs: no job is named "A\x0a"`),
+    (`"kind": "repeated", "times": 2, "match": ["x"]`, `the kind repeated has no field "match"`),
+    (`"kind": "shared"`, "jobs is needed"),
+    (`"kind": "shared", "jobs": []`, "jobs can't be empty"),
+    (`"kind": "shared", "jobs": ["a"]`, "jobs has to name two different jobs"),
+    (`"kind": "shared", "jobs": ["a", "a"]`, "jobs has to name two different jobs"),
+    (`"kind": "shared", "jobs": ["a", "b", "c"]`, `jobs: no job is named "c"`),
+    (`"kind": "shared", "jobs": ["a", "b"], "times": 2`, `the kind shared has no field "times"`),
+    (`"kind": "shared", "jobs": ["a", "b"], "match": []`, `the kind shared has no field "match"`),
+    (`"kind": "uncovered", "times": 2`, `the kind uncovered has no field "times"`),
+    (`"kind": "uncovered", "jobs": ["a"]`, `the kind uncovered has no field "jobs"`),
+    (`"kind": "uncovered", "match": []`, "match can't be empty"),
+    (`"kind": "uncovered", "match": ["x", "/"]`, `match "/": it names nothing`),
+  )
+
+  expect refusal(list_with_entry(entry_with(fields))) == "accept entry 2: {message}"
+}
+
+test "any other mistake in an entry is given with its number and its field" {
+  (entry, field) = each(
+    (`{"folder": "x", "why": "meant"}`, "kind"),
+    (`{"kind": "uncovered", "why": "meant"}`, "folder"),
+    (`{"kind": "uncovered", "folder": "x"}`, "why"),
+    (`{"kind": "uncovered", "folder": "x", "why": " \t"}`, "why"),
+    (`{"kind": "uncovered", "folder": "", "why": "meant"}`, "folder"),
+    (`{"kind": "uncovered", "folder": "$HOME", "why": "meant"}`, "folder"),
+    (`{"kind": "uncovered", "folder": "nas:/x", "why": "meant"}`, "folder"),
+    (`{"kind": "uncovered", "folder": "x", "why": "meant", "matches": ["a"]}`, "matches"),
+    (`{"kind": "uncovered", "folder": "x", "why": "meant", "patterns": ["a"]}`, "patterns"),
+    (`{"kind": "uncovered", "folder": "x", "why": "meant", "match": null}`, "match"),
+    (`{"kind": "uncovered", "folder": "x", "why": "meant", "match": "a"}`, "match"),
+    (`{"kind": "repeated", "folder": "x", "why": "meant", "times": 2.5}`, "times"),
+    (`{"kind": "repeated", "folder": "x", "why": "meant", "times": 2, "jobs": null}`, "jobs"),
+    (`"x"`, "object"),
+  )
+
+  message = refusal(list_with_entry(entry))
+  expect message.starts_with("accept entry 2: ") and message.contains(field)
+}
