@@ -196,6 +196,22 @@ pub fn Atlas.locate(edit self, start: FolderId, path: Str) -> Location {
   location
 }
 
+// The way to a path's folder on each mount of it that's been met, beginning with its place. The
+// path is followed in `scratch`, so that nothing on its way joins this atlas.
+pub fn Atlas.ways_to(self, edit scratch: Atlas, path: Str) -> List<Place> {
+  way = scratch.names_to(scratch.locate(root, path).folder)
+  depth = scratch.depth_seen(way)
+  :folder(identity) = Ground.look(path_of(way[..depth])) else return [way]
+  real = @by_identity.get(identity) else return [way]
+
+  var ways = List<Place>()
+  for id, folder in @folders {
+    if folder.real == real { ways.push(@names_to(id) + way[depth..]) }
+  }
+
+  ways
+}
+
 // The file that's at a place, or that a link there leads to. It's none for a folder, even a missing
 // one.
 pub fn Atlas.file_at(edit self, place: [Text]) -> Place? {

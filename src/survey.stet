@@ -1,8 +1,9 @@
 // Looks at the real folders behind a list of jobs, and gathers what the searches find.
+import ./allowance { Allowance }
 import ./atlas { Atlas, Folder, FolderId, Link, Location, root, shown, way_to }
 import ./forecast { BlindSpot, Forecast, Prospect }
 import ./habits { Habits }
-import ./jobs { Job, JobList }
+import ./jobs { Entry, Job, JobList }
 import ./journey { find_loops }
 import ./leg { Leg, Place }
 import ./loops { Loop }
@@ -23,6 +24,7 @@ pub data Survey {
   clashes: List<Clash>,
   network: Network,
   regions: List<Region>,
+  allowances: List<Allowance>,         // for each entry of `accept`
   idle: List<Text>,                    // the jobs, or parts of them, that copy nothing
   gaps: List<Text>,                    // whatever the survey couldn't see or follow
   forecast: ProofOnly<Forecast>,       // which folders the jobs are going to make
@@ -99,11 +101,14 @@ spec fn has_rules_of(leg: Leg, job: Job) -> Bool {
 
 fn title(job: Job) -> Text { "job {printable(job.name)}" }
 
+fn Fieldwork.whole_path(self, path: Str) -> Text {
+  if path.starts_with("/") { path } else { "{@base}/{path}" }
+}
+
 fn Fieldwork.locate(edit self, owner: Str, path: Str) -> Location? {
   claim if result is none { @gaps.size > 0 }
 
-  whole_path = if path.starts_with("/") { Text(path) } else { "{@base}/{path}" }
-  @atlas.locate(root, whole_path) catch lost {
+  @atlas.locate(root, @whole_path(path)) catch lost {
     @gaps.add("{owner} {printable(path)} was left out: {lost.message()}")
     if lost is :unreadable(_) { @unreadable_paths.add(path) }
     none
@@ -436,6 +441,19 @@ fn Fieldwork.report_unfinished(edit self, sources: [Place], regions: [Region]) {
   }
 }
 
+// An entry adds nothing to the survey, not even a gap if its path can't be followed.
+fn Fieldwork.allowances(self, entries: [Entry]) -> List<Allowance> {
+  claim result.size == entries.size and every at, entry in entries { result[at].entry == entry }
+
+  var allowances = List<Allowance>(), scratch = Atlas.new()
+  for entry in entries {
+    ways = @atlas.ways_to(edit scratch, @whole_path(entry.folder)) catch _ { [] }
+    allowances.push(Allowance { entry, ways })
+  }
+
+  allowances
+}
+
 // Relative paths start at `base`. `limit` bounds the copies that are followed for one file, the
 // links that are followed for one job, and the search for what would make one missing folder.
 pub fn Survey.of(list: JobList, base: Str, limit: Int) -> Survey {
@@ -471,6 +489,10 @@ pub fn Survey.of(list: JobList, base: Str, limit: Int) -> Survey {
   claim every id in result.expected {
     shows_cover_of(result.regions, result.atlas, result.network, id)
   }
+
+  // Findings are accepted on the list's own terms, and no others.
+  claim result.allowances.size == list.entries.size
+    and every at, entry in list.entries { result.allowances[at].entry == entry }
 
   // With no gap, each job was surveyed, each folder that was opened was listed, each name that may
   // need cover was looked at, each original was looked for, no region's journey was cut short, and
@@ -533,6 +555,7 @@ pub fn Survey.of(list: JobList, base: Str, limit: Int) -> Survey {
   habits = Habits.of(work.atlas, network, wildcards, work.seen, limit)
   regions = find_regions(work.atlas, network, wildcards, habits, work.expected, limit)
   work.report_unfinished(search.unfinished, regions)
+  allowances = work.allowances(list.entries)
   prove every gap in work.gaps { work.gaps.keys().has(gap) }
 
   Survey {
@@ -542,6 +565,7 @@ pub fn Survey.of(list: JobList, base: Str, limit: Int) -> Survey {
     clashes: find_clashes(network),
     network,
     regions,
+    allowances,
     idle: work.idle,
     gaps: work.gaps.keys(),
     forecast: proof_only(forecast),
