@@ -1,8 +1,11 @@
 // Decides which findings an entry of `accept` accepts.
 import ./atlas { shown }
 import ./jobs { Entry }
+import ./journey { Journey }
 import ./leg { Place }
+import ./network { Network }
 import ./printable { printable }
+import ./regions { Region }
 
 // An entry, with the way to its real folder on each mount that the survey met. The report may put a
 // finding below any of them. There are none if the entry's path leads to no folder.
@@ -10,4 +13,39 @@ pub data Allowance { entry: Entry, ways: List<Place> }
 
 pub fn Allowance.shown_folder(self) -> Text {
   if @ways.first() is some(place) { shown(place) } else { printable(@entry.folder) }
+}
+
+spec fn Allowance.reaches(self, folder: [Text]) -> Bool {
+  any way in @ways { way.is_prefix_of(folder) }
+}
+
+// Whether the entry is for repeated copies, and allows each one that the region's files would get.
+pub spec fn Allowance.allows_copies(self, network: Network, region: Region) -> Bool {
+  journey = region.journey
+  @entry.terms is :repeated(times, jobs)
+    and @reaches(region.folder)
+    and journey.loops.size == 0
+    and not journey.is_cut_short
+    and journey.hops.count(hop => hop.outcome is not :back) <= times
+    and if jobs is some(named) {
+      every hop in journey.hops {
+        hop.outcome is :back or (network.legs.get(hop.leg) is some(leg) and named.has(leg.job))
+      }
+    }
+}
+
+fn is_within_terms(network: Network, journey: Journey, times: Int, jobs: List<Size>?) -> Bool {
+  if not journey.loops.is_empty() or journey.is_cut_short { return false }
+  if journey.copy_count() > times { return false }
+  named = jobs else return true
+  journey.hops.all(hop => hop.outcome is :back or named.has(network.legs[hop.leg].job))
+}
+
+// A region that's no finding has nothing to accept.
+pub fn Allowance.accepts_region(self, network: Network, region: Region) -> Bool {
+  claim result == (region.journey.copy_count() > 1 and @allows_copies(network, region))
+
+  if not @ways.any(way => region.folder.starts_with(way)) { return false }
+  :repeated(times, jobs) = @entry.terms else return false
+  region.journey.copy_count() > 1 and is_within_terms(network, region.journey, times, jobs)
 }

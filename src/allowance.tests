@@ -2,6 +2,7 @@ import ./fake_ground { FakeGround }
 import ./ground { Ground }
 import ./helpers { job_of }
 import ./jobs { Job, JobList }
+import ./report { Report }
 import ./survey { Survey }
 
 fn survey_of(jobs: [Job], entries: [Entry], limit: Int = 100) -> Survey {
@@ -57,5 +58,55 @@ test "an entry whose path leads to no folder is shown as written, and is no gap"
     path = each("office/f", "office/f/x", "round", "gone/../office", "hr/pay")
     expect placed(path) == (path, [])
     expect placed("round/a\nb").0 == `round/a\x0ab`
+  }
+}
+
+fn report_of(jobs: [Job], entries: [Entry], limit: Int = 100) -> Report {
+  Report.of(jobs, survey_of(jobs, entries, limit))
+}
+
+fn copied(folder: Str, times: Int) -> Entry {
+  Entry { folder, terms: :repeated(times, none), why: "meant" }
+}
+
+fn two_backups(source: Str, exclude: Str = "") -> List<Job> {
+  [job_of("night", source, "/nas", exclude), job_of("week", "/nas", "/vault")]
+}
+
+test "an entry reaches a region at or below its folder, and splits none" {
+  (folder, is_accepted) = each(
+    ("/", true),
+    ("/srv", true),
+    ("office", true),
+    ("office/maps", false),
+    ("off", false),
+    ("/nas", false),
+  )
+
+  with Ground = FakeGround.new(["/srv/office/maps/"]) {
+    report = report_of(two_backups("office"), [copied(folder, 2)])
+    expect report.accepted[0].regions == if is_accepted { ["/srv/office"] } else { [] }
+    expect (report.verdict() is :clean) == is_accepted
+  }
+}
+
+test "an entry reaches a region that the report puts below another mount of its folder" {
+  with Ground = FakeGround.new(["/srv/office/maps/", "/srv/office/plots/", "/mnt = /srv/office"]) {
+    jobs = [job_of("plots", "office/plots", "/usb")] + two_backups("/mnt/maps")
+    entry = report_of(jobs, [copied(each("office", "/mnt"), 2)]).accepted[0]
+    expect entry.folder == "/srv/office" and entry.regions == ["/mnt/maps"]
+  }
+}
+
+test "a journey that's cut short is never accepted" with Ground = FakeGround.new(["/srv/office/"]) {
+  jobs = two_backups("office") + [job_of("year", "/vault", "/tape")]
+  expect report_of(jobs, [copied("office", 9)], limit: 3).accepted[0].regions == ["/srv/office"]
+  expect report_of(jobs, [copied("office", 9)], limit: 2).accepted[0].regions == []
+}
+
+test "an entry for repeated copies is a finding once there's only one" {
+  with Ground = FakeGround.new(["/srv/office/"]) {
+    report = report_of([job_of("night", "office", "/nas")], [copied("office", 2)])
+    expect report.accepted[0].accepts_nothing() and report.verdict() is :has_findings
   }
 }

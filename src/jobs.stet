@@ -22,6 +22,12 @@ pub type Terms =
   | shared(jobs: List<Size>)
   | uncovered(patterns: List<Pattern>?)
 
+pub table Terms.kind(self) -> Kind {
+  :repeated(_, _) => :repeated
+  :shared(_)      => :shared
+  :uncovered(_)   => :uncovered
+}
+
 // An entry of `accept` says that some findings are meant. Its folder is as the list spells it.
 pub data Entry { folder: Text, terms: Terms, why: Text }
 

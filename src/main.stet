@@ -50,10 +50,14 @@ fn main() -> u8 {
     }
   }
 
-  // Nor is it 0 if some region's journey makes more than one copy.
+  // Nor is it 0 if some region's journey makes more than one copy, unless one entry allows them
+  // all.
   claim every Survey.of(_, _, _) returned survey {
     if result == 0 {
-      every region in survey.regions { region.journey.copy_count() <= 1 }
+      every region in survey.regions {
+        region.journey.copy_count() <= 1
+          or any allowance in survey.allowances { allowance.allows_copies(survey.network, region) }
+      }
     }
   }
 

@@ -428,18 +428,289 @@ test "--json gives every field of every region, in order" with scenarios {
     "/no-such-office/nas", "real": "/no-such-office/nas", "exists": false, "links": []}}],
     "loops": [], "shared_destinations": [], "regions": [{"folder": "/no-such-office/nas",
     "exists": false, "is_one_folder": false, "folder_count": 0, "file_count": 0,
-    "is_fully_counted": true, "written_by": ["night"], "excluded_by": [], "is_uncovered":
-    false, "left_out": [], "no_original": [], "copy_count": 0, "is_endless": false,
-    "is_cut_short": false, "copies": []}, {"folder": "/no-such-office/plots", "exists": false,
-    "is_one_folder": false, "folder_count": 0, "file_count": 0, "is_fully_counted": true,
-    "written_by": [], "excluded_by": [], "is_uncovered": false, "left_out": [], "no_original":
-    [], "copy_count": 1, "is_endless": false, "is_cut_short": false, "copies": [{"job":
-    "night", "from": "/no-such-office/plots/sample.txt", "to":
+    "is_fully_counted": true, "written_by": ["night"], "excluded_by": [], "is_uncovered": false,
+    "is_accepted": false, "left_out": [], "no_original": [], "copy_count": 0, "is_endless":
+    false, "is_cut_short": false, "copies": []}, {"folder": "/no-such-office/plots", "exists":
+    false, "is_one_folder": false, "folder_count": 0, "file_count": 0, "is_fully_counted": true,
+    "written_by": [], "excluded_by": [], "is_uncovered": false, "is_accepted": false,
+    "left_out": [], "no_original": [], "copy_count": 1, "is_endless": false, "is_cut_short":
+    false, "copies": [{"job": "night", "from": "/no-such-office/plots/sample.txt", "to":
     "/no-such-office/nas/sample.txt", "generation": 1, "outcome": "fresh"}]}], "idle": ["job
-    night: its source /no-such-office/plots doesn't exist"], "gaps": []}
+    night: its source /no-such-office/plots doesn't exist"], "gaps": [], "accepted": []}
     `
   with_list(list, () => {
     stdout = json.pretty(report.words().list().join(" ")) + "\n"
     expect run_command("--json jobs.json") == CommandResult { exit_code: 1, stdout }
+  })
+}
+
+test "each entry counts the repeated regions that it accepts, and the others stay listed"
+    with scenarios {
+  list = `
+    {"jobs": [
+      {"name": "night", "source": "/no-such-office/plots", "destination": "/no-such-office/nas/plots"},
+      {"name": "old", "source": "/no-such-office/plots-old", "destination": "/no-such-office/nas/old"},
+      {"name": "week", "source": "/no-such-office/nas", "destination": "/no-such-office/vault"}],
+     "accept": [
+      {"kind": "repeated", "folder": "/no-such-office/plots", "times": 2, "why": "second backup"},
+      {"kind": "repeated", "folder": "/no-such-office", "times": 5, "jobs": ["week", "night"],
+       "why": "the usual way"},
+      {"kind": "uncovered", "folder": "/no-such-office/plots", "match": ["*.tmp"],
+       "why": "scratch"}]}
+    `
+  expect_findings(list, """
+    JOBS (3)
+      night
+        from /no-such-office/plots (doesn't exist yet)
+        to   /no-such-office/nas/plots (doesn't exist yet)
+      old
+        from /no-such-office/plots-old (doesn't exist yet)
+        to   /no-such-office/nas/old (doesn't exist yet)
+      week
+        from /no-such-office/nas (doesn't exist yet)
+        to   /no-such-office/vault (doesn't exist yet)
+
+    WHERE A FILE IN EACH REGION WOULD TRAVEL (6)
+      /no-such-office/nas (doesn't exist yet)
+        -> /no-such-office/vault/sample.txt  [week]
+      /no-such-office/nas/old (doesn't exist yet)
+        written by old
+        -> /no-such-office/vault/old/sample.txt  [week]
+      /no-such-office/nas/plots (doesn't exist yet)
+        written by night
+        -> /no-such-office/vault/plots/sample.txt  [week]
+      /no-such-office/plots (doesn't exist yet)
+        -> /no-such-office/nas/plots/sample.txt  [night]
+           -> /no-such-office/vault/plots/sample.txt  [week]
+      /no-such-office/plots-old (doesn't exist yet)
+        -> /no-such-office/nas/old/sample.txt  [old]
+           -> /no-such-office/vault/old/sample.txt  [week]
+      /no-such-office/vault (doesn't exist yet)
+        written by week
+        stays here
+
+    ACCEPTED (3)
+      repeated /no-such-office/plots: second backup
+        1 region
+      repeated /no-such-office: the usual way
+        1 region
+      uncovered /no-such-office/plots: scratch
+        nothing found
+
+    DATA COPIED REPEATEDLY (1)
+      /no-such-office/plots-old (doesn't exist yet)
+        copied 2 times, by old, week
+
+    JOBS THAT COPY NOTHING (3)
+      job night: its source /no-such-office/plots doesn't exist
+      job old: its source /no-such-office/plots-old doesn't exist
+      job week: its source /no-such-office/nas doesn't exist
+
+    3 jobs: 0 loops, 0 shared destinations, 1 region copied repeatedly, 0 not covered.
+    Accepted findings aren't counted.
+    Some jobs copy nothing.
+
+    """)
+}
+
+test "a further copy or another job is reported, and entries don't add up" with scenarios {
+  list = `
+    {"jobs": [
+      {"name": "night", "source": "/no-such-office/plots", "destination": "/no-such-office/nas"},
+      {"name": "week", "source": "/no-such-office/nas", "destination": "/no-such-office/vault"},
+      {"name": "stray", "source": "/no-such-office/plots", "destination": "/no-such-office/usb"}],
+     "accept": [
+      {"kind": "repeated", "folder": "/no-such-office/plots", "times": 2, "why": "second backup"},
+      {"kind": "repeated", "folder": "/no-such-office/plots", "times": 3, "jobs": ["night", "week"],
+       "why": "by these two"},
+      {"kind": "repeated", "folder": "/no-such-office/plots", "times": 3, "jobs": ["night", "stray"],
+       "why": "or these two"}]}
+    `
+  expect_findings(list, """
+    JOBS (3)
+      night
+        from /no-such-office/plots (doesn't exist yet)
+        to   /no-such-office/nas (doesn't exist yet)
+      week
+        from /no-such-office/nas (doesn't exist yet)
+        to   /no-such-office/vault (doesn't exist yet)
+      stray
+        from /no-such-office/plots (doesn't exist yet)
+        to   /no-such-office/usb (doesn't exist yet)
+
+    WHERE A FILE IN EACH REGION WOULD TRAVEL (4)
+      /no-such-office/nas (doesn't exist yet)
+        written by night
+        -> /no-such-office/vault/sample.txt  [week]
+      /no-such-office/plots (doesn't exist yet)
+        -> /no-such-office/nas/sample.txt  [night]
+           -> /no-such-office/vault/sample.txt  [week]
+        -> /no-such-office/usb/sample.txt  [stray]
+      /no-such-office/usb (doesn't exist yet)
+        written by stray
+        stays here
+      /no-such-office/vault (doesn't exist yet)
+        written by week
+        stays here
+
+    ACCEPTED (3)
+      repeated /no-such-office/plots: second backup
+        nothing found
+      repeated /no-such-office/plots: by these two
+        nothing found
+      repeated /no-such-office/plots: or these two
+        nothing found
+
+    DATA COPIED REPEATEDLY (1)
+      /no-such-office/plots (doesn't exist yet)
+        copied 3 times, by night, week, stray
+
+    JOBS THAT COPY NOTHING (3)
+      job night: its source /no-such-office/plots doesn't exist
+      job week: its source /no-such-office/nas doesn't exist
+      job stray: its source /no-such-office/plots doesn't exist
+
+    3 jobs: 0 loops, 0 shared destinations, 1 region copied repeatedly, 0 not covered.
+    Some entries accept nothing.
+    Some jobs copy nothing.
+
+    """)
+}
+
+test "a trip back counts neither as a copy nor as a job" with scenarios {
+  list = `
+    {"jobs": [
+      {"name": "out", "source": "/no-such-office/plots", "destination": "/no-such-office/tablets"},
+      {"name": "in", "source": "/no-such-office/tablets", "destination": "/no-such-office/plots"},
+      {"name": "night", "source": "/no-such-office/plots", "destination": "/no-such-office/nas"}],
+     "accept": [
+      {"kind": "repeated", "folder": "/no-such-office", "times": 2, "jobs": ["out", "night"],
+       "why": "field copy and backup"}]}
+    `
+  expect_findings(list, """
+    JOBS (3)
+      out
+        from /no-such-office/plots (doesn't exist yet)
+        to   /no-such-office/tablets (doesn't exist yet)
+      in
+        from /no-such-office/tablets (doesn't exist yet)
+        to   /no-such-office/plots (doesn't exist yet)
+      night
+        from /no-such-office/plots (doesn't exist yet)
+        to   /no-such-office/nas (doesn't exist yet)
+
+    WHERE A FILE IN EACH REGION WOULD TRAVEL (3)
+      /no-such-office/nas (doesn't exist yet)
+        written by night
+        stays here
+      /no-such-office/plots (doesn't exist yet)
+        written by in
+        -> /no-such-office/tablets/sample.txt  [out]
+           -> /no-such-office/plots/sample.txt  [in], back where it was
+        -> /no-such-office/nas/sample.txt  [night]
+      /no-such-office/tablets (doesn't exist yet)
+        written by out
+        -> /no-such-office/plots/sample.txt  [in]
+           -> /no-such-office/tablets/sample.txt  [out], back where it was
+           -> /no-such-office/nas/sample.txt  [night]
+
+    ACCEPTED (1)
+      repeated /no-such-office: field copy and backup
+        1 region
+
+    DATA COPIED REPEATEDLY (1)
+      /no-such-office/tablets (doesn't exist yet)
+        copied 2 times, by in, night
+
+    JOBS THAT COPY NOTHING (3)
+      job out: its source /no-such-office/plots doesn't exist
+      job in: its source /no-such-office/tablets doesn't exist
+      job night: its source /no-such-office/plots doesn't exist
+
+    3 jobs: 0 loops, 0 shared destinations, 1 region copied repeatedly, 0 not covered.
+    Accepted findings aren't counted.
+    Some jobs copy nothing.
+
+    """)
+}
+
+test "an endless journey is never accepted" with scenarios {
+  list = `
+    {"jobs": [
+      {"name": "out", "source": "/no-such-office/plots", "destination": "/no-such-office/nas"},
+      {"name": "in", "source": "/no-such-office/nas", "destination": "/no-such-office/plots/in"}],
+     "accept": [
+      {"kind": "repeated", "folder": "/no-such-office", "times": 1000, "why": "anything goes"}]}
+    `
+  expect_findings(list, """
+    JOBS (2)
+      out
+        from /no-such-office/plots (doesn't exist yet)
+        to   /no-such-office/nas (doesn't exist yet)
+      in
+        from /no-such-office/nas (doesn't exist yet)
+        to   /no-such-office/plots/in (doesn't exist yet)
+
+    WHERE A FILE IN EACH REGION WOULD TRAVEL (3)
+      /no-such-office/nas (doesn't exist yet)
+        written by out
+        -> /no-such-office/plots/in/sample.txt  [in]
+           -> /no-such-office/nas/in/sample.txt  [out]
+              -> /no-such-office/plots/in/in/sample.txt  [in], and on without end
+      /no-such-office/plots (doesn't exist yet)
+        -> /no-such-office/nas/sample.txt  [out]
+           -> /no-such-office/plots/in/sample.txt  [in]
+              -> /no-such-office/nas/in/sample.txt  [out], and on without end
+      /no-such-office/plots/in (doesn't exist yet)
+        written by in
+        -> /no-such-office/nas/in/sample.txt  [out]
+           -> /no-such-office/plots/in/in/sample.txt  [in]
+              -> /no-such-office/nas/in/in/sample.txt  [out], and on without end
+
+    ACCEPTED (1)
+      repeated /no-such-office: anything goes
+        nothing found
+
+    DATA COPIED REPEATEDLY (3)
+      /no-such-office/nas (doesn't exist yet)
+        copied without end, by in, out
+      /no-such-office/plots (doesn't exist yet)
+        copied without end, by out, in
+      /no-such-office/plots/in (doesn't exist yet)
+        copied without end, by out, in
+
+    JOBS THAT COPY NOTHING (2)
+      job out: its source /no-such-office/plots doesn't exist
+      job in: its source /no-such-office/nas doesn't exist
+
+    LOOPS THAT NEST COPIES EVER DEEPER (1)
+      out, then in
+        /no-such-office/plots/sample.txt
+        -> /no-such-office/nas/sample.txt  [out]
+        -> /no-such-office/plots/in/sample.txt  [in]
+        and around again, deeper each time
+
+    2 jobs: 1 loop, 0 shared destinations, 3 regions copied repeatedly, 0 not covered.
+    Some entries accept nothing.
+    Some jobs copy nothing.
+
+    """)
+}
+
+test "a faulty entry ends with 2" with scenarios {
+  list = `
+    {"jobs": [
+      {"name": "night", "source": "/no-such-office/plots", "destination": "/no-such-office/nas"},
+      {"name": "week", "source": "/no-such-office/nas", "destination": "/no-such-office/vault"}],
+     "accept": [{"folder": "/no-such-office/plots", "times": 2, "why": "meant", FIELDS}]}
+    `
+  (fields, message) = each(
+    (`"kind": "repeated", "jobs": ["night", "weekly"]`, `jobs: no job is named "weekly"`),
+    (`"kind": "uncovered"`, `the kind uncovered has no field "times"`),
+  )
+
+  with_list(list.replace("FIELDS", fields), () => {
+    expect run_command("jobs.json")
+      == CommandResult { exit_code: 2, stderr: "folder-survey: accept entry 1: {message}\n" }
   })
 }

@@ -2,7 +2,9 @@
 part proofs/prose
 
 import ./journey { Outcome }
-import ./report { EndReport, JobReport, LoopReport, RegionReport, Report, SharedDestination }
+import ./report {
+  EndReport, EntryReport, JobReport, LoopReport, RegionReport, Report, SharedDestination,
+}
 
 const max_copies_shown = 30
 const max_files_shown = 3
@@ -153,6 +155,16 @@ fn uncovered_entry(region: RegionReport) -> Text {
     + file_lines(region.folder, region.no_original, "with no original")
 }
 
+fn accepted_entry(entry: EntryReport) -> Text {
+  counts = [
+    (entry.regions.size, "region"),
+    (entry.files.size, "file"),
+    (entry.pairs.size, "pair"),
+  ].filter_map(((count, noun)) => if count > 0 { count.with_noun(noun) } else { none })
+  found = if entry.accepts_nothing() { Text("nothing found") } else { counts.join(", ") }
+  "  {entry.kind.name} {entry.folder}: {entry.why}\n    {found}\n"
+}
+
 fn summary(report: Report) -> Text {
   counts = [
     report.loops.size.with_noun("loop", "loops"),
@@ -161,6 +173,11 @@ fn summary(report: Report) -> Text {
     "{report.regions.count(region => region.lacks_cover())} not covered",
   ]
   var line = "{report.jobs.size.with_noun("job", "jobs")}: {counts.join(", ")}.\n"
+  if report.accepted.any(entry => not entry.accepts_nothing()) {
+    line.add("Accepted findings aren't counted.\n")
+  }
+
+  if report.accepted.any(entry => entry.is_finding()) { line.add("Some entries accept nothing.\n") }
   if not report.idle.is_empty() { line.add("Some jobs copy nothing.\n") }
   if report.verdict() is :incomplete {
     line.add("The survey is incomplete, so there may be more.\n")
@@ -191,6 +208,7 @@ pub fn as_prose(report: Report) -> Text {
       "WHERE A FILE IN EACH REGION WOULD TRAVEL",
       report.regions.map(region => travel_entry(region)),
     ),
+    section("ACCEPTED", report.accepted.map(entry => accepted_entry(entry))),
     section(uncovered_title, uncovered.map(region => uncovered_entry(region))),
     section("DATA COPIED REPEATEDLY", repeated.map(region => repeated_entry(region))),
     section(idle_title, report.idle.map(line => "  {line}\n")),

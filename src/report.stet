@@ -1,8 +1,9 @@
 // What a survey found, with jobs by their names and places by their paths. Every text in it is safe
 // to print.
 import json { Json }
+import ./allowance { Allowance }
 import ./atlas { Atlas, Location, shown }
-import ./jobs { Job }
+import ./jobs { Job, Kind }
 import ./journey { Journey, Outcome }
 import ./loops { Loop }
 import ./printable { printable }
@@ -38,6 +39,7 @@ pub data RegionReport {
   written_by: List<Text>,
   excluded_by: List<Text>,
   is_uncovered: Bool,
+  is_accepted: Bool,  // an entry accepts its repeating
   left_out: List<Text>,
   no_original: List<Text>,
   copy_count: Int,
@@ -46,11 +48,28 @@ pub data RegionReport {
   copies: List<CopyReport>,  // each is followed by the copies that are made of it
 }
 
-pub fn RegionReport.is_repeated(self) -> Bool { @copy_count > 1 }
+pub fn RegionReport.is_repeated(self) -> Bool { @copy_count > 1 and not @is_accepted }
 
 pub fn RegionReport.lacks_cover(self) -> Bool {
   @is_uncovered or not @left_out.is_empty() or not @no_original.is_empty()
 }
+
+// An entry of `accept`, with all that it accepts.
+pub data EntryReport {
+  kind: Kind,
+  folder: Text,
+  why: Text,
+  regions: List<Text>,
+  files: List<Text>,
+  pairs: List<SharedDestination>,
+}
+
+pub fn EntryReport.accepts_nothing(self) -> Bool {
+  @regions.is_empty() and @files.is_empty() and @pairs.is_empty()
+}
+
+// Scratch files come and go, but a copy that's no longer made may be a backup that has stopped.
+pub fn EntryReport.is_finding(self) -> Bool { @accepts_nothing() and @kind is not :uncovered }
 
 pub data Report {
   jobs: List<JobReport>,
@@ -59,6 +78,7 @@ pub data Report {
   regions: List<RegionReport>,
   idle: List<Text>,
   gaps: List<Text>,
+  accepted: List<EntryReport>,
 }
 
 pub Report is Json
@@ -138,7 +158,7 @@ fn copy_reports(jobs: [Job], network: Network, journey: Journey) -> List<CopyRep
   copies
 }
 
-fn region_report(jobs: [Job], network: Network, region: Region) -> RegionReport {
+fn region_report(jobs: [Job], survey: Survey, region: Region) -> RegionReport {
   RegionReport {
     folder: shown(region.folder),
     exists: region.exists,
@@ -149,12 +169,26 @@ fn region_report(jobs: [Job], network: Network, region: Region) -> RegionReport 
     written_by: region.writers.map(id => printable(jobs[id].name)),
     excluded_by: region.excluded_by.map(id => printable(jobs[id].name)),
     is_uncovered: region.is_at_risk(),
+    is_accepted: survey.allowances.any(it => it.accepts_region(survey.network, region)),
     left_out: region.left_out.map(file => shown(file)),
     no_original: region.no_original.map(file => shown(file)),
     copy_count: region.journey.copy_count(),
     is_endless: not region.journey.loops.is_empty(),
     is_cut_short: region.journey.is_cut_short,
-    copies: copy_reports(jobs, network, region.journey),
+    copies: copy_reports(jobs, survey.network, region.journey),
+  }
+}
+
+fn entry_report(survey: Survey, allowance: Allowance) -> EntryReport {
+  EntryReport {
+    kind: allowance.entry.terms.kind(),
+    folder: allowance.shown_folder(),
+    why: printable(allowance.entry.why),
+    regions: survey.regions.filter_map(region => {
+      if allowance.accepts_region(survey.network, region) { shown(region.folder) } else { none }
+    }),
+    files: [],
+    pairs: [],
   }
 }
 
@@ -206,6 +240,12 @@ pub fn Report.of(jobs: [Job], survey: Survey) -> Report {
     result.regions[at].copy_count == region.journey.copy_count()
   }
 
+  // A region is called accepted exactly when some one entry accepts it.
+  claim every at, region in survey.regions {
+    result.regions[at].is_accepted
+      == any allowance in survey.allowances { allowance.accepts_region(survey.network, region) }
+  }
+
   Report {
     jobs: List.filled_by(jobs.size, id => JobReport {
       name: printable(jobs[id].name),
@@ -214,9 +254,10 @@ pub fn Report.of(jobs: [Job], survey: Survey) -> Report {
     }),
     loops: survey.loops.map(found => loop_report(jobs, found)),
     shared_destinations: survey.clashes.map(clash => shared_destination(jobs, clash)),
-    regions: survey.regions.map(region => region_report(jobs, survey.network, region)),
+    regions: survey.regions.map(region => region_report(jobs, survey, region)),
     idle: survey.idle,
     gaps: survey.gaps,
+    accepted: survey.allowances.map(allowance => entry_report(survey, allowance)),
   }
 }
 
@@ -228,7 +269,7 @@ pub fn Report.verdict(self) -> Verdict {
       and @shared_destinations.size == 0
       and @idle.size == 0
       and every region in @regions {
-        region.copy_count <= 1
+        (region.copy_count <= 1 or region.is_accepted)
           and not region.is_uncovered
           and region.left_out.size + region.no_original.size == 0
       }
@@ -239,5 +280,6 @@ pub fn Report.verdict(self) -> Verdict {
     and @shared_destinations.is_empty()
     and @idle.is_empty()
     and not @regions.any(region => region.is_repeated() or region.lacks_cover())
+    and not @accepted.any(entry => entry.is_finding())
   if is_clean { :clean } else { :has_findings }
 }
