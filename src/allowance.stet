@@ -6,6 +6,7 @@ import ./leg { Place }
 import ./network { Network }
 import ./printable { printable }
 import ./regions { Region }
+import ./writers { Clash }
 
 // An entry, with the way to its real folder on each mount that the survey met. The report may put a
 // finding below any of them. There are none if the entry's path leads to no folder.
@@ -48,4 +49,21 @@ pub fn Allowance.accepts_region(self, network: Network, region: Region) -> Bool 
   if not @ways.any(way => region.folder.starts_with(way)) { return false }
   :repeated(times, jobs) = @entry.terms else return false
   region.journey.copy_count() > 1 and is_within_terms(network, region.journey, times, jobs)
+}
+
+// Whether the entry is for a shared destination at or above this one, and names both its writers.
+pub spec fn Allowance.allows_writers(self, clash: Clash) -> Bool {
+  @entry.terms is :shared(jobs)
+    and @reaches(clash.inner.to)
+    and jobs.has(clash.outer.job)
+    and jobs.has(clash.inner.job)
+}
+
+pub fn Allowance.accepts_pair(self, clash: Clash) -> Bool {
+  claim result == @allows_writers(clash)
+
+  :shared(jobs) = @entry.terms else return false
+  jobs.has(clash.outer.job)
+    and jobs.has(clash.inner.job)
+    and @ways.any(way => clash.inner.to.starts_with(way))
 }

@@ -110,3 +110,38 @@ test "an entry for repeated copies is a finding once there's only one" {
     expect report.accepted[0].accepts_nothing() and report.verdict() is :has_findings
   }
 }
+
+fn shared_by(folder: Str, jobs: [Size]) -> Entry {
+  Entry { folder, terms: :shared(jobs), why: "meant" }
+}
+
+test "a pair is accepted only in the entry's folder, though the same jobs meet elsewhere" {
+  with Ground = FakeGround.new([
+    "/srv/a/",
+    "/srv/b/maps/",
+    "/nas/inbox/",
+    "/nas/maps/",
+    "/nas/inbox/maps -> ../maps",
+  ]) {
+    jobs = [
+      job_of("a", "a", "/nas"),
+      Job { ..job_of("b", "b", "/nas/inbox"), follows_destination_links: true },
+    ]
+
+    report = report_of(jobs, [shared_by("/nas/inbox", [0, 1])])
+    expect report.accepted[0].pairs.map(pair => pair.folder) == ["/nas/inbox"]
+    expect report.shared_destinations.map(pair => pair.folder) == ["/nas/maps"]
+    expect report_of(jobs, [shared_by("/nas", [0, 1])]).verdict() is :clean
+  }
+}
+
+test "two entries that each name one of the writers don't add up" {
+  with Ground = FakeGround.new(["/srv/a/", "/srv/b/", "/srv/c/"]) {
+    jobs = ["a", "b", "c"].map(name => job_of(name, name, "/inbox"))
+    report = report_of(jobs, [shared_by("/inbox", [0, 1]), shared_by("/inbox", [1, 2])])
+    expect report.shared_destinations.map(pair => pair.writers.map(it => it.job)) == [["a", "c"]]
+
+    everyone = report_of(jobs, [shared_by("/inbox", [0, 1, 2])])
+    expect everyone.accepted[0].pairs.size == 3 and everyone.verdict() is :clean
+  }
+}

@@ -36,17 +36,16 @@ fn base_folder(list: Path) -> Text {
 
 fn main() -> u8 {
   // Unless it's 2, the code is 3 exactly for a survey with a gap. It's 0 only if there's no loop,
-  // no pair of writers, no idle job and nothing at risk for lack of cover.
+  // no idle job and nothing at risk for lack of cover.
   claim every Survey.of(_, _, _) returned survey {
     result == exit_failed or (result == 3) == (survey.gaps.size > 0)
   }
 
   claim every Survey.of(_, _, _) returned survey {
     if result == 0 {
-      survey.loops.size + survey.clashes.size + survey.idle.size == 0
-        and every region in survey.regions {
-          region.left_out.size + region.no_original.size == 0 and not region.is_at_risk()
-        }
+      survey.loops.size + survey.idle.size == 0 and every region in survey.regions {
+        region.left_out.size + region.no_original.size == 0 and not region.is_at_risk()
+      }
     }
   }
 
@@ -57,6 +56,15 @@ fn main() -> u8 {
       every region in survey.regions {
         region.journey.copy_count() <= 1
           or any allowance in survey.allowances { allowance.allows_copies(survey.network, region) }
+      }
+    }
+  }
+
+  // Or if two jobs write one file, unless one entry names them both.
+  claim every Survey.of(_, _, _) returned survey {
+    if result == 0 {
+      every clash in survey.clashes {
+        any allowance in survey.allowances { allowance.allows_writers(clash) }
       }
     }
   }

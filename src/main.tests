@@ -418,6 +418,14 @@ test "a region with both kinds of file shows the excluded first, and counts once
   })
 }
 
+// The same with --json, where only the report's spaces and line breaks may differ.
+fn expect_json_findings(list: Str, report: Str) {
+  with_list(list, () => {
+    stdout = json.pretty(report.words().list().join(" ")) + "\n"
+    expect run_command("--json jobs.json") == CommandResult { exit_code: 1, stdout }
+  })
+}
+
 test "--json gives every field of every region, in order" with scenarios {
   list = `
     {"jobs": [{"name": "night", "source": "/no-such-office/plots", "destination": "/no-such-office/nas"}]}
@@ -438,10 +446,7 @@ test "--json gives every field of every region, in order" with scenarios {
     "/no-such-office/nas/sample.txt", "generation": 1, "outcome": "fresh"}]}], "idle": ["job
     night: its source /no-such-office/plots doesn't exist"], "gaps": [], "accepted": []}
     `
-  with_list(list, () => {
-    stdout = json.pretty(report.words().list().join(" ")) + "\n"
-    expect run_command("--json jobs.json") == CommandResult { exit_code: 1, stdout }
-  })
+  expect_json_findings(list, report)
 }
 
 test "each entry counts the repeated regions that it accepts, and the others stay listed"
@@ -713,4 +718,105 @@ test "a faulty entry ends with 2" with scenarios {
     expect run_command("jobs.json")
       == CommandResult { exit_code: 2, stderr: "folder-survey: accept entry 1: {message}\n" }
   })
+}
+
+test "a pair of writers is accepted where it's meant, and a third writer isn't" with scenarios {
+  list = `
+    {"jobs": [
+      {"name": "a", "source": "/no-such-office/tablet-a", "destination": "/no-such-office/inbox"},
+      {"name": "b", "source": "/no-such-office/tablet-b", "destination": "/no-such-office/inbox"},
+      {"name": "c", "source": "/no-such-office/scans", "destination": "/no-such-office/inbox"}],
+     "accept": [
+      {"kind": "shared", "folder": "/no-such-office/inbox", "jobs": ["b", "a"], "why": "uploads"},
+      {"kind": "shared", "folder": "/no-such-office/inbox/pdf", "jobs": ["b", "c"],
+       "why": "scanned forms"}]}
+    `
+  expect_findings(list, """
+    JOBS (3)
+      a
+        from /no-such-office/tablet-a (doesn't exist yet)
+        to   /no-such-office/inbox (doesn't exist yet)
+      b
+        from /no-such-office/tablet-b (doesn't exist yet)
+        to   /no-such-office/inbox (doesn't exist yet)
+      c
+        from /no-such-office/scans (doesn't exist yet)
+        to   /no-such-office/inbox (doesn't exist yet)
+
+    WHERE A FILE IN EACH REGION WOULD TRAVEL (4)
+      /no-such-office/inbox (doesn't exist yet)
+        written by a, b, c
+        stays here
+      /no-such-office/scans (doesn't exist yet)
+        -> /no-such-office/inbox/sample.txt  [c]
+      /no-such-office/tablet-a (doesn't exist yet)
+        -> /no-such-office/inbox/sample.txt  [a]
+      /no-such-office/tablet-b (doesn't exist yet)
+        -> /no-such-office/inbox/sample.txt  [b]
+
+    ACCEPTED (2)
+      shared /no-such-office/inbox: uploads
+        1 pair
+      shared /no-such-office/inbox/pdf: scanned forms
+        nothing found
+
+    JOBS THAT COPY NOTHING (3)
+      job a: its source /no-such-office/tablet-a doesn't exist
+      job b: its source /no-such-office/tablet-b doesn't exist
+      job c: its source /no-such-office/scans doesn't exist
+
+    DESTINATIONS WITH TWO WRITERS (2)
+      /no-such-office/inbox
+        /no-such-office/tablet-a/sample.txt -> /no-such-office/inbox/sample.txt  [a]
+        /no-such-office/scans/sample.txt -> /no-such-office/inbox/sample.txt  [c]
+      /no-such-office/inbox
+        /no-such-office/tablet-b/sample.txt -> /no-such-office/inbox/sample.txt  [b]
+        /no-such-office/scans/sample.txt -> /no-such-office/inbox/sample.txt  [c]
+
+    3 jobs: 0 loops, 2 shared destinations, 0 regions copied repeatedly, 0 not covered.
+    Accepted findings aren't counted.
+    Some entries accept nothing.
+    Some jobs copy nothing.
+
+    """)
+}
+
+test "--json moves an accepted pair to its entry, and marks an accepted region" with scenarios {
+  list = `
+    {"jobs": [
+      {"name": "a", "source": "/no-such-office/plots", "destination": "/no-such-office/nas"},
+      {"name": "b", "source": "/no-such-office/plots", "destination": "/no-such-office/nas"}],
+     "accept": [
+      {"kind": "shared", "folder": "/no-such-office/nas", "jobs": ["a", "b"],
+       "why": "noon and night"},
+      {"kind": "repeated", "folder": "/no-such-office/plots", "times": 2, "why": "twice a day"}]}
+    `
+  expect_json_findings(list, `
+    {"jobs": [{"name": "a", "source": {"written": "/no-such-office/plots", "real":
+    "/no-such-office/plots", "exists": false, "links": []}, "destination": {"written":
+    "/no-such-office/nas", "real": "/no-such-office/nas", "exists": false, "links": []}},
+    {"name": "b", "source": {"written": "/no-such-office/plots", "real":
+    "/no-such-office/plots", "exists": false, "links": []}, "destination": {"written":
+    "/no-such-office/nas", "real": "/no-such-office/nas", "exists": false, "links": []}}],
+    "loops": [], "shared_destinations": [], "regions": [{"folder": "/no-such-office/nas",
+    "exists": false, "is_one_folder": false, "folder_count": 0, "file_count": 0,
+    "is_fully_counted": true, "written_by": ["a", "b"], "excluded_by": [], "is_uncovered":
+    false, "is_accepted": false, "left_out": [], "no_original": [], "copy_count": 0,
+    "is_endless": false, "is_cut_short": false, "copies": []}, {"folder":
+    "/no-such-office/plots", "exists": false, "is_one_folder": false, "folder_count": 0,
+    "file_count": 0, "is_fully_counted": true, "written_by": [], "excluded_by": [],
+    "is_uncovered": false, "is_accepted": true, "left_out": [], "no_original": [], "copy_count":
+    2, "is_endless": false, "is_cut_short": false, "copies": [{"job": "a", "from":
+    "/no-such-office/plots/sample.txt", "to": "/no-such-office/nas/sample.txt", "generation": 1,
+    "outcome": "fresh"}, {"job": "b", "from": "/no-such-office/plots/sample.txt", "to":
+    "/no-such-office/nas/sample.txt", "generation": 1, "outcome": "again"}]}], "idle": ["job a:
+    its source /no-such-office/plots doesn't exist", "job b: its source /no-such-office/plots
+    doesn't exist"], "gaps": [], "accepted": [{"kind": "shared", "folder":
+    "/no-such-office/nas", "why": "noon and night", "regions": [], "files": [], "pairs":
+    [{"folder": "/no-such-office/nas", "writers": [{"job": "a", "from":
+    "/no-such-office/plots/sample.txt", "to": "/no-such-office/nas/sample.txt"}, {"job": "b",
+    "from": "/no-such-office/plots/sample.txt", "to": "/no-such-office/nas/sample.txt"}]}]},
+    {"kind": "repeated", "folder": "/no-such-office/plots", "why": "twice a day", "regions":
+    ["/no-such-office/plots"], "files": [], "pairs": []}]}
+    `)
 }

@@ -179,7 +179,7 @@ fn region_report(jobs: [Job], survey: Survey, region: Region) -> RegionReport {
   }
 }
 
-fn entry_report(survey: Survey, allowance: Allowance) -> EntryReport {
+fn entry_report(jobs: [Job], survey: Survey, allowance: Allowance) -> EntryReport {
   EntryReport {
     kind: allowance.entry.terms.kind(),
     folder: allowance.shown_folder(),
@@ -188,8 +188,23 @@ fn entry_report(survey: Survey, allowance: Allowance) -> EntryReport {
       if allowance.accepts_region(survey.network, region) { shown(region.folder) } else { none }
     }),
     files: [],
-    pairs: [],
+    pairs: survey.clashes.filter_map(clash => {
+      if allowance.accepts_pair(clash) { shared_destination(jobs, clash) } else { none }
+    }),
   }
+}
+
+fn unaccepted_pairs(survey: Survey) -> List<Clash> {
+  claim every clash in survey.clashes {
+    result.has(clash) or any allowance in survey.allowances { allowance.allows_writers(clash) }
+  }
+
+  claim every clash in result {
+    survey.clashes.has(clash)
+      and every allowance in survey.allowances { not allowance.allows_writers(clash) }
+  }
+
+  survey.clashes.filter(clash => not survey.allowances.any(it => it.accepts_pair(clash)))
 }
 
 pub fn Report.of(jobs: [Job], survey: Survey) -> Report {
@@ -207,9 +222,9 @@ pub fn Report.of(jobs: [Job], survey: Survey) -> Report {
       }
   }
 
-  // So is each pair of writers.
-  claim result.shared_destinations.size == survey.clashes.size
-    and every at, clash in survey.clashes {
+  // So is each pair of writers that no entry accepts.
+  claim result.shared_destinations.size == unaccepted_pairs(survey).size
+    and every at, clash in unaccepted_pairs(survey) {
       writers = result.shared_destinations[at].writers
       writers.size == 2
         and (every writer in writers { writer.to == shown(clash.sample) })
@@ -253,11 +268,11 @@ pub fn Report.of(jobs: [Job], survey: Survey) -> Report {
       destination: end_report(survey.atlas, jobs[id].destination, survey.ends[id].destination),
     }),
     loops: survey.loops.map(found => loop_report(jobs, found)),
-    shared_destinations: survey.clashes.map(clash => shared_destination(jobs, clash)),
+    shared_destinations: unaccepted_pairs(survey).map(clash => shared_destination(jobs, clash)),
     regions: survey.regions.map(region => region_report(jobs, survey, region)),
     idle: survey.idle,
     gaps: survey.gaps,
-    accepted: survey.allowances.map(allowance => entry_report(survey, allowance)),
+    accepted: survey.allowances.map(allowance => entry_report(jobs, survey, allowance)),
   }
 }
 
