@@ -1,9 +1,9 @@
 // Decides which findings an entry of `accept` accepts.
 import ./atlas { shown }
 import ./jobs { Entry }
-import ./journey { Journey }
-import ./leg { Place }
+import ./leg { Place, is_inside }
 import ./network { Network }
+import ./pattern { excludes_file, excludes_way_to, is_excluded, is_folder_excluded }
 import ./printable { printable }
 import ./regions { Region }
 import ./writers { Clash }
@@ -35,20 +35,41 @@ pub spec fn Allowance.allows_copies(self, network: Network, region: Region) -> B
     }
 }
 
-fn is_within_terms(network: Network, journey: Journey, times: Int, jobs: List<Size>?) -> Bool {
+// Whether the entry is for lack of cover, and takes in this folder and so all that's below it.
+pub spec fn Allowance.allows_folder(self, folder: [Text]) -> Bool {
+  @entry.terms is :uncovered(narrowing) and any way in @ways {
+    way.is_prefix_of(folder)
+      and if narrowing is some(patterns) { is_folder_excluded(patterns, folder[way.size..]) }
+  }
+}
+
+fn Allowance.accepts_copies(self, network: Network, region: Region) -> Bool {
+  claim result == @allows_copies(network, region)
+
+  :repeated(times, jobs) = @entry.terms else return false
+  journey = region.journey
+  if not @ways.any(way => region.folder.starts_with(way)) { return false }
   if not journey.loops.is_empty() or journey.is_cut_short { return false }
   if journey.copy_count() > times { return false }
   named = jobs else return true
   journey.hops.all(hop => hop.outcome is :back or named.has(network.legs[hop.leg].job))
 }
 
+fn Allowance.accepts_folder(self, folder: [Text]) -> Bool {
+  claim result == @allows_folder(folder)
+
+  :uncovered(narrowing) = @entry.terms else return false
+  @ways.any(way => {
+    if not folder.starts_with(way) { return false }
+    patterns = narrowing else return true
+    excludes_way_to(patterns, folder[way.size..])
+  })
+}
+
 // A region that's no finding has nothing to accept.
 pub fn Allowance.accepts_region(self, network: Network, region: Region) -> Bool {
-  claim result == (region.journey.copy_count() > 1 and @allows_copies(network, region))
-
-  if not @ways.any(way => region.folder.starts_with(way)) { return false }
-  :repeated(times, jobs) = @entry.terms else return false
-  region.journey.copy_count() > 1 and is_within_terms(network, region.journey, times, jobs)
+  if region.is_at_risk() { return @accepts_folder(region.folder) }
+  region.journey.copy_count() > 1 and @accepts_copies(network, region)
 }
 
 // Whether the entry is for a shared destination at or above this one, and names both its writers.
@@ -66,4 +87,23 @@ pub fn Allowance.accepts_pair(self, clash: Clash) -> Bool {
   jobs.has(clash.outer.job)
     and jobs.has(clash.inner.job)
     and @ways.any(way => clash.inner.to.starts_with(way))
+}
+
+// Whether the entry is for lack of cover, and takes in this file.
+pub spec fn Allowance.allows_file(self, file: [Text]) -> Bool {
+  @entry.terms is :uncovered(narrowing) and any way in @ways {
+    is_inside(file, way)
+      and if narrowing is some(patterns) { is_excluded(patterns, file[way.size..]) }
+  }
+}
+
+pub fn Allowance.accepts_file(self, file: [Text]) -> Bool {
+  claim result == @allows_file(file)
+
+  :uncovered(narrowing) = @entry.terms else return false
+  @ways.any(way => {
+    if file.size <= way.size or not file.starts_with(way) { return false }
+    patterns = narrowing else return true
+    excludes_file(patterns, file[way.size..])
+  })
 }

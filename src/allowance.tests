@@ -2,6 +2,7 @@ import ./fake_ground { FakeGround }
 import ./ground { Ground }
 import ./helpers { job_of }
 import ./jobs { Job, JobList }
+import ./pattern { Pattern }
 import ./report { Report }
 import ./survey { Survey }
 
@@ -144,4 +145,56 @@ test "two entries that each name one of the writers don't add up" {
     everyone = report_of(jobs, [shared_by("/inbox", [0, 1, 2])])
     expect everyone.accepted[0].pairs.size == 3 and everyone.verdict() is :clean
   }
+}
+
+fn scratch(folder: Str, pattern: Str) -> Entry {
+  Entry { folder, terms: :uncovered([Pattern.parse(pattern)]), why: "meant" }
+}
+
+test "patterns start at the entry's folder, and have to leave out a region's own folder" {
+  (folder, pattern, is_accepted) = each(
+    ("office", "cache/", true),
+    ("office", "/maps/cache", true),
+    ("office", "maps/", true),
+    ("office/maps", "/cache", true),
+    ("office", "/cache", false),
+    ("office", "office", false),
+    ("office", "cache/*", false),
+    ("office", "*.png", false),
+    ("office/maps/cache", "*", false),
+  )
+
+  with Ground = FakeGround.new(["/srv/office/maps/cache/tile.png"]) {
+    report = report_of([job_of("night", "office", "/nas", "cache/")], [scratch(folder, pattern)])
+    expect report.accepted[0].regions == if is_accepted { ["/srv/office/maps/cache"] } else { [] }
+    expect (report.verdict() is :clean) == is_accepted
+  }
+}
+
+test "a listed file goes by its own path, though its region begins above the entry" {
+  with Ground = FakeGround.new(["/srv/office/a.tmp", "/srv/office/maps/b.tmp"]) {
+    jobs = [job_of("night", "office", "/nas", "*.tmp")]
+    entry = each(
+      anything_uncovered("office/maps"),
+      scratch("office", "maps/"),
+      scratch("office/maps", "/b.tmp"),
+    )
+    report = report_of(jobs, [entry, scratch("office", "a.tmp/")])
+    expect report.accepted.map(it => it.files) == [["/srv/office/maps/b.tmp"], []]
+    expect report.regions.flat_map(region => region.left_out) == ["/srv/office/a.tmp"]
+  }
+}
+
+test "accepting a region's files doesn't accept its repeating, nor the other way around" {
+  with Ground = FakeGround.new(["/srv/office/a.tmp"]) {
+    jobs = two_backups("office", exclude: "*.tmp")
+    expect report_of(jobs, [anything_uncovered("/")]).regions.any(region => region.is_repeated())
+    expect report_of(jobs, [copied("/", 9)]).regions.any(region => region.lacks_cover())
+  }
+}
+
+test "a gap can't be accepted" with Ground = FakeGround.new(["/srv/office/private locked"]) {
+  report = report_of(two_backups("office"), [copied("office", 2), anything_uncovered("office")])
+  expect report.gaps == ["/srv/office/private can't be read: permission denied"]
+  expect report.verdict() is :incomplete
 }

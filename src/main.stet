@@ -35,22 +35,31 @@ fn base_folder(list: Path) -> Text {
 }
 
 fn main() -> u8 {
-  // Unless it's 2, the code is 3 exactly for a survey with a gap. It's 0 only if there's no loop,
-  // no idle job and nothing at risk for lack of cover.
+  // Unless it's 2, the code is 3 exactly for a survey with a gap. It's 0 only if there's no loop
+  // and no idle job, whatever the entries say.
   claim every Survey.of(_, _, _) returned survey {
     result == exit_failed or (result == 3) == (survey.gaps.size > 0)
   }
 
   claim every Survey.of(_, _, _) returned survey {
+    if result == 0 { survey.loops.size + survey.idle.size == 0 }
+  }
+
+  // Nor is it 0 if a region or a file is at risk for lack of cover, unless one entry takes it in.
+  claim every Survey.of(_, _, _) returned survey {
     if result == 0 {
-      survey.loops.size + survey.idle.size == 0 and every region in survey.regions {
-        region.left_out.size + region.no_original.size == 0 and not region.is_at_risk()
+      every region in survey.regions {
+        (if region.is_at_risk() {
+          any allowance in survey.allowances { allowance.allows_folder(region.folder) }
+        })
+          and every file in region.left_out + region.no_original {
+            any allowance in survey.allowances { allowance.allows_file(file) }
+          }
       }
     }
   }
 
-  // Nor is it 0 if some region's journey makes more than one copy, unless one entry allows them
-  // all.
+  // Or if some region's journey makes several copies, unless one entry allows them all.
   claim every Survey.of(_, _, _) returned survey {
     if result == 0 {
       every region in survey.regions {

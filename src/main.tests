@@ -1,6 +1,7 @@
 // These tests run the real main on a simulated machine.
+import file_details
 import json
-import server/scenarios { CommandResult, run_command, write_file }
+import server/scenarios { CommandResult, main_host, run_command, write_file }
 
 fn with_list(list: Str, scene: fn()) {
   scenarios.run(main, autostart: false, files: [("jobs.json", list)], scene)
@@ -819,4 +820,202 @@ test "--json moves an accepted pair to its entry, and marks an accepted region" 
     {"kind": "repeated", "folder": "/no-such-office/plots", "why": "twice a day", "regions":
     ["/no-such-office/plots"], "files": [], "pairs": []}]}
     `)
+}
+
+const night =
+  `{"name": "night", "source": "office", "destination": "nas", "exclude": ["*.tmp", "cache/"]}`
+
+const week = `{"name": "week", "source": "nas", "destination": "vault"}`
+const office_files: List<Text> = ["plot.csv", "x.tmp", "cache/tile.png"]
+
+// The list accepts a second backup of `folder`, and the scratch files there.
+fn with_office(jobs: [Str], files: [Text], folder: Str, scene: fn()) {
+  list = `
+    {"jobs": [JOBS], "accept": [
+      {"kind": "repeated", "folder": "FOLDER", "times": 2, "why": "second backup"},
+      {"kind": "uncovered", "folder": "FOLDER", "match": ["*.tmp", "cache/"], "why": "scratch"}]}
+    `
+  with_list(list.replace("JOBS", jobs.join(", ")).replace("FOLDER", folder), () => {
+    for file in files { write_file("office/{file}", "") }
+    scene()
+  })
+}
+
+fn link(at: Path, target: Path) {
+  main_host().edit_disk(disk => with Fs, Disk, FileInfo, FileControl = edit disk {
+    file_details.make_symlink(target, at)
+  })
+}
+
+// `ending` is all that comes after the journeys.
+fn expect_ending(exit_code: u8, ending: Str) {
+  found = run_command("jobs.json")
+  expect found.stdout.cut_bytes("\n\nACCEPTED").1 == ending.strip_prefix("ACCEPTED")
+  expect found.exit_code == exit_code
+}
+
+test "a sound office ends with 0, however its entries spell it" with scenarios {
+  with_office([night, week], office_files, each("office", "alias"), () => {
+    link("alias", "office")
+    expect_ending(0, """
+      ACCEPTED (2)
+        repeated /here/office: second backup
+          1 region
+        uncovered /here/office: scratch
+          1 region, 1 file
+
+      2 jobs: 0 loops, 0 shared destinations, 0 regions copied repeatedly, 0 not covered.
+      Accepted findings aren't counted.
+
+      """)
+  })
+}
+
+test "scratch files may go" with scenarios {
+  with_office([night, week], ["plot.csv"], "office", () => {
+    expect_ending(0, """
+      ACCEPTED (2)
+        repeated /here/office: second backup
+          1 region
+        uncovered /here/office: scratch
+          nothing found
+
+      2 jobs: 0 loops, 0 shared destinations, 0 regions copied repeatedly, 0 not covered.
+      Accepted findings aren't counted.
+
+      """)
+  })
+}
+
+test "a second backup that has stopped is a finding" with scenarios {
+  with_office([night], office_files, "office", () => {
+    expect_ending(1, """
+      ACCEPTED (2)
+        repeated /here/office: second backup
+          nothing found
+        uncovered /here/office: scratch
+          1 region, 1 file
+
+      1 job: 0 loops, 0 shared destinations, 0 regions copied repeatedly, 0 not covered.
+      Accepted findings aren't counted.
+      Some entries accept nothing.
+
+      """)
+  })
+}
+
+test "other files stay listed, and so does a region whose files only happen to match"
+    with scenarios {
+  jobs = [night.replace(`"cache/"`, `"cache/", "*.bak", "old/"`)[..], week]
+  with_office(jobs, office_files + ["y.bak", "old/z.tmp"], "office", () => {
+    expect_ending(1, """
+      ACCEPTED (2)
+        repeated /here/office: second backup
+          1 region
+        uncovered /here/office: scratch
+          1 region, 1 file
+
+      REGIONS THAT NO JOB COVERS (2)
+        /here/office, only 1 file excluded by name
+          /here/office/y.bak
+        /here/office/old (files not counted)
+          excluded by night
+
+      2 jobs: 0 loops, 0 shared destinations, 0 regions copied repeatedly, 2 not covered.
+      Accepted findings aren't counted.
+
+      """)
+  })
+}
+
+test "a file with no original can be accepted, and a region only from its top" with scenarios {
+  list = `
+    {"survey": ["office"], "jobs": [UPLOAD], "accept": [
+      {"kind": "uncovered", "folder": "office", "match": ["/permit.pdf"], "why": "on paper"},
+      {"kind": "uncovered", "folder": "FOLDER", "why": "archived"}]}
+    `
+  (folder, exit_code, ending) = each(
+    (
+      "office/old/2019",
+      u8(1),
+      """
+            nothing found
+
+        REGIONS THAT NO JOB COVERS (1)
+          /here/office/old (1 file in 2 folders)
+
+        1 job: 0 loops, 0 shared destinations, 0 regions copied repeatedly, 1 not covered.
+        """,
+    ),
+    (
+      "office/old",
+      0,
+      """
+            1 region
+
+        1 job: 0 loops, 0 shared destinations, 0 regions copied repeatedly, 0 not covered.
+        """,
+    ),
+  )
+
+  with_upload(list.replace("FOLDER", folder), ["permit.pdf", "old/2019/a.pdf"], () => {
+    expect_ending(exit_code, """
+      ACCEPTED (2)
+        uncovered /here/office: on paper
+          1 file
+        uncovered /here/{folder}: archived
+      {ending}
+      Accepted findings aren't counted.
+
+      """)
+  })
+}
+
+test "an entry doesn't reach through a link in its folder" with scenarios {
+  scans = `{"name": "scans", "source": "scans", "destination": "nas/scans"}`
+  jobs = [night.replace(`"cache/"`, `"cache/", "/scans"`)[..], week, scans]
+  with_office(jobs, office_files, "office", () => {
+    write_file("scans/permit.pdf", "")
+    link("office/scanned", "../scans")
+    expect_ending(1, """
+      ACCEPTED (2)
+        repeated /here/office: second backup
+          1 region
+        uncovered /here/office: scratch
+          1 region, 1 file
+
+      DATA COPIED REPEATEDLY (1)
+        /here/scans (1 file in 1 folder)
+          copied 2 times, by scans, week
+
+      3 jobs: 0 loops, 0 shared destinations, 1 region copied repeatedly, 0 not covered.
+      Accepted findings aren't counted.
+
+      """)
+  })
+}
+
+test "--json moves accepted files to their entries, in the report's order" with scenarios {
+  list = `
+    {"survey": ["office"], "jobs": [UPLOAD], "accept": [
+      {"kind": "uncovered", "folder": "office", "match": ["a.*", "x.tmp", "old/"], "why": "one\ntwo"},
+      {"kind": "uncovered", "folder": "office/a.pdf", "why": "no folder"}]}
+    `
+  with_upload(list, ["a.pdf", "b.pdf", "x.tmp", "y.tmp", "old/c.pdf"], () => {
+    report = json.decode<Report>(run_command("--json jobs.json").stdout)
+    (office, old_files) = (report.regions[0], report.regions[1])
+    expect office.left_out == ["/here/office/y.tmp"]
+      and office.no_original == ["/here/office/b.pdf"]
+    expect office.file_count == 5 and not office.is_accepted
+    expect old_files.is_uncovered and old_files.is_accepted
+    expect report.accepted.map(it => (it.folder, it.why, it.regions, it.files)) == [
+      (
+        "/here/office",
+        `one\x0atwo`,
+        ["/here/office/old"],
+        ["/here/office/x.tmp", "/here/office/a.pdf"],
+      ),
+      ("office/a.pdf", "no folder", [], []),
+    ]
+  })
 }

@@ -149,6 +149,12 @@ pub spec fn is_folder_excluded(patterns: [Pattern], folder: [Text]) -> Bool {
   }
 }
 
+pub fn excludes_way_to(patterns: [Pattern], folder: [Text]) -> Bool {
+  claim result == is_folder_excluded(patterns, folder)
+
+  patterns.any(pattern => fits_beginning(pattern.parts, folder, 1))
+}
+
 // A file is excluded if a pattern matches a folder on the way to it, or if one that isn't only for
 // folders matches the file.
 pub spec fn is_excluded(patterns: [Pattern], file: [Text]) -> Bool {

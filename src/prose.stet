@@ -195,7 +195,9 @@ pub fn as_prose(report: Report) -> Text {
   }
 
   claim every region in report.regions {
-    if region.is_uncovered or region.left_out.size > 0 or region.no_original.size > 0 {
+    if (region.is_uncovered and not region.is_accepted)
+        or region.left_out.size > 0
+        or region.no_original.size > 0 {
       has_under(result, uncovered_title, uncovered_entry(region))
     }
   }

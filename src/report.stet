@@ -5,6 +5,7 @@ import ./allowance { Allowance }
 import ./atlas { Atlas, Location, shown }
 import ./jobs { Job, Kind }
 import ./journey { Journey, Outcome }
+import ./leg { Place }
 import ./loops { Loop }
 import ./printable { printable }
 import ./network { Network }
@@ -39,7 +40,7 @@ pub data RegionReport {
   written_by: List<Text>,
   excluded_by: List<Text>,
   is_uncovered: Bool,
-  is_accepted: Bool,  // an entry accepts its repeating
+  is_accepted: Bool,  // an entry accepts its repeating, or that all of it is uncovered
   left_out: List<Text>,
   no_original: List<Text>,
   copy_count: Int,
@@ -51,7 +52,7 @@ pub data RegionReport {
 pub fn RegionReport.is_repeated(self) -> Bool { @copy_count > 1 and not @is_accepted }
 
 pub fn RegionReport.lacks_cover(self) -> Bool {
-  @is_uncovered or not @left_out.is_empty() or not @no_original.is_empty()
+  (@is_uncovered and not @is_accepted) or not @left_out.is_empty() or not @no_original.is_empty()
 }
 
 // An entry of `accept`, with all that it accepts.
@@ -158,6 +159,19 @@ fn copy_reports(jobs: [Job], network: Network, journey: Journey) -> List<CopyRep
   copies
 }
 
+fn unaccepted_files(allowances: [Allowance], files: [Place]) -> List<Text> {
+  claim result
+    == files.filter(file => not allowances.any(it => it.allows_file(file))).map(file => shown(file))
+
+  files.filter_map(file => {
+    if allowances.any(it => it.accepts_file(file)) { none } else { shown(file) }
+  })
+}
+
+fn accepted_files(allowance: Allowance, files: [Place]) -> List<Text> {
+  files.filter_map(file => if allowance.accepts_file(file) { shown(file) } else { none })
+}
+
 fn region_report(jobs: [Job], survey: Survey, region: Region) -> RegionReport {
   RegionReport {
     folder: shown(region.folder),
@@ -170,8 +184,8 @@ fn region_report(jobs: [Job], survey: Survey, region: Region) -> RegionReport {
     excluded_by: region.excluded_by.map(id => printable(jobs[id].name)),
     is_uncovered: region.is_at_risk(),
     is_accepted: survey.allowances.any(it => it.accepts_region(survey.network, region)),
-    left_out: region.left_out.map(file => shown(file)),
-    no_original: region.no_original.map(file => shown(file)),
+    left_out: unaccepted_files(survey.allowances, region.left_out),
+    no_original: unaccepted_files(survey.allowances, region.no_original),
     copy_count: region.journey.copy_count(),
     is_endless: not region.journey.loops.is_empty(),
     is_cut_short: region.journey.is_cut_short,
@@ -187,7 +201,9 @@ fn entry_report(jobs: [Job], survey: Survey, allowance: Allowance) -> EntryRepor
     regions: survey.regions.filter_map(region => {
       if allowance.accepts_region(survey.network, region) { shown(region.folder) } else { none }
     }),
-    files: [],
+    files: survey.regions.flat_map(region => {
+      accepted_files(allowance, region.left_out) + accepted_files(allowance, region.no_original)
+    }),
     pairs: survey.clashes.filter_map(clash => {
       if allowance.accepts_pair(clash) { shared_destination(jobs, clash) } else { none }
     }),
@@ -244,10 +260,8 @@ pub fn Report.of(jobs: [Job], survey: Survey) -> Report {
     told.folder == shown(region.folder)
       and told.is_uncovered
         == (region.is_uncovered and (region.file_count > 0 or not region.is_one_folder))
-      and told.left_out.size == region.left_out.size
-      and (every i, file in region.left_out { told.left_out[i] == shown(file) })
-      and told.no_original.size == region.no_original.size
-      and every i, file in region.no_original { told.no_original[i] == shown(file) }
+      and told.left_out == unaccepted_files(survey.allowances, region.left_out)
+      and told.no_original == unaccepted_files(survey.allowances, region.no_original)
   }
 
   // Each region has its own journey's count of copies.
@@ -284,8 +298,7 @@ pub fn Report.verdict(self) -> Verdict {
       and @shared_destinations.size == 0
       and @idle.size == 0
       and every region in @regions {
-        (region.copy_count <= 1 or region.is_accepted)
-          and not region.is_uncovered
+        (region.is_accepted or (region.copy_count <= 1 and not region.is_uncovered))
           and region.left_out.size + region.no_original.size == 0
       }
   }

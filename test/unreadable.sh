@@ -67,7 +67,14 @@ expect_gap "survey folder office/hr/pay was left out: access is denied"
 survey "$plots, \"follow_source_links\": true"
 expect_gap "job a: source: at pay, the link can't be followed: access is denied"
 
-# It isn't one behind a link that isn't followed. Where it's excluded, it's just not covered.
+# No entry accepts a gap, and one that can't be followed adds none.
+survey "$office" '"accept": [{"kind": "uncovered", "folder": "office", "why": "private"}],'
+expect_gap "$here/office/hr can't be read: access is denied"
+survey "$plots" '"accept": [{"kind": "uncovered", "folder": "office/hr/pay", "why": "private"}],'
+expect_code 0
+grep -qxF '  uncovered office/hr/pay: private' out || give_up "expected the entry as written"
+
+# A locked folder is no gap behind a link that isn't followed. If excluded, it's just not covered.
 survey "$plots"
 expect_code 0
 survey "$office, \"exclude\": [\"hr\"]"
