@@ -6,7 +6,7 @@ import random
 import ./fake_ground { FakeGround }
 import ./ground { Ground }
 import ./helpers { job_of }
-import ./jobs { Job, JobList }
+import ./jobs { Entry, Job, JobList }
 import ./survey { Survey }
 
 // A folder's path ends with a slash. A whole path also begins with one.
@@ -30,6 +30,7 @@ pub data World {
   file_links: Map<Text, Text> = Map(),  // each with the file that it leads to
   jobs: List<WorldJob> = [],
   expected: List<Text> = [],
+  entries: List<Entry> = [],
 }
 
 pub const names: List<Text> = ["a", "b", "ab"]
@@ -46,7 +47,7 @@ fn random_folder(edit rng: random.Rng) -> Text {
   "/" + List.filled_by(depth, _ => pick(edit rng, names) + "/").join("")
 }
 
-fn random_pattern(edit rng: random.Rng) -> Text {
+pub fn random_pattern(edit rng: random.Rng) -> Text {
   if rng.below(12) == 0 { return "*.txt" }  // This makes the survey choose another sample.
   length = 1 + rng.below(3)
   var parts = List.filled_by(length, _ => pick(edit rng, names + wildcards))
@@ -55,7 +56,7 @@ fn random_pattern(edit rng: random.Rng) -> Text {
 }
 
 // Half of these paths exist.
-fn World.random_path(self, edit rng: random.Rng) -> Text {
+pub fn World.random_path(self, edit rng: random.Rng) -> Text {
   if rng.below(2) == 0 { random_folder(edit rng) } else { pick(edit rng, @folders.keys()[1..]) }
 }
 
@@ -67,15 +68,19 @@ fn World.random_source(self, edit rng: random.Rng) -> Text {
   pick(edit rng, made) + if rng.below(4) == 0 { pick(edit rng, names) + "/" } else { Text("") }
 }
 
+pub fn rules_of(patterns: [Text]) -> glob.Gitignore {
+  lines = patterns.map(rule => if rule.starts_with("/") { rule } else { "**/{rule}" })
+  glob.parse_gitignore(lines.join("\n"))
+}
+
 fn World.random_job(self, edit rng: random.Rng) -> WorldJob {
   exclude = List.filled_by(rng.below(3), _ => random_pattern(edit rng))
-  lines = exclude.map(rule => if rule.starts_with("/") { rule } else { "**/{rule}" })
   WorldJob {
     name: "{@jobs.size}",
     source: @random_source(edit rng),
     destination: @random_path(edit rng),
     exclude,
-    rules: glob.parse_gitignore(lines.join("\n")),
+    rules: rules_of(exclude),
     follows_source_links: rng.below(3) > 0,
     follows_destination_links: rng.below(3) > 0,
   }
@@ -142,6 +147,7 @@ pub fn World.list(self) -> JobList {
       follows_destination_links: job.follows_destination_links,
     }),
     expected: @expected,
+    entries: @entries,
   }
 }
 
