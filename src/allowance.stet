@@ -68,6 +68,12 @@ fn Allowance.accepts_folder(self, folder: [Text]) -> Bool {
 
 // A region that's no finding has nothing to accept.
 pub fn Allowance.accepts_region(self, network: Network, region: Region) -> Bool {
+  claim if region.stays_if_uncovered() {
+    result
+      == ((region.is_at_risk() and @allows_folder(region.folder))
+        or (region.journey.copy_count() > 1 and @allows_copies(network, region)))
+  }
+
   if region.is_at_risk() { return @accepts_folder(region.folder) }
   region.journey.copy_count() > 1 and @accepts_copies(network, region)
 }

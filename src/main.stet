@@ -78,6 +78,13 @@ fn main() -> u8 {
     }
   }
 
+  // Or if a second backup or a second writer that the list expects has stopped.
+  claim every Survey.of(_, _, _) returned survey {
+    if result == 0 {
+      every allowance in survey.allowances { survey.bears_out(allowance) }
+    }
+  }
+
   // What's printed is the whole report, as prose unless JSON was asked for.
   claim result == exit_failed
     or (any cli.read<Options>(_, _, _, _, _) returned asked { asked.json })

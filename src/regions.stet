@@ -33,6 +33,11 @@ pub fn Region.is_at_risk(self) -> Bool {
   @is_uncovered and not (@is_one_folder and @file_count == 0)
 }
 
+// No region is both uncovered and copied repeatedly, so accepting one can't hide the other.
+pub spec fn Region.stays_if_uncovered(self) -> Bool {
+  if @is_uncovered { @journey.hops.size == 0 }
+}
+
 pub spec fn is_copied(network: Network, file: [Text]) -> Bool {
   any leg in network.legs { leg.takes(file) }
 }
@@ -116,6 +121,10 @@ fn kinds_of(
   claim result.size == atlas.folders.size
   claim every id, kind in result {
     if kind is not none { atlas.is_real(id) }
+  }
+
+  claim every id, kind in result {
+    if kind?.is_uncovered == true { expected.has(id) and atlas.folders[id].exists }
   }
 
   claim every id in expected {
@@ -245,6 +254,7 @@ pub fn find_regions(
   proved require habits.are_true(atlas, network, max_hops) and max_hops > 0
   proved require every id in expected { habits.of_folder.has(id) }
   claim every id in expected { shows_cover_of(result, atlas, network, id) }
+  claim every region in result { region.stays_if_uncovered() }
   claim every region in result {
     region.journey.start == region.folder + [network.sample_name]
       and region.journey.is_possible(network)
@@ -262,6 +272,7 @@ pub fn find_regions(
         and region.journey.is_whole(network, max_hops)
     }
 
+    invariant every region in regions { region.stays_if_uncovered() }
     invariant tops.size == regions.size and every at, top in tops {
       top < id and regions[at].folder == way_to(atlas.folders, top)
     }
@@ -304,12 +315,18 @@ pub fn find_regions(
     } else {
       sample = network.sample_in(atlas.place(id))
       excluding = network.legs_from(sample).filter(leg => network.legs[leg].excludes(sample))
+      journey = follow(network, sample, max_hops)
+      prove if kind.is_uncovered { journey.hops.size == 0 } by {
+        prove kind.is_true_of(atlas, network, id)
+        uncopied_file_stays(journey, network)
+      }
+
       region_of[id] = regions.size
       spec tops = tops + [id]
       regions.push(Region {
         folder: atlas.place(id),
         exists: folder.exists,
-        journey: follow(network, sample, max_hops),
+        journey,
         writers: jobs_of(network, habits.all[kind.habit].writers),
         excluded_by: jobs_of(network, excluding),
         is_uncovered: kind.is_uncovered,

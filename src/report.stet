@@ -194,6 +194,12 @@ fn region_report(jobs: [Job], survey: Survey, region: Region) -> RegionReport {
 }
 
 fn entry_report(jobs: [Job], survey: Survey, allowance: Allowance) -> EntryReport {
+  claim result.kind == allowance.entry.terms.kind()
+  claim (result.regions.size > 0)
+    == any region in survey.regions { allowance.accepts_region(survey.network, region) }
+  claim (result.pairs.size > 0) == any clash in survey.clashes { allowance.allows_writers(clash) }
+  claim if result.files.size > 0 { result.kind is :uncovered }
+
   EntryReport {
     kind: allowance.entry.terms.kind(),
     folder: allowance.shown_folder(),
@@ -275,6 +281,12 @@ pub fn Report.of(jobs: [Job], survey: Survey) -> Report {
       == any allowance in survey.allowances { allowance.accepts_region(survey.network, region) }
   }
 
+  // An entry for repeated copies or shared writers is a finding if it accepts none.
+  claim result.accepted.size == survey.allowances.size
+    and every at, allowance in survey.allowances {
+      result.accepted[at].is_finding() or survey.bears_out(allowance)
+    }
+
   Report {
     jobs: List.filled_by(jobs.size, id => JobReport {
       name: printable(jobs[id].name),
@@ -297,6 +309,7 @@ pub fn Report.verdict(self) -> Verdict {
     @loops.size == 0
       and @shared_destinations.size == 0
       and @idle.size == 0
+      and (every entry in @accepted { not entry.is_finding() })
       and every region in @regions {
         (region.is_accepted or (region.copy_count <= 1 and not region.is_uncovered))
           and region.left_out.size + region.no_original.size == 0

@@ -31,6 +31,17 @@ pub data Survey {
   expected: ProofOnly<Set<FolderId>>,  // the folders that ought to be covered
 }
 
+// Whether the copies or the writers that an entry expects are still there.
+pub spec fn Survey.bears_out(self, allowance: Allowance) -> Bool {
+  match allowance.entry.terms {
+    :repeated(_, _) => any region in @regions {
+      region.journey.copy_count() > 1 and allowance.allows_copies(@network, region)
+    }
+    :shared(_) => any clash in @clashes { allowance.allows_writers(clash) }
+    :uncovered(_) => true
+  }
+}
+
 spec fn real_place(atlas: Atlas, id: FolderId) -> [Text] {
   way_to(atlas.folders, atlas.folders.get(id)?.real else root)
 }
@@ -489,6 +500,8 @@ pub fn Survey.of(list: JobList, base: Str, limit: Int) -> Survey {
   claim every id in result.expected {
     shows_cover_of(result.regions, result.atlas, result.network, id)
   }
+
+  claim every region in result.regions { region.stays_if_uncovered() }
 
   // Findings are accepted on the list's own terms, and no others.
   claim result.allowances.size == list.entries.size
