@@ -26,8 +26,6 @@ proof fn first_hop_decides(habit: Habit, network: Network, file: [Text], max_hop
 proof fn uncopied_file_stays(journey: Journey, network: Network) {
   require journey.is_possible(network), not is_copied(network, journey.start)
   claim journey.hops.size == 0
-
-  if journey.hops.size > 0 { prove network.legs[journey.hops[0].leg].takes(journey.start) }
 }
 
 proof fn copied_as_sample_is(network: Network, wildcards: [Wildcard], folder: [Text], name: Text) {
