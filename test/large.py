@@ -10,9 +10,10 @@ import time
 PROJECTS = int(sys.argv[1]) if len(sys.argv) > 1 else 50
 
 
-def survey(title, jobs, exit_code, folders=()):
+def survey(title, jobs, exit_code, folders=(), accept=()):
+    named = [{"name": str(n), **job} for n, job in enumerate(jobs)]
     with open("jobs.json", "w") as file:
-        json.dump({"survey": list(folders), "jobs": [{"name": str(n), **job} for n, job in enumerate(jobs)]}, file)
+        json.dump({"survey": list(folders), "jobs": named, "accept": list(accept)}, file)
     began = time.time()
     run = subprocess.run([os.environ["PROGRAM"], "--json", "jobs.json"], capture_output=True)
     print(f"{title}: {time.time() - began:.1f} s, {len(run.stdout)} bytes")
@@ -39,6 +40,15 @@ report = survey("office", jobs, 1, ["office"])
 uncovered = [region for region in report["regions"] if region["is_uncovered"]]
 assert [(os.path.relpath(r["folder"]), r["file_count"]) for r in uncovered] == [("office/d39", 15 * PROJECTS)]
 assert sum(len(region["left_out"]) for region in report["regions"]) == 39 * 3 * PROJECTS
+
+# The same office is clean once each department has accepted what it means.
+accept = [{"kind": "uncovered", "folder": "office/d39", "why": "closed"}]
+for n in range(39):
+    accept.append({"kind": "repeated", "folder": f"office/d{n}", "times": 2, "why": "second backup"})
+    accept.append({"kind": "uncovered", "folder": f"office/d{n}", "match": ["*.tmp"], "why": "scratch"})
+report = survey("accepted office", jobs, 0, ["office"], accept)
+assert [(len(entry["regions"]), len(entry["files"])) for entry in report["accepted"]] == (
+    [(1, 0)] + [(1, 0), (0, 3 * PROJECTS)] * 39)
 
 # Each department's files now have their originals in the first, but for those that it has lost.
 for project in range(PROJECTS):
