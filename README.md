@@ -37,10 +37,10 @@ To install it, build with `stet release -o out/folder-survey`, and ship the fold
 | `--json` | Prints the whole report as JSON. The prose shortens long lists of copies and files. |
 | `--limit N` | Follows at most N copies of one file, about N links for one job, and N missing names in the search for what would make one folder. It's 10,000 by default. |
 
-It exits with 0 if it found nothing, 1 if it found something, and 2 if it couldn't use the list or
-print the report. It exits with 3 if it couldn't read a folder, follow a link or stay within the
-limit, or if a job would put a folder in place of a link that it or another job follows. It lists
-those gaps under NOT SURVEYED, after what it did find.
+It exits with 0 if it found nothing but what the list accepts, 1 if it found something else, and 2
+if it couldn't use the list or print the report. It exits with 3 if it couldn't read a folder,
+follow a link or stay within the limit, or if a job would put a folder in place of a link that it or
+another job follows. It lists those gaps under NOT SURVEYED, after what it did find.
 
 ## The list of jobs
 
@@ -81,6 +81,32 @@ those gaps under NOT SURVEYED, after what it did find.
 | `*.tmp`, `plot-??`, `[Tt]humbs.db` | names that match, as in the shell, including hidden ones |
 | `/maps/**/old` | `old` at any depth in `maps`, even directly in it |
 
+## Accepting what's meant
+
+A second backup or an excluded cache is a finding like any other. To keep a nightly survey quiet
+until something changes, add `accept` to the list:
+
+```json
+"accept": [
+  {"kind": "repeated", "folder": "office", "times": 2, "why": "second backup"},
+  {"kind": "uncovered", "folder": "office", "match": ["*.tmp", "cache/"], "why": "scratch"},
+  {"kind": "shared", "folder": "nas/inbox", "jobs": ["a", "b"], "why": "uploads"}]
+```
+
+| Kind | Accepts, at or below `folder` |
+|-|-|
+| `repeated` | A region that's copied at most `times` times and, if `jobs` is given, only by those jobs. A trip back counts for neither. Never a journey that's endless or reaches the limit. |
+| `shared` | A pair of writers that are both in `jobs`. |
+| `uncovered` | Uncovered regions and listed files. If `match` is given, only those that its patterns would leave out as exclusions from `folder`. For a region they have to leave out its own folder. |
+
+- `folder` is read and followed as a job's source is, and needn't exist. It splits no region.
+- Entries don't add up: one alone has to accept a finding. Loops, jobs that copy nothing and gaps
+  can't be accepted.
+- Accepted findings leave their sections, the summary's counts and the exit code. ACCEPTED counts
+  them under each entry, and `--json` lists them there.
+- A `repeated` or `shared` entry that accepts nothing is itself a finding, since a backup may have
+  stopped. An `uncovered` one isn't.
+
 ## What's proved, and what's only tested
 
 The proofs start from the parsed list, and from the folders and links that the survey met on the
@@ -88,8 +114,8 @@ disk. They treat a job as *legs*: one for its source, and one for each link or m
 
 Proved:
 
-- **Paths.** No path in a list that's accepted has a `*`, a backtick or a variable. That other paths
-  are accepted is only tested.
+- **Paths.** No path in a list that's used has a `*`, a backtick or a variable. That other paths
+  aren't refused is only tested.
 - **Identity.** Two folders that the survey has met are one exactly when the system gave them the
   same device and inode.
 - **Legs.** Given a job's two ends, and the links and mounts found below them, each leg reads and
@@ -125,9 +151,14 @@ Proved:
   the limit, or a job's exclusion singles out the sample's name.
 - **The report.** It has each gap, each job that copies nothing, each loop with its sample and
   steps, each pair of writers, each uncovered region but for one folder with no files, and each file
-  that's listed. The prose that's printed has each of those after its heading, though for the files
-  only their region is proved to be named. Unless it's 2, the exit code is 3 exactly
-  when there's a gap. It's 0 only with none of those, and no region that's copied repeatedly.
+  that's listed. The prose that's printed has each of those after its heading, unless it's accepted,
+  though for the files only their region is proved to be named. Unless it's 2, the exit code is 3
+  exactly when there's a gap. It's 0 only if none of those is left, nor a region that's copied
+  repeatedly.
+- **Accepting.** Given where each entry's folder is, a region, a pair or a file is accepted exactly
+  when one entry allows all of it, by the table above. No loop, gap or job that copies nothing is
+  ever left out, and each region keeps its count of copies. The exit code isn't 0 if a `repeated` or
+  `shared` entry accepts nothing. Finding an entry's folder is only tested.
 
 The limits in package.stet, which the build and the runtime enforce, allow no writing, no other
 program and no network.
@@ -149,14 +180,18 @@ Only tested:
 - That a file is said to have no original only if it has none, and that links to files are followed
   rightly. These are compared with a model in about 900 more worlds, full of files and links to
   them.
+- That entries go by real folders, that each lists all that it accepts, and that they change nothing
+  else in the report. Surveys of 1,000 more worlds, with and without entries, are compared with a
+  model. The section ACCEPTED and the summary are tested by examples.
 - Noticing the other gaps, such as a link that can't be followed. In about 300 of those worlds, each
   name is made unreadable in turn, and a survey with no gap has to keep all its findings. Nor may
   any survey then list a job that can work. A script gives the built program real folders that it
   may not read.
 - The wildcards that the proof leaves out, which are compared with a model on all short names over a
   small alphabet, and that matching stays quick on deep paths.
-- Reading the list and its exclusions, the counts of folders and files, listing a whole journey,
-  escaping names, writing JSON, and that the exit code is 2 only for a bad list or lost output.
+- Reading the list, its exclusions and its entries, the counts of folders and files, listing a whole
+  journey, escaping names, writing JSON, and that the exit code is 2 only for a bad list or lost
+  output.
 
 78 jobs over a million files in 340,000 folders took 6 s and 320 MB, on a local disk. Looking for an
-original of nearly every file took 3 s more.
+original of nearly every file took 3 s more, and each entry of `accept` about 10 ms more.
