@@ -149,12 +149,12 @@ Proved:
 - **Gaps.** There's a gap if a job's path leads to no folder, a folder that a walk entered can't be
   listed, a name can't be looked at in a folder that ought to be covered, a region's journey reaches
   the limit, or a job's exclusion singles out the sample's name.
-- **The report.** It has each gap, each job that copies nothing, each loop with its sample and
-  steps, each pair of writers, each uncovered region but for one folder with no files, and each file
-  that's listed. The prose that's printed has each of those after its heading, unless it's accepted,
-  though for the files only their region is proved to be named. Unless it's 2, the exit code is 3
-  exactly when there's a gap. It's 0 only if none of those is left, nor a region that's copied
-  repeatedly.
+- **The report.** It has each gap, each job that copies nothing, and each loop with its sample and
+  steps. Unless they're accepted, it also has each pair of writers, each uncovered region but for
+  one folder with no files, and each file that's listed. The prose that's printed has each of those
+  after its heading, though for the files only their region is proved to be named. Unless it's 2,
+  the exit code is 3 exactly when there's a gap. It's 0 only with none of those, and no region
+  that's copied repeatedly and isn't accepted.
 - **Accepting.** Given where each entry's folder is, a region, a pair or a file is accepted exactly
   when one entry allows all of it, by the table above. No loop, gap or job that copies nothing is
   ever left out, and each region keeps its count of copies. The exit code isn't 0 if a `repeated` or
