@@ -1,9 +1,12 @@
 # Notes
 
 ## Open questions
-- **Is a region `is_accepted` when all its listed files are?** The ticket says "its whole lack of
-  cover". That's read as a region that's uncovered as a whole. Accepted files only leave their lists,
-  or the flag couldn't say whether the same region's repeating was accepted.
+- **Is an away job listed if it has another fault?** The ticket says that it isn't listed under JOBS
+  THAT COPY NOTHING. But one that's behind a broken link, or copies onto itself, wouldn't work with
+  its tablet plugged in either. Rule 8 outranks the ticket there, so it's listed for that fault alone.
+- **What if an away job's destination is inside its own source?** The mark makes the folders above
+  the destination, and doesn't make the source. Here the source is one of those folders, and it's
+  counted as going to be made.
 
 ## Rules that must always hold
 1. No job is ever run, and the survey changes nothing on the disk.
@@ -29,6 +32,9 @@
     file beyond the entry is always reported.
 13. `accept` never changes or hides a journey, a loop, a job that copies nothing or a gap.
 14. Entries go by real folders, however they're spelled.
+15. A marked job, one with `removable_source`, whose source is missing is always shown as away, and
+    that's never a finding.
+16. With its source plugged in, a marked job is surveyed exactly as an unmarked one is.
 
 ## Other rules
 - The list of jobs is a JSON file of our own. No crontab or script is read.
@@ -47,7 +53,8 @@
   missing field or another kind's, a null, `times` below 2, an empty `jobs` or `match`, a `shared`
   without two different jobs, or a path or a pattern that a job couldn't have.
 - In JSON, accepted pairs and files move from their lists to `accepted`. An accepted region only
-  gains `is_accepted`.
+  gains `is_accepted`. That's for its repeating, or for being uncovered as a whole, and not for
+  having all its listed files accepted.
 - Rules that include files are refused, and so is a remote path. A path with a variable or a
   wildcard is refused for that, even if it also looks remote or begins with `~`.
 - A region is a folder and those below it whose files travel alike. It's judged by a sample whose
@@ -71,14 +78,21 @@
 - A followed link that leads back into a folder above it is a gap, and so is a path of more than
   4,095 bytes, or with more than 40 links below a job's end.
 - A job can work if its source, and the folder that each link on the way to its destination leads
-  to, exist or are going to be made. That includes a destination that is itself a link.
+  to, exist or are going to be made. That includes a destination that is itself a link. An away job
+  needs only the links' folders.
+- A marked job is away if its source doesn't exist now, even if a job is going to make it. A source
+  that's left out isn't away, and is still a gap. So is a missing `survey` folder on a tablet.
 - Jobs that can't work are findings. They're listed in the list's order, after those that copy onto
   themselves, with a line for a missing source and then one for the first broken link.
-- A job that only lacks its source still shows in journeys, loops and pairs of writers. One behind a
-  broken link doesn't, and nor does one whose link is unsettled. Its source still ought to be covered.
+- A job that only lacks its source, away or not, still shows in journeys, loops and pairs of writers.
+  One behind a broken link doesn't, and nor does one whose link is unsettled. Its source still ought
+  to be covered.
 - Only a job that can work makes folders: its destination, its copies of the folders that it doesn't
   exclude and that exist or are going to be made, and the folders above those. Such a chain may have
-  any length, but starts from folders that exist.
+  any length, but starts from folders that exist or from an away job's destination.
+- An away job makes its destination and the folders above that, which can mend a link, unless it's
+  behind a broken link or copies onto itself. Below its destination it makes only copies of what
+  other jobs are going to make in its source.
 - A job whose path leads to a file, around a circle of links, or by `..` out of a missing folder is
   left out as a gap, and makes no folders.
 - If `--limit`, a folder that can't be read or a link that was left out leaves it unsettled whether a
