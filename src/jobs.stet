@@ -12,6 +12,7 @@ pub data Job {
   exclusions: List<Pattern> = [],
   follows_source_links: Bool = false,
   follows_destination_links: Bool = false,
+  has_removable_source: Bool = false,
 }
 
 pub type Kind = repeated | shared | uncovered
@@ -43,6 +44,7 @@ data WrittenJob {
   exclude: List<Text> = [],
   follow_source_links: Bool = false,
   follow_destination_links: Bool = false,
+  removable_source: Bool = false,
 }
 
 data WrittenEntry {
@@ -139,6 +141,7 @@ fn read_job(written: WrittenJob) -> Job {
     exclusions: read_patterns("{owner}: exclusion", written.exclude),
     follows_source_links: written.follow_source_links,
     follows_destination_links: written.follow_destination_links,
+    has_removable_source: written.removable_source,
   }
 }
 

@@ -11,7 +11,7 @@ test "reads every field" {
   list = JobList.parse(`
     {"survey": ["/srv"], "jobs": [
       {"name": "a", "source": "x", "destination": "./y:z", "exclude": ["*.tmp"],
-       "follow_source_links": true},
+       "follow_source_links": true, "removable_source": true},
       {"name": "b", "source": "y", "destination": "z", "follow_destination_links": true}]}
     `)
   expect list.expected == ["/srv"]
@@ -19,6 +19,13 @@ test "reads every field" {
     == [("a", "x", "./y:z", 1), ("b", "y", "z", 0)]
   expect list.jobs.map(job => (job.follows_source_links, job.follows_destination_links))
     == [(true, false), (false, true)]
+  expect list.jobs.map(job => job.has_removable_source) == [true, false]
+}
+
+test "a flag that's neither true nor false is refused" {
+  flag = each("removable_source", "follow_source_links", "follow_destination_links")
+  value = each(`"yes"`, `"true"`, "1", "null")
+  expect job_refusal(`"source": "a", "destination": "b", ` + "\"{flag}\": {value}").contains(flag)
 }
 
 test "a misspelled or missing field is refused" {

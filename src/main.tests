@@ -434,7 +434,8 @@ test "--json gives every field of every region, in order" with scenarios {
   report = `
     {"jobs": [{"name": "night", "source": {"written": "/no-such-office/plots", "real":
     "/no-such-office/plots", "exists": false, "links": []}, "destination": {"written":
-    "/no-such-office/nas", "real": "/no-such-office/nas", "exists": false, "links": []}}],
+    "/no-such-office/nas", "real": "/no-such-office/nas", "exists": false, "links": []},
+    "is_away": false}],
     "loops": [], "shared_destinations": [], "regions": [{"folder": "/no-such-office/nas",
     "exists": false, "is_one_folder": false, "folder_count": 0, "file_count": 0,
     "is_fully_counted": true, "written_by": ["night"], "excluded_by": [], "is_uncovered": false,
@@ -795,10 +796,11 @@ test "--json moves an accepted pair to its entry, and marks an accepted region" 
   expect_json_findings(list, `
     {"jobs": [{"name": "a", "source": {"written": "/no-such-office/plots", "real":
     "/no-such-office/plots", "exists": false, "links": []}, "destination": {"written":
-    "/no-such-office/nas", "real": "/no-such-office/nas", "exists": false, "links": []}},
-    {"name": "b", "source": {"written": "/no-such-office/plots", "real":
+    "/no-such-office/nas", "real": "/no-such-office/nas", "exists": false, "links": []},
+    "is_away": false}, {"name": "b", "source": {"written": "/no-such-office/plots", "real":
     "/no-such-office/plots", "exists": false, "links": []}, "destination": {"written":
-    "/no-such-office/nas", "real": "/no-such-office/nas", "exists": false, "links": []}}],
+    "/no-such-office/nas", "real": "/no-such-office/nas", "exists": false, "links": []},
+    "is_away": false}],
     "loops": [], "shared_destinations": [], "regions": [{"folder": "/no-such-office/nas",
     "exists": false, "is_one_folder": false, "folder_count": 0, "file_count": 0,
     "is_fully_counted": true, "written_by": ["a", "b"], "excluded_by": [], "is_uncovered":
@@ -1017,5 +1019,237 @@ test "--json moves accepted files to their entries, in the report's order" with 
       ),
       ("office/a.pdf", "no folder", [], []),
     ]
+  })
+}
+
+// The list gives exactly this report, and ends with 0.
+fn expect_clean(list: Str, report: Str) {
+  with_list(list, () => {
+    expect run_command("jobs.json") == CommandResult { stdout: report }
+  })
+}
+
+test "a marked job with no source is away, and that's no finding" with scenarios {
+  list = `
+    {"jobs": [
+      {"name": "upload", "source": "/no-such-office/tablet", "destination": "/no-such-office/nas/inbox",
+       "removable_source": true}]}
+    `
+  expect_clean(list, """
+    JOBS (1)
+      upload
+        from /no-such-office/tablet (away)
+        to   /no-such-office/nas/inbox (doesn't exist yet)
+
+    WHERE A FILE IN EACH REGION WOULD TRAVEL (2)
+      /no-such-office/nas/inbox (doesn't exist yet)
+        written by upload
+        stays here
+      /no-such-office/tablet (doesn't exist yet)
+        -> /no-such-office/nas/inbox/sample.txt  [upload]
+
+    1 job: 0 loops, 0 shared destinations, 0 regions copied repeatedly, 0 not covered.
+    Some sources are away.
+
+    """)
+}
+
+test "the mark doesn't make the source for another job" with scenarios {
+  list = `
+    {"jobs": [
+      {"name": "upload", "source": "/no-such-office/tablet", "destination": "/no-such-office/inbox",
+       "removable_source": true},
+      {"name": "spare", "source": "/no-such-office/tablet", "destination": "/no-such-office/usb",
+       "removable_source": false}]}
+    `
+  expect_findings(list, """
+    JOBS (2)
+      upload
+        from /no-such-office/tablet (away)
+        to   /no-such-office/inbox (doesn't exist yet)
+      spare
+        from /no-such-office/tablet (doesn't exist yet)
+        to   /no-such-office/usb (doesn't exist yet)
+
+    WHERE A FILE IN EACH REGION WOULD TRAVEL (3)
+      /no-such-office/inbox (doesn't exist yet)
+        written by upload
+        stays here
+      /no-such-office/tablet (doesn't exist yet)
+        -> /no-such-office/inbox/sample.txt  [upload]
+        -> /no-such-office/usb/sample.txt  [spare]
+      /no-such-office/usb (doesn't exist yet)
+        written by spare
+        stays here
+
+    DATA COPIED REPEATEDLY (1)
+      /no-such-office/tablet (doesn't exist yet)
+        copied 2 times, by upload, spare
+
+    JOBS THAT COPY NOTHING (1)
+      job spare: its source /no-such-office/tablet doesn't exist
+
+    2 jobs: 0 loops, 0 shared destinations, 1 region copied repeatedly, 0 not covered.
+    Some sources are away.
+    Some jobs copy nothing.
+
+    """)
+}
+
+test "two away jobs are still two writers" with scenarios {
+  list = `
+    {"jobs": [
+      {"name": "a", "source": "/no-such-office/tablet-a", "destination": "/no-such-office/inbox",
+       "removable_source": true},
+      {"name": "b", "source": "/no-such-office/tablet-b", "destination": "/no-such-office/inbox",
+       "removable_source": true}]}
+    `
+  expect_findings(list, """
+    JOBS (2)
+      a
+        from /no-such-office/tablet-a (away)
+        to   /no-such-office/inbox (doesn't exist yet)
+      b
+        from /no-such-office/tablet-b (away)
+        to   /no-such-office/inbox (doesn't exist yet)
+
+    WHERE A FILE IN EACH REGION WOULD TRAVEL (3)
+      /no-such-office/inbox (doesn't exist yet)
+        written by a, b
+        stays here
+      /no-such-office/tablet-a (doesn't exist yet)
+        -> /no-such-office/inbox/sample.txt  [a]
+      /no-such-office/tablet-b (doesn't exist yet)
+        -> /no-such-office/inbox/sample.txt  [b]
+
+    DESTINATIONS WITH TWO WRITERS (1)
+      /no-such-office/inbox
+        /no-such-office/tablet-a/sample.txt -> /no-such-office/inbox/sample.txt  [a]
+        /no-such-office/tablet-b/sample.txt -> /no-such-office/inbox/sample.txt  [b]
+
+    2 jobs: 0 loops, 1 shared destination, 0 regions copied repeatedly, 0 not covered.
+    Some sources are away.
+
+    """)
+}
+
+test "--json says of each job whether it's away" with scenarios {
+  list = `
+    {"jobs": [
+      {"name": "upload", "source": "/no-such-office/tablet", "destination": "/no-such-office/inbox",
+       "removable_source": true},
+      {"name": "old", "source": "/no-such-office/maps", "destination": "/no-such-office/nas"}]}
+    `
+  expect_json_findings(list, `
+    {"jobs": [{"name": "upload", "source": {"written": "/no-such-office/tablet", "real":
+    "/no-such-office/tablet", "exists": false, "links": []}, "destination": {"written":
+    "/no-such-office/inbox", "real": "/no-such-office/inbox", "exists": false, "links": []},
+    "is_away": true}, {"name": "old", "source": {"written": "/no-such-office/maps", "real":
+    "/no-such-office/maps", "exists": false, "links": []}, "destination": {"written":
+    "/no-such-office/nas", "real": "/no-such-office/nas", "exists": false, "links": []},
+    "is_away": false}], "loops": [], "shared_destinations": [], "regions": [{"folder":
+    "/no-such-office/inbox", "exists": false, "is_one_folder": false, "folder_count": 0,
+    "file_count": 0, "is_fully_counted": true, "written_by": ["upload"], "excluded_by": [],
+    "is_uncovered": false, "is_accepted": false, "left_out": [], "no_original": [], "copy_count":
+    0, "is_endless": false, "is_cut_short": false, "copies": []}, {"folder":
+    "/no-such-office/maps", "exists": false, "is_one_folder": false, "folder_count": 0,
+    "file_count": 0, "is_fully_counted": true, "written_by": [], "excluded_by": [],
+    "is_uncovered": false, "is_accepted": false, "left_out": [], "no_original": [], "copy_count":
+    1, "is_endless": false, "is_cut_short": false, "copies": [{"job": "old", "from":
+    "/no-such-office/maps/sample.txt", "to": "/no-such-office/nas/sample.txt", "generation": 1,
+    "outcome": "fresh"}]}, {"folder": "/no-such-office/nas", "exists": false, "is_one_folder":
+    false, "folder_count": 0, "file_count": 0, "is_fully_counted": true, "written_by": ["old"],
+    "excluded_by": [], "is_uncovered": false, "is_accepted": false, "left_out": [], "no_original":
+    [], "copy_count": 0, "is_endless": false, "is_cut_short": false, "copies": []}, {"folder":
+    "/no-such-office/tablet", "exists": false, "is_one_folder": false, "folder_count": 0,
+    "file_count": 0, "is_fully_counted": true, "written_by": [], "excluded_by": [],
+    "is_uncovered": false, "is_accepted": false, "left_out": [], "no_original": [], "copy_count":
+    1, "is_endless": false, "is_cut_short": false, "copies": [{"job": "upload", "from":
+    "/no-such-office/tablet/sample.txt", "to": "/no-such-office/inbox/sample.txt", "generation":
+    1, "outcome": "fresh"}]}], "idle": ["job old: its source /no-such-office/maps doesn't exist"],
+    "gaps": [], "accepted": []}
+    `)
+}
+
+test "a mark that's neither true nor false ends with 2" with scenarios {
+  list = `
+    {"jobs": [
+      {"name": "upload", "source": "/no-such-office/tablet", "destination": "/no-such-office/inbox",
+       "removable_source": "yes"}]}
+    `
+  with_list(list, () => {
+    found = run_command("jobs.json")
+    expect found.exit_code == 2 and found.stdout == "" and found.stderr.contains("removable_source")
+  })
+}
+
+// The job `upload` reads a link to media/TABLET, which is unplugged. unmarked.json lacks the mark.
+fn with_tablet(scene: fn()) {
+  list = `
+    {"survey": ["office"],
+     "jobs": [{"name": "night", "source": "office", "destination": "nas"},
+              {"name": "upload", "source": "tablet", "destination": "office/inbox"MARK}],
+     "accept": [{"kind": "repeated", "folder": "tablet", "times": 2, "why": "uploads"}]}
+    `
+  with_list(list.replace("MARK", `, "removable_source": true`), () => {
+    write_file("unmarked.json", list.replace("MARK", ""))
+    write_file("office/plot.csv", "")
+    write_file("office/inbox/a.csv", "")
+    main_host().edit_disk(disk => { disk.folders["media"] = true })
+    link("tablet", "media/TABLET")
+    scene()
+  })
+}
+
+test "a sound office ends with 0 while its tablet is unplugged" with scenarios {
+  with_tablet(() => {
+    expect run_command("jobs.json").stdout.contains("""
+        upload
+          from /here/media/TABLET (away)
+               written as tablet
+               /here/tablet is a link to media/TABLET
+          to   /here/office/inbox
+
+      """)
+    expect_ending(0, """
+      ACCEPTED (1)
+        repeated /here/media/TABLET: uploads
+          1 region
+
+      2 jobs: 0 loops, 0 shared destinations, 0 regions copied repeatedly, 0 not covered.
+      Accepted findings aren't counted.
+      Some sources are away.
+
+      """)
+  })
+}
+
+test "with its tablet plugged in, the mark changes nothing" with scenarios {
+  with_tablet(() => {
+    write_file("media/TABLET/a.csv", "")
+    option = each("", "--json ")
+    found = run_command("{option}jobs.json")
+    expect found == run_command("{option}unmarked.json") and found.exit_code == 0
+  })
+}
+
+test "the summary's line for away jobs comes after the entries', and before the rest"
+    with scenarios {
+  list = `
+    {"survey": ["lost"],
+     "jobs": [{"name": "upload", "source": "tablet", "destination": "a", "removable_source": true},
+              {"name": "old", "source": "maps", "destination": "b"}],
+     "accept": [{"kind": "repeated", "folder": "tablet", "times": 2, "why": "uploads"}]}
+    `
+  with_list(list, () => {
+    found = run_command("jobs.json")
+    expect found.exit_code == 3 and found.stdout.ends_with("""
+      0 not covered.
+      Some entries accept nothing.
+      Some sources are away.
+      Some jobs copy nothing.
+      The survey is incomplete, so there may be more.
+
+      """)
   })
 }

@@ -37,9 +37,10 @@ fn section(title: Str, entries: [Text]) -> Text {
   top + body + "\n"
 }
 
-fn end_lines(label: Str, end: EndReport) -> Text {
+fn end_lines(label: Str, end: EndReport, is_away: Bool = false) -> Text {
   real = end.real else return "    {label} {end.written} (left out)\n"
-  var lines = "    {label} {real}{if end.exists { "" } else { " (doesn't exist yet)" }}\n"
+  state = if is_away { " (away)" } else if end.exists { "" } else { " (doesn't exist yet)" }
+  var lines = "    {label} {real}{state}\n"
   if end.links.size > 0 or not real.ends_with(end.written.trim_prefix(".").trim_suffix("/")) {
     lines.add("         written as {end.written}\n")
   }
@@ -52,7 +53,7 @@ fn end_lines(label: Str, end: EndReport) -> Text {
 }
 
 fn job_entry(job: JobReport) -> Text {
-  "  {job.name}\n{end_lines("from", job.source)}{end_lines("to  ", job.destination)}"
+  "  {job.name}\n{end_lines("from", job.source, job.is_away)}{end_lines("to  ", job.destination)}"
 }
 
 fn loop_entry(found: LoopReport) -> Text {
@@ -178,6 +179,7 @@ fn summary(report: Report) -> Text {
   }
 
   if report.accepted.any(entry => entry.is_finding()) { line.add("Some entries accept nothing.\n") }
+  if report.jobs.any(job => job.is_away) { line.add("Some sources are away.\n") }
   if not report.idle.is_empty() { line.add("Some jobs copy nothing.\n") }
   if report.verdict() is :incomplete {
     line.add("The survey is incomplete, so there may be more.\n")

@@ -18,7 +18,7 @@ pub data LinkReport { link: Text, target: Text }
 // `real` is none if the path leads to no folder.
 pub data EndReport { written: Text, real: Text?, exists: Bool, links: List<LinkReport> }
 
-pub data JobReport { name: Text, source: EndReport, destination: EndReport }
+pub data JobReport { name: Text, source: EndReport, destination: EndReport, is_away: Bool }
 
 // One job copies one file.
 pub data Step { job: Text, from: Text, to: Text }
@@ -292,6 +292,7 @@ pub fn Report.of(jobs: [Job], survey: Survey) -> Report {
       name: printable(jobs[id].name),
       source: end_report(survey.atlas, jobs[id].source, survey.ends[id].source),
       destination: end_report(survey.atlas, jobs[id].destination, survey.ends[id].destination),
+      is_away: survey.ends[id].is_away(jobs[id], survey.atlas),
     }),
     loops: survey.loops.map(found => loop_report(jobs, found)),
     shared_destinations: unaccepted_pairs(survey).map(clash => shared_destination(jobs, clash)),

@@ -17,6 +17,11 @@ import ./writers { Clash, find_clashes, shows_writers_of }
 // An end is none if its path leads to no folder. The job is then left out, and there's a gap.
 pub data Ends { source: Location?, destination: Location? }
 
+// Whether the job's source is a tablet or a card that's unplugged.
+pub fn Ends.is_away(self, job: Job, atlas: Atlas) -> Bool {
+  job.has_removable_source and @source is some(source) and not atlas.folders[source.folder].exists
+}
+
 pub data Survey {
   atlas: Atlas,
   ends: List<Ends>,  // for each job
@@ -386,7 +391,10 @@ fn Fieldwork.check_jobs(edit self, forecast: Forecast, jobs: [Job], ends: [Ends]
         or @reports(title(jobs[done]))
     }
 
-    if ends[id].source is some(source) { @check_source(forecast, title(job), source) }
+    if ends[id].source is some(source) and not ends[id].is_away(job, @atlas) {
+      @check_source(forecast, title(job), source)
+    }
+
     destination = ends[id].destination else continue
     if not @check_links(forecast, title(job), destination.links) { blocked.add(id) }
   }

@@ -369,3 +369,36 @@ test "a disk that doesn't answer is a gap" with Ground = FakeGround.new(["/a/"])
   Ground.names.answer_next(each(:timed_out, :canceled, :malformed))
   expect survey_of([job_of("a", "/a", "/b")]).gaps == ["/a can't be read: the disk didn't answer"]
 }
+
+fn removable_job(name: Str, source: Str, destination: Str) -> Job {
+  Job { ..job_of(name, source, destination), has_removable_source: true }
+}
+
+test "an away job is still listed if it couldn't work with its tablet plugged in"
+    with Ground = renamed_nas() {
+  expect survey_of([removable_job("up", "tablet", "backup/in")]).idle
+    == ["job up: its destination is behind the broken link /srv/backup"]
+  expect survey_of([removable_job("up", "tablet", "tablet")]).idle
+    == ["job up: it copies /srv/tablet onto itself"]
+}
+
+test "it needn't be settled whether an away job's source will be made" {
+  with Ground = FakeGround.new(["/srv/a/p/y/"]) {
+    tangle = [job_of("down", "a", "a/in"), job_of("up", "a/in", "a")]
+    found = survey_of(tangle + [removable_job("b", "a/y", "B")])
+    expect found.idle == [] and found.gaps == []
+  }
+}
+
+test "a marked source that leads to no folder is a gap, and isn't away" {
+  with Ground = FakeGround.new(["/srv/file", "/srv/media locked"]) {
+    job = removable_job("up", each("file", "media/tablet", "gone/../tablet"), "inbox")
+    found = survey_of([job])
+    expect found.gaps.size == 1 and not found.ends[0].is_away(job, found.atlas)
+  }
+}
+
+test "an away job covers nothing in its destination" with Ground = FakeGround.new(["/inbox/f"]) {
+  list = JobList { jobs: [removable_job("up", "/tablet", "/inbox")], expected: ["/inbox"] }
+  expect Survey.of(list, "", 100).uncovered() == ["/inbox"]
+}
