@@ -1,5 +1,6 @@
 // Works out whether a missing folder is going to be made. Only a job that can work makes any, so
-// the search goes back from the folder, through all that its makers need, to folders that exist.
+// the search goes back from the folder, through all that its makers need, to folders that exist or
+// to a job that's away.
 part proofs/forecast
 
 import ./atlas { Atlas }
@@ -21,6 +22,7 @@ pub data BlindSpot {
 pub type Forecast {
   pub readonly network: Network,
   pub readonly needs: List<List<Place>>,  // for each job, the folders that it can't work without
+  pub readonly is_away: List<Bool>,  // for each job
   legs_below: Map<Place, List<Size>>,  // for each folder, the legs whose destination is inside it
   blind_spots: List<BlindSpot>,
   limit: Int,
@@ -37,6 +39,12 @@ spec fn makes(leg: Leg, original: [Text], folder: [Text]) -> Bool {
   folder.is_prefix_of(leg.to) and original == leg.from
 }
 
+// Whether the folder is the destination of an away job, or above it. Nothing is known of what's on
+// the tablet, so that leaves out the job's legs for folders further down.
+spec fn Forecast.vouches_for(self, leg: Leg, folder: [Text]) -> Bool {
+  @is_away.get(leg.job) == true and leg.under.size == 0 and folder.is_prefix_of(leg.to)
+}
+
 // Whether a folder exists, or is made in so many rounds by jobs that have all they need by then.
 // Nothing is made through a link until the folder that it leads to is there.
 spec fn Forecast.has_after(self, atlas: Atlas, folder: [Text], rounds: Int) -> Bool {
@@ -47,13 +55,14 @@ spec fn Forecast.has_after(self, atlas: Atlas, folder: [Text], rounds: Int) -> B
     leg.job < @needs.size
       and (every need in @needs[leg.job] { @has_after(atlas, need, rounds - 1) })
       and (if leg.entrance is some(link) { @has_after(atlas, link.folder, rounds - 1) })
-      and any original: Place {
+      and (@vouches_for(leg, folder) or any original: Place {
         makes(leg, original, folder) and @has_after(atlas, original, rounds - 1)
-      }
+      })
   }
 }
 
-// Whether a folder exists, or a chain of working jobs makes it from folders that exist.
+// Whether a folder exists, or a chain of working jobs makes it, starting from folders that exist or
+// from jobs that are away.
 pub spec fn Forecast.will_have(self, atlas: Atlas, folder: [Text]) -> Bool {
   any rounds: Int { @has_after(atlas, folder, rounds) }
 }
@@ -61,10 +70,11 @@ pub spec fn Forecast.will_have(self, atlas: Atlas, folder: [Text]) -> Bool {
 pub fn Forecast.new(
   network: Network,
   needs: [List<Place>],
+  is_away: [Bool],
   blind_spots: [BlindSpot],
   limit: Int,
 ) -> Forecast {
-  claim identical(result.network, network) and result.needs == needs
+  claim identical(result.network, network) and result.needs == needs and result.is_away == is_away
 
   var legs_below = Map<Place, List<Size>>()
   for id, leg in network.legs {
@@ -73,14 +83,24 @@ pub fn Forecast.new(
     }
   }
 
-  Forecast { network, needs, legs_below, blind_spots, limit }
+  Forecast { network, needs, is_away, legs_below, blind_spots, limit }
 }
 
-// What a job would copy to a folder or below it, or in a blind spot, why that isn't known.
-type Material = original(Place) | unknown(why: Text)
+// What a job would copy to a folder or below it, or in a blind spot, why that isn't known. `away`
+// is a whole source that's unplugged, which needn't be there.
+type Material = original(Place) | away | unknown(why: Text)
 
 // A job makes a folder if it can work, and if `only_if` and the original are there.
 data Maker { job: Size, material: Material, only_if: Place? }
+
+fn Forecast.maker(self, leg: Leg, original: [Text]) -> Maker {
+  is_whole_source = leg.under.is_empty() and original == leg.from
+  Maker {
+    job: leg.job,
+    material: if is_whole_source and @is_away[leg.job] { :away } else { :original(original) },
+    only_if: leg.entrance?.folder,
+  }
+}
 
 fn Forecast.makers_of(self, folder: [Text]) -> List<Maker> {
   claim every maker in result {
@@ -97,20 +117,12 @@ fn Forecast.makers_of(self, folder: [Text]) -> List<Maker> {
   for id in @network.legs_to(@network.sample_in(folder)) {
     leg = @network.legs[id]
     original = leg.original_of(folder) else continue
-    makers.push(Maker {
-      job: leg.job,
-      material: :original(original),
-      only_if: leg.entrance?.folder,
-    })
+    makers.push(@maker(leg, original))
   }
 
   for id in @legs_below.get(folder) else [] {
     leg = @network.legs[id]
-    makers.push(Maker {
-      job: leg.job,
-      material: :original(leg.from),
-      only_if: leg.entrance?.folder,
-    })
+    makers.push(@maker(leg, leg.from))
   }
 
   for spot in @blind_spots {
@@ -184,6 +196,7 @@ fn Search.can_make(edit self, forecast: Forecast, atlas: Atlas, folder: [Text]) 
           if @has(atlas, original) { return true }
           obstacles.push(@step_toward(atlas, original, folder))
         }
+        :away => return true
         :unknown(why) => @doubt = why
       }
     }
@@ -236,7 +249,7 @@ pub fn Forecast.link_targets(self, atlas: Atlas) -> Map<Place, Prospect> {
 // A job puts its folder in place of a broken link, and other jobs can copy it on from there. That
 // comes too late to mend the link, so `targets` has to be settled first.
 pub fn Forecast.with_links_replaced(self, targets: Map<Place, Prospect>) -> Forecast {
-  claim result.needs == @needs
+  claim result.needs == @needs and result.is_away == @is_away
 
   // A leg still waits for its link's folder, unless that's hopeless and it no longer goes there.
   claim result.network.legs.size == @network.legs.size and every id, leg in @network.legs {
@@ -262,5 +275,5 @@ pub fn Forecast.with_links_replaced(self, targets: Map<Place, Prospect>) -> Fore
     }
   }
 
-  Forecast.new(Network.new(legs, @network.sample_name), @needs, blind_spots, @limit)
+  Forecast.new(Network.new(legs, @network.sample_name), @needs, @is_away, blind_spots, @limit)
 }

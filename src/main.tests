@@ -1253,3 +1253,138 @@ test "the summary's line for away jobs comes after the entries', and before the 
       """)
   })
 }
+
+test "an away job makes the folders above its destination" with scenarios {
+  list = `
+    {"jobs": [
+      {"name": "week", "source": "/no-such-office/nas", "destination": "/no-such-office/vault"},
+      {"name": "upload", "source": "/no-such-office/tablet", "destination": "/no-such-office/nas/inbox",
+       "removable_source": true}],
+     "accept": [
+      {"kind": "repeated", "folder": "/no-such-office/tablet", "times": 2,
+       "why": "second backup"}]}
+    `
+  expect_clean(list, """
+    JOBS (2)
+      week
+        from /no-such-office/nas (doesn't exist yet)
+        to   /no-such-office/vault (doesn't exist yet)
+      upload
+        from /no-such-office/tablet (away)
+        to   /no-such-office/nas/inbox (doesn't exist yet)
+
+    WHERE A FILE IN EACH REGION WOULD TRAVEL (4)
+      /no-such-office/nas (doesn't exist yet)
+        -> /no-such-office/vault/sample.txt  [week]
+      /no-such-office/nas/inbox (doesn't exist yet)
+        written by upload
+        -> /no-such-office/vault/inbox/sample.txt  [week]
+      /no-such-office/tablet (doesn't exist yet)
+        -> /no-such-office/nas/inbox/sample.txt  [upload]
+           -> /no-such-office/vault/inbox/sample.txt  [week]
+      /no-such-office/vault (doesn't exist yet)
+        written by week
+        stays here
+
+    ACCEPTED (1)
+      repeated /no-such-office/tablet: second backup
+        1 region
+
+    2 jobs: 0 loops, 0 shared destinations, 0 regions copied repeatedly, 0 not covered.
+    Accepted findings aren't counted.
+    Some sources are away.
+
+    """)
+}
+
+test "an away job makes no folder below its destination" with scenarios {
+  list = `
+    {"jobs": [
+      {"name": "upload", "source": "/no-such-office/tablet", "destination": "/no-such-office/inbox",
+       "removable_source": true},
+      {"name": "sort", "source": "/no-such-office/inbox/photos", "destination": "/no-such-office/photos"}]}
+    `
+  expect_findings(list, """
+    JOBS (2)
+      upload
+        from /no-such-office/tablet (away)
+        to   /no-such-office/inbox (doesn't exist yet)
+      sort
+        from /no-such-office/inbox/photos (doesn't exist yet)
+        to   /no-such-office/photos (doesn't exist yet)
+
+    WHERE A FILE IN EACH REGION WOULD TRAVEL (4)
+      /no-such-office/inbox (doesn't exist yet)
+        written by upload
+        stays here
+      /no-such-office/inbox/photos (doesn't exist yet)
+        written by upload
+        -> /no-such-office/photos/sample.txt  [sort]
+      /no-such-office/photos (doesn't exist yet)
+        written by sort
+        stays here
+      /no-such-office/tablet (doesn't exist yet)
+        -> /no-such-office/inbox/sample.txt  [upload]
+
+    JOBS THAT COPY NOTHING (1)
+      job sort: its source /no-such-office/inbox/photos doesn't exist
+
+    2 jobs: 0 loops, 0 shared destinations, 0 regions copied repeatedly, 0 not covered.
+    Some sources are away.
+    Some jobs copy nothing.
+
+    """)
+}
+
+test "a loop through an away job is still a loop" with scenarios {
+  list = `
+    {"jobs": [
+      {"name": "out", "source": "/no-such-office/plots", "destination": "/no-such-office/tablet"},
+      {"name": "in", "source": "/no-such-office/tablet", "destination": "/no-such-office/plots/in",
+       "removable_source": true}]}
+    `
+  expect_findings(list, """
+    JOBS (2)
+      out
+        from /no-such-office/plots (doesn't exist yet)
+        to   /no-such-office/tablet (doesn't exist yet)
+      in
+        from /no-such-office/tablet (away)
+        to   /no-such-office/plots/in (doesn't exist yet)
+
+    WHERE A FILE IN EACH REGION WOULD TRAVEL (3)
+      /no-such-office/plots (doesn't exist yet)
+        -> /no-such-office/tablet/sample.txt  [out]
+           -> /no-such-office/plots/in/sample.txt  [in]
+              -> /no-such-office/tablet/in/sample.txt  [out], and on without end
+      /no-such-office/plots/in (doesn't exist yet)
+        written by in
+        -> /no-such-office/tablet/in/sample.txt  [out]
+           -> /no-such-office/plots/in/in/sample.txt  [in]
+              -> /no-such-office/tablet/in/in/sample.txt  [out], and on without end
+      /no-such-office/tablet (doesn't exist yet)
+        written by out
+        -> /no-such-office/plots/in/sample.txt  [in]
+           -> /no-such-office/tablet/in/sample.txt  [out]
+              -> /no-such-office/plots/in/in/sample.txt  [in], and on without end
+
+    DATA COPIED REPEATEDLY (3)
+      /no-such-office/plots (doesn't exist yet)
+        copied without end, by out, in
+      /no-such-office/plots/in (doesn't exist yet)
+        copied without end, by out, in
+      /no-such-office/tablet (doesn't exist yet)
+        copied without end, by in, out
+
+    LOOPS THAT NEST COPIES EVER DEEPER (1)
+      out, then in
+        /no-such-office/plots/sample.txt
+        -> /no-such-office/tablet/sample.txt  [out]
+        -> /no-such-office/plots/in/sample.txt  [in]
+        and around again, deeper each time
+
+    2 jobs: 1 loop, 0 shared destinations, 3 regions copied repeatedly, 0 not covered.
+    Some sources are away.
+
+    """)
+}

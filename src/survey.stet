@@ -51,9 +51,10 @@ spec fn real_place(atlas: Atlas, id: FolderId) -> [Text] {
   way_to(atlas.folders, atlas.folders.get(id)?.real else root)
 }
 
-// Whether the forecast knows that the job can't work without its source, or with a broken link.
-spec fn Ends.are_needed(self, atlas: Atlas, needs: [Place]) -> Bool {
-  (if @source is some(source) { needs.has(real_place(atlas, source.folder)) })
+// Whether the forecast knows that the job can't work with a broken link, or without its source
+// unless it's away.
+spec fn Ends.are_needed(self, atlas: Atlas, is_away: Bool, needs: [Place]) -> Bool {
+  (if @source is some(source) and not is_away { needs.has(real_place(atlas, source.folder)) })
     and if @destination is some(end) {
       every link in end.links { needs.has(real_place(atlas, link.folder)) }
     }
@@ -154,7 +155,7 @@ fn blind_spots_of(
   destination: View,
 ) -> List<BlindSpot> {
   if job.follows_destination_links and not destination.unseen.is_empty() {
-    return [BlindSpot { job: id, place: anywhere }]
+    return [BlindSpot { job: id, place: anywhere, only_if: source.place_of([]) }]
   }
 
   var spots = List<BlindSpot>()
@@ -304,11 +305,11 @@ fn Fieldwork.report_unknown_names(edit self) {
 
 // The folders that a job can't work without. It makes the rest of the way to its destination, but
 // nothing can be made through a link that leads nowhere.
-fn Ends.needs(self, atlas: Atlas) -> List<Place> {
-  claim @are_needed(atlas, result)
+fn Ends.needs(self, atlas: Atlas, is_away: Bool) -> List<Place> {
+  claim @are_needed(atlas, is_away, result)
 
   var needs = List<Place>()
-  if @source is some(source) { needs.push(atlas.place(source.folder)) }
+  if @source is some(source) and not is_away { needs.push(atlas.place(source.folder)) }
   if @destination is some(end) {
     needs.extend(end.links.map(link => atlas.place(link.folder)))
   }
@@ -478,7 +479,13 @@ fn Fieldwork.allowances(self, entries: [Entry]) -> List<Allowance> {
 pub fn Survey.of(list: JobList, base: Str, limit: Int) -> Survey {
   require limit > 0
   claim result.ends.size == list.jobs.size and result.forecast.needs.size == list.jobs.size
-  claim every id, pair in result.ends { pair.are_needed(result.atlas, result.forecast.needs[id]) }
+  claim every id, pair in result.ends {
+    pair.are_needed(
+      result.atlas,
+      pair.is_away(list.jobs[id], result.atlas),
+      result.forecast.needs[id],
+    )
+  }
 
   // A job that can't work is always reported.
   claim every id, pair in result.ends {
@@ -555,9 +562,11 @@ pub fn Survey.of(list: JobList, base: Str, limit: Int) -> Survey {
     work.gaps.add("every name matches some exclusion, so the sample can't stand for all files")
   }
 
+  is_away = List.filled_by(ends.size, id => ends[id].is_away(list.jobs[id], work.atlas))
   as_linked = Forecast.new(
     Network.new(work.legs, sample_name else usual_sample_name),
-    ends.map(pair => pair.needs(work.atlas)),
+    List.filled_by(ends.size, id => ends[id].needs(work.atlas, is_away[id])),
+    is_away,
     work.blind_spots,
     limit,
   )

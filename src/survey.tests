@@ -402,3 +402,55 @@ test "an away job covers nothing in its destination" with Ground = FakeGround.ne
   list = JobList { jobs: [removable_job("up", "/tablet", "/inbox")], expected: ["/inbox"] }
   expect Survey.of(list, "", 100).uncovered() == ["/inbox"]
 }
+
+test "an away job's destination is copied on, and mends a link" with Ground = renamed_nas() {
+  up = removable_job("up", "tablet", "nas/nightly")
+  others = [job_of("week", "nas", "vault"), job_of("last", "vault/nightly", "backup/old")]
+  found = survey_of(each([up] + others, others.reversed() + [up]))
+  expect found.idle == [] and found.gaps == []
+}
+
+test "an away job that couldn't work makes no folder" with Ground = renamed_nas() {
+  (destination, wanted) = each(("backup/in", "nas/nightly"), ("tablet", "tablet"))
+  found = survey_of([removable_job("up", "tablet", destination), job_of("next", wanted, "vault")])
+  expect found.idle.has("job next: its source /srv/{wanted} doesn't exist")
+}
+
+test "an away job still copies what another job is going to make in its source" {
+  with Ground = FakeGround.new(["/srv/maps/north/"]) {
+    jobs = [job_of("out", "maps", "tablet/maps"), removable_job("up", "tablet", "inbox")]
+    expect survey_of(jobs + [job_of("next", "inbox/maps/north", "vault")]).idle == []
+    expect survey_of(jobs + [job_of("next", "inbox/maps/south", "vault")]).idle.size == 1
+  }
+}
+
+test "an away job's source counts as made if its own destination is inside it" {
+  with Ground = FakeGround.new(["/srv/"]) {
+    up = removable_job("up", "tablet", "tablet/old")
+    expect survey_of([up, job_of("next", "tablet", "vault")]).idle == []
+  }
+}
+
+test "an away job makes nothing through a link below its destination, and doesn't replace it" {
+  with Ground = unplugged_usb() {
+    up = Job {
+      ..removable_job("up", "tablet", "nas"),
+      follows_destination_links: each(true, false),
+    }
+
+    found = survey_of([up, job_of("week", "nas/maps", "vault")])
+    expect found.idle == [week_is_dead] and found.gaps == []
+  }
+}
+
+test "what's unseen of an away job's destination matters only if it's on the way there" {
+  with Ground = FakeGround.new(["/nas/hr locked"]) {
+    next = job_of("next", "/far/in", "/vault")
+    above = Job { ..removable_job("up", "/tablet", "/nas"), follows_destination_links: true }
+    expect survey_of([above, next]).idle == ["job next: its source /far/in doesn't exist"]
+
+    // /nas/hr/in may be a link to /far.
+    found = survey_of([removable_job("up", "/tablet", "/nas/hr/in/in"), next])
+    expect found.idle == [] and found.is_unsure_of("next")
+  }
+}
