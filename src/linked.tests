@@ -33,7 +33,7 @@ fn Survey.other_gaps(self) -> List<Text> { @gaps.filter(gap => not is_about_repl
 fn Trial.faults(self, job: WorldJob) -> List<Text> {
   var lines = List<Text>()
   source = @world.real(job.source)
-  if not @made.has(source) {
+  if not @made.has(source) and not @world.is_away(job) {
     lines.push("job {job.name}: its source {source} doesn't exist")
   }
 
@@ -135,20 +135,25 @@ fn Trial.leaves_unsettled(self, owner: Str, link: Str) -> Bool {
   })
 }
 
+// Returns the gaps for replaced links that the survey was able to settle.
+fn Trial.check_replacements(self, lines: Map<(Text, Text), Text>) -> List<Text> {
+  settled = lines.filter(((owner, link), _) => not @leaves_unsettled(owner, link)).values()
+
+  // Only a loop can take the search to its limit.
+  gaps = @found.gaps.filter(gap => is_about_replacing(gap))
+  sure = gaps.filter(gap => not gap.contains("isn't settled"))
+  expect Set.of(sure.map(gap => @world.respell(gap.replace(",", "")))) == Set.of(settled)
+  expect sure == gaps or @found.loops.size > 0
+  settled
+}
+
 test "there's a gap exactly where a job follows a link that the jobs would make a folder of" {
   set_time_limit(120s)
   var rng = random.new(each(1..5)), replaced = 0, harmless = 0, broken = 0, tangles = 0
   for _ in 0..500 {
     trial = random_trial(edit rng) else continue
     lines = trial.replacements()
-    settled = lines.filter(((owner, link), _) => not trial.leaves_unsettled(owner, link)).values()
-
-    // Only a loop can take the search to its limit.
-    gaps = trial.found.gaps.filter(gap => is_about_replacing(gap))
-    sure = gaps.filter(gap => not gap.contains("isn't settled"))
-    expect Set.of(sure.map(gap => trial.world.respell(gap.replace(",", "")))) == Set.of(settled)
-    expect sure == gaps or trial.found.loops.size > 0
-
+    settled = trial.check_replacements(lines)
     broken += settled.count(line => line.contains("broken"))
     if settled.size < lines.size { tangles += 1 }
     if not lines.is_empty() {
@@ -469,26 +474,30 @@ fn World.hindered_surveys(self) -> List<Survey> {
   faults.map(fault => @survey(faults: [fault])) + [1, 2, 4].map(limit => @survey(limit))
 }
 
-test "whatever can't be read or followed, no job that can work is listed as one that can't" {
-  set_time_limit(120s)
-  var rng = random.new(each(1..5)), listed = 0
-  for _ in 0..150 {
-    world = random_world(edit rng)
-    made = world.run_jobs(world.copiers())
-    for found in world.hindered_surveys() {
-      for job in world.jobs {
-        if found.idle.any(line => line.starts_with("job {job.name}: its source")) {
-          expect not made.has(world.real(job.source))
-          listed += 1
-        }
+// Returns how many jobs were rightly said to lack a source.
+fn World.check_hindered_idle(self) -> Int {
+  var listed = 0
+  made = @run_jobs(@copiers())
+  for found in @hindered_surveys() {
+    for job in @jobs {
+      if found.idle.any(line => line.starts_with("job {job.name}: its source")) {
+        expect not made.has(@real(job.source)) and not @is_away(job)
+        listed += 1
+      }
 
-        if found.idle.any(line => line.starts_with("job {job.name}: its destination")) {
-          expect world.broken_link(made, job) is not none
-        }
+      if found.idle.any(line => line.starts_with("job {job.name}: its destination")) {
+        expect @broken_link(made, job) is not none
       }
     }
   }
 
+  listed
+}
+
+test "whatever can't be read or followed, no job that can work is listed as one that can't" {
+  set_time_limit(120s)
+  var rng = random.new(each(1..5)), listed = 0
+  for _ in 0..150 { listed += random_world(edit rng).check_hindered_idle() }
   expect listed > 500
 }
 
@@ -512,4 +521,69 @@ test "whatever can't be read or followed, a survey with no gap has all its findi
   }
 
   expect noticed > 500 and harmless > 100
+}
+
+// The same world, with marks left only on the jobs that are chosen.
+fn World.keeping_marks(self, is_kept: fn(WorldJob) -> Bool) -> World {
+  World {
+    ..self,
+    jobs: @jobs.map(job => WorldJob { ..job, is_marked: job.is_marked and is_kept(job) }),
+  }
+}
+
+test "with marked jobs, the survey still agrees with the model" {
+  set_time_limit(120s)
+  var rng = random.new(each(1..5)), away = 0, helped = 0, behind_links = 0
+  for _ in 0..300 {
+    trial = trial_of(random_world(edit rng).marked(edit rng)) else continue
+    world = trial.world
+    expect trial.report.jobs.map(job => job.is_away) == world.jobs.map(job => world.is_away(job))
+    trial.check_idle()
+    _ = trial.check_replacements(trial.replacements())
+    if not trial.found.other_gaps().is_empty() { continue }
+    trial.check_loops()
+    trial.check_writers()
+    expected = world.folders.keys().filter(folder => trial.expects(folder))
+    for folder in expected { trial.check_journey(folder) }
+    trial.check_cover(expected)
+
+    plain = world.keeping_marks(_ => false)
+    made = plain.run_jobs(plain.copiers())
+    for job in world.jobs {
+      source = world.real(job.source)
+      if world.is_away(job) {
+        away += 1
+        if world.broken_link(trial.made, job) is not none { behind_links += 1 }
+      } else if trial.made.has(source) and not made.has(source) {
+        helped += 1
+      }
+    }
+  }
+
+  expect away > 50 and helped > 10 and behind_links > 0
+}
+
+test "a mark changes nothing in the report while its source is there" {
+  set_time_limit(120s)
+  var rng = random.new(each(1..5)), plugged_in = 0
+  for _ in 0..200 {
+    world = random_world(edit rng).marked(edit rng)
+    plain = world.keeping_marks(job => world.is_away(job))
+    limit = if rng.below(4) == 0 { 3 } else { 100 }
+    expect Report.of(world.list().jobs, world.survey(limit))
+      == Report.of(plain.list().jobs, plain.survey(limit))
+    plugged_in += world.jobs.count(job => job.is_marked and not world.is_away(job))
+  }
+
+  expect plugged_in > 50
+}
+
+test "whatever can't be read or followed, no job is listed that's away or reads what one makes" {
+  set_time_limit(120s)
+  var rng = random.new(each(1..5)), listed = 0
+  for _ in 0..50 {
+    listed += random_world(edit rng).marked(edit rng).check_hindered_idle()
+  }
+
+  expect listed > 100
 }

@@ -18,6 +18,7 @@ pub data WorldJob {
   rules: glob.Gitignore,
   follows_source_links: Bool,
   follows_destination_links: Bool,
+  is_marked: Bool = false,
 }
 
 pub data WorldLink { target: Text, real: Text }
@@ -139,12 +140,25 @@ pub fn World.crowded(self, edit rng: random.Rng) -> World {
   world
 }
 
+// Marks half of the jobs as removable, and adds some that may read what those would make.
+pub fn World.marked(self, edit rng: random.Rng) -> World {
+  var world = copy self
+  for edit job in world.jobs { job.is_marked = rng.below(2) == 0 }
+  for _ in 0..2 { world.jobs.push(world.random_job(edit rng)) }
+  world
+}
+
+pub fn World.is_away(self, job: WorldJob) -> Bool {
+  job.is_marked and not @folders.has(@real(job.source))
+}
+
 pub fn World.list(self) -> JobList {
   JobList {
     jobs: @jobs.map(job => Job {
       ..job_of(job.name, job.source, job.destination, job.exclude.join(" ")),
       follows_source_links: job.follows_source_links,
       follows_destination_links: job.follows_destination_links,
+      has_removable_source: job.is_marked,
     }),
     expected: @expected,
     entries: @entries,
@@ -307,8 +321,12 @@ fn World.make_all(self, copiers: [Copier], broken: Set<Text>) -> Set<Text> {
     count = folders.size
     sound_links = @links.count((_, link) => folders.has(link.real))
     for id, copier in copiers {
-      if not folders.has(copier.source.top) { continue }
       if @broken_link(folders, copier.job) is not none { continue }
+      if @is_away(copier.job) and not @is_onto_itself(copier, "") {
+        make_folders(edit folders, copier.destination.top)
+      }
+
+      if not folders.has(copier.source.top) { continue }
       waiting = copy folders.keys()[copied[id]..]
       copied[id] = folders.size
       for path in waiting.flat_map(folder => @paths_to(copier.source, folder)) {
