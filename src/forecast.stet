@@ -113,6 +113,16 @@ fn Forecast.makers_of(self, folder: [Text]) -> List<Maker> {
     }
   }
 
+  claim every maker in result {
+    if maker.material is :away {
+      any leg in @network.legs {
+        leg.job == maker.job
+          and @vouches_for(leg, folder)
+          and if leg.entrance is some(link) { maker.only_if == link.folder }
+      }
+    }
+  }
+
   var makers = List<Maker>()
   for id in @network.legs_to(@network.sample_in(folder)) {
     leg = @network.legs[id]

@@ -9,6 +9,7 @@ import ./report {
 const max_copies_shown = 30
 const max_files_shown = 3
 
+const jobs_title = "JOBS"
 const uncovered_title = "REGIONS THAT NO JOB COVERS"
 const idle_title = "JOBS THAT COPY NOTHING"
 const shared_title = "DESTINATIONS WITH TWO WRITERS"
@@ -53,6 +54,10 @@ fn end_lines(label: Str, end: EndReport, is_away: Bool = false) -> Text {
 }
 
 fn job_entry(job: JobReport) -> Text {
+  claim if job.is_away and job.source.real is some(real) {
+    result.starts_with("  {job.name}\n    from {real} (away)\n")
+  }
+
   "  {job.name}\n{end_lines("from", job.source, job.is_away)}{end_lines("to  ", job.destination)}"
 }
 
@@ -189,6 +194,7 @@ fn summary(report: Report) -> Text {
 }
 
 pub fn as_prose(report: Report) -> Text {
+  claim every job in report.jobs { has_under(result, jobs_title, job_entry(job)) }
   claim every gap in report.gaps { has_under(result, gaps_title, "  {gap}\n") }
   claim every line in report.idle { has_under(result, idle_title, "  {line}\n") }
   claim every found in report.loops { has_under(result, loops_title, loop_entry(found)) }
@@ -207,7 +213,7 @@ pub fn as_prose(report: Report) -> Text {
   repeated = report.regions.filter(region => region.is_repeated())
   uncovered = report.regions.filter(region => region.lacks_cover())
   sections = [
-    section("JOBS", report.jobs.map(job => job_entry(job))),
+    section(jobs_title, report.jobs.map(job => job_entry(job))),
     section(
       "WHERE A FILE IN EACH REGION WOULD TRAVEL",
       report.regions.map(region => travel_entry(region)),

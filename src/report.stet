@@ -232,6 +232,12 @@ fn unaccepted_pairs(survey: Survey) -> List<Clash> {
 pub fn Report.of(jobs: [Job], survey: Survey) -> Report {
   claim result.gaps == survey.gaps and result.idle == survey.idle
 
+  // A job is called away exactly when it's marked, and its source is shown as missing.
+  claim result.jobs.size == jobs.size and every id, told in result.jobs {
+    told.is_away
+      == (jobs[id].has_removable_source and told.source.real is not none and not told.source.exists)
+  }
+
   // Each loop is shown with its own sample, jobs and copies.
   claim result.loops.size == survey.loops.size and every at, found in survey.loops {
     told = result.loops[at]

@@ -17,8 +17,15 @@ import ./writers { Clash, find_clashes, shows_writers_of }
 // An end is none if its path leads to no folder. The job is then left out, and there's a gap.
 pub data Ends { source: Location?, destination: Location? }
 
+spec fn Ends.is_marked_and_missing(self, job: Job, atlas: Atlas) -> Bool {
+  if not job.has_removable_source { return false }
+  @source is some(source) and atlas.folders.get(source.folder)?.exists == false
+}
+
 // Whether the job's source is a tablet or a card that's unplugged.
 pub fn Ends.is_away(self, job: Job, atlas: Atlas) -> Bool {
+  claim result == @is_marked_and_missing(job, atlas)
+
   job.has_removable_source and @source is some(source) and not atlas.folders[source.folder].exists
 }
 
@@ -68,8 +75,12 @@ spec fn Ends.are_surveyed(self, atlas: Atlas, expected: Set<FolderId>) -> Bool {
     and expected.has(atlas.folders[source.folder].real)
 }
 
-spec fn Ends.has_source(self, forecast: Forecast, atlas: Atlas) -> Bool {
-  if @source is some(source) { forecast.will_have(atlas, real_place(atlas, source.folder)) }
+// Whether the job's source is there, is coming or is away.
+spec fn Ends.has_source(self, job: Job, forecast: Forecast, atlas: Atlas) -> Bool {
+  if @source is some(source) {
+    @is_marked_and_missing(job, atlas)
+      or forecast.will_have(atlas, real_place(atlas, source.folder))
+  }
 }
 
 spec fn Ends.has_no_broken_link(self, forecast: Forecast, atlas: Atlas) -> Bool {
@@ -328,9 +339,14 @@ spec fn Fieldwork.adds_lines_to(self, earlier: Fieldwork) -> Bool {
     and every gap in earlier.gaps { @gaps.has(gap) }
 }
 
+spec fn Fieldwork.has_added_only_for(self, earlier: Fieldwork, owner: Str) -> Bool {
+  (every line in @idle { earlier.idle.has(line) or is_about(line, owner) })
+    and every gap in @gaps { earlier.gaps.has(gap) or is_about(gap, owner) }
+}
+
 // A source that's going to be made is only early. Any other has been renamed or removed.
 fn Fieldwork.check_source(edit self, forecast: Forecast, owner: Str, source: Location) {
-  claim @adds_lines_to(old self)
+  claim @adds_lines_to(old self) and @has_added_only_for(old self, owner)
   claim forecast.will_have(@atlas, real_place(@atlas, source.folder)) or @reports(owner)
 
   place = @atlas.place(source.folder)
@@ -344,7 +360,8 @@ fn Fieldwork.check_source(edit self, forecast: Forecast, owner: Str, source: Loc
 
 // Returns whether each link on the way to a destination is sure to lead to a folder.
 fn Fieldwork.check_links(edit self, forecast: Forecast, owner: Str, links: [Link]) -> Bool {
-  claim @adds_lines_to(old self)
+  claim @adds_lines_to(old self) and @has_added_only_for(old self, owner)
+  claim if links.size == 0 { identical(self, old self) }
   claim if result { are_sound(links, forecast, @atlas) } else { @reports(owner) }
 
   var is_open = true
@@ -365,6 +382,17 @@ fn Fieldwork.check_links(edit self, forecast: Forecast, owner: Str, links: [Link
   is_open
 }
 
+// Whether the line is about a job that isn't away, or that has a link on the way to its
+// destination.
+spec fn is_not_about_being_away(line: Str, jobs: [Job], ends: [Ends], atlas: Atlas) -> Bool {
+  any id, job in jobs {
+    is_about(line, title(job))
+      and id < ends.size
+      and (not ends[id].is_marked_and_missing(job, atlas)
+        or (ends[id].destination is some(end) and end.links.size > 0))
+  }
+}
+
 // Reports the jobs that can't work, and drops the legs of those behind a broken link.
 fn Fieldwork.check_jobs(edit self, forecast: Forecast, jobs: [Job], ends: [Ends]) {
   proved require ends.size == jobs.size
@@ -376,19 +404,37 @@ fn Fieldwork.check_jobs(edit self, forecast: Forecast, jobs: [Job], ends: [Ends]
   }
 
   claim every id, job in jobs {
-    (ends[id].has_source(forecast, @atlas) and ends[id].has_no_broken_link(forecast, @atlas))
+    (ends[id].has_source(job, forecast, @atlas) and ends[id].has_no_broken_link(forecast, @atlas))
       or @reports(title(job))
+  }
+
+  // Being away is never a finding, or a gap.
+  claim every line in @idle {
+    (old @idle).has(line) or is_not_about_being_away(line, jobs, ends, @atlas)
+  }
+
+  claim every gap in @gaps {
+    (old @gaps).has(gap) or is_not_about_being_away(gap, jobs, ends, @atlas)
   }
 
   var blocked = Set<Size>()
   for id, job in jobs {
     invariant @adds_lines_to(old self)
+    invariant every line in @idle {
+      (old @idle).has(line) or is_not_about_being_away(line, jobs, ends, @atlas)
+    }
+
+    invariant every gap in @gaps {
+      (old @gaps).has(gap) or is_not_about_being_away(gap, jobs, ends, @atlas)
+    }
+
     invariant every done in 0..id {
       blocked.has(done) or ends[done].has_no_broken_link(forecast, @atlas)
     }
 
     invariant every done in 0..id {
-      (ends[done].has_source(forecast, @atlas) and ends[done].has_no_broken_link(forecast, @atlas))
+      (ends[done].has_source(jobs[done], forecast, @atlas)
+          and ends[done].has_no_broken_link(forecast, @atlas))
         or @reports(title(jobs[done]))
     }
 
@@ -479,17 +525,15 @@ fn Fieldwork.allowances(self, entries: [Entry]) -> List<Allowance> {
 pub fn Survey.of(list: JobList, base: Str, limit: Int) -> Survey {
   require limit > 0
   claim result.ends.size == list.jobs.size and result.forecast.needs.size == list.jobs.size
-  claim every id, pair in result.ends {
-    pair.are_needed(
-      result.atlas,
-      pair.is_away(list.jobs[id], result.atlas),
-      result.forecast.needs[id],
-    )
+  claim result.forecast.is_away.size == list.jobs.size and every id, pair in result.ends {
+    is_away = pair.is_marked_and_missing(list.jobs[id], result.atlas)
+    result.forecast.is_away[id] == is_away
+      and pair.are_needed(result.atlas, is_away, result.forecast.needs[id])
   }
 
   // A job that can't work is always reported.
   claim every id, pair in result.ends {
-    (pair.has_source(result.forecast, result.atlas)
+    (pair.has_source(list.jobs[id], result.forecast, result.atlas)
         and pair.has_no_broken_link(result.forecast, result.atlas))
       or mentions(result.idle, title(list.jobs[id]))
       or mentions(result.gaps, title(list.jobs[id]))
