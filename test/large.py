@@ -50,6 +50,13 @@ report = survey("accepted office", jobs, 0, ["office"], accept)
 assert [(len(entry["regions"]), len(entry["files"])) for entry in report["accepted"]] == (
     [(1, 0)] + [(1, 0), (0, 3 * PROJECTS)] * 39)
 
+# It stays clean with a tablet for each department, all unplugged, whose uploads are backed up too.
+for n in range(39):
+    jobs.append(job(f"media/t{n}", f"inbox/t{n}", removable_source=True))
+    accept.append({"kind": "repeated", "folder": f"media/t{n}", "times": 2, "why": "uploads"})
+report = survey("tablets", jobs + [job("inbox", "inbox-copy")], 0, ["office"], accept)
+assert [entry["is_away"] for entry in report["jobs"]] == [False] * 78 + [True] * 39 + [False]
+
 # Each department's files now have their originals in the first, but for those that it has lost.
 for project in range(PROJECTS):
     os.remove(f"office/d0/p{project}/maps/1.csv")
@@ -78,6 +85,10 @@ assert report["loops"] == [] and all("too many copies" in gap for gap in report[
 chain = [job(f"chain/{n}", f"chain/{n + 1}") for n in range(200)] + [job("chain/200/permits", "chain/end")]
 chain.reverse()
 assert len(survey("dead chain", chain, 1)["idle"]) == 201
+
+# An unplugged tablet at its start makes every link of the chain, but nothing in them.
+away = survey("away chain", chain[:-1] + [{**chain[-1], "removable_source": True}], 1)
+assert [line[:6] for line in away["idle"]] == ["job 0:"]
 os.makedirs("chain/0/permits")
 assert survey("chain", chain, 1)["idle"] == []
 
