@@ -81,6 +81,20 @@ another job follows. It lists those gaps under NOT SURVEYED, after what it did f
 | `*.tmp`, `plot-??`, `[Tt]humbs.db` | names that match, as in the shell, including hidden ones |
 | `/maps/**/old` | `old` at any depth in `maps`, even directly in it |
 
+## Tablets and memory cards
+
+Give a job `"removable_source": true` if its source is plugged in only now and then. Whenever that
+folder doesn't exist, the job is *away*. JOBS and the summary say so, as does `is_away` in the JSON,
+and that's no finding. With its source plugged in, the mark changes nothing.
+
+- An away job counts as one that works. Its destination and the folders above that count as going to
+  be made, so other jobs may read them. The mark makes no folder below the destination, and doesn't
+  make the source for another job.
+- It's still listed if it's behind a broken link or copies onto itself.
+- It still shows in journeys, loops and pairs of writers. It's no cover for the files that are
+  already in its destination, since their originals can't be seen.
+- An empty mount point exists, so it isn't away.
+
 ## Accepting what's meant
 
 A second backup or an excluded cache is a finding like any other. To keep a nightly survey quiet
@@ -142,10 +156,15 @@ Proved:
 - **Writers.** Two reported writers are different jobs, and each would copy its sample to the same
   file. In a survey with no gap, any two jobs whose legs could write one file are reported.
 - **Jobs that can't work.** A missing folder counts as coming only if a chain of working jobs makes
-  it from folders that exist. A leg makes nothing through a link below its destination until the
-  link's own folder is there or coming. A job is named in a finding or a gap if its source, or a
-  link on the way to its destination, is neither there nor coming. With such a link, it gives no
-  cover and is in no loop or pair of writers.
+  it, starting from folders that exist or from an away job's destination and the folders above that.
+  A leg makes nothing through a link below its destination until the link's own folder is there or
+  coming. A job is named in a finding or a gap if its source is neither there, coming nor away, or
+  if a link on the way to its destination leads to a folder that's neither there nor coming. With
+  such a link, it gives no cover and is in no loop or pair of writers.
+- **Away jobs.** The report calls a job away exactly when it's marked and its source is missing, and
+  the prose then says "(away)" after that source. The check for jobs that can't work adds no finding
+  or gap for an away job, if there's no link on the way to its destination. That one with such a
+  link is listed only if the link is broken is only tested.
 - **Gaps.** There's a gap if a job's path leads to no folder, a folder that a walk entered can't be
   listed, a name can't be looked at in a folder that ought to be covered, a region's journey reaches
   the limit, or a job's exclusion singles out the sample's name.
@@ -183,6 +202,10 @@ Only tested:
 - That entries go by real folders, that each lists all that it accepts, and that they change nothing
   else in the report. Surveys of 1,000 more worlds, with and without entries, are compared with a
   model. The section ACCEPTED and the summary are tested by examples.
+- That an away job's destination always counts as coming, and that its journeys, loops, writers and
+  cover are those of any job with no source. These are compared with the model in up to 1,200 worlds
+  with marked jobs. In 800 more, the report has to be the same without the marks on the sources that
+  are plugged in.
 - Noticing the other gaps, such as a link that can't be followed. In about 300 of those worlds, each
   name is made unreadable in turn, and a survey with no gap has to keep all its findings. Nor may
   any survey then list a job that can work. A script gives the built program real folders that it
