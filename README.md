@@ -125,11 +125,12 @@ until something changes, add `accept` to the list:
 
 The proofs start from the parsed list, and from the folders and links that the survey met on the
 disk. They treat a job as *legs*: one for its source, and one for each link or mount that it passes.
+A folder's *sample* is an imagined file in it, and a *journey* is all the copies made of one file.
 
 Proved:
 
-- **Paths.** No path in a list that's used has a `*`, a backtick or a variable. That other paths
-  aren't refused is only tested.
+- **Paths.** A list is refused if a path has a `*`, a backtick or a variable such as `$HOME`. That
+  other paths aren't refused is only tested.
 - **Identity.** Two folders that the survey has met are one exactly when the system gave them the
   same device and inode.
 - **Legs.** Given a job's two ends, and the links and mounts found below them, each leg reads and
@@ -139,51 +140,53 @@ Proved:
   folder above it. A plain name matches only itself, and `*`, `?` and `\` work as in the shell. That
   leaves out sets in brackets, `?` against a name that isn't ASCII, and a wildcard that ends in a
   backslash.
-- **Cover.** In a survey with no gap, each source is among the folders that ought to be covered. So
-  is each folder that the survey met inside one of those, even if it's excluded. Take such a folder,
-  and the nearest region at or above it. That region counts as covered only if a job copies the
-  folder's sample, or writes it from a folder that exists. It counts as uncovered only if no job
-  copies the sample. Each file that the survey saw there is copied by a job, is listed, is in an
-  uncovered region, or has an original: a file that a job would copy onto it, or a link if that job
-  follows links. That such a link leads to another file is only tested.
-- **Journeys.** Each copy in a journey is of the original or an earlier copy, by a job that doesn't
-  exclude it. No copy is missed, unless the file is seen to nest or reaches the limit. Folders that
-  share one journey, to save time, would each really make its copies. Its remarks, such as "back
-  where it was", are only tested for them.
+- **Cover.** In a survey with no gap, each source is checked for cover, and so is each folder that
+  the survey met inside it, even an excluded one. A folder goes by the nearest region at or above it.
+  - It's called covered only if a job copies its sample, or writes it from a folder that exists.
+  - It's called uncovered only if no job copies its sample.
+  - Each file that the survey saw in it is copied, has an original, is listed, or is in an uncovered
+    region. Where the original is a link, that it leads to another file is only tested.
+- **Journeys.** Each copy in a journey is of the starting file or an earlier copy, by a job that
+  doesn't exclude it. No copy is missed, unless the file is seen to nest or reaches the limit. That
+  holds for each folder, even where several share one journey to save time.
 - **Loops.** A reported loop's sample is copied by each of its jobs in turn, none of which excludes
   it. It comes back deeper than it left, inside the source that it left from. This is checked as
   each loop is made, and no loop can be made without the check.
 - **Writers.** Two reported writers are different jobs, and each would copy its sample to the same
-  file. In a survey with no gap, any two jobs whose legs could write one file are reported.
-- **Jobs that can't work.** A missing folder counts as coming only if a chain of working jobs makes
-  it, starting from folders that exist or from an away job's destination and the folders above that.
-  A leg makes nothing through a link below its destination until the link's own folder is there or
-  coming. A job is named in a finding or a gap if its source is neither there, coming nor away, or
-  if a link on the way to its destination leads to a folder that's neither there nor coming. With
-  such a link, it gives no cover and is in no loop or pair of writers.
-- **Away jobs.** The report calls a job away exactly when it's marked and its source is missing, and
-  the prose then says "(away)" after that source. The check for jobs that can't work adds no finding
-  or gap for an away job, if there's no link on the way to its destination. That one with such a
-  link is listed only if the link is broken is only tested.
+  file. In a survey with no gap, any two jobs whose legs could write one file are found as a pair.
+  If they share several folders, that the pair is found at each one is only tested.
+- **Jobs that can't work.** A job is named in a finding or a gap if its source is missing, isn't
+  going to be made and isn't away. So is a job with a broken link on the way to its destination,
+  which also gives no cover and is in no loop or pair of writers.
+- **Folders that are going to be made.** A missing folder counts as one only if a chain of working
+  jobs makes it. The chain starts from folders that exist, or from an away job's destination and the
+  folders above that. Nothing is made through a link whose own folder is missing and won't be made.
+- **Away jobs.** A job is called away exactly when it's marked and its source is missing, and the
+  prose then says "(away)". Its missing source isn't listed as a finding or a gap, though that's
+  only tested if there's a link on the way to its destination. That being away leaves the exit code
+  alone isn't proved, and REVIEWS.md has cases where it doesn't.
 - **Gaps.** There's a gap if a job's path leads to no folder, a folder that a walk entered can't be
   listed, a name can't be looked at in a folder that ought to be covered, a region's journey reaches
   the limit, or a job's exclusion singles out the sample's name.
-- **The report.** It has each gap, each job that copies nothing, and each loop with its sample and
-  steps. Unless they're accepted, it also has each pair of writers, each uncovered region but for
-  one folder with no files, and each file that's listed. The prose that's printed has each of those
-  after its heading, though for the files only their region is proved to be named. Unless it's 2,
-  the exit code is 3 exactly when there's a gap. It's 0 only with none of those, and no region
-  that's copied repeatedly and isn't accepted.
-- **Accepting.** Given where each entry's folder is, a region, a pair or a file is accepted exactly
-  when one entry allows all of it, by the table above. No loop, gap or job that copies nothing is
-  ever left out, and each region keeps its count of copies. The exit code isn't 0 if a `repeated` or
-  `shared` entry accepts nothing. Finding an entry's folder is only tested.
+- **The report.** The prose has each gap, each job that copies nothing, and each loop with its sample
+  and steps. Unless they're accepted, it has each pair of writers, each uncovered region, and the
+  region of each listed file. An uncovered folder that holds only other regions is left out. Printing
+  the files' names and the repeated regions is only tested.
+- **The exit code.** Unless it's 2, it's 3 exactly when there's a gap. It's 0 only if there's no
+  loop and no job that copies nothing, every other finding is accepted, and each `repeated` or
+  `shared` entry accepts something. That a sound office does get 0 is only tested.
+- **Accepting.** A region, a pair or a file is accepted exactly when one entry allows all of it, by
+  the table above. No loop, gap or job that copies nothing is ever left out, and each region keeps
+  its count of copies. Finding an entry's real folder is only tested.
 
 The limits in package.stet, which the build and the runtime enforce, allow no writing, no other
 program and no network.
 
 Only tested:
 
+- Telling a trip back from a further copy, and a journey's other remarks. These are tested by
+  examples. A trip back isn't counted, so each count of copies rests on this, and so does what the
+  rules above say of repeated regions and `repeated` entries.
 - Following paths, giving each job its own two ends, finding every folder, file and link below them,
   and keeping all the legs of a job that can work. Reports are compared with copies that are really
   made, in about 500 random trees with links, and with how far the system follows a chain of links.
@@ -202,7 +205,7 @@ Only tested:
 - That entries go by real folders, that each lists all that it accepts, and that they change nothing
   else in the report. Surveys of 1,000 more worlds, with and without entries, are compared with a
   model. The section ACCEPTED and the summary are tested by examples.
-- That an away job's destination always counts as coming, and that its journeys, loops, writers and
+- That an away job's destination always counts as made, and that its journeys, loops, writers and
   cover are those of any job with no source. These are compared with the model in up to 1,200 worlds
   with marked jobs. In 800 more, the report has to be the same without the marks on the sources that
   are plugged in.
