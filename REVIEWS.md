@@ -91,3 +91,111 @@ And one is costly:
    One job copies `office/bak` to `office`, and another `office` to `nas`. At 365 levels the survey
    took 2 s and 0.9 GB, and at 700 it took 14 s and 6 GB. With ten backups of `office`, 365 levels
    took 5 GB. While the loop that made the nest is still in the list, it's instant.
+
+## 2027-01-09, at c742b1b
+
+A second look at the same code, where the review above didn't go. Three more bugs: a false pair of
+writers, a slow survey and a false gap. Paths are below one new folder, which also holds the list.
+
+### What was tried
+- 107,000 random trees on a real disk, with files, links to files, broken links and names that are a
+  file in one place and a folder in another. In 71,000 the jobs could be carried out to the end, and
+  cover, writers, idle jobs and counts of copies were compared with the result. Where the copies ran
+  away, a loop had been reported. Bug 1 showed here. Each other difference that was looked into,
+  including all in 16,000 of the trees, was a copied file in the way of a destination (case 1).
+- The same office before and after its jobs have run, with the links that they copy.
+- 4,000 random wildcards against the C library's `fnmatch`. Only the malformed `[?-` differed on
+  ASCII names. Also `?` and sets against other names, and wildcards built to be slow.
+- Names that resemble escaped bytes, a list in a folder whose name isn't UTF-8, dates from 1906 to
+  2445, a 4 TB sparse file, a named pipe, and a list with no jobs. All were right.
+- 200,000 links to files, 3,000 links to one large folder, and a loop that has run for 365 nights
+  under 23 jobs, which took 2 s.
+- Bind mounts, only on the tests' fake disk. Not tried: disks that ignore case.
+
+### Bug 1: a link that a job has copied makes that job a writer of the link's folder
+The files are `office/a.csv`, `data/maps/m.tif` and `scans/m.tif`. `office/maps` is a link to the
+whole path of `data/maps`.
+
+```json
+{"jobs": [
+  {"name": "night", "source": "office", "destination": "nas", "follow_destination_links": true},
+  {"name": "scan", "source": "scans", "destination": "data/maps"}]}
+```
+
+The survey exits with 0. Do what `night` does, with `cp -a office/. nas/`, which copies the link as a
+link. Then survey again.
+
+- **Right:** no shared destination, and exit code 0. `night` doesn't follow links in its source, so
+  it has no folder `maps` to copy, and nothing of its own can reach `data/maps`. Rule 5 reports two
+  writers "exactly when both could write the same file".
+- **Seen:** exit code 1, with `data/maps` "written by night, scan" and listed under DESTINATIONS WITH
+  TWO WRITERS. The evidence is `office/maps/sample.txt -> data/maps/sample.txt  [night]`. Those are
+  two spellings of one file, against rule 2.
+
+A relative link does it too. Let `office/current` and `nas/current` both be links to `2027`, let
+`night` exclude `/2027`, and let another job copy `office/2027` to `nas/2027`. The two are reported
+as writers of `nas/2027`.
+
+### Bug 2: links to an unplugged disk take minutes
+`office/photos` has 2,000 folders of 100 links each. They lead, by whole paths, to 200,000 files in
+`usb/photos`.
+
+```json
+{"jobs": [{"name": "night", "source": "office", "destination": "nas", "follow_source_links": true}]}
+```
+
+The survey takes 5 s, and exits with 0. Rename `usb`, as if it were unplugged, and survey again.
+
+- **Right:** an answer in seconds. With `--limit 300000` the program follows every one of these links
+  in 11 s, so stopping at 10,000 of them shouldn't take longer.
+- **Seen:** 122 s, and 126 s on a second run, before it exits with 3. With 40,000 links it took 6 s,
+  and with 80,000 it took 31 s.
+
+### Bug 3: exclusions that are only for folders give a gap about files' names
+The files are `plots/ash/a.csv` and `plots/oak/a.csv`. Two jobs split the folders between two disks.
+
+```json
+{"jobs": [
+  {"name": "one", "source": "plots", "destination": "disk1", "exclude": ["/[a-m]*/"]},
+  {"name": "two", "source": "plots", "destination": "disk2", "exclude": ["/[!a-m]*/"]}],
+ "accept": [{"kind": "repeated", "folder": "plots", "times": 2, "why": "loose files go to both"}]}
+```
+
+- **Right:** no gap, and exit code 0. README.md says that a pattern ending in `/` leaves out "only
+  folders". So neither matches a file by its name, and any sample stands for all the files.
+- **Seen:** exit code 3, with "every name matches some exclusion, so the sample can't stand for all
+  files". The same report shows both jobs copying `plots/sample.txt`. No entry can accept a gap, so
+  this office is never quiet. With `/[n-z]*/` as the second pattern, it exits with 0.
+
+### For the owner to decide
+Each of these was seen. They follow the written rules, or the rules leave them open.
+
+This exits with 0, though data is at risk:
+1. **A file and a folder that want one name.** `office/notes` is a file, `nas/notes/old.txt` is left
+   from when it was a folder, and a job copies `office` to `nas`. The file counts as covered, but
+   `cp -a` refuses to copy it. It's the same if the job excludes `notes/` and a second job's
+   destination is `nas/notes`: only one of them can have the name, and no pair is reported.
+
+These raise an alarm that may not be wanted:
+
+2. **An excluded folder that holds only another job's source.** One job copies `office` without
+   `/maps`, and another copies `office/maps/2026`, which is all that's in `maps`. `office/maps` is
+   listed as not covered, with "files not counted". With `office` under `survey`, the exit code is 0.
+   NOTES.md says both that such a folder isn't a finding, and that it isn't looked into.
+3. **A two-way sync with a tablet.** `tablet` is a link to `media/T`, the job from it is marked, and
+   another job copies `office` back to it. The exit code is 0 plugged in and 1 away, since the second
+   job is behind a broken link. Should a destination be removable too?
+4. **A copied link that points upward.** `office/p/up` is a link to `..`, and a job follows only its
+   destination's links. Once the link is in `nas`, every survey exits with 3, saying that `nas` is
+   "to be copied inside itself". The job has no folder to copy there, as in bug 1.
+5. **A bind mount makes `accept` depend on the jobs' order.** This was on the fake disk. `office/maps`
+   is also mounted at `/export/maps`, one job copies `office`, another `/export/maps`, and a
+   `repeated` entry names `office`. The report is clean with the job for `office` first. In the other
+   order the region goes by `/export/maps`, and isn't accepted.
+
+And one is costly:
+
+6. **Many copied links to one large folder.** `office/stands/0` to `2999` each have a link to the
+   whole path of `data/maps`, and so do their copies in `nas`. It holds the 50,000 folders `0/0` to
+   `99/499`. With `follow_destination_links`, one job from `office` to `nas` took 40 s to survey,
+   though it copies nothing through those links. Without the flag it's instant.
