@@ -1388,3 +1388,54 @@ test "a loop through an away job is still a loop" with scenarios {
 
     """)
 }
+
+const following_night =
+  `{"name": "night", "source": "office", "destination": "nas", "follow_destination_links": true}`
+
+// Each line is a folder (`a/b/`), a file (`a/f`) or a link (`a/l -> b`).
+fn with_tree(jobs: [Str], tree: [Str], scene: fn()) {
+  with_list(`{"jobs": [` + jobs.join(", ") + "]}", () => {
+    for line in tree {
+      (path, target) = line.cut_text(" -> ")
+      for at, byte in path.bytes {
+        if byte == '/' {
+          main_host().edit_disk(disk => { disk.folders[path[..at]] = true })
+        }
+      }
+
+      if target is some(written) {
+        link(system.any_path(path), system.any_path(written))
+      } else if not path.ends_with("/") {
+        write_file(path, "")
+      }
+    }
+
+    scene()
+  })
+}
+
+const merged_nas: List<Str> = [
+  "office/new/p.csv", "office/new/sub/q.csv", "nas/new/", "nas/old -> new",
+]
+
+test "a job that overwrites its own copies is both writers of one destination" with scenarios {
+  with_tree([following_night], merged_nas + ["office/old/p.csv", "office/old/sub/q.csv"], () => {
+    found = run_command("jobs.json")
+    expect found.exit_code == 1 and found.stdout.ends_with("""
+      DESTINATIONS WITH TWO WRITERS (1)
+        /here/nas/new
+          /here/office/new/sample.txt -> /here/nas/new/sample.txt  [night]
+          /here/office/old/sample.txt -> /here/nas/new/sample.txt  [night]
+
+      1 job: 0 loops, 1 shared destination, 0 regions copied repeatedly, 0 not covered.
+
+      """)
+  })
+}
+
+test "with only one folder to copy there, it overwrites nothing" with scenarios {
+  with_tree([following_night], merged_nas + [each("office/", "office/old -> new")], () => {
+    found = run_command("jobs.json")
+    expect found.exit_code == 0 and found.stdout.contains(" 0 shared destinations")
+  })
+}
