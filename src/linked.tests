@@ -1,7 +1,8 @@
 // Compares whole surveys with the model in world.tests.
 import random
 import ./atlas { shown }
-import ./report { RegionReport, Report }
+import ./jobs { Entry }
+import ./report { RegionReport, Report, SharedDestination }
 import ./survey { Survey }
 import ./world { Copier, World, WorldJob, file_names, names, random_world }
 
@@ -241,6 +242,41 @@ fn Trial.check_loops(self) {
   }
 }
 
+// The folders that exist now, and that the job copies a file of this name from into `landing`.
+fn Trial.merged_into(self, copier: Copier, landing: Str, name: Str) -> List<Text> {
+  Set.of(@world.origins(copier, landing, name)).keys().filter(it => @world.folders.has(it))
+}
+
+// The destinations at which the report calls this job both writers.
+fn Trial.overwrites_by(self, job: WorldJob) -> List<SharedDestination> {
+  @report.shared_destinations.filter(it => it.writers.all(step => step.job == job.name))
+}
+
+fn Trial.check_overwrites(self) {
+  for copier in @open_copiers() {
+    listed = @overwrites_by(copier.job)
+    for shared in listed {
+      (landing, name) = @world.as_file(shared.writers[0].to)
+      origins = @merged_into(copier, landing, name).filter_map(folder => @path_to(folder))
+      expect landing == @world.as_folder(shared.folder)
+      expect shared.writers.map(it => it.from) == origins.map(it => it + name).sorted()[..2]
+      expect listed.count(
+        other => "{shared.folder}/".starts_with("{other.folder.trim_suffix("/")}/")
+      ) == 1
+    }
+
+    // Wherever two files could meet, that folder or one above it is listed, on one of its mounts.
+    for name in file_names {
+      for landing in @world.folders.keys().flat_map(it => @world.landings(copier, it, name)) {
+        if @merged_into(copier, landing, name).size < 2 { continue }
+        paths =
+          [landing] + @world.mounts.filter_map((at, real) => at + try landing.strip_prefix(real))
+        expect listed.any(it => paths.any(path => path.starts_with(@world.as_folder(it.folder))))
+      }
+    }
+  }
+}
+
 fn Trial.check_writers(self) {
   copiers = @open_copiers()
   folders = @starting_folders().keys()
@@ -256,7 +292,9 @@ fn Trial.check_writers(self) {
   }
 
   shared = @report.shared_destinations
-  expect Set.of(shared.map(it => it.writers.map(step => step.job))) == pairs
+  between_jobs = shared.filter(it => it.writers[0].job != it.writers[1].job)
+  expect Set.of(between_jobs.map(it => it.writers.map(step => step.job))) == pairs
+  @check_overwrites()
   for destination in shared {
     expect destination.writers.all(step => @copies(step.job, step.from, step.to))
     expect destination.writers[0].to == destination.writers[1].to
@@ -277,6 +315,22 @@ test "loops and writers agree with the model, when jobs follow links" {
   }
 
   expect 50 < with_loops < 350 and 50 < with_writers < 350
+}
+
+test "a job that would copy two folders onto one is listed, whatever the entries accept" {
+  set_time_limit(120s)
+  var rng = random.new(each(1..5)), overwrites = 0
+  for _ in 0..300 {
+    world = random_world(edit rng).merging()
+    everyone = List.filled_by(world.jobs.size, id => Size(id))
+    entry = Entry { folder: "/", terms: :shared(everyone), why: "meant" }
+    trial = trial_of(World { ..world, entries: [entry] }) else continue
+    if not trial.found.other_gaps().is_empty() { continue }
+    trial.check_overwrites()
+    overwrites += trial.report.shared_destinations.size
+  }
+
+  expect overwrites > 30
 }
 
 // The folders in which the survey met this one. With a second mount, that needn't be its parent.

@@ -140,6 +140,23 @@ pub fn World.crowded(self, edit rng: random.Rng) -> World {
   world
 }
 
+// Gives each job's source a folder for each link or mount in its destination, and one for the place
+// that this leads to, so that many jobs copy two folders onto one.
+pub fn World.merging(self) -> World {
+  var world = copy self
+  for copier in @copiers() {
+    for real in copier.destination.entrances.values() {
+      for path in @paths_to(copier.destination, real) {
+        folder = @below(copier.source, path)
+        is_blocked = (@links.keys() + @mounts.keys()).any(at => folder.starts_with(at))
+        if not is_blocked { make_folders(edit world.folders, folder) }
+      }
+    }
+  }
+
+  world
+}
+
 // Marks half of the jobs as removable, and adds some that may read what those would make.
 pub fn World.marked(self, edit rng: random.Rng) -> World {
   var world = copy self
