@@ -35,6 +35,7 @@
 15. A marked job, one with `removable_source`, whose source is missing is always shown as away, and
     that's never a finding.
 16. With its source plugged in, a marked job is surveyed exactly as an unmarked one is.
+17. A job that would copy two different existing files onto one never passes for clean.
 
 ## Other rules
 - The list of jobs is a JSON file of our own. No crontab or script is read.
@@ -73,6 +74,9 @@
 - A two-way sync isn't a loop, and the trip back isn't a second copy. Nor is nesting that an
   exclusion stops at some depth a loop, though it's reported as repeated copying.
 - Two writers are reported even if the files that would collide don't exist yet.
+- A job is both writers of a destination if it would copy the samples of two different real folders,
+  both existing now, onto one file. The first two are shown, by their samples' paths compared a name
+  at a time. That's one shared destination, and the job isn't listed again for a folder inside it.
 - Not every loop is listed. A longer one is left out if shorter ones show all its jobs, and one can
   hide behind another, so survey again after a mend.
 - A followed link that leads back into a folder above it is a gap, and so is a path of more than

@@ -4,7 +4,7 @@ Surveys the real folders behind a list of sync and backup jobs, on Linux. It wor
 placed in each region would travel, and reports:
 
 - loops that would nest copies ever deeper, each with a sample file that goes all the way around
-- destinations with two writers
+- destinations with two writers, or where one job would overwrite its own copies
 - data that's copied repeatedly
 - regions that no job covers, and single files that have no copy and no original
 - jobs that copy nothing, because their source is gone or is their own destination, or their
@@ -114,8 +114,8 @@ until something changes, add `accept` to the list:
 | `uncovered` | Uncovered regions and listed files. If `match` is given, only those that its patterns would leave out as exclusions from `folder`. For a region they have to leave out its own folder. |
 
 - `folder` is read and followed as a job's source is, and needn't exist. It splits no region.
-- Entries don't add up: one alone has to accept a finding. Loops, jobs that copy nothing and gaps
-  can't be accepted.
+- Entries don't add up: one alone has to accept a finding. Loops, gaps, jobs that copy nothing and
+  jobs that overwrite their own copies can't be accepted.
 - Accepted findings leave their sections, the summary's counts and the exit code. ACCEPTED counts
   them under each entry, and `--json` lists them there.
 - A `repeated` or `shared` entry that accepts nothing is itself a finding, since a backup may have
@@ -152,8 +152,8 @@ Proved:
 - **Loops.** A reported loop's sample is copied by each of its jobs in turn, none of which excludes
   it. It comes back deeper than it left, inside the source that it left from. This is checked as
   each loop is made, and no loop can be made without the check.
-- **Writers.** Two reported writers are different jobs, and each would copy its sample to the same
-  file. In a survey with no gap, any two jobs whose legs could write one file are found as a pair.
+- **Writers.** Two reported writers are different jobs, or one job with two different samples, and
+  each would copy its sample to the same file. In a survey with no gap, any two jobs whose legs could write one file are found as a pair.
   If they share several folders, that the pair is found at each one is only tested.
 - **Jobs that can't work.** A job is named in a finding or a gap if its source is missing, isn't
   going to be made and isn't away. So is a job with a broken link on the way to its destination,

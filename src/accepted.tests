@@ -70,6 +70,7 @@ fn ModelEntry.accepts_region(self, world: World, region: RegionReport) -> Bool {
 fn ModelEntry.accepts_pair(self, world: World, pair: SharedDestination) -> Bool {
   @kind is :shared
     and @rest_of(world, pair.folder + "/") is not none
+    and pair.writers[0].job != pair.writers[1].job
     and pair.writers.all(step => @names(step.job))
 }
 

@@ -79,8 +79,10 @@ pub fn Allowance.accepts_region(self, network: Network, region: Region) -> Bool 
 }
 
 // Whether the entry is for a shared destination at or above this one, and names both its writers.
+// A job that overwrites its own copies is never allowed to.
 pub spec fn Allowance.allows_writers(self, clash: Clash) -> Bool {
   @entry.terms is :shared(jobs)
+    and clash.outer.job != clash.inner.job
     and @reaches(clash.inner.to)
     and jobs.has(clash.outer.job)
     and jobs.has(clash.inner.job)
@@ -90,7 +92,8 @@ pub fn Allowance.accepts_pair(self, clash: Clash) -> Bool {
   claim result == @allows_writers(clash)
 
   :shared(jobs) = @entry.terms else return false
-  jobs.has(clash.outer.job)
+  clash.outer.job != clash.inner.job
+    and jobs.has(clash.outer.job)
     and jobs.has(clash.inner.job)
     and @ways.any(way => clash.inner.to.starts_with(way))
 }

@@ -119,9 +119,10 @@ fn loop_report(jobs: [Job], found: Loop) -> LoopReport {
 fn shared_destination(jobs: [Job], clash: Clash) -> SharedDestination {
   outer = step(jobs[clash.outer.job], clash.outer_origin, clash.sample)
   inner = step(jobs[clash.inner.job], clash.inner_origin, clash.sample)
+  is_outer_first = (clash.outer.job, clash.outer_origin) < (clash.inner.job, clash.inner_origin)
   SharedDestination {
     folder: shown(clash.inner.to),
-    writers: if clash.outer.job < clash.inner.job { [outer, inner] } else { [inner, outer] },
+    writers: if is_outer_first { [outer, inner] } else { [inner, outer] },
   }
 }
 

@@ -12,7 +12,7 @@ import ./pattern { has_wildcards_of, ordinary_name, usual_sample_name, wildcards
 import ./printable { printable }
 import ./regions { Region, find_regions, shows_cover_of }
 import ./view { Outlook, View, legs_between, unreadable_line }
-import ./writers { Clash, find_clashes, shows_writers_of }
+import ./writers { Clash, find_shared_destinations, shows_writers_of }
 
 // An end is none if its path leads to no folder. The job is then left out, and there's a gap.
 pub data Ends { source: Location?, destination: Location? }
@@ -636,7 +636,7 @@ pub fn Survey.of(list: JobList, base: Str, limit: Int) -> Survey {
     atlas: work.atlas,
     ends,
     loops: search.loops,
-    clashes: find_clashes(network),
+    clashes: find_shared_destinations(work.atlas, network),
     network,
     regions,
     allowances,

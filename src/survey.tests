@@ -33,6 +33,35 @@ test "two names for one destination are two writers" {
   }
 }
 
+fn Survey.overwritten(self) -> List<(Text, List<Text>)> {
+  @clashes.map(clash => {
+    (shown(clash.inner.to), [shown(clash.outer_origin), shown(clash.inner_origin)].sorted())
+  })
+}
+
+test "of three folders that a job merges, the first two are shown, and none inside again" {
+  with Ground = FakeGround.new([
+    "/a/x/",
+    "/a/y/",
+    "/a/z/in/",
+    "/a/more/",
+    "/b/z/in/",
+    "/b/y -> z",
+    each("/b/x -> z", "/b/x = /b/z"),
+    "/b/more -> z/in",
+  ]) {
+    found = survey_of([following_job("night", "/a", "/b")]).overwritten()
+    expect found.map(it => it.1) == [["/a/x/sample.txt", "/a/y/sample.txt"]]
+  }
+}
+
+test "one folder that a job reaches by two ways overwrites nothing" {
+  with Ground = FakeGround.new(["/a/new/", "/a/old -> new", "/b/new/", "/b/old -> new"]) {
+    job = Job { ..following_job("night", "/a", "/b"), follows_source_links: true }
+    expect survey_of([job]).overwritten() == []
+  }
+}
+
 test "a source that's gone, or is its own destination, copies nothing" {
   with Ground = FakeGround.new(["/srv/maps/", "/srv/charts -> maps"]) {
     expect survey_of([job_of("a", "gone", "x"), job_of("b", "charts", "maps")]).idle

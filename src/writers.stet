@@ -1,11 +1,12 @@
-// Destinations that two jobs write.
+// Destinations that two jobs write, or that one job writes from two folders.
 part proofs/writers
 
+import ./atlas { Atlas }
 import ./leg { Leg, Place }
 import ./network { Network }
 import ./pattern { is_unnamed }
 
-// One job copies `outer_origin` to `sample`, and another copies `inner_origin` to the same file.
+// One leg copies `outer_origin` to `sample`, and another copies `inner_origin` to the same file.
 // The inner leg's destination is the folder that they share.
 pub type Clash {
   pub readonly outer: Frozen<Leg>,
@@ -14,7 +15,7 @@ pub type Clash {
   pub readonly inner_origin: Place,
   pub readonly sample: Place,
 }
-  claim @outer.job != @inner.job
+  claim @outer.job != @inner.job or @outer_origin != @inner_origin
   claim @outer.copies(@outer_origin, @sample) and @inner.copies(@inner_origin, @sample)
 
 pub spec fn Clash.is_between(self, one: Size, other: Size) -> Bool {
@@ -91,6 +92,47 @@ pub fn find_clashes(network: Network) -> List<Clash> {
   in_order = clashes.sorted_by(clash => clash.sample[..])
   proof samples_show_all(network, in_order)
   in_order
+}
+
+// The leg's original of a file, if the folder for that exists now.
+fn existing_origin(atlas: Atlas, leg: Leg, file: [Text]) -> Place? {
+  origin = try leg.origin_of(file)
+  if atlas.has_folder(origin[..origin.size - 1]) { origin } else { none }
+}
+
+// The first two samples that a job copies into a folder from different ones that exist.
+fn overwrite_in(atlas: Atlas, network: Network, job: Size, folder: [Text]) -> Clash? {
+  sample = network.sample_in(folder)
+  copies = network.legs_to(sample)
+    .filter(id => network.legs[id].job == job)
+    .filter_map(id => (try existing_origin(atlas, network.legs[id], sample), network.legs[id]))
+  first = try copies.min_by(it => it.0[..])
+  second = try copies.filter(it => it.0 != first.0).min_by(it => it.0[..])
+  (outer, inner) = if first.1.to.size <= second.1.to.size {
+    (first, second)
+  } else {
+    (second, first)
+  }
+
+  Clash { outer: outer.1, inner: inner.1, outer_origin: outer.0, inner_origin: inner.0, sample }
+}
+
+// A link or a mount in a destination can send two of a job's folders to one place. As with a pair
+// of jobs, that shows at the deeper leg's destination, and isn't reported again inside it.
+fn find_overwrites(atlas: Atlas, network: Network) -> List<Clash> {
+  var clashes = List<Clash>(), shared = Set<(Size, Size, Place)>()
+  ends = Set.of(network.legs.map(leg => (leg.job, leg.to))).keys()
+  for (job, folder) in ends.sorted_by(end => end.1.size) {
+    if is_reported(shared, job, job, folder) { continue }
+    clashes.push(overwrite_in(atlas, network, job, folder) else continue)
+    shared.add((job, job, folder))
+  }
+
+  clashes
+}
+
+pub fn find_shared_destinations(atlas: Atlas, network: Network) -> List<Clash> {
+  (find_clashes(network) + find_overwrites(atlas, network)).sorted_by(clash => clash.sample[..])
 }
 
 fn is_reported(shared: Set<(Size, Size, Place)>, low: Size, high: Size, folder: [Text]) -> Bool {

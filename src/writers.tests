@@ -17,7 +17,7 @@ test "a destination inside another is shared, unless the outer job keeps out of 
   expect clashes_of([leg_of(0, "a", "nas/b2"), inner]) == []
 }
 
-test "a job doesn't compete with itself" {
+test "a job makes no pair with itself" {
   expect clashes_of([leg_of(0, "a", "nas"), leg_of(0, "b", "nas/b")]) == []
 }
 
