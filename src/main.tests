@@ -1439,3 +1439,30 @@ test "with only one folder to copy there, it overwrites nothing" with scenarios 
     expect found.exit_code == 0 and found.stdout.contains(" 0 shared destinations")
   })
 }
+
+test "a Windows share is refused, as other remote paths are" with scenarios {
+  night_to_share =
+    `{"name": "night", "source": "/no-such-office/office", "destination": "\\\\nas\\backup"}`
+  upload = `
+    {"name": "upload", "source": "/no-such-office/tablet", "destination": "/no-such-office/inbox",
+     "removable_source": true}
+    `
+  (list, culprit) = each(
+    (`{"jobs": [` + night_to_share + "]}", `job night: "\\\\nas\\backup"`),
+    (`{"survey": ["\\\\nas\\maps"], "jobs": [` + upload + "]}", `survey: "\\\\nas\\maps"`),
+  )
+
+  with_list(list, () => {
+    why = "only local folders can be surveyed. If it's one, begin with ./"
+    expect run_command("jobs.json")
+      == CommandResult { exit_code: 2, stderr: "folder-survey: {culprit}: {why}\n" }
+  })
+}
+
+test "a share that's written with slashes is a local folder" with scenarios {
+  job = `{"name": "night", "source": "office", "destination": "//nas/backup"}`
+  with_tree([job], ["office/a.csv"], () => {
+    found = run_command("jobs.json")
+    expect found.exit_code == 0 and found.stdout.contains("-> /nas/backup/sample.txt  [night]")
+  })
+}
