@@ -79,6 +79,14 @@ spec fn is_spelled_out(path: [u8]) -> Bool {
   }
 }
 
+// Whether the path names another machine, as `nas:/maps` and `\\nas\maps` do.
+spec fn is_remote(path: [u8]) -> Bool {
+  (path.size >= 2 and path[0] == '\\' and path[1] == '\\')
+    or any at, byte in path { byte == ':' and not path[..at].has('/') }
+}
+
+spec fn is_plainly_local(path: [u8]) -> Bool { is_spelled_out(path) and not is_remote(path) }
+
 // Any other `$` is plain, as in the Windows share `c$`.
 fn needs_expanding(path: [u8]) -> Bool {
   for at, byte in path {
@@ -110,7 +118,7 @@ fn path_mistake(path: Str) -> Str? {
 }
 
 fn check_path(owner: Str, path: Str) {
-  claim if succeeds { is_spelled_out(path) }
+  claim if succeeds { is_plainly_local(path) }
 
   if path_mistake(path) is some(mistake) {
     fail InvalidList { message: "{owner}: \"{printable(path)}\": {mistake}" }
@@ -208,13 +216,14 @@ fn read_entry(jobs: [Job], raw: json.RawJson) -> Entry {
 
 // An unknown field is refused, since a misspelled "exclude" would change every finding.
 pub fn JobList.parse(contents: [u8]) -> JobList {
-  // No path is taken for a folder's name when a shell would make something else of it.
+  // No path is taken for a folder's name when a shell would make something else of it, or when it's
+  // on another machine.
   claim if succeeds {
     (every job in result.jobs {
-      is_spelled_out(job.source) and is_spelled_out(job.destination)
+      is_plainly_local(job.source) and is_plainly_local(job.destination)
     })
-      and (every path in result.expected { is_spelled_out(path) })
-      and every entry in result.entries { is_spelled_out(entry.folder) }
+      and (every path in result.expected { is_plainly_local(path) })
+      and every entry in result.entries { is_plainly_local(entry.folder) }
   }
 
   written = json.decode_strict<WrittenList>(contents) catch e {
