@@ -60,6 +60,9 @@ another job follows. It lists those gaps under NOT SURVEYED, after what it did f
 - Nothing in a path is expanded. So one is refused if it begins with `~`, or has a `*`, a backtick,
   or a `$` before an ASCII letter, `_`, `{` or `(`, even if a folder really has that name. Any other
   `$`, and `?` and `[`, are plain characters.
+- A remote path is refused: one with a `:` in its first name, such as `nas:/backup`, or one that
+  begins with two backslashes, such as `\\nas\backup`. Give the folder where the share is mounted.
+  `//nas/backup` is local, and means `/nas/backup`.
 - On a disk that ignores case, `Maps` and `maps` count as two folders until one of them exists.
 - A missing source is fine if jobs that can work are going to make it. The same goes for the folder
   that a link on the way to a destination leads to. Otherwise that link is broken, and the job
@@ -129,8 +132,8 @@ A folder's *sample* is an imagined file in it, and a *journey* is all the copies
 
 Proved:
 
-- **Paths.** A list is refused if a path has a `*`, a backtick or a variable such as `$HOME`. That
-  other paths aren't refused is only tested.
+- **Paths.** A list is refused if a path has a `*`, a backtick or a variable such as `$HOME`, or is
+  remote. That other paths aren't refused is only tested.
 - **Identity.** Two folders that the survey has met are one exactly when the system gave them the
   same device and inode.
 - **Legs.** Given a job's two ends, and the links and mounts found below them, each leg reads and

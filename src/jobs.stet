@@ -109,7 +109,7 @@ fn path_mistake(path: Str) -> Str? {
     return "variables and wildcards aren't expanded, so write the whole path"
   }
 
-  if first_name.has(':') {
+  if first_name.has(':') or path.starts_with(`\\`) {
     return "only local folders can be surveyed. If it's one, begin with ./"
   }
 

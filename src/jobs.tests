@@ -45,6 +45,23 @@ test "a path that isn't plainly local is refused" {
     == `survey: "a\x00": a path can't have a zero byte in it`
 }
 
+test "only two backslashes at its start make a path a share" {
+  (path, ending) = each(
+    (`\\`, "begin with ./"),
+    (`\\nas/backup`, "begin with ./"),
+    (`\\nas\c$\maps`, "begin with ./"),
+    (`\\nas\$USER`, expansion_message),
+    (`\nas\backup`, "accepted"),
+    (`./\\nas\backup`, "accepted"),
+    ("//nas/backup", "accepted"),
+  )
+
+  quoted = json.encode(path)
+  expect job_refusal(`"destination": "b", "source": ` + quoted).ends_with(ending)
+  expect refusal(list_with_entry(`{"kind": "uncovered", "why": "x", "folder": ` + quoted + "}"))
+    .ends_with(ending)
+}
+
 test "a path is refused for just the characters that a shell would expand, wherever they are" {
   variable_starts = "abcdefghijklmnopqrstuvwxyzABCDEFGHIJKLMNOPQRSTUVWXYZ_\{("
   (before, after) = each(("./", ""), ("/a$/$", "/b"), (`/a\`, "$"))
