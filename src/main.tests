@@ -1466,3 +1466,64 @@ test "a share that's written with slashes is a local folder" with scenarios {
     expect found.exit_code == 0 and found.stdout.contains("-> /nas/backup/sample.txt  [night]")
   })
 }
+
+const scan = `{"name": "scan", "source": "scans", "destination": "data/maps"}`
+
+const linked_nas: List<Str> = [
+  "office/a.csv",
+  "data/maps/m.tif",
+  "scans/m.tif",
+  "nas/maps -> /here/data/maps",
+]
+
+test "a job that has copied a link writes nothing through it" with scenarios {
+  with_tree([following_night, scan], linked_nas + ["office/maps -> /here/data/maps"], () => {
+    found = run_command("jobs.json")
+    expect found.exit_code == 0
+    expect found.stdout.contains("  /here/data/maps (1 file in 1 folder)\n    written by scan\n")
+  })
+}
+
+test "a job that has a folder to copy onto a link does write through it" with scenarios {
+  with_tree([following_night, scan], linked_nas + ["office/maps/"], () => {
+    found = run_command("jobs.json")
+    expect found.exit_code == 1 and found.stdout.contains("""
+      DESTINATIONS WITH TWO WRITERS (1)
+        /here/data/maps
+          /here/office/maps/sample.txt -> /here/data/maps/sample.txt  [night]
+          /here/scans/sample.txt -> /here/data/maps/sample.txt  [scan]
+      """)
+  })
+}
+
+test "a copied link to an excluded folder makes no second writer" with scenarios {
+  jobs = [
+    following_night.replace("}", `, "exclude": ["/2027"]}`)[..],
+    `{"name": "year", "source": "office/2027", "destination": "nas/2027"}`,
+  ]
+
+  tree = ["office/2027/a.csv", "nas/2027/", "office/current -> 2027", "nas/current -> 2027"]
+  with_tree(jobs, tree, () => {
+    found = run_command("jobs.json")
+    expect found.exit_code == 0 and found.stdout.contains(" 0 shared destinations")
+  })
+}
+
+test "a copied link that points upward is no gap" with scenarios {
+  with_tree([following_night], ["office/p/a.csv", "office/p/up -> ..", "nas/p/up -> .."], () => {
+    found = run_command("jobs.json")
+    expect found.exit_code == 0 and not found.stdout.contains("NOT SURVEYED")
+  })
+}
+
+test "nor does a job write in the folder that has its link's name" with scenarios {
+  with_tree(
+    [night, scan.replace("data", "nas")],
+    ["scans/m.tif", "office/maps -> ../scans"],
+    () => {
+      found = run_command("jobs.json")
+      expect found.exit_code == 0
+      expect found.stdout.contains("  /here/nas/maps (doesn't exist yet)\n    written by scan\n")
+    },
+  )
+}
