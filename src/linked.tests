@@ -13,7 +13,8 @@ fn random_trial(edit rng: random.Rng) -> Trial? { trial_of(random_world(edit rng
 
 // Returns none if a link leads back into a folder above it.
 fn trial_of(take world: World) -> Trial? {
-  copiers = world.copiers()
+  made = world.run_jobs(world.copiers())
+  copiers = world.copiers(lasting: world.links.keys().filter(at => not made.has(at)))
   found = world.survey()
   if copiers.any(copier => copier.has_circle()) {
     // The survey may go around once more by the other mount, and be stopped there by an exclusion.
@@ -21,7 +22,6 @@ fn trial_of(take world: World) -> Trial? {
     return none
   }
 
-  made = world.run_jobs(copiers)
   Trial { world, copiers, made, found, report: Report.of(world.list().jobs, found) }
 }
 
@@ -277,6 +277,10 @@ fn Trial.check_overwrites(self) {
   }
 }
 
+fn Trial.is_behind_lasting_link(self, file: Str) -> Bool {
+  @world.links.any((at, _) => @world.as_file(file).0.starts_with(at) and not @made.has(at))
+}
+
 fn Trial.check_writers(self) {
   copiers = @open_copiers()
   folders = @starting_folders().keys()
@@ -298,6 +302,7 @@ fn Trial.check_writers(self) {
   for destination in shared {
     expect destination.writers.all(step => @copies(step.job, step.from, step.to))
     expect destination.writers[0].to == destination.writers[1].to
+    expect destination.writers.all(step => not @is_behind_lasting_link(step.from))
   }
 }
 
@@ -615,6 +620,51 @@ test "with marked jobs, the survey still agrees with the model" {
   }
 
   expect away > 50 and helped > 10 and behind_links > 0
+}
+
+// No job is called a writer of a folder that it has no path to.
+fn Trial.check_written_by(self) {
+  for region in @report.regions {
+    folder = @world.as_folder(region.folder)
+    for copier in @copiers.filter(it => region.written_by.has(it.job.name)) {
+      expect not @world.paths_to(copier.destination, folder).is_empty()
+    }
+  }
+}
+
+test "once the jobs have copied their links, the survey still agrees with the model" {
+  set_time_limit(120s)
+  var rng = random.new(each(1..5)), unused = 0, replaced = 0
+  for _ in 0..400 {
+    trial = trial_of(random_world(edit rng).backed_up(edit rng)) else continue
+    trial.check_idle()
+    _ = trial.check_replacements(trial.replacements())
+    if not trial.found.other_gaps().is_empty() { continue }
+    trial.check_loops()
+    trial.check_writers()
+    trial.check_written_by()
+    expected = trial.world.folders.keys().filter(folder => trial.expects(folder))
+    for folder in expected { trial.check_journey(folder) }
+    trial.check_cover(expected)
+
+    for id, copier in trial.world.copiers(lasting: trial.world.links.keys()) {
+      kept = trial.copiers[id].destination.unused
+      unused += kept.size
+      replaced += copier.destination.unused.count(path => not kept.has(path))
+    }
+  }
+
+  expect unused > 100 and replaced > 5
+}
+
+test "whatever can't be read or followed, no job is listed that reads through a replaced link" {
+  set_time_limit(120s)
+  var rng = random.new(each(1..5)), listed = 0
+  for _ in 0..50 {
+    listed += random_world(edit rng).backed_up(edit rng).check_hindered_idle()
+  }
+
+  expect listed > 100
 }
 
 test "a mark changes nothing in the report while its source is there" {

@@ -90,8 +90,16 @@ fn World.random_job(self, edit rng: random.Rng) -> WorldJob {
 // Returns a name in some folder that nothing has yet, and that no link's target passes through.
 fn World.random_free_name(self, edit rng: random.Rng) -> Text? {
   at = pick(edit rng, @folders.keys()) + pick(edit rng, names) + "/"
-  is_taken = @folders.has(at) or @mounts.has(at) or @links.has(at)
-  if is_taken or @links.any((_, link) => link.real.starts_with(at)) { none } else { at }
+  if @is_free(at) { at } else { none }
+}
+
+fn World.is_free(self, at: Str) -> Bool {
+  is_taken = @folders.has(at) or @is_behind_link_or_mount(at)
+  not is_taken and not @links.any((_, link) => link.real.starts_with(at))
+}
+
+fn World.is_behind_link_or_mount(self, path: Str) -> Bool {
+  (@links.keys() + @mounts.keys()).any(at => path.starts_with(at))
 }
 
 fn make_folders(edit folders: Set<Text>, path: Str) {
@@ -148,9 +156,31 @@ pub fn World.merging(self) -> World {
     for real in copier.destination.entrances.values() {
       for path in @paths_to(copier.destination, real) {
         folder = @below(copier.source, path)
-        is_blocked = (@links.keys() + @mounts.keys()).any(at => folder.starts_with(at))
-        if not is_blocked { make_folders(edit world.folders, folder) }
+        if not @is_behind_link_or_mount(folder) { make_folders(edit world.folders, folder) }
       }
+    }
+  }
+
+  world
+}
+
+// Has most jobs follow only their destinations' links. Where such a job's source has a link, its
+// destination gets a copy, or a folder with a link in it.
+pub fn World.backed_up(self, edit rng: random.Rng) -> World {
+  var world = copy self
+  for edit job in world.jobs {
+    if rng.below(4) == 0 { continue }
+    (job.follows_source_links, job.follows_destination_links) = (false, true)
+  }
+
+  for copier in world.copiers(@links.keys()) {
+    for path in copier.destination.copied {
+      link = @links[@below(copier.source, path)]
+      inside = if rng.below(3) == 0 { pick(edit rng, names) + "/" } else { Text("") }
+      at = world.below(copier.destination, path + inside)
+      if not world.is_free(at) or link.real.starts_with(at) { continue }
+      make_folders(edit world.folders, at.trim_suffix("/"))
+      world.links[at] = link
     }
   }
 
@@ -227,13 +257,17 @@ pub fn World.links_on(self, start: Str, path: Str) -> List<Text> {
 pub fn World.as_folder(self, shown: Str) -> Text { @walk("/", shown, follows_links: false) }
 
 // One end of a job. `entrances` has the real folder for each path below it that's a link or a
-// mount.
+// mount. `copied` has the paths at which the job's source has a link that it copies as a link.
 pub data End {
   top: Text,
   follows_links: Bool,
   entrances: Map<Text, Text>,
+  copied: List<Text>,
+  unused: List<Text> = [],  // the paths of its own links, at or below those
   has_circle: Bool = false,
 }
+
+pub fn End.has_copied_link_on(self, path: Str) -> Bool { @copied.any(at => path.starts_with(at)) }
 
 fn World.explore(self, edit end: End, rules: glob.Gitignore, path: Str, above: [Text]) {
   here = @walk(end.top, path, end.follows_links)
@@ -246,13 +280,18 @@ fn World.explore(self, edit end: End, rules: glob.Gitignore, path: Str, above: [
     (below, plain) = ("{path}{name}/", "{here}{name}/")
     real = @walk(here, name, end.follows_links)
     if (real == plain and not @folders.has(real)) or rules.ignores(below, true) { continue }
+    if end.follows_links and @links.has(plain) and end.has_copied_link_on(below) {
+      end.unused.push(below)
+      continue
+    }
+
     if real != plain { end.entrances[below] = real }
     @explore(edit end, rules, below, above + [here])
   }
 }
 
-fn World.end(self, path: Str, follows_links: Bool, rules: glob.Gitignore) -> End {
-  var end = End { top: @real(path), follows_links, entrances: Map() }
+fn World.end(self, path: Str, follows_links: Bool, rules: glob.Gitignore, copied: [Text] = []) -> End {
+  var end = End { top: @real(path), follows_links, entrances: Map(), copied }
   end.entrances[""] = end.top
   @explore(edit end, rules, "", [])
   end
@@ -267,11 +306,14 @@ pub fn World.paths_to(self, end: End, folder: Str) -> List<Text> {
 
 pub data Copier { job: WorldJob, source: End, destination: End }
 
-pub fn World.copiers(self) -> List<Copier> {
-  @jobs.map(job => Copier {
-    job,
-    source: @end(job.source, job.follows_source_links, job.rules),
-    destination: @end(job.destination, job.follows_destination_links, job.rules),
+// `lasting` has the links that no job would replace with a folder. It's not needed to run the jobs,
+// since they find no folder there to copy.
+pub fn World.copiers(self, lasting: [Text] = []) -> List<Copier> {
+  @jobs.map(job => {
+    source = @end(job.source, job.follows_source_links, job.rules)
+    copied = if source.follows_links { [] } else { lasting.flat_map(it => @paths_to(source, it)) }
+    destination = @end(job.destination, job.follows_destination_links, job.rules, copied)
+    Copier { job, source, destination }
   })
 }
 
@@ -289,6 +331,7 @@ pub fn World.is_onto_itself(self, copier: Copier, path: Str) -> Bool {
 pub fn World.landings(self, copier: Copier, folder: Str, name: Str) -> List<Text> {
   @paths_to(copier.source, folder)
     .filter(path => not copier.job.rules.ignores(path + name, false))
+    .filter(path => not copier.destination.unused.any(at => path.starts_with(at)))
     .map(path => @walk(copier.destination.top, path, copier.destination.follows_links))
     .filter(landing => landing != folder)
 }
@@ -297,6 +340,7 @@ pub fn World.landings(self, copier: Copier, folder: Str, name: Str) -> List<Text
 pub fn World.origins(self, copier: Copier, folder: Str, name: Str) -> List<Text> {
   @paths_to(copier.destination, folder)
     .filter(path => not copier.job.rules.ignores(path + name, false))
+    .filter(path => not copier.destination.has_copied_link_on(path))
     .map(path => @walk(copier.source.top, path, copier.source.follows_links))
     .filter(origin => origin != folder)
 }
