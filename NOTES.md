@@ -36,6 +36,8 @@
     that's never a finding.
 16. With its source plugged in, a marked job is surveyed exactly as an unmarked one is.
 17. A job that would copy two different existing files onto one never passes for clean.
+18. No job is shown copying a file from behind a link that it doesn't follow, unless a job would put
+    a folder in that link's place.
 
 ## Other rules
 - The list of jobs is a JSON file of our own. No crontab or script is read.
@@ -114,6 +116,13 @@
   folder to copy there, now or going to be made. That's one gap for each job that follows the link.
   Journeys, loops, writers and cover show the link as it is now, so a sample goes where even a broken
   link points.
+- Where a job's source has a link that it doesn't follow, its destination's links at or below that
+  place aren't looked into, and don't count toward `--limit`. Nor is the job one of two writers of a
+  real folder there. Both end once a job would replace the source's link, by the rule above.
+- If it's unsettled whether a job would, that's a gap. The destination's links there are then looked
+  into, but give no pair and no "written by".
+- A sample from a folder that no job is going to make may be shown taking the place of such a link.
+  It travels on from there, but not through a destination's link that isn't looked into.
 - The folder that takes a link's place counts as made, so a job that reads a copy of it can work.
   But what's made only because a followed link is broken mends no link below a destination.
 - A link below a destination that leads to a file, around a circle, or by `..` out of a missing

@@ -71,6 +71,9 @@ another job follows. It lists those gaps under NOT SURVEYED, after what it did f
   has a folder to copy there would replace it, which is a gap. It still works for its other folders.
 - Links on the way to a source or a destination are always followed. Those below them are followed
   only with `follow_source_links` (as by `rsync -L`) or `follow_destination_links` (`rsync -K`).
+- A link that a job doesn't follow in its source is copied as a link. So the job writes nothing
+  through its destination's links at that place or below it, unless some job would put a folder in
+  place of the source's link.
 - `survey` is optional, and names folders that ought to be covered. The sources always ought to be.
 - A file there that no job copies is covered only if it has an *original*: a file that exists now,
   which a job would copy onto it. So a backup whose original was deleted is listed. Names decide,
@@ -138,7 +141,7 @@ Proved:
   same device and inode.
 - **Legs.** Given a job's two ends, and the links and mounts found below them, each leg reads and
   writes where its job really would. Every folder of the job belongs to some leg, unless it's behind
-  a link that was left out.
+  a link that was left out, or that the job has nothing to send through.
 - **Exclusions.** A leg copies a file in its folders exactly when no exclusion matches it or a
   folder above it. A plain name matches only itself, and `*`, `?` and `\` work as in the shell. That
   leaves out sets in brackets, `?` against a name that isn't ASCII, and a wildcard that ends in a

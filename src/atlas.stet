@@ -375,3 +375,10 @@ pub fn Atlas.listing_of(self, place: [Text]) -> Listing {
 
   :neither
 }
+
+// The link that the listings have shown at a place, or on the way to it.
+pub fn Atlas.link_on_way(self, place: [Text]) -> Place? {
+  depth = @depth_seen(place)
+  if depth == place.size { return none }
+  if @listing_of(place[..depth + 1]) is :link { place[..depth + 1] } else { none }
+}

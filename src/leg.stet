@@ -24,6 +24,10 @@ pub data Leg {
   exclusions: List<Pattern> = [],
   follows_links: Bool = false,  // whether it copies what a link in its source leads to
   entrance: Entrance? = none,   // the last one on the way to `to`
+
+  // Links in its source, which it copies as links, where some leg writes in a folder of their name.
+  // It has no original behind one. A journey only gets there by putting a folder in its place.
+  copied_links: List<Place> = [],
 }
 
 // The leg as it would be with a folder in place of its entrance.
@@ -51,7 +55,9 @@ pub spec fn Leg.takes(self, file: [Text]) -> Bool {
 }
 
 pub spec fn Leg.writes(self, landing: [Text]) -> Bool {
-  is_inside(landing, @to) and @lets_through(landing[@to.size..])
+  is_inside(landing, @to)
+    and @lets_through(landing[@to.size..])
+    and every link in @copied_links { not is_inside(@from + landing[@to.size..], link) }
 }
 
 pub spec fn Leg.copies(self, file: [Text], landing: [Text]) -> Bool {
@@ -89,7 +95,9 @@ pub fn Leg.origin_of(self, landing: [Text]) -> Place? {
   claim if result is some(file) { @copies(file, landing) }
 
   rest = try path_below(landing, @to)
-  if @passes(rest) { @from + rest } else { none }
+  if not @passes(rest) { return none }
+  file = @from + rest
+  if @copied_links.any(link => path_below(file, link) is not none) { none } else { file }
 }
 
 // A folder is copied even if all that's in it is excluded.

@@ -4,7 +4,7 @@ import ./atlas { shown }
 import ./jobs { Entry }
 import ./report { RegionReport, Report, SharedDestination }
 import ./survey { Survey }
-import ./world { Copier, World, WorldJob, file_names, names, random_world }
+import ./world { Copier, World, WorldJob, file_names, names, plain_job, random_world }
 
 // A world with its survey, and the folders that the model's jobs make in it.
 data Trial { world: World, copiers: List<Copier>, made: Set<Text>, found: Survey, report: Report }
@@ -109,6 +109,10 @@ fn Trial.links_replaced_by(self, copier: Copier, broken: Set<Text>) -> List<Text
   })
 }
 
+fn following_line(owner: Str, link: Str) -> Text {
+  "{owner} it follows the link {link} which a job would replace with a folder"
+}
+
 // The gap for each job and link that would be replaced, without its comma.
 fn Trial.replacements(self) -> Map<(Text, Text), Text> {
   var lines = Map<(Text, Text), Text>()
@@ -116,8 +120,7 @@ fn Trial.replacements(self) -> Map<(Text, Text), Text> {
   for copier in @copiers {
     owner = "job {copier.job.name}:"
     for link in @world.links_of(copier).filter(at => @made.has(at)) {
-      lines[(owner, link)] =
-        "{owner} it follows the link {link} which a job would replace with a folder"
+      lines[(owner, link)] = following_line(owner, link)
     }
 
     for link in @links_replaced_by(copier, broken) {
@@ -136,14 +139,27 @@ fn Trial.leaves_unsettled(self, owner: Str, link: Str) -> Bool {
   })
 }
 
+// Whether the limit leaves it unsettled that a link is broken, as a job that reads through it
+// shows.
+fn Trial.doubts_folder_of(self, link: Str) -> Bool {
+  probe = plain_job("probe", link, "/probe/")
+  found = World { ..@world, jobs: @world.jobs + [probe] }.survey()
+  found.gaps.any(gap => gap.starts_with("job probe: it isn't settled whether its source"))
+}
+
 // Returns the gaps for replaced links that the survey was able to settle.
 fn Trial.check_replacements(self, lines: Map<(Text, Text), Text>) -> List<Text> {
-  settled = lines.filter(((owner, link), _) => not @leaves_unsettled(owner, link)).values()
-
-  // Only a loop can take the search to its limit.
   gaps = @found.gaps.filter(gap => is_about_replacing(gap))
   sure = gaps.filter(gap => not gap.contains("isn't settled"))
-  expect Set.of(sure.map(gap => @world.respell(gap.replace(",", "")))) == Set.of(settled)
+  told = Set.of(sure.map(gap => @world.respell(gap.replace(",", ""))))
+  settled = lines.filter_map(((owner, link), line) => {
+    if @leaves_unsettled(owner, link) { return none }
+    is_unsure = not told.has(line) and @doubts_folder_of(link)
+    if is_unsure { following_line(owner, link) } else { line }
+  })
+
+  // Only a loop can take the search to its limit.
+  expect told == Set.of(settled)
   expect sure == gaps or @found.loops.size > 0
   settled
 }

@@ -113,6 +113,8 @@ type Fieldwork {
   unreadable_paths: Set<Text> = Set(),  // as the list spells them
   blind_spots: List<BlindSpot> = [],
   followed_links: Set<(Text, Place)> = Set(),  // each with the title of a job that follows it
+  replaced_links: Set<Place> = Set(),  // those in sources that a job may put a folder in place of
+  copied_links: Set<Place> = Set(),  // the others that leave a link in a destination unused
 }
   claim every id in @seen { @atlas.is_real(id) }
   claim every id in @expected { @seen.has(id) }
@@ -219,13 +221,20 @@ fn Fieldwork.add_job(edit self, id: Size, job: Job) -> Ends {
     max_windows: @limit,
   }
 
-  writing = Outlook { ..reading, follows_links: job.follows_destination_links }
   source = match ends.source {
     some(from) => @look_below("{owner}: source", from.folder, reading)
     none => View.hidden()
   }
 
+  writing = Outlook {
+    ..reading,
+    follows_links: job.follows_destination_links,
+    source: if job.follows_source_links { none } else { View { windows: source.windows } },
+    replaced: @replaced_links,
+  }
+
   destination = @look_below("{owner}: destination", to, writing)
+  @copied_links.extend(destination.unused)
   @expected.add_all(source.seen)
   for link in ends.links() + source.links.keys() + destination.links.keys() {
     @followed_links.add((owner, link))
@@ -238,6 +247,23 @@ fn Fieldwork.add_job(edit self, id: Size, job: Job) -> Ends {
     } else {
       @legs.push(leg)
     }
+  }
+
+  ends
+}
+
+fn Fieldwork.add_jobs(edit self, jobs: [Job]) -> List<Ends> {
+  proved require @legs.size == 0
+  claim result.size == jobs.size
+  claim @gaps.size > 0 or every pair in result { pair.are_surveyed(@atlas, @expected) }
+  claim every leg in @legs { leg.job < jobs.size and has_rules_of(leg, jobs[leg.job]) }
+
+  var ends = List<Ends>()
+  for id, job in jobs {
+    invariant every leg in @legs { leg.job < id and has_rules_of(leg, jobs[leg.job]) }
+    invariant @gaps.size > 0 or every pair in ends { pair.are_surveyed(@atlas, @expected) }
+
+    ends.push(@add_job(id, job))
   }
 
   ends
@@ -326,6 +352,13 @@ fn Ends.needs(self, atlas: Atlas, is_away: Bool) -> List<Place> {
   }
 
   needs
+}
+
+// The forecast with every link as it is now.
+fn Fieldwork.forecast(self, jobs: [Job], ends: [Ends]) -> Forecast {
+  is_away = List.filled_by(ends.size, id => ends[id].is_away(jobs[id], @atlas))
+  needs = List.filled_by(ends.size, id => ends[id].needs(@atlas, is_away[id]))
+  Forecast.new(Network.new(@legs, usual_sample_name), needs, is_away, @blind_spots, @limit)
 }
 
 spec fn Fieldwork.reports(self, owner: Str) -> Bool {
@@ -480,14 +513,59 @@ fn Fieldwork.report_replaced_links(
       :assured => lines.push(
         "{owner}: it follows the link {shown(link)}, which a job would replace with a folder"
       )
-      // A blind spot is a gap already, and can leave every link unsettled.
-      :unsettled(why) => if @blind_spots.is_empty() {
-        lines.push("{owner}: it isn't settled whether a job would replace {shown(link)}: {why}")
-      }
+      :unsettled(why) => lines.extend(@unsettled_link_lines(owner, link, why))
     }
   }
 
   @gaps.extend(lines)
+}
+
+// A blind spot is a gap already, and can leave every link unsettled.
+fn Fieldwork.unsettled_link_lines(self, owner: Str, link: [Text], why: Str) -> List<Text> {
+  if not @blind_spots.is_empty() { return [] }
+  ["{owner}: it isn't settled whether a job would replace {shown(link)}: {why}"]
+}
+
+// The links that were taken to stay as they are, and that a job may replace after all.
+fn Fieldwork.newly_replaced_links(self, jobs: [Job], ends: [Ends]) -> List<Place> {
+  if @copied_links.is_empty() { return [] }
+  as_linked = @forecast(jobs, ends)
+  forecast = as_linked.with_links_replaced(as_linked.link_targets(@atlas))
+  @copied_links.keys().filter(link => forecast.prospect_of(@atlas, link) is not :hopeless)
+}
+
+// Which links get replaced depends on the jobs' legs, and those depend on it in turn. So the jobs
+// are walked again whenever another link turns out to be.
+fn walk_jobs(jobs: [Job], base: Str, limit: Int) -> (Fieldwork, List<Ends>) {
+  var replaced_links = Set<Place>()
+  loop {
+    var work = Fieldwork { base, limit, atlas: Atlas.new(), replaced_links }
+    ends = work.add_jobs(jobs)
+    more = work.newly_replaced_links(jobs, ends)
+    if more.is_empty() { return (work, ends) }
+    replaced_links.extend(more)
+  }
+}
+
+// A job isn't a writer of a folder in its destination if all it has to copy there is a link. That's
+// only looked for at the legs' destinations, where writers meet, since a source may have many
+// links.
+fn Fieldwork.note_copied_links(edit self, forecast: Forecast, jobs: [Job]) {
+  network = Network.new(@legs, usual_sample_name)
+  for folder in Set.of(network.legs.map(leg => leg.to)) {
+    for id in network.legs_to(network.sample_in(folder)) {
+      leg = network.legs[id]
+      if leg.follows_links { continue }
+      original = leg.original_of(folder) else continue
+      link = @atlas.link_on_way(original) else continue
+      prospect = forecast.prospect_of(@atlas, link)
+      if prospect is :unsettled(why) {
+        @gaps.extend(@unsettled_link_lines(title(jobs[leg.job]), link, why))
+      }
+
+      if prospect is not :assured { @legs[id].copied_links.push_unique(link) }
+    }
+  }
 }
 
 // `sources` are the folders at which the search for loops was cut short.
@@ -581,17 +659,7 @@ pub fn Survey.of(list: JobList, base: Str, limit: Int) -> Survey {
   }
 
   wildcards = wildcards_in(list.jobs.flat_map(job => job.exclusions))
-  var work = Fieldwork { base, limit, atlas: Atlas.new() }
-  var ends = List<Ends>()
-  for id, job in list.jobs {
-    invariant every leg in work.legs { leg.job < id and has_rules_of(leg, list.jobs[leg.job]) }
-
-    invariant work.gaps.size > 0
-      or every pair in ends { pair.are_surveyed(work.atlas, work.expected) }
-
-    ends.push(work.add_job(id, job))
-  }
-
+  var (work, ends) = walk_jobs(list.jobs, base, limit)
   for path in list.expected {
     invariant work.gaps.size > 0
       or every pair in ends { pair.are_surveyed(work.atlas, work.expected) }
@@ -606,19 +674,12 @@ pub fn Survey.of(list: JobList, base: Str, limit: Int) -> Survey {
     work.gaps.add("every name matches some exclusion, so the sample can't stand for all files")
   }
 
-  is_away = List.filled_by(ends.size, id => ends[id].is_away(list.jobs[id], work.atlas))
-  as_linked = Forecast.new(
-    Network.new(work.legs, sample_name else usual_sample_name),
-    List.filled_by(ends.size, id => ends[id].needs(work.atlas, is_away[id])),
-    is_away,
-    work.blind_spots,
-    limit,
-  )
-
+  as_linked = work.forecast(list.jobs, ends)
   targets = as_linked.link_targets(work.atlas)
   forecast = as_linked.with_links_replaced(targets)
   work.check_jobs(forecast, list.jobs, ends)
   work.report_replaced_links(forecast, list.jobs, targets)
+  work.note_copied_links(forecast, list.jobs)
   network = Network.new(work.legs, sample_name else usual_sample_name)
   prove every job in list.jobs { has_wildcards_of(wildcards, job.exclusions) }
   prove every leg in network.legs {

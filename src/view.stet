@@ -7,13 +7,18 @@ import ./pattern { Pattern, excludes_folder }
 
 pub data View {
   // For each path below the top that's really somewhere else, where it is. The top itself is the
-  // empty path. It's none for a link that the job follows and the survey couldn't.
+  // empty path. It's none for a link that the job follows and the survey couldn't, and for a
+  // link that's unused.
   windows: Map<List<Text>, Place?> = Map(),
   seen: Set<FolderId> = Set(),  // the real folders that were met, even those that are excluded
   links: Set<Place> = Set(),    // those that were followed, with any in their targets
   gaps: List<Text> = [],        // the links that were left out, and why
   unreadable: List<Text> = [],
   unseen: List<List<Text>> = [],  // the paths below the top whose contents aren't known
+
+  // For each link in a destination that the job has nothing to send through, the link in its source
+  // that's at the same path or above it.
+  unused: List<Place> = [],
 }
 
 pub spec fn View.sees_real_folders(self, atlas: Atlas) -> Bool {
@@ -21,7 +26,13 @@ pub spec fn View.sees_real_folders(self, atlas: Atlas) -> Bool {
 }
 
 // Links that cross can give countless paths to one folder, so `max_windows` limits them.
-pub data Outlook { exclusions: List<Pattern> = [], follows_links: Bool = false, max_windows: Int }
+pub data Outlook {
+  exclusions: List<Pattern> = [],
+  follows_links: Bool = false,
+  max_windows: Int,
+  source: View? = none,          // for a destination, its source, if the job copies links as links
+  replaced: Set<Place> = Set(),  // the links there that a job may put a folder in place of
+}
 
 type Walk {
   outlook: Outlook,
@@ -107,15 +118,17 @@ fn Walk.follow(edit self, edit atlas: Atlas, folder: FolderId, name: Str) {
 
   location = atlas.locate(folder, name) catch lost {
     // In the other cases the job finds no folder there either.
-    if lost is :unreadable(why) { @leave_out("the link can't be followed: {why}") }
+    :unreadable(why) = lost else return
+    if not @passes_over(atlas) { @leave_out("the link can't be followed: {why}") }
     return
   }
 
+  if @passes_over(atlas) { return }
   if @links_on_path + location.links.size > max_links {
     return @leave_out("the way has more than {max_links} links")
   }
 
-  if @view.windows.size >= @outlook.max_windows {
+  if @view.windows.size - @view.unused.size >= @outlook.max_windows {
     return @leave_out("there are too many links to follow (see --limit)")
   }
 
@@ -123,6 +136,16 @@ fn Walk.follow(edit self, edit atlas: Atlas, folder: FolderId, name: Str) {
   @links_on_path += location.links.size
   @enter(edit atlas, location.folder, is_elsewhere: true)
   @links_on_path -= location.links.size
+}
+
+// Notes the link at the walk's path as unused, if it is, and returns whether it is.
+fn Walk.passes_over(edit self, atlas: Atlas) -> Bool {
+  original = @outlook.source?.place_of(@path) else return false
+  link = atlas.link_on_way(original) else return false
+  if @outlook.replaced.has(link) { return false }
+  @view.windows[@path] = none
+  @view.unused.push(link)
+  true
 }
 
 pub fn unreadable_line(place: [Text], why: Str) -> Text { "{shown(place)} can't be read: {why}" }
@@ -152,7 +175,7 @@ pub spec fn View.leads_to(self, path: [Text], place: [Text]) -> Bool {
   @windows.get(path[..depth]) is some(some(window)) and place == window + path[depth..]
 }
 
-// Whether the path isn't behind a link that was left out.
+// Whether the path isn't behind a link that was left out or is unused.
 pub spec fn View.knows(self, path: [Text]) -> Bool {
   @windows.get(path[..@last_window(path)]) is some(some(_))
 }
@@ -260,7 +283,8 @@ pub fn legs_between(
   // A leg that writes through a link has that link's folder, which the forecast waits for.
   claim every leg in result { destination.is_entered_by(leg.under, leg.entrance) }
 
-  // Every folder of the job is left to some leg, unless it's behind a link that was left out.
+  // Every folder of the job is left to some leg, unless it's behind a link that was left out or is
+  // unused.
   claim every path: List<Text> {
     if source.knows(path) and destination.knows(path) {
       any leg in result {

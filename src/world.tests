@@ -74,6 +74,18 @@ pub fn rules_of(patterns: [Text]) -> glob.Gitignore {
   glob.parse_gitignore(lines.join("\n"))
 }
 
+pub fn plain_job(name: Str, source: Str, destination: Str) -> WorldJob {
+  WorldJob {
+    name,
+    source,
+    destination,
+    exclude: [],
+    rules: rules_of([]),
+    follows_source_links: false,
+    follows_destination_links: false,
+  }
+}
+
 fn World.random_job(self, edit rng: random.Rng) -> WorldJob {
   exclude = List.filled_by(rng.below(3), _ => random_pattern(edit rng))
   WorldJob {
@@ -164,8 +176,15 @@ pub fn World.merging(self) -> World {
   world
 }
 
+// A job that would put a folder in place of the link, if some folder has its name.
+fn World.jobs_replacing(self, link: Str) -> List<WorldJob> {
+  (parent, name) = link.trim_suffix("/").cut_last('/')
+  source = @folders.keys().first_where(it => @folders.has("{it}{name else ""}/")) else return []
+  [plain_job("{@jobs.size}", source, "{parent}/")]
+}
+
 // Has most jobs follow only their destinations' links. Where such a job's source has a link, its
-// destination gets a copy, or a folder with a link in it.
+// destination gets a copy, or a folder with a link in it. Sometimes a further job replaces a link.
 pub fn World.backed_up(self, edit rng: random.Rng) -> World {
   var world = copy self
   for edit job in world.jobs {
@@ -182,6 +201,10 @@ pub fn World.backed_up(self, edit rng: random.Rng) -> World {
       make_folders(edit world.folders, at.trim_suffix("/"))
       world.links[at] = link
     }
+  }
+
+  if rng.below(3) == 0 and not @links.is_empty() {
+    world.jobs.extend(world.jobs_replacing(pick(edit rng, @links.keys())))
   }
 
   world
@@ -290,7 +313,13 @@ fn World.explore(self, edit end: End, rules: glob.Gitignore, path: Str, above: [
   }
 }
 
-fn World.end(self, path: Str, follows_links: Bool, rules: glob.Gitignore, copied: [Text] = []) -> End {
+fn World.end(
+  self,
+  path: Str,
+  follows_links: Bool,
+  rules: glob.Gitignore,
+  copied: [Text] = [],
+) -> End {
   var end = End { top: @real(path), follows_links, entrances: Map(), copied }
   end.entrances[""] = end.top
   @explore(edit end, rules, "", [])
