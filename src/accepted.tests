@@ -2,10 +2,12 @@
 // It goes only by the text of the plain report, and leaves patterns to the library's gitignore
 // rules.
 import random
+import ./atlas { shown }
 import ./jobs { Entry, Kind, Terms }
 import ./pattern { Pattern }
 import ./report { RegionReport, Report, SharedDestination }
-import ./world { World, random_pattern, random_world, rules_of }
+import ./survey { Survey }
+import ./world { World, WorldJob, random_pattern, random_world, rules_of }
 
 // An empty list is one that isn't given. A job's name is its position.
 data ModelEntry { kind: Kind, folder: Text, times: Int, jobs: List<Size>, patterns: List<Text> }
@@ -119,4 +121,43 @@ test "entries take out just what the model's would, and change nothing else" {
   }
 
   expect repeated > 20 and uncovered > 100 and files > 10 and pairs > 10
+}
+
+// Whether the entry's real folder is at, above or below the job's missing source. It may be above
+// by way of any mount on which the survey met the last folder there is on the way to that source.
+fn ModelEntry.touches_source_of(self, world: World, found: Survey, job: WorldJob) -> Bool {
+  (folder, source) = (world.real(@folder), world.real(job.source))
+  if folder.starts_with(source) { return true }
+  last = world.folders.keys().filter(it => source.starts_with(it)).max_by(it => it.size)
+    else panic("the root exists")
+  met = List.filled_by(found.atlas.folders.size, id => shown(found.atlas.names_to(id)))
+  met.filter(path => world.as_folder(path) == last).any(path => {
+    @rest_of(world, "{path.trim_suffix("/")}/{source[last.size..]}") is not none
+  })
+}
+
+test "an entry that accepts nothing is a finding, unless it's for copies from a source that's away" {
+  set_time_limit(120s)
+  var rng = random.new(each(1..5)), excused = 0, blamed = 0
+  for _ in 0..100 {
+    world = random_world(edit rng).marked(edit rng)
+    entries = List.filled_by(12, _ => random_entry(edit rng, world))
+    found = World { ..world, entries: entries.map(it => it.entry()) }.survey(100)
+    report = Report.of(world.list().jobs, found)
+    away = world.jobs.filter(job => world.is_away(job))
+    for at, entry in entries {
+      told = report.accepted[at]
+      is_excused = entry.kind is :repeated and away.any(job => {
+        (entry.jobs.is_empty() or entry.names(job.name))
+          and entry.touches_source_of(world, found, job)
+      })
+
+      is_empty = told.accepts_nothing() and entry.kind is not :uncovered
+      expect told.is_finding() == (is_empty and not is_excused)
+      if is_empty and is_excused { excused += 1 }
+      if is_empty and not is_excused and not away.is_empty() { blamed += 1 }
+    }
+  }
+
+  expect excused > 30 and blamed > 100
 }
