@@ -1,12 +1,7 @@
 # Notes
 
 ## Open questions
-- **Is an away job listed if it has another fault?** The ticket says that it isn't listed under JOBS
-  THAT COPY NOTHING. But one that's behind a broken link, or copies onto itself, wouldn't work with
-  its tablet plugged in either. Rule 8 outranks the ticket there, so it's listed for that fault alone.
-- **What if an away job's destination is inside its own source?** The mark makes the folders above
-  the destination, and doesn't make the source. Here the source is one of those folders, and it's
-  counted as going to be made.
+None.
 
 ## Rules that must always hold
 1. No job is ever run, and the survey changes nothing on the disk.
@@ -33,7 +28,7 @@
 13. `accept` never changes or hides a journey, a loop, a job that copies nothing or a gap.
 14. Entries go by real folders, however they're spelled.
 15. A marked job, one with `removable_source`, whose source is missing is always shown as away, and
-    that's never a finding.
+    being away is no finding by itself.
 16. With its source plugged in, a marked job is surveyed exactly as an unmarked one is.
 17. A job that would copy two different existing files onto one never passes for clean.
 18. No job is shown copying a file from behind a link that it doesn't follow, unless a job would put
@@ -99,6 +94,10 @@
 - An away job makes its destination and the folders above that, which can mend a link, unless it's
   behind a broken link or copies onto itself. Below its destination it makes only copies of what
   other jobs are going to make in its source.
+- An away job that's behind a broken link, or copies onto itself, is listed for that fault alone.
+- If an away job's destination is inside its own source, the source counts as going to be made.
+- An entry is above an away job's source if it's above it on any mount that the survey met. That
+  excuses a `repeated` entry even if the job has another fault.
 - A job whose path leads to a file, around a circle of links, or by `..` out of a missing folder is
   left out as a gap, and makes no folders.
 - If `--limit`, a folder that can't be read or a link that was left out leaves it unsettled whether a

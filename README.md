@@ -91,7 +91,7 @@ another job follows. It lists those gaps under NOT SURVEYED, after what it did f
 
 Give a job `"removable_source": true` if its source is plugged in only now and then. Whenever that
 folder doesn't exist, the job is *away*. JOBS and the summary say so, as does `is_away` in the JSON,
-and that's no finding. With its source plugged in, the mark changes nothing.
+and that's no finding by itself. With its source plugged in, the mark changes nothing.
 
 - An away job counts as one that works. Its destination and the folders above that count as going to
   be made, so other jobs may read them. The mark makes no folder below the destination, and doesn't
@@ -99,6 +99,12 @@ and that's no finding. With its source plugged in, the mark changes nothing.
 - It's still listed if it's behind a broken link or copies onto itself.
 - It still shows in journeys, loops and pairs of writers. It's no cover for the files that are
   already in its destination, since their originals can't be seen.
+- What's on it can't be known. So a `repeated` entry that accepts nothing is no finding if its real
+  folder is at, above or below an away job's source, and its `jobs`, if given, names that job. It
+  says "nothing found while a source is away". Until the source is back, such an entry can't warn of
+  a backup that has stopped.
+- Being away can still change other findings. Files in the destination may lose their cover, a job
+  that writes to the tablet by a link is behind a broken one, and the links on it aren't seen.
 - An empty mount point exists, so it isn't away.
 
 ## Accepting what's meant
@@ -125,7 +131,7 @@ until something changes, add `accept` to the list:
 - Accepted findings leave their sections, the summary's counts and the exit code. ACCEPTED counts
   them under each entry, and `--json` lists them there.
 - A `repeated` or `shared` entry that accepts nothing is itself a finding, since a backup may have
-  stopped. An `uncovered` one isn't.
+  stopped. An `uncovered` one isn't, and nor is a `repeated` one for a source that's away, as above.
 
 ## What's proved, and what's only tested
 
@@ -169,8 +175,9 @@ Proved:
   folders above that. Nothing is made through a link whose own folder is missing and won't be made.
 - **Away jobs.** A job is called away exactly when it's marked and its source is missing, and the
   prose then says "(away)". Its missing source isn't listed as a finding or a gap, though that's
-  only tested if there's a link on the way to its destination. That being away leaves the exit code
-  alone isn't proved, and REVIEWS.md has cases where it doesn't.
+  only tested if there's a link on the way to its destination. A `repeated` entry for its source is
+  never a finding, and no other job or kind of entry gets that excuse. Finding the real folders of
+  the entry and the source is only tested.
 - **Gaps.** There's a gap if a job's path leads to no folder, a folder that a walk entered can't be
   listed, a name can't be looked at in a folder that ought to be covered, a region's journey reaches
   the limit, or a job's exclusion singles out the sample's name.
@@ -180,7 +187,8 @@ Proved:
   the files' names and the repeated regions is only tested.
 - **The exit code.** Unless it's 2, it's 3 exactly when there's a gap. It's 0 only if there's no
   loop and no job that copies nothing, every other finding is accepted, and each `repeated` or
-  `shared` entry accepts something. That a sound office does get 0 is only tested.
+  `shared` entry accepts something or is excused by an away job. That a sound office does get 0 is
+  only tested.
 - **Accepting.** A region, a pair or a file is accepted exactly when one entry allows all of it, by
   the table above. No loop, gap or job that copies nothing is ever left out, and each region keeps
   its count of copies. Finding an entry's real folder is only tested.

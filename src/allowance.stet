@@ -12,6 +12,9 @@ import ./writers { Clash }
 // finding below any of them. There are none if the entry's path leads to no folder.
 pub data Allowance { entry: Entry, ways: List<Place> }
 
+// An away job, and one of the ways to its missing source.
+pub data AwaySource { job: Size, way: Place }
+
 pub fn Allowance.shown_folder(self) -> Text {
   if @ways.first() is some(place) { shown(place) } else { printable(@entry.folder) }
 }
@@ -33,6 +36,21 @@ pub spec fn Allowance.allows_copies(self, network: Network, region: Region) -> B
         hop.outcome is :back or (network.legs.get(hop.leg) is some(leg) and named.has(leg.job))
       }
     }
+}
+
+// Whether the entry is for repeated copies that may be of what's on an unplugged source.
+pub spec fn Allowance.may_be_for(self, source: AwaySource) -> Bool {
+  @entry.terms is :repeated(_, jobs)
+    and (@reaches(source.way) or any way in @ways { source.way.is_prefix_of(way) })
+    and if jobs is some(named) { named.has(source.job) }
+}
+
+pub fn Allowance.waits_for(self, source: AwaySource) -> Bool {
+  claim result == @may_be_for(source)
+
+  :repeated(_, jobs) = @entry.terms else return false
+  if jobs is some(named) and not named.has(source.job) { return false }
+  @ways.any(way => source.way.starts_with(way) or way.starts_with(source.way))
 }
 
 // Whether the entry is for lack of cover, and takes in this folder and so all that's below it.

@@ -78,10 +78,13 @@ fn main() -> u8 {
     }
   }
 
-  // Or if a second backup or a second writer that the list expects has stopped.
+  // Or if a second backup or a second writer that the list expects has stopped, unless the
+  // backup may be of a source that's away.
   claim every Survey.of(_, _, _) returned survey {
     if result == 0 {
-      every allowance in survey.allowances { survey.bears_out(allowance) }
+      every allowance in survey.allowances {
+        survey.bears_out(allowance) or survey.excuses(allowance)
+      }
     }
   }
 

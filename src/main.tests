@@ -1239,7 +1239,7 @@ test "the summary's line for away jobs comes after the entries', and before the 
     {"survey": ["lost"],
      "jobs": [{"name": "upload", "source": "tablet", "destination": "a", "removable_source": true},
               {"name": "old", "source": "maps", "destination": "b"}],
-     "accept": [{"kind": "repeated", "folder": "tablet", "times": 2, "why": "uploads"}]}
+     "accept": [{"kind": "repeated", "folder": "maps", "times": 2, "why": "second backup"}]}
     `
   with_list(list, () => {
     found = run_command("jobs.json")

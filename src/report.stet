@@ -63,14 +63,19 @@ pub data EntryReport {
   regions: List<Text>,
   files: List<Text>,
   pairs: List<SharedDestination>,
+  is_source_away: Bool = false,  // the copies that it's for may be of an unplugged source
 }
+
+EntryReport is Json { skip is_source_away }
 
 pub fn EntryReport.accepts_nothing(self) -> Bool {
   @regions.is_empty() and @files.is_empty() and @pairs.is_empty()
 }
 
 // Scratch files come and go, but a copy that's no longer made may be a backup that has stopped.
-pub fn EntryReport.is_finding(self) -> Bool { @accepts_nothing() and @kind is not :uncovered }
+pub fn EntryReport.is_finding(self) -> Bool {
+  @accepts_nothing() and @kind is not :uncovered and not @is_source_away
+}
 
 pub data Report {
   jobs: List<JobReport>,
@@ -200,6 +205,7 @@ fn entry_report(jobs: [Job], survey: Survey, allowance: Allowance) -> EntryRepor
     == any region in survey.regions { allowance.accepts_region(survey.network, region) }
   claim (result.pairs.size > 0) == any clash in survey.clashes { allowance.allows_writers(clash) }
   claim if result.files.size > 0 { result.kind is :uncovered }
+  claim result.is_source_away == survey.excuses(allowance)
 
   EntryReport {
     kind: allowance.entry.terms.kind(),
@@ -214,6 +220,7 @@ fn entry_report(jobs: [Job], survey: Survey, allowance: Allowance) -> EntryRepor
     pairs: survey.clashes.filter_map(clash => {
       if allowance.accepts_pair(clash) { shared_destination(jobs, clash) } else { none }
     }),
+    is_source_away: survey.away_sources.any(source => allowance.waits_for(source)),
   }
 }
 
@@ -288,10 +295,15 @@ pub fn Report.of(jobs: [Job], survey: Survey) -> Report {
       == any allowance in survey.allowances { allowance.accepts_region(survey.network, region) }
   }
 
-  // An entry for repeated copies or shared writers is a finding if it accepts none.
+  // An entry for repeated copies or shared writers is a finding if it accepts none, unless those
+  // copies may be of a source that's away. Then it never is.
   claim result.accepted.size == survey.allowances.size
     and every at, allowance in survey.allowances {
-      result.accepted[at].is_finding() or survey.bears_out(allowance)
+      if survey.excuses(allowance) {
+        not result.accepted[at].is_finding()
+      } else {
+        result.accepted[at].is_finding() or survey.bears_out(allowance)
+      }
     }
 
   Report {

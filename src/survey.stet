@@ -1,5 +1,5 @@
 // Looks at the real folders behind a list of jobs, and gathers what the searches find.
-import ./allowance { Allowance }
+import ./allowance { Allowance, AwaySource }
 import ./atlas { Atlas, Folder, FolderId, Link, Location, root, shown, way_to }
 import ./forecast { BlindSpot, Forecast, Prospect }
 import ./habits { Habits }
@@ -36,7 +36,8 @@ pub data Survey {
   clashes: List<Clash>,
   network: Network,
   regions: List<Region>,
-  allowances: List<Allowance>,         // for each entry of `accept`
+  allowances: List<Allowance>,  // for each entry of `accept`
+  away_sources: List<AwaySource>,
   idle: List<Text>,                    // the jobs, or parts of them, that copy nothing
   gaps: List<Text>,                    // whatever the survey couldn't see or follow
   forecast: ProofOnly<Forecast>,       // which folders the jobs are going to make
@@ -52,6 +53,11 @@ pub spec fn Survey.bears_out(self, allowance: Allowance) -> Bool {
     :shared(_) => any clash in @clashes { allowance.allows_writers(clash) }
     :uncovered(_) => true
   }
+}
+
+// Whether the copies that an entry expects may be of a source that's away, and so can't be seen.
+pub spec fn Survey.excuses(self, allowance: Allowance) -> Bool {
+  any source in @away_sources { allowance.may_be_for(source) }
 }
 
 spec fn real_place(atlas: Atlas, id: FolderId) -> [Text] {
@@ -598,6 +604,22 @@ fn Fieldwork.allowances(self, entries: [Entry]) -> List<Allowance> {
   allowances
 }
 
+fn Fieldwork.away_sources(self, jobs: [Job], ends: [Ends]) -> List<AwaySource> {
+  claim every source in result {
+    source.job < min(jobs.size, ends.size)
+      and ends[source.job].is_marked_and_missing(jobs[source.job], @atlas)
+  }
+
+  var sources = List<AwaySource>(), scratch = Atlas.new()
+  for id, job in jobs {
+    if not ends[id].is_away(job, @atlas) { continue }
+    ways = @atlas.ways_to(edit scratch, @whole_path(job.source)) catch _ { [] }
+    sources.extend(ways.map(way => AwaySource { job: id, way }))
+  }
+
+  sources
+}
+
 // Relative paths start at `base`. `limit` bounds the copies that are followed for one file, the
 // links that are followed for one job, and the search for what would make one missing folder.
 pub fn Survey.of(list: JobList, base: Str, limit: Int) -> Survey {
@@ -643,6 +665,12 @@ pub fn Survey.of(list: JobList, base: Str, limit: Int) -> Survey {
   // Findings are accepted on the list's own terms, and no others.
   claim result.allowances.size == list.entries.size
     and every at, entry in list.entries { result.allowances[at].entry == entry }
+
+  // Only a job that's away can excuse an entry.
+  claim every source in result.away_sources {
+    source.job < list.jobs.size
+      and result.ends[source.job].is_marked_and_missing(list.jobs[source.job], result.atlas)
+  }
 
   // With no gap, each job was surveyed, each folder that was opened was listed, each name that may
   // need cover was looked at, each original was looked for, no region's journey was cut short, and
@@ -691,6 +719,7 @@ pub fn Survey.of(list: JobList, base: Str, limit: Int) -> Survey {
   regions = find_regions(work.atlas, network, wildcards, habits, work.expected, limit)
   work.report_unfinished(search.unfinished, regions)
   allowances = work.allowances(list.entries)
+  away_sources = work.away_sources(list.jobs, ends)
   prove every gap in work.gaps { work.gaps.keys().has(gap) }
 
   Survey {
@@ -701,6 +730,7 @@ pub fn Survey.of(list: JobList, base: Str, limit: Int) -> Survey {
     network,
     regions,
     allowances,
+    away_sources,
     idle: work.idle,
     gaps: work.gaps.keys(),
     forecast: proof_only(forecast),
