@@ -114,6 +114,52 @@ fn check_writers(jobs: [ModelJob], network: Network) {
   }
 }
 
+// How many copies it takes to get the file from here to each place.
+fn model_distances(jobs: [ModelJob], file: Str) -> Map<Text, Int> {
+  var distances = Map<Text, Int>(), latest: List<Text> = [file], distance = 0
+  while not latest.is_empty() {
+    for reached in latest { distances[reached] = distance }
+    landings = latest.flat_map(reached => jobs.filter_map(job => job.copy_of(reached)))
+    latest = Set.of(landings).keys().filter(landing => not distances.has(landing))
+    distance += 1
+  }
+
+  distances
+}
+
+// Most of these jobs copy one whole machine to another, so there are many routes to each.
+fn random_sync(edit rng: random.Rng) -> ModelJob {
+  [source, destination] = random_names(edit rng, 2, [
+    "a/", "b/", "c/", "d/", "e/", "f/", "b/a/",
+  ])[..] else panic("there are two")
+  ModelJob { source, destination, exclude: [], rules: glob.parse_gitignore("") }
+}
+
+// A place is on a shortest route if going by way of it is no longer.
+test "a trip back is a copy onto any shortest route to the copy that it reads" {
+  set_time_limit(120s)
+  var rng = random.new(each(1..5)), back = 0, again = 0
+  for _ in 0..500 {
+    jobs = List.filled_by(4 + rng.below(10), _ => random_sync(edit rng))
+    legs = List.filled_by(jobs.size, id => leg_of(id, jobs[id].source, jobs[id].destination))
+    file = jobs[0].source + "file"
+    if model_reach(jobs, file) is none { continue }
+
+    journey = follow(Network.new(legs, "file"), place(file), 100_000)
+    distances = model_distances(jobs, file)
+    for hop in journey.hops {
+      (from, to) = (path_of(journey.place_after(hop.after)), path_of(hop.landing))
+      is_back = model_distances(jobs, to).get(from) == distances[from] - distances[to]
+      expect (hop.outcome is :back) == is_back
+    }
+
+    back += journey.hops.count(hop => hop.outcome is :back)
+    again += journey.hops.count(hop => hop.outcome is :again)
+  }
+
+  expect back > 200 and again > 200
+}
+
 test "loops, journeys and writers agree with the model in small worlds" {
   set_time_limit(120s)
   var rng = random.new(each(1..5)), endless_worlds = 0
