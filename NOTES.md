@@ -33,6 +33,8 @@ None.
 17. A job that would copy two different existing files onto one never passes for clean.
 18. No job is shown copying a file from behind a link that it doesn't follow, unless a job would put
     a folder in that link's place.
+19. Short of loops and the limit, the jobs' order never changes how often a file is copied, or by
+    which jobs.
 
 ## Other rules
 - The list of jobs is a JSON file of our own. No crontab or script is read.
@@ -70,6 +72,8 @@ None.
 - A name that can't be looked at is a gap even if it's excluded, if its folder needs cover.
 - A two-way sync isn't a loop, and the trip back isn't a second copy. Nor is nesting that an
   exclusion stops at some depth a loop, though it's reported as repeated copying.
+- A copy is a trip back if it lands where the file started, or anywhere on any shortest route to the
+  copy that it reads.
 - Two writers are reported even if the files that would collide don't exist yet.
 - A job is both writers of a destination if it would copy the samples of two different real folders,
   both existing now, onto one file. The first two are shown, by their samples' paths compared a name

@@ -198,8 +198,9 @@ program and no network.
 
 Only tested:
 
-- Telling a trip back from a further copy, and a journey's other remarks. These are tested by
-  examples. A trip back isn't counted, so each count of copies rests on this, and so does what the
+- Telling a trip back from a further copy, which is compared with a model in up to 2,000 small
+  worlds. In up to 400 more, shuffling the jobs has to change neither a count of copies nor the jobs
+  that make them. A journey's other remarks are tested by examples. A trip back isn't counted, so each count of copies rests on this, and so does what the
   rules above say of repeated regions and `repeated` entries.
 - Following paths, giving each job its own two ends, finding every folder, file and link below them,
   and keeping all the legs of a job that can work. Reports are compared with copies that are really

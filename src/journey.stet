@@ -6,7 +6,7 @@ import ./network { Network }
 pub type Outcome =
   | fresh    // The file hadn't been there, so it's followed on from there.
   | again    // Another route has already put it there.
-  | back     // This route has passed there before, as in a two-way sync.
+  | back     // A shortest route has passed there on its way, as in a two-way sync.
   | looping  // The leg has been seen to nest this file, so it's followed no further.
   | skipped  // The file is known to nest, and another of its copies was followed along this leg.
 
@@ -92,8 +92,12 @@ spec fn Journey.has_loops_in(self, network: Network) -> Bool {
   every found in @loops { network.has_all(found.evidence.legs) }
 }
 
+// The fewest hops that get the file to a place, and the `after` of each hop that ends such a route.
+data Stop { distance: Size, after: List<Size?> = [] }
+
 type Search {
   journey: Journey,
+  stops: Map<Place, Stop>,
   visited: Set<Place>,
   nesting_legs: Set<Size> = Set(),  // those that the file has come back to by a loop
   legs_on_loops: Set<Size> = Set(),
@@ -140,6 +144,21 @@ fn Search.look_for_loop(edit self, network: Network, way: [Size], here: [Text], 
   }
 }
 
+// Whether `landing` is on any shortest route to where `after` left the file. Hops are made in the
+// order of their distance, so all those routes are known by now, whatever the order of the legs.
+fn Search.has_passed(self, after: Size?, landing: [Text]) -> Bool {
+  if landing == @journey.start { return true }
+  goal = @stops.get(landing) else return false
+  var latest: List<Size?> = [after]
+  for _ in goal.distance..@stop_after(after).distance {
+    latest = Set.of(latest.flat_map(hop => @stop_after(hop).after)).keys()
+  }
+
+  latest.any(hop => @journey.place_after(hop) == landing)
+}
+
+fn Search.stop_after(self, hop: Size?) -> read Stop { @stops[@journey.place_after(hop)] }
+
 // Adds a hop for each leg that copies the file from where `after` left it.
 fn Search.spread(edit self, network: Network, after: Size?, max_hops: Int) {
   proved require @journey.is_possible(network)
@@ -156,6 +175,7 @@ fn Search.spread(edit self, network: Network, after: Size?, max_hops: Int) {
 
   here = copy @journey.place_after(after)
   way = @journey.way_to(after)
+  distance = @stop_after(after).distance + 1
   for leg in network.legs_from(here) {
     landing = network.legs[leg].carry(here) else continue
     if @journey.hops.size >= max_hops {
@@ -164,8 +184,7 @@ fn Search.spread(edit self, network: Network, after: Size?, max_hops: Int) {
     }
 
     @look_for_loop(network, way, here, leg)
-    has_passed = landing == @journey.start or way.any(hop => @journey.hops[hop].landing == landing)
-    outcome: Outcome = if has_passed {
+    outcome: Outcome = if @has_passed(after, landing) {
       :back
     } else if @visited.has(landing) {
       :again
@@ -179,6 +198,8 @@ fn Search.spread(edit self, network: Network, after: Size?, max_hops: Int) {
       :fresh
     }
 
+    edit stop = @stops.get_or_insert(landing, Stop { distance })
+    if stop.distance == distance { stop.after.push(after) }
     @journey.hops.push(Hop { after, leg, landing, outcome })
   }
 }
@@ -194,7 +215,8 @@ pub fn follow(network: Network, file: [Text], max_hops: Int) -> Journey {
     every hop in result.hops { result.goes_on_from(hop.landing) }
   }
 
-  var search = Search { journey: Journey { start: file }, visited: Set() }
+  var search = Search { journey: Journey { start: file }, stops: Map(), visited: Set() }
+  search.stops[file.list()] = Stop { distance: 0 }
   search.spread(network, none, max_hops)
 
   var next: Size = 0
