@@ -93,12 +93,11 @@ spec fn Journey.has_loops_in(self, network: Network) -> Bool {
 }
 
 // The fewest hops that get the file to a place, and the `after` of each hop that ends such a route.
-data Stop { distance: Size, after: List<Size?> = [] }
+data Stop { distance: Size, after: List<Size?> = [], is_followed: Bool = false }
 
 type Search {
   journey: Journey,
   stops: Map<Place, Stop>,
-  visited: Set<Place>,
   nesting_legs: Set<Size> = Set(),  // those that the file has come back to by a loop
   legs_on_loops: Set<Size> = Set(),
   followed_legs: Set<Size> = Set(),
@@ -106,7 +105,9 @@ type Search {
 
 spec fn Search.is_sound(self) -> Bool {
   (every hop in @journey.hops { @journey.is_fresh_or_start(hop.after) })
-    and (every place in @visited { @journey.goes_on_from(place) })
+    and (every place, stop in @stops {
+      if stop.is_followed { @journey.goes_on_from(place) }
+    })
     and if @journey.loops.size == 0 {
       @nesting_legs.size == 0
         and @legs_on_loops.size == 0
@@ -118,7 +119,7 @@ spec fn Search.is_sound(self) -> Bool {
 // way already, what lies between may be a loop.
 fn Search.look_for_loop(edit self, network: Network, way: [Size], here: [Text], leg: Size) {
   claim @journey.hops == old @journey.hops and @journey.start == old @journey.start
-  claim @journey.is_cut_short == old @journey.is_cut_short and identical(@visited, old @visited)
+  claim @journey.is_cut_short == old @journey.is_cut_short and identical(@stops, old @stops)
   claim @journey.loops.size >= old @journey.loops.size
   claim if (old @journey).has_loops_in(network) { @journey.has_loops_in(network) }
   claim if @journey.loops.size == 0 and old @legs_on_loops.size == 0 {
@@ -184,22 +185,23 @@ fn Search.spread(edit self, network: Network, after: Size?, max_hops: Int) {
     }
 
     @look_for_loop(network, way, here, leg)
-    outcome: Outcome = if @has_passed(after, landing) {
+    has_passed = @has_passed(after, landing)
+    edit stop = @stops.get_or_insert(landing, Stop { distance })
+    if stop.distance == distance { stop.after.push(after) }
+    outcome: Outcome = if has_passed {
       :back
-    } else if @visited.has(landing) {
+    } else if stop.is_followed {
       :again
     } else if @nesting_legs.has(leg) {
       :looping
     } else if not @journey.loops.is_empty() and @followed_legs.has(leg) {
       :skipped
     } else {
-      @visited.add(landing)
+      stop.is_followed = true
       @followed_legs.add(leg)
       :fresh
     }
 
-    edit stop = @stops.get_or_insert(landing, Stop { distance })
-    if stop.distance == distance { stop.after.push(after) }
     @journey.hops.push(Hop { after, leg, landing, outcome })
   }
 }
@@ -215,7 +217,7 @@ pub fn follow(network: Network, file: [Text], max_hops: Int) -> Journey {
     every hop in result.hops { result.goes_on_from(hop.landing) }
   }
 
-  var search = Search { journey: Journey { start: file }, stops: Map(), visited: Set() }
+  var search = Search { journey: Journey { start: file }, stops: Map() }
   search.stops[file.list()] = Stop { distance: 0 }
   search.spread(network, none, max_hops)
 
