@@ -165,8 +165,10 @@ Proved:
   it. It comes back deeper than it left, inside the source that it left from. This is checked as
   each loop is made, and no loop can be made without the check.
 - **Writers.** Two reported writers are different jobs, or one job with two different samples, and
-  each would copy its sample to the same file. In a survey with no gap, any two jobs whose legs could write one file are found as a pair.
-  If they share several folders, that the pair is found at each one is only tested.
+  each would copy its sample to the same file. In a survey with no gap, any two jobs whose legs could
+  write one file are found as a pair. So is any job whose legs would copy two different files onto
+  one, from folders that the survey saw, and that never exits with 0. Finding each such folder where
+  there are several, and that a job is its own rival only for folders that exist, are only tested.
 - **Jobs that can't work.** A job is named in a finding or a gap if its source is missing, isn't
   going to be made and isn't away. So is a job with a broken link on the way to its destination,
   which also gives no cover and is in no loop or pair of writers.
@@ -214,12 +216,16 @@ Only tested:
   every kind of wildcard. So are the links that a job would replace, broken or not, that the
   `survey` folders are checked for cover, and that each file in a source with no cover gets a
   warning.
+- That a job writes nothing from behind a link that it copies as a link, unless a job would replace
+  that link, and which folders and sources are shown for a job that overwrites its own copies. These
+  are compared with the model in those worlds, in up to 1,600 more whose links have been copied, and
+  in up to 1,200 whose links merge folders.
 - That a file is said to have no original only if it has none, and that links to files are followed
   rightly. These are compared with a model in about 900 more worlds, full of files and links to
   them.
 - That entries go by real folders, that each lists all that it accepts, and that they change nothing
   else in the report. Surveys of 1,000 more worlds, with and without entries, are compared with a
-  model. The section ACCEPTED and the summary are tested by examples.
+  model, and in 400 with marked jobs so are the entries that an away job excuses. The section ACCEPTED and the summary are tested by examples.
 - That an away job's destination always counts as made, and that its journeys, loops, writers and
   cover are those of any job with no source. These are compared with the model in up to 1,200 worlds
   with marked jobs. In 800 more, the report has to be the same without the marks on the sources that

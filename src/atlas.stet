@@ -318,11 +318,14 @@ pub spec fn Atlas.has_seen(self, place: [Text]) -> Bool {
 // How many of the place's names, from the first, lead through folders that have been seen.
 pub fn Atlas.depth_seen(self, place: [Text]) -> Size {
   claim result <= place.size and @has_seen(place[..result])
+  claim if result < place.size { not @has_seen(place[..result + 1]) }
 
   var at = root
   for depth, name in place {
     invariant at < @folders.size and @folders[at].exists and way_to(@folders, at) == place[..depth]
 
+    proof @only_way_on(at, name)
+    prove place[..depth + 1] == place[..depth] + [name]
     at = @folders[at].children.get(name) else return depth
     if not @folders[at].exists { return depth }
   }
@@ -333,6 +336,7 @@ pub fn Atlas.depth_seen(self, place: [Text]) -> Size {
 // Whether a folder has been seen at this place.
 pub fn Atlas.has_folder(self, place: [Text]) -> Bool {
   claim if result { @has_seen(place) }
+  claim result or any depth in 0..place.size + 1 { not @has_seen(place[..depth]) }
 
   @depth_seen(place) == place.size
 }

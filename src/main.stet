@@ -69,11 +69,13 @@ fn main() -> u8 {
     }
   }
 
-  // Or if two jobs write one file, unless one entry names them both.
+  // Or if two jobs write one file, unless one entry names them both. Or ever if one job would
+  // overwrite its own copies.
   claim every Survey.of(_, _, _) returned survey {
     if result == 0 {
       every clash in survey.clashes {
-        any allowance in survey.allowances { allowance.allows_writers(clash) }
+        clash.outer.job != clash.inner.job
+          and any allowance in survey.allowances { allowance.allows_writers(clash) }
       }
     }
   }

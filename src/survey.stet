@@ -12,7 +12,7 @@ import ./pattern { has_wildcards_of, ordinary_name, usual_sample_name, wildcards
 import ./printable { printable }
 import ./regions { Region, find_regions, shows_cover_of }
 import ./view { Outlook, View, legs_between, unreadable_line }
-import ./writers { Clash, find_shared_destinations, shows_writers_of }
+import ./writers { Clash, find_shared_destinations, shows_overwrites_of, shows_writers_of }
 
 // An end is none if its path leads to no folder. The job is then left out, and there's a gap.
 pub data Ends { source: Location?, destination: Location? }
@@ -362,6 +362,13 @@ fn Ends.needs(self, atlas: Atlas, is_away: Bool) -> List<Place> {
 
 // The forecast with every link as it is now.
 fn Fieldwork.forecast(self, jobs: [Job], ends: [Ends]) -> Forecast {
+  proved require ends.size == jobs.size
+  claim result.needs.size == jobs.size and result.is_away.size == jobs.size
+  claim every id, pair in ends {
+    result.is_away[id] == pair.is_marked_and_missing(jobs[id], @atlas)
+      and pair.are_needed(@atlas, result.is_away[id], result.needs[id])
+  }
+
   is_away = List.filled_by(ends.size, id => ends[id].is_away(jobs[id], @atlas))
   needs = List.filled_by(ends.size, id => ends[id].needs(@atlas, is_away[id]))
   Forecast.new(Network.new(@legs, usual_sample_name), needs, is_away, @blind_spots, @limit)
@@ -534,6 +541,8 @@ fn Fieldwork.unsettled_link_lines(self, owner: Str, link: [Text], why: Str) -> L
 
 // The links that were taken to stay as they are, and that a job may replace after all.
 fn Fieldwork.newly_replaced_links(self, jobs: [Job], ends: [Ends]) -> List<Place> {
+  proved require ends.size == jobs.size
+
   if @copied_links.is_empty() { return [] }
   as_linked = @forecast(jobs, ends)
   forecast = as_linked.with_links_replaced(as_linked.link_targets(@atlas))
@@ -543,6 +552,11 @@ fn Fieldwork.newly_replaced_links(self, jobs: [Job], ends: [Ends]) -> List<Place
 // Which links get replaced depends on the jobs' legs, and those depend on it in turn. So the jobs
 // are walked again whenever another link turns out to be.
 fn walk_jobs(jobs: [Job], base: Str, limit: Int) -> (Fieldwork, List<Ends>) {
+  claim result.1.size == jobs.size
+  claim result.0.gaps.size > 0
+    or every pair in result.1 { pair.are_surveyed(result.0.atlas, result.0.expected) }
+  claim every leg in result.0.legs { leg.job < jobs.size and has_rules_of(leg, jobs[leg.job]) }
+
   var replaced_links = Set<Place>()
   loop {
     var work = Fieldwork { base, limit, atlas: Atlas.new(), replaced_links }
@@ -557,6 +571,12 @@ fn walk_jobs(jobs: [Job], base: Str, limit: Int) -> (Fieldwork, List<Ends>) {
 // only looked for at the legs' destinations, where writers meet, since a source may have many
 // links.
 fn Fieldwork.note_copied_links(edit self, forecast: Forecast, jobs: [Job]) {
+  claim identical(self, Fieldwork { ..old self, legs: @legs, gaps: @gaps })
+  claim every gap in old @gaps { @gaps.has(gap) }
+  claim every leg in @legs {
+    any earlier in old @legs { leg == Leg { ..earlier, copied_links: leg.copied_links } }
+  }
+
   network = Network.new(@legs, usual_sample_name)
   for folder in Set.of(network.legs.map(leg => leg.to)) {
     for id in network.legs_to(network.sample_in(folder)) {
@@ -674,7 +694,7 @@ pub fn Survey.of(list: JobList, base: Str, limit: Int) -> Survey {
 
   // With no gap, each job was surveyed, each folder that was opened was listed, each name that may
   // need cover was looked at, each original was looked for, no region's journey was cut short, and
-  // no two writers are missed.
+  // no two writers are missed, nor a job that would overwrite its own copies.
   claim if result.gaps.size == 0 {
     (every pair in result.ends { pair.are_surveyed(result.atlas, result.expected) })
       and not result.atlas.has_unlisted_folder()
@@ -683,7 +703,10 @@ pub fn Survey.of(list: JobList, base: Str, limit: Int) -> Survey {
         region.hidden.size == 0 and not region.journey.is_cut_short
       })
       and result.network.has_ordinary_sample()
-      and every file: Place { shows_writers_of(result.clashes, result.network, file) }
+      and (every file: Place { shows_writers_of(result.clashes, result.network, file) })
+      and every file: Place {
+        shows_overwrites_of(result.clashes, result.atlas, result.network, file)
+      }
   }
 
   wildcards = wildcards_in(list.jobs.flat_map(job => job.exclusions))
@@ -708,11 +731,19 @@ pub fn Survey.of(list: JobList, base: Str, limit: Int) -> Survey {
   work.check_jobs(forecast, list.jobs, ends)
   work.report_replaced_links(forecast, list.jobs, targets)
   work.note_copied_links(forecast, list.jobs)
+  prove every id, job in list.jobs {
+    (ends[id].has_source(job, forecast, work.atlas)
+        and ends[id].has_no_broken_link(forecast, work.atlas))
+      or work.reports(title(job))
+  }
+
   network = Network.new(work.legs, sample_name else usual_sample_name)
   prove every job in list.jobs { has_wildcards_of(wildcards, job.exclusions) }
   prove every leg in network.legs {
     leg.job < list.jobs.size and has_rules_of(leg, list.jobs[leg.job])
   }
+
+  prove work.gaps.size > 0 or network.has_ordinary_sample()
 
   search = find_loops(network, limit)
   habits = Habits.of(work.atlas, network, wildcards, work.seen, limit)

@@ -33,6 +33,36 @@ pub spec fn shows_writers_of(clashes: [Clash], network: Network, file: [Text]) -
   }
 }
 
+// Whether the system has shown a folder at each step of the way to a file.
+spec fn is_in_seen_folder(atlas: Atlas, file: [Text]) -> Bool {
+  every depth in 0..file.size { atlas.has_seen(file[..depth]) }
+}
+
+// Whether two legs copy different files onto this one, from folders that exist.
+spec fn collide(atlas: Atlas, one: Leg, other: Leg, file: [Text]) -> Bool {
+  if not one.writes(file) or not other.writes(file) { return false }
+  (origin, other_origin) = (one.from + file[one.to.size..], other.from + file[other.to.size..])
+  origin != other_origin
+    and is_in_seen_folder(atlas, origin)
+    and is_in_seen_folder(atlas, other_origin)
+}
+
+// Whether any job that would copy two different files onto this one is reported.
+pub spec fn shows_overwrites_of(
+  clashes: [Clash],
+  atlas: Atlas,
+  network: Network,
+  file: [Text],
+) -> Bool {
+  every one in network.legs {
+    every other in network.legs {
+      if one.job == other.job and collide(atlas, one, other, file) {
+        any clash in clashes { clash.is_between(one.job, one.job) }
+      }
+    }
+  }
+}
+
 fn clash_at(sample: [Text], outer: Frozen<Leg>, inner: Frozen<Leg>) -> Clash? {
   claim (result is not none)
     == (outer.job != inner.job and outer.writes(sample) and inner.writes(sample))
@@ -96,12 +126,23 @@ pub fn find_clashes(network: Network) -> List<Clash> {
 
 // The leg's original of a file, if the folder for that exists now.
 fn existing_origin(atlas: Atlas, leg: Leg, file: [Text]) -> Place? {
+  claim if result is some(origin) { leg.copies(origin, file) }
+  claim if leg.writes(file) and is_in_seen_folder(atlas, leg.from + file[leg.to.size..]) {
+    result == leg.from + file[leg.to.size..]
+  }
+
   origin = try leg.origin_of(file)
   if atlas.has_folder(origin[..origin.size - 1]) { origin } else { none }
 }
 
 // The first two samples that a job copies into a folder from different ones that exist.
 fn overwrite_in(atlas: Atlas, network: Network, job: Size, folder: [Text]) -> Clash? {
+  claim if result is some(clash) {
+    clash.is_between(job, job) and network.legs.has(clash.outer) and network.legs.has(clash.inner)
+  } else {
+    is_clear(atlas, network, job, folder)
+  }
+
   sample = network.sample_in(folder)
   copies = network.legs_to(sample)
     .filter(id => network.legs[id].job == job)
@@ -120,9 +161,27 @@ fn overwrite_in(atlas: Atlas, network: Network, job: Size, folder: [Text]) -> Cl
 // A link or a mount in a destination can send two of a job's folders to one place. As with a pair
 // of jobs, that shows at the deeper leg's destination, and isn't reported again inside it.
 fn find_overwrites(atlas: Atlas, network: Network) -> List<Clash> {
+  claim every clash in result {
+    network.legs.has(clash.outer) and network.legs.has(clash.inner)
+  }
+
+  claim every leg in network.legs {
+    is_clear(atlas, network, leg.job, leg.to)
+      or any clash in result { clash.is_between(leg.job, leg.job) }
+  }
+
   var clashes = List<Clash>(), shared = Set<(Size, Size, Place)>()
-  ends = Set.of(network.legs.map(leg => (leg.job, leg.to))).keys()
-  for (job, folder) in ends.sorted_by(end => end.1.size) {
+  ends = Set.of(network.legs.map(leg => (leg.job, leg.to))).keys().sorted_by(end => end.1.size)
+  for at, (job, folder) in ends {
+    invariant every (low, high, _) in shared {
+      any clash in clashes { clash.is_between(low, high) }
+    }
+
+    invariant every end in ends[..at] {
+      is_clear(atlas, network, end.0, end.1)
+        or any clash in clashes { clash.is_between(end.0, end.0) }
+    }
+
     if is_reported(shared, job, job, folder) { continue }
     clashes.push(overwrite_in(atlas, network, job, folder) else continue)
     shared.add((job, job, folder))
@@ -132,7 +191,22 @@ fn find_overwrites(atlas: Atlas, network: Network) -> List<Clash> {
 }
 
 pub fn find_shared_destinations(atlas: Atlas, network: Network) -> List<Clash> {
-  (find_clashes(network) + find_overwrites(atlas, network)).sorted_by(clash => clash.sample[..])
+  claim every clash in result {
+    network.legs.has(clash.outer) and network.legs.has(clash.inner)
+  }
+
+  claim if network.has_ordinary_sample() {
+    every file: Place { shows_writers_of(result, network, file) }
+  }
+
+  claim if network.has_ordinary_sample() {
+    every file: Place { shows_overwrites_of(result, atlas, network, file) }
+  }
+
+  clashes = find_clashes(network) + find_overwrites(atlas, network)
+  in_order = clashes.sorted_by(clash => clash.sample[..])
+  proof samples_show_overwrites(atlas, network, in_order)
+  in_order
 }
 
 fn is_reported(shared: Set<(Size, Size, Place)>, low: Size, high: Size, folder: [Text]) -> Bool {

@@ -21,3 +21,15 @@ pub proof fn Atlas.above_comes_first(self, above: FolderId, id: FolderId) {
   @ways_differ(above, id)
   if id != root and above != @folders[id].parent { @above_comes_first(above, @folders[id].parent) }
 }
+
+// A folder that's one name further than another is that one's child.
+proof fn Atlas.only_way_on(self, parent: FolderId, name: Text) {
+  require parent < @folders.size
+  claim every id, folder in @folders {
+    if way_to(@folders, id) == way_to(@folders, parent) + [name] {
+      @folders[parent].children.get(name) == id
+    }
+  } by {
+    @ways_differ(folder.parent, parent)
+  }
+}

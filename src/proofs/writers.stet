@@ -45,3 +45,63 @@ proof fn samples_show_all(network: Network, clashes: [Clash]) {
     }
   }
 }
+
+// Whether no two legs of the job collide at the sample in a folder.
+spec fn is_clear(atlas: Atlas, network: Network, job: Size, folder: [Text]) -> Bool {
+  every one in network.legs {
+    every other in network.legs {
+      if one.job == job and other.job == job {
+        not collide(atlas, one, other, folder + [network.sample_name])
+      }
+    }
+  }
+}
+
+proof fn samples_collide(atlas: Atlas, network: Network, outer: Leg, inner: Leg, file: [Text]) {
+  require collide(atlas, outer, inner, file), outer.to.size <= inner.to.size
+  require is_unnamed(outer.exclusions, network.sample_name),
+    is_unnamed(inner.exclusions, network.sample_name)
+  claim collide(atlas, outer, inner, inner.to + [network.sample_name])
+
+  both_write_sample(network, outer, inner, file)
+  (top, rest) = (outer.from + inner.to[outer.to.size..], file[inner.to.size..])
+  prove outer.from + file[outer.to.size..] == top + rest
+  prove outer.from + (inner.to + [network.sample_name])[outer.to.size..]
+    == top + [network.sample_name]
+  sample_is_in_seen_folder(atlas, top, rest, network.sample_name)
+  sample_is_in_seen_folder(atlas, inner.from, rest, network.sample_name)
+}
+
+proof fn sample_is_in_seen_folder(atlas: Atlas, folder: [Text], rest: [Text], name: Text) {
+  require rest.size > 0, is_in_seen_folder(atlas, folder + rest)
+  claim is_in_seen_folder(atlas, folder + [name])
+
+  prove every depth in 0..folder.size + 1 { (folder + [name])[..depth] == (folder + rest)[..depth] }
+}
+
+proof fn samples_show_overwrites(atlas: Atlas, network: Network, clashes: [Clash]) {
+  require every leg in network.legs {
+    is_clear(atlas, network, leg.job, leg.to)
+      or any clash in clashes { clash.is_between(leg.job, leg.job) }
+  }
+
+  claim if network.has_ordinary_sample() {
+    every file: Place { shows_overwrites_of(clashes, atlas, network, file) }
+  }
+
+  if network.has_ordinary_sample() {
+    prove every file: Place { shows_overwrites_of(clashes, atlas, network, file) } by {
+      prove every inner in network.legs {
+        every outer in network.legs {
+          if outer.job == inner.job
+              and collide(atlas, outer, inner, file)
+              and outer.to.size <= inner.to.size {
+            any clash in clashes { clash.is_between(inner.job, inner.job) }
+          }
+        }
+      } by {
+        samples_collide(atlas, network, outer, inner, file)
+      }
+    }
+  }
+}
