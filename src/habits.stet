@@ -84,7 +84,9 @@ fn outlines(atlas: Atlas, network: Network, wildcards: [Wildcard]) -> List<Size>
   claim result.size == atlas.folders.size and are_outlines(result, atlas, network)
 
   var landmarks = Set<Text>()
-  for leg in network.legs { landmarks.extend(leg.from + leg.to + leg.holes.flatten()) }
+  for leg in network.legs {
+    landmarks.extend(leg.from + leg.to + leg.holes.keys().flatten())
+  }
 
   prove every leg in network.legs {
     (every name in leg.from { landmarks.has(name) })

@@ -19,8 +19,8 @@ pub data Leg {
   job: Size,
   from: Place,
   to: Place,
-  under: List<Text> = [],        // the path of `from` inside the source, as the exclusions see it
-  holes: List<List<Text>> = [],  // the folders below `from` that are left to other legs
+  under: List<Text> = [],          // the path of `from` inside the source, as the exclusions see it
+  holes: Set<List<Text>> = Set(),  // the folders below `from` that are left to other legs
   exclusions: List<Pattern> = [],
   follows_links: Bool = false,  // whether it copies what a link in its source leads to
   entrance: Entrance? = none,   // the last one on the way to `to`
@@ -73,10 +73,28 @@ fn path_below(file: [Text], folder: [Text]) -> [Text]? {
   if file.size > folder.size and file.starts_with(folder) { file[folder.size..] } else { none }
 }
 
+// A leg may have a hole for each of very many links, or a few holes and a very deep folder.
+fn Leg.is_in_hole(self, folder: [Text]) -> Bool {
+  claim result == not @keeps(folder)
+
+  if @holes.size <= folder.size { return @holes.any(hole => folder.starts_with(hole)) }
+  for depth in 0..folder.size + 1 {
+    invariant every hole in @holes { hole.size >= depth or not hole.is_prefix_of(folder) }
+
+    prove every hole in @holes {
+      if hole.size == depth and hole.is_prefix_of(folder) { hole == folder[..depth] }
+    }
+
+    if @holes.has(folder[..depth]) { return true }
+  }
+
+  false
+}
+
 fn Leg.passes(self, rest: [Text]) -> Bool {
   claim result == @lets_through(rest)
 
-  if @holes.any(hole => path_below(rest, hole) is not none) { return false }
+  if rest.size > 0 and @is_in_hole(rest[..rest.size - 1]) { return false }
   not excludes_file(@exclusions, @under + rest)
 }
 
@@ -114,7 +132,7 @@ pub fn Leg.original_of(self, folder: [Text]) -> Place? {
 
   if not folder.starts_with(@to) { return none }
   rest = folder[@to.size..]
-  if @holes.any(hole => rest.starts_with(hole)) { return none }
+  if @is_in_hole(rest) { return none }
   path = @under + rest
   for depth in 1..=path.size {
     if excludes_folder(@exclusions, path[..depth]) { return none }

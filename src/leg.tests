@@ -15,7 +15,16 @@ test "exclusions see the path that the job took, and not the real one" {
 }
 
 test "what's in a hole is left to another leg" {
-  leg = Leg { ..leg_of(0, "srv", "nas"), holes: [place("a/b")] }
+  leg = Leg { ..leg_of(0, "srv", "nas"), holes: Set.of([place("a/b")]) }
   expect leg.carry(place("srv/a/b/c")) is none
   expect leg.carry(place("srv/a/c")) == place("nas/a/c")
+}
+
+test "holes are found alike, whether there are few or many" {
+  others = List.filled_by(each(0, 9), n => place("other/{n}"))
+  leg = Leg { ..leg_of(0, "srv", "nas"), holes: Set.of(others + [place("a/b")]) }
+  expect leg.carry(place(each("srv/a/b/c", "srv/a/b/c/d"))) is none
+  expect leg.carry(place("srv/a/b")) == place("nas/a/b")
+  expect leg.original_of(place("nas/a/b")) is none
+  expect leg.original_of(place("nas/a")) == place("srv/a")
 }

@@ -28,7 +28,7 @@ test "an exclusion or a hole that only bites after many laps still ends the nest
   deep = "/b".repeat(each(1..12))
   expect stops_of([leg_of(0, "a", "a/b", exclude: deep)]) is none
   expect stops_of([leg_of(0, "a", "a/b", exclude: deep.replace("/", "/**/"))]) is none
-  expect stops_of([Leg { ..leg_of(0, "a", "a/b"), holes: [place(deep)] }]) is none
+  expect stops_of([Leg { ..leg_of(0, "a", "a/b"), holes: Set.of([place(deep)]) }]) is none
 }
 
 test "a loop traps only the files that its exclusions let through" {

@@ -305,7 +305,7 @@ pub fn legs_between(
       from,
       to,
       under,
-      holes: holes.get(under) else [],
+      holes: Set.of(holes.get(under) else []),
       exclusions,
       follows_links,
       entrance,

@@ -6,13 +6,6 @@ import subprocess
 import time
 
 
-def copy_links(numbers):
-    for top in ["office", "nas"]:
-        for number in numbers:
-            os.makedirs(f"{top}/stands/{number}")
-            os.symlink(os.path.realpath("data/maps"), f"{top}/stands/{number}/maps")
-
-
 def expect_clean(title, jobs):
     with open("jobs.json", "w") as file:
         json.dump({"jobs": jobs}, file)
@@ -26,6 +19,18 @@ for outer in range(100):
     for inner in range(500):
         os.makedirs(f"data/maps/{outer}/{inner}")
 
-copy_links(range(3000))
+for top in ["office", "nas"]:
+    for number in range(3000):
+        os.makedirs(f"{top}/stands/{number}")
+        os.symlink(os.path.realpath("data/maps"), f"{top}/stands/{number}/maps")
+
 night = {"name": "night", "source": "office", "destination": "nas", "follow_destination_links": True}
 expect_clean("3,000 links", [night])
+
+# Far more links than the limit, in a sync that goes both ways.
+for top in ["office", "nas"]:
+    for number in range(40_000):
+        os.symlink(os.path.realpath("data/maps"), f"{top}/stands/{number % 3000}/{number}")
+
+back = {**night, "name": "back", "source": "nas", "destination": "office"}
+expect_clean("43,000 links, both ways", [night, back])

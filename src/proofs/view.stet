@@ -7,7 +7,11 @@ spec fn opens_only_at(view: View, starts: Set<List<Text>>) -> Bool {
 
 spec fn is_cut_by(leg: Leg, holes: Holes, starts: Set<List<Text>>) -> Bool {
   starts.has(leg.under)
-    and if holes.get(leg.under) is some(below) { leg.holes == below } else { leg.holes.size == 0 }
+    and if holes.get(leg.under) is some(below) {
+      (every hole in below { leg.holes.has(hole) }) and every hole in leg.holes { below.has(hole) }
+    } else {
+      leg.holes.size == 0
+    }
 }
 
 proof fn no_start_on_the_way(leg: Leg, rest: [Text], holes: Holes, starts: Set<List<Text>>) {
