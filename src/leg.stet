@@ -81,10 +81,6 @@ fn Leg.is_in_hole(self, folder: [Text]) -> Bool {
   for depth in 0..folder.size + 1 {
     invariant every hole in @holes { hole.size >= depth or not hole.is_prefix_of(folder) }
 
-    prove every hole in @holes {
-      if hole.size == depth and hole.is_prefix_of(folder) { hole == folder[..depth] }
-    }
-
     if @holes.has(folder[..depth]) { return true }
   }
 

@@ -265,12 +265,7 @@ fn Fieldwork.add_jobs(edit self, jobs: [Job]) -> List<Ends> {
   claim every leg in @legs { leg.job < jobs.size and has_rules_of(leg, jobs[leg.job]) }
 
   var ends = List<Ends>()
-  for id, job in jobs {
-    invariant every leg in @legs { leg.job < id and has_rules_of(leg, jobs[leg.job]) }
-    invariant @gaps.size > 0 or every pair in ends { pair.are_surveyed(@atlas, @expected) }
-
-    ends.push(@add_job(id, job))
-  }
+  for id, job in jobs { ends.push(@add_job(id, job)) }
 
   ends
 }

@@ -64,19 +64,6 @@ proof fn samples_collide(atlas: Atlas, network: Network, outer: Leg, inner: Leg,
   claim collide(atlas, outer, inner, inner.to + [network.sample_name])
 
   both_write_sample(network, outer, inner, file)
-  (top, rest) = (outer.from + inner.to[outer.to.size..], file[inner.to.size..])
-  prove outer.from + file[outer.to.size..] == top + rest
-  prove outer.from + (inner.to + [network.sample_name])[outer.to.size..]
-    == top + [network.sample_name]
-  sample_is_in_seen_folder(atlas, top, rest, network.sample_name)
-  sample_is_in_seen_folder(atlas, inner.from, rest, network.sample_name)
-}
-
-proof fn sample_is_in_seen_folder(atlas: Atlas, folder: [Text], rest: [Text], name: Text) {
-  require rest.size > 0, is_in_seen_folder(atlas, folder + rest)
-  claim is_in_seen_folder(atlas, folder + [name])
-
-  prove every depth in 0..folder.size + 1 { (folder + [name])[..depth] == (folder + rest)[..depth] }
 }
 
 proof fn samples_show_overwrites(atlas: Atlas, network: Network, clashes: [Clash]) {
