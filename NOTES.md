@@ -113,7 +113,8 @@ None.
 - A followed link to a file gives that file no cover, and doesn't count as a copy of it.
 - A link to the file itself isn't its original. A hard link counts as a file of its own.
 - A class such as `[[:alpha:]]` matches only ASCII.
-- Names are compared exactly, apart from finding a job's existing folders on a disk that ignores case.
+- Names are compared exactly, apart from finding a job's existing folders on a disk that ignores
+  case.
 - The survey sees the links that exist now, and not those that a job would copy.
 - A job replaces a link in its destination that's broken, or that it doesn't follow, if it has a
   folder to copy there, now or going to be made. That's one gap for each job that follows the link.
@@ -122,8 +123,8 @@ None.
 - Where a job's source has a link that it doesn't follow, its destination's links at or below that
   place aren't looked into, and don't count toward `--limit`. Nor is the job one of two writers of a
   real folder there. Both end once a job would replace the source's link, by the rule above.
-- If it's unsettled whether a job would, that's a gap. The destination's links there are then looked
-  into, but give no pair and no "written by".
+- If it's unsettled whether a job would replace such a link, the survey has a gap. The destination's
+  links there are then looked into, but give no pair and no "written by".
 - A sample from a folder that no job is going to make may be shown taking the place of such a link.
   It travels on from there, but not through a destination's link that isn't looked into.
 - The folder that takes a link's place counts as made, so a job that reads a copy of it can work.

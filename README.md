@@ -165,10 +165,11 @@ Proved:
   it. It comes back deeper than it left, inside the source that it left from. This is checked as
   each loop is made, and no loop can be made without the check.
 - **Writers.** Two reported writers are different jobs, or one job with two different samples, and
-  each would copy its sample to the same file. In a survey with no gap, any two jobs whose legs could
-  write one file are found as a pair. So is any job whose legs would copy two different files onto
-  one, from folders that the survey saw, and that never exits with 0. Finding each such folder where
-  there are several, and that a job is its own rival only for folders that exist, are only tested.
+  each would copy its sample to the same file. In a survey with no gap, any two jobs whose legs
+  could write one file are found as a pair. So is any job whose legs would copy two different files
+  onto one, from folders that the survey saw, and that never exits with 0. Finding each shared
+  folder where there are several is only tested, and so is that one job is listed alone only for
+  folders that exist.
 - **Jobs that can't work.** A job is named in a finding or a gap if its source is missing, isn't
   going to be made and isn't away. So is a job with a broken link on the way to its destination,
   which also gives no cover and is in no loop or pair of writers.
@@ -178,8 +179,8 @@ Proved:
 - **Away jobs.** A job is called away exactly when it's marked and its source is missing, and the
   prose then says "(away)". Its missing source isn't listed as a finding or a gap, though that's
   only tested if there's a link on the way to its destination. A `repeated` entry for its source is
-  never a finding, and no other job or kind of entry gets that excuse. Finding the real folders of
-  the entry and the source is only tested.
+  never a finding, and no other job or kind of entry gets that excuse. Finding each such source, and
+  the entry's real folder, is only tested.
 - **Gaps.** There's a gap if a job's path leads to no folder, a folder that a walk entered can't be
   listed, a name can't be looked at in a folder that ought to be covered, a region's journey reaches
   the limit, or a job's exclusion singles out the sample's name.
@@ -202,8 +203,9 @@ Only tested:
 
 - Telling a trip back from a further copy, which is compared with a model in up to 2,000 small
   worlds. In up to 400 more, shuffling the jobs has to change neither a count of copies nor the jobs
-  that make them. A journey's other remarks are tested by examples. A trip back isn't counted, so each count of copies rests on this, and so does what the
-  rules above say of repeated regions and `repeated` entries.
+  that make them. A journey's other remarks are tested by examples. A trip back isn't counted, so
+  each count of copies rests on this, and so does what the rules above say of repeated regions and
+  `repeated` entries.
 - Following paths, giving each job its own two ends, finding every folder, file and link below them,
   and keeping all the legs of a job that can work. Reports are compared with copies that are really
   made, in about 500 random trees with links, and with how far the system follows a chain of links.
@@ -225,7 +227,8 @@ Only tested:
   them.
 - That entries go by real folders, that each lists all that it accepts, and that they change nothing
   else in the report. Surveys of 1,000 more worlds, with and without entries, are compared with a
-  model, and in 400 with marked jobs so are the entries that an away job excuses. The section ACCEPTED and the summary are tested by examples.
+  model. So are the entries that an away job excuses, in 400 worlds with marked jobs. The section
+  ACCEPTED and the summary are tested by examples.
 - That an away job's destination always counts as made, and that its journeys, loops, writers and
   cover are those of any job with no source. These are compared with the model in up to 1,200 worlds
   with marked jobs. In 800 more, the report has to be the same without the marks on the sources that
