@@ -128,10 +128,17 @@ test "a list that can't be used ends with 2" with scenarios {
   })
 }
 
-// The list gives exactly this report, and ends with 1.
-fn expect_findings(list: Str, report: Str) {
+// The list gives exactly this report, on an empty disk.
+fn expect_report(list: Str, exit_code: u8, options: Str = "", report: Str) {
   with_list(list, () => {
-    expect run_command("jobs.json") == CommandResult { exit_code: 1, stdout: report }
+    expect run_command("{options} jobs.json") == CommandResult { exit_code, stdout: report }
+  })
+}
+
+fn expect_refusal(list: Str, message: Str) {
+  with_list(list, () => {
+    expect run_command("jobs.json")
+      == CommandResult { exit_code: 2, stderr: "folder-survey: {message}\n" }
   })
 }
 
@@ -141,7 +148,7 @@ test "two missing folders that are synced both ways don't vouch for each other" 
       {"name": "out", "source": "/no-such-office/plots", "destination": "/no-such-office/tablets"},
       {"name": "in", "source": "/no-such-office/tablets", "destination": "/no-such-office/plots"}]}
     `
-  expect_findings(list, """
+  expect_report(list, exit_code: 1, report: """
     JOBS (2)
       out
         from /no-such-office/plots (doesn't exist yet)
@@ -176,7 +183,7 @@ test "a job with no source doesn't make its destination" with scenarios {
       {"name": "week", "source": "/no-such-office/nas", "destination": "/no-such-office/vault"},
       {"name": "night", "source": "/no-such-office/plots", "destination": "/no-such-office/nas"}]}
     `
-  expect_findings(list, """
+  expect_report(list, exit_code: 1, report: """
     JOBS (2)
       week
         from /no-such-office/nas (doesn't exist yet)
@@ -216,7 +223,7 @@ test "a job with no source doesn't make the folder above its destination" with s
       {"name": "night", "source": "/no-such-office/plots", "destination": "/no-such-office/nas/plots"},
       {"name": "week", "source": "/no-such-office/nas", "destination": "/no-such-office/vault"}]}
     `
-  expect_findings(list, """
+  expect_report(list, exit_code: 1, report: """
     JOBS (2)
       night
         from /no-such-office/plots (doesn't exist yet)
@@ -258,7 +265,7 @@ test "a loop of missing folders is still a loop, and copies nothing" with scenar
       {"name": "out", "source": "/no-such-office/plots", "destination": "/no-such-office/nas"},
       {"name": "in", "source": "/no-such-office/nas", "destination": "/no-such-office/plots/in"}]}
     `
-  expect_findings(list, """
+  expect_report(list, exit_code: 1, report: """
     JOBS (2)
       out
         from /no-such-office/plots (doesn't exist yet)
@@ -333,7 +340,7 @@ test "other odd characters in a path are plain, and so is all of a job's name" w
     {"jobs": [{"name": "$night*", "source": "/no-such-office/c$/plots",
                "destination": "/no-such-office/nas/$5 [old]?", "exclude": ["*.tmp", "$RECYCLE.BIN"]}]}
     `
-  expect_findings(list, """
+  expect_report(list, exit_code: 1, report: """
     JOBS (1)
       $night*
         from /no-such-office/c$/plots (doesn't exist yet)
@@ -465,7 +472,7 @@ test "each entry counts the repeated regions that it accepts, and the others sta
       {"kind": "uncovered", "folder": "/no-such-office/plots", "match": ["*.tmp"],
        "why": "scratch"}]}
     `
-  expect_findings(list, """
+  expect_report(list, exit_code: 1, report: """
     JOBS (3)
       night
         from /no-such-office/plots (doesn't exist yet)
@@ -533,7 +540,7 @@ test "a further copy or another job is reported, and entries don't add up" with 
       {"kind": "repeated", "folder": "/no-such-office/plots", "times": 3, "jobs": ["night", "stray"],
        "why": "or these two"}]}
     `
-  expect_findings(list, """
+  expect_report(list, exit_code: 1, report: """
     JOBS (3)
       night
         from /no-such-office/plots (doesn't exist yet)
@@ -594,7 +601,7 @@ test "a trip back counts neither as a copy nor as a job" with scenarios {
       {"kind": "repeated", "folder": "/no-such-office", "times": 2, "jobs": ["out", "night"],
        "why": "field copy and backup"}]}
     `
-  expect_findings(list, """
+  expect_report(list, exit_code: 1, report: """
     JOBS (3)
       out
         from /no-such-office/plots (doesn't exist yet)
@@ -649,7 +656,7 @@ test "an endless journey is never accepted" with scenarios {
      "accept": [
       {"kind": "repeated", "folder": "/no-such-office", "times": 1000, "why": "anything goes"}]}
     `
-  expect_findings(list, """
+  expect_report(list, exit_code: 1, report: """
     JOBS (2)
       out
         from /no-such-office/plots (doesn't exist yet)
@@ -733,7 +740,7 @@ test "a pair of writers is accepted where it's meant, and a third writer isn't" 
       {"kind": "shared", "folder": "/no-such-office/inbox/pdf", "jobs": ["b", "c"],
        "why": "scanned forms"}]}
     `
-  expect_findings(list, """
+  expect_report(list, exit_code: 1, report: """
     JOBS (3)
       a
         from /no-such-office/tablet-a (doesn't exist yet)
@@ -1022,20 +1029,13 @@ test "--json moves accepted files to their entries, in the report's order" with 
   })
 }
 
-// The list gives exactly this report, and ends with 0.
-fn expect_clean(list: Str, report: Str) {
-  with_list(list, () => {
-    expect run_command("jobs.json") == CommandResult { stdout: report }
-  })
-}
-
 test "a marked job with no source is away, and that's no finding" with scenarios {
   list = `
     {"jobs": [
       {"name": "upload", "source": "/no-such-office/tablet", "destination": "/no-such-office/nas/inbox",
        "removable_source": true}]}
     `
-  expect_clean(list, """
+  expect_report(list, exit_code: 0, report: """
     JOBS (1)
       upload
         from /no-such-office/tablet (away)
@@ -1062,7 +1062,7 @@ test "the mark doesn't make the source for another job" with scenarios {
       {"name": "spare", "source": "/no-such-office/tablet", "destination": "/no-such-office/usb",
        "removable_source": false}]}
     `
-  expect_findings(list, """
+  expect_report(list, exit_code: 1, report: """
     JOBS (2)
       upload
         from /no-such-office/tablet (away)
@@ -1104,7 +1104,7 @@ test "two away jobs are still two writers" with scenarios {
       {"name": "b", "source": "/no-such-office/tablet-b", "destination": "/no-such-office/inbox",
        "removable_source": true}]}
     `
-  expect_findings(list, """
+  expect_report(list, exit_code: 1, report: """
     JOBS (2)
       a
         from /no-such-office/tablet-a (away)
@@ -1264,7 +1264,7 @@ test "an away job makes the folders above its destination" with scenarios {
       {"kind": "repeated", "folder": "/no-such-office/tablet", "times": 2,
        "why": "second backup"}]}
     `
-  expect_clean(list, """
+  expect_report(list, exit_code: 0, report: """
     JOBS (2)
       week
         from /no-such-office/nas (doesn't exist yet)
@@ -1304,7 +1304,7 @@ test "an away job makes no folder below its destination" with scenarios {
        "removable_source": true},
       {"name": "sort", "source": "/no-such-office/inbox/photos", "destination": "/no-such-office/photos"}]}
     `
-  expect_findings(list, """
+  expect_report(list, exit_code: 1, report: """
     JOBS (2)
       upload
         from /no-such-office/tablet (away)
@@ -1343,7 +1343,7 @@ test "a loop through an away job is still a loop" with scenarios {
       {"name": "in", "source": "/no-such-office/tablet", "destination": "/no-such-office/plots/in",
        "removable_source": true}]}
     `
-  expect_findings(list, """
+  expect_report(list, exit_code: 1, report: """
     JOBS (2)
       out
         from /no-such-office/plots (doesn't exist yet)
@@ -1537,7 +1537,7 @@ test "an entry for what's on an unplugged tablet is no finding" with scenarios {
       {"kind": "repeated", "folder": "/no-such-office/tablet/photos", "times": 2,
        "why": "archived"}]}
     `
-  expect_clean(list, """
+  expect_report(list, exit_code: 0, report: """
     JOBS (1)
       upload
         from /no-such-office/tablet (away)
@@ -1575,7 +1575,7 @@ test "that goes for an entry at or above the tablet, unless it's for other jobs"
        "jobs": ["card"]},
       {"kind": "repeated", "folder": "/no-such-office/tablet-old", "times": 2, "why": "beside"}]}
     `
-  expect_findings(list, """
+  expect_report(list, exit_code: 1, report: """
     JOBS (2)
       upload
         from /no-such-office/tablet (away)
@@ -1624,7 +1624,7 @@ test "an entry for shared writers is a finding even while they're away" with sce
       {"kind": "shared", "folder": "/no-such-office", "jobs": ["upload", "card"],
        "why": "uploads"}]}
     `
-  expect_findings(list, """
+  expect_report(list, exit_code: 1, report: """
     JOBS (2)
       upload
         from /no-such-office/tablet (away)
@@ -1731,7 +1731,7 @@ test "a trip back is told by the shortest route, though a longer one is listed f
       {"name": "out", "source": "/no-such-office/nas", "destination": "/no-such-office/field"},
       {"name": "in", "source": "/no-such-office/field", "destination": "/no-such-office/nas"}]}
     `
-  expect_findings(list, """
+  expect_report(list, exit_code: 1, report: """
     JOBS (5)
       pack
         from /no-such-office/office (away)
@@ -1809,7 +1809,7 @@ test "so an entry for four copies holds in that order too" with scenarios {
       {"kind": "shared", "folder": "/no-such-office", "jobs": ["night", "unpack", "out", "in"],
        "why": "two-way sync"}]}
     `
-  expect_clean(list, """
+  expect_report(list, exit_code: 0, report: """
     JOBS (5)
       pack
         from /no-such-office/office (away)
@@ -1873,7 +1873,7 @@ test "two sides of a sync that get the file at once both copy it on" with scenar
       {"name": "out", "source": "/no-such-office/nas", "destination": "/no-such-office/field"},
       {"name": "in", "source": "/no-such-office/field", "destination": "/no-such-office/nas"}]}
     `
-  expect_findings(list, """
+  expect_report(list, exit_code: 1, report: """
     JOBS (4)
       night
         from /no-such-office/office (away)
@@ -1939,4 +1939,191 @@ test "an office is copied four times, whichever job comes first" with scenarios 
     found = run_command("jobs.json")
     expect found.stdout.contains("  /here/office (1 file in 1 folder)\n    copied 4 times, by ")
   })
+}
+
+test "an away job that excludes its destination inside its own source copies once" with scenarios {
+  list = `
+    {"jobs": [
+      {"name": "keep", "source": "/no-such-office/tablet",
+       "destination": "/no-such-office/tablet/old", "exclude": ["/old"], "removable_source": true}]}
+    `
+  expect_report(list, exit_code: 0, report: """
+    JOBS (1)
+      keep
+        from /no-such-office/tablet (away)
+        to   /no-such-office/tablet/old (doesn't exist yet)
+
+    WHERE A FILE IN EACH REGION WOULD TRAVEL (2)
+      /no-such-office/tablet (doesn't exist yet)
+        -> /no-such-office/tablet/old/sample.txt  [keep]
+      /no-such-office/tablet/old (doesn't exist yet)
+        written by keep
+        stays here
+
+    1 job: 0 loops, 0 shared destinations, 0 regions copied repeatedly, 0 not covered.
+    Some sources are away.
+
+    """)
+}
+
+test "nesting that an exclusion stops is repeated copying, and no loop" with scenarios {
+  list = `
+    {"jobs": [
+      {"name": "keep", "source": "/no-such-office/tablet",
+       "destination": "/no-such-office/tablet/old", "exclude": ["/old/old"],
+       "removable_source": true}]}
+    `
+  expect_report(list, exit_code: 1, report: """
+    JOBS (1)
+      keep
+        from /no-such-office/tablet (away)
+        to   /no-such-office/tablet/old (doesn't exist yet)
+
+    WHERE A FILE IN EACH REGION WOULD TRAVEL (2)
+      /no-such-office/tablet (doesn't exist yet)
+        -> /no-such-office/tablet/old/sample.txt  [keep]
+           -> /no-such-office/tablet/old/old/sample.txt  [keep]
+      /no-such-office/tablet/old (doesn't exist yet)
+        written by keep
+        -> /no-such-office/tablet/old/old/sample.txt  [keep]
+
+    DATA COPIED REPEATEDLY (1)
+      /no-such-office/tablet (doesn't exist yet)
+        copied 2 times, by keep
+
+    1 job: 0 loops, 0 shared destinations, 1 region copied repeatedly, 0 not covered.
+    Some sources are away.
+
+    """)
+}
+
+test "a job that excludes sample.txt is shown with a sample of another name" with scenarios {
+  list = `
+    {"jobs": [
+      {"name": "upload", "source": "/no-such-office/tablet",
+       "destination": "/no-such-office/inbox", "exclude": ["*.txt"], "removable_source": true}]}
+    `
+  expect_report(list, exit_code: 0, report: """
+    JOBS (1)
+      upload
+        from /no-such-office/tablet (away)
+        to   /no-such-office/inbox (doesn't exist yet)
+
+    WHERE A FILE IN EACH REGION WOULD TRAVEL (2)
+      /no-such-office/inbox (doesn't exist yet)
+        written by upload
+        stays here
+      /no-such-office/tablet (doesn't exist yet)
+        -> /no-such-office/inbox/sample  [upload]
+
+    1 job: 0 loops, 0 shared destinations, 0 regions copied repeatedly, 0 not covered.
+    Some sources are away.
+
+    """)
+}
+
+test "a journey that reaches the limit is a gap, and is shown as far as it got" with scenarios {
+  list = `
+    {"jobs": [
+      {"name": "upload", "source": "/no-such-office/tablet",
+       "destination": "/no-such-office/inbox", "removable_source": true},
+      {"name": "week", "source": "/no-such-office/inbox", "destination": "/no-such-office/vault"}]}
+    `
+  expect_report(list, exit_code: 3, options: "--limit 1", report: """
+    JOBS (2)
+      upload
+        from /no-such-office/tablet (away)
+        to   /no-such-office/inbox (doesn't exist yet)
+      week
+        from /no-such-office/inbox (doesn't exist yet)
+        to   /no-such-office/vault (doesn't exist yet)
+
+    WHERE A FILE IN EACH REGION WOULD TRAVEL (3)
+      /no-such-office/inbox (doesn't exist yet)
+        written by upload
+        -> /no-such-office/vault/sample.txt  [week]
+      /no-such-office/tablet (doesn't exist yet)
+        -> /no-such-office/inbox/sample.txt  [upload]
+      /no-such-office/vault (doesn't exist yet)
+        written by week
+        stays here
+
+    NOT SURVEYED (1)
+      a file in /no-such-office/tablet has too many copies to follow (see --limit)
+
+    2 jobs: 0 loops, 0 shared destinations, 0 regions copied repeatedly, 0 not covered.
+    Some sources are away.
+    The survey is incomplete, so there may be more.
+
+    """)
+}
+
+test "a job or a survey folder that's left out is a gap, and ends with 3" with scenarios {
+  list = `
+    {"survey": ["/no-such-office/maps"],
+     "jobs": [
+      {"name": "night", "source": "/no-such-office/gone/../plots",
+       "destination": "/no-such-office/nas"}]}
+    `
+  expect_report(list, exit_code: 3, report: """
+    JOBS (1)
+      night
+        from /no-such-office/gone/../plots (left out)
+        to   /no-such-office/nas (doesn't exist yet)
+
+    NOT SURVEYED (2)
+      job night: source /no-such-office/gone/../plots was left out: it has .. after a folder that doesn't exist
+      survey folder /no-such-office/maps was left out: it doesn't exist
+
+    1 job: 0 loops, 0 shared destinations, 0 regions copied repeatedly, 0 not covered.
+    The survey is incomplete, so there may be more.
+
+    """)
+}
+
+test "an away job that copies onto itself is listed, with its name escaped" with scenarios {
+  list = `
+    {"jobs": [
+      {"name": "a\nb", "source": "/no-such-office/tablet",
+       "destination": "/no-such-office/./tablet", "removable_source": true}]}
+    `
+  expect_report(list, exit_code: 1, report: """
+    JOBS (1)
+      a\\x0ab
+        from /no-such-office/tablet (away)
+        to   /no-such-office/tablet (doesn't exist yet)
+             written as /no-such-office/./tablet
+
+    WHERE A FILE IN EACH REGION WOULD TRAVEL (1)
+      /no-such-office/tablet (doesn't exist yet)
+        stays here
+
+    JOBS THAT COPY NOTHING (1)
+      job a\\x0ab: it copies /no-such-office/tablet onto itself
+
+    1 job: 0 loops, 0 shared destinations, 0 regions copied repeatedly, 0 not covered.
+    Some sources are away.
+    Some jobs copy nothing.
+
+    """)
+}
+
+test "two jobs with one name end with 2" with scenarios {
+  list = `
+    {"jobs": [
+      {"name": "night", "source": "/no-such-office/plots", "destination": "/no-such-office/nas"},
+      {"name": "night", "source": "/no-such-office/maps", "destination": "/no-such-office/usb"}]}
+    `
+  message = "two jobs are named night"
+  expect_refusal(list, message)
+}
+
+test "an exclusion that would include files ends with 2" with scenarios {
+  list = `
+    {"jobs": [
+      {"name": "night", "source": "/no-such-office/plots", "destination": "/no-such-office/nas",
+       "exclude": ["*.tmp", "!keep.tmp"]}]}
+    `
+  message = `job night: exclusion "!keep.tmp": rules that begin with !, + or - aren't supported`
+  expect_refusal(list, message)
 }
