@@ -240,7 +240,7 @@ fn Fieldwork.add_job(edit self, id: Size, job: Job) -> Ends {
   }
 
   destination = @look_below("{owner}: destination", to, writing)
-  @copied_links.extend(destination.unused)
+  @copied_links.extend(destination.copied_links())
   @expected.add_all(source.seen)
   for link in ends.links() + source.links.keys() + destination.links.keys() {
     @followed_links.add((owner, link))

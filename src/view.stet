@@ -5,20 +5,19 @@ import ./atlas { Atlas, FolderId, max_links, shown }
 import ./leg { Entrance, Leg, Place }
 import ./pattern { Pattern, excludes_folder }
 
+// A path below the top that's really somewhere else, because of a link or a mount.
+pub type Window =
+  | open(Place)    // the folder that it leads to
+  | left_out       // The job follows this link, and the survey couldn't.
+  | unused(Place)  // the link in the job's source that leaves it nothing to send through this one
+
 pub data View {
-  // For each path below the top that's really somewhere else, where it is. The top itself is the
-  // empty path. It's none for a link that the job follows and the survey couldn't, and for a
-  // link that's unused.
-  windows: Map<List<Text>, Place?> = Map(),
+  windows: Map<List<Text>, Window> = Map(),  // The top is a window too, with the empty path.
   seen: Set<FolderId> = Set(),  // the real folders that were met, even those that are excluded
-  links: Set<Place> = Set(),    // those that were followed, with any in their targets
-  gaps: List<Text> = [],        // the links that were left out, and why
+  links: Set<Place> = Set(),  // those that were followed, with any in their targets
+  gaps: List<Text> = [],  // the links that were left out, and why
   unreadable: List<Text> = [],
   unseen: List<List<Text>> = [],  // the paths below the top whose contents aren't known
-
-  // For each link in a destination that the job has nothing to send through, the link in its source
-  // that's at the same path or above it.
-  unused: List<Place> = [],
 }
 
 pub spec fn View.sees_real_folders(self, atlas: Atlas) -> Bool {
@@ -39,13 +38,14 @@ type Walk {
   view: View = View {},
   path: List<Text> = [],
   links_on_path: Int = 0,
+  counted_windows: Int = 0,  // An unused one costs nothing, so it doesn't count toward the limit.
   open_folders: Set<FolderId> = Set(),
 }
 
 // The view of a path that couldn't be followed to its end.
 pub fn View.hidden() -> View {
   var view = View { unseen: [[]] }
-  view.windows[[]] = none
+  view.windows[[]] = :left_out
   view
 }
 
@@ -71,7 +71,7 @@ fn Walk.enter(edit self, edit atlas: Atlas, id: FolderId, is_elsewhere: Bool) {
     return @leave_out("a link leads back into {shown(atlas.place(id))}, to be copied inside itself")
   }
 
-  if is_elsewhere { @view.windows[@path] = atlas.place(id) }
+  if is_elsewhere { @add_window(:open(atlas.place(id))) }
   @view.seen.add(atlas.folders[id].real)
   @open_folders.add(id)
 
@@ -119,16 +119,16 @@ fn Walk.follow(edit self, edit atlas: Atlas, folder: FolderId, name: Str) {
   location = atlas.locate(folder, name) catch lost {
     // In the other cases the job finds no folder there either.
     :unreadable(why) = lost else return
-    if not @passes_over(atlas) { @leave_out("the link can't be followed: {why}") }
-    return
+    if @copied_link(atlas) is some(link) { return @add_window(:unused(link)) }
+    return @leave_out("the link can't be followed: {why}")
   }
 
-  if @passes_over(atlas) { return }
+  if @copied_link(atlas) is some(link) { return @add_window(:unused(link)) }
   if @links_on_path + location.links.size > max_links {
     return @leave_out("the way has more than {max_links} links")
   }
 
-  if @view.windows.size - @view.unused.size >= @outlook.max_windows {
+  if @counted_windows >= @outlook.max_windows {
     return @leave_out("there are too many links to follow (see --limit)")
   }
 
@@ -138,14 +138,15 @@ fn Walk.follow(edit self, edit atlas: Atlas, folder: FolderId, name: Str) {
   @links_on_path -= location.links.size
 }
 
-// Notes the link at the walk's path as unused, if it is, and returns whether it is.
-fn Walk.passes_over(edit self, atlas: Atlas) -> Bool {
-  original = @outlook.source?.place_of(@path) else return false
-  link = atlas.link_on_way(original) else return false
-  if @outlook.replaced.has(link) { return false }
-  @view.windows[@path] = none
-  @view.unused.push(link)
-  true
+// The link in the job's source that leaves it nothing to send to the walk's path.
+fn Walk.copied_link(self, atlas: Atlas) -> Place? {
+  link = try atlas.link_on_way(try @outlook.source?.place_of(@path))
+  if @outlook.replaced.has(link) { none } else { link }
+}
+
+fn Walk.add_window(edit self, take window: Window) {
+  if window is not :unused(_) { @counted_windows += 1 }
+  @view.windows[@path] = window
 }
 
 pub fn unreadable_line(place: [Text], why: Str) -> Text { "{shown(place)} can't be read: {why}" }
@@ -157,7 +158,7 @@ fn Walk.cannot_read(edit self, place: [Text], why: Str) {
 
 fn Walk.leave_out(edit self, why: Str) {
   @view.unseen.push(@path)
-  @view.windows[@path] = none
+  @add_window(:left_out)
   @view.gaps.push("at {shown(@path)[1..]}, {why}")
 }
 
@@ -172,12 +173,12 @@ spec fn View.last_window(self, path: [Text]) -> Int {
 // Whether a path below the top is really at this place.
 pub spec fn View.leads_to(self, path: [Text], place: [Text]) -> Bool {
   depth = @last_window(path)
-  @windows.get(path[..depth]) is some(some(window)) and place == window + path[depth..]
+  @windows.get(path[..depth]) is some(:open(folder)) and place == folder + path[depth..]
 }
 
 // Whether the path isn't behind a link that was left out or is unused.
 pub spec fn View.knows(self, path: [Text]) -> Bool {
-  @windows.get(path[..@last_window(path)]) is some(some(_))
+  @windows.get(path[..@last_window(path)]) is some(:open(_))
 }
 
 // Where a path below the top really is.
@@ -188,7 +189,9 @@ pub fn View.place_of(self, path: [Text]) -> Place? {
   for depth in reverse 0..path.size + 1 {
     invariant @last_window(path) < depth or depth == 0
 
-    if @windows.get(path[..depth]) is some(window) { return (try window) + path[depth..] }
+    window = @windows.get(path[..depth]) else continue
+    :open(folder) = window else return none
+    return folder + path[depth..]
   }
 
   panic("the top is a window")
@@ -197,8 +200,8 @@ pub fn View.place_of(self, path: [Text]) -> Place? {
 // Whether this has the folder that the last link or mount on a path leads to, if it has any.
 spec fn View.is_entered_by(self, path: [Text], entrance: Entrance?) -> Bool {
   depth = @last_window(path)
-  if depth > 0 and @windows.get(path[..depth]) is some(some(window)) {
-    entrance is some(link) and link.folder == window
+  if depth > 0 and @windows.get(path[..depth]) is some(:open(folder)) {
+    entrance is some(link) and link.folder == folder
   } else {
     entrance is none
   }
@@ -212,11 +215,17 @@ pub fn View.entrance_to(self, path: [Text]) -> Entrance? {
     invariant @last_window(path) < depth
 
     window = @windows.get(path[..depth]) else continue
+    :open(folder) = window else return none
     parent = @place_of(path[..depth - 1]) else panic("the walk came through its parent")
-    return Entrance { at: parent + [path[depth - 1]], folder: try window }
+    return Entrance { at: parent + [path[depth - 1]], folder }
   }
 
   none
+}
+
+// The copied links that this view's unused windows rest on.
+pub fn View.copied_links(self) -> List<Place> {
+  @windows.filter_map((_, window) => if window is :unused(link) { link } else { none })
 }
 
 // A path, and each below it that's really somewhere else.
