@@ -256,9 +256,9 @@ pub fn Forecast.link_targets(self, atlas: Atlas) -> Map<Place, Prospect> {
   Map.of(folders.keys(), folder => (folder, @prospect_of(atlas, folder)))
 }
 
-// A job puts its folder in place of a broken link, and other jobs can copy it on from there. That
-// comes too late to mend the link, so `targets` has to be settled first.
-pub fn Forecast.with_links_replaced(self, targets: Map<Place, Prospect>) -> Forecast {
+// A job puts its folder in place of a broken link in its destination, and other jobs can copy it on
+// from there. That comes too late to mend the link, so `targets` has to be settled first.
+pub fn Forecast.with_broken_links_replaced(self, targets: Map<Place, Prospect>) -> Forecast {
   claim result.needs == @needs and result.is_away == @is_away
 
   // A leg still waits for its link's folder, unless that's hopeless and it no longer goes there.
@@ -279,7 +279,7 @@ pub fn Forecast.with_links_replaced(self, targets: Map<Place, Prospect>) -> Fore
     }
 
     prospect = targets[link.folder]
-    legs.push(if prospect is :hopeless { leg.with_link_replaced() } else { leg.value })
+    legs.push(if prospect is :hopeless { leg.with_entrance_replaced() } else { leg.value })
     if prospect is :unsettled(why) {
       blind_spots.push(BlindSpot { job: leg.job, place: link.at, only_if: leg.from, why })
     }

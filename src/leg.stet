@@ -25,13 +25,13 @@ pub data Leg {
   follows_links: Bool = false,  // whether it copies what a link in its source leads to
   entrance: Entrance? = none,   // the last one on the way to `to`
 
-  // Links in its source, which it copies as links, where some leg writes in a folder of their name.
-  // It has no original behind one. A journey only gets there by putting a folder in its place.
+  // The links in its source that it has nothing to copy from behind, as far as they matter to other
+  // writers (see copied_links.stet). A journey only gets behind one by replacing it with a folder.
   copied_links: List<Place> = [],
 }
 
 // The leg as it would be with a folder in place of its entrance.
-pub fn Leg.with_link_replaced(self) -> Leg {
+pub fn Leg.with_entrance_replaced(self) -> Leg {
   link = @entrance else return self
   Leg { ..self, to: link.at + @to[link.folder.size..], entrance: none }
 }

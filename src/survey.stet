@@ -1,6 +1,7 @@
 // Looks at the real folders behind a list of jobs, and gathers what the searches find.
 import ./allowance { Allowance, AwaySource }
 import ./atlas { Atlas, Folder, FolderId, Link, Location, root, shown, way_to }
+import ./copied_links { CopiedLinks, note_copied_links, replaceable_among }
 import ./forecast { BlindSpot, Forecast, Prospect }
 import ./habits { Habits }
 import ./jobs { Entry, Job, JobList }
@@ -11,7 +12,7 @@ import ./network { Network }
 import ./pattern { has_wildcards_of, ordinary_name, usual_sample_name, wildcards_in }
 import ./printable { printable }
 import ./regions { Region, find_regions, shows_cover_of }
-import ./view { Outlook, View, legs_between, unreadable_line }
+import ./view { LinkRule, Outlook, View, legs_between, unreadable_line }
 import ./writers { Clash, find_shared_destinations, shows_overwrites_of, shows_writers_of }
 
 // An end is none if its path leads to no folder. The job is then left out, and there's a gap.
@@ -119,8 +120,7 @@ type Fieldwork {
   unreadable_paths: Set<Text> = Set(),  // as the list spells them
   blind_spots: List<BlindSpot> = [],
   followed_links: Set<(Text, Place)> = Set(),  // each with the title of a job that follows it
-  replaced_links: Set<Place> = Set(),  // those in sources that a job may put a folder in place of
-  copied_links: Set<Place> = Set(),  // the others that leave a link in a destination unused
+  links_taken_to_last: Set<Place> = Set(),     // see copied_links.stet
 }
   claim every id in @seen { @atlas.is_real(id) }
   claim every id in @expected { @seen.has(id) }
@@ -203,7 +203,13 @@ fn Ends.links(self) -> List<Place> {
   ((@source?.links else []) + (@destination?.links else [])).map(link => copy link.place)
 }
 
-fn Fieldwork.add_job(edit self, id: Size, job: Job) -> Ends {
+fn destination_rule(job: Job, source: View, replaceable: Set<Place>) -> LinkRule {
+  if not job.follows_destination_links { return :ignore }
+  if job.follows_source_links { return :follow }
+  :follow_unless_copied(CopiedLinks { source, replaceable })
+}
+
+fn Fieldwork.add_job(edit self, id: Size, job: Job, replaceable: Set<Place>) -> Ends {
   claim result.are_surveyed(@atlas, @expected) or @gaps.size > 0
   claim every leg in @legs {
     (old @legs).has(leg) or (leg.job == id and has_rules_of(leg, job))
@@ -223,7 +229,7 @@ fn Fieldwork.add_job(edit self, id: Size, job: Job) -> Ends {
   to = ends.destination?.folder else return ends
   reading = Outlook {
     exclusions: job.exclusions,
-    follows_links: job.follows_source_links,
+    links: if job.follows_source_links { :follow } else { :ignore },
     max_windows: @limit,
   }
 
@@ -232,15 +238,9 @@ fn Fieldwork.add_job(edit self, id: Size, job: Job) -> Ends {
     none => View.hidden()
   }
 
-  writing = Outlook {
-    ..reading,
-    follows_links: job.follows_destination_links,
-    source: if job.follows_source_links { none } else { View { windows: source.windows } },
-    replaced: @replaced_links,
-  }
-
+  writing = Outlook { ..reading, links: destination_rule(job, source, replaceable) }
   destination = @look_below("{owner}: destination", to, writing)
-  @copied_links.extend(destination.copied_links())
+  @links_taken_to_last.extend(destination.links_taken_to_last())
   @expected.add_all(source.seen)
   for link in ends.links() + source.links.keys() + destination.links.keys() {
     @followed_links.add((owner, link))
@@ -258,14 +258,14 @@ fn Fieldwork.add_job(edit self, id: Size, job: Job) -> Ends {
   ends
 }
 
-fn Fieldwork.add_jobs(edit self, jobs: [Job]) -> List<Ends> {
+fn Fieldwork.add_jobs(edit self, jobs: [Job], replaceable: Set<Place>) -> List<Ends> {
   proved require @legs.size == 0
   claim result.size == jobs.size
   claim @gaps.size > 0 or every pair in result { pair.are_surveyed(@atlas, @expected) }
   claim every leg in @legs { leg.job < jobs.size and has_rules_of(leg, jobs[leg.job]) }
 
   var ends = List<Ends>()
-  for id, job in jobs { ends.push(@add_job(id, job)) }
+  for id, job in jobs { ends.push(@add_job(id, job, replaceable)) }
 
   ends
 }
@@ -534,58 +534,30 @@ fn Fieldwork.unsettled_link_lines(self, owner: Str, link: [Text], why: Str) -> L
   ["{owner}: it isn't settled whether a job would replace {shown(link)}: {why}"]
 }
 
-// The links that were taken to stay as they are, and that a job may replace after all.
-fn Fieldwork.newly_replaced_links(self, jobs: [Job], ends: [Ends]) -> List<Place> {
+// The copied links that were taken to last, and that a job may replace after all.
+fn Fieldwork.newly_replaceable_links(self, jobs: [Job], ends: [Ends]) -> List<Place> {
   proved require ends.size == jobs.size
 
-  if @copied_links.is_empty() { return [] }
+  if @links_taken_to_last.is_empty() { return [] }
   as_linked = @forecast(jobs, ends)
-  forecast = as_linked.with_links_replaced(as_linked.link_targets(@atlas))
-  @copied_links.keys().filter(link => forecast.prospect_of(@atlas, link) is not :hopeless)
+  forecast = as_linked.with_broken_links_replaced(as_linked.link_targets(@atlas))
+  replaceable_among(@links_taken_to_last, @atlas, forecast)
 }
 
-// Which links get replaced depends on the jobs' legs, and those depend on it in turn. So the jobs
-// are walked again whenever another link turns out to be.
+// Starts afresh whenever another copied link turns out not to last (see copied_links.stet).
 fn walk_jobs(jobs: [Job], base: Str, limit: Int) -> (Fieldwork, List<Ends>) {
   claim result.1.size == jobs.size
   claim result.0.gaps.size > 0
     or every pair in result.1 { pair.are_surveyed(result.0.atlas, result.0.expected) }
   claim every leg in result.0.legs { leg.job < jobs.size and has_rules_of(leg, jobs[leg.job]) }
 
-  var replaced_links = Set<Place>()
+  var replaceable = Set<Place>()
   loop {
-    var work = Fieldwork { base, limit, atlas: Atlas.new(), replaced_links }
-    ends = work.add_jobs(jobs)
-    more = work.newly_replaced_links(jobs, ends)
+    var work = Fieldwork { base, limit, atlas: Atlas.new() }
+    ends = work.add_jobs(jobs, replaceable)
+    more = work.newly_replaceable_links(jobs, ends)
     if more.is_empty() { return (work, ends) }
-    replaced_links.extend(more)
-  }
-}
-
-// A job isn't a writer of a folder in its destination if all it has to copy there is a link. That's
-// only looked for at the legs' destinations, where writers meet, since a source may have many
-// links.
-fn Fieldwork.note_copied_links(edit self, forecast: Forecast, jobs: [Job]) {
-  claim identical(self, Fieldwork { ..old self, legs: @legs, gaps: @gaps })
-  claim every gap in old @gaps { @gaps.has(gap) }
-  claim every leg in @legs {
-    any earlier in old @legs { leg == Leg { ..earlier, copied_links: leg.copied_links } }
-  }
-
-  network = Network.new(@legs, usual_sample_name)
-  for folder in Set.of(network.legs.map(leg => leg.to)) {
-    for id in network.legs_to(network.sample_in(folder)) {
-      leg = network.legs[id]
-      if leg.follows_links { continue }
-      original = leg.original_of(folder) else continue
-      link = @atlas.link_on_way(original) else continue
-      prospect = forecast.prospect_of(@atlas, link)
-      if prospect is :unsettled(why) {
-        @gaps.extend(@unsettled_link_lines(title(jobs[leg.job]), link, why))
-      }
-
-      if prospect is not :assured { @legs[id].copied_links.push_unique(link) }
-    }
+    replaceable.extend(more)
   }
 }
 
@@ -722,10 +694,13 @@ pub fn Survey.of(list: JobList, base: Str, limit: Int) -> Survey {
 
   as_linked = work.forecast(list.jobs, ends)
   targets = as_linked.link_targets(work.atlas)
-  forecast = as_linked.with_links_replaced(targets)
+  forecast = as_linked.with_broken_links_replaced(targets)
   work.check_jobs(forecast, list.jobs, ends)
   work.report_replaced_links(forecast, list.jobs, targets)
-  work.note_copied_links(forecast, list.jobs)
+  for it in note_copied_links(edit work.legs, work.atlas, forecast) {
+    work.gaps.extend(work.unsettled_link_lines(title(list.jobs[it.job]), it.link, it.why))
+  }
+
   prove every id, job in list.jobs {
     (ends[id].has_source(job, forecast, work.atlas)
         and ends[id].has_no_broken_link(forecast, work.atlas))

@@ -2,6 +2,7 @@
 part proofs/view
 
 import ./atlas { Atlas, FolderId, max_links, shown }
+import ./copied_links { CopiedLinks }
 import ./leg { Entrance, Leg, Place }
 import ./pattern { Pattern, excludes_folder }
 
@@ -24,14 +25,11 @@ pub spec fn View.sees_real_folders(self, atlas: Atlas) -> Bool {
   every id in @seen { atlas.is_real(id) }
 }
 
+// Which links a walk follows. copied_links.stet explains the last case, which is for a destination.
+pub type LinkRule = ignore | follow | follow_unless_copied(CopiedLinks)
+
 // Links that cross can give countless paths to one folder, so `max_windows` limits them.
-pub data Outlook {
-  exclusions: List<Pattern> = [],
-  follows_links: Bool = false,
-  max_windows: Int,
-  source: View? = none,          // for a destination, its source, if the job copies links as links
-  replaced: Set<Place> = Set(),  // the links there that a job may put a folder in place of
-}
+pub data Outlook { exclusions: List<Pattern> = [], links: LinkRule = :ignore, max_windows: Int }
 
 type Walk {
   outlook: Outlook,
@@ -93,7 +91,7 @@ fn Walk.enter(edit self, edit atlas: Atlas, id: FolderId, is_elsewhere: Bool) {
     _ = @path.pop()
   }
 
-  if @outlook.follows_links {
+  if @outlook.links is not :ignore {
     for name in entries.links {
       @path.push(name)
       if not @is_excluded() { @follow(edit atlas, id, name) }
@@ -140,8 +138,8 @@ fn Walk.follow(edit self, edit atlas: Atlas, folder: FolderId, name: Str) {
 
 // The link in the job's source that leaves it nothing to send to the walk's path.
 fn Walk.copied_link(self, atlas: Atlas) -> Place? {
-  link = try atlas.link_on_way(try @outlook.source?.place_of(@path))
-  if @outlook.replaced.has(link) { none } else { link }
+  :follow_unless_copied(copied) = @outlook.links else return none
+  copied.on_way_to(atlas, @path)
 }
 
 fn Walk.add_window(edit self, take window: Window) {
@@ -223,8 +221,8 @@ pub fn View.entrance_to(self, path: [Text]) -> Entrance? {
   none
 }
 
-// The copied links that this view's unused windows rest on.
-pub fn View.copied_links(self) -> List<Place> {
+// The copied links that the walk took to last, in leaving windows unused.
+pub fn View.links_taken_to_last(self) -> List<Place> {
   @windows.filter_map((_, window) => if window is :unused(link) { link } else { none })
 }
 

@@ -8,7 +8,12 @@ data Copier { legs: List<Leg>, gaps: List<Text> }
 // A job that copies /src to /dst.
 fn copier(follows_links: Bool, exclude: Str = "", max_windows: Int = 100) -> Copier {
   exclusions = exclude.words().map(text => Pattern.parse(text))
-  outlook = Outlook { exclusions, follows_links, max_windows }
+  outlook = Outlook {
+    exclusions,
+    links: if follows_links { :follow } else { :ignore },
+    max_windows,
+  }
+
   var atlas = Atlas.new()
   from = atlas.locate(root, "/src").folder
   source = View.of(edit atlas, from, outlook)
