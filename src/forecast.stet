@@ -4,7 +4,7 @@
 part proofs/forecast
 
 import ./atlas { Atlas }
-import ./leg { Leg, Place }
+import ./leg { Entrance, Leg, Place }
 import ./network { Network }
 
 // `assured` means that the folder exists or is going to be made.
@@ -26,6 +26,7 @@ pub type Forecast {
   legs_below: Map<Place, List<Size>>,  // for each folder, the legs whose destination is inside it
   blind_spots: List<BlindSpot>,
   limit: Int,
+  link_targets: Map<Place, Prospect> = Map(),  // for the folder behind each leg's entrance
 }
   claim every folder, ids in @legs_below {
     every id in ids {
@@ -67,7 +68,8 @@ pub spec fn Forecast.will_have(self, atlas: Atlas, folder: [Text]) -> Bool {
   any rounds: Int { @has_after(atlas, folder, rounds) }
 }
 
-pub fn Forecast.new(
+// The forecast for these very legs, with every link left as it is.
+fn Forecast.as_linked(
   network: Network,
   needs: [List<Place>],
   is_away: [Bool],
@@ -85,6 +87,26 @@ pub fn Forecast.new(
 
   Forecast { network, needs, is_away, legs_below, blind_spots, limit }
 }
+
+// A link below a destination is broken if its folder is hopeless. A job then puts its own folder in
+// the link's place, and other jobs can copy that on. This comes too late to mend any link, so the
+// links are all settled first, as they are now.
+pub fn Forecast.new(
+  atlas: Atlas,
+  network: Network,
+  needs: [List<Place>],
+  is_away: [Bool],
+  blind_spots: [BlindSpot],
+  limit: Int,
+) -> Forecast {
+  claim result.needs == needs and result.is_away == is_away
+
+  as_linked = Forecast.as_linked(network, needs, is_away, blind_spots, limit)
+  as_linked.with_broken_links_replaced(as_linked.settle_links(atlas))
+}
+
+// Whether the entrance of one of the legs that the forecast was made from is a broken link.
+pub fn Forecast.is_broken(self, link: Entrance) -> Bool { @link_targets[link.folder] is :hopeless }
 
 // What a job would copy to a folder or below it, or in a blind spot, why that isn't known. `away`
 // is a whole source that's unplugged, which needn't be there.
@@ -249,16 +271,13 @@ pub fn Forecast.prospect_of(self, atlas: Atlas, goal: [Text]) -> Prospect {
   if @is_name_unused(atlas, goal[goal.size - 1]) { :hopeless } else { :unsettled(why) }
 }
 
-// The prospect of each folder that a link or a mount below a destination leads to. A link is broken
-// if its folder is hopeless.
-pub fn Forecast.link_targets(self, atlas: Atlas) -> Map<Place, Prospect> {
+// The prospect of each folder that a link or a mount below a destination leads to.
+fn Forecast.settle_links(self, atlas: Atlas) -> Map<Place, Prospect> {
   folders = Set.of(@network.legs.filter_map(leg => leg.entrance?.folder))
   Map.of(folders.keys(), folder => (folder, @prospect_of(atlas, folder)))
 }
 
-// A job puts its folder in place of a broken link in its destination, and other jobs can copy it on
-// from there. That comes too late to mend the link, so `targets` has to be settled first.
-pub fn Forecast.with_broken_links_replaced(self, targets: Map<Place, Prospect>) -> Forecast {
+fn Forecast.with_broken_links_replaced(self, take targets: Map<Place, Prospect>) -> Forecast {
   claim result.needs == @needs and result.is_away == @is_away
 
   // A leg still waits for its link's folder, unless that's hopeless and it no longer goes there.
@@ -285,5 +304,8 @@ pub fn Forecast.with_broken_links_replaced(self, targets: Map<Place, Prospect>) 
     }
   }
 
-  Forecast.new(Network.new(legs, @network.sample_name), @needs, @is_away, blind_spots, @limit)
+  network = Network.new(legs, @network.sample_name)
+  var forecast = Forecast.as_linked(network, @needs, @is_away, blind_spots, @limit)
+  forecast.link_targets = targets
+  forecast
 }

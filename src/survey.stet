@@ -2,7 +2,7 @@
 import ./allowance { Allowance, AwaySource }
 import ./atlas { Atlas, Folder, FolderId, Link, Location, root, shown, way_to }
 import ./copied_links { CopiedLinks, note_copied_links, replaceable_among }
-import ./forecast { BlindSpot, Forecast, Prospect }
+import ./forecast { BlindSpot, Forecast }
 import ./habits { Habits }
 import ./jobs { Entry, Job, JobList }
 import ./journey { find_loops }
@@ -355,7 +355,6 @@ fn Ends.needs(self, atlas: Atlas, is_away: Bool) -> List<Place> {
   needs
 }
 
-// The forecast with every link as it is now.
 fn Fieldwork.forecast(self, jobs: [Job], ends: [Ends]) -> Forecast {
   proved require ends.size == jobs.size
   claim result.needs.size == jobs.size and result.is_away.size == jobs.size
@@ -366,7 +365,8 @@ fn Fieldwork.forecast(self, jobs: [Job], ends: [Ends]) -> Forecast {
 
   is_away = List.filled_by(ends.size, id => ends[id].is_away(jobs[id], @atlas))
   needs = List.filled_by(ends.size, id => ends[id].needs(@atlas, is_away[id]))
-  Forecast.new(Network.new(@legs, usual_sample_name), needs, is_away, @blind_spots, @limit)
+  network = Network.new(@legs, usual_sample_name)
+  Forecast.new(@atlas, network, needs, is_away, @blind_spots, @limit)
 }
 
 spec fn Fieldwork.reports(self, owner: Str) -> Bool {
@@ -493,18 +493,13 @@ fn Fieldwork.check_jobs(edit self, forecast: Forecast, jobs: [Job], ends: [Ends]
 // If a link in a job's destination is broken, or the job doesn't follow it, the job puts a folder
 // in its place, if it has one to copy there. From then on, the jobs that follow the link go
 // somewhere that wasn't surveyed.
-fn Fieldwork.report_replaced_links(
-  edit self,
-  forecast: Forecast,
-  jobs: [Job],
-  targets: Map<Place, Prospect>,
-) {
+fn Fieldwork.report_replaced_links(edit self, forecast: Forecast, jobs: [Job]) {
   claim @adds_lines_to(old self)
 
   var replacing = Set<(Text, Place)>()
   for leg in @legs {
     link = leg.entrance else continue
-    if targets[link.folder] is :hopeless and forecast.prospect_of(@atlas, leg.from) is :assured {
+    if forecast.is_broken(link) and forecast.prospect_of(@atlas, leg.from) is :assured {
       replacing.add((title(jobs[leg.job]), copy link.at))
     }
   }
@@ -539,9 +534,7 @@ fn Fieldwork.newly_replaceable_links(self, jobs: [Job], ends: [Ends]) -> List<Pl
   proved require ends.size == jobs.size
 
   if @links_taken_to_last.is_empty() { return [] }
-  as_linked = @forecast(jobs, ends)
-  forecast = as_linked.with_broken_links_replaced(as_linked.link_targets(@atlas))
-  replaceable_among(@links_taken_to_last, @atlas, forecast)
+  replaceable_among(@links_taken_to_last, @atlas, @forecast(jobs, ends))
 }
 
 // Starts afresh whenever another copied link turns out not to last (see copied_links.stet).
@@ -692,11 +685,9 @@ pub fn Survey.of(list: JobList, base: Str, limit: Int) -> Survey {
     work.gaps.add("every name matches some exclusion, so the sample can't stand for all files")
   }
 
-  as_linked = work.forecast(list.jobs, ends)
-  targets = as_linked.link_targets(work.atlas)
-  forecast = as_linked.with_broken_links_replaced(targets)
+  forecast = work.forecast(list.jobs, ends)
   work.check_jobs(forecast, list.jobs, ends)
-  work.report_replaced_links(forecast, list.jobs, targets)
+  work.report_replaced_links(forecast, list.jobs)
   for it in note_copied_links(edit work.legs, work.atlas, forecast) {
     work.gaps.extend(work.unsettled_link_lines(title(list.jobs[it.job]), it.link, it.why))
   }
