@@ -15,6 +15,9 @@ pub data Job {
   has_removable_source: Bool = false,
 }
 
+// How a line of the report names the job.
+pub fn Job.title(self) -> Text { "job {printable(@name)}" }
+
 pub type Kind = repeated | shared | uncovered
 
 // What an entry accepts in its folder. Jobs go by their positions in the list.

@@ -2,6 +2,8 @@
 import ./allowance { Allowance, AwaySource }
 import ./atlas { Atlas, Folder, FolderId, Link, Location, root, shown, way_to }
 import ./copied_links { CopiedLinks, note_copied_links, replaceable_among }
+import ./ends { Ends }
+import ./faults { find_faults, has_no_broken_link, has_source, mentions }
 import ./forecast { BlindSpot, Forecast }
 import ./habits { Habits }
 import ./jobs { Entry, Job, JobList }
@@ -14,21 +16,6 @@ import ./printable { printable }
 import ./regions { Region, find_regions, shows_cover_of }
 import ./view { LinkRule, Outlook, View, legs_between, unreadable_line }
 import ./writers { Clash, find_shared_destinations, shows_overwrites_of, shows_writers_of }
-
-// An end is none if its path leads to no folder. The job is then left out, and there's a gap.
-pub data Ends { source: Location?, destination: Location? }
-
-spec fn Ends.is_marked_and_missing(self, job: Job, atlas: Atlas) -> Bool {
-  if not job.has_removable_source { return false }
-  @source is some(source) and atlas.folders.get(source.folder)?.exists == false
-}
-
-// Whether the job's source is a tablet or a card that's unplugged.
-pub fn Ends.is_away(self, job: Job, atlas: Atlas) -> Bool {
-  claim result == @is_marked_and_missing(job, atlas)
-
-  job.has_removable_source and @source is some(source) and not atlas.folders[source.folder].exists
-}
 
 pub data Survey {
   atlas: Atlas,
@@ -61,52 +48,6 @@ pub spec fn Survey.excuses(self, allowance: Allowance) -> Bool {
   any source in @away_sources { allowance.may_be_for(source) }
 }
 
-spec fn real_place(atlas: Atlas, id: FolderId) -> [Text] {
-  way_to(atlas.folders, atlas.folders.get(id)?.real else root)
-}
-
-// Whether the forecast knows that the job can't work with a broken link, or without its source
-// unless it's away.
-spec fn Ends.are_needed(self, atlas: Atlas, is_away: Bool, needs: [Place]) -> Bool {
-  (if @source is some(source) and not is_away { needs.has(real_place(atlas, source.folder)) })
-    and if @destination is some(end) {
-      every link in end.links { needs.has(real_place(atlas, link.folder)) }
-    }
-}
-
-// Whether both ends were found, and the source ought to be covered.
-spec fn Ends.are_surveyed(self, atlas: Atlas, expected: Set<FolderId>) -> Bool {
-  @destination is not none
-    and @source is some(source)
-    and source.folder < atlas.folders.size
-    and expected.has(atlas.folders[source.folder].real)
-}
-
-// Whether the job's source is there, is coming or is away.
-spec fn Ends.has_source(self, job: Job, forecast: Forecast, atlas: Atlas) -> Bool {
-  if @source is some(source) {
-    @is_marked_and_missing(job, atlas)
-      or forecast.will_have(atlas, real_place(atlas, source.folder))
-  }
-}
-
-spec fn Ends.has_no_broken_link(self, forecast: Forecast, atlas: Atlas) -> Bool {
-  if @destination is some(end) { are_sound(end.links, forecast, atlas) }
-}
-
-spec fn are_sound(links: [Link], forecast: Forecast, atlas: Atlas) -> Bool {
-  every link in links { forecast.will_have(atlas, real_place(atlas, link.folder)) }
-}
-
-spec fn is_about(line: Str, owner: Str) -> Bool {
-  opaque
-  line.starts_with("{owner}: ")
-}
-
-spec fn mentions(lines: [Text], owner: Str) -> Bool {
-  any line in lines { is_about(line, owner) }
-}
-
 // What's been learned from the disk so far.
 type Fieldwork {
   base: Text,
@@ -134,8 +75,6 @@ type Fieldwork {
 spec fn has_rules_of(leg: Leg, job: Job) -> Bool {
   leg.exclusions == job.exclusions and leg.follows_links == job.follows_source_links
 }
-
-fn title(job: Job) -> Text { "job {printable(job.name)}" }
 
 fn Fieldwork.whole_path(self, path: Str) -> Text {
   if path.starts_with("/") { path } else { "{@base}/{path}" }
@@ -199,10 +138,6 @@ fn blind_spots_of(
   spots
 }
 
-fn Ends.links(self) -> List<Place> {
-  ((@source?.links else []) + (@destination?.links else [])).map(link => copy link.place)
-}
-
 fn destination_rule(job: Job, source: View, replaceable: Set<Place>) -> LinkRule {
   if not job.follows_destination_links { return :ignore }
   if job.follows_source_links { return :follow }
@@ -215,7 +150,7 @@ fn Fieldwork.add_job(edit self, id: Size, job: Job, replaceable: Set<Place>) -> 
     (old @legs).has(leg) or (leg.job == id and has_rules_of(leg, job))
   }
 
-  owner = title(job)
+  owner = job.title()
   ends = Ends {
     source: @locate("{owner}: source", job.source),
     destination: @locate("{owner}: destination", job.destination),
@@ -341,20 +276,6 @@ fn Fieldwork.report_unknown_names(edit self) {
   @gaps.extend(lines)
 }
 
-// The folders that a job can't work without. It makes the rest of the way to its destination, but
-// nothing can be made through a link that leads nowhere.
-fn Ends.needs(self, atlas: Atlas, is_away: Bool) -> List<Place> {
-  claim @are_needed(atlas, is_away, result)
-
-  var needs = List<Place>()
-  if @source is some(source) and not is_away { needs.push(atlas.place(source.folder)) }
-  if @destination is some(end) {
-    needs.extend(end.links.map(link => atlas.place(link.folder)))
-  }
-
-  needs
-}
-
 fn Fieldwork.forecast(self, jobs: [Job], ends: [Ends]) -> Forecast {
   proved require ends.size == jobs.size
   claim result.needs.size == jobs.size and result.is_away.size == jobs.size
@@ -369,125 +290,11 @@ fn Fieldwork.forecast(self, jobs: [Job], ends: [Ends]) -> Forecast {
   Forecast.new(@atlas, network, needs, is_away, @blind_spots, @limit)
 }
 
-spec fn Fieldwork.reports(self, owner: Str) -> Bool {
-  mentions(@idle, owner) or any gap in @gaps { is_about(gap, owner) }
-}
-
 // Whether all that has changed is that there may be more to report.
 spec fn Fieldwork.adds_lines_to(self, earlier: Fieldwork) -> Bool {
   identical(self, Fieldwork { ..earlier, idle: @idle, gaps: @gaps })
     and (every line in earlier.idle { @idle.has(line) })
     and every gap in earlier.gaps { @gaps.has(gap) }
-}
-
-spec fn Fieldwork.has_added_only_for(self, earlier: Fieldwork, owner: Str) -> Bool {
-  (every line in @idle { earlier.idle.has(line) or is_about(line, owner) })
-    and every gap in @gaps { earlier.gaps.has(gap) or is_about(gap, owner) }
-}
-
-// A source that's going to be made is only early. Any other has been renamed or removed.
-fn Fieldwork.check_source(edit self, forecast: Forecast, owner: Str, source: Location) {
-  claim @adds_lines_to(old self) and @has_added_only_for(old self, owner)
-  claim forecast.will_have(@atlas, real_place(@atlas, source.folder)) or @reports(owner)
-
-  place = @atlas.place(source.folder)
-  match forecast.prospect_of(@atlas, place) {
-    :assured => {}
-    :hopeless => @idle.push("{owner}: its source {shown(place)} doesn't exist")
-    :unsettled(why) =>
-      @gaps.add("{owner}: it isn't settled whether its source {shown(place)} will be made: {why}")
-  }
-}
-
-// Returns whether each link on the way to a destination is sure to lead to a folder.
-fn Fieldwork.check_links(edit self, forecast: Forecast, owner: Str, links: [Link]) -> Bool {
-  claim @adds_lines_to(old self) and @has_added_only_for(old self, owner)
-  claim if links.size == 0 { identical(self, old self) }
-  claim if result { are_sound(links, forecast, @atlas) } else { @reports(owner) }
-
-  var is_open = true
-  for link in links {
-    match forecast.prospect_of(@atlas, @atlas.place(link.folder)) {
-      :assured => {}
-      :hopeless => {
-        @idle.push("{owner}: its destination is behind the broken link {shown(link.at)}")
-        return false
-      }
-      :unsettled(why) => {
-        @gaps.add("{owner}: it isn't settled whether {shown(link.at)} is broken: {why}")
-        is_open = false
-      }
-    }
-  }
-
-  is_open
-}
-
-// Whether the line is about a job that isn't away, or that has a link on the way to its
-// destination.
-spec fn is_not_about_being_away(line: Str, jobs: [Job], ends: [Ends], atlas: Atlas) -> Bool {
-  any id, job in jobs {
-    is_about(line, title(job))
-      and id < ends.size
-      and (not ends[id].is_marked_and_missing(job, atlas)
-        or (ends[id].destination is some(end) and end.links.size > 0))
-  }
-}
-
-// Reports the jobs that can't work, and drops the legs of those behind a broken link.
-fn Fieldwork.check_jobs(edit self, forecast: Forecast, jobs: [Job], ends: [Ends]) {
-  proved require ends.size == jobs.size
-  claim identical(@atlas, old @atlas) and identical(@expected, old @expected)
-  claim every gap in old @gaps { @gaps.has(gap) }
-  claim every leg in @legs {
-    (old @legs).has(leg)
-      and if leg.job < ends.size { ends[leg.job].has_no_broken_link(forecast, @atlas) }
-  }
-
-  claim every id, job in jobs {
-    (ends[id].has_source(job, forecast, @atlas) and ends[id].has_no_broken_link(forecast, @atlas))
-      or @reports(title(job))
-  }
-
-  // Being away is never a finding, or a gap.
-  claim every line in @idle {
-    (old @idle).has(line) or is_not_about_being_away(line, jobs, ends, @atlas)
-  }
-
-  claim every gap in @gaps {
-    (old @gaps).has(gap) or is_not_about_being_away(gap, jobs, ends, @atlas)
-  }
-
-  var blocked = Set<Size>()
-  for id, job in jobs {
-    invariant @adds_lines_to(old self)
-    invariant every line in @idle {
-      (old @idle).has(line) or is_not_about_being_away(line, jobs, ends, @atlas)
-    }
-
-    invariant every gap in @gaps {
-      (old @gaps).has(gap) or is_not_about_being_away(gap, jobs, ends, @atlas)
-    }
-
-    invariant every done in 0..id {
-      blocked.has(done) or ends[done].has_no_broken_link(forecast, @atlas)
-    }
-
-    invariant every done in 0..id {
-      (ends[done].has_source(jobs[done], forecast, @atlas)
-          and ends[done].has_no_broken_link(forecast, @atlas))
-        or @reports(title(jobs[done]))
-    }
-
-    if ends[id].source is some(source) and not ends[id].is_away(job, @atlas) {
-      @check_source(forecast, title(job), source)
-    }
-
-    destination = ends[id].destination else continue
-    if not @check_links(forecast, title(job), destination.links) { blocked.add(id) }
-  }
-
-  @legs.retain(leg => not blocked.has(leg.job))
 }
 
 // If a link in a job's destination is broken, or the job doesn't follow it, the job puts a folder
@@ -500,7 +307,7 @@ fn Fieldwork.report_replaced_links(edit self, forecast: Forecast, jobs: [Job]) {
   for leg in @legs {
     link = leg.entrance else continue
     if forecast.is_broken(link) and forecast.prospect_of(@atlas, leg.from) is :assured {
-      replacing.add((title(jobs[leg.job]), copy link.at))
+      replacing.add((jobs[leg.job].title(), copy link.at))
     }
   }
 
@@ -613,17 +420,17 @@ pub fn Survey.of(list: JobList, base: Str, limit: Int) -> Survey {
 
   // A job that can't work is always reported.
   claim every id, pair in result.ends {
-    (pair.has_source(list.jobs[id], result.forecast, result.atlas)
-        and pair.has_no_broken_link(result.forecast, result.atlas))
-      or mentions(result.idle, title(list.jobs[id]))
-      or mentions(result.gaps, title(list.jobs[id]))
+    (has_source(pair, list.jobs[id], result.forecast, result.atlas)
+        and has_no_broken_link(pair, result.forecast, result.atlas))
+      or mentions(result.idle, list.jobs[id].title())
+      or mentions(result.gaps, list.jobs[id].title())
   }
 
   // Cover is judged only by jobs that aren't behind a broken link, with their own rules.
   claim every leg in result.network.legs {
     leg.job < list.jobs.size
       and has_rules_of(leg, list.jobs[leg.job])
-      and result.ends[leg.job].has_no_broken_link(result.forecast, result.atlas)
+      and has_no_broken_link(result.ends[leg.job], result.forecast, result.atlas)
   }
 
   // Loops and pairs of writers are made of those same legs.
@@ -686,16 +493,13 @@ pub fn Survey.of(list: JobList, base: Str, limit: Int) -> Survey {
   }
 
   forecast = work.forecast(list.jobs, ends)
-  work.check_jobs(forecast, list.jobs, ends)
+  faults = find_faults(work.atlas, forecast, list.jobs, ends)
+  work.idle.extend(faults.idle)
+  work.gaps.extend(faults.gaps)
+  work.legs.retain(leg => not faults.blocked.has(leg.job))
   work.report_replaced_links(forecast, list.jobs)
   for it in note_copied_links(edit work.legs, work.atlas, forecast) {
-    work.gaps.extend(work.unsettled_link_lines(title(list.jobs[it.job]), it.link, it.why))
-  }
-
-  prove every id, job in list.jobs {
-    (ends[id].has_source(job, forecast, work.atlas)
-        and ends[id].has_no_broken_link(forecast, work.atlas))
-      or work.reports(title(job))
+    work.gaps.extend(work.unsettled_link_lines(list.jobs[it.job].title(), it.link, it.why))
   }
 
   network = Network.new(work.legs, sample_name else usual_sample_name)
