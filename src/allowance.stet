@@ -1,6 +1,7 @@
-// Decides which findings an entry of `accept` accepts.
-import ./atlas { shown }
-import ./jobs { Entry }
+// Finds the real folder of each entry of `accept`, and decides which findings it accepts.
+import ./atlas { Atlas, shown }
+import ./ends { Ends }
+import ./jobs { Entry, Job, whole_path }
 import ./leg { Place, is_inside }
 import ./network { Network }
 import ./pattern { excludes_file, excludes_way_to, is_excluded, is_folder_excluded }
@@ -14,6 +15,35 @@ pub data Allowance { entry: Entry, ways: List<Place> }
 
 // An away job, and one of the ways to its missing source.
 pub data AwaySource { job: Size, way: Place }
+
+// An entry adds nothing to the survey, not even a gap if its path can't be followed.
+pub fn place_entries(atlas: Atlas, base: Str, entries: [Entry]) -> List<Allowance> {
+  claim result.size == entries.size and every at, entry in entries { result[at].entry == entry }
+
+  var allowances = List<Allowance>(), scratch = Atlas.new()
+  for entry in entries {
+    ways = atlas.ways_to(edit scratch, whole_path(base, entry.folder)) catch _ { [] }
+    allowances.push(Allowance { entry, ways })
+  }
+
+  allowances
+}
+
+pub fn place_away_sources(atlas: Atlas, base: Str, jobs: [Job], ends: [Ends]) -> List<AwaySource> {
+  claim every source in result {
+    source.job < min(jobs.size, ends.size)
+      and ends[source.job].is_marked_and_missing(jobs[source.job], atlas)
+  }
+
+  var sources = List<AwaySource>(), scratch = Atlas.new()
+  for id, job in jobs {
+    if not ends[id].is_away(job, atlas) { continue }
+    ways = atlas.ways_to(edit scratch, whole_path(base, job.source)) catch _ { [] }
+    sources.extend(ways.map(way => AwaySource { job: id, way }))
+  }
+
+  sources
+}
 
 pub fn Allowance.shown_folder(self) -> Text {
   if @ways.first() is some(place) { shown(place) } else { printable(@entry.folder) }

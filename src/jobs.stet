@@ -18,6 +18,11 @@ pub data Job {
 // How a line of the report names the job.
 pub fn Job.title(self) -> Text { "job {printable(@name)}" }
 
+// A relative path in the list starts at `base`.
+pub fn whole_path(base: Str, path: Str) -> Text {
+  if path.starts_with("/") { path } else { "{base}/{path}" }
+}
+
 pub type Kind = repeated | shared | uncovered
 
 // What an entry accepts in its folder. Jobs go by their positions in the list.

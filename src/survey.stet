@@ -1,12 +1,13 @@
 // Looks at the real folders behind a list of jobs, and gathers what the searches find.
-import ./allowance { Allowance, AwaySource }
+import ./allowance { Allowance, AwaySource, place_away_sources, place_entries }
 import ./atlas { Atlas, Folder, FolderId, Link, Location, root, shown, way_to }
 import ./copied_links { CopiedLinks, note_copied_links, replaceable_among }
 import ./ends { Ends }
+import ./expected { expect_subfolders, has_subfolders, knows_every_name, unknown_name_gaps }
 import ./faults { find_faults, has_no_broken_link, has_source, mentions }
 import ./forecast { BlindSpot, Forecast }
 import ./habits { Habits }
-import ./jobs { Entry, Job, JobList }
+import ./jobs { Job, JobList, whole_path }
 import ./journey { find_loops }
 import ./leg { Leg, Place }
 import ./loops { Loop }
@@ -76,14 +77,10 @@ spec fn has_rules_of(leg: Leg, job: Job) -> Bool {
   leg.exclusions == job.exclusions and leg.follows_links == job.follows_source_links
 }
 
-fn Fieldwork.whole_path(self, path: Str) -> Text {
-  if path.starts_with("/") { path } else { "{@base}/{path}" }
-}
-
 fn Fieldwork.locate(edit self, owner: Str, path: Str) -> Location? {
   claim if result is none { @gaps.size > 0 }
 
-  @atlas.locate(root, @whole_path(path)) catch lost {
+  @atlas.locate(root, whole_path(@base, path)) catch lost {
     @gaps.add("{owner} {printable(path)} was left out: {lost.message()}")
     if lost is :unreadable(_) { @unreadable_paths.add(path) }
     none
@@ -216,66 +213,6 @@ fn Fieldwork.expect_covered(edit self, path: Str) {
   @expected.add_all(view.seen)
 }
 
-// Whether `ids` has each folder that's been met in one of its own.
-spec fn has_subfolders(atlas: Atlas, ids: Set<FolderId>) -> Bool {
-  every folder in atlas.folders {
-    if folder.exists and atlas.folders.get(folder.parent) is some(parent) and ids.has(parent.real) {
-      ids.has(folder.real)
-    }
-  }
-}
-
-// Whether a folder is in one that ought to be covered, and isn't yet counted as such itself.
-fn Fieldwork.overlooks(self, folder: Folder) -> Bool {
-  folder.exists
-    and @expected.has(@atlas.folders[folder.parent].real)
-    and not @expected.has(folder.real)
-}
-
-// A job's walk stops at a folder that it excludes, but other walks and paths may have gone further.
-fn Fieldwork.expect_subfolders(edit self) {
-  claim has_subfolders(@atlas, @expected)
-  claim identical(self, Fieldwork { ..old self, seen: @seen, expected: @expected })
-
-  // Parents come first, so only a second mount can call for another pass.
-  while @atlas.folders.any(folder => @overlooks(folder)) {
-    for folder in @atlas.folders {
-      if not @overlooks(folder) { continue }
-      @seen.add(folder.real)
-      @expected.add(folder.real)
-    }
-  }
-}
-
-// Whether the survey could look at each name that it met in a folder that ought to be covered.
-spec fn knows_every_name(atlas: Atlas, expected: Set<FolderId>) -> Bool {
-  every folder in atlas.folders {
-    if expected.has(folder.real) and folder.entries is some(entries) { entries.unknown.size == 0 }
-  }
-}
-
-// A walk passes over a name that its job excludes. But if nothing could be learned of that name, it
-// may be a file or a folder that lacks cover.
-fn Fieldwork.report_unknown_names(edit self) {
-  claim @adds_lines_to(old self)
-  claim knows_every_name(@atlas, @expected) or @gaps.size > 0
-
-  var lines = List<Text>()
-  for id, folder in @atlas.folders {
-    invariant lines.size > 0 or every done in @atlas.folders[..id] {
-      if @expected.has(done.real) and done.entries is some(known) { known.unknown.size == 0 }
-    }
-
-    entries = folder.entries else continue
-    if not @expected.has(folder.real) { continue }
-    lines.extend(
-      entries.unknown.map(((name, why)) => unreadable_line(@atlas.names_to(id) + [name], why))
-    )
-  }
-
-  @gaps.extend(lines)
-}
-
 fn Fieldwork.forecast(self, jobs: [Job], ends: [Ends]) -> Forecast {
   proved require ends.size == jobs.size
   claim result.needs.size == jobs.size and result.is_away.size == jobs.size
@@ -378,35 +315,6 @@ fn Fieldwork.report_unfinished(edit self, sources: [Place], regions: [Region]) {
   }
 }
 
-// An entry adds nothing to the survey, not even a gap if its path can't be followed.
-fn Fieldwork.allowances(self, entries: [Entry]) -> List<Allowance> {
-  claim result.size == entries.size and every at, entry in entries { result[at].entry == entry }
-
-  var allowances = List<Allowance>(), scratch = Atlas.new()
-  for entry in entries {
-    ways = @atlas.ways_to(edit scratch, @whole_path(entry.folder)) catch _ { [] }
-    allowances.push(Allowance { entry, ways })
-  }
-
-  allowances
-}
-
-fn Fieldwork.away_sources(self, jobs: [Job], ends: [Ends]) -> List<AwaySource> {
-  claim every source in result {
-    source.job < min(jobs.size, ends.size)
-      and ends[source.job].is_marked_and_missing(jobs[source.job], @atlas)
-  }
-
-  var sources = List<AwaySource>(), scratch = Atlas.new()
-  for id, job in jobs {
-    if not ends[id].is_away(job, @atlas) { continue }
-    ways = @atlas.ways_to(edit scratch, @whole_path(job.source)) catch _ { [] }
-    sources.extend(ways.map(way => AwaySource { job: id, way }))
-  }
-
-  sources
-}
-
 // Relative paths start at `base`. `limit` bounds the copies that are followed for one file, the
 // links that are followed for one job, and the search for what would make one missing folder.
 pub fn Survey.of(list: JobList, base: Str, limit: Int) -> Survey {
@@ -485,8 +393,8 @@ pub fn Survey.of(list: JobList, base: Str, limit: Int) -> Survey {
     work.expect_covered(path)
   }
 
-  work.expect_subfolders()
-  work.report_unknown_names()
+  work.seen.extend(expect_subfolders(work.atlas, edit work.expected))
+  work.gaps.extend(unknown_name_gaps(work.atlas, work.expected))
   sample_name = ordinary_name(wildcards)
   if sample_name is none {
     work.gaps.add("every name matches some exclusion, so the sample can't stand for all files")
@@ -514,8 +422,8 @@ pub fn Survey.of(list: JobList, base: Str, limit: Int) -> Survey {
   habits = Habits.of(work.atlas, network, wildcards, work.seen, limit)
   regions = find_regions(work.atlas, network, wildcards, habits, work.expected, limit)
   work.report_unfinished(search.unfinished, regions)
-  allowances = work.allowances(list.entries)
-  away_sources = work.away_sources(list.jobs, ends)
+  allowances = place_entries(work.atlas, base, list.entries)
+  away_sources = place_away_sources(work.atlas, base, list.jobs, ends)
   prove every gap in work.gaps { work.gaps.keys().has(gap) }
 
   Survey {
