@@ -1,6 +1,7 @@
 import ./fake_ground { FakeGround }
 import ./ground { Ground }
 import ./helpers { job_of }
+import ./jobs { Job }
 
 fn survey_of(jobs: [Job], limit: Int = 100) -> Survey { Survey.of(JobList { jobs }, "/srv", limit) }
 
