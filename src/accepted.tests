@@ -3,14 +3,20 @@
 // rules.
 import random
 import ./atlas { shown }
-import ./jobs { Entry, Kind, Terms }
+import ./jobs { Entry, EntryKind, Terms }
 import ./pattern { Pattern }
 import ./report { RegionReport, Report, SharedDestination }
 import ./survey { Survey }
 import ./world { World, WorldJob, random_pattern, random_world, rules_of }
 
 // An empty list is one that isn't given. A job's name is its position.
-data ModelEntry { kind: Kind, folder: Text, times: Int, jobs: List<Size>, patterns: List<Text> }
+data ModelEntry {
+  kind: EntryKind,
+  folder: Text,
+  times: Int,
+  jobs: List<Size>,
+  patterns: List<Text>,
+}
 
 fn random_entry(edit rng: random.Rng, world: World) -> ModelEntry {
   path = world.random_path(edit rng)
@@ -21,7 +27,7 @@ fn random_entry(edit rng: random.Rng, world: World) -> ModelEntry {
   }
 
   ModelEntry {
-    kind: Kind.all[rng.below(3)],
+    kind: EntryKind.all[rng.below(3)],
     folder,
     times: 2 + rng.below(3),
     jobs: List.filled_by(world.jobs.size, id => Size(id)).filter(_ => rng.below(3) > 0),

@@ -49,7 +49,7 @@ pub fn note_copied_links(
     for id in network.legs_to(network.sample_in(folder)) {
       leg = network.legs[id]
       if leg.follows_links { continue }
-      origin = leg.original_of(folder) else continue
+      origin = leg.origin_of_folder(folder) else continue
       link = atlas.link_on_way(origin) else continue
       prospect = forecast.prospect_of(atlas, link)
       if prospect is :unsettled(why) { unsettled.push(UnsettledLink { job: leg.job, link, why }) }

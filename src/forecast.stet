@@ -148,7 +148,7 @@ fn Forecast.makers_of(self, folder: [Text]) -> List<Maker> {
   var makers = List<Maker>()
   for id in @network.legs_to(@network.sample_in(folder)) {
     leg = @network.legs[id]
-    original = leg.original_of(folder) else continue
+    original = leg.origin_of_folder(folder) else continue
     makers.push(@maker(leg, original))
   }
 
@@ -170,8 +170,8 @@ type Search {
   made: Set<Place> = Set(),
   wanted: Map<Place, Set<Place>> = Map(),  // each with the folders that wait for it
   queue: Deque<Place> = Deque(),           // the wanted folders to look at, or to look at again
-  allowance: Int,
-  doubt: Text? = none,  // why the search may have missed a way to make the goal
+  names_left: Int,                         // how many more missing names the limit allows
+  doubt: Text? = none,                     // why the search may have missed a way to make the goal
 }
 
 fn Search.has(self, atlas: Atlas, folder: [Text]) -> Bool {
@@ -197,8 +197,8 @@ fn Search.wait_for(edit self, atlas: Atlas, obstacle: [Text], folder: [Text]) {
   claim identical(@made, old @made)
 
   if not @wanted.has(obstacle) {
-    @allowance -= obstacle.size - atlas.depth_seen(obstacle)
-    if @allowance < 0 {
+    @names_left -= obstacle.size - atlas.depth_seen(obstacle)
+    if @names_left < 0 {
       @doubt = "the search is too long (see --limit)"
       return
     }
@@ -251,7 +251,7 @@ pub fn Forecast.prospect_of(self, atlas: Atlas, goal: [Text]) -> Prospect {
 
   if atlas.has_folder(goal) { return :assured }
 
-  var search = Search { allowance: @limit }
+  var search = Search { names_left: @limit }
   search.wanted[goal.list()] = Set()
   search.queue.push_back(goal)
   while search.queue.pop_front() is some(folder) {

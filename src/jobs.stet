@@ -23,7 +23,7 @@ pub fn whole_path(base: Str, path: Str) -> Text {
   if path.starts_with("/") { path } else { "{base}/{path}" }
 }
 
-pub type Kind = repeated | shared | uncovered
+pub type EntryKind = repeated | shared | uncovered
 
 // What an entry accepts in its folder. Jobs go by their positions in the list.
 pub type Terms =
@@ -31,7 +31,7 @@ pub type Terms =
   | shared(jobs: List<Size>)
   | uncovered(patterns: List<Pattern>?)
 
-pub table Terms.kind(self) -> Kind {
+pub table Terms.kind(self) -> EntryKind {
   :repeated(_, _) => :repeated
   :shared(_)      => :shared
   :uncovered(_)   => :uncovered
@@ -56,7 +56,7 @@ data WrittenJob {
 }
 
 data WrittenEntry {
-  kind: Kind,
+  kind: EntryKind,
   folder: Text,
   why: Text,
   times: Int? = none,
@@ -172,7 +172,7 @@ fn find_jobs(jobs: [Job], names: [Text]) -> List<Size> {
   ids
 }
 
-table has_field(kind: Kind, field: Str) -> Bool {
+table has_field(kind: EntryKind, field: Str) -> Bool {
   _                    | "kind" or "folder" or "why" => true
   :repeated            | "times"                     => true
   :repeated or :shared | "jobs"                      => true
@@ -206,7 +206,7 @@ fn WrittenEntry.terms(self, jobs: [Job]) -> Terms {
 fn read_entry(jobs: [Job], raw: json.RawJson) -> Entry {
   fields = json.parse(raw.text())
   name = fields.at("kind").text()
-  kind = Kind.from_name(name) else fail InvalidList {
+  kind = EntryKind.from_name(name) else fail InvalidList {
     message: "kind \"{printable(name)}\" isn't repeated, shared or uncovered",
   }
 

@@ -122,7 +122,7 @@ pub spec fn Leg.writes_folder(self, folder: [Text]) -> Bool {
 }
 
 // Returns the folder that the leg would copy to this one, or none if there can't be any.
-pub fn Leg.original_of(self, folder: [Text]) -> Place? {
+pub fn Leg.origin_of_folder(self, folder: [Text]) -> Place? {
   claim (result is not none) == @writes_folder(folder)
   claim if result is some(original) { original == @from + folder[@to.size..] }
 

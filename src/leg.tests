@@ -25,6 +25,6 @@ test "holes are found alike, whether there are few or many" {
   leg = Leg { ..leg_of(0, "srv", "nas"), holes: Set.of(others + [place("a/b")]) }
   expect leg.carry(place(each("srv/a/b/c", "srv/a/b/c/d"))) is none
   expect leg.carry(place("srv/a/b")) == place("nas/a/b")
-  expect leg.original_of(place("nas/a/b")) is none
-  expect leg.original_of(place("nas/a")) == place("srv/a")
+  expect leg.origin_of_folder(place("nas/a/b")) is none
+  expect leg.origin_of_folder(place("nas/a")) == place("srv/a")
 }

@@ -26,7 +26,12 @@ fn follow_to_original(edit scratch: Atlas, link: [Text], file: [Text]) -> Origin
 }
 
 // Links are followed in `scratch`, so that the folders on their way don't join the survey.
-pub fn original_of(atlas: Atlas, edit scratch: Atlas, network: Network, file: [Text]) -> Original {
+pub fn find_original(
+  atlas: Atlas,
+  edit scratch: Atlas,
+  network: Network,
+  file: [Text],
+) -> Original {
   claim if result is :found { has_original(atlas, network, file) }
 
   var outcome: Original = :absent

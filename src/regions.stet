@@ -7,7 +7,7 @@ import ./habits { Habit, Habits }
 import ./journey { Journey, follow }
 import ./leg { Place }
 import ./network { Network }
-import ./originals { has_original, original_of }
+import ./originals { has_original, find_original }
 import ./pattern { Wildcard, has_wildcards_of, is_ordinary, matches_none }
 
 pub data Region {
@@ -96,7 +96,7 @@ pub spec fn shows_cover_of(
 }
 
 // What folders of one region have in common.
-data Kind { habit: Size, is_copied: Bool, is_uncovered: Bool }
+data FolderKind { habit: Size, is_copied: Bool, is_uncovered: Bool }
 
 // Whether a file in this place is some job's copy of a folder that's still there. A folder that's
 // left in a destination after its original was renamed isn't, and nor is one that was made there.
@@ -115,7 +115,7 @@ fn kinds_of(
   habits: Habits,
   expected: Set<FolderId>,
   max_hops: ProofOnly<Int>,
-) -> List<Kind?> {
+) -> List<FolderKind?> {
   proved require habits.are_true(atlas, network, max_hops) and max_hops > 0
   proved require every id in expected { habits.of_folder.has(id) }
   claim result.size == atlas.folders.size
@@ -133,7 +133,7 @@ fn kinds_of(
       and if atlas.folders[id].exists { kind.is_true_of(atlas, network, id) }
   }
 
-  var kinds = List<Kind?>.filled(atlas.folders.size, none)
+  var kinds = List<FolderKind?>.filled(atlas.folders.size, none)
   for id, habit in habits.of_folder {
     invariant every done in expected {
       if not _rest.has(done) {
@@ -149,7 +149,7 @@ fn kinds_of(
       and atlas.folders[id].exists
       and not has_hops
       and not is_a_copy(atlas, network, network.sample_in(atlas.place(id)))
-    kind = Kind { habit, is_copied: has_hops, is_uncovered }
+    kind = FolderKind { habit, is_copied: has_hops, is_uncovered }
     proof first_hop_decides(
       habits.all[habit],
       network,
@@ -165,7 +165,7 @@ fn kinds_of(
 }
 
 // For each folder, whether anything below it is of another kind, or goes by another place.
-fn mixed_folders(atlas: Atlas, kinds: [Kind?]) -> List<Bool> {
+fn mixed_folders(atlas: Atlas, kinds: [FolderKind?]) -> List<Bool> {
   var is_mixed = List.filled(kinds.size, false)
   for id in reverse root + 1..kinds.size {
     folder = atlas.folders[id]
@@ -199,7 +199,7 @@ fn Region.check_file(edit self, atlas: Atlas, edit scratch: Atlas, network: Netw
 
   if network.legs_from(file).any(id => network.legs[id].carry(file) is not none) { return }
   if not is_a_copy(atlas, network, file) { return @left_out.push(file) }
-  match original_of(atlas, edit scratch, network, file) {
+  match find_original(atlas, edit scratch, network, file) {
     :found => {}
     :absent => @no_original.push(file)
     :hidden(place) => @hidden.add(place)
@@ -214,7 +214,7 @@ fn Region.check_files(
   network: Network,
   wildcards: [Wildcard],
   id: FolderId,
-  kind: Kind,
+  kind: FolderKind,
 ) {
   proved require every leg in network.legs { has_wildcards_of(wildcards, leg.exclusions) }
   proved require atlas.is_real(id) and kind.is_true_of(atlas, network, id)

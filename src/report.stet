@@ -3,7 +3,7 @@
 import json { Json }
 import ./allowance { Allowance }
 import ./atlas { Atlas, Location, shown }
-import ./jobs { Job, Kind }
+import ./jobs { Job, EntryKind }
 import ./journey { Journey, Outcome }
 import ./leg { Place }
 import ./loops { Loop }
@@ -57,7 +57,7 @@ pub fn RegionReport.lacks_cover(self) -> Bool {
 
 // An entry of `accept`, with all that it accepts.
 pub data EntryReport {
-  kind: Kind,
+  kind: EntryKind,
   folder: Text,
   why: Text,
   regions: List<Text>,

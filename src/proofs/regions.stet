@@ -1,7 +1,7 @@
 // Why a folder's region tells the truth about its cover.
 part of regions
 
-spec fn Kind.is_true_of(self, atlas: Atlas, network: Network, id: FolderId) -> Bool {
+spec fn FolderKind.is_true_of(self, atlas: Atlas, network: Network, id: FolderId) -> Bool {
   sample = way_to(atlas.folders, id) + [network.sample_name]
   @is_copied == is_copied(network, sample)
     and if @is_uncovered { not @is_copied } else { has_cover(atlas, network, sample) }
