@@ -68,15 +68,16 @@ pub spec fn Allowance.allows_copies(self, network: Network, region: Region) -> B
     }
 }
 
-// Whether the entry is for repeated copies that may be of what's on an unplugged source.
-pub spec fn Allowance.may_be_for(self, source: AwaySource) -> Bool {
-  @entry.terms is :repeated(_, jobs)
-    and (@reaches(source.way) or any way in @ways { source.way.is_prefix_of(way) })
-    and if jobs is some(named) { named.has(source.job) }
+// An unplugged source excuses an entry for accepting nothing, if the entry is for repeated copies
+// that may be of what's on it.
+pub spec fn AwaySource.excuses(self, allowance: Allowance) -> Bool {
+  allowance.entry.terms is :repeated(_, jobs)
+    and (allowance.reaches(@way) or any way in allowance.ways { @way.is_prefix_of(way) })
+    and if jobs is some(named) { named.has(@job) }
 }
 
-pub fn Allowance.waits_for(self, source: AwaySource) -> Bool {
-  claim result == @may_be_for(source)
+pub fn Allowance.is_excused_by(self, source: AwaySource) -> Bool {
+  claim result == source.excuses(self)
 
   :repeated(_, jobs) = @entry.terms else return false
   if jobs is some(named) and not named.has(source.job) { return false }

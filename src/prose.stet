@@ -167,11 +167,7 @@ fn accepted_entry(entry: EntryReport) -> Text {
     (entry.files.size, "file"),
     (entry.pairs.size, "pair"),
   ].filter_map(((count, noun)) => if count > 0 { count.with_noun(noun) } else { none })
-  nothing = if entry.is_source_away {
-    "nothing found while a source is away"
-  } else {
-    "nothing found"
-  }
+  nothing = if entry.is_excused { "nothing found while a source is away" } else { "nothing found" }
 
   found = if entry.accepts_nothing() { Text(nothing) } else { counts.join(", ") }
   "  {entry.kind.name} {entry.folder}: {entry.why}\n    {found}\n"

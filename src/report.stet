@@ -63,10 +63,10 @@ pub data EntryReport {
   regions: List<Text>,
   files: List<Text>,
   pairs: List<SharedDestination>,
-  is_source_away: Bool = false,  // the copies that it's for may be of an unplugged source
+  is_excused: Bool = false,  // by a source that's away, whose copies can't be seen
 }
 
-EntryReport is Json { skip is_source_away }
+EntryReport is Json { skip is_excused }
 
 pub fn EntryReport.accepts_nothing(self) -> Bool {
   @regions.is_empty() and @files.is_empty() and @pairs.is_empty()
@@ -74,7 +74,7 @@ pub fn EntryReport.accepts_nothing(self) -> Bool {
 
 // Scratch files come and go, but a copy that's no longer made may be a backup that has stopped.
 pub fn EntryReport.is_finding(self) -> Bool {
-  @accepts_nothing() and @kind is not :uncovered and not @is_source_away
+  @accepts_nothing() and @kind is not :uncovered and not @is_excused
 }
 
 pub data Report {
@@ -205,7 +205,7 @@ fn entry_report(jobs: [Job], survey: Survey, allowance: Allowance) -> EntryRepor
     == any region in survey.regions { allowance.accepts_region(survey.network, region) }
   claim (result.pairs.size > 0) == any clash in survey.clashes { allowance.allows_writers(clash) }
   claim if result.files.size > 0 { result.kind is :uncovered }
-  claim result.is_source_away == survey.excuses(allowance)
+  claim result.is_excused == survey.excuses(allowance)
 
   EntryReport {
     kind: allowance.entry.terms.kind(),
@@ -220,7 +220,7 @@ fn entry_report(jobs: [Job], survey: Survey, allowance: Allowance) -> EntryRepor
     pairs: survey.clashes.filter_map(clash => {
       if allowance.accepts_pair(clash) { shared_destination(jobs, clash) } else { none }
     }),
-    is_source_away: survey.away_sources.any(source => allowance.waits_for(source)),
+    is_excused: survey.away_sources.any(source => allowance.is_excused_by(source)),
   }
 }
 

@@ -46,7 +46,7 @@ pub spec fn Survey.bears_out(self, allowance: Allowance) -> Bool {
 
 // Whether the copies that an entry expects may be of a source that's away, and so can't be seen.
 pub spec fn Survey.excuses(self, allowance: Allowance) -> Bool {
-  any source in @away_sources { allowance.may_be_for(source) }
+  any source in @away_sources { source.excuses(allowance) }
 }
 
 // `sources` are the folders at which the search for loops was cut short.
