@@ -131,7 +131,7 @@ pub fn Allowance.accepts_region(self, network: Network, region: Region) -> Bool 
 // A job that overwrites its own copies is never allowed to.
 pub spec fn Allowance.allows_writers(self, clash: Clash) -> Bool {
   @entry.terms is :shared(jobs)
-    and clash.outer.job != clash.inner.job
+    and clash.is_pair()
     and @reaches(clash.inner.to)
     and jobs.has(clash.outer.job)
     and jobs.has(clash.inner.job)
@@ -141,7 +141,7 @@ pub fn Allowance.accepts_pair(self, clash: Clash) -> Bool {
   claim result == @allows_writers(clash)
 
   :shared(jobs) = @entry.terms else return false
-  clash.outer.job != clash.inner.job
+  not clash.is_overwrite()
     and jobs.has(clash.outer.job)
     and jobs.has(clash.inner.job)
     and @ways.any(way => clash.inner.to.starts_with(way))

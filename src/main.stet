@@ -74,8 +74,7 @@ fn main() -> u8 {
   claim every Survey.of(_, _, _) returned survey {
     if result == 0 {
       every clash in survey.clashes {
-        clash.outer.job != clash.inner.job
-          and any allowance in survey.allowances { allowance.allows_writers(clash) }
+        clash.is_pair() and any allowance in survey.allowances { allowance.allows_writers(clash) }
       }
     }
   }

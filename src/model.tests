@@ -5,7 +5,7 @@ import random
 import ./helpers { leg_of, path_of, place }
 import ./journey { find_loops, follow }
 import ./network { Network }
-import ./writers { find_clashes }
+import ./writers { find_pairs }
 
 // Each folder ends with a slash.
 data ModelJob { source: Text, destination: Text, exclude: List<Text>, rules: glob.Gitignore }
@@ -102,7 +102,7 @@ fn check_journeys(jobs: [ModelJob], network: Network) {
 
 fn check_writers(jobs: [ModelJob], network: Network) {
   written = jobs.map(job => Set.of(short_files(job.source).filter_map(file => job.copy_of(file))))
-  clashes = find_clashes(network)
+  clashes = find_pairs(network)
   for second in 0..jobs.size {
     for first in 0..second {
       reported = clashes.count(clash => {

@@ -224,7 +224,7 @@ fn entry_report(jobs: [Job], survey: Survey, allowance: Allowance) -> EntryRepor
   }
 }
 
-fn unaccepted_pairs(survey: Survey) -> List<Clash> {
+fn unaccepted_clashes(survey: Survey) -> List<Clash> {
   claim every clash in survey.clashes {
     result.has(clash) or any allowance in survey.allowances { allowance.allows_writers(clash) }
   }
@@ -258,9 +258,9 @@ pub fn Report.of(jobs: [Job], survey: Survey) -> Report {
       }
   }
 
-  // So is each pair of writers that no entry accepts.
-  claim result.shared_destinations.size == unaccepted_pairs(survey).size
-    and every at, clash in unaccepted_pairs(survey) {
+  // So is each clash that no entry accepts.
+  claim result.shared_destinations.size == unaccepted_clashes(survey).size
+    and every at, clash in unaccepted_clashes(survey) {
       writers = result.shared_destinations[at].writers
       writers.size == 2
         and (every writer in writers { writer.to == shown(clash.sample) })
@@ -314,7 +314,7 @@ pub fn Report.of(jobs: [Job], survey: Survey) -> Report {
       is_away: survey.ends[id].is_away(jobs[id], survey.atlas),
     }),
     loops: survey.loops.map(found => loop_report(jobs, found)),
-    shared_destinations: unaccepted_pairs(survey).map(clash => shared_destination(jobs, clash)),
+    shared_destinations: unaccepted_clashes(survey).map(clash => shared_destination(jobs, clash)),
     regions: survey.regions.map(region => region_report(jobs, survey, region)),
     idle: survey.idle,
     gaps: survey.gaps,

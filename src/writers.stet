@@ -7,7 +7,8 @@ import ./network { Network }
 import ./pattern { is_unnamed }
 
 // One leg copies `outer_origin` to `sample`, and another copies `inner_origin` to the same file.
-// The inner leg's destination is the folder that they share.
+// The inner leg's destination is the folder that they share. A clash is a *pair* if the legs are of
+// two jobs, and an *overwrite* if one job would overwrite its own copies.
 pub type Clash {
   pub readonly outer: Frozen<Leg>,
   pub readonly inner: Frozen<Leg>,
@@ -17,6 +18,16 @@ pub type Clash {
 }
   claim @outer.job != @inner.job or @outer_origin != @inner_origin
   claim @outer.copies(@outer_origin, @sample) and @inner.copies(@inner_origin, @sample)
+
+pub spec fn Clash.is_pair(self) -> Bool { @outer.job != @inner.job }
+
+spec fn Clash.is_overwrite_by(self, job: Size) -> Bool { @outer.job == job and @inner.job == job }
+
+pub fn Clash.is_overwrite(self) -> Bool {
+  claim result == not @is_pair()
+
+  @outer.job == @inner.job
+}
 
 pub spec fn Clash.is_between(self, one: Size, other: Size) -> Bool {
   (@outer.job == one and @inner.job == other) or (@outer.job == other and @inner.job == one)
@@ -57,13 +68,13 @@ pub spec fn shows_overwrites_of(
   every one in network.legs {
     every other in network.legs {
       if one.job == other.job and collide(atlas, one, other, file) {
-        any clash in clashes { clash.is_between(one.job, one.job) }
+        any clash in clashes { clash.is_overwrite_by(one.job) }
       }
     }
   }
 }
 
-fn clash_at(sample: [Text], outer: Frozen<Leg>, inner: Frozen<Leg>) -> Clash? {
+fn pair_at(sample: [Text], outer: Frozen<Leg>, inner: Frozen<Leg>) -> Clash? {
   claim (result is not none)
     == (outer.job != inner.job and outer.writes(sample) and inner.writes(sample))
   claim if result is some(clash) { clash.outer == outer and clash.inner == inner }
@@ -76,7 +87,7 @@ fn clash_at(sample: [Text], outer: Frozen<Leg>, inner: Frozen<Leg>) -> Clash? {
 
 // If two legs can write any one file, they can both write a sample that's directly in the deeper
 // destination. A pair of jobs isn't reported again for a folder inside one that they share.
-pub fn find_clashes(network: Network) -> List<Clash> {
+pub fn find_pairs(network: Network) -> List<Clash> {
   claim every clash in result {
     network.legs.has(clash.outer) and network.legs.has(clash.inner)
   }
@@ -85,10 +96,10 @@ pub fn find_clashes(network: Network) -> List<Clash> {
     every file: Place { shows_writers_of(result, network, file) }
   }
 
-  var clashes = List<Clash>(), shared = Set<(Size, Size, Place)>()
+  var clashes = List<Clash>(), reported = Set<((Size, Size), Place)>()
   shallow_first = network.legs.sorted_by(leg => leg.to.size)
   for at, inner in shallow_first {
-    invariant every (low, high, _) in shared {
+    invariant every ((low, high), _) in reported {
       any clash in clashes { clash.is_between(low, high) }
     }
 
@@ -99,7 +110,7 @@ pub fn find_clashes(network: Network) -> List<Clash> {
     above = network.legs_to(sample)
     for done, id in above {
       invariant before.is_prefix_of(clashes)
-      invariant every (low, high, _) in shared {
+      invariant every ((low, high), _) in reported {
         any clash in clashes { clash.is_between(low, high) }
       }
 
@@ -113,9 +124,9 @@ pub fn find_clashes(network: Network) -> List<Clash> {
 
       outer = network.legs[id]
       (low, high) = (min(outer.job, inner.job), max(outer.job, inner.job))
-      if low == high or is_reported(shared, low, high, inner.to) { continue }
-      clashes.push(clash_at(sample, outer, inner) else continue)
-      shared.add((low, high, inner.to))
+      if low == high or is_reported(reported, (low, high), inner.to) { continue }
+      clashes.push(pair_at(sample, outer, inner) else continue)
+      reported.add(((low, high), inner.to))
     }
   }
 
@@ -138,7 +149,7 @@ fn existing_origin(atlas: Atlas, leg: Leg, file: [Text]) -> Place? {
 // The first two samples that a job copies into a folder from different ones that exist.
 fn overwrite_in(atlas: Atlas, network: Network, job: Size, folder: [Text]) -> Clash? {
   claim if result is some(clash) {
-    clash.is_between(job, job) and network.legs.has(clash.outer) and network.legs.has(clash.inner)
+    clash.is_overwrite_by(job) and network.legs.has(clash.outer) and network.legs.has(clash.inner)
   } else {
     is_clear(atlas, network, job, folder)
   }
@@ -167,29 +178,30 @@ fn find_overwrites(atlas: Atlas, network: Network) -> List<Clash> {
 
   claim every leg in network.legs {
     is_clear(atlas, network, leg.job, leg.to)
-      or any clash in result { clash.is_between(leg.job, leg.job) }
+      or any clash in result { clash.is_overwrite_by(leg.job) }
   }
 
-  var clashes = List<Clash>(), shared = Set<(Size, Size, Place)>()
+  var clashes = List<Clash>(), reported = Set<(Size, Place)>()
   ends = Set.of(network.legs.map(leg => (leg.job, leg.to))).keys().sorted_by(end => end.1.size)
   for at, (job, folder) in ends {
-    invariant every (low, high, _) in shared {
-      any clash in clashes { clash.is_between(low, high) }
+    invariant every (listed, _) in reported {
+      any clash in clashes { clash.is_overwrite_by(listed) }
     }
 
     invariant every end in ends[..at] {
       is_clear(atlas, network, end.0, end.1)
-        or any clash in clashes { clash.is_between(end.0, end.0) }
+        or any clash in clashes { clash.is_overwrite_by(end.0) }
     }
 
-    if is_reported(shared, job, job, folder) { continue }
+    if is_reported(reported, job, folder) { continue }
     clashes.push(overwrite_in(atlas, network, job, folder) else continue)
-    shared.add((job, job, folder))
+    reported.add((job, folder))
   }
 
   clashes
 }
 
+// Finds every clash, of both kinds.
 pub fn find_shared_destinations(atlas: Atlas, network: Network) -> List<Clash> {
   claim every clash in result {
     network.legs.has(clash.outer) and network.legs.has(clash.inner)
@@ -203,15 +215,16 @@ pub fn find_shared_destinations(atlas: Atlas, network: Network) -> List<Clash> {
     every file: Place { shows_overwrites_of(result, atlas, network, file) }
   }
 
-  clashes = find_clashes(network) + find_overwrites(atlas, network)
+  clashes = find_pairs(network) + find_overwrites(atlas, network)
   in_order = clashes.sorted_by(clash => clash.sample[..])
   proof samples_show_overwrites(atlas, network, in_order)
   in_order
 }
 
-fn is_reported(shared: Set<(Size, Size, Place)>, low: Size, high: Size, folder: [Text]) -> Bool {
+// Whether these writers, one job or two, have been reported for the folder or for one above it.
+fn is_reported<W: Key + Plain>(reported: Set<(W, Place)>, writers: W, folder: [Text]) -> Bool {
   for depth in 0..=folder.size {
-    if shared.has((low, high, folder[..depth].list())) { return true }
+    if reported.has((writers, folder[..depth].list())) { return true }
   }
 
   false

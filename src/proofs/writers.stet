@@ -69,7 +69,7 @@ proof fn samples_collide(atlas: Atlas, network: Network, outer: Leg, inner: Leg,
 proof fn samples_show_overwrites(atlas: Atlas, network: Network, clashes: [Clash]) {
   require every leg in network.legs {
     is_clear(atlas, network, leg.job, leg.to)
-      or any clash in clashes { clash.is_between(leg.job, leg.job) }
+      or any clash in clashes { clash.is_overwrite_by(leg.job) }
   }
 
   claim if network.has_ordinary_sample() {
@@ -83,7 +83,7 @@ proof fn samples_show_overwrites(atlas: Atlas, network: Network, clashes: [Clash
           if outer.job == inner.job
               and collide(atlas, outer, inner, file)
               and outer.to.size <= inner.to.size {
-            any clash in clashes { clash.is_between(inner.job, inner.job) }
+            any clash in clashes { clash.is_overwrite_by(inner.job) }
           }
         }
       } by {
