@@ -49,6 +49,20 @@ pub spec fn Survey.excuses(self, allowance: Allowance) -> Bool {
   any source in @away_sources { source.excuses(allowance) }
 }
 
+const no_sample_gap = "every name matches some exclusion, so the sample can't stand for all files"
+
+// Joins the lists, and keeps only the first of any lines that are the same.
+fn once_each(lists: [List<Text>]) -> List<Text> {
+  claim every lines in lists { lines.size == 0 or result.size > 0 }
+  claim every lines in lists {
+    every line in lines { result.has(line) }
+  }
+
+  var joined = Set<Text>()
+  for lines in lists { joined.extend(lines) }
+  joined.keys()
+}
+
 // `sources` are the folders at which the search for loops was cut short.
 fn unfinished_gaps(sources: [Place], regions: [Region]) -> List<Text> {
   claim if sources.size > 0 { result.size > 0 }
@@ -138,44 +152,44 @@ pub fn Survey.of(list: JobList, base: Str, limit: Int) -> Survey {
       }
   }
 
-  // Every walk comes first, since the later steps know only of the folders in the atlas. Each step
-  // then adds its gaps, and the report lists them in that order, once each.
+  // Every walk comes first, since the later steps know only of the folders in the atlas.
   work = Fieldwork.of(list, base, limit)
-  var gaps = copy work.gaps
-  gaps.extend(unknown_name_gaps(work.atlas, work.expected))
-
-  wildcards = wildcards_in(list.jobs.flat_map(job => job.exclusions))
-  sample_name = ordinary_name(wildcards)
-  if sample_name is none {
-    gaps.add("every name matches some exclusion, so the sample can't stand for all files")
-  }
 
   // The forecast needs the legs of every job, since it's what tells which of them can work. A job
   // that's behind a broken link moves no file, so all the steps after this go without its legs.
   forecast = work.forecast(list.jobs)
   faults = find_faults(work.atlas, forecast, list.jobs, work.ends)
-  gaps.extend(faults.gaps)
   var legs = work.legs.filter(leg => not faults.blocked.has(leg.job))
-  gaps.extend(followed_link_gaps(work, forecast, list.jobs, legs))
 
   // The legs have to know of their copied links before any search asks where they write.
   unsettled = note_copied_links(edit legs, work.atlas, forecast)
-  gaps.extend(copied_link_gaps(work, list.jobs, unsettled))
+  link_gaps = followed_link_gaps(work, forecast, list.jobs, legs)
+    + copied_link_gaps(work, list.jobs, unsettled)
 
+  wildcards = wildcards_in(list.jobs.flat_map(job => job.exclusions))
+  sample_name = ordinary_name(wildcards)
   network = Network.new(legs, sample_name else usual_sample_name)
   prove every job in list.jobs { has_wildcards_of(wildcards, job.exclusions) }
   prove every leg in network.legs {
     leg.job < list.jobs.size and has_rules_of(leg, list.jobs[leg.job])
   }
 
-  prove gaps.size > 0 or network.has_ordinary_sample()
+  prove sample_name is none or network.has_ordinary_sample()
 
   search = find_loops(network, limit)
   habits = Habits.of(work.atlas, network, wildcards, work.seen, limit)
   regions = find_regions(work.atlas, network, wildcards, habits, work.expected, limit)
-  gaps.extend(unfinished_gaps(search.unfinished, regions))
   clashes = find_shared_destinations(work.atlas, network)
-  prove every gap in gaps { gaps.keys().has(gap) }
+
+  // The report lists the gaps in this order.
+  gaps = once_each([
+    work.gaps.keys(),
+    unknown_name_gaps(work.atlas, work.expected),
+    if sample_name is none { [no_sample_gap] } else { [] },
+    faults.gaps,
+    link_gaps,
+    unfinished_gaps(search.unfinished, regions),
+  ])
 
   // The entries come last, so that nothing that was found can depend on them.
   allowances = place_entries(work.atlas, base, list.entries)
@@ -191,7 +205,7 @@ pub fn Survey.of(list: JobList, base: Str, limit: Int) -> Survey {
     allowances,
     away_sources,
     idle: work.idle + faults.idle,
-    gaps: gaps.keys(),
+    gaps,
     forecast: proof_only(forecast),
     expected: proof_only(needing_cover),
   }
