@@ -3,13 +3,69 @@ import file_details
 import json
 import server/scenarios { CommandResult, main_host, run_command, write_file }
 
-fn with_list(list: Str, scene: fn()) {
-  scenarios.run(main, autostart: false, files: [("jobs.json", list)], scene)
+// Runs the scene in /here, beside the list as jobs.json. Each line of the tree is a folder
+// (`a/b/`), a file (`a/f`) or a link (`a/l -> b`).
+pub fn with_disk(list: Str, tree: [Str], scene: fn()) {
+  scenarios.run(main, autostart: false, files: [("jobs.json", list)], () => {
+    for line in tree { lay_out(line) }
+    scene()
+  })
+}
+
+fn lay_out(line: Str) {
+  (path, target) = line.cut_text(" -> ")
+  for at, byte in path.bytes {
+    if byte == '/' {
+      main_host().edit_disk(disk => { disk.folders[path[..at]] = true })
+    }
+  }
+
+  if target is some(written) {
+    main_host().edit_disk(disk => with Fs, Disk, FileInfo, FileControl = edit disk {
+      file_details.make_symlink(system.any_path(written), system.any_path(path))
+    })
+  } else if not path.ends_with("/") {
+    write_file(path, "")
+  }
+}
+
+// Each job and each entry is a JSON object.
+pub fn list_of(jobs: [Str], survey: List<Text> = [], accept: [Str] = []) -> Text {
+  `{"jobs": [JOBS], "survey": SURVEY, "accept": [ACCEPT]}`
+    .replace("JOBS", jobs.join(", "))
+    .replace("SURVEY", json.encode(survey))
+    .replace("ACCEPT", accept.join(", "))
+}
+
+// The list gives exactly this report, on an empty disk.
+pub fn expect_report(list: Str, exit_code: u8, options: Str = "", report: Str) {
+  with_disk(list, [], () => {
+    expect run_command("{options} jobs.json") == CommandResult { exit_code, stdout: report }
+  })
+}
+
+// The same with --json, where only the report's spaces and line breaks may differ.
+pub fn expect_json(list: Str, exit_code: u8, report: Str) {
+  expect_report(list, exit_code, "--json", json.pretty(report.words().list().join(" ")) + "\n")
+}
+
+pub fn expect_refusal(list: Str, message: Str, tree: [Str] = []) {
+  with_disk(list, tree, () => {
+    expect run_command("jobs.json")
+      == CommandResult { exit_code: 2, stderr: "folder-survey: {message}\n" }
+  })
+}
+
+// `ending` is all that comes after the journeys, from ACCEPTED on.
+pub fn expect_ending(exit_code: u8, ending: Str) {
+  found = run_command("jobs.json")
+  expect found.stdout.cut_bytes("\n\nACCEPTED").1 == ending.strip_prefix("ACCEPTED")
+  expect found.exit_code == exit_code
 }
 
 test "a sound list ends with 0" with scenarios {
-  with_list(`{"jobs": [{"name": "a", "source": "maps", "destination": "/nas"}]}`, () => {
-    write_file("maps/stand.gpkg", "")
+  list = `{"jobs": [{"name": "a", "source": "maps", "destination": "/nas"}]}`
+  with_disk(list, ["maps/stand.gpkg"], () => {
     expect run_command("jobs.json") == CommandResult {
       stdout: """
         JOBS (1)
@@ -37,8 +93,7 @@ test "findings end with 1, and a gap with 3" with scenarios {
               {"name": "in", "source": "/nas", "destination": "maps/in"},
               {"name": "gone", "source": "gone", "destination": "/nas/x"}]}
     `
-  with_list(list, () => {
-    write_file("maps/stand.gpkg", "")
+  with_disk(list, ["maps/stand.gpkg"], () => {
     found = run_command("jobs.json")
     expect found.exit_code == 1
     expect found.stdout.contains("job gone: its source /here/gone doesn't exist\n")
@@ -68,11 +123,8 @@ test "shows each region's copies, and which regions have too many or none" with 
               {"name": "onward", "source": "/b", "destination": "/c"},
               {"name": "side", "source": "srv/a", "destination": "/d", "exclude": ["raw", "*.laz"]}]}
     `
-  with_list(list, () => {
-    for file in ["a/raw/f", "a/1.laz", "a/2.laz", "a/3.laz", "a/4.laz", "a/f", "new/f"] {
-      write_file("srv/{file}", "")
-    }
-
+  scans = ["srv/a/1.laz", "srv/a/2.laz", "srv/a/3.laz", "srv/a/4.laz"]
+  with_disk(list, scans[..] + ["srv/a/raw/f", "srv/a/f", "srv/new/f"], () => {
     found = run_command("jobs.json")
     expect found.exit_code == 1
     expect found.stdout.contains("""
@@ -104,8 +156,7 @@ test "--json has every copy, where the prose stops at 30" with scenarios {
     32,
     n => `{"name": "N", "source": "a", "destination": "/bN"}`.replace("N", "{n}"),
   )
-  with_list(`{"jobs": [` + jobs.join(",") + "]}", () => {
-    write_file("a/f", "")
+  with_disk(list_of(jobs.map(job => job[..])), ["a/f"], () => {
     expect run_command("jobs.json").stdout.contains("/b29/sample.txt  [29]\n    and 2 more\n")
 
     printed = run_command("--json jobs.json")
@@ -116,7 +167,7 @@ test "--json has every copy, where the prose stops at 30" with scenarios {
 }
 
 test "a list that can't be used ends with 2" with scenarios {
-  with_list(`{"jobs": [], "survey": [""]}`, () => {
+  with_disk(`{"jobs": [], "survey": [""]}`, [], () => {
     expect run_command("jobs.json") == CommandResult {
       exit_code: 2,
       stderr: "folder-survey: survey: \"\": a path can't be empty\n",
@@ -125,20 +176,6 @@ test "a list that can't be used ends with 2" with scenarios {
     expect run_command("x")
       == CommandResult { exit_code: 2, stderr: "folder-survey: \"x\": no such file or folder\n" }
     expect run_command("").exit_code == 2
-  })
-}
-
-// The list gives exactly this report, on an empty disk.
-fn expect_report(list: Str, exit_code: u8, options: Str = "", report: Str) {
-  with_list(list, () => {
-    expect run_command("{options} jobs.json") == CommandResult { exit_code, stdout: report }
-  })
-}
-
-fn expect_refusal(list: Str, message: Str) {
-  with_list(list, () => {
-    expect run_command("jobs.json")
-      == CommandResult { exit_code: 2, stderr: "folder-survey: {message}\n" }
   })
 }
 
@@ -326,13 +363,9 @@ test "a path with a variable or a wildcard is refused, even if there's such a fo
     (`site-${SITE}`, "plots", "/nas", `survey: "site-${SITE}"`),
   )
 
-  jobs = job.replace("SOURCE", source).replace("DESTINATION", destination)
-  with_list(`{"survey": ["` + survey + `"], "jobs": [` + jobs + "]}", () => {
-    for folder in [survey, source, destination] { write_file("{folder}/f", "") }
-    why = "variables and wildcards aren't expanded, so write the whole path"
-    expect run_command("jobs.json")
-      == CommandResult { exit_code: 2, stderr: "folder-survey: {culprit}: {why}\n" }
-  })
+  list = list_of([job.replace("SOURCE", source).replace("DESTINATION", destination)], [survey])
+  why = "variables and wildcards aren't expanded, so write the whole path"
+  expect_refusal(list, "{culprit}: {why}", tree: ["{survey}/f", "{source}/f", "{destination}/f"])
 }
 
 test "other odd characters in a path are plain, and so is all of a job's name" with scenarios {
@@ -362,18 +395,13 @@ test "other odd characters in a path are plain, and so is all of a job's name" w
     """)
 }
 
-// `tablets` is uploaded into `office`, which has the files of both.
-fn with_upload(list: Str, own_files: [Str], scene: fn()) {
-  upload = `{"name": "upload", "source": "tablets", "destination": "office", "exclude": ["*.tmp"]}`
-  with_list(list.replace("UPLOAD", upload), () => {
-    for folder in ["tablets", "office"] { write_file("{folder}/plot.csv", "") }
-    for name in own_files { write_file("office/{name}", "") }
-    scene()
-  })
-}
+pub const upload =
+  `{"name": "upload", "source": "tablets", "destination": "office", "exclude": ["*.tmp"]}`
+
+pub const uploaded: List<Str> = ["tablets/plot.csv", "office/plot.csv"]
 
 test "a file isn't covered just because a job writes beside it" with scenarios {
-  with_upload(`{"survey": ["office"], "jobs": [UPLOAD]}`, ["permit.pdf"], () => {
+  with_disk(list_of([upload], survey: ["office"]), uploaded + ["office/permit.pdf"], () => {
     found = run_command("jobs.json")
     expect found.exit_code == 1
     expect found.stdout.ends_with("""
@@ -390,19 +418,19 @@ test "a file isn't covered just because a job writes beside it" with scenarios {
 test "a file needs no original if it needs no cover, or a job copies it" with scenarios {
   backup = `{"name": "backup", "source": "office", "destination": "nas"}`
   (list, exit_code) = each(
-    (Text(`{"jobs": [UPLOAD]}`), u8(0)),
-    (`{"survey": ["office"], "jobs": [UPLOAD, ` + backup + "]}", 1),  // It's copied twice.
+    (list_of([upload]), u8(0)),
+    (list_of([upload, backup], survey: ["office"]), 1),  // It's copied twice.
   )
 
-  with_upload(list, ["permit.pdf"], () => {
+  with_disk(list, uploaded + ["office/permit.pdf"], () => {
     found = run_command("jobs.json")
     expect found.exit_code == exit_code and found.stdout.ends_with(" 0 not covered.\n")
   })
 }
 
 test "a region with both kinds of file shows the excluded first, and counts once" with scenarios {
-  files = ["permit.pdf", "x.tmp", "c.pdf", "b.pdf", "a.pdf"]
-  with_upload(`{"survey": ["office"], "jobs": [UPLOAD]}`, files, () => {
+  files = ["office/permit.pdf", "office/x.tmp", "office/c.pdf", "office/b.pdf", "office/a.pdf"]
+  with_disk(list_of([upload], survey: ["office"]), uploaded + files, () => {
     expect run_command("jobs.json").stdout.ends_with("""
       REGIONS THAT NO JOB COVERS (1)
         /here/office, only 1 file excluded by name
@@ -423,14 +451,6 @@ test "a region with both kinds of file shows the excluded first, and counts once
       `"left_out":["/here/office/x.tmp"],"no_original":["/here/office/a.pdf","/here/office/b.pdf",`
         + `"/here/office/c.pdf","/here/office/permit.pdf"],"copy_count":0`
     )
-  })
-}
-
-// The same with --json, where only the report's spaces and line breaks may differ.
-fn expect_json_findings(list: Str, report: Str) {
-  with_list(list, () => {
-    stdout = json.pretty(report.words().list().join(" ")) + "\n"
-    expect run_command("--json jobs.json") == CommandResult { exit_code: 1, stdout }
   })
 }
 
@@ -455,7 +475,7 @@ test "--json gives every field of every region, in order" with scenarios {
     "/no-such-office/nas/sample.txt", "generation": 1, "outcome": "fresh"}]}], "idle": ["job
     night: its source /no-such-office/plots doesn't exist"], "gaps": [], "accepted": []}
     `
-  expect_json_findings(list, report)
+  expect_json(list, exit_code: 1, report)
 }
 
 test "each entry counts the repeated regions that it accepts, and the others stay listed"
@@ -723,10 +743,7 @@ test "a faulty entry ends with 2" with scenarios {
     (`"kind": "uncovered"`, `the kind uncovered has no field "times"`),
   )
 
-  with_list(list.replace("FIELDS", fields), () => {
-    expect run_command("jobs.json")
-      == CommandResult { exit_code: 2, stderr: "folder-survey: accept entry 1: {message}\n" }
-  })
+  expect_refusal(list.replace("FIELDS", fields), "accept entry 1: {message}")
 }
 
 test "a pair of writers is accepted where it's meant, and a third writer isn't" with scenarios {
@@ -800,7 +817,7 @@ test "--json moves an accepted pair to its entry, and marks an accepted region" 
        "why": "noon and night"},
       {"kind": "repeated", "folder": "/no-such-office/plots", "times": 2, "why": "twice a day"}]}
     `
-  expect_json_findings(list, `
+  expect_json(list, exit_code: 1, report: `
     {"jobs": [{"name": "a", "source": {"written": "/no-such-office/plots", "real":
     "/no-such-office/plots", "exists": false, "links": []}, "destination": {"written":
     "/no-such-office/nas", "real": "/no-such-office/nas", "exists": false, "links": []},
@@ -831,41 +848,23 @@ test "--json moves an accepted pair to its entry, and marks an accepted region" 
     `)
 }
 
-const night =
+pub const night =
   `{"name": "night", "source": "office", "destination": "nas", "exclude": ["*.tmp", "cache/"]}`
 
 const week = `{"name": "week", "source": "nas", "destination": "vault"}`
-const office_files: List<Text> = ["plot.csv", "x.tmp", "cache/tile.png"]
+const office: List<Str> = ["office/plot.csv", "office/x.tmp", "office/cache/tile.png"]
 
-// The list accepts a second backup of `folder`, and the scratch files there.
-fn with_office(jobs: [Str], files: [Text], folder: Str, scene: fn()) {
-  list = `
-    {"jobs": [JOBS], "accept": [
-      {"kind": "repeated", "folder": "FOLDER", "times": 2, "why": "second backup"},
-      {"kind": "uncovered", "folder": "FOLDER", "match": ["*.tmp", "cache/"], "why": "scratch"}]}
-    `
-  with_list(list.replace("JOBS", jobs.join(", ")).replace("FOLDER", folder), () => {
-    for file in files { write_file("office/{file}", "") }
-    scene()
-  })
-}
-
-fn link(at: Path, target: Path) {
-  main_host().edit_disk(disk => with Fs, Disk, FileInfo, FileControl = edit disk {
-    file_details.make_symlink(target, at)
-  })
-}
-
-// `ending` is all that comes after the journeys.
-fn expect_ending(exit_code: u8, ending: Str) {
-  found = run_command("jobs.json")
-  expect found.stdout.cut_bytes("\n\nACCEPTED").1 == ending.strip_prefix("ACCEPTED")
-  expect found.exit_code == exit_code
+// A list that accepts a second backup of `folder`, and the scratch files there.
+fn office_list(jobs: [Str], folder: Str = "office") -> Text {
+  list_of(jobs, accept: [
+    `{"kind": "repeated", "folder": "FOLDER", "times": 2, "why": "second backup"}`,
+    `{"kind": "uncovered", "folder": "FOLDER", "match": ["*.tmp", "cache/"], "why": "scratch"}`,
+  ]).replace("FOLDER", folder)
 }
 
 test "a sound office ends with 0, however its entries spell it" with scenarios {
-  with_office([night, week], office_files, each("office", "alias"), () => {
-    link("alias", "office")
+  list = office_list([night, week], folder: each("office", "alias"))
+  with_disk(list, office + ["alias -> office"], () => {
     expect_ending(0, """
       ACCEPTED (2)
         repeated /here/office: second backup
@@ -881,7 +880,7 @@ test "a sound office ends with 0, however its entries spell it" with scenarios {
 }
 
 test "scratch files may go" with scenarios {
-  with_office([night, week], ["plot.csv"], "office", () => {
+  with_disk(office_list([night, week]), ["office/plot.csv"], () => {
     expect_ending(0, """
       ACCEPTED (2)
         repeated /here/office: second backup
@@ -897,7 +896,7 @@ test "scratch files may go" with scenarios {
 }
 
 test "a second backup that has stopped is a finding" with scenarios {
-  with_office([night], office_files, "office", () => {
+  with_disk(office_list([night]), office, () => {
     expect_ending(1, """
       ACCEPTED (2)
         repeated /here/office: second backup
@@ -916,7 +915,7 @@ test "a second backup that has stopped is a finding" with scenarios {
 test "other files stay listed, and so does a region whose files only happen to match"
     with scenarios {
   jobs = [night.replace(`"cache/"`, `"cache/", "*.bak", "old/"`)[..], week]
-  with_office(jobs, office_files + ["y.bak", "old/z.tmp"], "office", () => {
+  with_disk(office_list(jobs), office + ["office/y.bak", "office/old/z.tmp"], () => {
     expect_ending(1, """
       ACCEPTED (2)
         repeated /here/office: second backup
@@ -938,11 +937,11 @@ test "other files stay listed, and so does a region whose files only happen to m
 }
 
 test "a file with no original can be accepted, and a region only from its top" with scenarios {
-  list = `
-    {"survey": ["office"], "jobs": [UPLOAD], "accept": [
-      {"kind": "uncovered", "folder": "office", "match": ["/permit.pdf"], "why": "on paper"},
-      {"kind": "uncovered", "folder": "FOLDER", "why": "archived"}]}
-    `
+  list = list_of([upload], survey: ["office"], accept: [
+    `{"kind": "uncovered", "folder": "office", "match": ["/permit.pdf"], "why": "on paper"}`,
+    `{"kind": "uncovered", "folder": "FOLDER", "why": "archived"}`,
+  ])
+
   (folder, exit_code, ending) = each(
     (
       "office/old/2019",
@@ -967,7 +966,8 @@ test "a file with no original can be accepted, and a region only from its top" w
     ),
   )
 
-  with_upload(list.replace("FOLDER", folder), ["permit.pdf", "old/2019/a.pdf"], () => {
+  tree = uploaded + ["office/permit.pdf", "office/old/2019/a.pdf"]
+  with_disk(list.replace("FOLDER", folder), tree, () => {
     expect_ending(exit_code, """
       ACCEPTED (2)
         uncovered /here/office: on paper
@@ -983,9 +983,7 @@ test "a file with no original can be accepted, and a region only from its top" w
 test "an entry doesn't reach through a link in its folder" with scenarios {
   scans = `{"name": "scans", "source": "scans", "destination": "nas/scans"}`
   jobs = [night.replace(`"cache/"`, `"cache/", "/scans"`)[..], week, scans]
-  with_office(jobs, office_files, "office", () => {
-    write_file("scans/permit.pdf", "")
-    link("office/scanned", "../scans")
+  with_disk(office_list(jobs), office + ["scans/permit.pdf", "office/scanned -> ../scans"], () => {
     expect_ending(1, """
       ACCEPTED (2)
         repeated /here/office: second backup
@@ -1005,17 +1003,17 @@ test "an entry doesn't reach through a link in its folder" with scenarios {
 }
 
 test "--json moves accepted files to their entries, in the report's order" with scenarios {
-  list = `
-    {"survey": ["office"], "jobs": [UPLOAD], "accept": [
-      {"kind": "uncovered", "folder": "office", "match": ["a.*", "x.tmp", "old/"], "why": "one\ntwo"},
-      {"kind": "uncovered", "folder": "office/a.pdf", "why": "no folder"}]}
-    `
-  with_upload(list, ["a.pdf", "b.pdf", "x.tmp", "y.tmp", "old/c.pdf"], () => {
+  list = list_of([upload], survey: ["office"], accept: [
+    `{"kind": "uncovered", "folder": "office", "match": ["a.*", "x.tmp", "old/"], "why": "one\ntwo"}`,
+    `{"kind": "uncovered", "folder": "office/a.pdf", "why": "no folder"}`,
+  ])
+
+  files = ["office/a.pdf", "office/b.pdf", "office/x.tmp", "office/y.tmp", "office/old/c.pdf"]
+  with_disk(list, uploaded + files, () => {
     report = json.decode<Report>(run_command("--json jobs.json").stdout)
-    (office, old_files) = (report.regions[0], report.regions[1])
-    expect office.left_out == ["/here/office/y.tmp"]
-      and office.no_original == ["/here/office/b.pdf"]
-    expect office.file_count == 5 and not office.is_accepted
+    (top, old_files) = (report.regions[0], report.regions[1])
+    expect top.left_out == ["/here/office/y.tmp"] and top.no_original == ["/here/office/b.pdf"]
+    expect top.file_count == 5 and not top.is_accepted
     expect old_files.is_uncovered and old_files.is_accepted
     expect report.accepted.map(it => (it.folder, it.why, it.regions, it.files)) == [
       (
@@ -1140,7 +1138,7 @@ test "--json says of each job whether it's away" with scenarios {
        "removable_source": true},
       {"name": "old", "source": "/no-such-office/maps", "destination": "/no-such-office/nas"}]}
     `
-  expect_json_findings(list, `
+  expect_json(list, exit_code: 1, report: `
     {"jobs": [{"name": "upload", "source": {"written": "/no-such-office/tablet", "real":
     "/no-such-office/tablet", "exists": false, "links": []}, "destination": {"written":
     "/no-such-office/inbox", "real": "/no-such-office/inbox", "exists": false, "links": []},
@@ -1177,32 +1175,29 @@ test "a mark that's neither true nor false ends with 2" with scenarios {
       {"name": "upload", "source": "/no-such-office/tablet", "destination": "/no-such-office/inbox",
        "removable_source": "yes"}]}
     `
-  with_list(list, () => {
+  with_disk(list, [], () => {
     found = run_command("jobs.json")
     expect found.exit_code == 2 and found.stdout == "" and found.stderr.contains("removable_source")
   })
 }
 
-// The job `upload` reads a link to media/TABLET, which is unplugged. unmarked.json lacks the mark.
-fn with_tablet(scene: fn()) {
-  list = `
-    {"survey": ["office"],
-     "jobs": [{"name": "night", "source": "office", "destination": "nas"},
-              {"name": "upload", "source": "tablet", "destination": "office/inbox"MARK}],
-     "accept": [{"kind": "repeated", "folder": "tablet", "times": 2, "why": "uploads"}]}
-    `
-  with_list(list.replace("MARK", `, "removable_source": true`), () => {
-    write_file("unmarked.json", list.replace("MARK", ""))
-    write_file("office/plot.csv", "")
-    write_file("office/inbox/a.csv", "")
-    main_host().edit_disk(disk => { disk.folders["media"] = true })
-    link("tablet", "media/TABLET")
-    scene()
-  })
-}
+const tablet_list = `
+  {"survey": ["office"],
+   "jobs": [{"name": "night", "source": "office", "destination": "nas"},
+            {"name": "upload", "source": "tablet", "removable_source": true,
+             "destination": "office/inbox"}],
+   "accept": [{"kind": "repeated", "folder": "tablet", "times": 2, "why": "uploads"}]}
+  `
+
+const unplugged: List<Str> = [
+  "office/plot.csv",
+  "office/inbox/a.csv",
+  "media/",
+  "tablet -> media/TABLET",
+]
 
 test "a sound office ends with 0 while its tablet is unplugged" with scenarios {
-  with_tablet(() => {
+  with_disk(tablet_list, unplugged, () => {
     expect run_command("jobs.json").stdout.contains("""
         upload
           from /here/media/TABLET (away)
@@ -1225,8 +1220,10 @@ test "a sound office ends with 0 while its tablet is unplugged" with scenarios {
 }
 
 test "with its tablet plugged in, the mark changes nothing" with scenarios {
-  with_tablet(() => {
-    write_file("media/TABLET/a.csv", "")
+  with_disk(tablet_list, unplugged + ["media/TABLET/a.csv"], () => {
+    unmarked = tablet_list.replace(`"removable_source": true,`, "")
+    expect unmarked != tablet_list
+    write_file("unmarked.json", unmarked)
     option = each("", "--json ")
     found = run_command("{option}jobs.json")
     expect found == run_command("{option}unmarked.json") and found.exit_code == 0
@@ -1241,7 +1238,7 @@ test "the summary's line for away jobs comes after the entries', and before the 
               {"name": "old", "source": "maps", "destination": "b"}],
      "accept": [{"kind": "repeated", "folder": "maps", "times": 2, "why": "second backup"}]}
     `
-  with_list(list, () => {
+  with_disk(list, [], () => {
     found = run_command("jobs.json")
     expect found.exit_code == 3 and found.stdout.ends_with("""
       0 not covered.
@@ -1392,49 +1389,31 @@ test "a loop through an away job is still a loop" with scenarios {
 const following_night =
   `{"name": "night", "source": "office", "destination": "nas", "follow_destination_links": true}`
 
-// Each line is a folder (`a/b/`), a file (`a/f`) or a link (`a/l -> b`).
-fn with_tree(jobs: [Str], tree: [Str], scene: fn()) {
-  with_list(`{"jobs": [` + jobs.join(", ") + "]}", () => {
-    for line in tree {
-      (path, target) = line.cut_text(" -> ")
-      for at, byte in path.bytes {
-        if byte == '/' {
-          main_host().edit_disk(disk => { disk.folders[path[..at]] = true })
-        }
-      }
-
-      if target is some(written) {
-        link(system.any_path(path), system.any_path(written))
-      } else if not path.ends_with("/") {
-        write_file(path, "")
-      }
-    }
-
-    scene()
-  })
-}
-
 const merged_nas: List<Str> = [
   "office/new/p.csv", "office/new/sub/q.csv", "nas/new/", "nas/old -> new",
 ]
 
 test "a job that overwrites its own copies is both writers of one destination" with scenarios {
-  with_tree([following_night], merged_nas + ["office/old/p.csv", "office/old/sub/q.csv"], () => {
-    found = run_command("jobs.json")
-    expect found.exit_code == 1 and found.stdout.ends_with("""
-      DESTINATIONS WITH TWO WRITERS (1)
-        /here/nas/new
-          /here/office/new/sample.txt -> /here/nas/new/sample.txt  [night]
-          /here/office/old/sample.txt -> /here/nas/new/sample.txt  [night]
+  with_disk(
+    list_of([following_night]),
+    merged_nas + ["office/old/p.csv", "office/old/sub/q.csv"],
+    () => {
+      found = run_command("jobs.json")
+      expect found.exit_code == 1 and found.stdout.ends_with("""
+        DESTINATIONS WITH TWO WRITERS (1)
+          /here/nas/new
+            /here/office/new/sample.txt -> /here/nas/new/sample.txt  [night]
+            /here/office/old/sample.txt -> /here/nas/new/sample.txt  [night]
 
-      1 job: 0 loops, 1 shared destination, 0 regions copied repeatedly, 0 not covered.
+        1 job: 0 loops, 1 shared destination, 0 regions copied repeatedly, 0 not covered.
 
-      """)
-  })
+        """)
+    },
+  )
 }
 
 test "with only one folder to copy there, it overwrites nothing" with scenarios {
-  with_tree([following_night], merged_nas + [each("office/", "office/old -> new")], () => {
+  with_disk(list_of([following_night]), merged_nas + [each("office/", "office/old -> new")], () => {
     found = run_command("jobs.json")
     expect found.exit_code == 0 and found.stdout.contains(" 0 shared destinations")
   })
@@ -1443,25 +1422,21 @@ test "with only one folder to copy there, it overwrites nothing" with scenarios 
 test "a Windows share is refused, as other remote paths are" with scenarios {
   night_to_share =
     `{"name": "night", "source": "/no-such-office/office", "destination": "\\\\nas\\backup"}`
-  upload = `
+  local_job = `
     {"name": "upload", "source": "/no-such-office/tablet", "destination": "/no-such-office/inbox",
      "removable_source": true}
     `
   (list, culprit) = each(
-    (`{"jobs": [` + night_to_share + "]}", `job night: "\\\\nas\\backup"`),
-    (`{"survey": ["\\\\nas\\maps"], "jobs": [` + upload + "]}", `survey: "\\\\nas\\maps"`),
+    (list_of([night_to_share]), `job night: "\\\\nas\\backup"`),
+    (list_of([local_job], survey: [`\\nas\maps`]), `survey: "\\\\nas\\maps"`),
   )
 
-  with_list(list, () => {
-    why = "only local folders can be surveyed. If it's one, begin with ./"
-    expect run_command("jobs.json")
-      == CommandResult { exit_code: 2, stderr: "folder-survey: {culprit}: {why}\n" }
-  })
+  expect_refusal(list, "{culprit}: only local folders can be surveyed. If it's one, begin with ./")
 }
 
 test "a share that's written with slashes is a local folder" with scenarios {
   job = `{"name": "night", "source": "office", "destination": "//nas/backup"}`
-  with_tree([job], ["office/a.csv"], () => {
+  with_disk(list_of([job]), ["office/a.csv"], () => {
     found = run_command("jobs.json")
     expect found.exit_code == 0 and found.stdout.contains("-> /nas/backup/sample.txt  [night]")
   })
@@ -1477,15 +1452,19 @@ const linked_nas: List<Str> = [
 ]
 
 test "a job that has copied a link writes nothing through it" with scenarios {
-  with_tree([following_night, scan], linked_nas + ["office/maps -> /here/data/maps"], () => {
-    found = run_command("jobs.json")
-    expect found.exit_code == 0
-    expect found.stdout.contains("  /here/data/maps (1 file in 1 folder)\n    written by scan\n")
-  })
+  with_disk(
+    list_of([following_night, scan]),
+    linked_nas + ["office/maps -> /here/data/maps"],
+    () => {
+      found = run_command("jobs.json")
+      expect found.exit_code == 0
+      expect found.stdout.contains("  /here/data/maps (1 file in 1 folder)\n    written by scan\n")
+    },
+  )
 }
 
 test "a job that has a folder to copy onto a link does write through it" with scenarios {
-  with_tree([following_night, scan], linked_nas + ["office/maps/"], () => {
+  with_disk(list_of([following_night, scan]), linked_nas + ["office/maps/"], () => {
     found = run_command("jobs.json")
     expect found.exit_code == 1 and found.stdout.contains("""
       DESTINATIONS WITH TWO WRITERS (1)
@@ -1503,29 +1482,30 @@ test "a copied link to an excluded folder makes no second writer" with scenarios
   ]
 
   tree = ["office/2027/a.csv", "nas/2027/", "office/current -> 2027", "nas/current -> 2027"]
-  with_tree(jobs, tree, () => {
+  with_disk(list_of(jobs), tree, () => {
     found = run_command("jobs.json")
     expect found.exit_code == 0 and found.stdout.contains(" 0 shared destinations")
   })
 }
 
 test "a copied link that points upward is no gap" with scenarios {
-  with_tree([following_night], ["office/p/a.csv", "office/p/up -> ..", "nas/p/up -> .."], () => {
-    found = run_command("jobs.json")
-    expect found.exit_code == 0 and not found.stdout.contains("NOT SURVEYED")
-  })
+  with_disk(
+    list_of([following_night]),
+    ["office/p/a.csv", "office/p/up -> ..", "nas/p/up -> .."],
+    () => {
+      found = run_command("jobs.json")
+      expect found.exit_code == 0 and not found.stdout.contains("NOT SURVEYED")
+    },
+  )
 }
 
 test "nor does a job write in the folder that has its link's name" with scenarios {
-  with_tree(
-    [night, scan.replace("data", "nas")],
-    ["scans/m.tif", "office/maps -> ../scans"],
-    () => {
-      found = run_command("jobs.json")
-      expect found.exit_code == 0
-      expect found.stdout.contains("  /here/nas/maps (doesn't exist yet)\n    written by scan\n")
-    },
-  )
+  list = list_of([night, scan.replace("data", "nas")])
+  with_disk(list, ["scans/m.tif", "office/maps -> ../scans"], () => {
+    found = run_command("jobs.json")
+    expect found.exit_code == 0
+    expect found.stdout.contains("  /here/nas/maps (doesn't exist yet)\n    written by scan\n")
+  })
 }
 
 test "an entry for what's on an unplugged tablet is no finding" with scenarios {
@@ -1661,24 +1641,18 @@ const tablet_upload =
 
 const photos = `{"name": "photos", "source": "inbox/photos", "destination": "archive"}`
 
-// The list accepts that the photos on the tablet are archived too.
-fn with_photos(jobs: [Str], is_plugged_in: Bool, scene: fn()) {
-  entry = `{"kind": "repeated", "folder": "tablet/photos", "times": 2, "why": "archived"}`
-  with_list(`{"jobs": [` + jobs.join(", ") + `], "accept": [` + entry + "]}", () => {
-    write_file("inbox/photos/a.jpg", "")
-    if is_plugged_in { write_file("tablet/photos/a.jpg", "") }
-    scene()
-  })
-}
+const archived = `{"kind": "repeated", "folder": "tablet/photos", "times": 2, "why": "archived"}`
+const photo_in_inbox: List<Str> = ["inbox/photos/a.jpg"]
+const photo_on_both: List<Str> = ["inbox/photos/a.jpg", "tablet/photos/a.jpg"]
 
 test "an office whose entry is for a folder on its tablet is sound, plugged in or not"
     with scenarios {
-  (is_plugged_in, found, last_line) = each(
-    (true, "1 region", "Accepted findings aren't counted."),
-    (false, "nothing found while a source is away", "Some sources are away."),
+  (tree, found, last_line) = each(
+    (photo_on_both, "1 region", "Accepted findings aren't counted."),
+    (photo_in_inbox, "nothing found while a source is away", "Some sources are away."),
   )
 
-  with_photos([tablet_upload, photos], is_plugged_in, () => {
+  with_disk(list_of([tablet_upload, photos], accept: [archived]), tree, () => {
     expect_ending(0, """
       ACCEPTED (1)
         repeated /here/tablet/photos: archived
@@ -1692,7 +1666,7 @@ test "an office whose entry is for a folder on its tablet is sound, plugged in o
 }
 
 test "with the tablet plugged in, that entry warns of a backup that has stopped" with scenarios {
-  with_photos([tablet_upload], is_plugged_in: true, () => {
+  with_disk(list_of([tablet_upload], accept: [archived]), photo_on_both, () => {
     expect_ending(1, """
       ACCEPTED (1)
         repeated /here/tablet/photos: archived
@@ -1706,7 +1680,7 @@ test "with the tablet plugged in, that entry warns of a backup that has stopped"
 }
 
 test "--json has no field for an entry's source being away" with scenarios {
-  with_photos([tablet_upload, photos], is_plugged_in: false, () => {
+  with_disk(list_of([tablet_upload, photos], accept: [archived]), photo_in_inbox, () => {
     expect run_command("--json jobs.json").stdout
       .words()
       .list()
@@ -1935,7 +1909,7 @@ test "an office is copied four times, whichever job comes first" with scenarios 
     json.object().put("name", name).put("source", source).put("destination", destination).finish()
   })
 
-  with_tree(jobs.map(job => job[..]), ["office/a.csv"], () => {
+  with_disk(list_of(jobs.map(job => job[..])), ["office/a.csv"], () => {
     found = run_command("jobs.json")
     expect found.stdout.contains("  /here/office (1 file in 1 folder)\n    copied 4 times, by ")
   })
