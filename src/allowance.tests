@@ -1,14 +1,8 @@
 import ./fake_ground { FakeGround }
 import ./ground { Ground }
-import ./helpers { job_of }
-import ./jobs { Job, JobList }
+import ./helpers { job_of, survey_of }
 import ./pattern { Pattern }
 import ./report { Report }
-import ./survey { Survey }
-
-fn survey_of(jobs: [Job], entries: [Entry], limit: Int = 100) -> Survey {
-  Survey.of(JobList { jobs, entries }, "/srv", limit)
-}
 
 fn anything_uncovered(folder: Str) -> Entry {
   Entry { folder, terms: :uncovered(none), why: "meant" }
@@ -17,7 +11,7 @@ fn anything_uncovered(folder: Str) -> Entry {
 // Where an entry is shown, and its ways, beside a job that copies /srv/office.
 fn placed(folder: Str) -> (Text, List<Text>) {
   jobs = [job_of("night", "office", "/nas")]
-  (found, plain) = (survey_of(jobs, [anything_uncovered(folder)]), survey_of(jobs, []))
+  (found, plain) = (survey_of(jobs, entries: [anything_uncovered(folder)]), survey_of(jobs))
   expect found.gaps == plain.gaps and found.atlas.folders.size == plain.atlas.folders.size
   (found.allowances[0].shown_folder(), found.allowances[0].ways.map(way => shown(way)))
 }
@@ -63,7 +57,7 @@ test "an entry whose path leads to no folder is shown as written, and is no gap"
 }
 
 fn report_of(jobs: [Job], entries: [Entry], limit: Int = 100) -> Report {
-  Report.of(jobs, survey_of(jobs, entries, limit))
+  Report.of(jobs, survey_of(jobs, entries: entries, limit: limit))
 }
 
 fn copied(folder: Str, times: Int) -> Entry {

@@ -1,24 +1,22 @@
 import ./atlas { shown }
 import ./fake_ground { FakeGround }
 import ./ground { Ground }
-import ./helpers { job_of }
-import ./jobs { Job, JobList }
+import ./helpers { job_of, survey_of }
+import ./jobs { Job }
 import ./survey { Survey }
 
 fn office(more: [Str]) -> FakeGround { FakeGround.new(["/office/permit", "/tablets/"] + more) }
 
 fn upload(follows_source_links: Bool = false, exclude: Str = "") -> Job {
-  Job { ..job_of("upload", "tablets", "office", exclude), follows_source_links }
+  Job { ..job_of("upload", "/tablets", "/office", exclude), follows_source_links }
 }
-
-fn survey_of(jobs: [Job]) -> Survey { Survey.of(JobList { jobs, expected: ["office"] }, "", 100) }
 
 fn Survey.no_original(self) -> List<Text> {
   @regions.flat_map(region => region.no_original).map(file => shown(file))
 }
 
 fn listed(jobs: [Job]) -> List<Text> {
-  found = survey_of(jobs)
+  found = survey_of(jobs, expected: ["/office"])
   expect found.gaps == []
   found.no_original()
 }
@@ -39,7 +37,7 @@ test "a link to a file is an original only for a job that follows links" {
   }
 }
 
-test "nothing else of that name is an original, not even a link to the file itself" {
+test "no other namesake of a file is its original, not even a link to the file itself" {
   namesake = each(
     "/tablets/permit/",
     "/tablets/Permit",
@@ -59,18 +57,20 @@ test "nothing else of that name is an original, not even a link to the file itse
 
 test "any job can give the original, unless it excludes it"
     with Ground = office(["/scans/permit"]) {
-  expect listed([upload(), job_of("scan", "scans", "office")]) == []
-  expect listed([upload(), job_of("scan", "scans", "office", exclude: "p*")]) == ["/office/permit"]
-  expect listed([upload(), job_of("scan", "gone", "office")]) == ["/office/permit"]
+  expect listed([upload(), job_of("scan", "/scans", "/office")]) == []
+  expect listed([upload(), job_of("scan", "/scans", "/office", exclude: "p*")])
+    == ["/office/permit"]
+  expect listed([upload(), job_of("scan", "/gone", "/office")]) == ["/office/permit"]
 }
 
 test "a file that its backup excludes needs an original too" with Ground = office(["/office/map"]) {
-  expect listed([upload(), job_of("backup", "office", "nas", exclude: "p*")]) == ["/office/permit"]
+  expect listed([upload(), job_of("backup", "/office", "/nas", exclude: "p*")])
+    == ["/office/permit"]
 }
 
 test "a backup whose original was deleted is the only copy" {
   with Ground = FakeGround.new(["/a/x/kept", "/office/x/kept", "/office/x/old", "/office/y/old"]) {
-    found = survey_of([job_of("backup", "a", "office")])
+    found = survey_of([job_of("backup", "/a", "/office")], expected: ["/office"])
     expect found.no_original() == ["/office/x/old"]
 
     // The other is in an uncovered region, and isn't listed twice.
@@ -88,8 +88,9 @@ test "an original that can't be looked for is a gap, and isn't called missing" {
   with Ground = office(["/private locked", "/scans/permit", fault]) {
     job = upload(true, exclude: each("", "*/"))
     gap = "no original can be looked for at {hidden}, since it can't be read"
-    found = survey_of([job])
+    found = survey_of([job], expected: ["/office"])
     expect found.gaps.has(gap) and found.no_original() == []
-    expect not survey_of([job, job_of("scan", "scans", "office")]).gaps.has(gap)
+    scan = job_of("scan", "/scans", "/office")
+    expect not survey_of([job, scan], expected: ["/office"]).gaps.has(gap)
   }
 }

@@ -1,12 +1,11 @@
 import ./atlas { shown }
 import ./fake_ground { FakeGround }
 import ./ground { Ground }
-import ./helpers { job_of }
-import ./jobs { Job, JobList }
-import ./survey { Survey }
+import ./helpers { job_of, survey_of }
+import ./jobs { Job }
 
 fn regions_of(jobs: [Job], expected: [Text] = []) -> List<Region> {
-  found = Survey.of(JobList { jobs, expected }, "", 100)
+  found = survey_of(jobs, expected, base: "")
   expect found.gaps == []
   found.regions
 }
@@ -89,7 +88,7 @@ test "files that every job excludes by name are left out" {
 
 test "a survey folder that's missing is a gap" {
   with Ground = FakeGround.new([]) {
-    expect Survey.of(JobList { jobs: [], expected: ["srv"] }, "", 100).gaps
+    expect survey_of([], expected: ["srv"], base: "").gaps
       == ["survey folder srv was left out: it doesn't exist"]
   }
 }

@@ -1,9 +1,7 @@
 import ./fake_ground { FakeGround }
 import ./ground { Ground }
-import ./helpers { job_of }
+import ./helpers { job_of, survey_of }
 import ./jobs { Job }
-
-fn survey_of(jobs: [Job], limit: Int = 100) -> Survey { Survey.of(JobList { jobs }, "/srv", limit) }
 
 fn Survey.samples(self) -> List<Text> {
   @loops.map(found => found.stops.map(stop => shown(stop)).join(" > "))
@@ -457,8 +455,7 @@ test "a path that leads to no folder is a gap, whatever it's for" {
     expect survey_of([job_of("a", path, "b")]).gaps == ["job a: source {path} was left out: {why}"]
     expect survey_of([job_of("a", "a", path)]).gaps
       == ["job a: destination {path} was left out: {why}"]
-    expect Survey.of(JobList { jobs: [], expected: [path] }, "/srv", 100).gaps
-      == ["survey folder {path} was left out: {why}"]
+    expect survey_of([], expected: [path]).gaps == ["survey folder {path} was left out: {why}"]
   }
 }
 
@@ -497,8 +494,8 @@ test "a marked source that leads to no folder is a gap, and isn't away" {
 }
 
 test "an away job covers nothing in its destination" with Ground = FakeGround.new(["/inbox/f"]) {
-  list = JobList { jobs: [removable_job("up", "/tablet", "/inbox")], expected: ["/inbox"] }
-  expect Survey.of(list, "", 100).uncovered() == ["/inbox"]
+  found = survey_of([removable_job("up", "/tablet", "/inbox")], expected: ["/inbox"])
+  expect found.uncovered() == ["/inbox"]
 }
 
 test "an away job's destination is copied on, and mends a link" with Ground = renamed_nas() {
