@@ -1,4 +1,5 @@
 // What the tests of several modules share.
+import ./atlas { shown }
 import ./jobs { Entry, Job, JobList }
 import ./leg { Leg, Place }
 import ./pattern { Pattern }
@@ -20,6 +21,10 @@ pub fn job_of(name: Str, source: Str, destination: Str, exclude: Str = "") -> Jo
   Job { name, source, destination, exclusions: exclude.words().map(text => Pattern.parse(text)) }
 }
 
+pub fn following_job(name: Str, source: Str, destination: Str, exclude: Str = "") -> Job {
+  Job { ..job_of(name, source, destination, exclude), follows_destination_links: true }
+}
+
 pub fn survey_of(
   jobs: [Job],
   expected: [Text] = [],
@@ -28,4 +33,13 @@ pub fn survey_of(
   base: Str = "/srv",
 ) -> Survey {
   Survey.of(JobList { jobs, expected, entries }, base, limit)
+}
+
+pub fn uncovered(found: Survey) -> List<Text> {
+  found.regions.filter(region => region.is_at_risk()).map(region => shown(region.folder))
+}
+
+// Whether a gap leaves it unsettled that this job can work.
+pub fn is_unsure_of(found: Survey, job: Str) -> Bool {
+  found.gaps.any(gap => gap.starts_with("job {job}: it isn't settled"))
 }
