@@ -1,12 +1,12 @@
 // Compares the jobs that are said to copy nothing with a model that runs the jobs on a set of
-// folders until nothing changes. It leaves the exclusions to the library's gitignore rules.
-import glob
+// folders until nothing changes. These worlds are plainer than those in world.tests, with only two
+// links at the top, and longer chains of jobs.
 import random
-import ./fake_ground { FakeGround }
-import ./ground { Ground }
-import ./helpers { job_of, place }
-import ./jobs { JobList }
-import ./survey { Survey }
+import ../fake_ground { FakeGround }
+import ../ground { Ground }
+import ../helpers { job_of, place, survey_of }
+import ../survey { Survey }
+import ./drawing { deepest_in_chains, make_folders, pick, random_folder, rules_of }
 
 // Each path begins and ends with a slash.
 data ModelJob { name: Text, source: Text, destination: Text, exclude: List<Text> }
@@ -14,37 +14,27 @@ data ModelJob { name: Text, source: Text, destination: Text, exclude: List<Text>
 // A link's target may pass through a later link, but not an earlier one.
 data World { folders: Set<Text>, links: List<(Text, Text)>, jobs: List<ModelJob> }
 
-// Loops nest folders without end, so the model stops at a depth that no path in the list reaches.
-const deepest = 6
-
+const names: List<Text> = ["a", "b", "c"]
 const exclusions: List<Text> = ["a", "b/", "/a", "/b", "/c/", "/*/a", "/a/*", "/b/**/a"]
 
-fn random_folder(edit rng: random.Rng) -> Text {
-  depth = 1 + rng.below(3)
-  "/" + List.filled_by(depth, _ => Text(["a/", "b/", "c/"][rng.below(3)])).join("")
-}
-
 fn random_path(edit rng: random.Rng, links: [Str]) -> Text {
-  if rng.below(4) > 0 { return random_folder(edit rng) }
+  if rng.below(4) > 0 { return random_folder(edit rng, names) }
   link = links[rng.below(links.size)]
   "{link}{["", "a/", "b/"][rng.below(3)]}"
 }
 
-fn make_folders(edit folders: Set<Text>, path: Str) {
-  for at, byte in path.bytes {
-    if byte == '/' { folders.add(path[..at + 1]) }
-  }
-}
-
 fn random_world(edit rng: random.Rng) -> World {
   var world = World { folders: Set(), links: [], jobs: [] }
-  for _ in 0..4 { make_folders(edit world.folders, random_folder(edit rng)) }
+  for _ in 0..4 {
+    make_folders(edit world.folders, random_folder(edit rng, names))
+  }
+
   world.links.push(("/l/", random_path(edit rng, ["/m/"])))
-  world.links.push(("/m/", random_folder(edit rng)))
+  world.links.push(("/m/", random_folder(edit rng, names)))
   for number in 0..1 + rng.below(7) {
     source = random_path(edit rng, ["/l/", "/m/"])
     destination = random_path(edit rng, ["/l/", "/m/"])
-    exclude = List.filled_by(rng.below(2), _ => exclusions[rng.below(exclusions.size)])
+    exclude = List.filled_by(rng.below(2), _ => pick(edit rng, exclusions))
     world.jobs.push(ModelJob { name: "{number}", source, destination, exclude })
   }
 
@@ -79,11 +69,11 @@ fn World.run_jobs(self) -> Set<Text> {
       (source, destination) = (@real(job.source), @real(job.destination))
       if not folders.has(source) or @broken_link(folders, job) is not none { continue }
       make_folders(edit folders, destination)
-      rules = glob.parse_gitignore(job.exclude.join("\n"))
+      rules = rules_of(job.exclude)
       for folder in folders.keys() {
         rest = folder.strip_prefix(source) else continue
         landing = destination + rest
-        if landing.count("/") <= deepest + 1 and not rules.ignores(rest, true) {
+        if landing.count("/") <= deepest_in_chains + 1 and not rules.ignores(rest, true) {
           folders.add(landing)
         }
       }
@@ -99,7 +89,7 @@ fn World.survey(self, limit: Int = 10_000, locked: [Text] = []) -> Survey {
     + @links.map(((link, target)) => "{link} -> {target}")
     + locked.map(folder => "{folder} locked")
   with Ground = FakeGround.new(lines.map(line => line[..])) {
-    Survey.of(JobList { jobs }, "", limit)
+    survey_of(jobs, limit: limit, base: "")
   }
 }
 

@@ -1,40 +1,21 @@
 // Compares the searches with a model that knows none of their shortcuts. It tries every short path,
-// copies until nothing changes, and leaves the exclusions to the library's gitignore rules.
+// and copies until nothing changes.
 import glob
 import random
-import ./helpers { leg_of, path_of, place }
-import ./journey { find_loops, follow }
-import ./network { Network }
-import ./writers { find_pairs }
+import ../helpers { leg_of, path_of, place }
+import ../journey { find_loops, follow }
+import ../network { Network }
+import ../writers { find_pairs }
+import ./drawing { endless_depth, pick, random_folder, random_pattern, rules_of }
 
 // Each folder ends with a slash.
 data ModelJob { source: Text, destination: Text, exclude: List<Text>, rules: glob.Gitignore }
 
-// No world this small can get a file this deep and then stop.
-const endless_depth = 30
-
-fn random_names(edit rng: random.Rng, count: Int, names: [Text]) -> List<Text> {
-  List.filled_by(count, _ => names[rng.below(names.size)])
-}
-
-fn random_folder(edit rng: random.Rng) -> Text {
-  depth = 1 + rng.below(3)
-  random_names(edit rng, depth, ["a", "b"]).join("/") + "/"
-}
-
-fn random_pattern(edit rng: random.Rng) -> Text {
-  length = 1 + rng.below(3)
-  var parts = random_names(edit rng, length, ["a", "a", "b", "b", "*"])
-  if length > 1 and rng.below(4) == 0 { parts.insert(1, "**") }
-  "{["", "/"][rng.below(2)]}{parts.join("/")}{["", "/"][rng.below(2)]}"
-}
-
 fn random_job(edit rng: random.Rng) -> ModelJob {
-  source = random_folder(edit rng)
-  destination = random_folder(edit rng)
-  exclude = List.filled_by(rng.below(3), _ => random_pattern(edit rng))
-  lines = exclude.map(rule => if rule.starts_with("/") { rule } else { "**/{rule}" })
-  ModelJob { source, destination, exclude, rules: glob.parse_gitignore(lines.join("\n")) }
+  source = random_folder(edit rng, ["a", "b"]).trim_prefix("/")
+  destination = random_folder(edit rng, ["a", "b"]).trim_prefix("/")
+  exclude = List.filled_by(rng.below(3), _ => random_pattern(edit rng, ["a", "a", "b", "b", "*"]))
+  ModelJob { source, destination, exclude, rules: rules_of(exclude) }
 }
 
 fn ModelJob.copy_of(self, file: Str) -> Text? {
@@ -127,12 +108,13 @@ fn model_distances(jobs: [ModelJob], file: Str) -> Map<Text, Int> {
   distances
 }
 
+const machines: List<Text> = ["a/", "b/", "c/", "d/", "e/", "f/", "b/a/"]
+
 // Most of these jobs copy one whole machine to another, so there are many routes to each.
 fn random_sync(edit rng: random.Rng) -> ModelJob {
-  [source, destination] = random_names(edit rng, 2, [
-    "a/", "b/", "c/", "d/", "e/", "f/", "b/a/",
-  ])[..] else panic("there are two")
-  ModelJob { source, destination, exclude: [], rules: glob.parse_gitignore("") }
+  source = pick(edit rng, machines)
+  destination = pick(edit rng, machines)
+  ModelJob { source, destination, exclude: [], rules: rules_of([]) }
 }
 
 // A place is on a shortest route if going by way of it is no longer.

@@ -1,13 +1,13 @@
 // Small worlds with links at any depth, a second mount, every kind of wildcard, and jobs that may
-// follow links. The model here knows nothing of legs. It goes a name at a time, as a copier would,
-// and leaves the exclusions to the library's gitignore rules.
+// follow links. The model here knows nothing of legs. It goes a name at a time, as a copier would.
 import glob
 import random
-import ./fake_ground { FakeGround }
-import ./ground { Ground }
-import ./helpers { job_of }
-import ./jobs { Entry, Job, JobList }
-import ./survey { Survey }
+import ../fake_ground { FakeGround }
+import ../ground { Ground }
+import ../helpers { job_of }
+import ../jobs { Entry, Job, JobList }
+import ../survey { Survey }
+import ./drawing { deepest_in_world, make_folders, pick, random_folder, random_pattern, rules_of }
 
 // A folder's path ends with a slash. A whole path also begins with one.
 pub data WorldJob {
@@ -41,24 +41,18 @@ pub const file_names: List<Text> = ["file", "c", "bb"]
 
 const wildcards: List<Text> = ["*", "?", "??", "a*", "*b", "?b", "[ab]", "[!a]", "[b-c]*", `\a`]
 
-fn pick(edit rng: random.Rng, choices: [Text]) -> Text { choices[rng.below(choices.size)] }
-
-fn random_folder(edit rng: random.Rng) -> Text {
-  depth = 1 + rng.below(3)
-  "/" + List.filled_by(depth, _ => pick(edit rng, names) + "/").join("")
-}
-
-pub fn random_pattern(edit rng: random.Rng) -> Text {
+pub fn random_exclusion(edit rng: random.Rng) -> Text {
   if rng.below(12) == 0 { return "*.txt" }  // This makes the survey choose another sample.
-  length = 1 + rng.below(3)
-  var parts = List.filled_by(length, _ => pick(edit rng, names + wildcards))
-  if length > 1 and rng.below(4) == 0 { parts.insert(1, "**") }
-  "{["", "/"][rng.below(2)]}{parts.join("/")}{["", "/"][rng.below(2)]}"
+  random_pattern(edit rng, names + wildcards)
 }
 
 // Half of these paths exist.
 pub fn World.random_path(self, edit rng: random.Rng) -> Text {
-  if rng.below(2) == 0 { random_folder(edit rng) } else { pick(edit rng, @folders.keys()[1..]) }
+  if rng.below(2) == 0 {
+    random_folder(edit rng, names)
+  } else {
+    pick(edit rng, @folders.keys()[1..])
+  }
 }
 
 // Half of these paths are to a folder that the jobs so far would make, or to a name in one.
@@ -67,11 +61,6 @@ fn World.random_source(self, edit rng: random.Rng) -> Text {
   made = @run_jobs(@copiers()).keys()[@folders.size..].filter(folder => folder.count("/") <= 5)
   if made.is_empty() { return @random_path(edit rng) }
   pick(edit rng, made) + if rng.below(4) == 0 { pick(edit rng, names) + "/" } else { Text("") }
-}
-
-pub fn rules_of(patterns: [Text]) -> glob.Gitignore {
-  lines = patterns.map(rule => if rule.starts_with("/") { rule } else { "**/{rule}" })
-  glob.parse_gitignore(lines.join("\n"))
 }
 
 pub fn plain_job(name: Str, source: Str, destination: Str) -> WorldJob {
@@ -87,7 +76,7 @@ pub fn plain_job(name: Str, source: Str, destination: Str) -> WorldJob {
 }
 
 fn World.random_job(self, edit rng: random.Rng) -> WorldJob {
-  exclude = List.filled_by(rng.below(3), _ => random_pattern(edit rng))
+  exclude = List.filled_by(rng.below(3), _ => random_exclusion(edit rng))
   WorldJob {
     name: "{@jobs.size}",
     source: @random_source(edit rng),
@@ -114,15 +103,12 @@ fn World.is_behind_link_or_mount(self, path: Str) -> Bool {
   (@links.keys() + @mounts.keys()).any(at => path.starts_with(at))
 }
 
-fn make_folders(edit folders: Set<Text>, path: Str) {
-  for at, byte in path.bytes {
-    if byte == '/' { folders.add(path[..at + 1]) }
-  }
-}
-
 pub fn random_world(edit rng: random.Rng) -> World {
   var world = World {}
-  for _ in 0..4 { make_folders(edit world.folders, random_folder(edit rng)) }
+  for _ in 0..4 {
+    make_folders(edit world.folders, random_folder(edit rng, names))
+  }
+
   if rng.below(2) == 0 and world.random_free_name(edit rng) is some(at) {
     original = pick(edit rng, world.folders.keys())
     if not at.starts_with(original) { world.mounts[at] = original }
@@ -386,11 +372,6 @@ pub fn World.broken_link(self, folders: Set<Text>, job: WorldJob) -> Text? {
   none
 }
 
-// Loops nest folders without end, so the model makes none that's deeper than this. With other
-// seeds, about one world in 10,000 has a source or a link that's only reached by way of a deeper
-// one.
-const deepest = 8
-
 // Where a job would make the folder at `path` below its destination, given these folders. It puts a
 // folder in place of a `broken` link, and gets no further at any other that leads nowhere.
 fn World.site(self, folders: Set<Text>, broken: Set<Text>, end: End, path: Str) -> Text? {
@@ -422,7 +403,7 @@ fn World.make_all(self, copiers: [Copier], broken: Set<Text>) -> Set<Text> {
       for path in waiting.flat_map(folder => @paths_to(copier.source, folder)) {
         if copier.job.rules.ignores(path, true) or @is_onto_itself(copier, path) { continue }
         site = @site(folders, broken, copier.destination, path) else continue
-        if site.count("/") <= deepest + 1 { make_folders(edit folders, site) }
+        if site.count("/") <= deepest_in_world + 1 { make_folders(edit folders, site) }
       }
     }
 

@@ -1,9 +1,10 @@
 // Compares whole surveys with the model in world.tests.
 import random
-import ./atlas { shown }
-import ./jobs { Entry }
-import ./report { RegionReport, Report, SharedDestination }
-import ./survey { Survey }
+import ../atlas { shown }
+import ../jobs { Entry }
+import ../report { RegionReport, Report, SharedDestination }
+import ../survey { Survey }
+import ./drawing { endless_depth }
 import ./world { Copier, World, WorldJob, file_names, names, plain_job, random_world }
 
 // A world with its survey, and the folders that the model's jobs make in it.
@@ -185,9 +186,6 @@ test "there's a gap exactly where a job follows a link that the jobs would make 
 
 // No wildcard matches this name.
 const plain_file = "file"
-
-// No world this small can get a file this deep and then stop.
-const endless_depth = 30
 
 // The jobs that aren't behind a broken link.
 fn Trial.open_copiers(self) -> List<Copier> {

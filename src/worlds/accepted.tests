@@ -1,13 +1,13 @@
 // Surveys random worlds with and without entries. A model says how the two reports should differ.
-// It goes only by the text of the plain report, and leaves patterns to the library's gitignore
-// rules.
+// It goes only by the text of the plain report.
 import random
-import ./atlas { shown }
-import ./jobs { Entry, EntryKind, Terms }
-import ./pattern { Pattern }
-import ./report { RegionReport, Report, SharedDestination }
-import ./survey { Survey }
-import ./world { World, WorldJob, random_pattern, random_world, rules_of }
+import ../atlas { shown }
+import ../jobs { Entry, EntryKind, Terms }
+import ../pattern { Pattern }
+import ../report { RegionReport, Report, SharedDestination }
+import ../survey { Survey }
+import ./drawing { rules_of }
+import ./world { World, WorldJob, random_exclusion, random_world }
 
 // An empty list is one that isn't given. A job's name is its position.
 data ModelEntry {
@@ -31,7 +31,7 @@ fn random_entry(edit rng: random.Rng, world: World) -> ModelEntry {
     folder,
     times: 2 + rng.below(3),
     jobs: List.filled_by(world.jobs.size, id => Size(id)).filter(_ => rng.below(3) > 0),
-    patterns: List.filled_by(rng.below(3), _ => random_pattern(edit rng)),
+    patterns: List.filled_by(rng.below(3), _ => random_exclusion(edit rng)),
   }
 }
 
