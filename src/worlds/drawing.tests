@@ -1,5 +1,5 @@
 // What the tests in this folder share. Each draws small worlds from fixed seeds, and compares what
-// the program says of them with a slow model that uses none of its code.
+// the program says of them with a slow model, which has to stay apart from the code it checks.
 import glob
 import random
 

@@ -7,7 +7,9 @@ import ../ground { Ground }
 import ../helpers { job_of }
 import ../jobs { Entry, Job, JobList }
 import ../survey { Survey }
-import ./drawing { deepest_in_world, make_folders, pick, random_folder, random_pattern, rules_of }
+import ./drawing {
+  deepest_in_world, endless_depth, make_folders, pick, random_folder, random_pattern, rules_of,
+}
 
 // A folder's path ends with a slash. A whole path also begins with one.
 pub data WorldJob {
@@ -265,6 +267,19 @@ pub fn World.links_on(self, start: Str, path: Str) -> List<Text> {
 // The survey may call a folder by its other mount.
 pub fn World.as_folder(self, shown: Str) -> Text { @walk("/", shown, follows_links: false) }
 
+// The real folder that holds a file of the report, and the file's name.
+pub fn World.as_file(self, path: Str) -> (Text, Text) {
+  (folder, name) = path.cut_last('/')
+  (@as_folder(folder), name else panic("a path begins with a slash"))
+}
+
+// A line of the survey, with each path as the model spells it.
+pub fn World.respell(self, line: Str) -> Text {
+  line.words()
+    .map(word => if word.starts_with("/") { @as_folder(word) } else { Text(word) })
+    .join(" ")
+}
+
 // One end of a job. `entrances` has the real folder for each path below it that's a link or a
 // mount. `copied` has the paths at which the job's source has a link that it copies as a link.
 pub data End {
@@ -358,6 +373,21 @@ pub fn World.origins(self, copier: Copier, folder: Str, name: Str) -> List<Text>
     .filter(path => not copier.destination.has_copied_link_on(path))
     .map(path => @walk(copier.source.top, path, copier.source.follows_links))
     .filter(origin => origin != folder)
+}
+
+// Every folder that a file gets to, or none if there's no end to them.
+pub fn World.reach(self, copiers: [Copier], folder: Str, name: Str) -> Set<Text>? {
+  var reached = Set<Text>(), waiting: List<Text> = [folder]
+  reached.add(folder)
+  while waiting.pop() is some(next) {
+    if next.count("/") > endless_depth { return none }
+    for landing in copiers.flat_map(copier => @landings(copier, next, name)) {
+      if not reached.has(landing) { waiting.push(landing) }
+      reached.add(landing)
+    }
+  }
+
+  reached
 }
 
 // The link at which `mkdir -p` of the destination would fail, given these folders.
