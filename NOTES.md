@@ -16,9 +16,9 @@
    original, is always reported, alone or within its region.
 7. A survey that couldn't see everything says so, and never passes for a clean one.
 8. Whatever the order of the list, a job that can't work is always reported, and no other job is
-   said to lack its source or to be behind a broken link. No folder is called covered on the strength
-   of a job that's behind a broken link, and no job passes as working on the strength of a folder
-   that would only be made through one.
+   said to lack its source or to be behind a broken link. No folder is called covered on the
+   strength of a job that's behind a broken link, and no job passes as working on the strength of a
+   folder that would only be made through one.
 9. A finding is left out of its section only if one entry accepts all of it, and it's then reported
    under that entry. A further copy, another writer or a file beyond the entry is always reported.
    `accept` never changes or hides a journey, a loop, a job that copies nothing or a gap.
@@ -31,9 +31,6 @@
 These are the rules that neither SPEC.md nor README.md gives.
 
 ### The list
-- The list of jobs is a JSON file of our own. No crontab or script is read.
-- A job copies as `rsync -a source/ destination/` does. Deleting, schedules and remote machines
-  aren't modeled.
 - Each job needs a name of its own. An unknown field is refused, and so is an exclusion that would
   include files, such as `!keep.tmp`.
 - A path with a variable or a wildcard is refused for that, even if it also looks remote or begins
@@ -59,7 +56,6 @@ These are the rules that neither SPEC.md nor README.md gives.
   UTF-8 is written as `\xNN`.
 
 ### Cover
-- A region is a folder and those below it whose files travel alike.
 - A sample's name matches no exclusion. If the survey finds no such name, that's a gap.
 - A folder is covered if a job copies it, or if a job writes it from a folder that still exists.
 - An uncovered folder that holds only other regions, and no files, isn't a finding. Links don't
@@ -91,7 +87,7 @@ These are the rules that neither SPEC.md nor README.md gives.
   to, exist or are going to be made. That includes a destination that is itself a link. An away job
   needs only the links' folders. A marked job is away if its source doesn't exist now, even if a job
   is going to make it, but not if its source is left out as a gap.
-- Only a job that can work, and that doesn't copy onto itself, makes folders. It makes its
+- Only a job that can work makes folders, and none where it copies onto itself. It makes its
   destination, its copies of the folders that it doesn't exclude and that exist or are going to be
   made, and the folders above those. That goes for an away job too, so it can mend a link, it makes
   its own source if its destination is inside that, and it copies on what other jobs are going to
@@ -101,13 +97,13 @@ These are the rules that neither SPEC.md nor README.md gives.
   has a line for a missing source, unless it's away, and then one for the first broken link. One
   that only lacks its source shows in journeys, loops and pairs of writers. One behind a broken or
   unsettled link doesn't, though its source ought to be covered.
-- If `--limit`, a folder that can't be read or a link that was left out leaves it unsettled whether a
-  folder will be made, the job that needs it is listed as a gap, and not as copying nothing. What's
-  unseen in a destination could lead anywhere. Jobs that both nest a folder and empty it into its
-  parent can leave it unsettled at any limit.
+- If `--limit`, a folder that can't be read or a link that was left out leaves it unsettled whether
+  a folder will be made, the job that needs it is listed as a gap, and not as copying nothing.
+  What's unseen in a destination could lead anywhere. Jobs that both nest a folder and empty it into
+  its parent can leave it unsettled at any limit.
 
 ### Links that are replaced or copied
-- The survey sees the links that exist now, and not those that a job would copy.
+- The survey sees only the links that exist now.
 - A job replaces a link in its destination that's broken, or that it doesn't follow, if it has a
   folder to copy there, now or going to be made. That's one gap for each job that follows the link.
   The new folder counts as made, so a job that reads a copy of it can work, but what's made only

@@ -1,48 +1,65 @@
 # folder-survey
 
-Surveys the real folders behind a list of sync and backup jobs, on Linux. It works out where a file
-placed in each region would travel, and reports:
+An office collects sync and backup jobs over the years, and links and renamed folders come to hide
+how they overlap. This Linux command reads a list of those jobs, looks at the real folders behind
+them, and works out where a file in each folder would travel. It reports five kinds of *finding*:
 
-- loops that would nest copies ever deeper, each with a sample file that goes all the way around
-- destinations with two writers, or where one job would overwrite its own copies
-- data that's copied repeatedly
-- regions that no job covers, and single files that have no copy and no original
-- jobs that copy nothing, because their source is gone or is their own destination, or their
-  destination is behind a broken link
+- A loop of jobs would nest copies ever deeper.
+- Two jobs write the same destination, or one job would overwrite its own copies.
+- Some data is copied more than once.
+- A folder isn't *covered*, since no job copies it and it's no job's copy. Single files can lack
+  cover too.
+- A job copies nothing, because its source is gone or is its own destination, or because its
+  destination is behind a broken link.
 
-Folders are told apart by device and inode, so links, `..` and bind mounts hide nothing. No job is
-run, and no file but the list is opened.
+The report goes by *regions*. A region is a folder, together with the folders below it whose files
+would travel in the same way. For each region the survey imagines a *sample* file, usually named
+sample.txt, and shows its *journey*, which is every copy that the jobs would make of it. Whatever
+the survey couldn't see or follow is listed as a *gap*.
 
-## Try it
+Folders are told apart by device and inode, so it doesn't matter how a path is spelled. The survey
+runs no job, changes nothing, and opens no file but the list.
+
+## Running a survey
+
+These commands build the program, make a small office in a new folder, and survey its four jobs,
+which come from [example/jobs.json](example/jobs.json).
 
     stet build
-    example/make-office.sh tmp/office
-    tmp/main tmp/office/jobs.json
+    example/make-office.sh /tmp/forestry
+    tmp/main /tmp/forestry/jobs.json
 
-The report ends like this, with whole paths in place of the dots:
+The report shows where each job's paths really lead, then each region's journey, and then the
+findings. It ends with a loop, which is there because the tablets' folder is a link into the plots.
 
     LOOPS THAT NEST COPIES EVER DEEPER (1)
       plots, then to-tablets
-        .../office/plots/sample.txt
-        -> .../nas/plots/sample.txt  [plots]
-        -> .../office/plots/incoming/sample.txt  [to-tablets]
+        /tmp/forestry/office/plots/sample.txt
+        -> /tmp/forestry/nas/plots/sample.txt  [plots]
+        -> /tmp/forestry/office/plots/incoming/sample.txt  [to-tablets]
         and around again, deeper each time
 
     4 jobs: 1 loop, 1 shared destination, 4 regions copied repeatedly, 2 not covered.
 
-To install it, build with `stet release -o out/folder-survey`, and ship the folder out/.
+To survey your own office, write a list as described below, and give its path to the program.
 
-| Option | |
+| Option | What it does |
 |-|-|
 | `--json` | Prints the whole report as JSON. The prose shortens long lists of copies and files. |
 | `--limit N` | Follows at most N copies of one file, about N links for one job, and N missing names in the search for what would make one folder. It's 10,000 by default. |
 
-It exits with 0 if it found nothing but what the list accepts, 1 if it found something else, and 2
-if it couldn't use the list or print the report. It exits with 3 if it couldn't read a folder,
-follow a link or stay within the limit, or if a job would put a folder in place of a link that it or
-another job follows. It lists those gaps under NOT SURVEYED, after what it did find.
+The program exits with 0 if it found nothing but what the list accepts, 1 if it found something
+else, and 2 if it couldn't use the list or print the report. It exits with 3 if there's a gap, as
+when it couldn't read a folder, follow a link or stay within the limit, or when a job would put a
+folder in place of a link that it or another job follows. It lists the gaps under NOT SURVEYED,
+after what it did find.
+
+On a local disk, 78 jobs over a million files in 340,000 folders took 6 s and 320 MB. To install the
+program, run `stet release -o out/folder-survey`, and ship the folder out/.
 
 ## The list of jobs
+
+You write the list yourself, in JSON. No crontab or script is read.
 
 ```json
 {
@@ -54,9 +71,10 @@ another job follows. It lists those gaps under NOT SURVEYED, after what it did f
 }
 ```
 
-- A job copies what's inside `source` into `destination`, which needn't exist yet. A relative path
-  starts at the folder that really holds the list, or at the current folder if the list is a pipe
-  or a here-document.
+- A job copies what's inside `source` into `destination`, as `rsync -a source/ destination/` does.
+  The destination needn't exist yet. Schedules aren't modeled.
+- A relative path starts at the folder that really holds the list, or at the current folder if the
+  list is a pipe or a here-document.
 - Nothing in a path is expanded. So one is refused if it begins with `~`, or has a `*`, a backtick,
   or a `$` before an ASCII letter, `_`, `{` or `(`, even if a folder really has that name. Any other
   `$`, and `?` and `[`, are plain characters.
@@ -121,7 +139,7 @@ until something changes, add `accept` to the list:
 
 | Kind | Accepts, at or below `folder` |
 |-|-|
-| `repeated` | A region that's copied at most `times` times and, if `jobs` is given, only by those jobs. A trip back counts for neither. Never a journey that's endless or reaches the limit. |
+| `repeated` | A region that's copied at most `times` times and, if `jobs` is given, only by those jobs. A two-way sync's trip back counts for neither. Never a journey that's endless or reaches the limit. |
 | `shared` | A pair of writers that are both in `jobs`. |
 | `uncovered` | Uncovered regions and listed files. If `match` is given, only those that its patterns would leave out as exclusions from `folder`. For a region they have to leave out its own folder. |
 
@@ -133,115 +151,60 @@ until something changes, add `accept` to the list:
 - A `repeated` or `shared` entry that accepts nothing is itself a finding, since a backup may have
   stopped. An `uncovered` one isn't, and nor is a `repeated` one for a source that's away, as above.
 
+## Limits that could catch you out
+
+- Deleting isn't modeled.
+- A folder counts as covered even if its destination's disk isn't mounted. A file does too, even if
+  a folder of its name blocks it in the destination.
+- Nothing warns that a folder behind a link goes uncopied, if no job follows that link.
+- A loop through a link that a job is going to copy shows only once the link has been copied.
+- `times` is only a maximum, so a backup that stops in part can go unnoticed.
+- False alarms come from a stale link that a job follows, from exclusions for folders that between
+  them match every name, and from an excluded folder that holds only another job's source.
+- With a bind mount, what's accepted can depend on the order of the jobs.
+- A survey is costly if jobs follow very many stale links, or empty a deep nest into its parent.
+
 ## What's proved, and what's only tested
 
-The proofs start from the parsed list, and from the folders and links that the survey met on the
-disk. They treat a job as *legs*: one for its source, and one for each link or mount that it passes.
-A folder's *sample* is an imagined file in it, and a *journey* is all the copies made of one file.
+The survey first maps the folders and links on the disk, and where each job reads and writes among
+them. It then draws its findings from that map. **That the map is right and complete is mostly only
+tested.** Given the map, these things are proved:
 
-Proved:
+- **Folders.** Two folders count as one exactly when they have the same device and inode.
+- **Journeys.** No job is taken to copy a file that it excludes. No copy is missed, unless the file
+  is seen to nest or reaches the limit.
+- **Loops.** A reported loop's sample survives each job's exclusions all the way around, and comes
+  back deeper than it left. This is checked on every loop as it's found.
+- **Writers.** Reported writers would copy to the same file. If there's no gap, every two jobs that
+  could write one file are found, and so is every job that would copy two existing files onto one.
+- **Cover.** If there's no gap, every source is checked. A folder that was met in one is called
+  covered only if a job copies its sample, or writes it from a folder that exists. Each file that
+  was seen in it is copied, has an original, or is found to lack cover.
+- **Jobs that can't work.** A job is reported if its source is missing and isn't away, or if a link
+  on the way to its destination leads nowhere, unless working jobs are going to make that folder.
+- **Accepting.** A finding is accepted only if one entry allows all of it.
+- **The exit code.** Unless it's 2, it's 3 exactly when there's a gap. It's 0 only if every finding
+  is accepted, and each `repeated` or `shared` entry accepts something or is excused by an away job.
 
-- **Paths.** A list is refused if a path has a `*`, a backtick or a variable such as `$HOME`, or is
-  remote. That other paths aren't refused is only tested.
-- **Identity.** Two folders that the survey has met are one exactly when the system gave them the
-  same device and inode.
-- **Legs.** Given a job's two ends, and the links and mounts found below them, each leg reads and
-  writes where its job really would. Every folder of the job belongs to some leg, unless it's behind
-  a link that was left out, or that the job has nothing to send through.
-- **Exclusions.** A leg copies a file in its folders exactly when no exclusion matches it or a
-  folder above it. A plain name matches only itself, and `*`, `?` and `\` work as in the shell. That
-  leaves out sets in brackets, `?` against a name that isn't ASCII, and a wildcard that ends in a
-  backslash.
-- **Cover.** In a survey with no gap, each source is checked for cover, and so is each folder that
-  the survey met inside it, even an excluded one. A folder goes by the nearest region at or above it.
-  - It's called covered only if a job copies its sample, or writes it from a folder that exists.
-  - It's called uncovered only if no job copies its sample.
-  - Each file that the survey saw in it is copied, has an original, is listed, or is in an uncovered
-    region. Where the original is a link, that it leads to another file is only tested.
-- **Journeys.** Each copy in a journey is of the starting file or an earlier copy, by a job that
-  doesn't exclude it. No copy is missed, unless the file is seen to nest or reaches the limit. That
-  holds for each folder, even where several share one journey to save time.
-- **Loops.** A reported loop's sample is copied by each of its jobs in turn, none of which excludes
-  it. It comes back deeper than it left, inside the source that it left from. This is checked as
-  each loop is made, and no loop can be made without the check.
-- **Writers.** Two reported writers are different jobs, or one job with two different samples, and
-  each would copy its sample to the same file. In a survey with no gap, any two jobs whose legs
-  could write one file are found as a pair. So is any job whose legs would copy two different files
-  onto one, from folders that the survey saw, and that never exits with 0. Finding each shared
-  folder where there are several is only tested, and so is that one job is listed alone only for
-  folders that exist.
-- **Jobs that can't work.** A job is named in a finding or a gap if its source is missing, isn't
-  going to be made and isn't away. So is a job with a broken link on the way to its destination,
-  which also gives no cover and is in no loop or pair of writers.
-- **Folders that are going to be made.** A missing folder counts as one only if a chain of working
-  jobs makes it. The chain starts from folders that exist, or from an away job's destination and the
-  folders above that. Nothing is made through a link whose own folder is missing and won't be made.
-- **Away jobs.** A job is called away exactly when it's marked and its source is missing, and the
-  prose then says "(away)". Its missing source isn't listed as a finding or a gap, though that's
-  only tested if there's a link on the way to its destination. A `repeated` entry for its source is
-  never a finding, and no other job or kind of entry gets that excuse. Finding each such source, and
-  the entry's real folder, is only tested.
-- **Gaps.** There's a gap if a job's path leads to no folder, a folder that a walk entered can't be
-  listed, a name can't be looked at in a folder that ought to be covered, a region's journey reaches
-  the limit, or a job's exclusion singles out the sample's name.
-- **The report.** The prose has each gap, each job that copies nothing, and each loop with its sample
-  and steps. Unless they're accepted, it has each pair of writers, each uncovered region, and the
-  region of each listed file. An uncovered folder that holds only other regions is left out. Printing
-  the files' names and the repeated regions is only tested.
-- **The exit code.** Unless it's 2, it's 3 exactly when there's a gap. It's 0 only if there's no
-  loop and no job that copies nothing, every other finding is accepted, and each `repeated` or
-  `shared` entry accepts something or is excused by an away job. That a sound office does get 0 is
-  only tested.
-- **Accepting.** A region, a pair or a file is accepted exactly when one entry allows all of it, by
-  the table above. No loop, gap or job that copies nothing is ever left out, and each region keeps
-  its count of copies. Finding an entry's real folder is only tested.
+These things are only tested, mostly against slow models in small random offices:
 
-The limits in package.stet, which the build and the runtime enforce, allow no writing, no other
-program and no network.
+- The list is read rightly, paths and links are followed as the system would, and what can't be read
+  hides no finding without making a gap. Bind mounts and disks that ignore case are tested only on
+  fake disks.
+- Sets such as `[Tt]`, and a few rarer wildcards, match the right names.
+- Endless nesting always gives a loop, and a reported loop really has no end.
+- A two-way sync's trip back is told from a further copy. Every count of copies rests on this.
+- A job writes nothing from behind a link that it copies as a link, and a link counts as an original
+  only if it leads to another file.
+- Entries and away sources are matched to the right real folders.
+- A job that can work is never listed as one that can't, a copy is never called uncovered, and a
+  sound office exits with 0.
+- The report's wording, its counts and its JSON are right.
 
-Only tested:
+`stet prove --list-claims` prints all that's proved, in its exact form. The build and the runtime
+also enforce the limits in package.stet, which allow no writing, no other program and no network.
 
-- Telling a trip back from a further copy, which is compared with a model in up to 2,000 small
-  worlds. In up to 400 more, shuffling the jobs has to change neither a count of copies nor the jobs
-  that make them. A journey's other remarks are tested by examples. A trip back isn't counted, so
-  each count of copies rests on this, and so does what the rules above say of repeated regions and
-  `repeated` entries.
-- Following paths, giving each job its own two ends, finding every folder, file and link below them,
-  and keeping all the legs of a job that can work. Reports are compared with copies that are really
-  made, in about 500 random trees with links, and with how far the system follows a chain of links.
-  Bind mounts and disks that ignore case are tested only on fakes.
-- That a loop goes on without end, and that endless nesting always gives a loop. These are compared
-  with a brute-force model in 2,000 small worlds.
-- That a job that can work is never listed as one that can't, that a copy is never called uncovered,
-  and that a region's journey stands for all its folders. These, the loops, the writers and the
-  cover are compared with a model in about 1,600 worlds with links at any depth, a second mount and
-  every kind of wildcard. So are the links that a job would replace, broken or not, that the
-  `survey` folders are checked for cover, and that each file in a source with no cover gets a
-  warning.
-- That a job writes nothing from behind a link that it copies as a link, unless a job would replace
-  that link, and which folders and sources are shown for a job that overwrites its own copies. These
-  are compared with the model in those worlds, in up to 1,600 more whose links have been copied, and
-  in up to 1,200 whose links merge folders.
-- That a file is said to have no original only if it has none, and that links to files are followed
-  rightly. These are compared with a model in about 900 more worlds, full of files and links to
-  them.
-- That entries go by real folders, that each lists all that it accepts, and that they change nothing
-  else in the report. Surveys of 1,000 more worlds, with and without entries, are compared with a
-  model. So are the entries that an away job excuses, in 400 worlds with marked jobs. The section
-  ACCEPTED and the summary are tested by examples.
-- That an away job's destination always counts as made, and that its journeys, loops, writers and
-  cover are those of any job with no source. These are compared with the model in up to 1,200 worlds
-  with marked jobs. In 800 more, the report has to be the same without the marks on the sources that
-  are plugged in.
-- Noticing the other gaps, such as a link that can't be followed. In about 300 of those worlds, each
-  name is made unreadable in turn, and a survey with no gap has to keep all its findings. Nor may
-  any survey then list a job that can work. A script gives the built program real folders that it
-  may not read.
-- The wildcards that the proof leaves out, which are compared with a model on all short names over a
-  small alphabet, and that matching stays quick on deep paths.
-- Reading the list, its exclusions and its entries, the counts of folders and files, listing a whole
-  journey, escaping names, writing JSON, and that the exit code is 2 only for a bad list or lost
-  output.
+## Changing the program
 
-78 jobs over a million files in 340,000 folders took 6 s and 320 MB, on a local disk. Looking for an
-original of nearly every file took 3 s more, and each entry of `accept` about 10 ms more.
+[AGENTS.md](AGENTS.md) is a guide to the code and its tests. [NOTES.md](NOTES.md) has the rules that
+must always hold, and the finer ones that this page leaves out.
