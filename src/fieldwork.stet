@@ -1,4 +1,4 @@
-// Walks the real folders behind a list of jobs, and records what it sees. It judges nothing.
+// Walks the real folders behind a list of jobs, and records what it sees.
 import ./atlas { Atlas, FolderId, Location, root, shown }
 import ./copied_links { CopiedLinks, replaceable_among }
 import ./ends { Ends }

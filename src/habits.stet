@@ -3,9 +3,8 @@ part proofs/habits
 
 import ./atlas { Atlas, FolderId, root, way_to }
 import ./journey { Journey, Outcome, follow }
-import ./leg { Leg }
 import ./network { Network }
-import ./pattern { Wildcard, has_wildcards_of, is_ordinary, is_unnamed }
+import ./pattern { Wildcard, has_wildcards_of, is_ordinary }
 
 // A journey without its paths, and the legs that write to the folder.
 pub data Habit { hops: List<(Size?, Size, Outcome)>, is_cut_short: Bool, writers: List<Size> }

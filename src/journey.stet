@@ -1,5 +1,5 @@
 // Follows one file through every job that would copy it, and through those that copy its copies.
-import ./leg { Leg, Place }
+import ./leg { Place }
 import ./loops { Loop }
 import ./network { Network }
 

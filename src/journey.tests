@@ -1,4 +1,5 @@
 import ./helpers { leg_of, path_of, place }
+import ./leg { Leg }
 
 fn hops_of(legs: [Leg], file: Str) -> List<Text> {
   journey = follow(Network.new(legs, "f"), place(file), 1000)

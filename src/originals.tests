@@ -63,7 +63,8 @@ test "any job can give the original, unless it excludes it"
   expect listed([upload(), job_of("scan", "/gone", "/office")]) == ["/office/permit"]
 }
 
-test "a file that its backup excludes needs an original too" with Ground = office(["/office/map"]) {
+test "a file that its backup excludes still needs an original"
+    with Ground = office(["/office/map"]) {
   expect listed([upload(), job_of("backup", "/office", "/nas", exclude: "p*")])
     == ["/office/permit"]
 }
