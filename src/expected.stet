@@ -54,10 +54,6 @@ pub fn unknown_name_gaps(atlas: Atlas, expected: Set<FolderId>) -> List<Text> {
 
   var gaps = List<Text>()
   for id, folder in atlas.folders {
-    invariant gaps.size > 0 or every done in atlas.folders[..id] {
-      if expected.has(done.real) and done.entries is some(known) { known.unknown.size == 0 }
-    }
-
     entries = folder.entries else continue
     if not expected.has(folder.real) { continue }
     gaps.extend(

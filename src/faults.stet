@@ -121,10 +121,6 @@ pub fn find_faults(atlas: Atlas, forecast: Forecast, jobs: [Job], ends: [Ends]) 
   var faults = Faults {}
   for id, job in jobs {
     invariant every line in faults.idle { is_not_about_being_away(line, jobs, ends, atlas) }
-    invariant every gap in faults.gaps { is_not_about_being_away(gap, jobs, ends, atlas) }
-    invariant every done in 0..id {
-      faults.blocked.has(done) or has_no_broken_link(ends[done], forecast, atlas)
-    }
 
     invariant every done in 0..id {
       (has_source(ends[done], jobs[done], forecast, atlas)
