@@ -142,7 +142,7 @@ fn Fieldwork.add_job(edit self, id: Size, job: Job, replaceable: Set<Place>) -> 
 
   writing = Outlook { ..reading, links: destination_rule(job, source, replaceable) }
   destination = @look_below("{owner}: destination", to, writing)
-  @links_taken_to_last.extend(destination.links_taken_to_last())
+  for link in take destination.links_taken_to_last() { @links_taken_to_last.add(link) }
   @expected.add_all(source.seen)
   for link in ends.links() + source.links.keys() + destination.links.keys() {
     @followed_links.add((owner, link))

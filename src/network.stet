@@ -26,9 +26,9 @@ spec fn lists(index: Map<Place, List<Size>>, place: [Text], id: Size) -> Bool {
   index.get(place) is some(ids) and ids.has(id)
 }
 
-pub fn Network.new(legs: [Leg], sample_name: Str) -> Network {
-  claim result.sample_name == sample_name and result.legs.size == legs.size
-  claim every id, leg in legs { result.legs[id] == leg }
+pub fn Network.new(take legs: List<Leg>, sample_name: Str) -> Network {
+  claim result.sample_name == sample_name and result.legs.size == (old legs).size
+  claim every id, leg in old legs { result.legs[id] == leg }
 
   var network = Network {
     legs: [],
@@ -38,11 +38,11 @@ pub fn Network.new(legs: [Leg], sample_name: Str) -> Network {
     deepest_end: 0,
   }
 
-  for id, leg in legs {
-    network.legs.push(Frozen.of(leg))
+  for id, leg in take legs {
     network.by_source.get_or_insert(leg.from, []).push(id)
     network.by_destination.get_or_insert(leg.to, []).push(id)
     network.deepest_end = max(network.deepest_end, max(leg.from.size, leg.to.size))
+    network.legs.push(Frozen.of(leg))
   }
 
   network
